@@ -1,0 +1,137 @@
+// Points, curves and outlines, and how a curve becomes straight edges. Everywhere in this program,
+// x runs to the right and y runs down.
+
+pub data Point { x: F64, y: F64 }
+pub Point is vector
+
+pub fn point(x: F64, y: F64) -> Point { Point { x, y } }
+pub fn Point.dot(self, other: Point) -> F64 { @x * other.x + @y * other.y }
+pub fn Point.length(self) -> F64 { @dot(self).sqrt() }
+
+// Positive if `other` points clockwise from this, as down does from right.
+pub fn Point.cross(self, other: Point) -> F64 { @x * other.y - @y * other.x }
+
+// The point that's the fraction `t` of the way to `other`.
+pub fn Point.mix(self, other: Point, t: F64) -> Point { self + (other - self) * t }
+
+pub data Bounds { low: Point, high: Point }
+
+// Bounds around nothing, which the first `join` replaces.
+pub fn Bounds.empty() -> Bounds {
+  far = point(F64.infinity(), F64.infinity())
+  Bounds { low: far, high: -far }
+}
+
+pub fn Bounds.width(self) -> F64 { @high.x - @low.x }
+pub fn Bounds.height(self) -> F64 { @high.y - @low.y }
+pub fn Bounds.has_area(self) -> Bool { @width() > 0.0 and @height() > 0.0 }
+pub fn Bounds.including(self, p: Point) -> Bounds { @join(Bounds { low: p, high: p }) }
+
+pub fn Bounds.join(self, other: Bounds) -> Bounds {
+  Bounds {
+    low: point(min(@low.x, other.low.x), min(@low.y, other.low.y)),
+    high: point(max(@high.x, other.high.x), max(@high.y, other.high.y)),
+  }
+}
+
+// An affine map, given by where it takes the two unit steps and the origin.
+pub data Transform {
+  right: Point = Point { x: 1.0, y: 0.0 },
+  down: Point = Point { x: 0.0, y: 1.0 },
+  origin: Point = Point { x: 0.0, y: 0.0 },
+}
+
+pub fn Transform.scaling(x: F64, y: F64) -> Transform {
+  Transform { right: point(x, 0.0), down: point(0.0, y) }
+}
+
+pub fn Transform.turning(radians: F64) -> Transform {
+  right = point(radians.cos(), radians.sin())
+  Transform { right, down: point(-right.y, right.x) }
+}
+
+pub fn Transform.apply(self, p: Point) -> Point { @apply_to_step(p) + @origin }
+pub fn Transform.apply_to_step(self, step: Point) -> Point { @right * step.x + @down * step.y }
+
+// The map that applies `first`, and then this one.
+pub fn Transform.after(self, first: Transform) -> Transform {
+  Transform {
+    right: @apply_to_step(first.right),
+    down: @apply_to_step(first.down),
+    origin: @apply(first.origin),
+  }
+}
+
+// A cubic Bézier curve. Lines are kept as curves too, since a band bends them.
+pub data Curve { start: Point, leaving: Point, arriving: Point, end: Point }
+
+pub fn Curve.line(start: Point, end: Point) -> Curve {
+  Curve { start, leaving: start.mix(end, 1.0 / 3.0), arriving: start.mix(end, 2.0 / 3.0), end }
+}
+
+pub fn Curve.quadratic(start: Point, control: Point, end: Point) -> Curve {
+  pull = 2.0 / 3.0
+  Curve { start, leaving: start.mix(control, pull), arriving: end.mix(control, pull), end }
+}
+
+pub fn Curve.at(self, t: F64) -> Point {
+  s = 1.0 - t
+  @start * (s * s * s) + (@leaving * s + @arriving * t) * (3.0 * s * t) + @end * (t * t * t)
+}
+
+// The bounds of the control points, which the curve never leaves.
+pub fn Curve.bounds(self) -> Bounds {
+  Bounds { low: @start, high: @start }.including(@leaving).including(@arriving).including(@end)
+}
+
+pub fn Curve.transformed(self, by: Transform) -> Curve {
+  Curve {
+    start: by.apply(@start),
+    leaving: by.apply(@leaving),
+    arriving: by.apply(@arriving),
+    end: by.apply(@end),
+  }
+}
+
+// An outline is a list of curves that join up into closed contours.
+pub fn bounds_of(outline: [Curve]) -> Bounds {
+  var bounds = Bounds.empty()
+  for curve in outline { bounds = bounds.join(curve.bounds()) }
+  bounds
+}
+
+pub data Edge { start: Point, end: Point }
+
+// How far an edge may be from the curve that it stands for, in pixels.
+pub const tolerance = 0.05
+
+// Adds edges that follow `path` from 0 to 1. It starts with `pieces` equal steps, and halves each
+// until it's flat. Only three points of a step are tried, so none should have more than one wiggle.
+pub fn flatten(edit edges: List<Edge>, pieces: Int, path: fn(F64) -> Point) {
+  require pieces > 0
+
+  var from = 0.0, start = path(0.0)
+  for piece in 1..=pieces {
+    piece_end = F64(piece) / F64(pieces)
+    var step = piece_end - from
+    while from < piece_end {
+      to = if from + 1.01 * step < piece_end { from + step } else { piece_end }
+      edge = Edge { start, end: path(to) }
+
+      // Comparing points that are equally far along also catches a curve that doubles back. The
+      // factor allows for a bulge between the points that are tried.
+      strays = [0.25, 0.5, 0.75].any(part => {
+        (path(from + part * (to - from)) - start.mix(edge.end, part)).length() > 0.8 * tolerance
+      })
+
+      if strays {
+        step = (to - from) / 2.0
+        continue
+      }
+
+      edges.push(edge)
+      (from, start) = (to, edge.end)
+      step *= 1.5
+    }
+  }
+}

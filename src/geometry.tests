@@ -1,0 +1,51 @@
+import ./helpers { distance_to }
+
+data Spot { x: u8, y: u8 }
+
+fn Spot.scaled(self) -> Point { point(F64(@x), F64(@y)) * 8.0 }
+
+test "edges join end to end, and stay within the tolerance of their curve" (spots: [Spot; 4]) {
+  curve = Curve {
+    start: spots[0].scaled(),
+    leaving: spots[1].scaled(),
+    arriving: spots[2].scaled(),
+    end: spots[3].scaled(),
+  }
+
+  var edges = List<Edge>()
+  flatten(edit edges, 1, t => curve.at(t))
+
+  expect edges[0].start == curve.start and edges[edges.size - 1].end == curve.end
+  for i in 1..edges.size { expect edges[i].start == edges[i - 1].end }
+  for i in 0..=200 {
+    on_curve = curve.at(F64(i) / 200.0)
+    expect edges.any(edge => distance_to(edge, on_curve) <= tolerance)
+  }
+}
+
+test "a straight line is one edge" {
+  var edges = List<Edge>()
+  line = Curve.line(point(1.0, 2.0), point(900.0, 500.0))
+  flatten(edit edges, 1, t => line.at(t))
+  expect edges == [Edge { start: line.start, end: line.end }]
+}
+
+test "a quadratic curve reaches halfway to its control point" {
+  arch = Curve.quadratic(point(0.0, 0.0), point(3.0, 6.0), point(6.0, 0.0))
+  expect arch.at(0.5) == point(3.0, 3.0)
+  expect bounds_of([arch]) == Bounds { low: point(0.0, 0.0), high: point(6.0, 4.0) }
+}
+
+test "transforms apply from right to left" {
+  shift = Transform { origin: point(1.0, 0.0) }
+  double = Transform.scaling(2.0, 2.0)
+  expect double.after(shift).apply(point(1.0, 1.0)) == point(4.0, 2.0)
+  expect shift.after(double).apply(point(1.0, 1.0)) == point(3.0, 2.0)
+}
+
+test "a curve that doubles back along a line is followed to its turn" {
+  curve = Curve.quadratic(point(8.0, 0.0), point(4.0, 0.0), point(40.0, 0.0))
+  var edges = List<Edge>()
+  flatten(edit edges, 1, t => curve.at(t))
+  expect edges.any(edge => distance_to(edge, curve.at(0.1)) <= tolerance)
+}
