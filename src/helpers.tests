@@ -1,5 +1,5 @@
 // Helpers that several modules' tests share.
-import ./geometry { Edge, Point }
+import ./geometry { Edge, Point, point }
 
 pub fn distance_to(edge: Edge, p: Point) -> F64 {
   along = edge.end - edge.start
@@ -11,4 +11,16 @@ pub fn distance_to(edge: Edge, p: Point) -> F64 {
   }
 
   (p - edge.start.mix(edge.end, nearest)).length()
+}
+
+// The edges of one closed contour.
+pub fn contour(corners: [Point]) -> List<Edge> {
+  List.filled_by(corners.size, i => Edge {
+    start: corners[i],
+    end: corners[(i + 1) % corners.size],
+  })
+}
+
+pub fn rectangle(left: F64, top: F64, right: F64, bottom: F64) -> List<Edge> {
+  contour([point(left, top), point(right, top), point(right, bottom), point(left, bottom)])
 }
