@@ -1,0 +1,23 @@
+import math { pi }
+
+fn drawn(body: Str, width_mm: F64, dpi: Dpi) -> Mask {
+  draw(svg.parse("<svg viewBox='10 10 4 2'>{body}</svg>"), width_mm, dpi)
+}
+
+const disk = "<circle cx='11' cy='11' r='1'/>"
+
+test "the viewBox is scaled to the width" {
+  expect drawn("<rect x='11' y='10' width='2' height='1'/>", 25.4, 4)
+    == Mask { width: 4, height: 2, pixels: [0, 255, 255, 0, 0, 0, 0, 0] }
+}
+
+test "a circle has its area, to within the tolerance along its rim" {
+  area = F64(drawn(disk, 25.4, 400).pixels.sum(pixel => Int(pixel))) / 255.0
+  expect area.is_near(pi * 100.0 * 100.0, 2.0 * pi * 100.0 * geometry.tolerance)
+}
+
+test "impossible sizes are refused" {
+  expect drawn(disk, 0.01, 300) fails BadSize.no_pixels
+  expect drawn(disk, 1e300, 300) fails BadSize.too_many_pixels
+  expect drawn("<path d='M0 0Q1e12 0 1 1'/>", 10.0, 300) fails BadSize.too_far
+}
