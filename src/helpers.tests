@@ -24,3 +24,12 @@ pub fn contour(corners: [Point]) -> List<Edge> {
 pub fn rectangle(left: F64, top: F64, right: F64, bottom: F64) -> List<Edge> {
   contour([point(left, top), point(right, top), point(right, bottom), point(left, bottom)])
 }
+
+pub const sample_font: [u8] = embed "../examples/sample.ttf"
+
+// Writes part of a font by hand, as 16-bit numbers.
+pub fn font_words(numbers: [Int]) -> List<u8> {
+  var bytes = List<u8>()
+  for number in numbers { bytes.put_be16(u16.wrap(number)) }
+  bytes
+}
