@@ -5,6 +5,7 @@ pub table BadFont | message: Str {
   not_truetype    | "it isn't a TrueType font"
   postscript      | "it has PostScript outlines, so use a TrueType (.ttf) version of the font"
   no_unicode      | "it has no table of Unicode characters"
+  anchored        | "a glyph places its parts by matching points, which isn't supported"
   damaged         | "the font is damaged"
 }
 
