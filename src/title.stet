@@ -1,0 +1,90 @@
+// Sets a title's letters along one straight baseline, in the font's units. A line of the title is
+// then just a stretch of that.
+import unicode
+import ./font { Font }
+import ./geometry { Bounds, Curve, Transform, point }
+import ./glyph
+
+pub data Letter { character: Char, outline: List<Curve>, bounds: Bounds }
+
+// A word is the letters `first..end`.
+pub data Word { first: Size, end: Size, text: Text, bounds: Bounds }
+
+pub data Title { letters: List<Letter>, words: List<Word> }
+
+pub type BadTitle = empty | missing(Char) | needs_shaping(Char)
+
+pub BadTitle is Shown {
+  fn text(self) -> Text {
+    match self {
+      :empty => "the title has no letters"
+      :missing(c) => "the font has no outline for {describe(c)}"
+      :needs_shaping(c) => "{describe(c)} is in a script that isn't simply set from left to right"
+    }
+  }
+}
+
+fn describe(c: Char) -> Text { "{c} (U+{Int(c).hex(4).upper_ascii()})" }
+
+pub fn set(text: Str, source: Font) -> Title { typeset(unicode.nfc(text).char_list(), source) }
+
+// Every character is a letter, apart from spaces and invisible ones such as a soft hyphen.
+fn is_drawn(c: Char) -> Bool { not c.is_space() and not unicode.is_default_ignorable(c) }
+
+fn allows_break(c: Char) -> Bool { c.is_space() and Int(c) is not 0xa0 | 0x2007 | 0x202f }
+
+// Whether its script runs from right to left, or reorders its letters as Devanagari does. One glyph
+// after another would be out of reading order there.
+fn needs_shaping(c: Char) -> Bool {
+  Int(c) is 0x590..=0xdff | 0x1000..=0x109f | 0x1780..=0x17ff | 0x1a00..=0x1bff | 0xa900..=0xaa5f
+    | 0xfb1d..=0xfdff | 0xfe70..=0xfefe | 0x10800..=0x11fff | 0x1e800..=0x1efff
+}
+
+fn typeset(characters: [Char], source: Font) -> Title {
+  claim if succeeds {
+    result.letters.map(letter => letter.character) == characters.filter(c => is_drawn(c))
+  }
+
+  space = space_width(source)
+  var letters = List<Letter>(), words = List<Word>(), x = 0.0
+
+  // What has come since the last letter.
+  var is_spaced = false, starts_word = true
+  for c in characters {
+    if not is_drawn(c) {
+      if c.is_space() { is_spaced = true }
+      if allows_break(c) { starts_word = true }
+      continue
+    }
+
+    if needs_shaping(c) { fail BadTitle.needs_shaping(c) }
+    id = source.glyph_for(c) else fail BadTitle.missing(c)
+    if is_spaced { x += space }
+    shift = Transform { origin: point(x, 0.0) }
+    outline = glyph.outline(source, id).map(curve => curve.transformed(shift))
+    bounds = geometry.bounds_of(outline)
+    if not bounds.has_area() { fail BadTitle.missing(c) }
+
+    if starts_word {
+      words.push(Word { first: letters.size, end: 0, text: "", bounds })
+    }
+
+    letters.push(Letter { character: c, outline, bounds })
+    edit word = words[words.size - 1]
+    if is_spaced and not starts_word { word.text.push(' ') }
+    word.text.push_char(c)
+    word.end = letters.size
+    word.bounds = word.bounds.join(bounds)
+
+    x += F64(source.advance(id))
+    (is_spaced, starts_word) = (false, false)
+  }
+
+  if letters.is_empty() { fail BadTitle.empty }
+  Title { letters, words }
+}
+
+fn space_width(source: Font) -> F64 {
+  id = source.glyph_for(' ') else return F64(source.units_per_em) / 4.0
+  F64(source.advance(id))
+}
