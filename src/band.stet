@@ -1,0 +1,128 @@
+// A band is the place for one line: the space between an upper and a lower guide.
+//
+// A rung joins the points that are equally far along the two guides, and each vertical line in a
+// letter becomes a rung. The guides may start and end at different places, which makes rungs lean.
+import ./geometry { Bounds, Point, point }
+import ./spline { Spline }
+
+pub data Guide { left: F64, right: F64, heights: Spline }
+
+pub fn Guide.at(self, s: F64) -> Point { point(@left + (@right - @left) * s, @heights.at(s)) }
+fn Guide.direction(self, s: F64) -> Point { point(@right - @left, @heights.slope(s)) }
+
+// One span as a Bézier curve, which stays inside the triangle of these points.
+fn Guide.hull(self, span: Int) -> [Point; 3] {
+  spans = F64(@heights.spans())
+  start = @at(F64(span) / spans)
+  end = @at(F64(span + 1) / spans)
+  [start, point((start.x + end.x) / 2.0, @heights.controls[span + 1]), end]
+}
+
+// The one way to make a Band is `Band.between`, and nothing is drawn without one.
+//
+// `pace` says how far along the guides each part of the line goes. It slows where the band is
+// low, so that letters there get narrower as well as shorter.
+pub type Band {
+  pub readonly upper: Guide,
+  pub readonly lower: Guide,
+  pace: Spline,
+  stations: List<Station>,
+}
+  claim not guides_cross(@upper, @lower)
+
+// How a line's box, 1 by 1, is stretched at the top and the bottom of one rung: the squared lengths
+// of its steps along and down, and the area between those.
+data Station { along: [F64; 2], down: F64, area: [F64; 2] }
+
+const pace_steps = 64
+const min_stations = 48
+const stations_per_span = 4
+
+pub fn Band.between(take upper: Guide, take lower: Guide) -> Band? {
+  claim (result is none) == guides_cross(upper, lower)
+
+  if guides_cross(upper, lower) { return none }
+  pace = even_pace(upper, lower)
+  stations = measure(upper, lower, pace)
+  Band { upper, lower, pace, stations }
+}
+
+// Whether the guides may cross or touch anywhere, or a rung may cross another.
+//
+// They can't if both run to the right, and every rung points clockwise from both. In a span, each
+// rung and each direction is a blend of those of the two hulls, so it's enough to try those.
+fn guides_cross(upper: Guide, lower: Guide) -> Bool {
+  require upper.heights.spans() == lower.heights.spans()
+
+  if not (upper.left < upper.right and lower.left < lower.right) { return true }
+  for span in 0..upper.heights.spans() {
+    (top, bottom) = (upper.hull(span), lower.hull(span))
+    directions = [top[1] - top[0], top[2] - top[1], bottom[1] - bottom[0], bottom[2] - bottom[1]]
+    for k in 0..3 {
+      if not directions.all(along => along.cross(bottom[k] - top[k]) > 0.0) { return true }
+    }
+  }
+
+  false
+}
+
+// Measures the band in rung lengths, and spreads the line evenly by that measure.
+fn even_pace(upper: Guide, lower: Guide) -> Spline {
+  var reached = [0.0; pace_steps + 1]
+  for step in 0..pace_steps {
+    s = (F64(step) + 0.5) / F64(pace_steps)
+    along = upper.direction(s) + lower.direction(s)
+    reached[step + 1] = reached[step] + along.length() / (lower.at(s) - upper.at(s)).length()
+  }
+
+  Spline.near(upper.heights.spans(), part => {
+    goal = part * reached[pace_steps]
+    step = reached[1..pace_steps].partition_point(so_far => so_far <= goal)
+    (F64(step) + (goal - reached[step]) / (reached[step + 1] - reached[step])) / F64(pace_steps)
+  })
+}
+
+fn measure(upper: Guide, lower: Guide, pace: Spline) -> List<Station> {
+  count = max(min_stations, stations_per_span * pace.spans())
+  List.filled_by(count + 1, index => {
+    part = F64(index) / F64(count)
+    (s, speed) = (pace.at(part), pace.slope(part))
+    (top, bottom) = (upper.direction(s) * speed, lower.direction(s) * speed)
+    rung = lower.at(s) - upper.at(s)
+    Station {
+      along: [top.dot(top), bottom.dot(bottom)],
+      down: rung.dot(rung),
+      area: [top.cross(rung), bottom.cross(rung)],
+    }
+  })
+}
+
+// Where a point goes, when the line that has these bounds fills the band.
+pub fn Band.place(self, line: Bounds, p: Point) -> Point {
+  s = @pace.at((p.x - line.low.x) / line.width())
+  @upper.at(s).mix(@lower.at(s), (p.y - line.low.y) / line.height())
+}
+
+// The most that a letter's slot is stretched, in any direction, divided by the least. The slot has
+// the letter's width and the line's height, and is measured at the stations that span it.
+pub fn Band.distortion(self, line: Bounds, letter: Bounds) -> F64 {
+  last = @stations.size - 1
+  stations_per_unit = F64(last) / line.width()
+  first = ((letter.low.x - line.low.x) * stations_per_unit).to_int_clamped(0, last)
+  end = ((letter.high.x - line.low.x) * stations_per_unit).ceil().to_int_clamped(first, last) + 1
+  squeeze = line.height() / line.width()
+
+  var most = 0.0, least = F64.infinity()
+  for station in @stations[first..end] {
+    for side in 0..2 {
+      // These give the sum and the difference of the two singular values.
+      squares = station.along[side] * (squeeze * squeeze) + station.down
+      twice_area = 2.0 * squeeze * station.area[side]
+      greater = (squares + twice_area).sqrt() + max(squares - twice_area, 0.0).sqrt()
+      most = max(most, greater)
+      least = min(least, 2.0 * twice_area / greater)
+    }
+  }
+
+  most / least
+}

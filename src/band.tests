@@ -1,0 +1,92 @@
+fn straight(left: F64, right: F64, left_y: F64, right_y: F64) -> Guide {
+  Guide { left, right, heights: Spline.near(4, s => left_y + (right_y - left_y) * s) }
+}
+
+fn band_between(upper: Guide, lower: Guide) -> Band {
+  Band.between(upper, lower) else panic("these guides don't cross")
+}
+
+fn box(left: F64, right: F64) -> Bounds {
+  Bounds { low: point(left, -1.0), high: point(right, 0.0) }
+}
+
+test "a line's corners go to the ends of the guides" {
+  leaning = band_between(straight(2.0, 8.0, 1.0, 0.0), straight(0.0, 9.0, 3.0, 5.0))
+  line = box(10.0, 14.0)
+  expect (leaning.place(line, line.low) - point(2.0, 1.0)).length() < 1e-9
+  expect (leaning.place(line, line.high) - point(9.0, 5.0)).length() < 1e-9
+}
+
+test "resizing is no distortion, but stretching, squeezing and slanting are" {
+  flat = band_between(straight(0.0, 40.0, 0.0, 0.0), straight(0.0, 40.0, 10.0, 10.0))
+  expect flat.distortion(box(0.0, 4.0), box(1.0, 2.0)).is_near(1.0, 1e-6)
+  expect flat.distortion(box(0.0, 2.0), box(1.0, 2.0)).is_near(2.0, 1e-6)
+  expect flat.distortion(box(0.0, 12.0), box(1.0, 2.0)).is_near(3.0, 1e-6)
+
+  // A slant of 45 degrees stretches by the golden ratio, and squeezes by as much.
+  slanted = band_between(straight(10.0, 50.0, 0.0, 0.0), straight(0.0, 40.0, 10.0, 10.0))
+  expect slanted.distortion(box(0.0, 4.0), box(1.0, 2.0)).is_near(2.618, 1e-3)
+}
+
+test "letters get narrower where the band gets lower" {
+  wedge = band_between(straight(0.0, 100.0, -10.0, -5.0), straight(0.0, 100.0, 10.0, 5.0))
+  line = box(0.0, 7.0)
+  first_width = wedge.place(line, point(1.0, 0.0)).x
+  last_width = 100.0 - wedge.place(line, point(6.0, 0.0)).x
+  expect first_width > 1.6 * last_width
+}
+
+test "guides that cross, touch, swap places or run backward make no band" {
+  upper = straight(0.0, 10.0, 0.0, 0.0)
+  lower = each(
+    straight(0.0, 10.0, 1.0, -1.0),
+    straight(0.0, 10.0, 1.0, 0.0),
+    straight(0.0, 10.0, -1.0, -1.0),
+    straight(10.0, 0.0, 1.0, 1.0),
+    straight(0.0, 10.0, 1.0, F64.nan()),
+    Guide { left: 0.0, right: 10.0, heights: Spline { controls: [5.0, 5.0, -3.0, 5.0, 5.0, 5.0] } },
+  )
+
+  expect Band.between(upper, lower) is none
+}
+
+data Sketch { left: u8, width: u8, heights: [u8; 5] }
+
+fn Sketch.guide(self, drop: F64) -> Guide {
+  left = F64(@left)
+  heights = Spline { controls: @heights.map(height => F64(height) + drop) }
+  Guide { left, right: left + 500.0 + F64(@width), heights }
+}
+
+test "in any band, the upper guide is above the lower one at every x" (
+  a: Sketch,
+  b: Sketch,
+  drop: u8,
+) {
+  (upper, lower) = (a.guide(0.0), b.guide(F64(drop)))
+  if Band.between(upper, lower) is none { return }
+
+  for step in 0..=300 {
+    top = upper.at(F64(step) / 300.0)
+    s = (top.x - lower.left) / (lower.right - lower.left)
+    if 0.0 <= s <= 1.0 { expect top.y < lower.at(s).y }
+  }
+}
+
+test "distortion is what short steps in every direction show" (a: Sketch, b: Sketch) {
+  wavy = Band.between(a.guide(0.0), b.guide(500.0)) else return
+  line = box(0.0, 3.0)
+  var lengths = List<F64>()
+  for station in 16..=32 {
+    for degrees in 0..180 {
+      step = point(F64(degrees).to_radians().cos(), F64(degrees).to_radians().sin()) * 1e-6
+      for p in [point(F64(station) / 16.0, -1.0), point(F64(station) / 16.0, 0.0)] {
+        lengths.push((wavy.place(line, p + step) - wavy.place(line, p - step)).length())
+      }
+    }
+  }
+
+  lengths.sort_by(length => length)
+  measured = lengths[lengths.size - 1] / lengths[0]
+  expect wavy.distortion(line, box(1.0, 2.0)).is_near(measured, 0.01 * measured)
+}

@@ -1,0 +1,52 @@
+// A smooth function from 0 to 1: a quadratic B-spline with equal spans.
+
+// Span k is a blend of the controls k, k + 1 and k + 2.
+pub data Spline { controls: List<F64> } where controls.size >= 3
+
+// Takes each control from `value`, at the middle of the control's span. The two outer ones are set
+// so that the spline starts and ends exactly as `value` does.
+pub fn Spline.near(spans: Int, value: fn(F64) -> F64) -> Spline {
+  require spans > 0
+
+  var controls = List.filled(spans + 2, 0.0)
+  for k in 1..=spans { controls[k] = value((F64(k) - 0.5) / F64(spans)) }
+  controls[0] = 2.0 * value(0.0) - controls[1]
+  controls[spans + 1] = 2.0 * value(1.0) - controls[spans]
+  Spline { controls }
+}
+
+pub fn Spline.spans(self) -> Int { @controls.size - 2 }
+
+// Returns the span that `s` is in, and how far through it.
+fn Spline.locate(self, s: F64) -> (Int, F64) {
+  scaled = s * F64(@spans())
+  span = scaled.to_int_clamped(0, @spans() - 1)
+  (span, scaled - F64(span))
+}
+
+fn weights(t: F64) -> [F64; 3] { [0.5 * (1.0 - t) * (1.0 - t), 0.5 + t - t * t, 0.5 * t * t] }
+
+pub fn Spline.at(self, s: F64) -> F64 {
+  (span, t) = @locate(s)
+  [a, b, c] = weights(t)
+  a * @controls[span] + b * @controls[span + 1] + c * @controls[span + 2]
+}
+
+pub fn Spline.slope(self, s: F64) -> F64 {
+  (span, t) = @locate(s)
+  before = @controls[span + 1] - @controls[span]
+  after = @controls[span + 2] - @controls[span + 1]
+  (before + (after - before) * t) * F64(@spans())
+}
+
+test "a straight line is kept exactly" (spans: u8, at: u8) {
+  line = Spline.near(Int(spans) + 1, s => 3.0 - 2.0 * s)
+  s = F64(at) / 255.0
+  expect line.at(s).is_near(3.0 - 2.0 * s, 1e-9) and line.slope(s).is_near(-2.0, 1e-9)
+}
+
+test "the slope is the rate of change, even where spans meet" (controls: [u8; 5], at: u8) {
+  wavy = Spline { controls: controls.map(control => F64(control)) }
+  s = F64(at) / 255.0
+  expect wavy.slope(s).is_near((wavy.at(s + 1e-6) - wavy.at(s - 1e-6)) / 2e-6, 0.01)
+}
