@@ -1,5 +1,8 @@
 // Helpers that several modules' tests share.
 import ./geometry { Edge, Point, point }
+import ./mask { Mask }
+import ./page
+import ./svg
 
 pub fn distance_to(edge: Edge, p: Point) -> F64 {
   along = edge.end - edge.start
@@ -32,4 +35,9 @@ pub fn font_words(numbers: [Int]) -> List<u8> {
   var bytes = List<u8>()
   for number in numbers { bytes.put_be16(u16.wrap(number)) }
   bytes
+}
+
+// Draws SVG figures on a page of 100 by 100, at one pixel for each unit.
+pub fn silhouette_of(figures: Str) -> Mask {
+  page.draw(svg.parse("<svg viewBox='0 0 100 100' fill-rule='evenodd'>{figures}</svg>"), 25.4, 100)
 }
