@@ -2,6 +2,7 @@
 import ./geometry { Edge, Point, point }
 import ./mask { Mask }
 import ./page
+import ./room { Room }
 import ./svg
 
 pub fn distance_to(edge: Edge, p: Point) -> F64 {
@@ -41,3 +42,8 @@ pub fn font_words(numbers: [Int]) -> List<u8> {
 pub fn silhouette_of(figures: Str) -> Mask {
   page.draw(svg.parse("<svg viewBox='0 0 100 100' fill-rule='evenodd'>{figures}</svg>"), 25.4, 100)
 }
+
+pub fn room_in(figures: Str) -> Room { Room.inside(silhouette_of(figures), 0.0, 100) }
+
+pub const disk = "<circle cx='50' cy='50' r='50'/>"
+pub const square = "<rect width='100' height='100'/>"
