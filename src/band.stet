@@ -8,6 +8,7 @@ import ./spline { Spline }
 pub data Guide { left: F64, right: F64, heights: Spline }
 
 pub fn Guide.at(self, s: F64) -> Point { point(@left + (@right - @left) * s, @heights.at(s)) }
+pub fn Guide.height_at(self, x: F64) -> F64 { @heights.at((x - @left) / (@right - @left)) }
 fn Guide.direction(self, s: F64) -> Point { point(@right - @left, @heights.slope(s)) }
 
 // One span as a Bézier curve, which stays inside the triangle of these points.

@@ -39,6 +39,40 @@ pub fn Spline.slope(self, s: F64) -> F64 {
   (before + (after - before) * t) * F64(@spans())
 }
 
+// Raises the spline until it's at or over each floor. The floors are evenly spaced from 0 to 1.
+//
+// Where it's short, each control is asked for the least that would make that up between them. No
+// control ever falls, so granting each its largest request leaves nothing short. Granting part of
+// it first overshoots less.
+pub fn Spline.raise_over(edit self, floors: [F64]) {
+  require floors.size >= 2
+
+  spacing = 1.0 / F64(floors.size - 1)
+  var requests = List.filled(@controls.size, 0.0)
+  for granted in [0.5, 0.5, 1.0] {
+    for i, floor in floors {
+      shortfall = floor - @at(F64(i) * spacing)
+      if shortfall <= 0.0 { continue }
+
+      (span, t) = @locate(F64(i) * spacing)
+      shares = weights(t)
+      per_share = shortfall / shares.sum(share => share * share)
+      for k in 0..3 {
+        requests[span + k] = max(requests[span + k], shares[k] * per_share)
+      }
+    }
+
+    for k, request in requests { @controls[k] += granted * request }
+    requests.fill(0.0)
+  }
+}
+
+test "a raised spline clears every floor" (controls: [u8; 5], floors: [u8; 12]) {
+  var wavy = Spline { controls: controls.map(control => F64(control)) }
+  wavy.raise_over(floors.map(floor => F64(floor)))
+  for i, floor in floors { expect wavy.at(F64(i) / 11.0) >= F64(floor) - 1e-9 }
+}
+
 test "a straight line is kept exactly" (spans: u8, at: u8) {
   line = Spline.near(Int(spans) + 1, s => 3.0 - 2.0 * s)
   s = F64(at) / 255.0
