@@ -1,0 +1,66 @@
+import random
+
+type Count = Int where 1 <= it <= 5
+
+// A made-up distortion for each line, with many ties, and some lines that can't be set.
+fn made_up(seed: u16, choice: Choice) -> F64 {
+  index = ((choice.first_word * 8 + choice.end_word) * 8 + choice.upper) * 8 + choice.lower
+  var rng = random.stream(seed, index)
+  if rng.below(4) == 0 { F64.infinity() } else { 1.0 + F64(rng.below(12)) / 2.0 }
+}
+
+// Lists every way to set the remaining words in the remaining slices.
+fn all_layouts(first_word: Size, words: Size, upper: Size, slices: Size) -> List<List<Choice>> {
+  if first_word == words and upper == slices { return [[]] }
+
+  var layouts = List<List<Choice>>()
+  for end_word in first_word + 1..=words {
+    for lower in upper + 1..=slices {
+      for rest in all_layouts(end_word, words, lower, slices) {
+        layouts.push([Choice { first_word, end_word, upper, lower }] + rest)
+      }
+    }
+  }
+
+  layouts
+}
+
+fn score(seed: u16, layout: [Choice]) -> (F64, F64) {
+  var worst = 0.0, total = 0.0
+  for choice in layout {
+    worst = max(worst, made_up(seed, choice))
+    total += made_up(seed, choice) * F64(choice.lower - choice.upper)
+  }
+
+  (worst, total)
+}
+
+test "no layout has a better worst line, or the same one and a better total" (
+  words: Count,
+  slices: Count,
+  seed: u16,
+) {
+  layouts = all_layouts(0, words, 0, slices).filter(layout => score(seed, layout).0.is_finite())
+  found = choose(words, slices, (choice, limit) => min(made_up(seed, choice), limit + 0.1 + limit))
+  expect (found is none) == layouts.is_empty()
+
+  plan = found else return
+  expect layouts.has(plan.choices)
+  (worst, total) = score(seed, plan.choices)
+  expect plan.worst == worst
+  for layout in layouts {
+    (other_worst, other_total) = score(seed, layout)
+    expect worst < other_worst or (worst == other_worst and total <= other_total)
+  }
+}
+
+test "two fair lines beat a perfect one and a bad one" {
+  plan = choose(2, 3, (choice, _) => match (choice.upper, choice.lower) {
+    (0, 1) => 1.0
+    (1, 3) => 1.6
+    (0, 2) | (2, 3) => 1.5
+    else => 9.0
+  })
+
+  expect plan?.worst == 1.5
+}
