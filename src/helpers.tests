@@ -1,9 +1,11 @@
 // Helpers that several modules' tests share.
+import ./font
 import ./geometry { Edge, Point, point }
 import ./mask { Mask }
 import ./page
 import ./room { Room }
 import ./svg
+import ./title { Title }
 
 pub fn distance_to(edge: Edge, p: Point) -> F64 {
   along = edge.end - edge.start
@@ -47,3 +49,5 @@ pub fn room_in(figures: Str) -> Room { Room.inside(silhouette_of(figures), 0.0, 
 
 pub const disk = "<circle cx='50' cy='50' r='50'/>"
 pub const square = "<rect width='100' height='100'/>"
+
+pub fn title_of(text: Str) -> Title { title.set(text, font.parse(sample_font)) }

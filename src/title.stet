@@ -12,6 +12,12 @@ pub data Word { first: Size, end: Size, text: Text, bounds: Bounds }
 
 pub data Title { letters: List<Letter>, words: List<Word> }
 
+pub fn Title.letters_in(self, first_word: Size, end_word: Size) -> [Letter] {
+  require first_word < end_word <= @words.size
+
+  @letters[@words[first_word].first..@words[end_word - 1].end]
+}
+
 pub type BadTitle = empty | missing(Char) | needs_shaping(Char)
 
 pub BadTitle is Shown {
