@@ -1,0 +1,42 @@
+// Bends each letter's outline into its line's band, and subdivides it at the mask's resolution.
+import ./geometry { Edge, Transform }
+import ./layout { Layout, Line }
+import ./title { Letter, Title }
+
+// `line` counts from 0, and the edges are in pixels.
+pub data BentLetter { character: Char, line: Size, distortion: F64, edges: List<Edge> }
+
+pub fn bend(text: Title, chosen: Layout, to_pixels: Transform) -> List<BentLetter> {
+  claim result.map(letter => letter.character) == text.letters.map(letter => letter.character)
+
+  line_ends = chosen.lines.map(line => text.words[line.end_word - 1].end)
+  var bent = List<BentLetter>()
+  for index, letter in text.letters {
+    number = line_ends.partition_point(end => end <= index)
+    line = chosen.lines[number]
+    bent.push(BentLetter {
+      character: letter.character,
+      line: number,
+      distortion: line.band.distortion(line.bounds, letter.bounds),
+      edges: bent_edges(letter, line, to_pixels),
+    })
+  }
+
+  bent
+}
+
+fn bent_edges(letter: Letter, line: Line, to_pixels: Transform) -> List<Edge> {
+  // A guide can wiggle once in each span, so a wide curve starts out in pieces that are narrower.
+  pieces_per_unit = 4.0 * F64(line.band.upper.heights.spans()) / line.bounds.width()
+  var edges = List<Edge>()
+  for curve in letter.outline {
+    pieces = (curve.bounds().width() * pieces_per_unit).ceil().to_int_clamped(1)
+    geometry.flatten(
+      edit edges,
+      pieces,
+      t => to_pixels.apply(line.band.place(line.bounds, curve.at(t))),
+    )
+  }
+
+  edges
+}
