@@ -1,60 +1,105 @@
-// The command: reads the files, and writes the mask.
+// The command: reads the files, pours the title, and writes the mask.
 import cli
 import io
 import system
+import ./font
+import ./font_bytes { BadFont }
+import ./inking { Vanished }
+import ./mask { Mask }
 import ./page
 import ./png { Dpi }
+import ./pouring { NoFit, Poured }
 import ./svg
+import ./title { BadTitle, Title }
 
 type Width = F64 where it > 0.0, "must be more than 0"
+type Margin = F64 where it >= 0.0, "can't be negative"
 
-// Draws a silhouette as a mask.
+// Pours a title into a silhouette, and writes it as a mask.
 data Options {
+  words: List<Text>,     // the title
+  font: cli.File,        // the glyph outlines, as a TrueType font
   shape: cli.File,       // the silhouette, as an SVG file
   out: cli.File,         // where to write the mask, as a PNG file
   width: Width = 150.0,  // the printed width of the SVG's page, in millimeters
   dpi: Dpi = 300,        // pixels per inch
+  margin: Margin = 1.0,  // space to leave inside the silhouette, in millimeters
 }
 
 Options is cli.Cli {
-  shape as "-s --shape SVG", out as "-o --out PNG", width as "--width MM"
+  words as "WORD",
+  font as "-f --font TTF",
+  shape as "-s --shape SVG",
+  out as "-o --out PNG",
+  width as "--width MM",
+  margin as "--margin MM"
 }
 
-// The ways that a run can fail. Each one holds the message for the user.
-type Failure = bad_input(Text) | write_failed(Text)
+table Trouble  | exit_code: u8 {
+  doesnt_fit   | 1
+  bad_input    | 2
+  write_failed | 3
+}
+
+data Failure { trouble: Trouble, message: Text }
+
+fn bad_input(message: Str) -> Failure { Failure { trouble: :bad_input, message } }
+
+fn check_output(output: cli.File, options: Options) {
+  is_input = (io.is_same_file(output.path(), options.font.path())
+      or io.is_same_file(output.path(), options.shape.path())) catch e {
+    fail bad_input("{e}")
+  }
+
+  if is_input { fail bad_input("{output.text()} is one of the inputs") }
+}
+
+fn read_title(options: Options) -> Title {
+  file = io.read(options.font.path()) catch e { fail bad_input("{e}") }
+  title.set(options.words.join(" "), font.parse(file)) catch e {
+    fail match e {
+      BadFont(reason) => bad_input("{options.font.text()}: {reason.message}")
+      BadTitle(reason) => bad_input("{reason}")
+    }
+  }
+}
+
+fn read_silhouette(options: Options) -> Mask {
+  drawing = io.read_text(options.shape.path()) catch e { fail bad_input("{e}") }
+  silhouette = svg.parse(drawing) catch e { fail bad_input("{options.shape.text()}: {e.message}") }
+  page.draw(silhouette, options.width, options.dpi) catch e { fail bad_input(e.message) }
+}
+
+fn pour(text: Title, silhouette: Mask, options: Options) -> Poured {
+  pouring.pour(text, silhouette, options.margin * page.pixels_per_mm(options.dpi)) catch e {
+    message = match e {
+      NoFit(fit) => if fit.bands_crossed > 0 {
+        "the title doesn't fit: every layout has a band whose guides cross"
+      } else {
+        "the title doesn't fit: the silhouette has no room inside the margin"
+      }
+      Vanished(letter) =>
+        "the letter {letter.character} would leave no ink, so raise --width or --dpi"
+    }
+
+    fail Failure { trouble: :doesnt_fit, message }
+  }
+}
 
 fn run(options: Options) {
-  is_input = io.is_same_file(options.out.path(), options.shape.path()) catch e {
-    fail Failure.bad_input("{e}")
-  }
-
-  if is_input {
-    fail Failure.bad_input("{options.out.text()} is one of the inputs")
-  }
-
-  drawing = io.read_text(options.shape.path()) catch e { fail Failure.bad_input("{e}") }
-  silhouette = svg.parse(drawing) catch e {
-    fail Failure.bad_input("{options.shape.text()}: {e.message}")
-  }
-
-  inside = page.draw(silhouette, options.width, options.dpi) catch e {
-    fail Failure.bad_input(e.message)
-  }
-
-  io.save(options.out.path(), png.encode(inside, options.dpi)) catch e {
-    fail Failure.write_failed("{e}")
+  check_output(options.out, options)
+  text = read_title(options)
+  silhouette = read_silhouette(options)
+  poured = pour(text, silhouette, options)
+  io.save(options.out.path(), png.encode(poured.ink, options.dpi)) catch e {
+    fail Failure { trouble: :write_failed, message: "{e}" }
   }
 }
 
 fn main() -> u8 {
   options = cli.read<Options>("pour") catch e { return cli.report(e) }
   run(options) catch failure {
-    (exit_code, message) = match failure {
-      :bad_input(message) => (u8(2), message)
-      :write_failed(message) => (u8(3), message)
-    }
-
-    return io.report(exit_code, "pour: {system.unquoted_line(message)}")
+    return io.report(failure.trouble.exit_code, "pour: {system.unquoted_line(failure.message)}")
   }
 
   0

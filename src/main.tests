@@ -1,30 +1,55 @@
 // These tests run the real main on a simulated machine.
 import server/scenarios { CommandResult, read_file_bytes, run_command }
+import ./helpers { sample_font }
 
 const box = "<svg viewBox='0 0 3 1'><rect width='3' height='1'/></svg>"
+const strip = "<svg><path d='M0 0L50 80V100L0 20Z'/></svg>"
 
 fn with_tool(scene: fn()) {
-  scenarios.run(main, autostart: false, files: [("box.svg", box), ("bad.svg", "<svg>")], scene)
+  files: List<(Str, [u8])> = [
+    ("font.ttf", sample_font),
+    ("box.svg", box),
+    ("strip.svg", strip),
+    ("bad.svg", "<svg>"),
+  ]
+
+  scenarios.run(main, autostart: false, files: files, scene)
 }
 
-test "a silhouette is written at its printed size" with scenarios {
+test "the mask is written at its printed size" with scenarios {
   with_tool(() => {
-    expect run_command("-s box.svg -o out.png --width 25.4 --dpi 90") == CommandResult {}
+    expect run_command("HILL -f font.ttf -s box.svg -o out.png --width 25.4 --dpi 90").exit_code
+      == 0
     file = read_file_bytes("out.png") else []
     expect (file.be32(16), file.be32(20)) == (90, 30)
   })
 }
 
-test "a run that's refused says why, and writes nothing" with scenarios {
-  (arguments, message) = each(
-    ("-s none.svg -o out.png", "\"none.svg\": no such file or folder"),
-    ("-s bad.svg -o out.png", "bad.svg: line 1: <svg> is never closed"),
-    ("-s box.svg -o ./box.svg", "./box.svg is one of the inputs"),
+test "a run that's refused says why, and changes no file" with scenarios {
+  (arguments, exit_code, message) = each(
+    ("A -f font.ttf -s none.svg -o out.png", 2, "\"none.svg\": no such file or folder"),
+    ("A -f font.ttf -s bad.svg -o out.png", 2, "bad.svg: line 1: <svg> is never closed"),
+    ("A -f box.svg -s box.svg -o out.png", 2, "box.svg: it isn't a TrueType font"),
+    ("A -f font.ttf -s box.svg -o ./box.svg", 2, "./box.svg is one of the inputs"),
+    ("A -f font.ttf -s box.svg -o font.ttf", 2, "font.ttf is one of the inputs"),
+    ("AΩ -f font.ttf -s box.svg -o out.png", 2, "the font has no outline for Ω (U+03A9)"),
+    ("-f font.ttf -s box.svg -o out.png", 2, "the title has no letters"),
+    (
+      "A -f font.ttf -s box.svg -o out.png --margin 30",
+      1,
+      "the title doesn't fit: the silhouette has no room inside the margin",
+    ),
+    (
+      "A -f font.ttf -s strip.svg -o out.png",
+      1,
+      "the title doesn't fit: every layout has a band whose guides cross",
+    ),
   )
 
   with_tool(() => {
-    expect run_command(arguments) == CommandResult { exit_code: 2, stderr: "pour: {message}\n" }
+    expect run_command("{arguments} --dpi 20")
+      == CommandResult { exit_code, stderr: "pour: {message}\n" }
     expect read_file_bytes("out.png") is none
-    expect read_file_bytes("box.svg") == box.bytes
+    expect read_file_bytes("box.svg") == box.bytes and read_file_bytes("font.ttf") == sample_font
   })
 }

@@ -19,13 +19,13 @@ expect_text() {
   grep -qF -- "$2" "$1" || { echo "expected '$2' in $1, but got: $(cat "$1")"; exit 1; }
 }
 
-expect_exit 0 "$PROGRAM" -s "$examples/pear.svg" -o pear.png
+expect_exit 0 "$PROGRAM" A PEAR -f "$examples/sample.ttf" -s "$examples/pear.svg" -o pear.png
 expect_text pear.png IEND
 
-expect_exit 2 "$PROGRAM" -s missing.svg -o pear.png
+expect_exit 2 "$PROGRAM" A PEAR -f "$examples/sample.ttf" -s missing.svg -o pear.png
 expect_text err 'no such file or folder'
 
-expect_exit 3 "$PROGRAM" -s "$examples/pear.svg" -o missing/pear.png
+expect_exit 3 "$PROGRAM" A PEAR -f "$examples/sample.ttf" -s "$examples/pear.svg" -o missing/pear.png
 
 expect_exit 0 "$PROGRAM" --help
 expect_text out usage
