@@ -72,3 +72,16 @@ simd fn has_stray_ink(ink: [u8], silhouette: [u8]) -> Bool {
 
   false
 }
+
+// Shows black letters in a light gray silhouette, on white.
+pub fn preview(ink: Mask, silhouette: Mask) -> Mask {
+  require ink.pixels.size == silhouette.pixels.size
+
+  var picture = silhouette
+  for i, inked in ink.pixels {
+    paper = 255 - Int(silhouette.pixels[i]) / 5
+    picture.pixels[i] = u8(paper * (255 - Int(inked)) / 255)
+  }
+
+  picture
+}

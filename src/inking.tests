@@ -21,3 +21,8 @@ test "the faintest ink on a pixel that isn't wholly inside is stray" {
   expect has_stray_ink([0, 1], [255, 254])
   expect not has_stray_ink([0, 255], [0, 255])
 }
+
+test "a preview tells the page, the silhouette and the ink apart" {
+  ink = Mask { width: 3, height: 1, pixels: [0, 0, 255] }
+  expect preview(ink, Mask { ..ink, pixels: [0, 255, 255] }).pixels == [255, 204, 0]
+}

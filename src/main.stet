@@ -21,6 +21,7 @@ data Options {
   font: cli.File,        // the glyph outlines, as a TrueType font
   shape: cli.File,       // the silhouette, as an SVG file
   out: cli.File,         // where to write the mask, as a PNG file
+  preview: cli.File?,    // where to write a picture of the title in its silhouette
   width: Width = 150.0,  // the printed width of the SVG's page, in millimeters
   dpi: Dpi = 300,        // pixels per inch
   margin: Margin = 1.0,  // space to leave inside the silhouette, in millimeters
@@ -31,6 +32,7 @@ Options is cli.Cli {
   font as "-f --font TTF",
   shape as "-s --shape SVG",
   out as "-o --out PNG",
+  preview as "--preview PNG",
   width as "--width MM",
   margin as "--margin MM"
 }
@@ -86,14 +88,25 @@ fn pour(text: Title, silhouette: Mask, options: Options) -> Poured {
   }
 }
 
+fn save(path: Path, picture: Mask, dpi: Dpi) {
+  io.save(path, png.encode(picture, dpi)) catch e {
+    fail Failure { trouble: :write_failed, message: "{e}" }
+  }
+}
+
 fn run(options: Options) {
   check_output(options.out, options)
+  if options.preview is some(preview) { check_output(preview, options) }
   text = read_title(options)
   silhouette = read_silhouette(options)
   poured = pour(text, silhouette, options)
-  io.save(options.out.path(), png.encode(poured.ink, options.dpi)) catch e {
-    fail Failure { trouble: :write_failed, message: "{e}" }
+
+  // The mask goes last, so that it's what's left if both options name one file.
+  if options.preview is some(preview) {
+    save(preview.path(), inking.preview(poured.ink, silhouette), options.dpi)
   }
+
+  save(options.out.path(), poured.ink, options.dpi)
 }
 
 fn main() -> u8 {

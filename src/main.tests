@@ -32,6 +32,7 @@ test "a run that's refused says why, and changes no file" with scenarios {
     ("A -f box.svg -s box.svg -o out.png", 2, "box.svg: it isn't a TrueType font"),
     ("A -f font.ttf -s box.svg -o ./box.svg", 2, "./box.svg is one of the inputs"),
     ("A -f font.ttf -s box.svg -o font.ttf", 2, "font.ttf is one of the inputs"),
+    ("A -f font.ttf -s box.svg -o out.png --preview box.svg", 2, "box.svg is one of the inputs"),
     ("AΩ -f font.ttf -s box.svg -o out.png", 2, "the font has no outline for Ω (U+03A9)"),
     ("-f font.ttf -s box.svg -o out.png", 2, "the title has no letters"),
     (
