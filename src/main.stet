@@ -1,4 +1,4 @@
-// The command: reads the files, pours the title, and writes the mask.
+// The command: reads the files, pours the title, and writes the mask and the report.
 import cli
 import io
 import system
@@ -9,6 +9,7 @@ import ./mask { Mask }
 import ./page
 import ./png { Dpi }
 import ./pouring { NoFit, Poured }
+import ./report
 import ./svg
 import ./title { BadTitle, Title }
 
@@ -47,13 +48,13 @@ data Failure { trouble: Trouble, message: Text }
 
 fn bad_input(message: Str) -> Failure { Failure { trouble: :bad_input, message } }
 
-fn check_output(output: cli.File, options: Options) {
-  is_input = (io.is_same_file(output.path(), options.font.path())
-      or io.is_same_file(output.path(), options.shape.path())) catch e {
+fn check_output(output: Path, options: Options) {
+  is_input = (io.is_same_file(output, options.font.path())
+      or io.is_same_file(output, options.shape.path())) catch e {
     fail bad_input("{e}")
   }
 
-  if is_input { fail bad_input("{output.text()} is one of the inputs") }
+  if is_input { fail bad_input("{output} is one of the inputs") }
 }
 
 fn read_title(options: Options) -> Title {
@@ -95,8 +96,8 @@ fn save(path: Path, picture: Mask, dpi: Dpi) {
 }
 
 fn run(options: Options) {
-  check_output(options.out, options)
-  if options.preview is some(preview) { check_output(preview, options) }
+  check_output(options.out.path(), options)
+  if options.preview is some(preview) { check_output(preview.path(), options) }
   text = read_title(options)
   silhouette = read_silhouette(options)
   poured = pour(text, silhouette, options)
@@ -107,6 +108,9 @@ fn run(options: Options) {
   }
 
   save(options.out.path(), poured.ink, options.dpi)
+  io.write_stdout(report.describe(text, poured, options.dpi)) catch e {
+    fail Failure { trouble: :write_failed, message: "the report is incomplete: {e}" }
+  }
 }
 
 fn main() -> u8 {

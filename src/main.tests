@@ -16,10 +16,28 @@ fn with_tool(scene: fn()) {
   scenarios.run(main, autostart: false, files: files, scene)
 }
 
-test "the mask is written at its printed size" with scenarios {
+// The line is 22.8 pixels high, and the font's bars are 291 of its 1,493 units: 4.4 pixels.
+const hill_report = """
+  Mask: 90 x 30 pixels, 25.4 x 8.5 mm at 90 dpi
+  Worst letter: L on line 1, with a distortion of 1.13
+  Bands: 9 tried, 0 rejected as their guides cross
+
+  line  distortion  words
+     1        1.13  HILL
+
+  Thinnest strokes:
+    mm  points  pixels  letter  line  x mm  y mm
+  1.23    3.50     4.4       H     1   3.4   4.1
+  1.23    3.50     4.4       L     1  14.9   6.8
+  1.23    3.50     4.4       L     1  21.1   6.8
+  1.84    5.22     6.5       I     1  10.2   1.1
+
+  """
+
+test "the mask is written at its printed size, and the report is printed" with scenarios {
   with_tool(() => {
-    expect run_command("HILL -f font.ttf -s box.svg -o out.png --width 25.4 --dpi 90").exit_code
-      == 0
+    expect run_command("HILL -f font.ttf -s box.svg -o out.png --width 25.4 --dpi 90")
+      == CommandResult { stdout: hill_report }
     file = read_file_bytes("out.png") else []
     expect (file.be32(16), file.be32(20)) == (90, 30)
   })
