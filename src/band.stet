@@ -26,6 +26,7 @@ fn Guide.hull(self, span: Int) -> [Point; 3] {
 pub type Band {
   pub readonly upper: Guide,
   pub readonly lower: Guide,
+  pub readonly area: F64,
   pace: Spline,
   stations: List<Station>,
 }
@@ -45,7 +46,8 @@ pub fn Band.between(take upper: Guide, take lower: Guide) -> Band? {
   if guides_cross(upper, lower) { return none }
   pace = even_pace(upper, lower)
   stations = measure(upper, lower, pace)
-  Band { upper, lower, pace, stations }
+  area = stations.sum(station => station.area.sum() / 2.0) / F64(stations.size)
+  Band { upper, lower, area, pace, stations }
 }
 
 // Whether the guides may cross or touch anywhere, or a rung may cross another.

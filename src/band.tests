@@ -19,6 +19,7 @@ test "a line's corners go to the ends of the guides" {
 
 test "resizing is no distortion, but stretching, squeezing and slanting are" {
   flat = band_between(straight(0.0, 40.0, 0.0, 0.0), straight(0.0, 40.0, 10.0, 10.0))
+  expect flat.area.is_near(400.0, 1e-6)
   expect flat.distortion(box(0.0, 4.0), box(1.0, 2.0)).is_near(1.0, 1e-6)
   expect flat.distortion(box(0.0, 2.0), box(1.0, 2.0)).is_near(2.0, 1e-6)
   expect flat.distortion(box(0.0, 12.0), box(1.0, 2.0)).is_near(3.0, 1e-6)

@@ -33,7 +33,7 @@ pub fn fit(space: Room, slice: fn(Int) -> Run) -> Fit {
 
   height = runs.sum(run => run.height() * run.height()) / runs.sum(run => run.height())
   (first, last) = tall_stretch(runs, least_height * height)
-  reach = min(corner_reach * height, F64(last - first) / 4.0).to_int_clamped()
+  reach = min(corner_reach * height, F64(last - first) / 6.0).to_int_clamped()
   var left = choose_end(runs, first, 1, reach, height)
   var right = choose_end(runs, last, -1, reach, height)
   spans = (F64(last - first) / (span_width * height)).ceil().to_int_clamped(2)

@@ -3,7 +3,7 @@ import parallel
 import ./band { Band }
 import ./breaks { Choice }
 import ./dividers { Bend, Dividers }
-import ./fitting
+import ./fitting { Fit }
 import ./geometry { Bounds }
 import ./room { Room, Run }
 import ./title { Title, Word }
@@ -14,9 +14,22 @@ const bend_amounts = [0.25, 0.55, 0.9]
 // The gap between lines, in proportion to the height of a typical line.
 const line_gap = 0.07
 
-// A line's share of the room stays within this factor of its share of the title. Otherwise the
-// least distorted place for a word could be a sliver that's too small to read.
-const size_range = 3.0
+// What a line has to meet for its layout to be tried. Otherwise the least distorted place for a
+// word could be a sliver in a whale's tail, with the back left empty.
+// - `least_fill` is how much of its slices its band covers.
+// - `size_range` is how far its share of the room may be from its share of the title, as a factor.
+//
+// Each standard allows all that the one above does. The search stops at the first whose best layout
+// is good enough.
+table Standard | least_fill: F64 | size_range: F64 | good_enough: F64 {
+  snug         | 0.75            | 2.5             | 3.5
+  fair         | 0.65            | 3.0             | 4.5
+  loose        | 0.5             | 4.0             | 1e300
+  anything     | 0.0             | 1e300           | 1e300
+}
+
+// The first and last lines may leave this much more of the room empty, for a stem or a tip.
+const tip_allowance = 0.02
 
 // The words `first_word..end_word`, whose bounds in the title are mapped onto the band.
 pub data Line { first_word: Size, end_word: Size, bounds: Bounds, band: Band }
@@ -33,12 +46,22 @@ pub fn search(text: Title, space: Room, slices: Size) -> Search {
     return Search { best: none, bands_tried: 0, bands_crossed: 0 }
   }
 
+  spans = word_spans(text.words)
+  inset = half_gap(spans[0][text.words.size - 1], space)
   bends = bend_amounts.flat_map(top => bend_amounts.map(bottom => Bend { top, bottom }))
-  trials = parallel.map(bends, bend => search_bend(text, space, bend, slices))
+  tables = parallel.map(bends, bend => fit_bands(space, bend, slices, inset))
+
+  var best: Layout? = none
+  for standard in Standard.all {
+    layouts = parallel.map(tables, bands => best_layout(text, spans, bands, standard))
+    best = least_distorted(layouts.filter_map(layout => layout))
+    if best is some(found) and found.worst <= standard.good_enough { break }
+  }
+
   Search {
-    best: least_distorted(trials.filter_map(trial => trial.best)),
-    bands_tried: trials.sum(trial => trial.bands_tried),
-    bands_crossed: trials.sum(trial => trial.bands_crossed),
+    best,
+    bands_tried: tables.sum(bands => bands.count(fit => fit is not :no_room)),
+    bands_crossed: tables.sum(bands => bands.count(fit => fit is :guides_cross)),
   }
 }
 
@@ -58,14 +81,20 @@ fn least_distorted(layouts: [Layout]) -> Layout? {
   layouts[best]
 }
 
-fn search_bend(text: Title, space: Room, bend: Bend, slices: Size) -> Search {
-  spans = word_spans(text.words)
-  whole = spans[0][text.words.size - 1]
-  bands = fit_bands(space, Dividers(space, bend, slices), slices, half_gap(whole, space))
-  plan = breaks.choose(text.words.size, slices, (choice, limit) => {
-    :fitted(band) = bands[choice.upper][choice.lower - choice.upper - 1] else return F64.infinity()
-    line = spans[choice.first_word][choice.end_word - choice.first_word - 1]
-    if not is_fair_share(choice, slices, line.width() / whole.width()) { return F64.infinity() }
+// Returns the best layout with one set of dividers.
+fn best_layout(text: Title, spans: [List<Bounds>], bands: Bands, standard: Standard) -> Layout? {
+  title_width = spans[0][text.words.size - 1].width()
+  plan = try breaks.choose(text.words.size, bands.slices(), (choice, limit) => {
+    :fitted(band) = bands.at(choice) else return F64.infinity()
+    line = span_of(spans, choice)
+    if not standard.allows(
+      choice,
+      bands.slices(),
+      band.area / bands.room_area,
+      line.width() / title_width,
+    ) {
+      return F64.infinity()
+    }
 
     var worst = 0.0
     for letter in text.letters_in(choice.first_word, choice.end_word) {
@@ -76,18 +105,30 @@ fn search_bend(text: Title, space: Room, bend: Bend, slices: Size) -> Search {
     worst
   })
 
-  Search {
-    best: plan.map(found => Layout {
-      lines: found.choices.map(choice => {
-        Choice { first_word, end_word, upper, lower } = choice
-        :fitted(band) = bands[upper][lower - upper - 1] else panic("a plan only uses fitted bands")
-        Line { first_word, end_word, bounds: spans[first_word][end_word - first_word - 1], band }
-      }),
-      worst: found.worst,
-    }),
-    bands_tried: bands.sum(row => row.count(fit => fit is not :no_room)),
-    bands_crossed: bands.sum(row => row.count(fit => fit is :guides_cross)),
-  }
+  lines = plan.choices.map(choice => {
+    :fitted(band) = bands.at(choice) else panic("a plan only uses fitted bands")
+    Line {
+      first_word: choice.first_word,
+      end_word: choice.end_word,
+      bounds: span_of(spans, choice),
+      band,
+    }
+  })
+
+  Layout { lines, worst: plan.worst }
+}
+
+fn Standard.allows(
+  self,
+  choice: Choice,
+  slices: Size,
+  share_of_room: F64,
+  share_of_title: F64,
+) -> Bool {
+  tips = Int(choice.upper == 0) + Int(choice.lower == slices)
+  offered = F64(choice.lower - choice.upper) / F64(slices) - F64(tips) * tip_allowance
+  share_of_room >= @least_fill * offered
+    and share_of_title / @size_range <= share_of_room <= share_of_title * @size_range
 }
 
 // Item j of row i has the bounds of the words from i to i + j.
@@ -103,22 +144,34 @@ fn word_spans(words: [Word]) -> List<List<Bounds>> {
   })
 }
 
-// Item j of row i is for the slices from i to i + j.
-fn fit_bands(space: Room, cuts: Dividers, slices: Size, inset: F64) -> List<List<fitting.Fit>> {
-  parallel.filled_by(slices, upper => List.filled_by(slices - upper, extra => {
+fn span_of(spans: [List<Bounds>], choice: Choice) -> Bounds {
+  spans[choice.first_word][choice.end_word - choice.first_word - 1]
+}
+
+// The band between each pair of dividers. Item j of row i is for the slices from i to i + j.
+data Bands { rows: List<List<Fit>>, room_area: F64 }
+
+fn Bands.slices(self) -> Size { @rows.size }
+
+fn Bands.at(self, choice: Choice) -> read Fit {
+  @rows[choice.upper][choice.lower - choice.upper - 1]
+}
+
+fn Bands.count(self, test: fn(Fit) -> Bool) -> Int { @rows.sum(row => row.count(test)) }
+
+fn fit_bands(space: Room, bend: Bend, slices: Size, inset: F64) -> Bands {
+  cuts = Dividers(space, bend, slices)
+  rows = parallel.filled_by(slices, upper => List.filled_by(slices - upper, extra => {
     fitting.fit(space, x => {
       run = cuts.between(upper, upper + extra + 1, x)
       Run { top: run.top + inset, bottom: run.bottom - inset }
     })
   }))
+
+  Bands { rows, room_area: space.area() }
 }
 
 // A typical line is as tall as the whole title would be, in one line with the room's area.
 fn half_gap(whole: Bounds, space: Room) -> F64 {
   line_gap * (space.area() * whole.height() / whole.width()).sqrt() / 2.0
-}
-
-fn is_fair_share(choice: Choice, slices: Size, share_of_title: F64) -> Bool {
-  share_of_room = F64(choice.lower - choice.upper) / F64(slices)
-  share_of_title / size_range <= share_of_room <= share_of_title * size_range
 }

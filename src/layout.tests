@@ -33,3 +33,16 @@ test "a layout's score is that of its worst letter" {
 test "nothing fits where there's no room" {
   expect search(title_of("A"), room_in("<rect width='100' height='2'/>"), 6).best is none
 }
+
+test "no word is tucked away in a tail" {
+  whale = "<ellipse cx='40' cy='55' rx='40' ry='22'/><rect x='78' y='10' width='20' height='9'/>"
+  space = room_in(whale)
+  found = search(title_of("Twenty Thousand Leagues"), space, 12).best else panic("it fits")
+  expect found.lines.all(line => line.band.upper.right < 80.0)
+  expect found.lines.sum(line => line.band.area) > 0.65 * space.area()
+}
+
+test "a silhouette that can't be filled still gets its title" {
+  bars = "<path d='M0 0h20v99H0Z M26 0h20v99H26Z M52 0h20v99H52Z M78 0h20v99H78Z'/>"
+  expect laid_out("IN A BAR", bars).worst < 3.0
+}
