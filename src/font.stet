@@ -2,12 +2,14 @@
 must not panic
 
 import ./font_bytes { BadFont, Uint16, between, from, u16_at, u32_at }
+import ./kerning { Kerning }
 
 pub type GlyphId = Uint16
 
 // Each slice is a table of the font, or a part of one.
 pub type Font {
   pub readonly units_per_em: Uint16,
+  pub readonly kerning: Kerning,
   characters: [u8],
   metrics: [u8],
   metric_count: Uint16,
@@ -23,6 +25,7 @@ pub fn parse(file: [u8]) -> Font {
   head = required_table(file, "head")
   Font {
     units_per_em: u16_at(head, 18),
+    kerning: kerning.parse(find_table(file, "GPOS") else [], find_table(file, "kern") else []),
     characters: unicode_map(required_table(file, "cmap")),
     metrics: required_table(file, "hmtx"),
     metric_count: u16_at(required_table(file, "hhea"), 34),

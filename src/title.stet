@@ -1,7 +1,7 @@
 // Sets a title's letters along one straight baseline, in the font's units. A line of the title is
 // then just a stretch of that.
 import unicode
-import ./font { Font }
+import ./font { Font, GlyphId }
 import ./geometry { Bounds, Curve, Transform, point }
 import ./glyph
 
@@ -52,7 +52,7 @@ fn typeset(characters: [Char], source: Font) -> Title {
   }
 
   space = space_width(source)
-  var letters = List<Letter>(), words = List<Word>(), x = 0.0
+  var letters = List<Letter>(), words = List<Word>(), x = 0.0, previous: GlyphId? = none
 
   // What has come since the last letter.
   var is_spaced = false, starts_word = true
@@ -65,7 +65,12 @@ fn typeset(characters: [Char], source: Font) -> Title {
 
     if needs_shaping(c) { fail BadTitle.needs_shaping(c) }
     id = source.glyph_for(c) else fail BadTitle.missing(c)
-    if is_spaced { x += space }
+    if is_spaced {
+      x += space
+    } else if previous is some(left) {
+      x += source.kerning.between(left, id)
+    }
+
     shift = Transform { origin: point(x, 0.0) }
     outline = glyph.outline(source, id).map(curve => curve.transformed(shift))
     bounds = geometry.bounds_of(outline)
@@ -83,6 +88,7 @@ fn typeset(characters: [Char], source: Font) -> Title {
     word.bounds = word.bounds.join(bounds)
 
     x += F64(source.advance(id))
+    previous = id
     (is_spaced, starts_word) = (false, false)
   }
 

@@ -26,3 +26,8 @@ test "a title that can't be set in full is refused" {
   expect sample("AΩ") fails BadTitle.missing('Ω')
   expect sample("Aא") fails BadTitle.needs_shaping('א')
 }
+
+test "a pair is kerned, but not across a space" {
+  expect sample("AV").letters[1].bounds.low.x == 1585.0 - 139.0 + 10.0
+  expect sample("A V").letters[1].bounds.low.x == 1585.0 + 713.0 + 10.0
+}
