@@ -12,6 +12,9 @@ const least_height = 0.5  // A band ends where it would be any lower.
 const corner_reach = 0.5  // A corner is within this distance of there.
 const span_width = 0.6
 
+// In cells. A guide is only tested once in each column, so it mustn't wiggle faster than that.
+const narrowest_span = 4.0
+
 // These are slopes.
 const steepest_guide = 0.6
 const steepest_lean = 0.35
@@ -36,7 +39,7 @@ pub fn fit(space: Room, slice: fn(Int) -> Run) -> Fit {
   reach = min(corner_reach * height, F64(last - first) / 6.0).to_int_clamped()
   var left = choose_end(runs, first, 1, reach, height)
   var right = choose_end(runs, last, -1, reach, height)
-  spans = (F64(last - first) / (span_width * height)).ceil().to_int_clamped(2)
+  spans = (F64(last - first) / max(span_width * height, narrowest_span)).ceil().to_int_clamped(2)
 
   // Smoothing moves the corners, which may swing an end's rung out of the corridor. Each time that
   // it does, that end is stood more upright, and an upright one is always inside.

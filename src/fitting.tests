@@ -39,6 +39,10 @@ test "a steep, thin corridor is rejected, since smoothing makes its guides cross
   expect fit(room_in(strip), _ => Run { top: 0.0, bottom: 100.0 }) is :guides_cross
 }
 
+test "a hair-thin slice doesn't get a span for each of its heights" {
+  expect band_in(square, 20.0, 20.001).upper.heights.spans() == 25
+}
+
 data Spot { x: u8, y: u8 }
 type Spots = List<Spot> where 3 <= it.size <= 9
 
