@@ -14,26 +14,26 @@ pub data Plan { choices: List<Choice>, worst: F64 }
 // `total` adds up the distortion of each line, once for each of its slices.
 data Route { worst: F64, total: F64, last: Choice? }
 
+// Returns the best plan, unless it has a line that's over the ceiling.
+//
 // `distortion(choice, limit)` gives that of the line's worst letter, or infinity if the line can't
 // be set there. To save time, it may return any other number over the limit in place of one that
 // is.
-pub fn choose(words: Size, slices: Size, distortion: fn(Choice, F64) -> F64) -> Plan? {
-  require words > 0, slices > 0
+pub fn choose(
+  words: Size,
+  slices: Size,
+  ceiling: F64,
+  distortion: fn(Choice, F64) -> F64,
+) -> Plan? {
+  require words > 0, slices > 0, ceiling.is_finite()
 
-  // A low ceiling rules out most lines at their first letter, so those are tried first.
-  for ceiling in [2.0, 4.0, F64.max_value()] {
-    best = sweep(words, slices, 0.0, ceiling, distortion) else continue
+  best = try sweep(words, slices, 0.0, ceiling, distortion)
 
-    // Many layouts may share the worst line. With that as the floor they tie, and the totals
-    // decide.
-    return sweep(words, slices, best.worst, best.worst, distortion)
-  }
-
-  none
+  // Many layouts may share the worst line. With that as the floor they tie, and the totals decide.
+  sweep(words, slices, best.worst, best.worst, distortion)
 }
 
-// Returns the best plan with no line over the ceiling. A line under the floor counts as being at
-// it.
+// A line that's under the floor counts as being at it.
 fn sweep(
   words: Size,
   slices: Size,
@@ -44,10 +44,12 @@ fn sweep(
   // `routes[level][count]` is the best way to set that many words above that divider.
   var routes = List.filled(slices + 1, List.filled(words + 1, no_route))
   routes[0][0] = Route { worst: floor, total: 0.0, last: none }
-  for upper in 0..slices {
-    for first_word in 0..words {
-      before = routes[upper][first_word] else continue
-      for lower in upper + 1..=slices {
+  for lower in 1..=slices {
+    // Thin bands come first, since in a long title they soon set a limit that rules out the rest.
+    for upper in reverse 0..lower {
+      for first_word in 0..words {
+        before = routes[upper][first_word] else continue
+
         // The words and the slices have to run out together.
         (least, most) = if lower == slices { (words, words) } else { (first_word + 1, words - 1) }
         for end_word in least..=most {

@@ -39,9 +39,16 @@ test "no layout has a better worst line, or the same one and a better total" (
   words: Count,
   slices: Count,
   seed: u16,
+  ceiling: Count?,
 ) {
-  layouts = all_layouts(0, words, 0, slices).filter(layout => score(seed, layout).0.is_finite())
-  found = choose(words, slices, (choice, limit) => min(made_up(seed, choice), limit + 0.1 + limit))
+  highest = if ceiling is some(count) { F64(count) } else { F64.max_value() }
+  layouts = all_layouts(0, words, 0, slices).filter(layout => score(seed, layout).0 <= highest)
+  found = choose(
+    words,
+    slices,
+    highest,
+    (choice, limit) => min(made_up(seed, choice), limit + 0.1 + limit),
+  )
   expect (found is none) == layouts.is_empty()
 
   plan = found else return
@@ -55,7 +62,7 @@ test "no layout has a better worst line, or the same one and a better total" (
 }
 
 test "two fair lines beat a perfect one and a bad one" {
-  plan = choose(2, 3, (choice, _) => match (choice.upper, choice.lower) {
+  plan = choose(2, 3, 10.0, (choice, _) => match (choice.upper, choice.lower) {
     (0, 1) => 1.0
     (1, 3) => 1.6
     (0, 2) | (2, 3) => 1.5

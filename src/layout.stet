@@ -28,6 +28,10 @@ table Standard | least_fill: F64 | size_range: F64 | good_enough: F64 {
   anything     | 0.0             | 1e300           | 1e300
 }
 
+// A low ceiling on distortion rules out most lines at their first letter, so the search raises it
+// in steps. This only saves time, and doesn't change which layout wins.
+const ceilings = [2.5, 3.5, 4.5, 6.0, 9.0, 15.0, 1e300]
+
 // The first and last lines may leave this much more of the room empty, for a stem or a tip.
 const tip_allowance = 0.02
 
@@ -51,18 +55,26 @@ pub fn search(text: Title, space: Room, slices: Size) -> Search {
   bends = bend_amounts.flat_map(top => bend_amounts.map(bottom => Bend { top, bottom }))
   tables = parallel.map(bends, bend => fit_bands(space, bend, slices, inset))
 
-  var best: Layout? = none
-  for standard in Standard.all {
-    layouts = parallel.map(tables, bands => best_layout(text, spans, bands, standard))
-    best = least_distorted(layouts.filter_map(layout => layout))
-    if best is some(found) and found.worst <= standard.good_enough { break }
-  }
-
   Search {
-    best,
+    best: best_of_all(text, spans, tables),
     bands_tried: tables.sum(bands => bands.count(fit => fit is not :no_room)),
     bands_crossed: tables.sum(bands => bands.count(fit => fit is :guides_cross)),
   }
+}
+
+fn best_of_all(text: Title, spans: [List<Bounds>], tables: [Bands]) -> Layout? {
+  for standard in Standard.all {
+    for ceiling in ceilings {
+      layouts = parallel.map(tables, bands => {
+        best_layout(text, spans, bands, standard, min(ceiling, standard.good_enough))
+      })
+
+      if least_distorted(layouts.filter_map(layout => layout)) is some(best) { return best }
+      if ceiling >= standard.good_enough { break }
+    }
+  }
+
+  none
 }
 
 fn least_distorted(layouts: [Layout]) -> Layout? {
@@ -82,9 +94,15 @@ fn least_distorted(layouts: [Layout]) -> Layout? {
 }
 
 // Returns the best layout with one set of dividers.
-fn best_layout(text: Title, spans: [List<Bounds>], bands: Bands, standard: Standard) -> Layout? {
+fn best_layout(
+  text: Title,
+  spans: [List<Bounds>],
+  bands: Bands,
+  standard: Standard,
+  ceiling: F64,
+) -> Layout? {
   title_width = spans[0][text.words.size - 1].width()
-  plan = try breaks.choose(text.words.size, bands.slices(), (choice, limit) => {
+  plan = try breaks.choose(text.words.size, bands.slices(), ceiling, (choice, limit) => {
     :fitted(band) = bands.at(choice) else return F64.infinity()
     line = span_of(spans, choice)
     if not standard.allows(
@@ -96,10 +114,12 @@ fn best_layout(text: Title, spans: [List<Bounds>], bands: Bands, standard: Stand
       return F64.infinity()
     }
 
-    var worst = 0.0
-    for letter in text.letters_in(choice.first_word, choice.end_word) {
-      worst = max(worst, band.distortion(line, letter.bounds))
+    // The worst letter is usually at one end or the other.
+    letters = text.letters_in(choice.first_word, choice.end_word)
+    var worst = band.distortion(line, letters[letters.size - 1].bounds)
+    for letter in letters[..letters.size - 1] {
       if worst > limit { break }
+      worst = max(worst, band.distortion(line, letter.bounds))
     }
 
     worst
