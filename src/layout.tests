@@ -1,3 +1,4 @@
+import ./geometry
 import ./helpers { disk, room_in, square, title_of }
 
 fn laid_out(text: Str, figures: Str) -> Layout {
@@ -45,4 +46,52 @@ test "no word is tucked away in a tail" {
 test "a silhouette that can't be filled still gets its title" {
   bars = "<path d='M0 0h20v99H0Z M26 0h20v99H26Z M52 0h20v99H52Z M78 0h20v99H78Z'/>"
   expect laid_out("IN A BAR", bars).worst < 3.0
+}
+
+// The least worst distortion of any way to set the remaining words, with no shortcuts.
+fn least_worst(
+  text: Title,
+  bands: Bands,
+  standard: Standard,
+  first_word: Size,
+  upper: Size,
+) -> F64 {
+  if first_word == text.words.size and upper == bands.slices() { return 1.0 }
+
+  whole = geometry.bounds_of(text.letters.flat_map(letter => letter.outline))
+  var least = F64.infinity()
+  for end_word in first_word + 1..=text.words.size {
+    letters = text.letters_in(first_word, end_word)
+    line = geometry.bounds_of(letters.flat_map(letter => letter.outline))
+    for lower in upper + 1..=bands.slices() {
+      choice = Choice { first_word, end_word, upper, lower }
+      :fitted(band) = bands.at(choice) else continue
+      share = band.area / bands.room_area
+      if not standard.allows(choice, bands.slices(), share, line.width() / whole.width()) {
+        continue
+      }
+
+      var worst = least_worst(text, bands, standard, end_word, lower)
+      for letter in letters { worst = max(worst, band.distortion(line, letter.bounds)) }
+      least = min(least, worst)
+    }
+  }
+
+  least
+}
+
+test "the winner is as good as the best of a full list of the layouts tried" {
+  text = title_of(each("A Tale of Two", "WHALE WATCHING IN", "I I"))
+  space = room_in(each(disk, "<path d='M0 99L50 0L99 99Z'/>", "<path d='M0 0H99V20L0 50Z'/>"))
+  tables = bend_amounts.map(top => fit_bands(space, Bend { top, bottom: 0.5 }, 6, 0.5))
+  found = best_of_all(text, word_spans(text.words), tables) else panic("it fits")
+  for standard in Standard.all {
+    var least = F64.infinity()
+    for bands in tables { least = min(least, least_worst(text, bands, standard, 0, 0)) }
+    expect found.worst <= least
+    if least <= standard.good_enough {
+      expect found.worst == least
+      break
+    }
+  }
 }

@@ -1,0 +1,14 @@
+#!/bin/sh
+# Pours a very long title, and makes the widest mask that's allowed.
+set -eu
+examples=$(dirname "$0")/../examples
+
+title=$(for _ in $(seq 20); do printf 'It was the best of times, it was the worst. '; done)
+"$PROGRAM" "$title" -f "$examples/sample.ttf" -s "$examples/pear.svg" -o long.png --dpi 1200 > report
+poured=$(sed -n '/^line /,/^$/p' report | sed '1d; $d; s/^ *[0-9]* *[0-9.]* *//' | tr '\n' ' ')
+[ "$poured" = "$title" ]
+
+echo '<svg><ellipse rx="200" ry="10"/></svg>' > banner.svg
+"$PROGRAM" THE LONGEST BANNER IN TOWN -f "$examples/sample.ttf" -s banner.svg -o wide.png \
+  --width 25.4 --dpi 65535 --margin 0 > report
+grep -q '^Mask: 65535 x 3277 pixels' report
