@@ -13,6 +13,10 @@ import ./report
 import ./svg
 import ./title { BadTitle, Title }
 
+// Nothing is written until the whole title has been inked and checked, and nothing else is changed.
+claim before io.save(_, _, _) { inking.draw returned _ }
+claim never uses files except [files.read, io.save]
+
 type Width = F64 where it > 0.0, "must be more than 0"
 type Margin = F64 where it >= 0.0, "can't be negative"
 
