@@ -20,8 +20,13 @@ data Context {
   transform: Transform = Transform {},
   rule: FillRule = :nonzero,
   is_filled: Bool = true,
+  is_fill_clear: Bool = false,
   is_visible: Bool = true,
   is_drawn: Bool = true,
+}
+
+fn Context.shows_fill(self) -> Bool {
+  @is_drawn and @is_visible and @is_filled and not @is_fill_clear
 }
 
 const containers: List<Text> = ["svg", "g", "a"]
@@ -29,7 +34,9 @@ const figures: List<Text> = ["path", "polygon", "polyline", "rect", "circle", "e
 const unsupported: List<Text> = ["svg", "use", "text", "image", "switch", "foreignObject"]
 
 // A style sheet is ignored unless it has one of these words, which may change what's filled.
-const shaping_words: List<Text> = ["none", "evenodd", "hidden", "clip-path", "mask", "transform"]
+const shaping_words: List<Text> = [
+  "none", "transparent", "opacity", "hidden", "evenodd", "clip-path", "mask", "transform",
+]
 
 pub fn parse(text: Str) -> Silhouette {
   tags = xml_tags.parse(text) catch e { fail at_line(e.line, e.message) }
@@ -50,7 +57,7 @@ pub fn parse(text: Str) -> Silhouette {
       }
 
       context = enter(open.last() else Context {}, tag, index == 0)
-      if context.is_drawn and context.is_visible and context.is_filled {
+      if context.shows_fill() {
         outline = outline_of(tag).map(curve => curve.transformed(context.transform))
         if not outline.is_empty() { shapes.push(Shape { outline, rule: context.rule }) }
       }
@@ -92,14 +99,15 @@ fn view_of(root: Tag) -> Bounds? {
 fn enter(outer: Context, tag: Tag, is_root: Bool) -> Context {
   hidden = Context { is_drawn: false }
   if not outer.is_drawn or property(tag, "display") == "none" { return hidden }
+  if property(tag, "opacity") is some(opacity) and is_zero(opacity) { return hidden }
   if not is_root and unsupported.has(tag.name) {
     fail BadSvg { message: "this isn't supported, so convert it to a path" }
   }
 
   if not containers.has(tag.name) and not figures.has(tag.name) { return hidden }
-  for name in ["clip-path", "mask"] {
+  for name in ["clip-path", "mask", "transform-origin"] {
     if property(tag, name) is some(value) and value != "none" {
-      fail BadSvg { message: "{name} isn't supported, so cut the shape itself" }
+      fail BadSvg { message: "{name} isn't supported, so apply it to the shape itself" }
     }
   }
 
@@ -108,7 +116,11 @@ fn enter(outer: Context, tag: Tag, is_root: Bool) -> Context {
     context.transform = outer.transform.after(svg_path.parse_transform(text))
   }
 
-  if property(tag, "fill") is some(fill) { context.is_filled = fill != "none" }
+  if property(tag, "fill") is some(fill) {
+    context.is_filled = fill != "none" and fill != "transparent"
+  }
+
+  if property(tag, "fill-opacity") is some(opacity) { context.is_fill_clear = is_zero(opacity) }
   if property(tag, "visibility") is some(word) { context.is_visible = word == "visible" }
   if property(tag, "fill-rule") is some(rule) {
     context.rule = if rule == "evenodd" { :even_odd } else { :nonzero }
@@ -116,6 +128,8 @@ fn enter(outer: Context, tag: Tag, is_root: Bool) -> Context {
 
   context
 }
+
+fn is_zero(opacity: Str) -> Bool { opacity.trim_suffix("%").to_float() == 0.0 }
 
 // The style attribute comes before an attribute of the property's own name.
 fn property(tag: Tag, name: Str) -> Str? {

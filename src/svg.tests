@@ -28,6 +28,9 @@ test "only what's filled and shown counts" {
     "<defs>{square}<use/></defs>",
     "<g fill='none'>{square}</g>",
     "<g fill='red' style='stroke: red; fill: none'>{square}</g>",
+    "<g fill='transparent'>{square}</g>",
+    "<g opacity='0'>{square}</g>",
+    "<g style='fill-opacity: 0%'>{square}</g>",
     "<g display='none'>{square}<text/></g>",
     "<g visibility='hidden'>{square}</g>",
     "<style>.a \{ fill: red }</style>",
@@ -45,7 +48,7 @@ test "what can't be understood is refused" {
   (body, message) = each(
     ("", "it has no filled shape"),
     ("<use href='#a'/>", "line 2: <use>: this isn't supported, so convert it to a path"),
-    ("<g mask='url(#a)'/>", "line 2: <g>: mask isn't supported, so cut the shape itself"),
+    ("<g mask='url(#a)'/>", "line 2: <g>: mask isn't supported, so apply it to the shape itself"),
     ("<circle r='50%'/>", "line 2: <circle>: r has to be a plain number"),
     ("<path d='M1'/>", "line 2: <path>: expected a number"),
     ("<g>", "line 2: </svg> doesn't close the open element"),
