@@ -8,7 +8,12 @@ SPEC.md is a short brief, so these were decided without the owner.
 - **What is distortion?** The most that a letter is stretched, anywhere and in any direction,
   divided by the least. A letter that's only moved, turned or resized scores 1.
 - **How full is "filled"?** A small, straight title would always be the least distorted. So every
-  layout that's tried shares out the whole silhouette among its lines.
+  layout that's tried shares out the whole silhouette among its lines. At first each line has to
+  cover three quarters of its share, and be near the others in size. That's relaxed in steps, only
+  while the best layout is badly distorted or there's none (`Standard` in src/layout.stet).
+- **Are more fonts and scripts needed?** Fonts with PostScript outlines (most .otf files) and font
+  collections are refused. So are letters of scripts that run from right to left or reorder their
+  letters, such as Arabic, Hebrew and Devanagari, since they'd come out in the wrong order.
 
 ## Rules that must always hold
 1. Every letter of my title appears once, in reading order.
@@ -18,3 +23,25 @@ SPEC.md is a short brief, so these were decided without the owner.
 5. Bent curves look smooth at the resolution that I asked for.
 6. The stroke widths in the report are those of the letters in the mask.
 7. A run that's refused writes no mask, and no run overwrites my font or my silhouette.
+
+## Other rules
+- The silhouette is everything that the SVG fills, in any color, white included. Outlines' strokes
+  don't count. Make a hole with a path, and not by covering it with another shape.
+- An SVG is refused if it shows text, images, `<use>` or a nested `<svg>`, clips or masks a shape, or
+  has a style sheet that may change what's filled.
+- The page is the SVG's viewBox, or the shapes' bounds if it has none. The mask can be up to 65,535
+  pixels on each side, and takes a little over 2 bytes of memory for each pixel.
+- Lines run from left to right, and break only at spaces. A no-break space keeps two words together,
+  and any run of spaces is one space.
+- Pairs are kerned, but there are no ligatures. An accent that has no composed form is drawn where
+  the font puts it by default. A character that the font lacks is refused.
+- A line's ink fills its band from top to bottom, so a line of capitals leaves no room for descenders.
+- Distortion is measured over a letter's width and its line's whole height, at 49 or more places
+  along the line. So a small letter can score a little worse than its own ink would.
+- If layouts with the same curves tie on their worst letter, the one with better other lines wins.
+- Where a band would be in several pieces, as across the tips of a flame, only the largest is used.
+- Letters keep about 1/500 of the silhouette's size from its border, on top of the margin.
+- The layout is worked out from the silhouette's pixels, so another --dpi can change a close choice.
+- A stroke is ink between two sides that are within 20 degrees of parallel. So a corner isn't one,
+  but a needle-sharp point is. The report lists the five letters whose strokes are thinnest, with
+  each stroke's place from the top left corner.
