@@ -41,6 +41,7 @@ const min_stations = 48
 const stations_per_span = 4
 
 pub fn Band.between(take upper: Guide, take lower: Guide) -> Band? {
+  require upper.heights.spans() == lower.heights.spans()
   claim (result is none) == guides_cross(upper, lower)
 
   if guides_cross(upper, lower) { return none }
