@@ -1,6 +1,7 @@
 // These tests run the real main on a simulated machine.
 import server/scenarios { CommandResult, read_file_bytes, run_command }
 import ./helpers { sample_font }
+import ./tiny_font
 
 const box = "<svg viewBox='0 0 3 1'><rect width='3' height='1'/></svg>"
 const strip = "<svg><path d='M0 0L50 80V100L0 20Z'/></svg>"
@@ -71,4 +72,131 @@ test "a run that's refused says why, and changes no file" with scenarios {
     expect read_file_bytes("out.png") is none
     expect read_file_bytes("box.svg") == box.bytes and read_file_bytes("font.ttf") == sample_font
   })
+}
+
+// Pours a title in the tiny font into a box that's `across` by `down`, with no margin.
+fn expect_tiny_report(arguments: Str, across: Int, down: Int, report: Str) {
+  typeface = tiny_font.file()
+  shape = "<svg viewBox='0 0 {across} {down}'><rect width='{across}' height='{down}'/></svg>"
+  files: List<(Str, [u8])> = [("tiny.ttf", typeface), ("box.svg", shape)]
+  scenarios.run(main, autostart: false, files: files, () => {
+    expect run_command("{arguments} -f tiny.ttf -s box.svg -o out.png --margin 0")
+      == CommandResult { stdout: report }
+  })
+}
+
+test "a triangle has no row however it's stretched, and the table keeps its heading"
+    with scenarios {
+  expect_tiny_report("A --width 20 --dpi 254", 1, 2, """
+    Mask: 200 x 400 pixels, 20.0 x 40.0 mm at 254 dpi
+    Worst letter: A on line 1, with a distortion of 1.01
+    Bands: 9 tried, 0 rejected as their guides cross
+
+    line  distortion  words
+       1        1.01  A
+
+    Thinnest strokes:
+    mm  points  pixels  letter  line  x mm  y mm
+
+    """)
+
+  expect_tiny_report("A --width 10 --dpi 254", 1, 20, """
+    Mask: 100 x 2000 pixels, 10.0 x 200.0 mm at 254 dpi
+    Worst letter: A on line 1, with a distortion of 11.59
+    Bands: 9 tried, 0 rejected as their guides cross
+
+    line  distortion  words
+       1       11.59  A
+
+    Thinnest strokes:
+    mm  points  pixels  letter  line  x mm  y mm
+
+    """)
+
+  expect_tiny_report("A --width 100 --dpi 254", 10, 1, """
+    Mask: 1000 x 100 pixels, 100.0 x 10.0 mm at 254 dpi
+    Worst letter: A on line 1, with a distortion of 20.78
+    Bands: 9 tried, 0 rejected as their guides cross
+
+    line  distortion  words
+       1       20.78  A
+
+    Thinnest strokes:
+    mm  points  pixels  letter  line  x mm  y mm
+
+    """)
+
+  expect_tiny_report("A --width 20 --dpi 254", 1, 3, """
+    Mask: 200 x 600 pixels, 20.0 x 60.0 mm at 254 dpi
+    Worst letter: A on line 1, with a distortion of 1.53
+    Bands: 9 tried, 0 rejected as their guides cross
+
+    line  distortion  words
+       1        1.53  A
+
+    Thinnest strokes:
+    mm  points  pixels  letter  line  x mm  y mm
+
+    """)
+}
+
+test "a bar's row is its waist, and not the corner of its slanted top" with scenarios {
+  expect_tiny_report("X --width 1.4 --dpi 12700", 1, 3, """
+    Mask: 700 x 2100 pixels, 1.4 x 4.2 mm at 12700 dpi
+    Worst letter: X on line 1, with a distortion of 1.02
+    Bands: 9 tried, 0 rejected as their guides cross
+
+    line  distortion  words
+       1        1.02  X
+
+    Thinnest strokes:
+      mm  points  pixels  letter  line  x mm  y mm
+    0.82    2.33   411.0       X     1   0.7   2.1
+
+    """)
+
+  expect_tiny_report("X --width 0.2 --dpi 12700", 1, 20, """
+    Mask: 100 x 2000 pixels, 0.2 x 4.0 mm at 12700 dpi
+    Worst letter: X on line 1, with a distortion of 7.73
+    Bands: 9 tried, 0 rejected as their guides cross
+
+    line  distortion  words
+       1        7.73  X
+
+    Thinnest strokes:
+      mm  points  pixels  letter  line  x mm  y mm
+    0.10    0.29    51.6       X     1   0.1   2.0
+
+    """)
+
+  expect_tiny_report("XA --width 0.2 --dpi 12700", 1, 20, """
+    Mask: 100 x 2000 pixels, 0.2 x 4.0 mm at 12700 dpi
+    Worst letter: A on line 1, with a distortion of 23.95
+    Bands: 9 tried, 0 rejected as their guides cross
+
+    line  distortion  words
+       1       23.95  XA
+
+    Thinnest strokes:
+      mm  points  pixels  letter  line  x mm  y mm
+    0.03    0.09    16.6       X     1   0.0   2.0
+
+    """)
+}
+
+test "a squeezed hourglass's waist is a stroke, though the font draws its sides at an angle"
+    with scenarios {
+  expect_tiny_report("H --width 0.2 --dpi 1270", 1, 20, """
+    Mask: 10 x 200 pixels, 0.2 x 4.0 mm at 1270 dpi
+    Worst letter: H on line 1, with a distortion of 7.73
+    Bands: 9 tried, 0 rejected as their guides cross
+
+    line  distortion  words
+       1        7.73  H
+
+    Thinnest strokes:
+      mm  points  pixels  letter  line  x mm  y mm
+    0.05    0.15     2.6       H     1   0.1   2.0
+
+    """)
 }

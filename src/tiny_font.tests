@@ -1,0 +1,56 @@
+// A TrueType font of three letters with straight sides, whose angles and widths are easy to work
+// out.
+import ./helpers { font_words }
+
+// A triangle, an hourglass, and a bar with a waist and a slanted top. Here y runs up.
+const letters: List<(Char, List<(Int, Int)>)> = [
+  ('A', [(0, 0), (30, 120), (60, 0)]),
+  ('H', [(0, 0), (14, 60), (0, 120), (40, 120), (26, 60), (40, 0)]),
+  ('X', [(0, 0), (8, 59), (8, 61), (0, 120), (36, 90), (32, 61), (32, 59), (40, 0)]),
+]
+
+const units_per_em = 120
+const advance = 64
+
+pub fn file() -> List<u8> {
+  var cmap: List<Int> = [0, 1, 3, 10, 0, 12, 12, 0, 0, 0, 0, 0, 0, letters.size]
+  var glyf = List<Int>(), loca: List<Int> = [0, 0]
+  for i, (character, corners) in letters {
+    cmap.extend([0, Int(character), 0, Int(character), 0, i + 1])
+    glyf.append(glyph_words(corners))
+    loca.push(glyf.size)
+  }
+
+  tables: List<(Text, List<Int>)> = [
+    ("cmap", cmap),
+    ("glyf", glyf),
+    ("head", List.filled(9, 0) + [units_per_em] + List.filled(17, 0)),
+    ("hhea", List.filled(17, 0) + [1]),
+    ("hmtx", [advance, 0]),
+    ("loca", loca),
+  ]
+
+  var directory = font_words([1, 0, tables.size, 0, 0, 0]), contents = List<u8>()
+  for (tag, words) in tables {
+    start = 12 + 16 * tables.size + contents.size
+    directory.extend(tag)
+    directory.append(font_words([0, 0, 0, start, 0, 2 * words.size]))
+    contents.append(font_words(words))
+  }
+
+  directory + contents
+}
+
+fn glyph_words(corners: [(Int, Int)]) -> List<Int> {
+  var words: List<Int> = [1, 0, 0, 0, 0, corners.size - 1, 0]
+  words.push(0x0900 + corners.size - 1)  // One repeated flag puts every point on the curve.
+  for i, (x, _) in corners {
+    words.push(if i == 0 { x } else { x - corners[i - 1].0 })
+  }
+
+  for i, (_, y) in corners {
+    words.push(if i == 0 { y } else { y - corners[i - 1].1 })
+  }
+
+  words
+}
