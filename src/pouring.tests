@@ -1,5 +1,7 @@
 import random
+import ./geometry { Transform, point }
 import ./helpers { silhouette_of, title_of }
+import ./strokes
 
 type Seed = u16
 
@@ -52,4 +54,30 @@ test "odd silhouettes still take a title" {
   }
 
   expect refused == 0
+}
+
+const alphabet = "ABCDEFGHIJKLMNOPQRSTUVWXYZabcdefghijklmnopqrstuvwxyz0123456789"
+
+// In the sample font's units. It draws every stroke and join of those letters thicker than this.
+const hairline = 100.0
+
+test "in any silhouette, each letter has a stroke, no thinner than bending could make it" (
+  seed: Seed,
+) {
+  var rng = random.new(seed), word = ""
+  for _ in 0..8 { word.push_char(Char(alphabet[rng.below(alphabet.size)])) }
+  text = title_of(word)
+  best = layout.search(text, Room.inside(odd_silhouette(seed), 0.0, 64), 1).best else return
+  line = best.lines[0]
+  zoom = 10.0
+  for i, letter in bending.bend(text, best, Transform.scaling(zoom, zoom)) {
+    // No stretch in a letter is less than any other, such as its height's, over its distortion.
+    box = text.letters[i].bounds
+    top = line.band.place(line.bounds, box.low)
+    bottom = line.band.place(line.bounds, point(box.low.x, box.high.y))
+    least_stretch = zoom * (bottom - top).length() / box.height() / letter.distortion
+
+    stroke = strokes.thinnest(letter.edges) else panic("{letter.character} has no stroke")
+    expect stroke.width >= hairline * least_stretch
+  }
 }

@@ -1,6 +1,12 @@
 import math { tau }
-import ./geometry { Transform }
+import random
+import ./band { Band, Guide }
+import ./bending
+import ./geometry { Bounds, Curve, Transform }
 import ./helpers { contour, rectangle }
+import ./layout { Layout, Line }
+import ./spline { Spline }
+import ./title { Letter, Title, Word }
 
 fn width_of(edges: [Edge]) -> F64 { thinnest(edges)?.width else panic("it has a stroke") }
 
@@ -41,4 +47,117 @@ test "contours that overlap or touch make one stroke" {
 
 test "a corner isn't a stroke" {
   expect thinnest(contour([point(0.0, 0.0), point(10.0, 0.0), point(5.0, 8.0)])) is none
+}
+
+// Bends a letter with straight sides so that it fills a band, whose units are pixels.
+fn bent(drawn: [Edge], into: Band) -> bending.BentLetter {
+  outline = drawn.map(edge => Curve.line(edge.start, edge.end))
+  bounds = geometry.bounds_of(outline)
+  text = Title {
+    letters: [Letter { character: 'A', outline, bounds }],
+    words: [Word { first: 0, end: 1, text: "A", bounds }],
+  }
+
+  line = Line { first_word: 0, end_word: 1, bounds, band: into }
+  bending.bend(text, Layout { lines: [line], worst: 1.0 }, Transform {})[0]
+}
+
+fn band_of(width: F64, top: fn(F64) -> F64, bottom: fn(F64) -> F64) -> Band {
+  upper = Guide { left: 0.0, right: width, heights: Spline.near(8, top) }
+  lower = Guide { ..upper, heights: Spline.near(8, bottom) }
+  Band.between(upper, lower) else panic("the guides are apart")
+}
+
+fn box(width: F64, height: F64) -> Band { band_of(width, _ => 0.0, _ => height) }
+
+fn between(edit rng: random.Rng, low: F64, high: F64) -> F64 { low + (high - low) * rng.float() }
+
+// From 2 to 2,000 pixels each way, and sloped and arched. Its height is even, so it pinches
+// nothing.
+fn any_band(edit rng: random.Rng) -> Band {
+  width = 2.0 * F64(1000.0).pow(rng.float())
+  height = 2.0 * F64(1000.0).pow(rng.float())
+  rise = between(edit rng, -2.0, 2.0) * width
+  sag = between(edit rng, -0.3, 0.3) * width
+  band_of(width, s => (rise + sag * (1.0 - s)) * s, s => (rise + sag * (1.0 - s)) * s + height)
+}
+
+// Its angles are all over 20 degrees, and the smallest is often only just over.
+fn blunt_triangle(edit rng: random.Rng) -> List<Point> {
+  first = (20.01 + 40.0 * rng.float().powi(3)).to_radians()
+  second = between(edit rng, 20.01, 159.99 - first.to_degrees()).to_radians()
+  turn = between(edit rng, 0.0, tau)
+  [
+    point(0.0, 0.0),
+    Transform.turning(turn).right * (500.0 * (first + second).sin()),
+    Transform.turning(turn + first).right * (500.0 * second.sin()),
+  ]
+}
+
+// It's drawn both ways round, with doubled points, and as contours that overlap or only touch.
+fn strokes_of_blunt_triangle(seed: u16) -> List<Stroke> {
+  var rng = random.new(seed)
+  [a, b, c] = blunt_triangle(edit rng) else panic("it has three corners")
+  into = any_band(edit rng)
+  (near, far) = (b.mix(c, 0.3), b.mix(c, 0.7))
+  drawings = [
+    contour([a, b, c]),
+    contour([c, b, a]),
+    contour([a, a, b, b, c, c]),
+    contour([a, b, c]) + contour([a, b, c]),
+    contour([a, b, c]) + contour([a, near.mix(a, 0.2), far.mix(a, 0.2)]),
+    contour([a, b, near]) + contour([a, near, c]),
+  ]
+
+  drawings.filter_map(drawn => thinnest(bent(drawn, into).edges))
+}
+
+test "a triangle with no point under 20 degrees has no stroke, however it's bent or drawn" (
+  seed: u16,
+) {
+  set_time_limit(120s)
+  expect strokes_of_blunt_triangle(seed) == []
+}
+
+test "a corner is no stroke where it's so thin that a buried edge strays out of it" {
+  expect strokes_of_blunt_triangle(each<u16>(94, 2376, 3154, 4395)) == []
+}
+
+test "a point that's drawn sharper than 20 degrees is a stroke, if it stays sharp" {
+  half_base = 100.0 * (each(1.0, 10.0, 19.99) / 2.0).to_radians().tan()
+  needle = contour([point(-half_base, 100.0), point(0.0, 0.0), point(half_base, 100.0)])
+  expect width_of(bent(needle, box(each(5.0, 100.0), 1000.0)).edges) < 0.5
+  expect thinnest(bent(needle, box(1000.0, 1000.0)).edges) is none
+}
+
+// Each shape is 100 units wide, and its sides slope too steeply to face each other in the font.
+test "a waist or a join is found at its width, however thin it's squeezed" (seed: u16) {
+  var rng = random.new(seed)
+  half = between(edit rng, 0.5, 25.0)
+  width = 0.01 * F64(10_000.0).pow(rng.float())
+  (left, right) = (point(-50.0, 0.0), point(50.0, 0.0))
+  (waist_left, waist_right) = (point(-half, 60.0), point(half, 60.0))
+  hourglass =
+    contour([left, right, waist_right, point(50.0, 120.0), point(-50.0, 120.0), waist_left])
+
+  // This wedge's point is buried in a slab, which it enters at the width of the waist.
+  wedge = contour([left, right, point(0.0, 60.0 * 50.0 / (50.0 - half))])
+  for drawn in [hourglass, wedge + rectangle(-50.0, 60.0, 50.0, 120.0)] {
+    // The probes are 1/400 of the outline apart, and none may land on the very narrowest place.
+    found = width_of(bent(drawn, box(width, 1000.0)).edges) / width * 100.0
+    expect 2.0 * half - 0.01 <= found <= 2.0 * half + 1.5
+  }
+}
+
+test "a waist that the band pinches into a triangle is a stroke" {
+  triangle = contour([point(0.0, 100.0), point(100.0, 0.0), point(100.0, 100.0)])
+  pinched = band_of(1000.0, _ => 0.0, s => 5.0 + 300.0 * (s - 0.75).abs())
+  line = Bounds { low: point(0.0, 0.0), high: point(100.0, 100.0) }
+  heights = List.filled_by(101, x => {
+    pinched.place(line, point(F64(x), 100.0)).y - pinched.place(line, point(F64(x), F64(100 - x))).y
+  })
+
+  waist = heights[40..].min() else panic("there are heights")
+  expect waist < 0.9 * (heights[..40].max() else 0.0)
+  expect width_of(bent(triangle, pinched).edges).is_near(waist, 0.05 * waist)
 }
