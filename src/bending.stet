@@ -1,10 +1,14 @@
 // Bends each letter's outline into its line's band, and subdivides it at the mask's resolution.
-import ./geometry { Edge, Transform }
+import ./geometry { Curve, Edge, Transform }
 import ./layout { Layout, Line }
 import ./title { Letter, Title }
 
-// `line` counts from 0, and the edges are in pixels.
-pub data BentLetter { character: Char, line: Size, distortion: F64, edges: List<Edge> }
+// `line` counts from 0.
+pub data BentLetter { character: Char, line: Size, distortion: F64, edges: List<BentEdge> }
+
+// An edge in pixels, no further than `error` from the true outline. It's what became of the font's
+// `curve`, between `from` and `to`.
+pub data BentEdge { edge: Edge, error: F64, curve: Curve, from: F64, to: F64 }
 
 pub fn bend(text: Title, chosen: Layout, to_pixels: Transform) -> List<BentLetter> {
   claim result.map(letter => letter.character) == text.letters.map(letter => letter.character)
@@ -25,17 +29,24 @@ pub fn bend(text: Title, chosen: Layout, to_pixels: Transform) -> List<BentLette
   bent
 }
 
-fn bent_edges(letter: Letter, line: Line, to_pixels: Transform) -> List<Edge> {
+fn bent_edges(letter: Letter, line: Line, to_pixels: Transform) -> List<BentEdge> {
   // A guide can wiggle once in each span, so a wide curve starts out in pieces that are narrower.
   pieces_per_unit = 4.0 * F64(line.band.upper.heights.spans()) / line.bounds.width()
-  var edges = List<Edge>()
+  var edges = List<BentEdge>()
   for curve in letter.outline {
     pieces = (curve.bounds().width() * pieces_per_unit).ceil().to_int_clamped(1)
-    geometry.flatten(
-      edit edges,
-      pieces,
-      t => to_pixels.apply(line.band.place(line.bounds, curve.at(t))),
-    )
+    steps =
+      geometry.flatten(pieces, t => to_pixels.apply(line.band.place(line.bounds, curve.at(t))))
+
+    for step in steps {
+      edges.push(BentEdge {
+        edge: step.edge,
+        error: step.error,
+        curve,
+        from: step.from,
+        to: step.to,
+      })
+    }
   }
 
   edges

@@ -7,7 +7,7 @@ fn in_disk(text: Title) -> Layout {
 
 fn middle(letter: BentLetter) -> Point {
   var sum = point(0.0, 0.0)
-  for edge in letter.edges { sum += edge.start }
+  for bent in letter.edges { sum += bent.edge.start }
   sum / F64(letter.edges.size)
 }
 
@@ -38,11 +38,24 @@ test "bent outlines are within the tolerance at any resolution, with edges to ma
       for curve in letter.outline {
         for step in 0..=50 {
           exact = line.band.place(line.bounds, curve.at(F64(step) / 50.0)) * scale
-          expect letters[i].edges.any(edge => distance_to(edge, exact) <= geometry.tolerance)
+          expect letters[i].edges.any(bent => distance_to(bent.edge, exact) <= geometry.tolerance)
         }
       }
     }
   }
 
   expect 3 * counts[0] < counts[1] < 15 * counts[0]
+}
+
+test "each bent edge says which part of the font's outline it came from" {
+  text = title_of("IS")
+  chosen = in_disk(text)
+  line = chosen.lines[0]
+  for i, letter in bend(text, chosen, Transform {}) {
+    for bent in letter.edges {
+      expect text.letters[i].outline.has(bent.curve)
+      expect bent.edge.start == line.band.place(line.bounds, bent.curve.at(bent.from))
+      expect bent.edge.end == line.band.place(line.bounds, bent.curve.at(bent.to))
+    }
+  }
 }

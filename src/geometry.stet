@@ -105,12 +105,15 @@ pub data Edge { start: Point, end: Point }
 // How far an edge may be from the curve that it stands for, in pixels.
 pub const tolerance = 0.05
 
-// Adds edges that follow `path` from 0 to 1. It starts with `pieces` equal steps, and halves each
-// until it's flat. Only three points of a step are tried, so none should have more than one wiggle.
-pub fn flatten(edit edges: List<Edge>, pieces: Int, path: fn(F64) -> Point) {
+// An edge that stands for a path between `from` and `to`, and is no further from it than `error`.
+pub data Step { edge: Edge, from: F64, to: F64, error: F64 }
+
+// Follows `path` from 0 to 1. It starts with `pieces` equal steps, and halves each until it's flat.
+// Only three points of a step are tried, so none should have more than one wiggle.
+pub fn flatten(pieces: Int, path: fn(F64) -> Point) -> List<Step> {
   require pieces > 0
 
-  var from = 0.0, start = path(0.0)
+  var steps = List<Step>(), from = 0.0, start = path(0.0)
   for piece in 1..=pieces {
     piece_end = F64(piece) / F64(pieces)
     var step = piece_end - from
@@ -120,18 +123,22 @@ pub fn flatten(edit edges: List<Edge>, pieces: Int, path: fn(F64) -> Point) {
 
       // Comparing points that are equally far along also catches a curve that doubles back. The
       // factor allows for a bulge between the points that are tried.
-      strays = [0.25, 0.5, 0.75].any(part => {
-        (path(from + part * (to - from)) - start.mix(edge.end, part)).length() > 0.8 * tolerance
-      })
+      var error = 0.0
+      for part in [0.25, 0.5, 0.75] {
+        stray = (path(from + part * (to - from)) - start.mix(edge.end, part)).length()
+        error = max(error, stray / 0.8)
+      }
 
-      if strays {
+      if error > tolerance {
         step = (to - from) / 2.0
         continue
       }
 
-      edges.push(edge)
+      steps.push(Step { edge, from, to, error })
       (from, start) = (to, edge.end)
       step *= 1.5
     }
   }
+
+  steps
 }

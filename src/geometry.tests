@@ -4,6 +4,8 @@ data Spot { x: u8, y: u8 }
 
 fn Spot.scaled(self) -> Point { point(F64(@x), F64(@y)) * 8.0 }
 
+fn edges_of(curve: Curve) -> List<Edge> { flatten(1, t => curve.at(t)).map(step => step.edge) }
+
 test "edges join end to end, and stay within the tolerance of their curve" (spots: [Spot; 4]) {
   curve = Curve {
     start: spots[0].scaled(),
@@ -12,8 +14,7 @@ test "edges join end to end, and stay within the tolerance of their curve" (spot
     end: spots[3].scaled(),
   }
 
-  var edges = List<Edge>()
-  flatten(edit edges, 1, t => curve.at(t))
+  edges = edges_of(curve)
 
   expect edges[0].start == curve.start and edges[edges.size - 1].end == curve.end
   for i in 1..edges.size { expect edges[i].start == edges[i - 1].end }
@@ -24,10 +25,8 @@ test "edges join end to end, and stay within the tolerance of their curve" (spot
 }
 
 test "a straight line is one edge" {
-  var edges = List<Edge>()
   line = Curve.line(point(1.0, 2.0), point(900.0, 500.0))
-  flatten(edit edges, 1, t => line.at(t))
-  expect edges == [Edge { start: line.start, end: line.end }]
+  expect edges_of(line) == [Edge { start: line.start, end: line.end }]
 }
 
 test "a quadratic curve reaches halfway to its control point" {
@@ -45,7 +44,17 @@ test "transforms apply from right to left" {
 
 test "a curve that doubles back along a line is followed to its turn" {
   curve = Curve.quadratic(point(8.0, 0.0), point(4.0, 0.0), point(40.0, 0.0))
-  var edges = List<Edge>()
-  flatten(edit edges, 1, t => curve.at(t))
+  edges = edges_of(curve)
   expect edges.any(edge => distance_to(edge, curve.at(0.1)) <= tolerance)
+}
+
+test "each step says which part of the curve it stands for, and how closely" (spots: [Spot; 3]) {
+  curve = Curve.quadratic(spots[0].scaled(), spots[1].scaled(), spots[2].scaled())
+  for step in flatten(3, t => curve.at(t)) {
+    expect step.edge == Edge { start: curve.at(step.from), end: curve.at(step.to) }
+    for i in 0..=10 {
+      on_curve = curve.at(step.from + (step.to - step.from) * F64(i) / 10.0)
+      expect distance_to(step.edge, on_curve) - 1e-9 <= step.error <= tolerance
+    }
+  }
 }

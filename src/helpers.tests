@@ -1,6 +1,7 @@
 // Helpers that several modules' tests share.
+import ./bending { BentEdge }
 import ./font
-import ./geometry { Edge, Point, point }
+import ./geometry { Curve, Edge, Point, point }
 import ./mask { Mask }
 import ./page
 import ./room { Room }
@@ -29,6 +30,13 @@ pub fn contour(corners: [Point]) -> List<Edge> {
 
 pub fn rectangle(left: F64, top: F64, right: F64, bottom: F64) -> List<Edge> {
   contour([point(left, top), point(right, top), point(right, bottom), point(left, bottom)])
+}
+
+// Edges that are just as the font draws them.
+pub fn unbent(edges: [Edge]) -> List<BentEdge> {
+  edges.map(edge => {
+    BentEdge { edge, error: 0.0, curve: Curve.line(edge.start, edge.end), from: 0.0, to: 1.0 }
+  })
 }
 
 pub const sample_font: [u8] = embed "../examples/sample.ttf"

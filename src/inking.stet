@@ -31,11 +31,14 @@ pub fn draw(letters: [BentLetter], silhouette: Mask) -> Mask fails Vanished {
 
 fn fill_letter(letter: BentLetter) -> Tile {
   var bounds = Bounds.empty()
-  for edge in letter.edges { bounds = bounds.including(edge.start) }
+  for bent in letter.edges { bounds = bounds.including(bent.edge.start) }
 
   corner = point(bounds.low.x.floor(), bounds.low.y.floor())
   size = bounds.high - corner
-  edges = letter.edges.map(edge => Edge { start: edge.start - corner, end: edge.end - corner })
+  edges = letter.edges.map(bent => {
+    Edge { start: bent.edge.start - corner, end: bent.edge.end - corner }
+  })
+
   ink = raster.fill([Polygon { edges }], pixel_at(size.x) + 1, pixel_at(size.y) + 1)
   if ink.pixels.all(pixel => pixel == 0) { fail Vanished { character: letter.character } }
   Tile { left: pixel_at(corner.x), top: pixel_at(corner.y), ink }

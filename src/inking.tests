@@ -1,7 +1,8 @@
-import ./helpers { rectangle }
+import ./helpers { rectangle, unbent }
 
 fn block(character: Char, left: F64, right: F64) -> BentLetter {
-  BentLetter { character, line: 0, distortion: 1.0, edges: rectangle(left, 1.0, right, 1.5) }
+  edges = unbent(rectangle(left, 1.0, right, 1.5))
+  BentLetter { character, line: 0, distortion: 1.0, edges }
 }
 
 const sheet = Mask { width: 5, height: 2, pixels: List.filled(10, solid) }

@@ -31,7 +31,7 @@ pub fn draw(silhouette: Silhouette, width_mm: F64, dpi: Dpi) -> Mask {
       curve = drawn.transformed(to_pixels)
       controls = [curve.start, curve.leaving, curve.arriving, curve.end]
       if not controls.all(control => control.length() <= max_reach) { fail BadSize.too_far }
-      geometry.flatten(edit edges, 1, t => curve.at(t))
+      for step in geometry.flatten(1, t => curve.at(t)) { edges.push(step.edge) }
     }
 
     polygons.push(Polygon { edges, rule: shape.rule })

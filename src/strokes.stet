@@ -3,7 +3,8 @@
 // A stroke is ink between two sides that face each other. From points all around the outline, it
 // looks straight across the ink to the far side. The sides of a corner don't face each other, so a
 // corner doesn't count as a stroke of no width.
-import ./geometry { Edge, Point, point }
+import ./bending { BentEdge }
+import ./geometry { Point, point }
 
 // `middle` is halfway across the stroke.
 pub data Stroke { width: F64, middle: Point }
@@ -20,10 +21,11 @@ const touching = 1e-6
 data Hit { distance: F64, winding: Int, is_facing: Bool }
 
 // Returns none for a letter that has no facing sides, such as a triangle.
-pub fn thinnest(edges: [Edge]) -> Stroke? {
-  spacing = edges.sum(edge => (edge.end - edge.start).length()) / F64(probes)
+pub fn thinnest(edges: [BentEdge]) -> Stroke? {
+  spacing = edges.sum(bent => (bent.edge.end - bent.edge.start).length()) / F64(probes)
   var best: Stroke? = none, hits = List<Hit>(), next = spacing / 2.0
-  for edge in edges {
+  for bent in edges {
+    edge = bent.edge
     length = (edge.end - edge.start).length()
     while next < length {
       along = (edge.end - edge.start) / length
@@ -44,9 +46,10 @@ pub fn thinnest(edges: [Edge]) -> Stroke? {
 }
 
 // Lists the hits along the whole line, in both directions, in order.
-fn find_hits(edit hits: List<Hit>, edges: [Edge], start: Point, across: Point) {
+fn find_hits(edit hits: List<Hit>, edges: [BentEdge], start: Point, across: Point) {
   hits.clear()
-  for edge in edges {
+  for bent in edges {
+    edge = bent.edge
     (from, to) = (across.cross(edge.start - start), across.cross(edge.end - start))
     if (from < 0.0) == (to < 0.0) { continue }
 

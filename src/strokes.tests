@@ -2,13 +2,13 @@ import math { tau }
 import random
 import ./band { Band, Guide }
 import ./bending
-import ./geometry { Bounds, Curve, Transform }
-import ./helpers { contour, rectangle }
+import ./geometry { Bounds, Curve, Edge, Transform }
+import ./helpers { contour, rectangle, unbent }
 import ./layout { Layout, Line }
 import ./spline { Spline }
 import ./title { Letter, Title, Word }
 
-fn width_of(edges: [Edge]) -> F64 { thinnest(edges)?.width else panic("it has a stroke") }
+fn width_of(edges: [BentEdge]) -> F64 { thinnest(edges)?.width else panic("it has a stroke") }
 
 fn circle(x: F64, radius: F64, direction: F64) -> List<Edge> {
   contour(List.filled_by(360, i => {
@@ -26,27 +26,28 @@ test "a bar is as thick at any angle, and whichever way it's drawn" (
     Edge { start: turn.apply(edge.start), end: turn.apply(edge.end) }
   })
 
-  expect width_of(bar).is_near(3.0, 1e-6)
+  expect width_of(unbent(bar)).is_near(3.0, 1e-6)
 }
 
 test "a ring is thinnest where its hole is off center" {
-  stroke = thinnest(circle(0.0, 50.0, 1.0) + circle(6.0, 40.0, -1.0)) else panic("it has one")
+  ring = circle(0.0, 50.0, 1.0) + circle(6.0, 40.0, -1.0)
+  stroke = thinnest(unbent(ring)) else panic("it has one")
   expect stroke.width.is_near(4.0, 0.02)
   expect (stroke.middle - point(48.0, 0.0)).length() < 2.0
 }
 
 test "a narrow gap isn't a stroke" {
-  expect width_of(rectangle(0.0, 0.0, 5.0, 50.0) + rectangle(6.0, 0.0, 13.0, 50.0))
+  expect width_of(unbent(rectangle(0.0, 0.0, 5.0, 50.0) + rectangle(6.0, 0.0, 13.0, 50.0)))
     .is_near(5.0, 1e-6)
 }
 
 test "contours that overlap or touch make one stroke" {
   second = rectangle(each(2.0, 3.0), 0.0, 8.0, 50.0)
-  expect width_of(rectangle(0.0, 0.0, 3.0, 50.0) + second).is_near(8.0, 1e-6)
+  expect width_of(unbent(rectangle(0.0, 0.0, 3.0, 50.0) + second)).is_near(8.0, 1e-6)
 }
 
 test "a corner isn't a stroke" {
-  expect thinnest(contour([point(0.0, 0.0), point(10.0, 0.0), point(5.0, 8.0)])) is none
+  expect thinnest(unbent(contour([point(0.0, 0.0), point(10.0, 0.0), point(5.0, 8.0)]))) is none
 }
 
 // Bends a letter with straight sides so that it fills a band, whose units are pixels.
