@@ -11,6 +11,9 @@ pub fn Point.length(self) -> F64 { @dot(self).sqrt() }
 // Positive if `other` points clockwise from this, as down does from right.
 pub fn Point.cross(self, other: Point) -> F64 { @x * other.y - @y * other.x }
 
+// How far `other` points clockwise from this, in radians from -π to π.
+pub fn Point.angle_to(self, other: Point) -> F64 { @cross(other).atan2(@dot(other)) }
+
 // The point that's the fraction `t` of the way to `other`.
 pub fn Point.mix(self, other: Point, t: F64) -> Point { self + (other - self) * t }
 
@@ -79,6 +82,14 @@ pub fn Curve.at(self, t: F64) -> Point {
   @start * (s * s * s) + (@leaving * s + @arriving * t) * (3.0 * s * t) + @end * (t * t * t)
 }
 
+// Which way it's heading, at no particular length. A control point may lie on an end, which leaves
+// no heading there, so this keeps just inside the ends.
+pub fn Curve.direction(self, t: F64) -> Point {
+  inside = t.clamp(1e-6, 1.0 - 1e-6)
+  middle = @arriving - @leaving
+  (@leaving - @start).mix(middle, inside).mix(middle.mix(@end - @arriving, inside), inside)
+}
+
 // The bounds of the control points, which the curve never leaves.
 pub fn Curve.bounds(self) -> Bounds {
   Bounds { low: @start, high: @start }.including(@leaving).including(@arriving).including(@end)
@@ -101,6 +112,28 @@ pub fn bounds_of(outline: [Curve]) -> Bounds {
 }
 
 pub data Edge { start: Point, end: Point }
+
+// In pixels. Points that are this near only differ by rounding.
+pub const touching = 1e-6
+
+pub fn Edge.step(self) -> Point { @end - @start }
+pub fn Edge.nearest_to(self, p: Point) -> Point { @start.mix(@end, @fraction_at(p)) }
+pub fn Edge.distance_to(self, p: Point) -> F64 { (p - @nearest_to(p)).length() }
+
+// How far along the edge its nearest point to `p` is, from 0 to 1.
+pub fn Edge.fraction_at(self, p: Point) -> F64 {
+  squared = @step().dot(@step())
+  if squared > 0.0 { ((p - @start).dot(@step()) / squared).clamp(0.0, 1.0) } else { 0.0 }
+}
+
+// Where the other edge crosses this one, or ends on it.
+pub fn Edge.crossing(self, other: Edge) -> Point? {
+  (from, to) = (other.step().cross(@start - other.start), other.step().cross(@end - other.start))
+  if (from < 0.0) == (to < 0.0) { return none }
+
+  at = @start.mix(@end, from / (from - to))
+  if other.distance_to(at) < touching { at } else { none }
+}
 
 // How far an edge may be from the curve that it stands for, in pixels.
 pub const tolerance = 0.05

@@ -58,3 +58,9 @@ test "each step says which part of the curve it stands for, and how closely" (sp
     }
   }
 }
+
+test "a curve has a direction even where its control point is on an end" {
+  (start, end) = (point(1.0, 1.0), point(31.0, 41.0))
+  direction = Curve.quadratic(start, each(start, end), end).direction(each(0.0, 0.5, 1.0))
+  expect (direction / direction.length() - point(0.6, 0.8)).length() < 1e-6
+}

@@ -1,10 +1,10 @@
 // Finds the thinnest stroke of a letter, after it's been bent.
 //
 // A stroke is ink between two sides that face each other. From points all around the outline, it
-// looks straight across the ink to the far side. The sides of a corner don't face each other, so a
-// corner doesn't count as a stroke of no width.
+// looks straight across the ink to the far side. A tip isn't a stroke, even where its sides face.
 import ./bending { BentEdge }
-import ./geometry { Point, point }
+import ./geometry { Point, point, touching }
+import ./tips { Place }
 
 // `middle` is halfway across the stroke.
 pub data Stroke { width: F64, middle: Point }
@@ -14,26 +14,24 @@ const probes = 400
 // Sides face each other if they're within 20 degrees of parallel. This is its cosine.
 const facing = 0.94
 
-// In pixels. A hit that's this near to where a probe starts is on the probe's own edge.
-const touching = 1e-6
-
 // Where a probe's line meets an edge.
-data Hit { distance: F64, winding: Int, is_facing: Bool }
+data Hit { distance: F64, place: Place, winding: Int, is_facing: Bool }
 
-// Returns none for a letter that has no facing sides, such as a triangle.
+// Returns none for a letter that has no stroke, such as a triangle.
 pub fn thinnest(edges: [BentEdge]) -> Stroke? {
-  spacing = edges.sum(bent => (bent.edge.end - bent.edge.start).length()) / F64(probes)
-  var best: Stroke? = none, hits = List<Hit>(), next = spacing / 2.0
+  spacing = edges.sum(bent => bent.edge.step().length()) / F64(probes)
+  var spans = List<(Stroke, Place, Place)>(), hits = List<Hit>(), next = spacing / 2.0
   for bent in edges {
     edge = bent.edge
-    length = (edge.end - edge.start).length()
+    length = edge.step().length()
     while next < length {
-      along = (edge.end - edge.start) / length
+      along = edge.step() / length
       start = edge.start + along * next
       across = point(-along.y, along.x)
       find_hits(edit hits, edges, start, across)
-      if far_side(hits) is some(distance) and distance.abs() < (best?.width else F64.infinity()) {
-        best = Stroke { width: distance.abs(), middle: start + across * (distance / 2.0) }
+      if sides_at_start(hits) is some((near, far)) {
+        stroke = Stroke { width: far.distance.abs(), middle: start + across * (far.distance / 2.0) }
+        spans.push((stroke, near.place, far.place))
       }
 
       next += spacing
@@ -42,7 +40,9 @@ pub fn thinnest(edges: [BentEdge]) -> Stroke? {
     next -= length
   }
 
-  best
+  spans.sort_by(((stroke, _, _)) => stroke.width)
+  (stroke, _, _) = try spans.first_where(((_, near, far)) => not tips.is_tip(edges, near, far))
+  stroke
 }
 
 // Lists the hits along the whole line, in both directions, in order.
@@ -53,10 +53,12 @@ fn find_hits(edit hits: List<Hit>, edges: [BentEdge], start: Point, across: Poin
     (from, to) = (across.cross(edge.start - start), across.cross(edge.end - start))
     if (from < 0.0) == (to < 0.0) { continue }
 
+    at = edge.start.mix(edge.end, from / (from - to))
     hits.push(Hit {
-      distance: across.dot(edge.start.mix(edge.end, from / (from - to)) - start),
+      distance: across.dot(at - start),
+      place: Place { at, on: bent },
       winding: if from < 0.0 { 1 } else { -1 },
-      is_facing: (to - from).abs() >= facing * (edge.end - edge.start).length(),
+      is_facing: (to - from).abs() >= facing * edge.step().length(),
     })
   }
 
@@ -64,8 +66,8 @@ fn find_hits(edit hits: List<Hit>, edges: [BentEdge], start: Point, across: Poin
 }
 
 // Follows the winding number, since contours may overlap, and an edge that's buried in ink isn't a
-// side. Returns how far off the other end is, of the stretch of ink that begins or ends at 0.
-fn far_side(hits: [Hit]) -> F64? {
+// side. Returns the near and far ends of the stretch of ink that begins or ends at 0.
+fn sides_at_start(hits: [Hit]) -> (Hit, Hit)? {
   var winding = 0, entry = 0
   for i, hit in hits {
     winding += hit.winding
@@ -78,8 +80,8 @@ fn far_side(hits: [Hit]) -> F64? {
     entry = i + 1
     if not first.is_facing or not hit.is_facing { continue }
     if hit.distance - first.distance < touching { continue }
-    if first.distance.abs() < touching { return hit.distance }
-    if hit.distance.abs() < touching { return first.distance }
+    if first.distance.abs() < touching { return (first, hit) }
+    if hit.distance.abs() < touching { return (hit, first) }
   }
 
   none
