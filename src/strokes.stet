@@ -14,6 +14,9 @@ const probes = 400
 // Sides face each other if they're within 20 degrees of parallel. This is its cosine.
 const facing = 0.94
 
+// The sine of an angle that's too small to tell from none, on a curve.
+const grazing = 0.01
+
 // Where a probe's line meets an edge.
 data Hit { distance: F64, place: Place, winding: Int, is_facing: Bool }
 
@@ -73,8 +76,7 @@ fn sides_at_start(hits: [Hit]) -> (Hit, Hit)? {
     winding += hit.winding
     if winding != 0 { continue }
 
-    // Contours that only touch leave no gap.
-    if hits.get(i + 1) is some(next) and next.distance - hit.distance < touching { continue }
+    if hits.get(i + 1) is some(next) and not is_paper_between(hit, next) { continue }
 
     first = hits[entry]
     entry = i + 1
@@ -85,4 +87,15 @@ fn sides_at_start(hits: [Hit]) -> (Hit, Hit)? {
   }
 
   none
+}
+
+// Contours that overlap or touch leave no gap. But edges stray a little from their curves, which
+// can open one, so a narrow gap only counts if the font has it too.
+fn is_paper_between(leaving: Hit, entering: Hit) -> Bool {
+  gap = entering.distance - leaving.distance
+  if gap > 2.0 * geometry.tolerance { return true }
+  if gap < touching or leaving.winding == entering.winding { return false }
+
+  drawn_gap = entering.place.drawn_at() - leaving.place.drawn_at()
+  drawn_gap.angle_to(leaving.place.drawn_direction()).sin() * F64(leaving.winding) > grazing
 }

@@ -162,3 +162,12 @@ test "a waist that the band pinches into a triangle is a stroke" {
   expect waist < 0.9 * (heights[..40].max() else 0.0)
   expect width_of(bent(triangle, pinched).edges).is_near(waist, 0.05 * waist)
 }
+
+test "a seam doesn't split a bent stroke, and a narrow gap does" {
+  arch = band_of(300.0, s => 90.0 * s * s, s => 90.0 * s * s + 20.0)
+  whole = width_of(bent(rectangle(0.0, 0.0, 100.0, 20.0), arch).edges)
+  upper = rectangle(0.0, 0.0, 100.0, 5.0)
+  halves = rectangle(0.0, 5.0, 37.0, 20.0) + rectangle(37.0, 5.0, 100.0, 20.0)
+  expect width_of(bent(upper + halves, arch).edges).is_near(whole, 0.2)
+  expect width_of(unbent(upper + rectangle(0.0, 5.01, 100.0, 20.0))).is_near(5.0, 1e-6)
+}

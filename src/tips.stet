@@ -11,8 +11,9 @@ const needle_degrees = 20.0
 // A point on the border of the ink, and the edge that it's on.
 pub data Place { at: Point, on: BentEdge }
 
-// Which way the outline runs there, as the font draws it.
-fn Place.drawn_direction(self) -> Point { @on.curve.direction(@along_curve()) }
+// Where the font draws it, and which way the outline runs there.
+pub fn Place.drawn_at(self) -> Point { @on.curve.at(@along_curve()) }
+pub fn Place.drawn_direction(self) -> Point { @on.curve.direction(@along_curve()) }
 
 fn Place.along_curve(self) -> F64 { @on.from + (@on.to - @on.from) * @on.edge.fraction_at(@at) }
 
@@ -27,12 +28,13 @@ pub fn is_tip(edges: [BentEdge], first: Place, second: Place) -> Bool {
   [1.0, -1.0].any(paper => {
     one = set_out(edges, first, across, paper)
     other = set_out(edges, second, -across, -paper)
-    is_drawn_blunt(one, other) and narrows_to_blunt_end(edges, one, other)
+    is_drawn_blunt(edges, one, other) and narrows_to_blunt_end(edges, one, other)
   })
 }
 
-fn is_drawn_blunt(one: Side, other: Side) -> Bool {
-  one.drawn_heading().angle_to(other.drawn_heading()).abs().to_degrees() > needle_degrees
+fn is_drawn_blunt(edges: [BentEdge], one: Side, other: Side) -> Bool {
+  (firsts, seconds) = (one.drawn_headings(edges), other.drawn_headings(edges))
+  firsts.any(a => seconds.any(b => a.angle_to(b).abs().to_degrees() > needle_degrees))
 }
 
 fn narrows_to_blunt_end(edges: [BentEdge], first: Side, second: Side) -> Bool {
@@ -51,7 +53,7 @@ fn narrows_to_blunt_end(edges: [BentEdge], first: Side, second: Side) -> Bool {
     other.ahead.start = other.ahead.nearest_to(one.ahead.end)
 
     width = (other.ahead.start - one.ahead.start).length()
-    if width < touching { return is_drawn_blunt(one, other) }
+    if width < touching { return is_drawn_blunt(edges, one, other) }
     if width - error > narrowest { return false }
     narrowest = min(narrowest, width + error)
     one = one.turn(edges) else return false
@@ -74,9 +76,17 @@ fn Side.along(place: Place, sense: F64, paper: F64) -> Side {
 fn Side.heading(self) -> Point { @on.edge.step() * @sense }
 fn Side.gap_to(self, p: Point) -> F64 { @ahead.distance_to(p) }
 
-// Its heading in the font, at the place that it has got to.
-fn Side.drawn_heading(self) -> Point {
-  Place { at: @ahead.start, on: @on }.drawn_direction() * @sense
+// Its heading in the font, at the place that it has got to. Where edges run together, a buried one
+// may have strayed outside the real side, so this gives the heading of each.
+fn Side.drawn_headings(self, edges: [BentEdge]) -> List<Point> {
+  at = @ahead.start
+  edges.filter_map(on => {
+    is_near = on.edge.distance_to(at) < on.error + @on.error + touching
+    if not is_near or on.edge.step().length() < touching { return none }
+
+    direction = Place { at, on }.drawn_direction()
+    if on.edge.step().dot(@heading()) > 0.0 { direction } else { -direction }
+  })
 }
 
 // Goes on by the edge that turns furthest toward the paper. Where contours overlap or touch, that
