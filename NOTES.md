@@ -1,19 +1,9 @@
 # Notes
 
 ## Open questions
-SPEC.md is a short brief, so these were decided without the owner.
-
-- **Which file formats?** Glyph outlines come from a TrueType font, the silhouette from an SVG
-  file, and the mask is a PNG.
-- **What is distortion?** The most that a letter is stretched, anywhere and in any direction,
-  divided by the least. A letter that's only moved, turned or resized scores 1.
-- **How full is "filled"?** A small, straight title would always be the least distorted. So every
-  layout that's tried shares out the whole silhouette among its lines. At first each line has to
-  cover three quarters of its share, and be near the others in size. That's relaxed in steps, only
-  while the best layout is badly distorted or there's none (`Standard` in src/layout.stet).
-- **Are more fonts and scripts needed?** Fonts with PostScript outlines (most .otf files) and font
-  collections are refused. So are letters of scripts that run from right to left or reorder their
-  letters, such as Arabic, Hebrew and Devanagari, since they'd come out in the wrong order.
+- **Is a waist a stroke if only the bending makes it?** I took it that it is, since it's thin in the
+  mask. So a band that pinches or ripples can give even a triangle a row, at the waist's real width
+  and away from its corners.
 
 ## Rules that must always hold
 1. Every letter of my title appears once, in reading order.
@@ -21,10 +11,22 @@ SPEC.md is a short brief, so these were decided without the owner.
 3. Of the layouts that were tried, I get the one whose worst letter is least distorted.
 4. A band whose guides cross is rejected before anything is drawn.
 5. Bent curves look smooth at the resolution that I asked for.
-6. The stroke widths in the report are those of the letters in the mask.
+6. The stroke widths in the report are those of the letters in the mask. Real strokes and joins are
+   found, however thin.
 7. A run that's refused writes no mask, and no run overwrites my font or my silhouette.
+8. A corner of more than 20 degrees in the font is never reported as a stroke, however it's bent.
 
 ## Other rules
+- Glyph outlines come from a TrueType font, the silhouette from an SVG file, and the mask is a PNG.
+- Distortion is the most that a letter is stretched, anywhere and in any direction, divided by the
+  least. A letter that's only moved, turned or resized scores 1.
+- Every layout that's tried shares out the whole silhouette among its lines, or a small, straight
+  title would always win. At first each line has to cover three quarters of its share, and be near
+  the others in size. That's relaxed in steps, only while the best layout is badly distorted or
+  there's none (`Standard` in src/layout.stet).
+- Fonts with PostScript outlines (most .otf files) and font collections are refused. So are letters
+  of scripts that run from right to left or reorder their letters, such as Arabic, Hebrew and
+  Devanagari, since they'd come out in the wrong order.
 - The silhouette is everything that the SVG fills, in any color, white included. Outlines' strokes
   don't count. Make a hole with a path, and not by covering it with another shape.
 - An SVG is refused if it shows text, images, `<use>` or a nested `<svg>`, clips or masks a shape, or
@@ -42,6 +44,8 @@ SPEC.md is a short brief, so these were decided without the owner.
 - Where a band would be in several pieces, as across the tips of a flame, only the largest is used.
 - Letters keep about 1/500 of the silhouette's size from its border, on top of the margin.
 - The layout is worked out from the silhouette's pixels, so another --dpi can change a close choice.
-- A stroke is ink between two sides that are within 20 degrees of parallel. So a corner isn't one,
-  but a needle-sharp point is. The report lists the five letters whose strokes are thinnest, with
-  each stroke's place from the top left corner.
+- A place is on a tip if the ink only narrows from there until it ends, and the font draws the sides
+  more than 20 degrees from parallel both there and at the end. On a curve, ink that widens by less
+  than the outlines' own error, a fifth of a pixel at most, isn't taken to widen.
+- The report lists the five letters whose strokes are thinnest, with each stroke's place from the top
+  left corner. A letter with no stroke has no row, and an empty table keeps its heading.

@@ -43,6 +43,11 @@ That prints:
 A letter's *distortion* is the most that it's stretched, anywhere and in any direction, divided by
 the least. One that's only resized scores 1, and those at the ends of a curved line often score 3.
 
+A *stroke* is ink between two sides that are within 20 degrees of parallel in the bent letter. A
+waist counts, as where the arch of an n joins its stem. A tip doesn't, however sharp the bending
+makes it. The limit is 20 degrees: a point that the font itself draws sharper than that still counts,
+and can be reported as a stroke of almost no width.
+
 It exits with 1 if the title doesn't fit, 2 for bad input, and 3 if it can't write its output.
 
 On four cores, that title takes about 0.1 s at 600 dpi, and 0.5 s at 2,400. A title of 250 words
@@ -67,6 +72,7 @@ takes under 2 s, and one of 500 about 10 s.
 - The winner, against a full list of the layouts tried.
 - Bent curves stay within a twentieth of a pixel of the true ones.
 - Filling, against a count of points, and stroke widths, against known shapes and the mask's pixels.
+- Telling tips from strokes and joins, on drawn shapes and the sample font's letters in random bands.
 - Reading SVG files and fonts correctly, writing PNG files, and refusing to overwrite an input.
 
 src/pouring.stet is the place to start reading. NOTES.md has the decisions and the smaller rules.
