@@ -120,6 +120,12 @@ pub fn Edge.step(self) -> Point { @end - @start }
 pub fn Edge.nearest_to(self, p: Point) -> Point { @start.mix(@end, @fraction_at(p)) }
 pub fn Edge.distance_to(self, p: Point) -> F64 { (p - @nearest_to(p)).length() }
 
+// A quick test that it touches nothing between these two values of x.
+pub fn Edge.is_clear_of(self, left: F64, right: F64) -> Bool {
+  (low, high) = (left - touching, right + touching)
+  (@start.x < low and @end.x < low) or (@start.x > high and @end.x > high)
+}
+
 // How far along the edge its nearest point to `p` is, from 0 to 1.
 pub fn Edge.fraction_at(self, p: Point) -> F64 {
   squared = @step().dot(@step())

@@ -28,8 +28,8 @@ const hill_report = """
 
   Thinnest strokes:
     mm  points  pixels  letter  line  x mm  y mm
-  1.23    3.50     4.4       H     1   3.4   4.1
-  1.23    3.50     4.4       L     1  14.9   6.8
+  1.23    3.50     4.4       H     1   3.0   4.1
+  1.23    3.50     4.4       L     1  14.8   6.8
   1.23    3.50     4.4       L     1  21.1   6.8
   1.84    5.22     6.5       I     1  10.2   1.1
 
@@ -199,4 +199,14 @@ test "a squeezed hourglass's waist is a stroke, though the font draws its sides 
     0.05    0.15     2.6       H     1   0.1   2.0
 
     """)
+}
+
+test "a short bridge between two blocks is the thinnest stroke" with scenarios {
+  shape = "<svg viewBox='0 0 1 1'><rect width='1' height='1'/></svg>"
+  typeface = tiny_font.file()
+  files: List<(Str, [u8])> = [("tiny.ttf", typeface), ("square.svg", shape)]
+  scenarios.run(main, autostart: false, files: files, () => {
+    report = run_command("B -f tiny.ttf -s square.svg -o out.png").stdout
+    expect report.lines().last() == "1.23    3.48    14.5       B     1  74.4  74.4"
+  })
 }

@@ -1,15 +1,18 @@
 // Finds the thinnest stroke of a letter, after it's been bent.
 //
-// A stroke is ink between two sides that face each other. From points all around the outline, it
-// looks straight across the ink to the far side. A tip isn't a stroke, even where its sides face.
+// A stroke is ink between two sides that face each other. Probes look straight across the ink
+// from every piece of the outline, however short. A tip isn't a stroke, even where its sides face.
+import parallel
 import ./bending { BentEdge }
-import ./geometry { Point, point, touching }
+import ./geometry { Edge, Point, point, touching }
 import ./tips { Place }
 
 // `middle` is halfway across the stroke.
 pub data Stroke { width: F64, middle: Point }
 
-const probes = 400
+// How far a probe keeps from the end of its piece, if there's room. Any nearer, and the edges'
+// error would make a stroke's square end look like a tip.
+const clear_of_corner = 2.1 * geometry.tolerance
 
 // Sides face each other if they're within 20 degrees of parallel. This is its cosine.
 const facing = 0.94
@@ -20,32 +23,66 @@ const grazing = 0.01
 // Where a probe's line meets an edge.
 data Hit { distance: F64, place: Place, winding: Int, is_facing: Bool }
 
+// Ink between two sides that face each other. It's a stroke, unless it's on a tip.
+data Span { stroke: Stroke, near: Place, far: Place }
+
 // Returns none for a letter that has no stroke, such as a triangle.
 pub fn thinnest(edges: [BentEdge]) -> Stroke? {
-  spacing = edges.sum(bent => bent.edge.step().length()) / F64(probes)
-  var spans = List<(Stroke, Place, Place)>(), hits = List<Hit>(), next = spacing / 2.0
-  for bent in edges {
-    edge = bent.edge
-    length = edge.step().length()
-    while next < length {
-      along = edge.step() / length
-      start = edge.start + along * next
-      across = point(-along.y, along.x)
-      find_hits(edit hits, edges, start, across)
-      if sides_at_start(hits) is some((near, far)) {
-        stroke = Stroke { width: far.distance.abs(), middle: start + across * (far.distance / 2.0) }
-        spans.push((stroke, near.place, far.place))
-      }
+  corners = edges.map(bent => bent.edge.start) + crossings(edges)
+  var spans = edges.flat_map(bent => spans_from(bent.edge, edges, corners))
+  spans.sort_by(span => span.stroke.width)
+  first = try parallel.find_where(spans, span => not tips.is_tip(edges, span.near, span.far))
+  spans[first].stroke
+}
 
-      next += spacing
+fn crossings(edges: [BentEdge]) -> List<Point> {
+  var found = List<Point>()
+  for i, bent in edges {
+    for other in edges[..i] {
+      if bent.edge.crossing(other.edge) is some(at) { found.push(at) }
     }
-
-    next -= length
   }
 
-  spans.sort_by(((stroke, _, _)) => stroke.width)
-  (stroke, _, _) = try spans.first_where(((_, near, far)) => not tips.is_tip(edges, near, far))
-  stroke
+  found
+}
+
+// Cuts the edge wherever a corner is straight across from it. All the probes from one piece would
+// meet the same edges in the same order, so the ink is thinnest at one end of the piece or the
+// other.
+fn spans_from(edge: Edge, edges: [BentEdge], corners: [Point]) -> List<Span> {
+  length = edge.step().length()
+  if length < touching { return [] }
+
+  along = edge.step() / length
+  across = point(-along.y, along.x)
+  opposite = edges.filter(other => {
+    (from, to) = (along.dot(other.edge.start - edge.start), along.dot(other.edge.end - edge.start))
+    (from > 0.0 or to > 0.0) and (from < length or to < length)
+  })
+
+  var cuts: List<F64> = [0.0, length]
+  for corner in corners {
+    cut = along.dot(corner - edge.start)
+    if 0.0 < cut < length { cuts.push(cut) }
+  }
+
+  cuts.sort_by(cut => cut)
+
+  var spans = List<Span>(), hits = List<Hit>()
+  for i in 1..cuts.size {
+    if cuts[i] - cuts[i - 1] < touching { continue }
+
+    inset = min(clear_of_corner, (cuts[i] - cuts[i - 1]) / 2.0)
+    for distance in [cuts[i - 1] + inset, cuts[i] - inset] {
+      start = edge.start + along * distance
+      find_hits(edit hits, opposite, start, across)
+      (near, far) = sides_at_start(hits) else continue
+      stroke = Stroke { width: far.distance.abs(), middle: start + across * (far.distance / 2.0) }
+      spans.push(Span { stroke, near: near.place, far: far.place })
+    }
+  }
+
+  spans
 }
 
 // Lists the hits along the whole line, in both directions, in order.

@@ -2,7 +2,7 @@ import math { tau }
 import random
 import ./band { Band, Guide }
 import ./bending
-import ./geometry { Bounds, Curve, Edge, Transform }
+import ./geometry { Bounds, Curve, Transform }
 import ./helpers { contour, rectangle, unbent }
 import ./layout { Layout, Line }
 import ./spline { Spline }
@@ -59,7 +59,11 @@ fn bent(drawn: [Edge], into: Band) -> bending.BentLetter {
     words: [Word { first: 0, end: 1, text: "A", bounds }],
   }
 
-  line = Line { first_word: 0, end_word: 1, bounds, band: into }
+  bent_letter(text, into)
+}
+
+fn bent_letter(text: Title, into: Band) -> bending.BentLetter {
+  line = Line { first_word: 0, end_word: 1, bounds: text.words[0].bounds, band: into }
   bending.bend(text, Layout { lines: [line], worst: 1.0 }, Transform {})[0]
 }
 
@@ -144,9 +148,10 @@ test "a waist or a join is found at its width, however thin it's squeezed" (seed
   // This wedge's point is buried in a slab, which it enters at the width of the waist.
   wedge = contour([left, right, point(0.0, 60.0 * 50.0 / (50.0 - half))])
   for drawn in [hourglass, wedge + rectangle(-50.0, 60.0, 50.0, 120.0)] {
-    // The probes are 1/400 of the outline apart, and none may land on the very narrowest place.
     found = width_of(bent(drawn, box(width, 1000.0)).edges) / width * 100.0
-    expect 2.0 * half - 0.01 <= found <= 2.0 * half + 1.5
+
+    // A probe is square to one side, so it crosses the waist at a slight slant.
+    expect 2.0 * half - 0.01 <= found <= 2.0 * half + 0.25
   }
 }
 
@@ -170,4 +175,69 @@ test "a seam doesn't split a bent stroke, and a narrow gap does" {
   halves = rectangle(0.0, 5.0, 37.0, 20.0) + rectangle(37.0, 5.0, 100.0, 20.0)
   expect width_of(bent(upper + halves, arch).edges).is_near(whole, 0.2)
   expect width_of(unbent(upper + rectangle(0.0, 5.01, 100.0, 20.0))).is_near(5.0, 1e-6)
+}
+
+// Two blocks, 60 by 120, and a bridge between them. It's drawn as one contour, and as three that
+// touch or overlap.
+fn bridged_blocks(length: F64, top: F64, bottom: F64) -> List<List<Edge>> {
+  (left, right) = (60.0, 60.0 + length)
+  blocks = rectangle(0.0, 0.0, left, 120.0) + rectangle(right, 0.0, right + 60.0, 120.0)
+  whole = contour([
+    point(0.0, 0.0),
+    point(left, 0.0),
+    point(left, top),
+    point(right, top),
+    point(right, 0.0),
+    point(right + 60.0, 0.0),
+    point(right + 60.0, 120.0),
+    point(right, 120.0),
+    point(right, bottom),
+    point(left, bottom),
+    point(left, 120.0),
+    point(0.0, 120.0),
+  ])
+
+  [whole, blocks + rectangle(left, top, right, bottom), blocks + rectangle(9.0, top, 99.0, bottom)]
+}
+
+test "a bridge is found at its width and its place, however short and thin it is" (seed: u16) {
+  var rng = random.new(seed)
+  length = 0.001 * F64(10_000.0).pow(rng.float())
+  (top, width) = (between(edit rng, 1.0, 100.0), 0.001 * F64(10_000.0).pow(rng.float()))
+  for drawn in bridged_blocks(length, top, top + width) {
+    stroke = thinnest(unbent(drawn)) else panic("it has a stroke")
+    expect stroke.width.is_near(width, 1e-6)
+    expect 60.0 <= stroke.middle.x <= 60.0 + length
+    expect stroke.middle.y.is_near(top + width / 2.0, 1e-6)
+  }
+}
+
+// The plain way to search, with probes all around the outline that are a short step apart.
+fn thinnest_at_every_step(edges: [BentEdge], step: F64) -> F64 {
+  var least = F64.infinity(), hits = List<Hit>()
+  for bent in edges {
+    count = (bent.edge.step().length() / step).ceil().to_int_clamped(0)
+    for i in 0..count {
+      along = bent.edge.step() / bent.edge.step().length()
+      start = bent.edge.start.mix(bent.edge.end, (F64(i) + 0.5) / F64(count))
+      find_hits(edit hits, edges, start, point(-along.y, along.x))
+      (near, far) = sides_at_start(hits) else continue
+      if far.distance.abs() < least and not tips.is_tip(edges, near.place, far.place) {
+        least = far.distance.abs()
+      }
+    }
+  }
+
+  least
+}
+
+test "probing at every step finds no thinner stroke in a bent letter" (seed: u16) {
+  var rng = random.new(seed)
+  text = helpers.title_of("{Char(u8(33 + rng.below(94)))}")
+  (width, height) = (between(edit rng, 20.0, 80.0), between(edit rng, 20.0, 80.0))
+  (rise, growth) = (between(edit rng, -0.6, 0.6) * width, between(edit rng, -0.5, 1.0))
+  into = band_of(width, s => rise * s * s, s => rise * s * s + height * (1.0 + growth * s))
+  edges = bent_letter(text, into).edges
+  found = thinnest(edges)?.width else F64.infinity()
+  expect found <= thinnest_at_every_step(edges, 0.25) + geometry.tolerance
 }

@@ -1,10 +1,16 @@
-// A TrueType font of three letters with straight sides, whose angles and widths are easy to work
+// A TrueType font of four letters with straight sides, whose angles and widths are easy to work
 // out.
 import ./helpers { font_words }
 
-// A triangle, an hourglass, and a bar with a waist and a slanted top. Here y runs up.
+// A triangle, two blocks with a short bridge, an hourglass, and a bar with a waist and a slanted
+// top. Here y runs up.
 const letters: List<(Char, List<(Int, Int)>)> = [
   ('A', [(0, 0), (30, 120), (60, 0)]),
+  (
+    'B',
+    [(0, 0), (0, 120), (60, 120), (60, 61), (61, 61), (61, 120)]
+      + [(121, 120), (121, 0), (61, 0), (61, 60), (60, 60), (60, 0)],
+  ),
   ('H', [(0, 0), (14, 60), (0, 120), (40, 120), (26, 60), (40, 0)]),
   ('X', [(0, 0), (8, 59), (8, 61), (0, 120), (36, 90), (32, 61), (32, 59), (40, 0)]),
 ]

@@ -96,7 +96,7 @@ fn Side.turn(self, edges: [BentEdge]) -> Side? {
   at = @ahead.end
   var best: Side? = none, furthest = -pi
   for on in edges {
-    if on.edge.distance_to(at) >= touching { continue }
+    if on.edge.is_clear_of(at.x, at.x) or on.edge.distance_to(at) >= touching { continue }
 
     for sense in [1.0, -1.0] {
       next = Side.along(Place { at, on }, sense, @paper)
@@ -114,7 +114,10 @@ fn Side.turn(self, edges: [BentEdge]) -> Side? {
 // Cuts short what's ahead, at the first edge that meets it.
 fn Side.up_to_crossing(self, edges: [BentEdge]) -> Side {
   var ahead = @ahead
+  (left, right) = (min(ahead.start.x, ahead.end.x), max(ahead.start.x, ahead.end.x))
   for other in edges {
+    if other.edge.is_clear_of(left, right) { continue }
+
     crossing = ahead.crossing(other.edge) else continue
     if (crossing - ahead.start).length() >= touching { ahead.end = crossing }
   }

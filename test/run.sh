@@ -25,7 +25,12 @@ expect_text pear.png IEND
 # The pear sharpens a corner of this G, which mustn't be taken for the thinnest stroke.
 expect_exit 0 "$PROGRAM" THINGS FALL APART -f "$examples/sample.ttf" -s "$examples/pear.svg" -o pear.png
 sed -n '/ y mm$/{n;p;}' out | tr -s ' ' > first_row
-expect_text first_row '1.90 5.39 22.4 T 3 119.5 192.8'
+expect_text first_row '1.90 5.38 22.4 T 3 119.5 192.8'
+
+# The thinnest stroke here is the stub at the top of a g, which is only a few pixels long.
+expect_exit 0 "$PROGRAM" Wuthering Heights -f "$examples/sample.ttf" -s "$examples/whale.svg" -o whale.png
+sed -n '/ y mm$/{n;p;}' out | tr -s ' ' > first_row
+expect_text first_row '0.65 1.85 7.7 g 1 95.6 36.4'
 
 expect_exit 2 "$PROGRAM" A PEAR -f "$examples/sample.ttf" -s missing.svg -o pear.png
 expect_text err 'no such file or folder'
