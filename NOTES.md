@@ -4,6 +4,9 @@
 - **Is a waist a stroke if only the bending makes it?** I took it that it is, since it's thin in the
   mask. So a band that pinches or ripples can give even a triangle a row, at the waist's real width
   and away from its corners.
+- **Is a waist a stroke if no side at it is within 20 degrees of one across from it?** I kept to the
+  20 degrees, so it isn't. But it can be the thinnest join in the mask, as where a blunt wedge enters
+  a slab, or a bowl meets its stem at a wide angle.
 
 ## Rules that must always hold
 1. Every letter of my title appears once, in reading order.
@@ -47,5 +50,7 @@
 - A place is on a tip if the ink only narrows from there until it ends, and the font draws the sides
   more than 20 degrees from parallel both there and at the end. On a curve, ink that widens by less
   than the outlines' own error, a fifth of a pixel at most, isn't taken to widen.
+- A stroke is measured straight across from one of its sides. A join that's too short and slanted for
+  that, such as an hourglass's waist, is measured between its two corners.
 - The report lists the five letters whose strokes are thinnest, with each stroke's place from the top
   left corner. A letter with no stroke has no row, and an empty table keeps its heading.

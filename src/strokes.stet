@@ -14,6 +14,9 @@ pub data Stroke { width: F64, middle: Point }
 // error would make a stroke's square end look like a tip.
 const clear_of_corner = 2.1 * geometry.tolerance
 
+// In pixels. A probe that passes this near to a corner meets the side that leaves it.
+const beside_corner = 1e-3
+
 // Sides face each other if they're within 20 degrees of parallel. This is its cosine.
 const facing = 0.94
 
@@ -28,8 +31,16 @@ data Span { stroke: Stroke, near: Place, far: Place }
 
 // Returns none for a letter that has no stroke, such as a triangle.
 pub fn thinnest(edges: [BentEdge]) -> Stroke? {
-  corners = edges.map(bent => bent.edge.start) + crossings(edges)
-  var spans = edges.flat_map(bent => spans_from(bent.edge, edges, corners))
+  crossed = crossings(edges)
+  corners = edges.map(bent => bent.edge.start) + crossed
+  straight = thinnest_of(edges.flat_map(bent => spans_from(bent.edge, edges, corners)), edges)
+
+  // A side is smooth until its curve ends, or another crosses it.
+  sharp = edges.filter(bent => bent.from == 0.0).map(bent => bent.edge.start) + crossed
+  thinnest_of(slanted_spans(edges, sharp, straight?.width else F64.infinity()), edges) else straight
+}
+
+fn thinnest_of(take spans: List<Span>, edges: [BentEdge]) -> Stroke? {
   spans.sort_by(span => span.stroke.width)
   first = try parallel.find_where(spans, span => not tips.is_tip(edges, span.near, span.far))
   spans[first].stroke
@@ -39,7 +50,8 @@ fn crossings(edges: [BentEdge]) -> List<Point> {
   var found = List<Point>()
   for i, bent in edges {
     for other in edges[..i] {
-      if bent.edge.crossing(other.edge) is some(at) { found.push(at) }
+      is_next = other.edge.end == bent.edge.start
+      if not is_next and bent.edge.crossing(other.edge) is some(at) { found.push(at) }
     }
   }
 
@@ -85,6 +97,53 @@ fn spans_from(edge: Edge, edges: [BentEdge], corners: [Point]) -> List<Span> {
   spans
 }
 
+// A short join that leans may have no place where one side is straight across from the other. It's
+// then thinnest between two corners. This lists the joins like that which are under the limit.
+fn slanted_spans(edges: [BentEdge], corners: [Point], limit: F64) -> List<Span> {
+  var spans = List<Span>()
+  for i, one in corners {
+    for other in corners[..i] {
+      if touching <= (other - one).length() < limit - touching
+          and waist_between(one, other, edges) is some(span) {
+        spans.push(span)
+      }
+    }
+  }
+
+  spans
+}
+
+// The ink has to be wider on both sides of the line between the corners, and a side that leaves one
+// of them has to face a side that leaves the other.
+fn waist_between(one: Point, other: Point, edges: [BentEdge]) -> Span? {
+  width = (other - one).length()
+  across = (other - one) / width
+  aside = point(-across.y, across.x) * beside_corner
+  left = try ink_over(edges, one - aside, across, width)
+  right = try ink_over(edges, one + aside, across, width)
+  for (near, far) in [(left.0.place, right.1.place), (right.0.place, left.1.place)] {
+    (first, second) = (near.on.edge, far.on.edge)
+    if first.distance_to(one) < touching
+        and second.distance_to(other) < touching
+        and are_facing(first.step(), second.step()) {
+      return Span { stroke: Stroke { width, middle: one.mix(other, 0.5) }, near, far }
+    }
+  }
+
+  none
+}
+
+fn are_facing(one: Point, other: Point) -> Bool {
+  one.dot(other).abs() >= facing * one.length() * other.length()
+}
+
+// The ends of the stretch of ink that covers a probe for the whole of this width.
+fn ink_over(edges: [BentEdge], start: Point, across: Point, width: F64) -> (Hit, Hit)? {
+  var hits = List<Hit>()
+  find_hits(edit hits, edges, start, across)
+  find_ink(hits, (first, last) => first.distance <= 0.0 and last.distance >= width)
+}
+
 // Lists the hits along the whole line, in both directions, in order.
 fn find_hits(edit hits: List<Hit>, edges: [BentEdge], start: Point, across: Point) {
   hits.clear()
@@ -105,22 +164,29 @@ fn find_hits(edit hits: List<Hit>, edges: [BentEdge], start: Point, across: Poin
   hits.sort_by(hit => hit.distance)
 }
 
-// Follows the winding number, since contours may overlap, and an edge that's buried in ink isn't a
-// side. Returns the near and far ends of the stretch of ink that begins or ends at 0.
+// Returns the near and far ends of the stretch of ink that begins or ends at 0, if they face.
 fn sides_at_start(hits: [Hit]) -> (Hit, Hit)? {
+  (first, last) = try find_ink(hits, (first, last) => {
+    first.is_facing
+      and last.is_facing
+      and last.distance - first.distance >= touching
+      and min(first.distance.abs(), last.distance.abs()) < touching
+  })
+
+  if first.distance.abs() < touching { (first, last) } else { (last, first) }
+}
+
+// Returns the ends of the first stretch of ink that's wanted. It follows the winding number, since
+// contours may overlap, and an edge that's buried in ink isn't a side.
+fn find_ink(hits: [Hit], is_wanted: fn(Hit, Hit) -> Bool) -> (Hit, Hit)? {
   var winding = 0, entry = 0
   for i, hit in hits {
     winding += hit.winding
     if winding != 0 { continue }
 
     if hits.get(i + 1) is some(next) and not is_paper_between(hit, next) { continue }
-
-    first = hits[entry]
+    if is_wanted(hits[entry], hit) { return (hits[entry], hit) }
     entry = i + 1
-    if not first.is_facing or not hit.is_facing { continue }
-    if hit.distance - first.distance < touching { continue }
-    if first.distance.abs() < touching { return (first, hit) }
-    if hit.distance.abs() < touching { return (hit, first) }
   }
 
   none
@@ -129,9 +195,11 @@ fn sides_at_start(hits: [Hit]) -> (Hit, Hit)? {
 // Contours that overlap or touch leave no gap. But edges stray a little from their curves, which
 // can open one, so a narrow gap only counts if the font has it too.
 fn is_paper_between(leaving: Hit, entering: Hit) -> Bool {
-  gap = entering.distance - leaving.distance
-  if gap > 2.0 * geometry.tolerance { return true }
-  if gap < touching or leaving.winding == entering.winding { return false }
+  (left, entered) = (leaving.place.on.edge, entering.place.on.edge)
+  if left.distance_to(entering.place.at) > 2.0 * geometry.tolerance { return true }
+  if entering.distance - leaving.distance < touching { return false }
+  if leaving.winding == entering.winding { return false }
+  if not are_facing(left.step(), entered.step()) { return true }  // It's a notch, and no seam.
 
   drawn_gap = entering.place.drawn_at() - leaving.place.drawn_at()
   drawn_gap.angle_to(leaving.place.drawn_direction()).sin() * F64(leaving.winding) > grazing

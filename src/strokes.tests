@@ -3,7 +3,7 @@ import random
 import ./band { Band, Guide }
 import ./bending
 import ./geometry { Bounds, Curve, Transform }
-import ./helpers { contour, rectangle, unbent }
+import ./helpers { contour, distance_to, rectangle, unbent }
 import ./layout { Layout, Line }
 import ./spline { Spline }
 import ./title { Letter, Title, Word }
@@ -85,6 +85,13 @@ fn any_band(edit rng: random.Rng) -> Band {
   rise = between(edit rng, -2.0, 2.0) * width
   sag = between(edit rng, -0.3, 0.3) * width
   band_of(width, s => (rise + sag * (1.0 - s)) * s, s => (rise + sag * (1.0 - s)) * s + height)
+}
+
+// It's between half and twice that size each way, and it curves, and gets taller or lower.
+fn tapered_band(edit rng: random.Rng, size: F64) -> Band {
+  (width, height) = (size * between(edit rng, 0.5, 2.0), size * between(edit rng, 0.5, 2.0))
+  (rise, growth) = (between(edit rng, -0.6, 0.6) * width, between(edit rng, -0.5, 1.0))
+  band_of(width, s => rise * s * s, s => rise * s * s + height * (1.0 + growth * s))
 }
 
 // Its angles are all over 20 degrees, and the smallest is often only just over.
@@ -212,6 +219,44 @@ test "a bridge is found at its width and its place, however short and thin it is
   }
 }
 
+test "a bridge is found where it leans too far for one side to be across from the other" (
+  seed: u16,
+) {
+  var rng = random.new(seed)
+  (length, width) = (between(edit rng, 0.1, 1.0), between(edit rng, 4.0, 10.0))
+  slope = between(edit rng, 0.3, 1.0)
+  lean = Transform { down: point(each(slope, -slope), 1.0) }
+  for drawn in bridged_blocks(length, 50.0, 50.0 + width) {
+    edges = drawn.map(edge => Edge { start: lean.apply(edge.start), end: lean.apply(edge.end) })
+    expect width_of(unbent(edges)).is_near((slope * width - length).hypot(width), 1e-6)
+  }
+}
+
+test "a short bridge is found in any band, at the distance between its sides" (seed: u16) {
+  var rng = random.new(seed)
+  (length, top) = (between(edit rng, 0.1, 3.0), between(edit rng, 20.0, 100.0))
+  bottom = top + between(edit rng, 0.1, 5.0)
+  into = tapered_band(edit rng, between(edit rng, 100.0, 1000.0))
+  line = Bounds { low: point(0.0, 0.0), high: point(120.0 + length, 120.0) }
+  [upper, lower] = [top, bottom].map(y => {
+    Edge { start: into.place(line, point(60.0, y)), end: into.place(line, point(60.0 + length, y)) }
+  }) else panic("it has two sides")
+
+  distance = min(
+    min(distance_to(upper, lower.start), distance_to(upper, lower.end)),
+    min(distance_to(lower, upper.start), distance_to(lower, upper.end)),
+  )
+
+  for drawn in bridged_blocks(length, top, bottom) {
+    expect width_of(bent(drawn, into).edges).is_near(distance, 2.0 * geometry.tolerance)
+  }
+}
+
+test "a stub that leans as far isn't a join, since no ink lies beyond it" {
+  stub = contour([point(40.0, 50.0), point(46.0, 50.0), point(48.0, 52.0), point(42.0, 52.0)])
+  expect width_of(unbent(rectangle(0.0, 0.0, 50.0, 50.0) + stub)).is_near(50.0, 1e-6)
+}
+
 // The plain way to search, with probes all around the outline that are a short step apart.
 fn thinnest_at_every_step(edges: [BentEdge], step: F64) -> F64 {
   var least = F64.infinity(), hits = List<Hit>()
@@ -234,10 +279,7 @@ fn thinnest_at_every_step(edges: [BentEdge], step: F64) -> F64 {
 test "probing at every step finds no thinner stroke in a bent letter" (seed: u16) {
   var rng = random.new(seed)
   text = helpers.title_of("{Char(u8(33 + rng.below(94)))}")
-  (width, height) = (between(edit rng, 20.0, 80.0), between(edit rng, 20.0, 80.0))
-  (rise, growth) = (between(edit rng, -0.6, 0.6) * width, between(edit rng, -0.5, 1.0))
-  into = band_of(width, s => rise * s * s, s => rise * s * s + height * (1.0 + growth * s))
-  edges = bent_letter(text, into).edges
+  edges = bent_letter(text, tapered_band(edit rng, 40.0)).edges
   found = thinnest(edges)?.width else F64.infinity()
   expect found <= thinnest_at_every_step(edges, 0.25) + geometry.tolerance
 }
