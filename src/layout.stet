@@ -41,10 +41,21 @@ pub data Line { first_word: Size, end_word: Size, bounds: Bounds, band: Band }
 // `worst` is the distortion of the worst letter.
 pub data Layout { lines: List<Line>, worst: F64 }
 
+// Each line has some words, and starts where the one before it ended, so each of the title's words
+// is on one line, in order.
+pub spec fn Layout.has_each_word(self, words: Int) -> Bool {
+  @lines.size > 0
+    and @lines[0].first_word == 0
+    and @lines[@lines.size - 1].end_word == words
+    and (every line in @lines { line.first_word < line.end_word <= words })
+    and every i in 1..@lines.size { @lines[i].first_word == @lines[i - 1].end_word }
+}
+
 pub data Search { best: Layout?, bands_tried: Int, bands_crossed: Int }
 
 pub fn search(text: Title, space: Room, slices: Size) -> Search {
   require not text.words.is_empty(), slices > 0
+  claim if result.best is some(best) { best.has_each_word(text.words.size) }
 
   if space.area() <= 0.0 {
     return Search { best: none, bands_tried: 0, bands_crossed: 0 }
@@ -63,6 +74,8 @@ pub fn search(text: Title, space: Room, slices: Size) -> Search {
 }
 
 fn best_of_all(text: Title, spans: [List<Bounds>], tables: [Bands]) -> Layout? {
+  claim if result is some(best) { best.has_each_word(text.words.size) }
+
   for standard in Standard.all {
     for ceiling in ceilings {
       layouts = parallel.map(tables, bands => {
@@ -101,6 +114,8 @@ fn best_layout(
   standard: Standard,
   ceiling: F64,
 ) -> Layout? {
+  claim if result is some(layout) { layout.has_each_word(text.words.size) }
+
   title_width = spans[0][text.words.size - 1].width()
   plan = try breaks.choose(text.words.size, bands.slices(), ceiling, (choice, limit) => {
     :fitted(band) = bands.at(choice) else return F64.infinity()
