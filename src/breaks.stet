@@ -32,103 +32,209 @@ pub spec fn Choice.is_inside(self, words: Int, slices: Int) -> Bool {
   @first_word < @end_word <= words and @upper < @lower <= slices
 }
 
-// Returns the best plan, unless it has a line that's over the ceiling.
-//
-// `distortion(choice, limit)` gives that of the line's worst letter, or infinity if the line can't
-// be set there. To save time, it may return any other number over the limit in place of one that
-// is.
-pub fn choose(
-  words: Size,
-  slices: Size,
-  ceiling: F64,
-  distortion: fn(Choice, F64) -> F64,
-) -> Plan? {
-  require words > 0, slices > 0, ceiling.is_finite()
-  claim if result is some(plan) { shares_out(plan.choices, words, slices) }
+// Says how distorted a line would be.
+pub trait Judge {
+  // The line can be set there, and none of its letters is more distorted than the bound.
+  spec is_within(self, choice: Choice, bound: F64) -> Bool
 
-  best = try sweep(words, slices, 0.0, ceiling, distortion)
+  // That of the line's worst letter, or infinity if the line can't be set there. To save time, it
+  // may return any other number over the limit in place of one that is.
+  distortion(self, choice: Choice, limit: F64) -> F64
+    claim every bound: F64 {
+      if bound < F64.infinity() and (bound <= limit or result <= limit) {
+        (result <= bound) == @is_within(choice, bound)
+      }
+    }
+}
+
+// The plan sets all the words in all the slices, and no letter is worse than it says.
+pub spec fn Plan.is_true<J: Judge>(self, words: Int, slices: Int, judge: J) -> Bool {
+  @worst >= 0.0
+    and shares_out(@choices, words, slices)
+    and every choice in @choices { judge.is_within(choice, @worst) }
+}
+
+// Returns the best plan, unless it has a line that's over the ceiling.
+pub fn choose<J: Judge>(words: Size, slices: Size, ceiling: F64, judge: J) -> Plan? {
+  require words > 0, slices > 0, 0.0 <= ceiling < F64.infinity()
+  claim if result is some(plan) { plan.is_true(words, slices, judge) and plan.worst <= ceiling }
+  claim every rival: Plan {
+    if rival.is_true(words, slices, judge) and rival.worst <= ceiling {
+      result is some(plan) and plan.worst <= rival.worst
+    }
+  }
+
+  best = try sweep(words, slices, 0.0, ceiling, judge)
 
   // Many layouts may share the worst line. With that as the floor they tie, and the totals decide.
-  sweep(words, slices, best.worst, best.worst, distortion)
+  sweep(words, slices, best.worst, best.worst, judge)
 }
 
 // A line that's under the floor counts as being at it.
-fn sweep(
-  words: Size,
-  slices: Size,
-  floor: F64,
-  ceiling: F64,
-  distortion: fn(Choice, F64) -> F64,
-) -> Plan? {
-  claim if result is some(plan) { shares_out(plan.choices, words, slices) }
+fn sweep<J: Judge>(words: Size, slices: Size, floor: F64, ceiling: F64, judge: J) -> Plan? {
+  proved require words > 0, slices > 0, 0.0 <= floor <= ceiling < F64.infinity()
+  claim if result is some(plan) { plan.is_true(words, slices, judge) and plan.worst <= ceiling }
+  claim every rival: Plan {
+    if rival.is_true(words, slices, judge) and floor <= rival.worst <= ceiling {
+      result is some(plan) and plan.worst <= rival.worst
+    }
+  }
 
   // `routes[level][count]` is the best way to set that many words above that divider.
   var routes: List<Row> = [List.filled(words + 1, no_route)]
   routes[0][0] = Route { worst: floor, total: 0.0, last: none }
   for lower in 1..slices + 1 {
-    invariant routes.size == lower and are_linked(routes)
+    invariant routes.size == lower and are_linked(routes, ceiling, judge)
+    invariant every row in routes { row.size == words + 1 }
+    invariant is_under(routes[0][0], floor)
+    invariant every choice: Choice, bound: F64 {
+      if is_step(choice, words, slices) and choice.lower < lower and bound <= ceiling {
+        was_tried(choice, bound, routes, routes[choice.lower], judge)
+      }
+    }
 
-    routes.push(next_row(routes, words, lower == slices, ceiling, distortion))
+    routes.push(next_row(routes, words, slices, ceiling, judge))
+  }
+
+  prove every rival: Plan {
+    if rival.is_true(words, slices, judge) and floor <= rival.worst <= ceiling {
+      is_under(routes[slices][words], rival.worst)
+    }
+  } by {
+    prove every i in 0..rival.choices.size {
+      is_under(routes[rival.choices[i].lower][rival.choices[i].end_word], rival.worst)
+    } by {
+      prove is_step(rival.choices[i], words, slices)
+    }
   }
 
   route = try routes[slices][words]
-  Plan { choices: lines_to(routes, slices, words), worst: route.worst }
+  Plan { choices: lines_to(routes, slices, words, proof_only(ceiling), judge), worst: route.worst }
 }
 
 type Row = List<Route?>
 
 const no_route: Route? = none
 
-// The route ends with a line that ends here, and starts where another route ends.
-spec fn is_linked(route: Route, routes: [Row], level: Int, count: Int) -> Bool {
+spec fn is_under(cell: Route?, bound: F64) -> Bool { cell is some(route) and route.worst <= bound }
+
+// The words and the slices have to run out together.
+spec fn is_step(choice: Choice, words: Int, slices: Int) -> Bool {
+  choice.is_inside(words, slices) and (choice.end_word == words) == (choice.lower == slices)
+}
+
+// If the line and a route to its start are within the bound, so is the row's route to its end.
+spec fn was_tried<J: Judge>(
+  choice: Choice,
+  bound: F64,
+  routes: [Row],
+  row: [Route?],
+  judge: J,
+) -> Bool {
+  require choice.upper < routes.size
+    and choice.first_word < routes[choice.upper].size
+    and choice.end_word < row.size
+
+  not (is_under(routes[choice.upper][choice.first_word], bound) and judge.is_within(choice, bound))
+    or is_under(row[choice.end_word], bound)
+}
+
+// The route ends with a line that ends here, and starts where another route ends. Neither of those
+// is worse than the route says.
+spec fn is_linked<J: Judge>(route: Route, routes: [Row], level: Int, count: Int, judge: J) -> Bool {
   choice = route.last else return level == 0 and count == 0
   choice.end_word == count
     and choice.lower == level
     and choice.is_inside(count, level)
     and choice.upper < routes.size
     and choice.first_word < routes[choice.upper].size
-    and routes[choice.upper][choice.first_word] is not none
+    and is_under(routes[choice.upper][choice.first_word], route.worst)
+    and every bound: F64 {
+      if route.worst <= bound < F64.infinity() { judge.is_within(choice, bound) }
+    }
 }
 
-spec fn is_linked_row(row: [Route?], routes: [Row], level: Int) -> Bool {
+spec fn is_linked_row<J: Judge>(
+  row: [Route?],
+  routes: [Row],
+  level: Int,
+  ceiling: F64,
+  judge: J,
+) -> Bool {
   every count, cell in row {
-    if cell is some(route) { is_linked(route, routes, level, count) }
+    if cell is some(route) {
+      0.0 <= route.worst <= ceiling and is_linked(route, routes, level, count, judge)
+    }
   }
 }
 
-spec fn are_linked(routes: [Row]) -> Bool {
-  every level, row in routes { is_linked_row(row, routes, level) }
+spec fn are_linked<J: Judge>(routes: [Row], ceiling: F64, judge: J) -> Bool {
+  every level, row in routes { is_linked_row(row, routes, level, ceiling, judge) }
 }
 
 // Returns the best routes to the next divider down.
-fn next_row(
-  routes: [Row],
-  words: Size,
-  is_last: Bool,
-  ceiling: F64,
-  distortion: fn(Choice, F64) -> F64,
-) -> Row {
-  claim is_linked_row(result, routes, routes.size)
+fn next_row<J: Judge>(routes: [Row], words: Size, slices: Size, ceiling: F64, judge: J) -> Row {
+  proved require ceiling < F64.infinity() and are_linked(routes, ceiling, judge)
+  proved require every row in routes { row.size == words + 1 }
+  claim result.size == words + 1 and is_linked_row(result, routes, routes.size, ceiling, judge)
+  claim every choice: Choice, bound: F64 {
+    if is_step(choice, words, slices) and choice.lower == routes.size and bound <= ceiling {
+      was_tried(choice, bound, routes, result, judge)
+    }
+  }
 
   lower = routes.size
   var row = List.filled(words + 1, no_route)
 
   // Thin bands come first, since in a long title they soon set a limit that rules out the rest.
   for upper in reverse 0..lower {
-    invariant is_linked_row(row, routes, lower)
+    invariant row.size == words + 1 and is_linked_row(row, routes, lower, ceiling, judge)
+    invariant every choice: Choice, bound: F64 {
+      if is_step(choice, words, slices)
+          and choice.lower == lower
+          and bound <= ceiling
+          and choice.upper >= upper {
+        was_tried(choice, bound, routes, row, judge)
+      }
+    }
 
     for first_word in 0..words {
-      invariant is_linked_row(row, routes, lower)
+      invariant row.size == words + 1 and is_linked_row(row, routes, lower, ceiling, judge)
+      invariant every choice: Choice, bound: F64 {
+        if is_step(choice, words, slices)
+            and choice.lower == lower
+            and bound <= ceiling
+            and (choice.upper > upper
+              or (choice.upper == upper and choice.first_word < first_word)) {
+          was_tried(choice, bound, routes, row, judge)
+        }
+      }
 
       before = routes[upper][first_word] else continue
 
       // The words and the slices have to run out together.
-      (least, end) = if is_last { (words, words + 1) } else { (first_word + 1, words) }
+      (least, end) = if lower == slices { (words, words + 1) } else { (first_word + 1, words) }
       for end_word in least..end {
-        invariant is_linked_row(row, routes, lower)
+        invariant row.size == words + 1 and is_linked_row(row, routes, lower, ceiling, judge)
+        invariant every choice: Choice, bound: F64 {
+          if is_step(choice, words, slices)
+              and choice.lower == lower
+              and bound <= ceiling
+              and (choice.upper > upper
+                or (choice.upper == upper
+                  and (choice.first_word < first_word
+                    or (choice.first_word == first_word and choice.end_word < end_word)))) {
+            was_tried(choice, bound, routes, row, judge)
+          }
+        }
 
-        choice = Choice { first_word, end_word, upper, lower }
-        offer(edit row[end_word], before, choice, ceiling, distortion)
+        offer(
+          edit row[end_word],
+          before,
+          Choice { first_word, end_word, upper, lower },
+          ceiling,
+          judge,
+        )
       }
     }
   }
@@ -137,17 +243,28 @@ fn next_row(
 }
 
 // Extends the route `before` by one line, and keeps that if it beats the best so far.
-fn offer(
-  edit best: Route?,
-  before: Route,
-  choice: Choice,
-  ceiling: F64,
-  distortion: fn(Choice, F64) -> F64,
-) {
+fn offer<J: Judge>(edit best: Route?, before: Route, choice: Choice, ceiling: F64, judge: J) {
+  proved require ceiling < F64.infinity() and before.worst <= ceiling
+  proved require best is none or is_under(best, ceiling)
+  claim every bound: F64 {
+    if is_under(old best, bound)
+        or (before.worst <= bound <= ceiling and judge.is_within(choice, bound)) {
+      is_under(best, bound)
+    }
+  }
+
+  claim identical(best, old best)
+    or (best is some(route)
+      and route.last == choice
+      and before.worst <= route.worst <= ceiling
+      and every bound: F64 {
+        if route.worst <= bound < F64.infinity() { judge.is_within(choice, bound) }
+      })
+
   limit = best?.worst else ceiling
   if before.worst > limit { return }
 
-  line = distortion(choice, limit)
+  line = judge.distortion(choice, limit)
   if not (line <= limit) { return }
 
   worst = max(before.worst, line)
@@ -157,11 +274,23 @@ fn offer(
 }
 
 // Lists the lines of the route that sets `count` words above a divider.
-fn lines_to(routes: [Row], level: Size, count: Size) -> List<Choice> {
-  proved require are_linked(routes)
+fn lines_to<J: Judge>(
+  routes: [Row],
+  level: Size,
+  count: Size,
+  ceiling: ProofOnly<F64>,
+  judge: J,
+) -> List<Choice> {
+  proved require are_linked(routes, ceiling, judge)
+  proved require level < routes.size and count < routes[level].size
   claim shares_out(result, count, level)
+  claim every bound: F64 {
+    if is_under(routes[level][count], bound) and bound < F64.infinity() {
+      every choice in result { judge.is_within(choice, bound) }
+    }
+  }
 
   route = routes[level][count] else panic("a route extends another")
   choice = route.last else return []
-  lines_to(routes, choice.upper, choice.first_word) + [choice]
+  lines_to(routes, choice.upper, choice.first_word, ceiling, judge) + [choice]
 }

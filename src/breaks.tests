@@ -9,6 +9,16 @@ fn made_up(seed: u16, choice: Choice) -> F64 {
   if rng.below(4) == 0 { F64.infinity() } else { 1.0 + F64(rng.below(12)) / 2.0 }
 }
 
+data MadeUp { seed: u16 }
+
+MadeUp is Judge {
+  spec fn is_within(self, choice: Choice, bound: F64) -> Bool { made_up(@seed, choice) <= bound }
+
+  fn distortion(self, choice: Choice, limit: F64) -> F64 {
+    min(made_up(@seed, choice), limit + 0.1 + limit)
+  }
+}
+
 // Lists every way to set the remaining words in the remaining slices.
 fn all_layouts(first_word: Size, words: Size, upper: Size, slices: Size) -> List<List<Choice>> {
   if first_word == words and upper == slices { return [[]] }
@@ -43,12 +53,7 @@ test "no layout has a better worst line, or the same one and a better total" (
 ) {
   highest = if ceiling is some(count) { F64(count) } else { F64.max_value() }
   layouts = all_layouts(0, words, 0, slices).filter(layout => score(seed, layout).0 <= highest)
-  found = choose(
-    words,
-    slices,
-    highest,
-    (choice, limit) => min(made_up(seed, choice), limit + 0.1 + limit),
-  )
+  found = choose(words, slices, highest, MadeUp { seed })
   expect (found is none) == layouts.is_empty()
 
   plan = found else return
@@ -61,13 +66,22 @@ test "no layout has a better worst line, or the same one and a better total" (
   }
 }
 
-test "two fair lines beat a perfect one and a bad one" {
-  plan = choose(2, 3, 10.0, (choice, _) => match (choice.upper, choice.lower) {
+data BySlices {}
+
+BySlices is Judge {
+  spec fn is_within(self, choice: Choice, bound: F64) -> Bool { by_slices(choice) <= bound }
+  fn distortion(self, choice: Choice, _limit: F64) -> F64 { by_slices(choice) }
+}
+
+fn by_slices(choice: Choice) -> F64 {
+  match (choice.upper, choice.lower) {
     (0, 1) => 1.0
     (1, 3) => 1.6
     (0, 2) | (2, 3) => 1.5
     else => 9.0
-  })
+  }
+}
 
-  expect plan?.worst == 1.5
+test "two fair lines beat a perfect one and a bad one" {
+  expect choose(2, 3, 10.0, BySlices {})?.worst == 1.5
 }

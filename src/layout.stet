@@ -6,7 +6,7 @@ import ./dividers { Bend, Dividers }
 import ./fitting { Fit }
 import ./geometry { Bounds }
 import ./room { Room, Run }
-import ./title { Title, Word }
+import ./title { Letter, Title, Word }
 
 // None is quite straight, so that the lines always echo the silhouette.
 const bend_amounts = [0.25, 0.55, 0.9]
@@ -51,6 +51,17 @@ pub spec fn Layout.has_each_word(self, words: Int) -> Bool {
     and every i in 1..@lines.size { @lines[i].first_word == @lines[i - 1].end_word }
 }
 
+// It sets the whole title, and no letter is more distorted than it says.
+pub spec fn Layout.is_true(self, text: Title) -> Bool {
+  @has_each_word(text.words.size) and every line in @lines {
+    every i, letter in text.letters {
+      if text.is_letter_in(i, line.first_word, line.end_word) {
+        is_letter_within(letter, line.band, line.bounds, @worst)
+      }
+    }
+  }
+}
+
 pub data Search { best: Layout?, bands_tried: Int, bands_crossed: Int }
 
 pub fn search(text: Title, space: Room, slices: Size) -> Search {
@@ -79,7 +90,7 @@ fn best_of_all(text: Title, spans: [List<Bounds>], tables: [Bands]) -> Layout? {
   for standard in Standard.all {
     for ceiling in ceilings {
       layouts = parallel.map(tables, bands => {
-        best_layout(text, spans, bands, standard, min(ceiling, standard.good_enough))
+        Trial { text, spans, bands, standard }.best_layout(min(ceiling, standard.good_enough))
       })
 
       if least_distorted(layouts.filter_map(layout => layout)) is some(best) { return best }
@@ -106,46 +117,86 @@ fn least_distorted(layouts: [Layout]) -> Layout? {
   layouts[best]
 }
 
-// Returns the best layout with one set of dividers.
-fn best_layout(
-  text: Title,
-  spans: [List<Bounds>],
-  bands: Bands,
-  standard: Standard,
-  ceiling: F64,
-) -> Layout? {
-  claim if result is some(layout) { layout.has_each_word(text.words.size) }
+// One part of the search: the layouts of a title that use one set of dividers and meet one
+// standard.
+data Trial { text: read Title, spans: [List<Bounds>], bands: read Bands, standard: Standard }
 
-  title_width = spans[0][text.words.size - 1].width()
-  plan = try breaks.choose(text.words.size, bands.slices(), ceiling, (choice, limit) => {
-    :fitted(band) = bands.at(choice) else return F64.infinity()
-    line = span_of(spans, choice)
-    if not standard.allows(
-      choice,
-      bands.slices(),
-      band.area / bands.room_area,
-      line.width() / title_width,
-    ) {
-      return F64.infinity()
+Trial is breaks.Judge {
+  spec fn is_within(self, choice: Choice, bound: F64) -> Bool {
+    opaque
+    if not (@bands.at(choice) returns _) { return false }
+    :fitted(band) = @bands.at(choice) else return false
+    if not (span_of(@spans, choice) returns _) { return false }
+    line = span_of(@spans, choice)
+    if not (@allows(choice, band, line) returns _) { return false }
+    @allows(choice, band, line) and every i, letter in @text.letters {
+      if @text.is_letter_in(i, choice.first_word, choice.end_word) {
+        is_letter_within(letter, band, line, bound)
+      }
     }
+  }
+
+  fn distortion(self, choice: Choice, limit: F64) -> F64 {
+    :fitted(band) = @bands.at(choice) else return F64.infinity()
+    line = span_of(@spans, choice)
+    if not @allows(choice, band, line) { return F64.infinity() }
 
     // The worst letter is usually at one end or the other.
-    letters = text.letters_in(choice.first_word, choice.end_word)
+    letters = @text.letters_in(choice.first_word, choice.end_word)
     var worst = band.distortion(line, letters[letters.size - 1].bounds)
-    for letter in letters[..letters.size - 1] {
+    for i, letter in letters[..letters.size - 1] {
+      invariant every bound: F64 {
+        (worst <= bound)
+          == (is_letter_within(letters[letters.size - 1], band, line, bound)
+            and every k in 0..i { is_letter_within(letters[k], band, line, bound) })
+      }
+
       if worst > limit { break }
       worst = max(worst, band.distortion(line, letter.bounds))
     }
 
     worst
-  })
+  }
+}
 
+spec fn is_letter_within(letter: Letter, band: Band, line: Bounds, bound: F64) -> Bool {
+  band.distortion(line, letter.bounds) returns _ and band.distortion(line, letter.bounds) <= bound
+}
+
+fn Trial.allows(self, choice: Choice, band: Band, line: Bounds) -> Bool {
+  title_width = @spans[0][@text.words.size - 1].width()
+  @standard.allows(
+    choice,
+    @bands.slices(),
+    band.area / @bands.room_area,
+    line.width() / title_width,
+  )
+}
+
+// Some way to share out the words and the slices has no letter over the bound.
+spec fn Trial.has_layout(self, bound: F64) -> Bool {
+  any plan: breaks.Plan {
+    identical(plan.worst, bound) and plan.is_true(@text.words.size, @bands.rows.size, self)
+  }
+}
+
+fn Trial.best_layout(self, ceiling: F64) -> Layout? {
+  require 0.0 <= ceiling < F64.infinity()
+  claim if result is some(layout) {
+    layout.is_true(@text) and layout.worst <= ceiling and @has_layout(layout.worst)
+  }
+
+  claim every bound: F64 {
+    if bound <= ceiling and @has_layout(bound) { result is some(layout) and layout.worst <= bound }
+  }
+
+  plan = try breaks.choose(@text.words.size, @bands.slices(), ceiling, self)
   lines = plan.choices.map(choice => {
-    :fitted(band) = bands.at(choice) else panic("a plan only uses fitted bands")
+    :fitted(band) = @bands.at(choice) else panic("a plan only uses fitted bands")
     Line {
       first_word: choice.first_word,
       end_word: choice.end_word,
-      bounds: span_of(spans, choice),
+      bounds: span_of(@spans, choice),
       band,
     }
   })

@@ -12,6 +12,11 @@ pub data Word { first: Size, end: Size, text: Text, bounds: Bounds }
 
 pub data Title { letters: List<Letter>, words: List<Word> }
 
+pub spec fn Title.is_letter_in(self, index: Int, first_word: Int, end_word: Int) -> Bool {
+  0 <= first_word < end_word <= @words.size
+    and @words[first_word].first <= index < @words[end_word - 1].end
+}
+
 pub fn Title.letters_in(self, first_word: Size, end_word: Size) -> [Letter] {
   require first_word < end_word <= @words.size
 
