@@ -66,39 +66,111 @@ pub data Search { best: Layout?, bands_tried: Int, bands_crossed: Int }
 
 pub fn search(text: Title, space: Room, slices: Size) -> Search {
   require not text.words.is_empty(), slices > 0
-  claim if result.best is some(best) { best.has_each_word(text.words.size) }
+  claim if result.best is some(best) { best.is_true(text) }
+  claim if space.area() > 0.0 {
+    is_winner(result.best, text, word_spans(text.words), fit_tables(text, space, slices))
+  }
 
   if space.area() <= 0.0 {
     return Search { best: none, bands_tried: 0, bands_crossed: 0 }
   }
 
-  spans = word_spans(text.words)
-  inset = half_gap(spans[0][text.words.size - 1], space)
-  bends = bend_amounts.flat_map(top => bend_amounts.map(bottom => Bend { top, bottom }))
-  tables = parallel.map(bends, bend => fit_bands(space, bend, slices, inset))
-
+  tables = fit_tables(text, space, slices)
   Search {
-    best: best_of_all(text, spans, tables),
+    best: best_of_all(text, word_spans(text.words), tables),
     bands_tried: tables.sum(bands => bands.count(fit => fit is not :no_room)),
     bands_crossed: tables.sum(bands => bands.count(fit => fit is :guides_cross)),
   }
 }
 
+// With some set of dividers, a layout meets the standard and has no letter over the bound.
+spec fn can_meet(
+  standard: Standard,
+  bound: F64,
+  text: Title,
+  spans: [List<Bounds>],
+  tables: [Bands],
+) -> Bool {
+  any bands in tables { Trial { text, spans, bands, standard }.has_layout(bound) }
+}
+
+// No layout meets the standard and is good enough for it.
+spec fn is_out_of_reach(
+  standard: Standard,
+  text: Title,
+  spans: [List<Bounds>],
+  tables: [Bands],
+) -> Bool {
+  every bound: F64 {
+    if bound <= standard.good_enough { not can_meet(standard, bound, text, spans, tables) }
+  }
+}
+
+// The winner has the least distortion that's possible under the first standard that's in reach.
+// There's only no winner if none is.
+spec fn is_winner(found: Layout?, text: Title, spans: [List<Bounds>], tables: [Bands]) -> Bool {
+  best = found
+    else return every standard in Standard.all { is_out_of_reach(standard, text, spans, tables) }
+  any rank, standard in Standard.all {
+    (every stricter in Standard.all[..rank] { is_out_of_reach(stricter, text, spans, tables) })
+      and best.worst <= standard.good_enough
+      and can_meet(standard, best.worst, text, spans, tables)
+      and every bound: F64 {
+        if bound < best.worst { not can_meet(standard, bound, text, spans, tables) }
+      }
+  }
+}
+
 fn best_of_all(text: Title, spans: [List<Bounds>], tables: [Bands]) -> Layout? {
-  claim if result is some(best) { best.has_each_word(text.words.size) }
+  claim if result is some(best) { best.is_true(text) }
+  claim is_winner(result, text, spans, tables)
 
-  for standard in Standard.all {
-    for ceiling in ceilings {
-      layouts = parallel.map(tables, bands => {
-        Trial { text, spans, bands, standard }.best_layout(min(ceiling, standard.good_enough))
-      })
+  for rank, standard in Standard.all {
+    invariant every stricter in Standard.all[..rank] {
+      is_out_of_reach(stricter, text, spans, tables)
+    }
 
-      if least_distorted(layouts.filter_map(layout => layout)) is some(best) { return best }
+    for step, ceiling in ceilings {
+      invariant step == 0 or every bound: F64 {
+        if bound <= min(ceilings[step - 1], standard.good_enough) {
+          not can_meet(standard, bound, text, spans, tables)
+        }
+      }
+
+      if best_under(min(ceiling, standard.good_enough), standard, text, spans, tables)
+          is some(best) {
+        return best
+      }
+
       if ceiling >= standard.good_enough { break }
     }
   }
 
   none
+}
+
+fn best_under(
+  ceiling: F64,
+  standard: Standard,
+  text: Title,
+  spans: [List<Bounds>],
+  tables: [Bands],
+) -> Layout? {
+  claim if result is some(best) {
+    best.is_true(text)
+      and best.worst <= ceiling
+      and can_meet(standard, best.worst, text, spans, tables)
+  }
+
+  claim every bound: F64 {
+    if bound <= ceiling and can_meet(standard, bound, text, spans, tables) {
+      result is some(best) and best.worst <= bound
+    }
+  }
+
+  layouts =
+    parallel.map(tables, bands => Trial { text, spans, bands, standard }.best_layout(ceiling))
+  least_distorted(layouts.filter_map(layout => layout))
 }
 
 fn least_distorted(layouts: [Layout]) -> Layout? {
@@ -244,6 +316,15 @@ fn Bands.at(self, choice: Choice) -> read Fit {
 }
 
 fn Bands.count(self, test: fn(Fit) -> Bool) -> Int { @rows.sum(row => row.count(test)) }
+
+// Returns a table for each way to bend the dividers.
+fn fit_tables(text: Title, space: Room, slices: Size) -> List<Bands> {
+  var whole = Bounds.empty()
+  for word in text.words { whole = whole.join(word.bounds) }
+  inset = half_gap(whole, space)
+  bends = bend_amounts.flat_map(top => bend_amounts.map(bottom => Bend { top, bottom }))
+  parallel.map(bends, bend => fit_bands(space, bend, slices, inset))
+}
 
 fn fit_bands(space: Room, bend: Bend, slices: Size, inset: F64) -> Bands {
   cuts = Dividers(space, bend, slices)
