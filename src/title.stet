@@ -12,6 +12,20 @@ pub data Word { first: Size, end: Size, text: Text, bounds: Bounds }
 
 pub data Title { letters: List<Letter>, words: List<Word> }
 
+// Each word has some letters, and starts where the one before it ended, so each letter is in one
+// word, in order.
+pub spec fn Title.has_each_letter(self) -> Bool {
+  divide(@words, @letters.size) and @words.size > 0
+}
+
+spec fn divide(words: [Word], letters: Int) -> Bool {
+  last = words.last() else return letters == 0
+  words[0].first == 0
+    and last.end == letters
+    and (every word in words { word.first < word.end <= letters })
+    and every i in 1..words.size { words[i].first == words[i - 1].end }
+}
+
 pub spec fn Title.is_letter_in(self, index: Int, first_word: Int, end_word: Int) -> Bool {
   0 <= first_word < end_word <= @words.size
     and @words[first_word].first <= index < @words[end_word - 1].end
@@ -37,10 +51,33 @@ pub BadTitle is Shown {
 
 fn describe(c: Char) -> Text { "{c} (U+{Int(c).hex(4).upper_ascii()})" }
 
-pub fn set(text: Str, source: Font) -> Title { typeset(unicode.nfc(text).char_list(), source) }
+// The characters that a reader expects to see, written out from Unicode's lists of those that are
+// white space, and those that are ignored by default.
+pub spec fn is_visible(c: Char) -> Bool {
+  Int(c) is not 0x9..=0xd | 0x20 | 0x85 | 0xa0 | 0x1680 | 0x2000..=0x200a | 0x2028 | 0x2029 | 0x202f
+      | 0x205f | 0x3000
+    and Int(c) is not 0xad | 0x34f | 0x61c | 0x115f | 0x1160 | 0x17b4 | 0x17b5 | 0x180b..=0x180f
+      | 0x200b..=0x200f | 0x202a..=0x202e | 0x2060..=0x206f | 0x3164 | 0xfe00..=0xfe0f | 0xfeff
+      | 0xffa0 | 0xfff0..=0xfff8 | 0x1bca0..=0x1bca3 | 0x1d173..=0x1d17a | 0xe0000..=0xe0fff
+}
+
+pub fn set(text: Str, source: Font) -> Title {
+  claim if succeeds {
+    result.letters.map(letter => letter.character)
+      == unicode.nfc(text).char_list().filter(c => is_visible(c))
+  }
+
+  claim if succeeds { result.has_each_letter() }
+
+  typeset(unicode.nfc(text).char_list(), source)
+}
 
 // Every character is a letter, apart from spaces and invisible ones such as a soft hyphen.
-fn is_drawn(c: Char) -> Bool { not c.is_space() and not unicode.is_default_ignorable(c) }
+fn is_drawn(c: Char) -> Bool {
+  claim result == is_visible(c)
+
+  not c.is_space() and not unicode.is_default_ignorable(c)
+}
 
 fn allows_break(c: Char) -> Bool { c.is_space() and Int(c) is not 0xa0 | 0x2007 | 0x202f }
 
@@ -53,8 +90,10 @@ fn needs_shaping(c: Char) -> Bool {
 
 fn typeset(characters: [Char], source: Font) -> Title {
   claim if succeeds {
-    result.letters.map(letter => letter.character) == characters.filter(c => is_drawn(c))
+    result.letters.map(letter => letter.character) == characters.filter(c => is_visible(c))
   }
+
+  claim if succeeds { result.has_each_letter() }
 
   space = space_width(source)
   var letters = List<Letter>(), words = List<Word>(), x = 0.0, previous: GlyphId? = none
@@ -62,6 +101,8 @@ fn typeset(characters: [Char], source: Font) -> Title {
   // What has come since the last letter.
   var is_spaced = false, starts_word = true
   for c in characters {
+    invariant divide(words, letters.size)
+
     if not is_drawn(c) {
       if c.is_space() { is_spaced = true }
       if allows_break(c) { starts_word = true }
