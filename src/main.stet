@@ -78,6 +78,8 @@ fn read_silhouette(options: Options) -> Mask {
 }
 
 fn pour(text: Title, silhouette: Mask, options: Options) -> Poured {
+  proved require text.has_each_letter()
+
   pouring.pour(text, silhouette, options.margin * page.pixels_per_mm(options.dpi)) catch e {
     message = match e {
       NoFit(fit) => if fit.bands_crossed > 0 {

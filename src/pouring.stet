@@ -21,6 +21,8 @@ pub data NoFit { bands_crossed: Int }
 
 // The margin is in pixels.
 pub fn pour(text: Title, silhouette: Mask, margin: F64, effort: Effort = Effort {}) -> Poured {
+  proved require text.has_each_letter()
+
   space = Room.inside(silhouette, margin, effort.cells)
   search = layout.search(text, space, if text.words.size == 1 { 1 } else { effort.slices })
   best = search.best else fail NoFit { bands_crossed: search.bands_crossed }
