@@ -11,6 +11,20 @@ pub data Vanished { character: Char }
 // One letter, filled by itself. `left` and `top` are its place in the mask.
 data Tile { left: Size, top: Size, ink: Mask }
 
+// How much ink it puts on a pixel of the mask.
+spec fn Tile.at(self, x: Int, y: Int) -> Int { @ink.at(x - @left, y - @top) }
+
+spec fn Tile.is_blank(self) -> Bool {
+  every pixel in @ink.pixels { pixel == 0 }
+}
+
+// Each pixel has the ink of all the tiles, as far as it can hold that, and no other ink.
+spec fn is_made_of(ink: Mask, tiles: [Tile]) -> Bool {
+  every y in 0..ink.height {
+    every x in 0..ink.width { ink.at(x, y) == min(tiles.sum(tile => tile.at(x, y)), 255) }
+  }
+}
+
 pub fn draw(letters: [BentLetter], silhouette: Mask) -> Mask fails Vanished {
   claim if succeeds {
     result.width == silhouette.width and result.height == silhouette.height
@@ -20,13 +34,32 @@ pub fn draw(letters: [BentLetter], silhouette: Mask) -> Mask fails Vanished {
     every i in 0..result.pixels.size { result.pixels[i] == 0 or silhouette.pixels[i] == solid }
   }
 
-  tiles = parallel.map(letters, letter => fill_letter(letter))
+  claim if succeeds { is_made_of(result, fill_letters(letters)) }
+
+  claim fails == any tile in fill_letters(letters) { tile.is_blank() }
+
+  tiles = fill_letters(letters)
   var ink = Mask.blank(silhouette.width, silhouette.height)
-  for tile in tiles { stamp(edit ink, tile) }
+  for i, tile in tiles {
+    invariant is_made_of(ink, tiles[..i])
+
+    if tile.ink.pixels.all(pixel => pixel == 0) {
+      fail Vanished { character: letters[i].character }
+    }
+
+    stamp(edit ink, tile)
+  }
 
   // Stray ink would be a bug in the layout. Cutting it off would hide that, and damage a letter.
   if has_stray_ink(ink.pixels, silhouette.pixels) { panic("ink fell outside the silhouette") }
   ink
+}
+
+fn fill_letters(letters: [BentLetter]) -> List<Tile> {
+  claim result.size == letters.size
+  claim every i, letter in letters { identical(result[i], fill_letter(letter)) }
+
+  parallel.map(letters, letter => fill_letter(letter))
 }
 
 fn fill_letter(letter: BentLetter) -> Tile {
@@ -40,7 +73,6 @@ fn fill_letter(letter: BentLetter) -> Tile {
   })
 
   ink = raster.fill([Polygon { edges }], pixel_at(size.x) + 1, pixel_at(size.y) + 1)
-  if ink.pixels.all(pixel => pixel == 0) { fail Vanished { character: letter.character } }
   Tile { left: pixel_at(corner.x), top: pixel_at(corner.y), ink }
 }
 
@@ -50,9 +82,21 @@ fn pixel_at(position: F64) -> Size {
 
 fn stamp(edit ink: Mask, tile: Tile) {
   claim ink.width == old ink.width and ink.height == old ink.height
+  claim every y in 0..ink.height {
+    every x in 0..ink.width { ink.at(x, y) == min((old ink).at(x, y) + tile.at(x, y), 255) }
+  }
+
   require tile.left + tile.ink.width <= ink.width, tile.top + tile.ink.height <= ink.height
 
   for y in 0..tile.ink.height {
+    invariant ink.width == old ink.width and ink.height == old ink.height
+    invariant every row in 0..ink.height {
+      every x in 0..ink.width {
+        ink.at(x, row)
+          == min((old ink).at(x, row) + if row < tile.top + y { tile.at(x, row) } else { 0 }, 255)
+      }
+    }
+
     start = (tile.top + y) * ink.width + tile.left
     add_ink(edit ink.pixels[start..start + tile.ink.width], tile.ink.row(y))
   }
@@ -61,6 +105,7 @@ fn stamp(edit ink: Mask, tile: Tile) {
 // Letters that touch each cover part of a pixel, so their shares add up.
 simd fn add_ink(edit row: [u8], more: [u8]) {
   require row.size == more.size
+  claim every x in 0..row.size { row[x] == min((old row)[x] + more[x], 255) }
 
   for x in 0..row.size { row[x] = row[x].saturating_add(more[x]) }
 }

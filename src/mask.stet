@@ -18,3 +18,8 @@ pub fn Mask.row(self, y: Int) -> [u8] {
 
   @pixels[y * @width..(y + 1) * @width]
 }
+
+// It's 0 beyond the borders.
+pub spec fn Mask.at(self, x: Int, y: Int) -> Int {
+  if 0 <= x < @width and 0 <= y < @height { @pixels[y * @width + x] } else { 0 }
+}
