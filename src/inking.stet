@@ -25,17 +25,22 @@ spec fn is_made_of(ink: Mask, tiles: [Tile]) -> Bool {
   }
 }
 
+// The ink is that of these letters, and each of them has some.
+pub spec fn shows(ink: Mask, letters: [BentLetter]) -> Bool {
+  fill_letters(letters) returns _
+    and is_made_of(ink, fill_letters(letters))
+    and every tile in fill_letters(letters) { not tile.is_blank() }
+}
+
+// Any pixel that has ink is wholly inside the silhouette.
+pub spec fn is_inside(ink: Mask, silhouette: Mask) -> Bool {
+  ink.width == silhouette.width
+    and ink.height == silhouette.height
+    and every i, pixel in ink.pixels { pixel == 0 or silhouette.pixels[i] == 255 }
+}
+
 pub fn draw(letters: [BentLetter], silhouette: Mask) -> Mask fails Vanished {
-  claim if succeeds {
-    result.width == silhouette.width and result.height == silhouette.height
-  }
-
-  claim if succeeds {
-    every i in 0..result.pixels.size { result.pixels[i] == 0 or silhouette.pixels[i] == solid }
-  }
-
-  claim if succeeds { is_made_of(result, fill_letters(letters)) }
-
+  claim if succeeds { shows(result, letters) and is_inside(result, silhouette) }
   claim fails == any tile in fill_letters(letters) { tile.is_blank() }
 
   tiles = fill_letters(letters)
