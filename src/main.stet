@@ -2,6 +2,7 @@
 import cli
 import io
 import system
+import unicode
 import ./font
 import ./font_bytes { BadFont }
 import ./inking { Vanished }
@@ -15,6 +16,15 @@ import ./title { BadTitle, Title }
 
 // Nothing is written until the whole title has been inked and checked, and nothing else is changed.
 claim before io.save(_, _, _) { inking.draw returned _ }
+
+// No file is written unless it was found to be neither the font nor the silhouette.
+claim before io.save(path, _, _) {
+  any cli.read<Options>(_, _, _, _, _) returned options {
+    io.is_same_file(path, options.font.path()) returned false
+      and io.is_same_file(path, options.shape.path()) returned false
+  }
+}
+
 claim never uses files except [files.read, io.save]
 
 type Width = F64 where it > 0.0, "must be more than 0"
@@ -62,6 +72,11 @@ fn check_output(output: Path, options: Options) {
 }
 
 fn read_title(options: Options) -> Title {
+  claim if succeeds {
+    result.letters.map(letter => letter.character)
+      == unicode.nfc(options.words.join(" ")).char_list().filter(c => title.is_visible(c))
+  }
+
   file = io.read(options.font.path()) catch e { fail bad_input("{e}") }
   title.set(options.words.join(" "), font.parse(file)) catch e {
     fail match e {
@@ -96,12 +111,24 @@ fn pour(text: Title, silhouette: Mask, options: Options) -> Poured {
 }
 
 fn save(path: Path, picture: Mask, dpi: Dpi) {
+  claim if succeeds { io.save(path, png.encode(picture, dpi), _) returned _ }
+
   io.save(path, png.encode(picture, dpi)) catch e {
     fail Failure { trouble: :write_failed, message: "{e}" }
   }
 }
 
 fn run(options: Options) {
+  // The last file written is the mask, and it's the ink of the title and the silhouette that were
+  // read.
+  claim if succeeds {
+    any pour(text, silhouette, _) returned poured {
+      (any read_title(_) returned found { identical(found, text) })
+        and read_silhouette(_) returned silhouette
+        and last save(options.out.path(), poured.ink, options.dpi) returned _
+    }
+  }
+
   check_output(options.out.path(), options)
   if options.preview is some(preview) { check_output(preview.path(), options) }
   text = read_title(options)
@@ -120,6 +147,9 @@ fn run(options: Options) {
 }
 
 fn main() -> u8 {
+  // A run that's refused writes nothing.
+  claim if result == 1 or result == 2 { io.save never called }
+
   options = cli.read<Options>("pour") catch e { return cli.report(e) }
   run(options) catch failure {
     return io.report(failure.trouble.exit_code, "pour: {system.unquoted_line(failure.message)}")

@@ -37,5 +37,17 @@ expect_text err 'no such file or folder'
 
 expect_exit 3 "$PROGRAM" A PEAR -f "$examples/sample.ttf" -s "$examples/pear.svg" -o missing/pear.png
 
+# An input isn't overwritten under another name either.
+cp "$examples/pear.svg" shape.svg
+ln -s shape.svg soft.png
+ln shape.svg hard.png
+ln -s . here
+for name in soft.png hard.png here/shape.svg; do
+  expect_exit 2 "$PROGRAM" A -f "$examples/sample.ttf" -s shape.svg -o "$name"
+  expect_exit 2 "$PROGRAM" A -f "$examples/sample.ttf" -s "$name" -o a.png --preview shape.svg
+  expect_text err 'is one of the inputs'
+done
+cmp shape.svg "$examples/pear.svg"
+
 expect_exit 0 "$PROGRAM" --help
 expect_text out usage
