@@ -30,7 +30,29 @@ pub type Band {
   pace: Spline,
   stations: List<Station>,
 }
-  claim not guides_cross(@upper, @lower)
+  claim are_apart(@upper, @lower)
+
+// Both guides run to the right, and in each span, the three rungs between the hulls point clockwise
+// from both legs of both. This is kept apart from `guides_cross`, so that it checks that.
+spec fn are_apart(upper: Guide, lower: Guide) -> Bool {
+  upper.heights.controls.size == lower.heights.controls.size
+    and upper.left < upper.right
+    and lower.left < lower.right
+    and every span in 0..upper.heights.controls.size - 2 {
+      hulls_are_apart(upper.hull(span), lower.hull(span))
+    }
+}
+
+spec fn hulls_are_apart(top: [Point; 3], bottom: [Point; 3]) -> Bool {
+  every k in 0..3 {
+    is_clockwise(bottom[k] - top[k], top) and is_clockwise(bottom[k] - top[k], bottom)
+  }
+}
+
+spec fn is_clockwise(rung: Point, hull: [Point; 3]) -> Bool {
+  (first, second) = (hull[1] - hull[0], hull[2] - hull[1])
+  first.x * rung.y - first.y * rung.x > 0.0 and second.x * rung.y - second.y * rung.x > 0.0
+}
 
 // How a line's box, 1 by 1, is stretched at the top and the bottom of one rung: the squared lengths
 // of its steps along and down, and the area between those.
@@ -42,7 +64,10 @@ const stations_per_span = 4
 
 pub fn Band.between(take upper: Guide, take lower: Guide) -> Band? {
   require upper.heights.spans() == lower.heights.spans()
-  claim (result is none) == guides_cross(upper, lower)
+  claim (result is not none) == are_apart(upper, lower)
+  claim if result is some(band) {
+    identical(band.upper, upper) and identical(band.lower, lower)
+  }
 
   if guides_cross(upper, lower) { return none }
   pace = even_pace(upper, lower)
@@ -57,6 +82,7 @@ pub fn Band.between(take upper: Guide, take lower: Guide) -> Band? {
 // rung and each direction is a blend of those of the two hulls, so it's enough to try those.
 fn guides_cross(upper: Guide, lower: Guide) -> Bool {
   require upper.heights.spans() == lower.heights.spans()
+  claim result == not are_apart(upper, lower)
 
   if not (upper.left < upper.right and lower.left < lower.right) { return true }
   for span in 0..upper.heights.spans() {

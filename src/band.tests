@@ -91,3 +91,55 @@ test "distortion is what short steps in every direction show" (a: Sketch, b: Ske
   measured = lengths[lengths.size - 1] / lengths[0]
   expect wavy.distortion(line, box(1.0, 2.0)).is_near(measured, 0.01 * measured)
 }
+
+// Raises the lower guide as far as a band can still be made, which is where a slip would show.
+fn tightest_band(a: Sketch, b: Sketch) -> Band {
+  var refused = -300.0, accepted = 10_000.0
+  for _ in 0..40 {
+    drop = (refused + accepted) / 2.0
+    if Band.between(a.guide(0.0), b.guide(drop)) is none { refused = drop } else { accepted = drop }
+  }
+
+  band_between(a.guide(0.0), b.guide(accepted))
+}
+
+test "in the tightest band, the guides don't cross, and a line is never folded or mirrored" (
+  a: Sketch,
+  b: Sketch,
+) {
+  tight = tightest_band(a, b)
+  line = box(0.0, 1.0)
+  for step in 0..300 {
+    top = tight.upper.at(F64(step) / 299.0)
+    if tight.lower.left <= top.x <= tight.lower.right {
+      expect top.y < tight.lower.height_at(top.x) + 1e-9
+    }
+
+    for y in [-1.0, 0.0] {
+      x = F64(step) / 300.0
+      here = tight.place(line, point(x, y))
+      onward = tight.place(line, point(x + 1e-7, y)) - here
+      down = tight.place(line, point(x, 0.0)) - tight.place(line, point(x, -1.0))
+      expect onward.x > 0.0 and onward.cross(down) / onward.length() > -1e-3
+    }
+  }
+}
+
+test "guides with the same ends make a band however near they are, if one stays under the other" (
+  a: Sketch,
+  gaps: [u8; 5],
+) {
+  upper = a.guide(0.0)
+  controls = List.filled_by(5, k => upper.heights.controls[k] + F64(gaps[k]) + 1e-6)
+  expect Band.between(upper, Guide { ..upper, heights: Spline { controls } }) is not none
+}
+
+// The proof about crossing takes the hulls as they come.
+test "each span of a guide is the Bézier curve of its hull" (a: Sketch, at: u8) {
+  (guide, t) = (a.guide(0.0), F64(at) / 255.0)
+  for span in 0..3 {
+    [start, control, end] = guide.hull(span)
+    on_curve = start.mix(control, t).mix(control.mix(end, t), t)
+    expect (guide.at((F64(span) + t) / 3.0) - on_curve).length() < 1e-9
+  }
+}
