@@ -127,6 +127,16 @@ fn measure(upper: Guide, lower: Guide, pace: Spline) -> List<Station> {
   })
 }
 
+// Whether a reader would come to this band before the next. The next one's middle has to be lower
+// than the nearest part of this one's bottom, or else this one's middle has to be straight over it.
+pub fn Band.reads_before(self, next: Band) -> Bool {
+  (own, its) = (@middle(), next.middle())
+  its.y > @lower.height_at(its.x.clamp(@lower.left, @lower.right))
+    or (next.upper.left <= own.x <= next.upper.right and own.y < next.upper.height_at(own.x))
+}
+
+fn Band.middle(self) -> Point { @upper.at(0.5).mix(@lower.at(0.5), 0.5) }
+
 // Where a point goes, when the line that has these bounds fills the band.
 pub fn Band.place(self, line: Bounds, p: Point) -> Point {
   s = @pace.at((p.x - line.low.x) / line.width())

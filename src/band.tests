@@ -143,3 +143,18 @@ test "each span of a guide is the Bézier curve of its hull" (a: Sketch, at: u8)
     expect (guide.at((F64(span) + t) / 3.0) - on_curve).length() < 1e-9
   }
 }
+
+test "a band reads before one that's under it, but not one that's beside it or higher" {
+  (left, right, left_y, right_y, is_next) = each(
+    (40.0, 60.0, 11.0, 11.0, true),
+    (0.0, 30.0, 11.0, 11.0, true),
+    (40.0, 200.0, 20.0, -60.0, true),
+    (0.0, 30.0, 2.0, 2.0, false),
+    (70.0, 90.0, -20.0, -20.0, false),
+    (40.0, 60.0, -11.0, -11.0, false),
+  )
+
+  first = band_between(straight(40.0, 60.0, 0.0, 0.0), straight(40.0, 60.0, 10.0, 10.0))
+  bottom = straight(left, right, left_y + 10.0, right_y + 10.0)
+  expect first.reads_before(band_between(straight(left, right, left_y, right_y), bottom)) == is_next
+}

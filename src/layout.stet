@@ -11,6 +11,11 @@ import ./title { Letter, Title, Word }
 // None is quite straight, so that the lines always echo the silhouette.
 const bend_amounts = [0.25, 0.55, 0.9]
 
+const curved_bends: List<Bend> =
+  bend_amounts.flat_map(top => bend_amounts.map(bottom => Bend { top, bottom }))
+
+const level_bends = [Bend { top: 0.0, bottom: 0.0 }]
+
 // The gap between lines, in proportion to the height of a typical line.
 const line_gap = 0.07
 
@@ -64,18 +69,51 @@ pub spec fn Layout.is_true(self, text: Title) -> Bool {
 
 pub data Search { best: Layout?, bands_tried: Int, bands_crossed: Int }
 
+// Steep dividers can leave a line beside or above the one before it, as on an island. The search
+// then starts again with level ones.
 pub fn search(text: Title, space: Room, slices: Size) -> Search {
   require not text.words.is_empty(), slices > 0
+  claim if result.best is some(best) { best.is_true(text) and best.reads_downward() }
+  spec first = search_with(curved_bends, text, space, slices)
+  claim if first.best is some(best) and not best.reads_downward() {
+    identical(result, search_with(level_bends, text, space, slices))
+  } else {
+    identical(result, first)
+  }
+
+  curved = search_with(curved_bends, text, space, slices)
+  best = curved.best else return curved
+  if best.reads_downward() { return curved }
+
+  level = search_with(level_bends, text, space, slices)
+  if level.best is some(layout) and not layout.reads_downward() {
+    panic("level lines are out of order")
+  }
+
+  level
+}
+
+pub fn Layout.reads_downward(self) -> Bool {
+  claim result == every i in 1..@lines.size { @lines[i - 1].band.reads_before(@lines[i].band) }
+
+  for i in 1..@lines.size {
+    if not @lines[i - 1].band.reads_before(@lines[i].band) { return false }
+  }
+
+  true
+}
+
+fn search_with(bends: [Bend], text: Title, space: Room, slices: Size) -> Search {
   claim if result.best is some(best) { best.is_true(text) }
   claim if space.area() > 0.0 {
-    is_winner(result.best, text, word_spans(text.words), fit_tables(text, space, slices))
+    is_winner(result.best, text, word_spans(text.words), fit_tables(bends, text, space, slices))
   }
 
   if space.area() <= 0.0 {
     return Search { best: none, bands_tried: 0, bands_crossed: 0 }
   }
 
-  tables = fit_tables(text, space, slices)
+  tables = fit_tables(bends, text, space, slices)
   Search {
     best: best_of_all(text, word_spans(text.words), tables),
     bands_tried: tables.sum(bands => bands.count(fit => fit is not :no_room)),
@@ -318,11 +356,10 @@ fn Bands.at(self, choice: Choice) -> read Fit {
 fn Bands.count(self, test: fn(Fit) -> Bool) -> Int { @rows.sum(row => row.count(test)) }
 
 // Returns a table for each way to bend the dividers.
-fn fit_tables(text: Title, space: Room, slices: Size) -> List<Bands> {
+fn fit_tables(bends: [Bend], text: Title, space: Room, slices: Size) -> List<Bands> {
   var whole = Bounds.empty()
   for word in text.words { whole = whole.join(word.bounds) }
   inset = half_gap(whole, space)
-  bends = bend_amounts.flat_map(top => bend_amounts.map(bottom => Bend { top, bottom }))
   parallel.map(bends, bend => fit_bands(space, bend, slices, inset))
 }
 

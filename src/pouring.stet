@@ -32,6 +32,7 @@ pub fn pour(text: Title, silhouette: Mask, margin: F64, effort: Effort = Effort 
     result.letters.map(letter => letter.character) == text.letters.map(letter => letter.character)
       and result.layout.has_each_word(text.words.size)
       and (every i, letter in result.letters { letter.is_with_its_word(i, text, result.layout) })
+      and result.layout.reads_downward()
       and inking.shows(result.ink, result.letters)
       and inking.is_inside(result.ink, silhouette)
   }

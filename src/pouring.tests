@@ -1,5 +1,5 @@
 import random
-import ./geometry { Transform, point }
+import ./geometry { Bounds, Point, Transform, point }
 import ./helpers { silhouette_of, title_of }
 import ./strokes
 
@@ -42,6 +42,60 @@ test "in any silhouette, every letter is drawn in order, inside it, and clear of
       }
     }
   }
+}
+
+fn extent(letters: [BentLetter]) -> Bounds {
+  var bounds = Bounds.empty()
+  for letter in letters {
+    for bent in letter.edges { bounds = bounds.including(bent.edge.start) }
+  }
+
+  bounds
+}
+
+fn middle(letter: BentLetter) -> Point { extent([letter]).low.mix(extent([letter]).high, 0.5) }
+
+// This goes by where the ink is, and not by the bands.
+fn expect_reading_order(poured: Poured) {
+  for i in 1..poured.letters.size {
+    (before, after) = (poured.letters[i - 1], poured.letters[i])
+    if after.line == before.line {
+      expect middle(after).x > middle(before).x
+      continue
+    }
+
+    expect after.line == before.line + 1
+    above = extent(poured.letters.filter(letter => letter.line == before.line))
+    below = extent(poured.letters.filter(letter => letter.line == after.line))
+    expect below.high.y > above.low.y
+    if (below.low.x + below.high.x) / 2.0 < above.low.x {
+      expect below.low.y + below.high.y > above.low.y + above.high.y
+    }
+  }
+}
+
+const ordered_titles = ["A jolly, Big WHALE", "ONE TWO SIX TEN", "I AM"]
+
+fn pour_oddly(seed: Seed) -> Poured {
+  text = title_of(ordered_titles[Int(seed) % ordered_titles.size])
+  pour(text, odd_silhouette(seed), 0.0, Effort { cells: 64, slices: 8 })
+}
+
+test "in any silhouette, letters run to the right, and no line is above or left of the last" (
+  seed: Seed,
+) {
+  expect_reading_order(pour_oddly(seed) catch _ { return })
+}
+
+test "lines stay in order where steep dividers would lift one over the last" {
+  expect_reading_order(pour_oddly(each<Seed>(130, 307, 907, 2140, 2226, 2776, 2872)))
+}
+
+test "two words aren't swapped to sit side by side in an island" {
+  islands = "<circle cx='82' cy='94' r='19'/><circle cx='73' cy='14' r='14'/>"
+    + "<circle cx='76' cy='24' r='3'/><polygon points='75 43 75 47 99 33'/>"
+  effort = Effort { cells: 128, slices: 48 }
+  expect_reading_order(pour(title_of("A jolly, Big WHALE"), silhouette_of(islands), 0.7, effort))
 }
 
 test "odd silhouettes still take a title" {
