@@ -4,6 +4,7 @@
 // Every layout is a path from (no words, no slices) to (all words, all slices), and the best path
 // to each point only needs the best paths to earlier ones. So all of them are tried without being
 // listed.
+part proofs/breaks
 
 // The words `first_word..end_word`, set between two dividers.
 pub data Choice { first_word: Size, end_word: Size, upper: Size, lower: Size }
@@ -116,62 +117,6 @@ type Row = List<Route?>
 
 const no_route: Route? = none
 
-spec fn is_under(cell: Route?, bound: F64) -> Bool { cell is some(route) and route.worst <= bound }
-
-// The words and the slices have to run out together.
-spec fn is_step(choice: Choice, words: Int, slices: Int) -> Bool {
-  choice.is_inside(words, slices) and (choice.end_word == words) == (choice.lower == slices)
-}
-
-// If the line and a route to its start are within the bound, so is the row's route to its end.
-spec fn was_tried<J: Judge>(
-  choice: Choice,
-  bound: F64,
-  routes: [Row],
-  row: [Route?],
-  judge: J,
-) -> Bool {
-  require choice.upper < routes.size
-    and choice.first_word < routes[choice.upper].size
-    and choice.end_word < row.size
-
-  not (is_under(routes[choice.upper][choice.first_word], bound) and judge.is_within(choice, bound))
-    or is_under(row[choice.end_word], bound)
-}
-
-// The route ends with a line that ends here, and starts where another route ends. Neither of those
-// is worse than the route says.
-spec fn is_linked<J: Judge>(route: Route, routes: [Row], level: Int, count: Int, judge: J) -> Bool {
-  choice = route.last else return level == 0 and count == 0
-  choice.end_word == count
-    and choice.lower == level
-    and choice.is_inside(count, level)
-    and choice.upper < routes.size
-    and choice.first_word < routes[choice.upper].size
-    and is_under(routes[choice.upper][choice.first_word], route.worst)
-    and every bound: F64 {
-      if route.worst <= bound < F64.infinity() { judge.is_within(choice, bound) }
-    }
-}
-
-spec fn is_linked_row<J: Judge>(
-  row: [Route?],
-  routes: [Row],
-  level: Int,
-  ceiling: F64,
-  judge: J,
-) -> Bool {
-  every count, cell in row {
-    if cell is some(route) {
-      0.0 <= route.worst <= ceiling and is_linked(route, routes, level, count, judge)
-    }
-  }
-}
-
-spec fn are_linked<J: Judge>(routes: [Row], ceiling: F64, judge: J) -> Bool {
-  every level, row in routes { is_linked_row(row, routes, level, ceiling, judge) }
-}
-
 // Returns the best routes to the next divider down.
 fn next_row<J: Judge>(routes: [Row], words: Size, slices: Size, ceiling: F64, judge: J) -> Row {
   proved require ceiling < F64.infinity() and are_linked(routes, ceiling, judge)
@@ -189,26 +134,11 @@ fn next_row<J: Judge>(routes: [Row], words: Size, slices: Size, ceiling: F64, ju
   // Thin bands come first, since in a long title they soon set a limit that rules out the rest.
   for upper in reverse 0..lower {
     invariant row.size == words + 1 and is_linked_row(row, routes, lower, ceiling, judge)
-    invariant every choice: Choice, bound: F64 {
-      if is_step(choice, words, slices)
-          and choice.lower == lower
-          and bound <= ceiling
-          and choice.upper >= upper {
-        was_tried(choice, bound, routes, row, judge)
-      }
-    }
+    invariant were_tried_before((upper - 1, 0, 0), routes, row, slices, ceiling, judge)
 
     for first_word in 0..words {
       invariant row.size == words + 1 and is_linked_row(row, routes, lower, ceiling, judge)
-      invariant every choice: Choice, bound: F64 {
-        if is_step(choice, words, slices)
-            and choice.lower == lower
-            and bound <= ceiling
-            and (choice.upper > upper
-              or (choice.upper == upper and choice.first_word < first_word)) {
-          was_tried(choice, bound, routes, row, judge)
-        }
-      }
+      invariant were_tried_before((upper, first_word, 0), routes, row, slices, ceiling, judge)
 
       before = routes[upper][first_word] else continue
 
@@ -216,25 +146,17 @@ fn next_row<J: Judge>(routes: [Row], words: Size, slices: Size, ceiling: F64, ju
       (least, end) = if lower == slices { (words, words + 1) } else { (first_word + 1, words) }
       for end_word in least..end {
         invariant row.size == words + 1 and is_linked_row(row, routes, lower, ceiling, judge)
-        invariant every choice: Choice, bound: F64 {
-          if is_step(choice, words, slices)
-              and choice.lower == lower
-              and bound <= ceiling
-              and (choice.upper > upper
-                or (choice.upper == upper
-                  and (choice.first_word < first_word
-                    or (choice.first_word == first_word and choice.end_word < end_word)))) {
-            was_tried(choice, bound, routes, row, judge)
-          }
-        }
-
-        offer(
-          edit row[end_word],
-          before,
-          Choice { first_word, end_word, upper, lower },
+        invariant were_tried_before(
+          (upper, first_word, end_word),
+          routes,
+          row,
+          slices,
           ceiling,
           judge,
         )
+
+        choice = Choice { first_word, end_word, upper, lower }
+        offer(edit row[end_word], before, choice, ceiling, judge)
       }
     }
   }
