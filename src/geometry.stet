@@ -148,7 +148,7 @@ pub const tolerance = 0.05
 pub data Step { edge: Edge, from: F64, to: F64, error: F64 }
 
 // Follows `path` from 0 to 1. It starts with `pieces` equal steps, and halves each until it's flat.
-// Only three points of a step are tried, so none should have more than one wiggle.
+// Only five points of a step are tried, so none should have more than one wiggle.
 pub fn flatten(pieces: Int, path: fn(F64) -> Point) -> List<Step> {
   require pieces > 0
 
@@ -161,9 +161,10 @@ pub fn flatten(pieces: Int, path: fn(F64) -> Point) -> List<Step> {
       edge = Edge { start, end: path(to) }
 
       // Comparing points that are equally far along also catches a curve that doubles back. The
-      // factor allows for a bulge between the points that are tried.
+      // factor allows for a bulge between the points that are tried. The outer two catch a sudden
+      // turn near an end, where a band's guides go from one span to the next.
       var error = 0.0
-      for part in [0.25, 0.5, 0.75] {
+      for part in [0.125, 0.25, 0.5, 0.75, 0.875] {
         stray = (path(from + part * (to - from)) - start.mix(edge.end, part)).length()
         error = max(error, stray / 0.8)
       }

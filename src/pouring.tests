@@ -1,6 +1,6 @@
 import random
 import ./geometry { Bounds, Point, Transform, point }
-import ./helpers { silhouette_of, title_of }
+import ./helpers { distance_to, silhouette_of, title_of }
 import ./strokes
 
 type Seed = u16
@@ -135,3 +135,32 @@ test "in any silhouette, each letter has a stroke, no thinner than bending could
     expect stroke.width >= hairline * least_stretch
   }
 }
+
+fn expect_smooth_outlines(seed: Seed) {
+  var rng = random.new(seed)
+  text = title_of(["S—T", "W", "_o_", "Quiz & 8"][rng.below(4)])
+  best = layout.search(text, Room.inside(odd_silhouette(seed), 0.0, 128), 1).best else return
+  line = best.lines[0]
+  zoom = 0.3 * F64(1000.0).pow(rng.float())
+  for i, letter in bending.bend(text, best, Transform.scaling(zoom, zoom)) {
+    // Between them, the edges stand for the whole of each curve.
+    expect letter.edges.filter(bent => bent.from == 0.0).map(bent => bent.curve)
+      == text.letters[i].outline
+    for k, bent in letter.edges {
+      expect letter.edges[(k + 1) % letter.edges.size].from
+        == if bent.to == 1.0 { 0.0 } else { bent.to }
+      for step in 0..=10 {
+        drawn = bent.curve.at(bent.from + (bent.to - bent.from) * F64(step) / 10.0)
+        expect distance_to(bent.edge, line.band.place(line.bounds, drawn) * zoom) <= 0.05
+      }
+    }
+  }
+}
+
+test "in any silhouette and at any size, edges are within a twentieth of a pixel of the outline" (
+  seed: Seed,
+) {
+  expect_smooth_outlines(seed)
+}
+
+test "an edge doesn't cut off a sudden turn near its end" { expect_smooth_outlines(13_854) }

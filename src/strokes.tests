@@ -283,3 +283,10 @@ test "probing at every step finds no thinner stroke in a bent letter" (seed: u16
   found = thinnest(edges)?.width else F64.infinity()
   expect found <= thinnest_at_every_step(edges, 0.25) + geometry.tolerance
 }
+
+test "sides face each other up to 20 degrees from parallel, and no further" {
+  (degrees, is_stroke) = each((19.5, true), (20.5, false))
+  half_base = 100.0 * (degrees / 2.0).to_radians().tan()
+  needle = contour([point(-1.0, 100.0), point(0.0, 0.0), point(1.0, 100.0)])
+  expect (thinnest(bent(needle, box(2.0 * half_base, 100.0)).edges) is not none) == is_stroke
+}
