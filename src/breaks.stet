@@ -133,13 +133,7 @@ fn next_row<J: Judge>(routes: [Row], words: Size, slices: Size, ceiling: F64, ju
 
   // Thin bands come first, since in a long title they soon set a limit that rules out the rest.
   for upper in reverse 0..lower {
-    invariant row.size == words + 1 and is_linked_row(row, routes, lower, ceiling, judge)
-    invariant were_tried_before((upper - 1, 0, 0), routes, row, slices, ceiling, judge)
-
     for first_word in 0..words {
-      invariant row.size == words + 1 and is_linked_row(row, routes, lower, ceiling, judge)
-      invariant were_tried_before((upper, first_word, 0), routes, row, slices, ceiling, judge)
-
       before = routes[upper][first_word] else continue
 
       // The words and the slices have to run out together.

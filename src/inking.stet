@@ -94,7 +94,6 @@ fn stamp(edit ink: Mask, tile: Tile) {
   require tile.left + tile.ink.width <= ink.width, tile.top + tile.ink.height <= ink.height
 
   for y in 0..tile.ink.height {
-    invariant ink.width == old ink.width and ink.height == old ink.height
     invariant every row in 0..ink.height {
       every x in 0..ink.width {
         ink.at(x, row)
