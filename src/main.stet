@@ -26,6 +26,7 @@ claim before io.save(path, _, _) {
 }
 
 claim never uses files except [files.read, io.save]
+claim never uses io.save except [save]
 
 type Width = F64 where it > 0.0, "must be more than 0"
 type Margin = F64 where it >= 0.0, "can't be negative"
@@ -94,6 +95,12 @@ fn read_silhouette(options: Options) -> Mask {
 
 fn pour(text: Title, silhouette: Mask, options: Options) -> Poured {
   proved require text.has_each_letter()
+  claim if succeeds {
+    identical(
+      result,
+      pouring.pour(text, silhouette, options.margin * page.pixels_per_mm(options.dpi)),
+    )
+  }
 
   pouring.pour(text, silhouette, options.margin * page.pixels_per_mm(options.dpi)) catch e {
     message = match e {
@@ -147,8 +154,11 @@ fn run(options: Options) {
 }
 
 fn main() -> u8 {
-  // A run that's refused writes nothing.
+  // A run that's refused writes nothing, and one that reports success has done the job.
   claim if result == 1 or result == 2 { io.save never called }
+  claim if result == 0 {
+    after cli.read<Options>(_, _, _, _, _) returned _ { run returned _ }
+  }
 
   options = cli.read<Options>("pour") catch e { return cli.report(e) }
   run(options) catch failure {
