@@ -4,9 +4,9 @@
 - **Is a waist a stroke if only the bending makes it?** I took it that it is, since it's thin in the
   mask. So a band that pinches or ripples can give even a triangle a row, at the waist's real width
   and away from its corners.
-- **Is a waist a stroke if no side at it is within 20 degrees of one across from it?** I kept to the
-  20 degrees, so it isn't. But it can be the thinnest join in the mask, as where a blunt wedge enters
-  a slab, or a bowl meets its stem at a wide angle.
+- **Is a waist a stroke if its sides are more than 20 degrees from parallel?** I kept to the 20
+  degrees, so it isn't. But it can be the thinnest join in the mask, as where a blunt wedge enters a
+  slab, or a bowl meets its stem at a wide angle.
 
 ## Rules that must always hold
 1. Every letter of my title appears once, in reading order.

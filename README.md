@@ -24,11 +24,11 @@ That prints:
 
     Thinnest strokes:
       mm  points  pixels  letter  line  x mm  y mm
-    1.42    4.02    16.8       E     1  94.1  41.7
-    1.46    4.15    17.3       T     1  55.9  41.5
-    1.82    5.17    21.5       S     2  98.1  59.5
-    1.94    5.49    22.9       C     2  48.0  60.3
-    2.00    5.66    23.6       U     2  93.4  52.6
+    1.41    4.01    16.7       E     1  94.2  41.8
+    1.46    4.14    17.3       T     1  55.9  41.5
+    1.82    5.16    21.5       S     2  98.1  59.6
+    1.94    5.49    22.9       C     2  47.8  60.8
+    1.99    5.65    23.6       U     2  93.4  52.5
 
 | Option | |
 |-|-|
@@ -44,9 +44,9 @@ A letter's *distortion* is the most that it's stretched, anywhere and in any dir
 the least. One that's only resized scores 1, and those at the ends of a curved line often score 3.
 
 A *stroke* is ink between two sides that are within 20 degrees of parallel in the bent letter. A
-waist counts, as where the arch of an n joins its stem. A tip doesn't, however sharp the bending
-makes it. The limit is 20 degrees: a point that the font itself draws sharper than that still counts,
-and can be reported as a stroke of almost no width.
+waist counts, however short, as where the arch of an n joins its stem. A tip doesn't, however sharp
+the bending makes it. The limit is 20 degrees: a point that the font itself draws sharper than that
+still counts, and can be reported as a stroke of almost no width.
 
 It exits with 1 if the title doesn't fit, 2 for bad input, and 3 if it can't write its output.
 
@@ -54,25 +54,39 @@ On four cores, that title takes about 0.1 s at 600 dpi, and 0.5 s at 2,400. A ti
 takes under 2 s, and one of 500 about 10 s.
 
 ## How sure it is
-**Proved**
-- The letters that are set and then bent are the title's visible characters, each once and in order.
-  That they land in reading order on the page is only tested.
-- No band can be made from guides that fail the test for crossing, and letters are only bent into
-  bands. That this test catches every crossing is only tested.
-- Of the best layouts for each way of curving the bands, the least distorted is picked. Finding each
-  of those, and measuring distortion, are only tested.
-- No file is written until the whole title has been inked.
+**Proved,** for runs that finish. Apart from the last, these don't rule out a crash.
+- The letters that are set and bent are the title's visible characters, each once and in order. The
+  lines use each word once and in order, and each letter is bent into its word's line. That a letter
+  has the right outline, and lands to the right of the one before it, is only tested.
+- The mask has the ink of every bent letter, and no other ink. Filling one letter is only tested.
+- No letter is more distorted than the winner's score, and no layout that fills the silhouette to the
+  same standard has a better score, with any breaks, slices or curves that were tried. The standard
+  is only relaxed if no layout was good enough under it. Measuring distortion, fitting the bands,
+  judging how well a line fills, and breaking ties are only tested. So is that a relaxed standard
+  allows all that a stricter one did.
+- Letters are only bent into bands, and a band is made exactly when its guides pass the test for
+  crossing, which is checked against a separate statement of it. They then don't meet at the end of
+  any span. That they can't cross in between is only tested, on guides as near as the test allows.
+- No file is written until the whole title has been inked, and none by a run that exits with 1 or 2.
+  When a run succeeds, the last file that it saved is the PNG of that ink, at `--out`.
+- No file is written unless the system has said that it's neither the font nor the silhouette. That
+  it sees through links is only tested.
 - No font, however damaged, can crash the code that reads it.
 
-**Checked on every run**
-- Every pixel that has any ink is wholly inside the silhouette. Ink is never cut off to achieve that.
+**Checked on every run,** with a proof that no mask gets past the check
+- Every pixel that has any ink is wholly inside the silhouette, as that's drawn at the mask's
+  resolution. Ink is never cut off to achieve that.
 - Every letter leaves some ink.
+- Each line's band is under the one before it, or lower than its nearest end. That this puts the ink
+  in reading order is only tested, in random silhouettes.
 
 **Only tested**
-- The winner, against a full list of the layouts tried.
-- Bent curves stay within a twentieth of a pixel of the true ones.
-- Filling, against a count of points, and stroke widths, against known shapes and the mask's pixels.
+- Odd silhouettes still take a title.
+- Bent curves stay within a twentieth of a pixel of the true ones, in random bands and at any size.
+- Filling, against a count of points.
+- Stroke widths, against known shapes, the mask's pixels and a search at every quarter of a pixel.
+  Short joins are tried in random bands, drawn as one contour or as several.
 - Telling tips from strokes and joins, on drawn shapes and the sample font's letters in random bands.
-- Reading SVG files and fonts correctly, writing PNG files, and refusing to overwrite an input.
+- The report, reading SVG files and fonts correctly, and writing PNG files.
 
 src/pouring.stet is the place to start reading. NOTES.md has the decisions and the smaller rules.
