@@ -1,4 +1,5 @@
 // Helpers that several modules' tests share.
+import random
 import ./bending { BentEdge }
 import ./font
 import ./geometry { Curve, Edge, Point, point }
@@ -51,6 +52,17 @@ pub fn font_words(numbers: [Int]) -> List<u8> {
 // Draws SVG figures on a page of 100 by 100, at one pixel for each unit.
 pub fn silhouette_of(figures: Str) -> Mask {
   page.draw(svg.parse("<svg viewBox='0 0 100 100' fill-rule='evenodd'>{figures}</svg>"), 25.4, 100)
+}
+
+// Disks and a polygon, whose overlaps make necks, holes, spikes and islands.
+pub fn odd_silhouette(seed: u16) -> Mask {
+  var rng = random.new(seed), figures = ""
+  for _ in 0..1 + rng.below(4) {
+    figures += "<circle cx='{rng.below(100)}' cy='{rng.below(100)}' r='{1 + rng.below(40)}'/>"
+  }
+
+  points = List.filled_by(2 * (3 + rng.below(6)), _ => "{rng.below(100)}").join(" ")
+  silhouette_of(figures + "<polygon points='{points}'/>")
 }
 
 pub fn room_in(figures: Str) -> Room { Room.inside(silhouette_of(figures), 0.0, 100) }

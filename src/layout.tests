@@ -1,6 +1,6 @@
 import random
 import ./geometry
-import ./helpers { disk, room_in, square, title_of }
+import ./helpers { disk, odd_silhouette, room_in, square, title_of }
 
 fn laid_out(text: Str, figures: Str) -> Layout {
   search(title_of(text), room_in(figures), 6).best else panic("the title fits")
@@ -49,13 +49,15 @@ test "a silhouette that can't be filled still gets its title" {
   expect laid_out("IN A BAR", bars).worst < 3.0
 }
 
-// The least worst distortion of any way to set the remaining words, with no shortcuts.
+// The least worst distortion of any way to set the remaining words in reading order, with no
+// shortcuts.
 fn least_worst(
   text: Title,
   bands: Bands,
   standard: Standard,
   first_word: Size,
   upper: Size,
+  previous: Band?,
 ) -> F64 {
   if first_word == text.words.size and upper == bands.slices() { return 1.0 }
 
@@ -67,12 +69,14 @@ fn least_worst(
     for lower in upper + 1..=bands.slices() {
       choice = Choice { first_word, end_word, upper, lower }
       :fitted(band) = bands.at(choice) else continue
+      if previous is some(above) and not above.reads_before(band) { continue }
+
       share = band.area / bands.room_area
       if not standard.allows(choice, bands.slices(), share, line.width() / whole.width()) {
         continue
       }
 
-      var worst = least_worst(text, bands, standard, end_word, lower)
+      var worst = least_worst(text, bands, standard, end_word, lower, band)
       for letter in letters { worst = max(worst, band.distortion(line, letter.bounds)) }
       least = min(least, worst)
     }
@@ -81,20 +85,41 @@ fn least_worst(
   least
 }
 
+fn expect_winner(found: Layout?, text: Title, tables: [Bands]) {
+  for standard in Standard.all {
+    var least = F64.infinity()
+    for bands in tables {
+      least = min(least, least_worst(text, bands, standard, 0, 0, none))
+    }
+
+    expect (found?.worst else F64.infinity()) <= least
+    if least <= standard.good_enough {
+      expect found?.worst == least
+      return
+    }
+  }
+
+  expect found is none
+}
+
 test "the winner is as good as the best of a full list of the layouts tried" {
   text = title_of(each("A Tale of Two", "WHALE WATCHING IN", "I I"))
   space = room_in(each(disk, "<path d='M0 99L50 0L99 99Z'/>", "<path d='M0 0H99V20L0 50Z'/>"))
   tables = bend_amounts.map(top => fit_bands(space, Bend { top, bottom: 0.5 }, 6, 0.5))
   found = best_of_all(text, word_spans(text.words), tables) else panic("it fits")
-  for standard in Standard.all {
-    var least = F64.infinity()
-    for bands in tables { least = min(least, least_worst(text, bands, standard, 0, 0)) }
-    expect found.worst <= least
-    if least <= standard.good_enough {
-      expect found.worst == least
-      break
-    }
-  }
+  expect_winner(found, text, tables)
+}
+
+fn expect_winner_in_odd_room(seed: u16) {
+  text = title_of("A jolly, Big WHALE")
+  space = Room.inside(odd_silhouette(seed), 0.0, 64)
+  if space.area() <= 0.0 { return }
+
+  expect_winner(search(text, space, 6).best, text, fit_tables(curved_bends, text, space, 6))
+}
+
+test "the best layout in reading order wins, though one that's out of order is better" {
+  expect_winner_in_odd_room(each<u16>(373, 907, 1045, 1050, 1165, 1284))
 }
 
 // The proof only compares the winner with the layouts that meet its own standard.

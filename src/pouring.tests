@@ -1,6 +1,6 @@
 import random
 import ./geometry { Bounds, Point, Transform, point }
-import ./helpers { distance_to, silhouette_of, title_of }
+import ./helpers { distance_to, odd_silhouette, silhouette_of, title_of }
 import ./strokes
 
 type Seed = u16
@@ -9,17 +9,6 @@ table Sample | text: Str {
   short      | "I"
   mixed      | "A jolly, Big WHALE"
   marks      | "— « Été » _ ..."
-}
-
-// Disks and a polygon, whose overlaps make necks, holes, spikes and islands.
-fn odd_silhouette(seed: Seed) -> Mask {
-  var rng = random.new(seed), figures = ""
-  for _ in 0..1 + rng.below(4) {
-    figures += "<circle cx='{rng.below(100)}' cy='{rng.below(100)}' r='{1 + rng.below(40)}'/>"
-  }
-
-  points = List.filled_by(2 * (3 + rng.below(6)), _ => "{rng.below(100)}").join(" ")
-  silhouette_of(figures + "<polygon points='{points}'/>")
 }
 
 test "in any silhouette, every letter is drawn in order, inside it, and clear of other lines" (
