@@ -33,7 +33,7 @@ pub spec fn Choice.is_inside(self, words: Int, slices: Int) -> Bool {
   @first_word < @end_word <= words and @upper < @lower <= slices
 }
 
-// Says how distorted a line would be.
+// Says how distorted a line would be, and which lines can follow which.
 pub trait Judge {
   // The line can be set there, and none of its letters is more distorted than the bound.
   spec is_within(self, choice: Choice, bound: F64) -> Bool
@@ -46,12 +46,26 @@ pub trait Judge {
         (result <= bound) == @is_within(choice, bound)
       }
     }
+
+  // A reader would go from a line between the first two dividers to one between the last two.
+  spec is_in_order(self, above: Int, upper: Int, lower: Int) -> Bool
+
+  reads_on(self, above: Size, upper: Size, lower: Size) -> Bool
+    claim result == @is_in_order(above, upper, lower)
 }
 
-// The plan sets all the words in all the slices, and no letter is worse than it says.
+spec fn are_in_order<J: Judge>(choices: [Choice], judge: J) -> Bool {
+  every i in 1..choices.size {
+    judge.is_in_order(choices[i - 1].upper, choices[i].upper, choices[i].lower)
+  }
+}
+
+// The plan sets all the words in all the slices, in reading order, and no letter is worse than it
+// says.
 pub spec fn Plan.is_true<J: Judge>(self, words: Int, slices: Int, judge: J) -> Bool {
   @worst >= 0.0
     and shares_out(@choices, words, slices)
+    and are_in_order(@choices, judge)
     and every choice in @choices { judge.is_within(choice, @worst) }
 }
 

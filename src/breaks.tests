@@ -9,6 +9,12 @@ fn made_up(seed: u16, choice: Choice) -> F64 {
   if rng.below(4) == 0 { F64.infinity() } else { 1.0 + F64(rng.below(12)) / 2.0 }
 }
 
+// A quarter of the pairs of lines are out of order.
+fn made_up_order(seed: u16, above: Size, upper: Size, lower: Size) -> Bool {
+  var rng = random.stream(seed, 4096 + (above * 8 + upper) * 8 + lower)
+  rng.below(4) != 0
+}
+
 data MadeUp { seed: u16 }
 
 MadeUp is Judge {
@@ -16,6 +22,14 @@ MadeUp is Judge {
 
   fn distortion(self, choice: Choice, limit: F64) -> F64 {
     min(made_up(@seed, choice), limit + 0.1 + limit)
+  }
+
+  spec fn is_in_order(self, above: Int, upper: Int, lower: Int) -> Bool {
+    made_up_order(@seed, above, upper, lower)
+  }
+
+  fn reads_on(self, above: Size, upper: Size, lower: Size) -> Bool {
+    made_up_order(@seed, above, upper, lower)
   }
 }
 
@@ -45,14 +59,26 @@ fn score(seed: u16, layout: [Choice]) -> (F64, F64) {
   (worst, total)
 }
 
-test "no layout has a better worst line, or the same one and a better total" (
+fn is_readable(seed: u16, layout: [Choice]) -> Bool {
+  for i in 1..layout.size {
+    (first, next) = (layout[i - 1], layout[i])
+    if not made_up_order(seed, first.upper, first.lower, next.lower) { return false }
+  }
+
+  true
+}
+
+test "no layout in reading order has a better worst line, or the same one and a better total" (
   words: Count,
   slices: Count,
   seed: u16,
   ceiling: Count?,
 ) {
   highest = if ceiling is some(count) { F64(count) } else { F64.max_value() }
-  layouts = all_layouts(0, words, 0, slices).filter(layout => score(seed, layout).0 <= highest)
+  layouts = all_layouts(0, words, 0, slices).filter(layout => {
+    is_readable(seed, layout) and score(seed, layout).0 <= highest
+  })
+
   found = choose(words, slices, highest, MadeUp { seed })
   expect (found is none) == layouts.is_empty()
 
@@ -71,6 +97,8 @@ data BySlices {}
 BySlices is Judge {
   spec fn is_within(self, choice: Choice, bound: F64) -> Bool { by_slices(choice) <= bound }
   fn distortion(self, choice: Choice, _limit: F64) -> F64 { by_slices(choice) }
+  spec fn is_in_order(self, _above: Int, _upper: Int, _lower: Int) -> Bool { true }
+  fn reads_on(self, _above: Size, _upper: Size, _lower: Size) -> Bool { true }
 }
 
 fn by_slices(choice: Choice) -> F64 {

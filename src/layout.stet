@@ -74,11 +74,13 @@ pub data Search { best: Layout?, bands_tried: Int, bands_crossed: Int }
 pub fn search(text: Title, space: Room, slices: Size) -> Search {
   require not text.words.is_empty(), slices > 0
   claim if result.best is some(best) { best.is_true(text) and best.reads_downward() }
-  spec first = search_with(curved_bends, text, space, slices)
-  claim if first.best is some(best) and not best.reads_downward() {
-    identical(result, search_with(level_bends, text, space, slices))
-  } else {
-    identical(result, first)
+  claim if space.area() > 0.0 {
+    is_winner(
+      result.best,
+      text,
+      word_spans(text.words),
+      fit_tables(curved_bends, text, space, slices),
+    )
   }
 
   curved = search_with(curved_bends, text, space, slices)
@@ -267,6 +269,16 @@ Trial is breaks.Judge {
 
     worst
   }
+
+  spec fn is_in_order(self, above: Int, upper: Int, lower: Int) -> Bool {
+    opaque
+    if not (0 <= above < upper < lower <= @bands.rows.size) { return false }
+    @bands.read_on(above, upper, lower) returns _ and @bands.read_on(above, upper, lower)
+  }
+
+  fn reads_on(self, above: Size, upper: Size, lower: Size) -> Bool {
+    above < upper < lower <= @bands.slices() and @bands.read_on(above, upper, lower)
+  }
 }
 
 spec fn is_letter_within(letter: Letter, band: Band, line: Bounds, bound: F64) -> Bool {
@@ -349,8 +361,13 @@ data Bands { rows: List<List<Fit>>, room_area: F64 }
 
 fn Bands.slices(self) -> Size { @rows.size }
 
-fn Bands.at(self, choice: Choice) -> read Fit {
-  @rows[choice.upper][choice.lower - choice.upper - 1]
+fn Bands.between(self, upper: Size, lower: Size) -> read Fit { @rows[upper][lower - upper - 1] }
+fn Bands.at(self, choice: Choice) -> read Fit { @between(choice.upper, choice.lower) }
+
+fn Bands.read_on(self, above: Size, upper: Size, lower: Size) -> Bool {
+  @between(above, upper) is :fitted(first)
+    and @between(upper, lower) is :fitted(next)
+    and first.reads_before(next)
 }
 
 fn Bands.count(self, test: fn(Fit) -> Bool) -> Int { @rows.sum(row => row.count(test)) }

@@ -118,6 +118,10 @@ fn expect_winner_in_odd_room(seed: u16) {
   expect_winner(search(text, space, 6).best, text, fit_tables(curved_bends, text, space, 6))
 }
 
+test "in any silhouette, the winner is the best layout that's in reading order" (seed: u16) {
+  expect_winner_in_odd_room(seed)
+}
+
 test "the best layout in reading order wins, though one that's out of order is better" {
   expect_winner_in_odd_room(each<u16>(373, 907, 1045, 1050, 1165, 1284))
 }
