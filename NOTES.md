@@ -27,9 +27,8 @@
   title would always win. At first each line has to cover three quarters of its share, and be near
   the others in size. That's relaxed in steps, only while the best layout is badly distorted or
   there's none (`Standard` in src/layout.stet).
-- Each line is under the one before it, or at least lower than its nearest end. If the best curved
-  layout isn't like that, as can happen among islands, the search starts again with level dividers.
-  The layouts tried, and the report's count of bands, are then those of that second search.
+- Each line is under the one before it, or at least lower than its nearest end. A layout that isn't
+  like that, as can happen among islands, is rejected like one whose guides cross.
 - Fonts with PostScript outlines (most .otf files) and font collections are refused. So are letters
   of scripts that run from right to left or reorder their letters, such as Arabic, Hebrew and
   Devanagari, since they'd come out in the wrong order.

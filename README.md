@@ -51,19 +51,21 @@ still counts, and can be reported as a stroke of almost no width.
 It exits with 1 if the title doesn't fit, 2 for bad input, and 3 if it can't write its output.
 
 On four cores, that title takes about 0.1 s at 600 dpi, and 0.5 s at 2,400. A title of 250 words
-takes under 2 s, and one of 500 about 10 s.
+takes about 2 s, and one of 500 about 13 s.
 
 ## How sure it is
 **Proved,** for runs that finish. Apart from the last, these don't rule out a crash.
 - The letters that are set and bent are the title's visible characters, each once and in order. The
   lines use each word once and in order, and each letter is bent into its word's line. That a letter
   has the right outline, and lands to the right of the one before it, is only tested.
+- Each line's band passes the test for coming after the one before it: that it's under it, or lower
+  than its nearest end. That this puts the ink in reading order is only tested, in random silhouettes.
 - The mask has the ink of every bent letter, and no other ink. Filling one letter is only tested.
-- No letter is more distorted than the winner's score, and no layout that fills the silhouette to the
-  same standard has a better score, with any breaks, slices or curves that were tried. The standard
-  is only relaxed if no layout was good enough under it. Measuring distortion, fitting the bands,
-  judging how well a line fills, and breaking ties are only tested. So is that a relaxed standard
-  allows all that a stricter one did.
+- No letter is more distorted than the winner's score, and no layout in reading order that fills the
+  silhouette to the same standard has a better score, with any breaks, slices or curves that were
+  tried. The standard is only relaxed if no layout was good enough under it. Measuring distortion,
+  fitting the bands, judging how well a line fills, and breaking ties are only tested. So is that a
+  relaxed standard allows all that a stricter one did.
 - Letters are only bent into bands, and a band is made exactly when its guides pass the test for
   crossing, which is checked against a separate statement of it. They then don't meet at the end of
   any span. That they can't cross in between is only tested, on guides as near as the test allows.
@@ -77,8 +79,6 @@ takes under 2 s, and one of 500 about 10 s.
 - Every pixel that has any ink is wholly inside the silhouette, as that's drawn at the mask's
   resolution. Ink is never cut off to achieve that.
 - Every letter leaves some ink.
-- Each line's band is under the one before it, or lower than its nearest end. That this puts the ink
-  in reading order is only tested, in random silhouettes.
 
 **Only tested**
 - Odd silhouettes still take a title.

@@ -3,7 +3,8 @@
 //
 // Every layout is a path from (no words, no slices) to (all words, all slices), and the best path
 // to each point only needs the best paths to earlier ones. So all of them are tried without being
-// listed.
+// listed. Steep dividers can leave a line beside or above the one before it, so a path is kept for
+// each place that its last line could be in.
 part proofs/breaks
 
 // The words `first_word..end_word`, set between two dividers.
@@ -12,8 +13,14 @@ pub data Choice { first_word: Size, end_word: Size, upper: Size, lower: Size }
 // `worst` is the distortion of the worst letter.
 pub data Plan { choices: List<Choice>, worst: F64 }
 
-// `total` adds up the distortion of each line, once for each of its slices.
-data Route { worst: F64, total: F64, last: Choice? }
+// `total` adds up the distortion of each line, once for each of its slices. The last line starts
+// with `first_word`, and the one before it is under the divider `above`.
+data Route { worst: F64, total: F64, first_word: Size, above: Size }
+
+fn Route.beats(self, rival: Route?) -> Bool {
+  other = rival else return true
+  @worst < other.worst or (@worst == other.worst and @total < other.total)
+}
 
 // The lines set the first `words` words in the first `slices` slices. Each has some of both, and
 // starts where the one before it ended, so no word is lost, repeated or out of order.
@@ -95,81 +102,134 @@ fn sweep<J: Judge>(words: Size, slices: Size, floor: F64, ceiling: F64, judge: J
     }
   }
 
-  // `routes[level][count]` is the best way to set that many words above that divider.
-  var routes: List<Row> = [List.filled(words + 1, no_route)]
-  routes[0][0] = Route { worst: floor, total: 0.0, last: none }
+  // `routes[lower][upper][count]` is the best way to set that many words, with the last line
+  // between those dividers.
+  var start = List.filled(words + 1, no_route)
+  start[0] = Route { worst: floor, total: 0.0, first_word: 0, above: 0 }
+  var routes: List<Level> = [[start]]
   for lower in 1..slices + 1 {
-    invariant routes.size == lower and are_linked(routes, ceiling, judge)
-    invariant every row in routes { row.size == words + 1 }
-    invariant is_under(routes[0][0], floor)
-    invariant every choice: Choice, bound: F64 {
-      if is_step(choice, words, slices) and choice.lower < lower and bound <= ceiling {
-        was_tried(choice, bound, routes, routes[choice.lower], judge)
-      }
-    }
+    invariant routes.size == lower and has_shape(routes, words)
+    invariant is_under(routes[0][0][0], floor)
+    invariant are_linked(routes, ceiling, judge)
+    invariant are_complete(routes, slices, ceiling, judge)
 
-    routes.push(next_row(routes, words, slices, ceiling, judge))
+    routes.push(next_level(routes, words, slices, ceiling, judge))
   }
 
   prove every rival: Plan {
     if rival.is_true(words, slices, judge) and floor <= rival.worst <= ceiling {
-      is_under(routes[slices][words], rival.worst)
+      is_under(routes[slices][rival.choices[rival.choices.size - 1].upper][words], rival.worst)
     }
   } by {
-    prove every i in 0..rival.choices.size {
-      is_under(routes[rival.choices[i].lower][rival.choices[i].end_word], rival.worst)
-    } by {
-      prove is_step(rival.choices[i], words, slices)
-    }
+    is_matched(rival, rival.choices.size - 1, routes, words, slices, ceiling, judge)
   }
 
-  route = try routes[slices][words]
-  Plan { choices: lines_to(routes, slices, words, proof_only(ceiling), judge), worst: route.worst }
+  best = try best_before(routes[slices], words, slices, none, judge)
+  choices = lines_to(routes, best.above, slices, words, proof_only(ceiling), judge)
+  Plan { choices, worst: best.worst }
 }
 
 type Row = List<Route?>
+type Level = List<Row>
 
 const no_route: Route? = none
 
 // Returns the best routes to the next divider down.
-fn next_row<J: Judge>(routes: [Row], words: Size, slices: Size, ceiling: F64, judge: J) -> Row {
-  proved require ceiling < F64.infinity() and are_linked(routes, ceiling, judge)
-  proved require every row in routes { row.size == words + 1 }
-  claim result.size == words + 1 and is_linked_row(result, routes, routes.size, ceiling, judge)
-  claim every choice: Choice, bound: F64 {
-    if is_step(choice, words, slices) and choice.lower == routes.size and bound <= ceiling {
-      was_tried(choice, bound, routes, result, judge)
-    }
+fn next_level<J: Judge>(
+  routes: [Level],
+  words: Size,
+  slices: Size,
+  ceiling: F64,
+  judge: J,
+) -> Level {
+  proved require ceiling < F64.infinity() and routes.size > 0 and has_shape(routes, words)
+  proved require are_linked(routes, ceiling, judge)
+  claim result.size == routes.size
+  claim every upper, row in result {
+    row.size == words + 1
+      and is_linked_row(row, routes[upper], upper, routes.size, ceiling, judge)
+      and is_complete(row, routes[upper], upper, routes.size, slices, ceiling, judge)
   }
 
-  lower = routes.size
+  List.filled_by(routes.size, upper => {
+    next_row(routes[upper], upper, routes.size, words, slices, ceiling, judge)
+  })
+}
+
+// Returns the best routes whose last line is between two dividers. `earlier` has the routes to the
+// upper one.
+fn next_row<J: Judge>(
+  earlier: [Row],
+  upper: Size,
+  lower: Size,
+  words: Size,
+  slices: Size,
+  ceiling: F64,
+  judge: J,
+) -> Row {
+  proved require ceiling < F64.infinity()
+  proved require every row in earlier { row.size == words + 1 and is_in_range(row, ceiling) }
+  claim result.size == words + 1 and is_linked_row(result, earlier, upper, lower, ceiling, judge)
+  claim is_complete(result, earlier, upper, lower, slices, ceiling, judge)
+
   var row = List.filled(words + 1, no_route)
+  for first_word in 0..words {
+    before = best_before(earlier, first_word, upper, lower, judge) else continue
 
-  // Thin bands come first, since in a long title they soon set a limit that rules out the rest.
-  for upper in reverse 0..lower {
-    for first_word in 0..words {
-      before = routes[upper][first_word] else continue
+    // The words and the slices have to run out together.
+    (least, end) = if lower == slices { (words, words + 1) } else { (first_word + 1, words) }
+    for end_word in least..end {
+      invariant row.size == words + 1 and is_linked_row(row, earlier, upper, lower, ceiling, judge)
+      invariant were_tried_before(
+        Choice { first_word, end_word, upper, lower },
+        row,
+        earlier,
+        slices,
+        ceiling,
+        judge,
+      )
 
-      // The words and the slices have to run out together.
-      (least, end) = if lower == slices { (words, words + 1) } else { (first_word + 1, words) }
-      for end_word in least..end {
-        invariant row.size == words + 1 and is_linked_row(row, routes, lower, ceiling, judge)
-        invariant were_tried_before(
-          (upper, first_word, end_word),
-          routes,
-          row,
-          slices,
-          ceiling,
-          judge,
-        )
-
-        choice = Choice { first_word, end_word, upper, lower }
-        offer(edit row[end_word], before, choice, ceiling, judge)
-      }
+      choice = Choice { first_word, end_word, upper, lower }
+      offer(edit row[end_word], before, choice, ceiling, judge)
     }
   }
 
   row
+}
+
+// Of the routes that set `count` words above a divider, returns the best that a reader could follow
+// with a line down to `lower`, if there's to be one. Its `above` says which row it's from.
+fn best_before<J: Judge>(
+  earlier: [Row],
+  count: Size,
+  upper: Size,
+  lower: Size?,
+  judge: J,
+) -> Route? {
+  proved require every row in earlier { count < row.size }
+  proved require every row in earlier { row[count] is none or is_under(row[count], F64.infinity()) }
+  claim if result is some(best) {
+    best.above < earlier.size
+      and can_follow(best.above, upper, lower, judge)
+      and earlier[best.above][count] is some(route)
+      and identical(route.worst, best.worst)
+  }
+
+  claim every above, row in earlier {
+    if row[count] is some(route) and can_follow(above, upper, lower, judge) {
+      is_under(result, route.worst)
+    }
+  }
+
+  var best: Route? = none
+  for above in reverse 0..earlier.size {
+    route = earlier[above][count] else continue
+    if not route.beats(best) { continue }
+    if upper > 0 and lower is some(next) and not judge.reads_on(above, upper, next) { continue }
+    best = Route { ..route, above }
+  }
+
+  best
 }
 
 // Extends the route `before` by one line, and keeps that if it beats the best so far.
@@ -185,7 +245,8 @@ fn offer<J: Judge>(edit best: Route?, before: Route, choice: Choice, ceiling: F6
 
   claim identical(best, old best)
     or (best is some(route)
-      and route.last == choice
+      and route.first_word == choice.first_word
+      and route.above == before.above
       and before.worst <= route.worst <= ceiling
       and every bound: F64 {
         if route.worst <= bound < F64.infinity() { judge.is_within(choice, bound) }
@@ -197,30 +258,40 @@ fn offer<J: Judge>(edit best: Route?, before: Route, choice: Choice, ceiling: F6
   line = judge.distortion(choice, limit)
   if not (line <= limit) { return }
 
-  worst = max(before.worst, line)
-  total = before.total + line * F64(choice.lower - choice.upper)
-  if best is some(rival) and worst == rival.worst and total >= rival.total { return }
-  best = Route { worst, total, last: choice }
+  route = Route {
+    worst: max(before.worst, line),
+    total: before.total + line * F64(choice.lower - choice.upper),
+    first_word: choice.first_word,
+    above: before.above,
+  }
+
+  if route.beats(best) { best = route }
 }
 
-// Lists the lines of the route that sets `count` words above a divider.
+// Lists the lines of the route that sets `count` words, with its last line between two dividers.
 fn lines_to<J: Judge>(
-  routes: [Row],
-  level: Size,
+  routes: [Level],
+  upper: Size,
+  lower: Size,
   count: Size,
   ceiling: ProofOnly<F64>,
   judge: J,
 ) -> List<Choice> {
   proved require are_linked(routes, ceiling, judge)
-  proved require level < routes.size and count < routes[level].size
-  claim shares_out(result, count, level)
+  proved require lower < routes.size
+    and upper < routes[lower].size
+    and count < routes[lower][upper].size
+  claim shares_out(result, count, lower) and are_in_order(result, judge)
+  claim if result.last() is some(last) { last.upper == upper }
   claim every bound: F64 {
-    if is_under(routes[level][count], bound) and bound < F64.infinity() {
+    if is_under(routes[lower][upper][count], bound) and bound < F64.infinity() {
       every choice in result { judge.is_within(choice, bound) }
     }
   }
 
-  route = routes[level][count] else panic("a route extends another")
-  choice = route.last else return []
-  lines_to(routes, choice.upper, choice.first_word, ceiling, judge) + [choice]
+  route = routes[lower][upper][count] else panic("a route extends another")
+  if lower == 0 { return [] }
+
+  choice = Choice { first_word: route.first_word, end_word: count, upper, lower }
+  lines_to(routes, route.above, upper, route.first_word, ceiling, judge) + [choice]
 }

@@ -11,10 +11,8 @@ import ./title { Letter, Title, Word }
 // None is quite straight, so that the lines always echo the silhouette.
 const bend_amounts = [0.25, 0.55, 0.9]
 
-const curved_bends: List<Bend> =
+const bends: List<Bend> =
   bend_amounts.flat_map(top => bend_amounts.map(bottom => Bend { top, bottom }))
-
-const level_bends = [Bend { top: 0.0, bottom: 0.0 }]
 
 // The gap between lines, in proportion to the height of a typical line.
 const line_gap = 0.07
@@ -67,55 +65,27 @@ pub spec fn Layout.is_true(self, text: Title) -> Bool {
   }
 }
 
+pub spec fn Layout.reads_downward(self) -> Bool {
+  every i in 1..@lines.size {
+    @lines[i - 1].band.reads_before(@lines[i].band) returns _
+      and @lines[i - 1].band.reads_before(@lines[i].band)
+  }
+}
+
 pub data Search { best: Layout?, bands_tried: Int, bands_crossed: Int }
 
-// Steep dividers can leave a line beside or above the one before it, as on an island. The search
-// then starts again with level ones.
 pub fn search(text: Title, space: Room, slices: Size) -> Search {
   require not text.words.is_empty(), slices > 0
   claim if result.best is some(best) { best.is_true(text) and best.reads_downward() }
   claim if space.area() > 0.0 {
-    is_winner(
-      result.best,
-      text,
-      word_spans(text.words),
-      fit_tables(curved_bends, text, space, slices),
-    )
-  }
-
-  curved = search_with(curved_bends, text, space, slices)
-  best = curved.best else return curved
-  if best.reads_downward() { return curved }
-
-  level = search_with(level_bends, text, space, slices)
-  if level.best is some(layout) and not layout.reads_downward() {
-    panic("level lines are out of order")
-  }
-
-  level
-}
-
-pub fn Layout.reads_downward(self) -> Bool {
-  claim result == every i in 1..@lines.size { @lines[i - 1].band.reads_before(@lines[i].band) }
-
-  for i in 1..@lines.size {
-    if not @lines[i - 1].band.reads_before(@lines[i].band) { return false }
-  }
-
-  true
-}
-
-fn search_with(bends: [Bend], text: Title, space: Room, slices: Size) -> Search {
-  claim if result.best is some(best) { best.is_true(text) }
-  claim if space.area() > 0.0 {
-    is_winner(result.best, text, word_spans(text.words), fit_tables(bends, text, space, slices))
+    is_winner(result.best, text, word_spans(text.words), fit_tables(text, space, slices))
   }
 
   if space.area() <= 0.0 {
     return Search { best: none, bands_tried: 0, bands_crossed: 0 }
   }
 
-  tables = fit_tables(bends, text, space, slices)
+  tables = fit_tables(text, space, slices)
   Search {
     best: best_of_all(text, word_spans(text.words), tables),
     bands_tried: tables.sum(bands => bands.count(fit => fit is not :no_room)),
@@ -162,7 +132,7 @@ spec fn is_winner(found: Layout?, text: Title, spans: [List<Bounds>], tables: [B
 }
 
 fn best_of_all(text: Title, spans: [List<Bounds>], tables: [Bands]) -> Layout? {
-  claim if result is some(best) { best.is_true(text) }
+  claim if result is some(best) { best.is_true(text) and best.reads_downward() }
   claim is_winner(result, text, spans, tables)
 
   for rank, standard in Standard.all {
@@ -198,6 +168,7 @@ fn best_under(
 ) -> Layout? {
   claim if result is some(best) {
     best.is_true(text)
+      and best.reads_downward()
       and best.worst <= ceiling
       and can_meet(standard, best.worst, text, spans, tables)
   }
@@ -305,7 +276,10 @@ spec fn Trial.has_layout(self, bound: F64) -> Bool {
 fn Trial.best_layout(self, ceiling: F64) -> Layout? {
   require 0.0 <= ceiling < F64.infinity()
   claim if result is some(layout) {
-    layout.is_true(@text) and layout.worst <= ceiling and @has_layout(layout.worst)
+    layout.is_true(@text)
+      and layout.reads_downward()
+      and layout.worst <= ceiling
+      and @has_layout(layout.worst)
   }
 
   claim every bound: F64 {
@@ -373,7 +347,7 @@ fn Bands.read_on(self, above: Size, upper: Size, lower: Size) -> Bool {
 fn Bands.count(self, test: fn(Fit) -> Bool) -> Int { @rows.sum(row => row.count(test)) }
 
 // Returns a table for each way to bend the dividers.
-fn fit_tables(bends: [Bend], text: Title, space: Room, slices: Size) -> List<Bands> {
+fn fit_tables(text: Title, space: Room, slices: Size) -> List<Bands> {
   var whole = Bounds.empty()
   for word in text.words { whole = whole.join(word.bounds) }
   inset = half_gap(whole, space)

@@ -115,7 +115,7 @@ fn expect_winner_in_odd_room(seed: u16) {
   space = Room.inside(odd_silhouette(seed), 0.0, 64)
   if space.area() <= 0.0 { return }
 
-  expect_winner(search(text, space, 6).best, text, fit_tables(curved_bends, text, space, 6))
+  expect_winner(search(text, space, 6).best, text, fit_tables(text, space, 6))
 }
 
 test "in any silhouette, the winner is the best layout that's in reading order" (seed: u16) {

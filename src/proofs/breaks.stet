@@ -3,81 +3,167 @@ part of breaks
 
 spec fn is_under(cell: Route?, bound: F64) -> Bool { cell is some(route) and route.worst <= bound }
 
+spec fn is_in_range(row: [Route?], ceiling: F64) -> Bool {
+  every cell in row {
+    if cell is some(route) { 0.0 <= route.worst <= ceiling }
+  }
+}
+
+// The first level has just the row that the routes start from.
+spec fn has_shape(routes: [Level], words: Int) -> Bool {
+  every lower, level in routes {
+    level.size == max(lower, 1) and every row in level { row.size == words + 1 }
+  }
+}
+
 // The words and the slices have to run out together.
 spec fn is_step(choice: Choice, words: Int, slices: Int) -> Bool {
   choice.is_inside(words, slices) and (choice.end_word == words) == (choice.lower == slices)
 }
 
-// If the line and a route to its start are within the bound, so is the row's route to its end.
+spec fn can_follow<J: Judge>(above: Int, upper: Int, lower: Size?, judge: J) -> Bool {
+  next = lower else return true
+  upper == 0 or judge.is_in_order(above, upper, next)
+}
+
+// If the line and a route that it can follow are within the bound, so is the row's route to its
+// end.
 spec fn was_tried<J: Judge>(
   choice: Choice,
   bound: F64,
-  routes: [Row],
   row: [Route?],
+  earlier: [Row],
   judge: J,
 ) -> Bool {
-  require choice.upper < routes.size
-    and choice.first_word < routes[choice.upper].size
-    and choice.end_word < row.size
+  require choice.end_word < row.size
 
-  not (is_under(routes[choice.upper][choice.first_word], bound) and judge.is_within(choice, bound))
-    or is_under(row[choice.end_word], bound)
-}
-
-// The route ends with a line that ends here, and starts where another route ends. Neither of those
-// is worse than the route says.
-spec fn is_linked<J: Judge>(route: Route, routes: [Row], level: Int, count: Int, judge: J) -> Bool {
-  choice = route.last else return level == 0 and count == 0
-  choice.end_word == count
-    and choice.lower == level
-    and choice.is_inside(count, level)
-    and choice.upper < routes.size
-    and choice.first_word < routes[choice.upper].size
-    and is_under(routes[choice.upper][choice.first_word], route.worst)
-    and every bound: F64 {
-      if route.worst <= bound < F64.infinity() { judge.is_within(choice, bound) }
-    }
-}
-
-spec fn is_linked_row<J: Judge>(
-  row: [Route?],
-  routes: [Row],
-  level: Int,
-  ceiling: F64,
-  judge: J,
-) -> Bool {
-  every count, cell in row {
-    if cell is some(route) {
-      0.0 <= route.worst <= ceiling and is_linked(route, routes, level, count, judge)
+  every above, other in earlier {
+    if choice.first_word < other.size
+        and is_under(other[choice.first_word], bound)
+        and can_follow(above, choice.upper, choice.lower, judge)
+        and judge.is_within(choice, bound) {
+      is_under(row[choice.end_word], bound)
     }
   }
 }
 
-spec fn are_linked<J: Judge>(routes: [Row], ceiling: F64, judge: J) -> Bool {
-  every level, row in routes { is_linked_row(row, routes, level, ceiling, judge) }
-}
-
-// `next_row` has tried every line that comes before this place in its three loops.
+// `next_row` has tried every line that comes before this one in its loops.
 spec fn were_tried_before<J: Judge>(
-  place: (Int, Int, Int),
-  routes: [Row],
+  next: Choice,
   row: [Route?],
+  earlier: [Row],
   slices: Int,
   ceiling: F64,
   judge: J,
 ) -> Bool {
-  require every earlier in routes { earlier.size == row.size }
-
-  (upper, first_word, end_word) = place
   every choice: Choice, bound: F64 {
     if is_step(choice, row.size - 1, slices)
-        and choice.lower == routes.size
+        and choice.upper == next.upper
+        and choice.lower == next.lower
         and bound <= ceiling
-        and (choice.upper > upper
-          or (choice.upper == upper
-            and (choice.first_word < first_word
-              or (choice.first_word == first_word and choice.end_word < end_word)))) {
-      was_tried(choice, bound, routes, row, judge)
+        and (choice.first_word < next.first_word
+          or (choice.first_word == next.first_word and choice.end_word < next.end_word)) {
+      was_tried(choice, bound, row, earlier, judge)
+    }
+  }
+}
+
+// Every line between the two dividers has been tried.
+spec fn is_complete<J: Judge>(
+  row: [Route?],
+  earlier: [Row],
+  upper: Int,
+  lower: Int,
+  slices: Int,
+  ceiling: F64,
+  judge: J,
+) -> Bool {
+  every choice: Choice, bound: F64 {
+    if is_step(choice, row.size - 1, slices)
+        and choice.upper == upper
+        and choice.lower == lower
+        and bound <= ceiling {
+      was_tried(choice, bound, row, earlier, judge)
+    }
+  }
+}
+
+spec fn are_complete<J: Judge>(routes: [Level], slices: Int, ceiling: F64, judge: J) -> Bool {
+  every lower, level in routes {
+    every upper, row in level {
+      if upper < lower {
+        is_complete(row, routes[upper], upper, lower, slices, ceiling, judge)
+      }
+    }
+  }
+}
+
+// Some route ends with the rival's line `i`, and is no worse than the rival.
+proof fn is_matched<J: Judge>(
+  rival: Plan,
+  i: Int,
+  routes: [Level],
+  words: Int,
+  slices: Int,
+  ceiling: F64,
+  judge: J,
+) {
+  require rival.is_true(words, slices, judge) and rival.worst <= ceiling
+  require 0 <= i < rival.choices.size and routes.size == slices + 1 and has_shape(routes, words)
+  require is_under(routes[0][0][0], rival.worst) and are_complete(routes, slices, ceiling, judge)
+
+  spec line = rival.choices[i]
+  claim is_under(routes[line.lower][line.upper][line.end_word], rival.worst)
+
+  if i > 0 {
+    is_matched(rival, i - 1, routes, words, slices, ceiling, judge)
+  }
+
+  above = if i > 0 { rival.choices[i - 1].upper } else { 0 }
+  prove is_step(line, words, slices)
+  prove is_under(routes[line.upper][above][line.first_word], rival.worst)
+  prove can_follow(above, line.upper, line.lower, judge)
+  prove was_tried(line, rival.worst, routes[line.lower][line.upper], routes[line.upper], judge)
+}
+
+// Each route's last line starts where an earlier route ends, and can follow it. Neither of those is
+// worse than the route says.
+spec fn is_linked_row<J: Judge>(
+  row: [Route?],
+  earlier: [Row],
+  upper: Size,
+  lower: Size,
+  ceiling: F64,
+  judge: J,
+) -> Bool {
+  is_in_range(row, ceiling) and every count, cell in row {
+    if cell is some(route) {
+      route.first_word < count
+        and route.above < earlier.size
+        and route.first_word < earlier[route.above].size
+        and is_under(earlier[route.above][route.first_word], route.worst)
+        and can_follow(route.above, upper, lower, judge)
+        and every choice: Choice, bound: F64 {
+          if choice.first_word == route.first_word
+              and choice.end_word == count
+              and choice.upper == upper
+              and choice.lower == lower
+              and route.worst <= bound < F64.infinity() {
+            judge.is_within(choice, bound)
+          }
+        }
+    }
+  }
+}
+
+spec fn are_linked<J: Judge>(routes: [Level], ceiling: F64, judge: J) -> Bool {
+  every lower, level in routes {
+    every upper, row in level {
+      if lower == 0 {
+        is_in_range(row, ceiling) and every count in 1..row.size { row[count] is none }
+      } else {
+        upper < lower and is_linked_row(row, routes[upper], upper, lower, ceiling, judge)
+      }
     }
   }
 }
