@@ -61,3 +61,27 @@ test "what can't be understood is refused" {
   expect drawing(body) fails BadSvg { message }
   expect parse(each("", "<html/>")) fails BadSvg { message: "it isn't an SVG file" }
 }
+
+// As in many exported files, a frame that can't be seen lies around the real shape.
+test "a frame that can't be seen isn't part of the silhouette" {
+  hiding = each(
+    "fill='rgba(0,0,0,0)'",
+    "fill='#ffffff00'",
+    "fill='None'",
+    "style='fill:none !important'",
+    "style='/* frame */ fill:none'",
+    "opacity='-1'",
+  )
+
+  expect drawing("<rect width='10' height='20' {hiding}/>{square}").shapes.size == 1
+}
+
+test "a frame that's hidden by a style sheet or an entity is refused" {
+  frame = each(
+    "<style>.a\{fill:#fff0}</style><rect class='a' width='10' height='20'/>",
+    "<style>@import 'a.css';</style><rect class='a' width='10' height='20'/>",
+    "<rect style='&st0;' width='10' height='20'/>",
+  )
+
+  expect drawing(frame + square) fails BadSvg { .. }
+}
