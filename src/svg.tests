@@ -85,3 +85,151 @@ test "a frame that's hidden by a style sheet or an entity is refused" {
 
   expect drawing(frame + square) fails BadSvg { .. }
 }
+
+// Ways to write one property of a shape. The last three needn't be supported.
+type Spelling =
+  | attribute
+  | style
+  | capitals
+  | commented
+  | important
+  | beside_a_string
+  | on_a_group
+  | in_a_sheet
+  | by_entity
+  | escaped
+
+fn Spelling.is_optional(self) -> Bool { self is :in_a_sheet | :by_entity | :escaped }
+
+// The drawing has a square, and then a frame with the property.
+fn framed(name: Str, value: Str, spelling: Spelling) -> Silhouette {
+  frame = "<rect id='frame' width='10' height='20'"
+  styled = match spelling {
+    :attribute => "{frame} {name}='{value}'/>"
+    :style => "{frame} style=' {name} : {value} ;'/>"
+    :capitals => "{frame} style='{name.upper_ascii()}:{value.upper_ascii()}'/>"
+    :commented => "{frame} style='/* a; */{name}:/**/{value}'/>"
+    :important => "{frame} style='{name}:{value} ! important; {name}:inherit'/>"
+    :beside_a_string => "{frame} style='{name}:{value};font:&quot;a;{name}:inherit;&quot;'/>"
+    :on_a_group => "<g style='{name}:{value}'>{frame}/></g>"
+    :in_a_sheet => "{frame}/><style><![CDATA[#frame \{ {name}: {value} }]]></style>"
+    :by_entity => "{frame} {name}='&#{value[0]};{value[1..]}'/>"
+    :escaped => "{frame} style='\\{Int(name[0]).hex(6)}{name[1..]}:{value}'/>"
+  }
+
+  drawing("<linearGradient id='G'/>{square}{styled}")
+}
+
+test "a shape that a viewer wouldn't show is never filled, however that's written" {
+  (name, value) = each(
+    ("fill", "none"),
+    ("fill", "transparent"),
+    ("fill", "#1230"),
+    ("fill", "#11223300"),
+    ("fill", "rgba(1, 2, 3, 0)"),
+    ("fill", "hsl(0 0% 0% / 0%)"),
+    ("fill-opacity", "0.0"),
+    ("fill-opacity", "-5%"),
+    ("opacity", "0e3"),
+    ("opacity", "-.5"),
+    ("display", "none"),
+    ("visibility", "hidden"),
+    ("visibility", "collapse"),
+  )
+
+  spelling = each(Spelling.all)
+  silhouette = framed(name, value, spelling) catch _ {
+    expect spelling.is_optional()
+    return
+  }
+
+  expect silhouette.shapes.size == 1
+}
+
+test "a shape that a viewer would show is filled, however that's written" {
+  (name, value) = each(
+    ("fill", "white"),
+    ("fill", "#11223301"),
+    ("fill", "rgb(0, 0, 0)"),
+    ("fill", "#f00 icc-color(print, 0, 1, 1, 0)"),
+    ("fill", "currentColor"),
+    ("fill", "url(#G)"),
+    ("fill", `url("#G") none`),
+    ("fill", "inherit"),
+    ("fill-opacity", "null"),
+    ("opacity", "50%"),
+    ("color", "#000"),
+    ("display", "inline"),
+    ("visibility", "visible"),
+    ("fill-rule", "nonzero"),
+    ("clip-path", "none"),
+    ("stroke", "none"),
+  )
+
+  spelling = each(Spelling.all.filter(one => one is not :by_entity | :escaped))
+  expect framed(name, value, spelling).shapes.map(shape => shape.rule) == [:nonzero, :nonzero]
+}
+
+test "a hole is never filled, however its rule is written" {
+  spelling = each(Spelling.all)
+  silhouette = framed("fill-rule", "evenodd", spelling) catch _ {
+    expect spelling.is_optional()
+    return
+  }
+
+  expect silhouette.shapes[1].rule == :even_odd
+}
+
+test "a value that isn't understood is refused, and not taken for the usual one" {
+  name = each("fill", "fill-opacity", "fill-rule", "opacity", "color", "display", "visibility")
+  value = each("var(--a)", "calc(1 - 1)", "url(#missing)", "&a;", `\6e one`)
+  expect framed(name, value, each(Spelling.all)) fails BadSvg { .. }
+}
+
+test "what may move, cut or clear a shape is refused, however it's written" {
+  (name, value) = each(
+    ("clip-path", "circle(1px)"),
+    ("mask-image", "url(a.png)"),
+    ("transform-box", "fill-box"),
+    ("translate", "5px"),
+    ("rotate", "5deg"),
+    ("scale", "0.5"),
+    ("color", "transparent"),
+  )
+
+  expect framed(name, value, each(Spelling.all)) fails BadSvg { .. }
+}
+
+test "a figure's size can be in its style" {
+  shapes = drawing("<rect width='9' height='9' style='width: 1px; HEIGHT: 2px'/>").shapes
+  expect geometry.bounds_of(shapes[0].outline).high == point(1.0, 2.0)
+}
+
+test "a file is refused if a viewer might show other shapes than the ones read" {
+  file = each(
+    "<?xml-stylesheet href='a.css'?><svg>{square}</svg>",
+    "<svg><style>rect \{ width: 2px }</style>{square}</svg>",
+    "<svg><g fill='none'>{square}</g>{square}<style>rect \{ fill: red }</style></svg>",
+    "<svg transform='rotate(9)'>{square}</svg>",
+    "<svg xmlns:s='http://www.w3.org/2000/svg'><s:circle r='9'/>{square}</svg>",
+    "<svg><g systemLanguage='fr'>{square}</g></svg>",
+    "<svg><rect width='1' height='1' rx='-5'/></svg>",
+    "<svg><path d='M0 0H9V9Z' style='d: none'/></svg>",
+  )
+
+  expect parse(file) fails BadSvg { .. }
+}
+
+test "what drawing programs add to a file is passed over" {
+  file = """
+    <?xml version="1.0"?>
+    <!DOCTYPE svg [<!ENTITY ns_svg "http://www.w3.org/2000/svg">]>
+    <svg xmlns="&ns_svg;" transform="rotate(0)" style="width:100%;enable-background:new 0 0 1 1;">
+      <style type="text/css">g &gt; .st0\{fill:#231F20;} a:hover\{stroke:red}</style>
+      <sodipodi:namedview opacity="x"/><metadata><dc:title>A &amp; B</dc:title></metadata>
+      <path class="st0" d="M0 0H1V1Z" style="font-family:'A&amp;B';-inkscape-stroke:none;mask:none"/>
+    </svg>
+    """
+
+  expect parse(file).shapes.size == 1
+}
