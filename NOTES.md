@@ -34,8 +34,11 @@
   Devanagari, since they'd come out in the wrong order.
 - The silhouette is everything that the SVG fills, in any color, white included. Outlines' strokes
   don't count. Make a hole with a path, and not by covering it with another shape.
-- An SVG is refused if it shows text, images, `<use>` or a nested `<svg>`, clips or masks a shape, or
-  has a style sheet that may change what's filled.
+- A fill that's wholly clear doesn't count, but a gradient or a pattern does, however clear it is.
+  Filters and animations are ignored.
+- An SVG is refused if it shows text, images, `<use>` or a nested `<svg>`, clips or masks a shape,
+  transforms its root, or has a style sheet that may change what's filled. So is one whose fills
+  depend on a value that isn't understood, such as `var(…)`, an entity or a missing gradient.
 - The page is the SVG's viewBox, or the shapes' bounds if it has none. The mask can be up to 65,535
   pixels on each side, and takes a little over 2 bytes of memory for each pixel.
 - Lines run from left to right, and break only at spaces. A no-break space keeps two words together,

@@ -4,7 +4,9 @@
 // ink outside it.
 import scan
 import ./geometry { Bounds, Curve, Point, Transform, point }
+import ./look { Look }
 import ./raster { FillRule }
+import ./style { BadStyle, Style }
 import ./svg_path { Arc, Pen }
 import ./xml_tags { Tag }
 
@@ -15,62 +17,46 @@ pub data Silhouette { shapes: List<Shape>, page: Bounds }
 
 pub data BadSvg { message: Text }
 
-// What an element passes on to those inside it.
-data Context {
-  transform: Transform = Transform {},
-  rule: FillRule = :nonzero,
-  is_filled: Bool = true,
-  is_fill_clear: Bool = false,
-  is_visible: Bool = true,
-  is_drawn: Bool = true,
-}
-
-fn Context.shows_fill(self) -> Bool {
-  @is_drawn and @is_visible and @is_filled and not @is_fill_clear
-}
-
 const containers: List<Text> = ["svg", "g", "a"]
 const figures: List<Text> = ["path", "polygon", "polyline", "rect", "circle", "ellipse"]
 const unsupported: List<Text> = ["svg", "use", "text", "image", "switch", "foreignObject"]
 
-// A style sheet is ignored unless it has one of these words, which may change what's filled.
-const shaping_words: List<Text> = [
-  "none", "transparent", "opacity", "hidden", "evenodd", "clip-path", "mask", "transform",
-]
+const paint_kinds: List<Text> = ["linearGradient", "radialGradient", "pattern"]
+
+// The properties that give a figure its outline.
+const dimensions: List<Text> = ["d", "x", "y", "width", "height", "cx", "cy", "r", "rx", "ry"]
+
+const sheet_advice = "a style sheet isn't supported, so export with inline styles"
+
+// What any element may refer to: the ids of the gradients and patterns, and the names of the
+// properties that style sheets set.
+data Definitions { paints: Set<Text>, in_sheets: Set<Text> }
 
 pub fn parse(text: Str) -> Silhouette {
   tags = xml_tags.parse(text) catch e { fail at_line(e.line, e.message) }
   [root, ..] = tags else fail BadSvg { message: "it isn't an SVG file" }
   if root.name != "svg" { fail BadSvg { message: "it isn't an SVG file" } }
 
-  var shapes = List<Shape>(), open = List<Context>(), view: Bounds? = none
+  if text[..root.offset].contains("<?xml-stylesheet") { fail BadSvg { message: sheet_advice } }
+
+  view = reading(text, root, () => view_of(root))
+  defined = definitions(text, tags)
+  var shapes = List<Shape>(), open = List<Look>()
   for index, tag in tags {
     if tag.kind is :closing {
       _ = open.pop()
       continue
     }
 
-    _ = {
-      if index == 0 { view = view_of(tag) }
-      if tag.name == "style" and tag.kind is :opening {
-        check_style_sheet(text[tag.offset..tags[index + 1].offset])
+    reading(text, tag, () => {
+      inner = enter(open.last() else Look {}, tag, index == 0, defined)
+      if inner.shows_fill() {
+        outline = outline_of(tag).map(curve => curve.transformed(inner.transform))
+        if not outline.is_empty() { shapes.push(Shape { outline, rule: inner.rule }) }
       }
 
-      context = enter(open.last() else Context {}, tag, index == 0)
-      if context.shows_fill() {
-        outline = outline_of(tag).map(curve => curve.transformed(context.transform))
-        if not outline.is_empty() { shapes.push(Shape { outline, rule: context.rule }) }
-      }
-
-      if tag.kind is :opening { open.push(context) }
-    } catch e {
-      message = match e {
-        BadSvg(bad) => bad.message
-        scan.ParseError(bad) => bad.message
-      }
-
-      fail at_line(scan.position(text, tag.offset).line, "<{tag.name}>: {message}")
-    }
+      if tag.kind is :opening { open.push(inner) }
+    })
   }
 
   var drawn = Bounds.empty()
@@ -81,10 +67,41 @@ pub fn parse(text: Str) -> Silhouette {
 
 fn at_line(line: Int, message: Str) -> BadSvg { BadSvg { message: "line {line}: {message}" } }
 
-fn check_style_sheet(sheet: Str) {
-  if shaping_words.any(word => sheet.contains(word)) {
-    fail BadSvg { message: "a style sheet isn't supported, so export with inline styles" }
+// Says which tag a failure came from.
+fn reading<T>(text: Str, tag: Tag, work: fn() -> T fails BadSvg | BadStyle | scan.ParseError) -> T {
+  work() catch e {
+    message = match e {
+      BadSvg(bad) => bad.message
+      BadStyle(bad) => bad.message
+      scan.ParseError(bad) => bad.message
+    }
+
+    fail at_line(scan.position(text, tag.offset).line, "<{tag.name}>: {message}")
   }
+}
+
+// Selectors aren't matched, so a style sheet may only set what leaves any shape as it is.
+fn definitions(text: Str, tags: [Tag]) -> Definitions {
+  var paints = Set<Text>(), in_sheets = Set<Text>()
+  for tag in tags {
+    if paint_kinds.has(tag.name) and tag.attribute("id") is some(id) { paints.add(id) }
+  }
+
+  for index, tag in tags {
+    if tag.local_name() != "style" or tag.kind is not :opening { continue }
+
+    reading(text, tag, () => {
+      for rule in style.of_sheet(text[tag.offset..tags[index + 1].offset]) {
+        if not look.is_plain(rule, paints) or dimensions.any(name => rule.values.has(name)) {
+          fail BadSvg { message: sheet_advice }
+        }
+
+        in_sheets.extend(rule.values.keys())
+      }
+    })
+  }
+
+  Definitions { paints, in_sheets }
 }
 
 fn view_of(root: Tag) -> Bounds? {
@@ -96,82 +113,70 @@ fn view_of(root: Tag) -> Bounds? {
   fail BadSvg { message: "the viewBox isn't a rectangle" }
 }
 
-fn enter(outer: Context, tag: Tag, is_root: Bool) -> Context {
-  hidden = Context { is_drawn: false }
-  if not outer.is_drawn or property(tag, "display") == "none" { return hidden }
-  if property(tag, "opacity") is some(opacity) and is_zero(opacity) { return hidden }
-  if not is_root and unsupported.has(tag.name) {
+fn enter(outer: Look, tag: Tag, is_root: Bool, defined: Definitions) -> Look {
+  is_supported =
+    is_root or (tag.name != "svg" and (containers.has(tag.name) or figures.has(tag.name)))
+  kind = tag.local_name()
+  can_draw = containers.has(kind) or figures.has(kind) or unsupported.has(kind)
+  if not outer.is_drawn or not can_draw { return look.hidden }
+
+  own = style.of_tag(tag)
+  for name, value in own.values {
+    if defined.in_sheets.has(name)
+        and not look.is_plain(Style { values: Map.of_pairs([(name, value)]) }, defined.paints) {
+      fail BadSvg { message: "a style sheet may override its {name}, so export with inline styles" }
+    }
+  }
+
+  if look.is_left_out(own) { return look.hidden }
+  if not is_supported {
     fail BadSvg { message: "this isn't supported, so convert it to a path" }
   }
 
-  if not containers.has(tag.name) and not figures.has(tag.name) { return hidden }
-  for name in ["clip-path", "mask", "transform-origin"] {
-    if property(tag, name) is some(value) and value != "none" {
-      fail BadSvg { message: "{name} isn't supported, so apply it to the shape itself" }
-    }
+  inner = outer.styled(own, defined.paints)
+
+  // A viewer would turn or scale the root about the middle of its window.
+  if is_root and inner.transform != Transform {} {
+    fail BadSvg { message: "its transform isn't supported, so put that on a <g>" }
   }
 
-  var context = outer
-  if property(tag, "transform") is some(text) and text != "none" {
-    context.transform = outer.transform.after(svg_path.parse_transform(text))
-  }
-
-  if property(tag, "fill") is some(fill) {
-    context.is_filled = fill != "none" and fill != "transparent"
-  }
-
-  if property(tag, "fill-opacity") is some(opacity) { context.is_fill_clear = is_zero(opacity) }
-  if property(tag, "visibility") is some(word) { context.is_visible = word == "visible" }
-  if property(tag, "fill-rule") is some(rule) {
-    context.rule = if rule == "evenodd" { :even_odd } else { :nonzero }
-  }
-
-  context
-}
-
-fn is_zero(opacity: Str) -> Bool { opacity.trim_suffix("%").to_float() == 0.0 }
-
-// The style attribute comes before an attribute of the property's own name.
-fn property(tag: Tag, name: Str) -> Str? {
-  var found = tag.attribute(name)
-  for setting in (tag.attribute("style") else "").split(';') {
-    if setting.cut(':') is (key, some(value)) and key.trim() == name { found = value.trim() }
-  }
-
-  if found == "inherit" { none } else { found }
+  inner
 }
 
 fn outline_of(tag: Tag) -> List<Curve> {
+  own = style.of_tag(tag)
   match tag.name {
-    "path" => svg_path.parse_path(tag.attribute("d") else "")
+    "path" => svg_path.parse_path(own.get("d") else "")
     "polygon" | "polyline" => svg_path.parse_path("M" + (tag.attribute("points") else "0 0"))
     "rect" => {
-      size = pair(tag, "width", "height")
-      radii = radii_of(tag)
+      size = pair(own, "width", "height")
+      radii = radii_of(own)
       corner = point(min(radii.x, size.x / 2.0), min(radii.y, size.y / 2.0))
-      rounded_box(pair(tag, "x", "y"), size, corner)
+      rounded_box(pair(own, "x", "y"), size, corner)
     }
     "circle" | "ellipse" => {
-      radii = if tag.name == "circle" { pair(tag, "r", "r") } else { radii_of(tag) }
-      rounded_box(pair(tag, "cx", "cy") - radii, radii * 2.0, radii)
+      radii = if tag.name == "circle" { pair(own, "r", "r") } else { radii_of(own) }
+      rounded_box(pair(own, "cx", "cy") - radii, radii * 2.0, radii)
     }
     else => []
   }
 }
 
 // If only one radius is given, it stands for both.
-fn radii_of(tag: Tag) -> Point {
-  x = length(tag, "rx")
-  y = length(tag, "ry")
-  point(x else y else 0.0, y else x else 0.0)
+fn radii_of(own: Style) -> Point {
+  x = length(own, "rx")
+  y = length(own, "ry")
+  radii = point(x else y else 0.0, y else x else 0.0)
+  if radii.x < 0.0 or radii.y < 0.0 { fail BadSvg { message: "a radius can't be negative" } }
+  radii
 }
 
-fn pair(tag: Tag, x: Str, y: Str) -> Point {
-  point(length(tag, x) else 0.0, length(tag, y) else 0.0)
+fn pair(own: Style, x: Str, y: Str) -> Point {
+  point(length(own, x) else 0.0, length(own, y) else 0.0)
 }
 
-fn length(tag: Tag, name: Str) -> F64? {
-  text = try tag.attribute(name)
+fn length(own: Style, name: Str) -> F64? {
+  text = try own.get(name)
   if text.trim_suffix("px").to_float() is some(number) and number.is_finite() { return number }
   fail BadSvg { message: "{name} has to be a plain number" }
 }

@@ -1,4 +1,4 @@
-// Finds the tags of an XML file. Entities aren't expanded, since no geometry is written with them.
+// Finds the tags of an XML file.
 import scan
 
 pub type TagKind = opening | closing | empty
@@ -14,6 +14,42 @@ pub fn Tag.attribute(self, name: Str) -> Str? {
   }
 
   none
+}
+
+// Its name without a namespace's prefix.
+pub fn Tag.local_name(self) -> Str { @name.cut(':').1 else @name }
+
+// Replaces XML's own entities, such as `&amp;` and `&#10;`. It's none if there's any other.
+pub fn expand(text: Str) -> Text? {
+  var expanded = "", rest = text
+  while rest.cut('&') is (before, some(entity)) {
+    (name, after) = entity.cut(';')
+    expanded.add(before)
+    expanded.push_char(try character_named(name))
+    rest = try after
+  }
+
+  expanded + rest
+}
+
+fn character_named(name: Str) -> Char? {
+  match name {
+    "quot" => '"'
+    "apos" => '\''
+    "lt" => '<'
+    "gt" => '>'
+    "amp" => '&'
+    else => {
+      number = try name.strip_prefix("#")
+      code = if number.strip_prefix("x") is some(hex) {
+        hex.parse_digits(16)
+      } else {
+        number.parse_digits(10)
+      }
+
+      Char.of(try u32.of(try code))
+    }
+  }
 }
 
 // Returns the tags in order, and fails unless they nest properly.
@@ -88,4 +124,9 @@ test "tags are found among comments and declarations" {
 test "a file that's cut short or badly nested is refused" {
   text = each("<a>", "<a><b></a></b>", "</a>", "<a x=1/>", "<a x='1", "<!-- a", "<>")
   expect parse(text) fails scan.ParseError { .. }
+}
+
+test "XML's own entities are expanded, just once" {
+  expect expand("&lt;a&#98;&#xe9;&amp;gt;!") == "<abé&gt;!"
+  expect expand(each("&st0;", "a & b", "&lt", "&#xd800;")) is none
 }
