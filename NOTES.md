@@ -7,6 +7,9 @@
 - **Is a waist a stroke if its sides are more than 20 degrees from parallel?** I kept to the 20
   degrees, so it isn't. But it can be the thinnest join in the mask, as where a blunt wedge enters a
   slab, or a bowl meets its stem at a wide angle.
+- **Should a hairline gap between two shapes be closed?** Shapes that share the same curve join up.
+  But if the export rounded their borders differently, or cut one into more curves, the slivers
+  between them count as holes, and the title keeps to one side. Uniting the shapes avoids that.
 
 ## Rules that must always hold
 1. Every letter of my title appears once, in reading order.

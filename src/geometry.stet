@@ -95,6 +95,10 @@ pub fn Curve.bounds(self) -> Bounds {
   Bounds { low: @start, high: @start }.including(@leaving).including(@arriving).including(@end)
 }
 
+pub fn Curve.reversed(self) -> Curve {
+  Curve { start: @end, leaving: @arriving, arriving: @leaving, end: @start }
+}
+
 pub fn Curve.transformed(self, by: Transform) -> Curve {
   Curve {
     start: by.apply(@start),

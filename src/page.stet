@@ -1,5 +1,5 @@
 // Draws a silhouette at the size and resolution that it will be printed.
-import ./geometry { Edge, Transform }
+import ./geometry { Curve, Edge, Transform }
 import ./mask { Mask, Side }
 import ./png { Dpi }
 import ./raster { Polygon }
@@ -24,20 +24,44 @@ pub fn draw(silhouette: Silhouette, width_mm: F64, dpi: Dpi) -> Mask {
   height = side(silhouette.page.height() * scale)
   to_pixels = Transform.scaling(scale, scale).after(Transform { origin: -silhouette.page.low })
 
-  var polygons = List<Polygon>()
+  var polygons = List<Polygon>(), followed = Set<Course>()
   for shape in silhouette.shapes {
     var edges = List<Edge>()
     for drawn in shape.outline {
       curve = drawn.transformed(to_pixels)
       controls = [curve.start, curve.leaving, curve.arriving, curve.end]
       if not controls.all(control => control.length() <= max_reach) { fail BadSize.too_far }
-      for step in geometry.flatten(1, t => curve.at(t)) { edges.push(step.edge) }
+      edges.append(edges_of(curve, edit followed))
     }
 
     polygons.push(Polygon { edges, rule: shape.rule })
   }
 
   raster.fill(polygons, width, height)
+}
+
+// A curve's control points, rounded enough to hide the error in working them out.
+type Course = List<Int>
+
+const steps_per_pixel = 64.0
+
+fn course_of(curve: Curve) -> Course {
+  [curve.start, curve.leaving, curve.arriving, curve.end].flat_map(control => {
+    [control.x, control.y].map(pixels => (pixels * steps_per_pixel).round().to_int_clamped())
+  })
+}
+
+// Shapes that fit together share a curve, which has to be cut into the same edges for both, or
+// slivers would open between them. So it's always followed in the direction that it first had.
+fn edges_of(curve: Curve, edit followed: Set<Course>) -> List<Edge> {
+  back = curve.reversed()
+  if followed.has(course_of(back)) {
+    steps = geometry.flatten(1, t => back.at(t))
+    return steps.map(step => Edge { start: step.edge.end, end: step.edge.start })
+  }
+
+  followed.add(course_of(curve))
+  geometry.flatten(1, t => curve.at(t)).map(step => step.edge)
 }
 
 fn side(pixels: F64) -> Side {
