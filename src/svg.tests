@@ -23,6 +23,10 @@ test "the page is the viewBox, or else just holds the shapes" {
   expect parse("<svg>{square}</svg>").page.high == point(1.0, 1.0)
 }
 
+test "with no viewBox, the page ends at a curve and not at its handles" {
+  expect parse("<svg><path d='M0 0C200 0 200 100 0 100Z'/></svg>").page.high == point(150.0, 100.0)
+}
+
 test "only what's filled and shown counts" {
   unseen = each(
     "<defs>{square}<use/></defs>",
