@@ -32,7 +32,19 @@ test "a straight line is one edge" {
 test "a quadratic curve reaches halfway to its control point" {
   arch = Curve.quadratic(point(0.0, 0.0), point(3.0, 6.0), point(6.0, 0.0))
   expect arch.at(0.5) == point(3.0, 3.0)
-  expect bounds_of([arch]) == Bounds { low: point(0.0, 0.0), high: point(6.0, 4.0) }
+  expect bounds_of([arch]) == Bounds { low: point(0.0, 0.0), high: point(6.0, 3.0) }
+}
+
+test "bounds hold all of a curve, and it touches each of their sides" (spots: [Spot; 4]) {
+  [start, leaving, arriving, end] = spots.map(spot => spot.scaled()) else panic("it has four")
+  curve = each(Curve { start, leaving, arriving, end }, Curve.quadratic(start, leaving, end))
+  var seen = Bounds.empty()
+  for i in 0..=1000 { seen = seen.including(curve.at(F64(i) / 1000.0)) }
+
+  bounds = bounds_of([curve])
+  for spare in [seen.low - bounds.low, bounds.high - seen.high] {
+    expect -1e-9 <= spare.x <= 0.01 and -1e-9 <= spare.y <= 0.01
+  }
 }
 
 test "transforms apply from right to left" {
