@@ -90,9 +90,25 @@ pub fn Curve.direction(self, t: F64) -> Point {
   (@leaving - @start).mix(middle, inside).mix(middle.mix(@end - @arriving, inside), inside)
 }
 
-// The bounds of the control points, which the curve never leaves.
 pub fn Curve.bounds(self) -> Bounds {
-  Bounds { low: @start, high: @start }.including(@leaving).including(@arriving).including(@end)
+  (first, middle, last) = (@leaving - @start, @arriving - @leaving, @end - @arriving)
+  var bounds = Bounds { low: @start, high: @start }.including(@end)
+  for t in turns(first.x, middle.x, last.x) + turns(first.y, middle.y, last.y) {
+    bounds = bounds.including(@at(t))
+  }
+
+  bounds
+}
+
+// Where a curve turns back along one axis, given the three steps between its control points. Its
+// speed is a quadratic, and this form of the roots still works when that's really a line.
+fn turns(first: F64, middle: F64, last: F64) -> List<F64> {
+  (a, half_b) = (first - 2.0 * middle + last, middle - first)
+  squared = half_b * half_b - a * first
+  if squared < 0.0 { return [] }
+
+  q = -half_b + if half_b < 0.0 { squared.sqrt() } else { -squared.sqrt() }
+  [q / a, first / q].filter(t => 0.0 < t < 1.0)
 }
 
 pub fn Curve.reversed(self) -> Curve {
