@@ -30,3 +30,19 @@ test "the kern table is used if there are no lookups" {
   expect parse([], kern).between(5, 6) == -40.0 and parse([], kern).between(6, 5) == 0.0
   expect parse([], []).between(5, 6) == 0.0
 }
+
+// Each of the features has all the lookups, which are one lookup with this many subtables.
+fn tangled_gpos(features: Int, lookups: Int, subtables: Int) -> List<u8> {
+  feature_list = [features]
+    + List.filled(features, [0x6b65, 0x726e, 2 + 6 * features]).flat_map(record => record)
+    + [0, lookups]
+    + List.filled_by(lookups, index => index)
+  lookup_list = [lookups] + List.filled(lookups, 2 + 2 * lookups)
+  lookup = [pair_lookup, 0, subtables] + List.filled(subtables, 6 + 2 * subtables) + by_glyph
+  font_words([1, 0, 0, 10, 10 + 2 * feature_list.size] + feature_list + lookup_list + lookup)
+}
+
+test "a small table that lists a million subtables is refused" {
+  expect parse(tangled_gpos(1, 3, 3), []).between(5, 6) == -90.0
+  expect parse(tangled_gpos(1, 1000, 1000), []) fails :damaged
+}
