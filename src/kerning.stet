@@ -16,6 +16,9 @@ const has_advance: u16 = 0x4
 
 // A table that the font doesn't have is empty.
 pub fn parse(gpos: [u8], kern: [u8]) -> Kerning {
+  // However its parts overlap, a table can't make this keep more subtables than it has bytes.
+  claim if succeeds { result.lookups.sum(subtables => subtables.size) <= gpos.size }
+
   var lookups = List<List<[u8]>>()
   if not gpos.is_empty() {
     list = follow(gpos, 8)
