@@ -73,7 +73,8 @@ takes about 2 s, and one of 500 about 13 s.
   When a run succeeds, the last file that it saved is the PNG of that ink, at `--out`.
 - No file is written unless the system has said that it's neither the font nor the silhouette. That
   it sees through links is only tested.
-- No font, however damaged, can crash the code that reads it.
+- No font, however damaged, can make the code that reads it panic, or keep more kerning subtables than
+  the font has bytes. Its other uses of memory, and its time, have no proved limit.
 
 **Checked on every run,** with a proof that no mask gets past the check
 - Every pixel that has any ink is wholly inside the silhouette, as that's drawn at the mask's

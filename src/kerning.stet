@@ -22,8 +22,13 @@ pub fn parse(gpos: [u8], kern: [u8]) -> Kerning {
   var lookups = List<List<[u8]>>()
   if not gpos.is_empty() {
     list = follow(gpos, 8)
+    var allowance: Size = gpos.size
     for index in kerning_lookups(follow(gpos, 6)) {
-      lookups.push(pair_subtables(follow(list, 2 + 2 * index)))
+      invariant lookups.sum(subtables => subtables.size) + allowance == gpos.size
+
+      found = pair_subtables(follow(list, 2 + 2 * index))
+      allowance = Size.of(allowance - found.size) else fail BadFont.damaged
+      lookups.push(found)
     }
   }
 
