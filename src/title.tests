@@ -27,6 +27,10 @@ test "a title that can't be set in full is refused" {
   expect sample("Aא") fails BadTitle.needs_shaping('א')
 }
 
+test "Lepcha is refused, since its vowel sign I is typed after its letter and drawn before it" {
+  expect sample("\u{1c00}\u{1c27}") fails BadTitle.needs_shaping(_)
+}
+
 test "a pair is kerned, but not across a space" {
   expect sample("AV").letters[1].bounds.low.x == 1585.0 - 139.0 + 10.0
   expect sample("A V").letters[1].bounds.low.x == 1585.0 + 713.0 + 10.0
