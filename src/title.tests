@@ -31,6 +31,22 @@ test "Lepcha is refused, since its vowel sign I is typed after its letter and dr
   expect sample("\u{1c00}\u{1c27}") fails BadTitle.needs_shaping(_)
 }
 
+// From Unicode 14, the first character of each script that runs from right to left, or that's a
+// vowel drawn before its letter. Tibetan's only such character is an astrological sign.
+const out_of_order: List<u32> = [
+  0x5be, 0x608, 0x700, 0x780, 0x7c0, 0x800, 0x840, 0x93f, 0x9bf, 0xa3f, 0xabf, 0xb47, 0xbc6, 0xd46,
+  0xdd9, 0x1031, 0x17be, 0x1a19, 0x1a55, 0x1b3e, 0x1ba6, 0x1c27, 0xa9ba, 0xaa2f, 0xaaeb, 0x10800,
+  0x10840, 0x10860, 0x10880, 0x108e0, 0x10900, 0x10920, 0x10980, 0x109a0, 0x10a00, 0x10a60, 0x10a80,
+  0x10ac0, 0x10b00, 0x10b40, 0x10b60, 0x10b80, 0x10c00, 0x10c80, 0x10d00, 0x10e80, 0x10f00, 0x10f30,
+  0x10f70, 0x10fb0, 0x10fe0, 0x110b1, 0x1112c, 0x111b4, 0x112e1, 0x11347, 0x11436, 0x114b1, 0x115b0,
+  0x116ae, 0x11726, 0x1182d, 0x11935, 0x119d2, 0x11cb1, 0x11ef5, 0x1e800, 0x1e900,
+]
+
+test "every script that would come out in the wrong order is refused" {
+  character = Char.of(each(out_of_order)) else panic("it's a character")
+  expect sample("A{character}") fails BadTitle.needs_shaping(_)
+}
+
 test "a pair is kerned, but not across a space" {
   expect sample("AV").letters[1].bounds.low.x == 1585.0 - 139.0 + 10.0
   expect sample("A V").letters[1].bounds.low.x == 1585.0 + 713.0 + 10.0
