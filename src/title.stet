@@ -84,8 +84,8 @@ fn allows_break(c: Char) -> Bool { c.is_space() and Int(c) is not 0xa0 | 0x2007 
 // Whether its script runs from right to left, or reorders its letters as Devanagari does. One glyph
 // after another would be out of reading order there.
 fn needs_shaping(c: Char) -> Bool {
-  Int(c) is 0x590..=0xdff | 0x1000..=0x109f | 0x1780..=0x17ff | 0x1a00..=0x1bff | 0xa900..=0xaa5f
-    | 0xfb1d..=0xfdff | 0xfe70..=0xfefe | 0x10800..=0x11fff | 0x1e800..=0x1efff
+  Int(c) is 0x590..=0xdff | 0x1000..=0x109f | 0x1780..=0x17ff | 0x1a00..=0x1c4f | 0xa900..=0xaa5f
+    | 0xaae0..=0xaaff | 0xfb1d..=0xfdff | 0xfe70..=0xfefe | 0x10800..=0x11fff | 0x1e800..=0x1efff
 }
 
 fn typeset(characters: [Char], source: Font) -> Title {
