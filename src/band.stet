@@ -54,6 +54,25 @@ spec fn is_clockwise(rung: Point, hull: [Point; 3]) -> Bool {
   first.x * rung.y - first.y * rung.x > 0.0 and second.x * rung.y - second.y * rung.x > 0.0
 }
 
+// `are_apart` shares the hulls with the code, so this says what follows for the guides themselves.
+pub proof fn never_meet(band: Band, span: Int) {
+  require 0 <= span < band.upper.heights.spans()
+
+  spec spans = F64(band.upper.heights.spans())
+  claim band.upper.at(F64(span) / spans) != band.lower.at(F64(span) / spans)
+  claim band.upper.at(F64(span + 1) / spans) != band.lower.at(F64(span + 1) / spans)
+
+  (top, bottom) = (band.upper.hull(span), band.lower.hull(span))
+  prove hulls_are_apart(top, bottom)
+  have_a_gap(top[0], bottom[0], top)
+  have_a_gap(top[2], bottom[2], top)
+}
+
+proof fn have_a_gap(top: Point, bottom: Point, hull: [Point; 3]) {
+  require is_clockwise(bottom - top, hull)
+  claim top != bottom
+}
+
 // How a line's box, 1 by 1, is stretched at the top and the bottom of one rung: the squared lengths
 // of its steps along and down, and the area between those.
 data Station { along: [F64; 2], down: F64, area: [F64; 2] }
