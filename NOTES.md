@@ -6,7 +6,11 @@
   and away from its corners.
 - **Is a waist a stroke if its sides are more than 20 degrees from parallel?** I kept to the 20
   degrees, so it isn't. But it can be the thinnest join in the mask, as where a blunt wedge enters a
-  slab, or a bowl meets its stem at a wide angle.
+  slab, or a bowl meets its stem at a wide angle. One such join of 1.5 mm gets a row of 21.7 mm. The
+  alternative is to count any waist, at the distance across it.
+- **Should letters that overlap be measured together?** Each is measured by itself. So in a joined
+  script, a thin tail that's buried in the next letter gets a row, though it isn't thin in the mask.
+  The alternative is to measure their joint ink, where two serifs that barely touch would get one.
 - **Should a hairline gap between two shapes be closed?** Shapes that share the same curve join up.
   But if the export rounded their borders differently, or cut one into more curves, the slivers
   between them count as holes, and the title keeps to one side. Uniting the shapes avoids that.
@@ -43,7 +47,7 @@
   transforms its root, or has a style sheet that may change what's filled. So is one whose fills
   depend on a value that isn't understood, such as `var(…)`, an entity or a missing gradient.
 - The page is the SVG's viewBox, or the shapes' bounds if it has none. The mask can be up to 65,535
-  pixels on each side, and takes a little over 2 bytes of memory for each pixel.
+  pixels on each side, and takes 2 to 3 bytes of memory for each pixel.
 - Lines run from left to right, and break only at spaces. A no-break space keeps two words together,
   and any run of spaces is one space.
 - Pairs are kerned, but there are no ligatures. An accent that has no composed form is drawn where

@@ -82,7 +82,9 @@ takes about 2 s, and one of 500 about 13 s.
 - Every letter leaves some ink.
 
 **Only tested**
-- Odd silhouettes still take a title.
+- Odd silhouettes still take a title, and the margin is kept.
+- That an SVG's hidden shapes are left out, or the file refused, in each of ten ways to write a style.
+- That shapes which share a curve leave no seam.
 - Bent curves stay within a twentieth of a pixel of the true ones, in random bands and at any size.
 - Filling, against a count of points.
 - Stroke widths, against known shapes, the mask's pixels and a search at every quarter of a pixel.
