@@ -63,7 +63,6 @@ pub proof fn never_meet(band: Band, span: Int) {
   claim band.upper.at(F64(span + 1) / spans) != band.lower.at(F64(span + 1) / spans)
 
   (top, bottom) = (band.upper.hull(span), band.lower.hull(span))
-  prove hulls_are_apart(top, bottom)
   have_a_gap(top[0], bottom[0], top)
   have_a_gap(top[2], bottom[2], top)
 }

@@ -110,6 +110,8 @@ fn sweep<J: Judge>(words: Size, slices: Size, floor: F64, ceiling: F64, judge: J
   for lower in 1..slices + 1 {
     invariant routes.size == lower and has_shape(routes, words)
     invariant is_under(routes[0][0][0], floor)
+
+    // Every route so far is a real one, and no better one has been missed.
     invariant are_linked(routes, ceiling, judge)
     invariant are_complete(routes, slices, ceiling, judge)
 

@@ -121,7 +121,6 @@ proof fn is_matched<J: Judge>(
 
   above = if i > 0 { rival.choices[i - 1].upper } else { 0 }
   prove is_step(line, words, slices)
-  prove is_under(routes[line.upper][above][line.first_word], rival.worst)
   prove can_follow(above, line.upper, line.lower, judge)
   prove was_tried(line, rival.worst, routes[line.lower][line.upper], routes[line.upper], judge)
 }
