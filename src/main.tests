@@ -74,9 +74,8 @@ test "a run that's refused says why, and changes no file" with scenarios {
   })
 }
 
-// Pours a title in the tiny font into a box that's `across` by `down`, with no margin.
-fn expect_tiny_report(arguments: Str, across: Int, down: Int, report: Str) {
-  typeface = tiny_font.file()
+// Pours a title into a box that's `across` by `down`, with no margin.
+fn expect_report(typeface: [u8], arguments: Str, across: Int, down: Int, report: Str) {
   shape = "<svg viewBox='0 0 {across} {down}'><rect width='{across}' height='{down}'/></svg>"
   files: List<(Str, [u8])> = [("tiny.ttf", typeface), ("box.svg", shape)]
   scenarios.run(main, autostart: false, files: files, () => {
@@ -87,7 +86,7 @@ fn expect_tiny_report(arguments: Str, across: Int, down: Int, report: Str) {
 
 test "a triangle has no row however it's stretched, and the table keeps its heading"
     with scenarios {
-  expect_tiny_report("A --width 20 --dpi 254", 1, 2, """
+  expect_report(tiny_font.narrow(), "A --width 20 --dpi 254", 1, 2, """
     Mask: 200 x 400 pixels, 20.0 x 40.0 mm at 254 dpi
     Worst letter: A on line 1, with a distortion of 1.01
     Bands: 9 tried, 0 rejected as their guides cross
@@ -100,7 +99,7 @@ test "a triangle has no row however it's stretched, and the table keeps its head
 
     """)
 
-  expect_tiny_report("A --width 10 --dpi 254", 1, 20, """
+  expect_report(tiny_font.narrow(), "A --width 10 --dpi 254", 1, 20, """
     Mask: 100 x 2000 pixels, 10.0 x 200.0 mm at 254 dpi
     Worst letter: A on line 1, with a distortion of 11.59
     Bands: 9 tried, 0 rejected as their guides cross
@@ -113,7 +112,7 @@ test "a triangle has no row however it's stretched, and the table keeps its head
 
     """)
 
-  expect_tiny_report("A --width 100 --dpi 254", 10, 1, """
+  expect_report(tiny_font.narrow(), "A --width 100 --dpi 254", 10, 1, """
     Mask: 1000 x 100 pixels, 100.0 x 10.0 mm at 254 dpi
     Worst letter: A on line 1, with a distortion of 20.78
     Bands: 9 tried, 0 rejected as their guides cross
@@ -126,7 +125,7 @@ test "a triangle has no row however it's stretched, and the table keeps its head
 
     """)
 
-  expect_tiny_report("A --width 20 --dpi 254", 1, 3, """
+  expect_report(tiny_font.narrow(), "A --width 20 --dpi 254", 1, 3, """
     Mask: 200 x 600 pixels, 20.0 x 60.0 mm at 254 dpi
     Worst letter: A on line 1, with a distortion of 1.53
     Bands: 9 tried, 0 rejected as their guides cross
@@ -141,7 +140,7 @@ test "a triangle has no row however it's stretched, and the table keeps its head
 }
 
 test "a bar's row is its waist, and not the corner of its slanted top" with scenarios {
-  expect_tiny_report("X --width 1.4 --dpi 12700", 1, 3, """
+  expect_report(tiny_font.narrow(), "X --width 1.4 --dpi 12700", 1, 3, """
     Mask: 700 x 2100 pixels, 1.4 x 4.2 mm at 12700 dpi
     Worst letter: X on line 1, with a distortion of 1.02
     Bands: 9 tried, 0 rejected as their guides cross
@@ -155,7 +154,7 @@ test "a bar's row is its waist, and not the corner of its slanted top" with scen
 
     """)
 
-  expect_tiny_report("X --width 0.2 --dpi 12700", 1, 20, """
+  expect_report(tiny_font.narrow(), "X --width 0.2 --dpi 12700", 1, 20, """
     Mask: 100 x 2000 pixels, 0.2 x 4.0 mm at 12700 dpi
     Worst letter: X on line 1, with a distortion of 7.73
     Bands: 9 tried, 0 rejected as their guides cross
@@ -169,7 +168,7 @@ test "a bar's row is its waist, and not the corner of its slanted top" with scen
 
     """)
 
-  expect_tiny_report("XA --width 0.2 --dpi 12700", 1, 20, """
+  expect_report(tiny_font.narrow(), "XA --width 0.2 --dpi 12700", 1, 20, """
     Mask: 100 x 2000 pixels, 0.2 x 4.0 mm at 12700 dpi
     Worst letter: A on line 1, with a distortion of 23.95
     Bands: 9 tried, 0 rejected as their guides cross
@@ -186,7 +185,7 @@ test "a bar's row is its waist, and not the corner of its slanted top" with scen
 
 test "a squeezed hourglass's waist is a stroke, though the font draws its sides at an angle"
     with scenarios {
-  expect_tiny_report("H --width 0.2 --dpi 1270", 1, 20, """
+  expect_report(tiny_font.narrow(), "H --width 0.2 --dpi 1270", 1, 20, """
     Mask: 10 x 200 pixels, 0.2 x 4.0 mm at 1270 dpi
     Worst letter: H on line 1, with a distortion of 7.73
     Bands: 9 tried, 0 rejected as their guides cross
@@ -203,10 +202,69 @@ test "a squeezed hourglass's waist is a stroke, though the font draws its sides 
 
 test "a short bridge between two blocks is the thinnest stroke" with scenarios {
   shape = "<svg viewBox='0 0 1 1'><rect width='1' height='1'/></svg>"
-  typeface = tiny_font.file()
+  typeface = tiny_font.narrow()
   files: List<(Str, [u8])> = [("tiny.ttf", typeface), ("square.svg", shape)]
   scenarios.run(main, autostart: false, files: files, () => {
     report = run_command("B -f tiny.ttf -s square.svg -o out.png").stdout
     expect report.lines().last() == "1.23    3.48    14.5       B     1  74.4  74.4"
   })
+}
+
+test "a blunt waist is a stroke, from a corner to a side or to another corner" with scenarios {
+  expect_report(tiny_font.blunt(), "M --width 68 --dpi 254", 4, 1, """
+    Mask: 680 x 170 pixels, 68.0 x 17.0 mm at 254 dpi
+    Worst letter: M on line 1, with a distortion of 2.69
+    Bands: 9 tried, 0 rejected as their guides cross
+
+    line  distortion  words
+       1        2.69  M
+
+    Thinnest strokes:
+      mm  points  pixels  letter  line  x mm  y mm
+    4.18   11.86    41.8       M     1  34.0  14.8
+
+    """)
+
+  expect_report(tiny_font.blunt(), "X --width 30 --dpi 254", 1, 1, """
+    Mask: 300 x 300 pixels, 30.0 x 30.0 mm at 254 dpi
+    Worst letter: X on line 1, with a distortion of 1.06
+    Bands: 9 tried, 0 rejected as their guides cross
+
+    line  distortion  words
+       1        1.06  X
+
+    Thinnest strokes:
+      mm  points  pixels  letter  line  x mm  y mm
+    4.97   14.09    49.7       X     1  15.0  15.8
+
+    """)
+
+  expect_report(tiny_font.blunt(), "Z --width 27 --dpi 254", 1, 1, """
+    Mask: 270 x 270 pixels, 27.0 x 27.0 mm at 254 dpi
+    Worst letter: Z on line 1, with a distortion of 1.00
+    Bands: 9 tried, 0 rejected as their guides cross
+
+    line  distortion  words
+       1        1.00  Z
+
+    Thinnest strokes:
+      mm  points  pixels  letter  line  x mm  y mm
+    7.01   19.88    70.1       Z     1  12.8  16.6
+
+    """)
+
+  expect_report(tiny_font.blunt(), "MAX --width 117 --dpi 254", 3, 1, """
+    Mask: 1170 x 390 pixels, 117.0 x 39.0 mm at 254 dpi
+    Worst letter: M on line 1, with a distortion of 1.03
+    Bands: 9 tried, 0 rejected as their guides cross
+
+    line  distortion  words
+       1        1.03  MAX
+
+    Thinnest strokes:
+      mm  points  pixels  letter  line  x mm  y mm
+    6.05   17.14    60.5       M     1  19.0  35.6
+    6.22   17.63    62.2       X     1  98.0  20.5
+
+    """)
 }

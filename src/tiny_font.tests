@@ -1,10 +1,11 @@
-// A TrueType font of four letters with straight sides, whose angles and widths are easy to work
-// out.
+// TrueType fonts of four letters with straight sides, whose angles and widths are easy to work out.
 import ./helpers { font_words }
+
+type Letters = List<(Char, List<(Int, Int)>)>
 
 // A triangle, two blocks with a short bridge, an hourglass, and a bar with a waist and a slanted
 // top. Here y runs up.
-const letters: List<(Char, List<(Int, Int)>)> = [
+const narrow_letters: Letters = [
   ('A', [(0, 0), (30, 120), (60, 0)]),
   (
     'B',
@@ -15,10 +16,21 @@ const letters: List<(Char, List<(Int, Int)>)> = [
   ('X', [(0, 0), (8, 59), (8, 61), (0, 120), (36, 90), (32, 61), (32, 59), (40, 0)]),
 ]
 
-const units_per_em = 120
-const advance = 64
+// A triangle, and three letters that each have one blunt waist: from a corner to a level side, from
+// a corner to a corner, and from a corner to a slanted side.
+const blunt_letters: Letters = [
+  ('A', [(0, 0), (30, 120), (60, 0)]),
+  ('M', [(0, 0), (0, 80), (60, 20), (120, 80), (120, 0)]),
+  ('X', [(20, 0), (50, 60), (0, 90), (0, 127), (120, 127), (120, 90), (70, 60), (100, 0)]),
+  ('Z', [(0, 0), (0, 110), (50, 60), (85, 120), (120, 120), (120, 60)]),
+]
 
-pub fn file() -> List<u8> {
+const units_per_em = 120
+
+pub fn narrow() -> List<u8> { file(narrow_letters, advance: 64) }
+pub fn blunt() -> List<u8> { file(blunt_letters, advance: 127) }
+
+fn file(letters: Letters, advance: Int) -> List<u8> {
   var cmap: List<Int> = [0, 1, 3, 10, 0, 12, 12, 0, 0, 0, 0, 0, 0, letters.size]
   var glyf = List<Int>(), loca: List<Int> = [0, 0]
   for i, (character, corners) in letters {
