@@ -290,3 +290,145 @@ test "sides face each other up to 20 degrees from parallel, and no further" {
   needle = contour([point(-1.0, 100.0), point(0.0, 0.0), point(1.0, 100.0)])
   expect (thinnest(bent(needle, box(2.0 * half_base, 100.0)).edges) is not none) == is_stroke
 }
+
+// From 4 to 12 corners around the origin, which is inside it. Most have several dents.
+fn star(edit rng: random.Rng) -> List<Point> {
+  count = 4 + rng.below(9)
+  List.filled_by(count, i => {
+    turn = tau * (F64(i) + 0.9 * rng.float()) / F64(count)
+    Transform.turning(turn).right * between(edit rng, 5.0, 100.0)
+  })
+}
+
+// The points on an outline that are a tiny step from `p`, and `p` itself.
+fn nudged(outline: [Edge], p: Point) -> List<Point> {
+  outline
+    .filter(edge => distance_to(edge, p) < 1e-9)
+    .flat_map(edge => [edge.start, p, edge.end].map(to => p.mix(to, 1e-6)))
+}
+
+fn are_apart(ones: [Point], others: [Point], width: F64) -> Bool {
+  ones.all(one => others.all(other => (other - one).length() > width - 1e-12))
+}
+
+fn is_across_ink(outline: [Edge], line: Edge) -> Bool {
+  inner = Edge { start: line.start.mix(line.end, 1e-6), end: line.end.mix(line.start, 1e-6) }
+  middle = line.start.mix(line.end, 0.5)
+  outline.all(edge => inner.crossing(edge) is none)
+    and outline.sum(edge => (edge.start - middle).angle_to(edge.end - middle)).abs() > 1.0
+}
+
+// The plain way to find the waists of one contour: the lines across its ink that get no shorter,
+// whichever way their ends slide along it.
+fn plain_waists(outline: [Edge]) -> List<Stroke> {
+  var found = List<Stroke>()
+  for one in outline.map(edge => edge.start) {
+    near_one = nudged(outline, one)
+    for other in outline.map(edge => edge.nearest_to(one)) {
+      width = (other - one).length()
+      if width > 1e-9
+          and are_apart(near_one, [other], width)
+          and are_apart(near_one, nudged(outline, other), width)
+          and is_across_ink(outline, Edge { start: one, end: other }) {
+        found.push(Stroke { width, middle: one.mix(other, 0.5) })
+      }
+    }
+  }
+
+  found
+}
+
+test "a letter's row is the thinner of its waists, at any angle, and its other strokes" (
+  seed: u16,
+) {
+  var rng = random.new(seed)
+  outline = contour(star(edit rng))
+  edges = unbent(if rng.below(2) == 0 { outline } else { reversed(outline) })
+  facing_width = thinnest_at_every_step(edges, 0.05)
+  found = thinnest(edges)
+  if plain_waists(outline).min_by(waist => waist.width) is some(waist)
+      and waist.width < facing_width - 0.1 {
+    stroke = found else panic("it has a waist")
+    expect stroke.width.is_near(waist.width, 1e-6)
+    expect (stroke.middle - waist.middle).length() < 1e-3
+  } else if found is some(stroke) {
+    expect stroke.width.is_near(facing_width, 0.1)
+  } else {
+    expect facing_width == F64.infinity()
+  }
+}
+
+fn reversed(outline: [Edge]) -> List<Edge> { contour(outline.map(edge => edge.start).reversed()) }
+
+// A block, and a wedge that comes down on it. Their join is from `left` to `right`.
+fn wedge_on_block(left: Point, right: Point, top: Edge) -> List<List<Edge>> {
+  block = rectangle(-100.0, 0.0, 100.0, 100.0)
+  whole = contour(
+    [top.start, top.end, right] + block[1..].map(edge => edge.start) + [block[0].start, left]
+  )
+
+  wedges = [1.0, 1.001, 1.02].map(reach => {
+    contour([top.start, top.end, top.end.mix(right, reach), top.start.mix(left, reach)])
+  })
+
+  [whole, block + reversed(wedges[0])] + wedges.map(wedge => block + wedge)
+}
+
+test "a blunt join is found in any band, whether its contours are one, touch or overlap" (
+  seed: u16,
+) {
+  var rng = random.new(seed)
+  left = point(between(edit rng, -30.0, 20.0), 0.0)
+  right = left + point(between(edit rng, 6.0, 12.0), 0.0)
+  height = between(edit rng, 40.0, 80.0)
+  top = Edge { start: point(-100.0, -height), end: point(100.0, -height) }
+  into = gentle_band(edit rng)
+  line = Bounds { low: top.start, high: point(100.0, 100.0) }
+  join = Edge { start: into.place(line, left), end: into.place(line, right) }
+  for drawn in wedge_on_block(left, right, top) {
+    stroke = thinnest(bent(drawn, into).edges) else panic("it has a waist")
+    expect stroke.width.is_near(join.step().length(), 0.3)
+  }
+}
+
+// It curves, but leaves angles much as they were.
+fn gentle_band(edit rng: random.Rng) -> Band {
+  (size, bend) = (between(edit rng, 100.0, 2000.0), between(edit rng, -0.2, 0.2))
+  band_of(size, s => bend * size * s * s, s => bend * size * s * s + size)
+}
+
+// A triangle is cut in three, and two of the parts have a corner on the side of the other.
+test "contours that only touch make no waist, however their seam is bent" (seed: u16) {
+  var rng = random.new(seed)
+  [a, b, c] = [point(0.0, 0.0), point(100.0, 10.0), point(40.0, 90.0)]
+  (cut, inner) = (b.mix(c, between(edit rng, 0.3, 0.7)), between(edit rng, 0.3, 0.7))
+  parts =
+    contour([a, b, cut]) + contour([a.mix(cut, inner), cut, c]) + contour([a, a.mix(cut, inner), c])
+  expect thinnest(bent(parts, gentle_band(edit rng)).edges) is none
+}
+
+test "a bump or a kink in one side isn't a waist" {
+  bump = each<List<Point>>(
+    [point(48.0, 0.0), point(50.0, -2.0), point(52.0, 0.0)],
+    [point(47.0, 0.0), point(49.0, -1.0), point(51.0, -1.0), point(53.0, 0.0)],
+    [point(50.0, 0.0), point(50.0, -1.0), point(52.0, 0.0)],
+  )
+
+  block = [point(100.0, 0.0), point(100.0, 60.0), point(0.0, 60.0), point(0.0, 0.0)]
+  expect width_of(unbent(contour(bump + block))).is_near(60.0, 1e-6)
+}
+
+test "two corners that only touch are tips" {
+  drawn = [-50.0, 50.0].flat_map(y => contour([point(0.0, 0.0), point(-y, y), point(y, y)]))
+  expect thinnest(unbent(drawn)) is none
+}
+
+test "no waist in a bent letter is thinner than its row" (seed: u16) {
+  var rng = random.new(seed)
+  text = helpers.title_of("{Char(u8(33 + rng.below(94)))}")
+  edges = bent_letter(text, tapered_band(edit rng, 200.0)).edges
+  found = thinnest(edges)?.width else F64.infinity()
+  for waist in plain_waists(edges.map(bent => bent.edge)) {
+    expect found <= waist.width + 2.0 * geometry.tolerance
+  }
+}
