@@ -1,16 +1,9 @@
 # Notes
 
 ## Open questions
-- **Is a waist a stroke if only the bending makes it?** I took it that it is, since it's thin in the
-  mask. So a band that pinches or ripples can give even a triangle a row, at the waist's real width
-  and away from its corners.
-- **Is a waist a stroke if its sides are more than 20 degrees from parallel?** I kept to the 20
-  degrees, so it isn't. But it can be the thinnest join in the mask, as where a blunt wedge enters a
-  slab, or a bowl meets its stem at a wide angle. One such join of 1.5 mm gets a row of 21.7 mm. The
-  alternative is to count any waist, at the distance across it.
-- **Should letters that overlap be measured together?** Each is measured by itself. So in a joined
-  script, a thin tail that's buried in the next letter gets a row, though it isn't thin in the mask.
-  The alternative is to measure their joint ink, where two serifs that barely touch would get one.
+- **Is it a waist where a letter's parts touch at just one point?** I took it that it isn't, as with
+  two triangles that stand tip to tip, since a tip is never reported. The alternative is a row of
+  0.00 mm. Parts that overlap, however little, do have a waist.
 - **Should a hairline gap between two shapes be closed?** Shapes that share the same curve join up.
   But if the export rounded their borders differently, or cut one into more curves, the slivers
   between them count as holes, and the title keeps to one side. Uniting the shapes avoids that.
@@ -21,10 +14,10 @@
 3. Of the layouts that were tried, I get the one whose worst letter is least distorted.
 4. A band whose guides cross is rejected before anything is drawn.
 5. Bent curves look smooth at the resolution that I asked for.
-6. The stroke widths in the report are those of the letters in the mask. Real strokes and joins are
-   found, however thin.
+6. The stroke widths in the report are those of the letters in the mask. Real strokes are found,
+   however thin, and no join is thinner than its letter's row, whatever the angle of its sides.
 7. A run that's refused writes no mask, and no run overwrites my font or my silhouette.
-8. A corner of more than 20 degrees in the font is never reported as a stroke, however it's bent.
+8. A tip or a corner of more than 20 degrees in the font is never reported, however it's bent.
 
 ## Other rules
 - Glyph outlines come from a TrueType font, the silhouette from an SVG file, and the mask is a PNG.
@@ -62,7 +55,8 @@
 - A place is on a tip if the ink only narrows from there until it ends, and the font draws the sides
   more than 20 degrees from parallel both there and at the end. On a curve, ink that widens by less
   than the outlines' own error, a fifth of a pixel at most, isn't taken to widen.
-- A stroke is measured straight across from one of its sides. A join that's too short and slanted for
-  that, such as an hourglass's waist, is measured between its two corners.
+- A stroke between two sides that face each other is measured straight across from one of them.
+- A waist that only the bending makes is a stroke. So a band that pinches or ripples can give even a
+  triangle a row, at the waist's real width and away from its corners.
 - The report lists the five letters whose strokes are thinnest, with each stroke's place from the top
   left corner. A letter with no stroke has no row, and an empty table keeps its heading.

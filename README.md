@@ -43,10 +43,17 @@ That prints:
 A letter's *distortion* is the most that it's stretched, anywhere and in any direction, divided by
 the least. One that's only resized scores 1, and those at the ends of a curved line often score 3.
 
-A *stroke* is ink between two sides that are within 20 degrees of parallel in the bent letter. A
-waist counts, however short, as where the arch of an n joins its stem. A tip doesn't, however sharp
-the bending makes it. The limit is 20 degrees: a point that the font itself draws sharper than that
-still counts, and can be reported as a stroke of almost no width.
+A *stroke* is ink between two sides that are within 20 degrees of parallel in the bent letter, or a
+*waist* at any angle. That's a place where the ink narrows and then widens again, as where the bowl
+of an a joins its stem. Its width is the shortest straight line across the ink there, and its place
+is the middle of that line. A letter's row gives its thinnest stroke of either kind.
+
+A bump or a kink in one side isn't a waist. A tip isn't a stroke, however sharp the bending makes
+it. The limit is 20 degrees: a point that the font itself draws sharper than that still counts, and
+can be reported as a stroke of almost no width.
+
+Each letter is measured by itself, even where it overlaps another. So a thin tail that's buried in
+the next letter gets a row, and the join between two letters doesn't.
 
 It exits with 1 if the title doesn't fit, 2 for bad input, and 3 if it can't write its output.
 
@@ -88,7 +95,8 @@ takes about 2 s, and one of 500 about 13 s.
 - Bent curves stay within a twentieth of a pixel of the true ones, in random bands and at any size.
 - Filling, against a count of points.
 - Stroke widths, against known shapes, the mask's pixels and a search at every quarter of a pixel.
-  Short joins are tried in random bands, drawn as one contour or as several.
+  Short joins and blunt ones are tried in random bands, drawn as one contour or as several.
+- Waists, against a plain search in random outlines and in the sample font's bent letters.
 - Telling tips from strokes and joins, on drawn shapes and the sample font's letters in random bands.
 - The report, reading SVG files and fonts correctly, and writing PNG files.
 

@@ -1,9 +1,11 @@
 // Finds the thinnest stroke of a letter, after it's been bent.
 //
-// A stroke is ink between two sides that face each other. Probes look straight across the ink
-// from every piece of the outline, however short. A tip isn't a stroke, even where its sides face.
+// A stroke is ink between two sides that face each other, or a waist at any angle. For the first,
+// probes look straight across the ink from every piece of the outline, however short. A tip isn't a
+// stroke, even where its sides face.
 import parallel
 import ./bending { BentEdge }
+import ./border { Ink }
 import ./geometry { Edge, Point, point, touching }
 import ./tips { Place }
 
@@ -14,9 +16,6 @@ pub data Stroke { width: F64, middle: Point }
 // error would make a stroke's square end look like a tip.
 const clear_of_corner = 2.1 * geometry.tolerance
 
-// In pixels. A probe that passes this near to a corner meets the side that leaves it.
-const beside_corner = 1e-3
-
 // Sides face each other if they're within 20 degrees of parallel. This is its cosine.
 const facing = 0.94
 
@@ -26,18 +25,16 @@ const grazing = 0.01
 // Where a probe's line meets an edge.
 data Hit { distance: F64, place: Place, winding: Int, is_facing: Bool }
 
-// Ink between two sides that face each other. It's a stroke, unless it's on a tip.
+// A line across the ink, at a waist or between sides that face. It's a stroke, unless it's on a
+// tip.
 data Span { stroke: Stroke, near: Place, far: Place }
 
 // Returns none for a letter that has no stroke, such as a triangle.
 pub fn thinnest(edges: [BentEdge]) -> Stroke? {
-  crossed = crossings(edges)
-  corners = edges.map(bent => bent.edge.start) + crossed
+  corners = edges.map(bent => bent.edge.start) + crossings(edges)
   straight = thinnest_of(edges.flat_map(bent => spans_from(bent.edge, edges, corners)), edges)
-
-  // A side is smooth until its curve ends, or another crosses it.
-  sharp = edges.filter(bent => bent.from == 0.0).map(bent => bent.edge.start) + crossed
-  thinnest_of(slanted_spans(edges, sharp, straight?.width else F64.infinity()), edges) else straight
+  ink = Ink(edges)
+  thinnest_of(waists(ink, straight?.width else F64.infinity()), ink.border) else straight
 }
 
 fn thinnest_of(take spans: List<Span>, edges: [BentEdge]) -> Stroke? {
@@ -97,15 +94,26 @@ fn spans_from(edge: Edge, edges: [BentEdge], corners: [Point]) -> List<Span> {
   spans
 }
 
-// A short join that leans may have no place where one side is straight across from the other. It's
-// then thinnest between two corners. This lists the joins like that which are under the limit.
-fn slanted_spans(edges: [BentEdge], corners: [Point], limit: F64) -> List<Span> {
+// Lists the waists that are under the limit. A waist is a line across the ink that gets no shorter,
+// whichever way its ends slide along the border. Edges are straight, so one end can be a corner.
+fn waists(ink: Ink, limit: F64) -> List<Span> {
+  // Contours that touch may run opposite ways, so a corner needn't be the start of any edge.
+  var corners = ink.border.flat_map(bent => [bent.edge.start, bent.edge.end])
+  corners.dedup()
+
   var spans = List<Span>()
-  for i, one in corners {
-    for other in corners[..i] {
-      if touching <= (other - one).length() < limit - touching
-          and waist_between(one, other, edges) is some(span) {
-        spans.push(span)
+  for corner in corners {
+    at_corner = edges_at(corner, ink.border)
+    for side in ink.border {
+      line = Edge { start: corner, end: side.edge.nearest_to(corner) }
+      width = line.step().length()
+      if not touching <= width < limit - touching { continue }
+
+      near = waist_end(line.start, line.end, at_corner) else continue
+      far = waist_end(line.end, line.start, edges_at(line.end, ink.border)) else continue
+      middle = line.start.mix(line.end, 0.5)
+      if ink.covers(middle) and not ink.border.any(bent => is_in_the_way(bent.edge, line)) {
+        spans.push(Span { stroke: Stroke { width, middle }, near, far })
       }
     }
   }
@@ -113,35 +121,27 @@ fn slanted_spans(edges: [BentEdge], corners: [Point], limit: F64) -> List<Span> 
   spans
 }
 
-// The ink has to be wider on both sides of the line between the corners, and a side that leaves one
-// of them has to face a side that leaves the other.
-fn waist_between(one: Point, other: Point, edges: [BentEdge]) -> Span? {
-  width = (other - one).length()
-  across = (other - one) / width
-  aside = point(-across.y, across.x) * beside_corner
-  left = try ink_over(edges, one - aside, across, width)
-  right = try ink_over(edges, one + aside, across, width)
-  for (near, far) in [(left.0.place, right.1.place), (right.0.place, left.1.place)] {
-    (first, second) = (near.on.edge, far.on.edge)
-    if first.distance_to(one) < touching
-        and second.distance_to(other) < touching
-        and are_facing(first.step(), second.step()) {
-      return Span { stroke: Stroke { width, middle: one.mix(other, 0.5) }, near, far }
-    }
-  }
+fn edges_at(p: Point, edges: [BentEdge]) -> List<BentEdge> {
+  edges.filter(bent => not bent.edge.is_clear_of(p.x, p.x) and bent.edge.distance_to(p) < touching)
+}
 
-  none
+// Returns none if one of the edges that meet at this end leads nearer to the other end. The place
+// is on the edge that leans away least, since a notch can fold the other one over to the same side.
+fn waist_end(at: Point, other_end: Point, meeting: [BentEdge]) -> Place? {
+  across = other_end - at
+  if meeting.any(on => on.edge.distance_to(other_end) < across.length() - touching) { return none }
+
+  on = try meeting.min_by(on => across.angle_to(on.edge.start.mix(on.edge.end, 0.5) - at).abs())
+  Place { at, on }
+}
+
+fn is_in_the_way(edge: Edge, line: Edge) -> Bool {
+  line.crossing(edge) is some(at)
+    and min((at - line.start).length(), (at - line.end).length()) >= touching
 }
 
 fn are_facing(one: Point, other: Point) -> Bool {
   one.dot(other).abs() >= facing * one.length() * other.length()
-}
-
-// The ends of the stretch of ink that covers a probe for the whole of this width.
-fn ink_over(edges: [BentEdge], start: Point, across: Point, width: F64) -> (Hit, Hit)? {
-  var hits = List<Hit>()
-  find_hits(edit hits, edges, start, across)
-  find_ink(hits, (first, last) => first.distance <= 0.0 and last.distance >= width)
 }
 
 // Lists the hits along the whole line, in both directions, in order.

@@ -15,7 +15,7 @@ pub data Place { at: Point, on: BentEdge }
 pub fn Place.drawn_at(self) -> Point { @on.curve.at(@along_curve()) }
 pub fn Place.drawn_direction(self) -> Point { @on.curve.direction(@along_curve()) }
 
-fn Place.along_curve(self) -> F64 { @on.from + (@on.to - @on.from) * @on.edge.fraction_at(@at) }
+pub fn Place.along_curve(self) -> F64 { @on.from + (@on.to - @on.from) * @on.edge.fraction_at(@at) }
 
 // A walk along one side of the ink. `ahead` runs from where it has got to, along the edge `on`.
 // `sense` is 1 if that's the way that the edge runs, and `paper` is 1 if the paper is clockwise

@@ -30,13 +30,13 @@ expect_text first_row '1.90 5.38 22.4 T 3 119.5 192.8'
 # The thinnest stroke here is the stub at the top of a g, which is only a few pixels long.
 expect_exit 0 "$PROGRAM" Wuthering Heights -f "$examples/sample.ttf" -s "$examples/whale.svg" -o whale.png
 sed -n '/ y mm$/{n;p;}' out | tr -s ' ' > first_row
-expect_text first_row '0.65 1.85 7.7 g 1 95.6 36.4'
+expect_text first_row '0.65 1.84 7.7 g 1 95.6 36.4'
 
 # The bowl of this a joins its stem at a wide angle, and is thinner there than any other stroke.
 echo '<svg viewBox="0 0 1 1"><rect width="1" height="1"/></svg>' > square.svg
 expect_exit 0 "$PROGRAM" Treasure Island -f "$examples/sample.ttf" -s square.svg -o square.png
 sed -n '/ y mm$/{n;p;}' out | tr -s ' ' > first_row
-expect_text first_row ' a 1 65.9 49.7'
+expect_text first_row '3.14 8.90 37.1 a 1 65.9 49.7'
 
 expect_exit 2 "$PROGRAM" A PEAR -f "$examples/sample.ttf" -s missing.svg -o pear.png
 expect_text err 'no such file or folder'
