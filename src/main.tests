@@ -268,3 +268,60 @@ test "a blunt waist is a stroke, from a corner to a side or to another corner" w
 
     """)
 }
+
+// Pours an A into figures on a page of 20 mm. Returns the report, the mask and the preview.
+fn pour_into(figures: Str, dpi: Dpi) -> (Text, List<u8>?, List<u8>?) {
+  scenarios.write_file("shape.svg", "<svg viewBox='0 0 20 20'>{figures}</svg>")
+  ran = run_command(
+    "A -f tiny.ttf -s shape.svg -o out.png --preview preview.png --width 20 --dpi {dpi} --margin 0"
+  )
+
+  expect ran.exit_code == 0
+  (ran.stdout, read_file_bytes("out.png"), read_file_bytes("preview.png"))
+}
+
+fn with_blunt_font(scene: fn()) {
+  typeface = tiny_font.blunt()
+  files: List<(Str, [u8])> = [("tiny.ttf", typeface)]
+  scenarios.run(main, autostart: false, files: files, scene)
+}
+
+fn report_of_a(dpi: Dpi, pixels: Int, distortion: Str) -> Text {
+  """
+    Mask: {pixels} x {pixels} pixels, 20.0 x 20.0 mm at {dpi} dpi
+    Worst letter: A on line 1, with a distortion of {distortion}
+    Bands: 9 tried, 0 rejected as their guides cross
+
+    line  distortion  words
+       1        {distortion}  A
+
+    Thinnest strokes:
+    mm  points  pixels  letter  line  x mm  y mm
+
+    """
+}
+
+const plug = "<path fill-rule='evenodd' d='M0 0H20V20H0Z M5 5H15V15H5Z'/>"
+  + "<rect x='5.01' y='5.02' width='9.97' height='9.97'/>"
+
+const recut = "<path fill-rule='evenodd' d='M0 0H20V20H0Z M2 16C6 0 18 0 18 16Z'/>"
+  + "<path d='M2 16C4 8 8 4 11.5 4C15 4 18 8 18 16Z'/>"
+
+const hair = "<path d='M-1 -1H4L16 21H-1Z'/>" + "<path d='M4.05 -1H21V21H16.05Z'/>"
+
+test "a square with a hairline gap takes a title just as a whole one does" with scenarios {
+  (figures, dpi, pixels) = each((plug, 254, 200), (recut, 254, 200), (hair, 2540, 2000))
+  with_blunt_font(() => {
+    (report, ink, preview) = pour_into(figures, dpi)
+    (_, whole_ink, whole_preview) = pour_into("<rect width='20' height='20'/>", dpi)
+    expect report == report_of_a(dpi, pixels, "2.00")
+    expect ink == whole_ink and preview == whole_preview
+  })
+}
+
+test "a slit of 0.1 mm keeps the title to one side" with scenarios {
+  slit = "<rect width='15' height='20'/>" + "<rect x='15.1' width='4.9' height='20'/>"
+  with_blunt_font(() => {
+    expect pour_into(slit, 254).0 == report_of_a(254, 200, "1.49")
+  })
+}

@@ -38,6 +38,15 @@ expect_exit 0 "$PROGRAM" Treasure Island -f "$examples/sample.ttf" -s square.svg
 sed -n '/ y mm$/{n;p;}' out | tr -s ' ' > first_row
 expect_text first_row '3.14 8.90 37.1 a 1 65.9 49.7'
 
+# An egg takes the same lines whether its halves meet, or are 0.015 mm apart.
+for x in 50 50.01; do
+  echo "<svg viewBox='0 0 100 100'><path d='M50 5C20 5 5 40 5 60C5 85 30 95 50 95Z'/>
+    <path d='M$x 5C80 5 95 40 95 60C95 85 70 95 $x 95Z'/></svg>" > egg.svg
+  expect_exit 0 "$PROGRAM" THE OLD MAN AND THE SEA -f "$examples/sample.ttf" -s egg.svg -o egg.png
+  sed -n '/^line /,/^$/p' out > "lines_$x"
+done
+diff lines_50 lines_50.01
+
 expect_exit 2 "$PROGRAM" A PEAR -f "$examples/sample.ttf" -s missing.svg -o pear.png
 expect_text err 'no such file or folder'
 
