@@ -1,5 +1,8 @@
-import math { pi }
+import math { pi, tau }
 import random
+import ./geometry { Bounds, Point, point }
+import ./helpers { contour, distance_to }
+import ./svg { Shape }
 
 fn drawn(body: Str, width_mm: F64, dpi: Dpi) -> Mask {
   draw(svg.parse("<svg viewBox='10 10 4 2'>{body}</svg>"), width_mm, dpi)
@@ -44,4 +47,154 @@ test "shapes that fit together leave no seam, whatever curve they share" (seed: 
   left = "<path d='M9 9H{top}V10{down} {bottom} 12V13H9Z'/>"
   right = "<path d='M15 9V13H{bottom}V12{up} {top} 10V9Z'/>"
   expect drawn(left + right, 25.4, 4 + 2 * rng.below(200)).pixels.all(pixel => pixel == 255)
+}
+
+// The pages below are this many pixels each way, and their shapes are given in pixels.
+const size = 60.0
+const center = point(30.0, 30.0)
+
+// From 1 to 10,000 dpi, where 0.1 mm is 39 pixels.
+fn any_dpi(edit rng: random.Rng) -> Dpi { F64(10_000.0).pow(rng.float()).to_int_clamped(1, 10_000) }
+
+fn any_turn(edit rng: random.Rng) -> Transform {
+  radians = if rng.below(3) == 0 { F64(rng.below(8)) * tau / 8.0 } else { rng.float() * tau }
+  Transform { ..Transform.turning(radians), origin: center + point(rng.float(), rng.float()) }
+}
+
+fn polygon(corners: [Point]) -> List<Curve> {
+  contour(corners).map(edge => Curve.line(edge.start, edge.end))
+}
+
+fn ring(radius: F64) -> List<Curve> {
+  svg.parse("<svg><circle r='{radius}'/></svg>").shapes[0].outline
+}
+
+fn shapes_of(outlines: [List<Curve>], turn: Transform) -> List<Shape> {
+  outlines.map(outline => {
+    Shape { outline: outline.map(curve => curve.transformed(turn)), rule: :even_odd }
+  })
+}
+
+fn printed(shapes: [Shape], dpi: Dpi) -> Mask {
+  view = Bounds { low: point(0.0, 0.0), high: point(size, size) }
+  draw(Silhouette { shapes, page: view }, size / pixels_per_mm(dpi), dpi)
+}
+
+// The shapes alone, with no gap closed.
+fn as_drawn(shapes: [Shape]) -> Mask {
+  polygons = shapes.map(shape => {
+    steps = shape.outline.flat_map(curve => geometry.flatten(1, t => curve.at(t)))
+    Polygon { edges: steps.map(step => step.edge), rule: shape.rule }
+  })
+
+  raster.fill(polygons, 60, 60)
+}
+
+fn is_whole(picture: Mask) -> Bool { picture.pixels.all(pixel => pixel == 255) }
+
+const beyond = [point(-99.0, -99.0), point(99.0, -99.0), point(99.0, 99.0), point(-99.0, 99.0)]
+
+test "gaps under 0.05 mm are closed where they run and where they meet, at any angle or dpi" (
+  seed: u16,
+) {
+  var rng = random.new(seed)
+  dpi = any_dpi(edit rng)
+  half = 0.0245 * pixels_per_mm(dpi) * rng.float().pow(0.2)
+
+  // The page is cut like a pie, into two, three or four slices.
+  count = 2 + rng.below(3)
+  slices = List.filled_by(count, i => {
+    [first, middle, last] = [0.0, 0.5, 1.0].map(part => {
+      Transform.turning(tau * (F64(i) + part) / F64(count)).right
+    }) else panic("there are three")
+
+    tip = middle * (half / first.cross(middle))
+    polygon([tip, tip + first * 200.0, tip + middle * 200.0, tip + last * 200.0])
+  })
+
+  outlines = if rng.below(2) == 0 { slices } else { [slices.flat_map(slice => slice)] }
+  expect is_whole(printed(shapes_of(outlines, any_turn(edit rng)), dpi))
+}
+
+// The same curve, as two.
+fn split(curve: Curve, t: F64) -> List<Curve> {
+  (at, speed) = (curve.at(t), curve.direction(t))
+  [
+    Curve {
+      start: curve.start,
+      leaving: curve.start.mix(curve.leaving, t),
+      arriving: at - speed * t,
+      end: at,
+    },
+    Curve {
+      start: at,
+      leaving: at + speed * (1.0 - t),
+      arriving: curve.arriving.mix(curve.end, t),
+      end: curve.end,
+    },
+  ]
+}
+
+test "a plug that's within 0.05 mm of its hole fills it, however their border is cut" (seed: u16) {
+  var rng = random.new(seed)
+  dpi = any_dpi(edit rng)
+  corners = List.filled_by(3 + rng.below(4), _ => point(rng.float(), rng.float()) * 24.0)
+  hole = if rng.below(2) == 0 { ring(2.0 + 25.0 * rng.float()) } else { polygon(corners) }
+  slip = if rng.below(3) == 0 { 0.0 } else { 0.049 * pixels_per_mm(dpi) * rng.float() }
+  moved = Transform { origin: Transform.turning(rng.float() * tau).right * slip }
+  plug = hole.flat_map(curve => split(curve.transformed(moved), 0.1 + 0.8 * rng.float()))
+  expect is_whole(printed(shapes_of([polygon(beyond) + hole, plug], any_turn(edit rng)), dpi))
+}
+
+test "a pinhole under 0.05 mm is closed, whatever its shape" (seed: u16) {
+  var rng = random.new(seed)
+  dpi = any_dpi(edit rng)
+  radius = 0.0245 * pixels_per_mm(dpi)
+  turns = List.filled_by(3 + rng.below(9), _ => rng.float() * tau).sorted_by(turn => turn)
+  hole = polygon(turns.map(turn => Transform.turning(turn).right * radius))
+  outline = polygon(beyond) + if rng.below(4) == 0 { ring(radius) } else { hole }
+  expect is_whole(printed(shapes_of([outline], any_turn(edit rng)), dpi))
+}
+
+test "a gap of 0.1 mm, a smooth border and a square corner are left exactly as drawn" (seed: u16) {
+  var rng = random.new(seed)
+  dpi = any_dpi(edit rng)
+  gap = 0.1001 * pixels_per_mm(dpi)
+  radius = 3.0 + 20.0 * rng.float()
+  slot = polygon([point(0.0, -radius), point(gap, -radius), point(gap, gap), point(0.0, gap)])
+
+  // A line has no area, so it isn't a side of a gap.
+  line = polygon([point(-radius, gap / 4.0), point(radius, gap / 4.0)])
+  drawings: List<List<List<Curve>>> = [
+    [polygon(beyond) + slot],
+    [polygon(beyond) + ring(radius + gap), ring(radius)],
+    [polygon(beyond) + ring(radius + gap)],
+    [ring(radius)],
+    [polygon([point(-radius, 0.0), point(radius, 0.0), point(0.0, -radius)]), line],
+  ]
+
+  turn = any_turn(edit rng)
+  for outlines in drawings {
+    shapes = shapes_of(outlines, turn)
+    expect printed(shapes, dpi) == as_drawn(shapes)
+  }
+}
+
+// Here 0.1 mm is 10 pixels, and the polygons have many notches and gaps of about that size.
+test "in any silhouette, nothing is lost, and nothing is added where there's 0.1 mm of room" (
+  seed: u16,
+) {
+  var rng = random.new(seed)
+  outlines = List.filled_by(1 + rng.below(3), _ => {
+    polygon(List.filled_by(3 + rng.below(4), _ => point(rng.float(), rng.float()) * size))
+  })
+
+  shapes = shapes_of(outlines, Transform {})
+  edges = outlines.flat_map(outline => outline.map(c => Edge { start: c.start, end: c.end }))
+  (before, after) = (as_drawn(shapes), printed(shapes, 2540))
+  for i, pixel in after.pixels {
+    middle = point(F64(i % 60) + 0.5, F64(i / 60) + 0.5)
+    expect pixel >= before.pixels[i]
+    expect pixel == before.pixels[i] or edges.any(edge => distance_to(edge, middle) < 5.0)
+  }
 }
