@@ -9,32 +9,49 @@ import ./mask { Mask, Side }
 pub type FillRule = nonzero | even_odd
 pub data Polygon { edges: List<Edge>, rule: FillRule = :nonzero }
 
-const scanlines_per_row = 16
+pub const scanlines_per_row = 16
 const steps_per_pixel = 256
 const full_coverage = scanlines_per_row * steps_per_pixel
-const rows_per_strip = 32
+
+// Each strip is a job for one core.
+pub const rows_per_strip = 32
+
+// An edge, by the position of its polygon and its own position in that.
+pub data Source { polygon: Int, edge: Int }
 
 // An edge, as the scanlines `first..end` meet it. It's at `x` on the first of them.
-data Slope { first: Int, end: Int, x: F64, x_per_scanline: F64, winding: Int, polygon: Int }
+data Slope { first: Int, end: Int, x: F64, x_per_scanline: F64, winding: Int, source: Source }
 
 data Crossing { x: F64, slope: Slope }
 
+// Where a scanline is inside any of the polygons, and the edges at which it enters and leaves.
+pub data Span { left: F64, right: F64, entry: Source, exit: Source }
+
+pub type Scanner { slopes: List<Slope>, rules: List<FillRule> }
+
 // Fills whatever is inside any of the polygons, whose points are in pixels.
 pub fn fill(polygons: [Polygon], width: Side, height: Side) -> Mask {
-  slopes = slopes_of(polygons, height * scanlines_per_row)
+  scanner = Scanner(polygons, height)
   var pixels = List.filled(width * height, u8(0))
   pixels.parallel_chunks(width * rows_per_strip, (start, edit strip) => {
-    fill_strip(edit strip, start / width, width, slopes, polygons)
+    fill_strip(edit strip, start / width, width, scanner)
   })
 
   Mask { width, height, pixels }
+}
+
+pub fn Scanner.new(polygons: [Polygon], height: Side) -> Scanner {
+  Scanner {
+    slopes: slopes_of(polygons, height * scanlines_per_row),
+    rules: polygons.map(polygon => polygon.rule),
+  }
 }
 
 // Returns the edges that meet a scanline, from the top down.
 fn slopes_of(polygons: [Polygon], scanlines: Size) -> List<Slope> {
   var slopes = List<Slope>()
   for index, polygon in polygons {
-    for edge in polygon.edges {
+    for number, edge in polygon.edges {
       goes_down = edge.start.y < edge.end.y
       (top, bottom) = if goes_down { (edge.start, edge.end) } else { (edge.end, edge.start) }
       top_line = top.y * F64(scanlines_per_row) - 0.5
@@ -46,7 +63,8 @@ fn slopes_of(polygons: [Polygon], scanlines: Size) -> List<Slope> {
       x_per_scanline = (bottom.x - top.x) / (bottom_line - top_line)
       x = top.x + (F64(first) - top_line) * x_per_scanline
       winding = if goes_down { 1 } else { -1 }
-      slopes.push(Slope { first, end, x, x_per_scanline, winding, polygon: index })
+      source = Source { polygon: index, edge: number }
+      slopes.push(Slope { first, end, x, x_per_scanline, winding, source })
     }
   }
 
@@ -54,25 +72,36 @@ fn slopes_of(polygons: [Polygon], scanlines: Size) -> List<Slope> {
   slopes
 }
 
-fn fill_strip(edit strip: [u8], top: Int, width: Side, slopes: [Slope], polygons: [Polygon]) {
-  var crossings = List<Crossing>(), next = 0
-  var windings = List.filled(polygons.size, 0), steps = List.filled(width + 2, i32(0))
-  for row in 0..strip.size / width {
-    first_line = (top + row) * scanlines_per_row
-    for line in first_line..first_line + scanlines_per_row {
-      while next < slopes.size and slopes[next].first <= line {
-        if slopes[next].end > line { crossings.push(Crossing { x: 0.0, slope: slopes[next] }) }
-        next += 1
-      }
-
-      move_to_scanline(edit crossings, line)
-      add_spans(edit steps, edit windings, crossings, polygons)
+fn fill_strip(edit strip: [u8], top: Int, width: Side, scanner: Scanner) {
+  var steps = List.filled(width + 2, i32(0))
+  scanner.scan(top, top + strip.size / width, (line, spans) => {
+    for span in spans {
+      add_step(edit steps, span.left, 1)
+      add_step(edit steps, span.right, -1)
     }
 
-    if not crossings.is_empty() or steps.any(step => step != 0) {
+    is_row_done = (line + 1) % scanlines_per_row == 0
+    if is_row_done and (not spans.is_empty() or steps.any(step => step != 0)) {
+      row = line / scanlines_per_row - top
       sum_steps(edit strip[row * width..(row + 1) * width], steps)
       steps.fill(0)
     }
+  })
+}
+
+// Passes on each scanline of the rows `top..end`, with its spans from left to right.
+pub fn Scanner.scan(self, top: Int, end: Int, visit: fn(Int, [Span])) {
+  var crossings = List<Crossing>(), next = 0
+  var windings = List.filled(@rules.size, 0), spans = List<Span>()
+  for line in top * scanlines_per_row..end * scanlines_per_row {
+    while next < @slopes.size and @slopes[next].first <= line {
+      if @slopes[next].end > line { crossings.push(Crossing { x: 0.0, slope: @slopes[next] }) }
+      next += 1
+    }
+
+    move_to_scanline(edit crossings, line)
+    find_spans(edit spans, edit windings, crossings, @rules)
+    visit(line, spans)
   }
 }
 
@@ -91,24 +120,35 @@ fn move_to_scanline(edit crossings: List<Crossing>, line: Int) {
 }
 
 // The contours are closed, so each polygon's winding number ends at 0, as it starts.
-fn add_spans(edit steps: [i32], edit windings: [Int], crossings: [Crossing], polygons: [Polygon]) {
+fn find_spans(
+  edit spans: List<Span>,
+  edit windings: [Int],
+  crossings: [Crossing],
+  rules: [FillRule],
+) {
+  spans.clear()
+
+  var covering = 0, first = 0
+  for i, crossing in crossings {
+    source = crossing.slope.source
+    edit winding = windings[source.polygon]
+    covering -= Int(rules[source.polygon].is_inside(winding))
+    winding += crossing.slope.winding
+    covering += Int(rules[source.polygon].is_inside(winding))
+    if covering > 0 { continue }
+
+    entry = crossings[first]
+    spans.push(Span { left: entry.x, right: crossing.x, entry: entry.slope.source, exit: source })
+    first = i + 1
+  }
+}
+
+fn add_step(edit steps: [i32], x: F64, sign: Int) {
   require steps.size >= 2
 
-  right_edge = (steps.size - 2) * steps_per_pixel
-  var covering = 0
-  for crossing in crossings {
-    rule = polygons[crossing.slope.polygon].rule
-    edit winding = windings[crossing.slope.polygon]
-    was_covered = covering > 0
-    covering -= Int(rule.is_inside(winding))
-    winding += crossing.slope.winding
-    covering += Int(rule.is_inside(winding))
-
-    sign = Int(covering > 0) - Int(was_covered)
-    at = (crossing.x * F64(steps_per_pixel) + 0.5).to_int_clamped(0, right_edge)
-    steps[at / steps_per_pixel] += i32(sign * (steps_per_pixel - at % steps_per_pixel))
-    steps[at / steps_per_pixel + 1] += i32(sign * (at % steps_per_pixel))
-  }
+  at = (x * F64(steps_per_pixel) + 0.5).to_int_clamped(0, (steps.size - 2) * steps_per_pixel)
+  steps[at / steps_per_pixel] += i32(sign * (steps_per_pixel - at % steps_per_pixel))
+  steps[at / steps_per_pixel + 1] += i32(sign * (at % steps_per_pixel))
 }
 
 fn FillRule.is_inside(self, winding: Int) -> Bool {
