@@ -4,13 +4,10 @@
 - **Is it a waist where a letter's parts touch at just one point?** I took it that it isn't, as with
   two triangles that stand tip to tip, since a tip is never reported. The alternative is a row of
   0.00 mm. Parts that overlap, however little, do have a waist.
-- **Should a hairline gap between two shapes be closed?** Shapes that share the same curve join up.
-  But if the export rounded their borders differently, or cut one into more curves, the slivers
-  between them count as holes, and the title keeps to one side. Uniting the shapes avoids that.
 
 ## Rules that must always hold
 1. Every letter of my title appears once, in reading order.
-2. No ink falls outside my silhouette.
+2. No ink falls outside my silhouette, apart from across a gap of less than 0.1 mm.
 3. Of the layouts that were tried, I get the one whose worst letter is least distorted.
 4. A band whose guides cross is rejected before anything is drawn.
 5. Bent curves look smooth at the resolution that I asked for.
@@ -18,6 +15,8 @@
    however thin, and no join is thinner than its letter's row, whatever the angle of its sides.
 7. A run that's refused writes no mask, and no run overwrites my font or my silhouette.
 8. A tip or a corner of more than 20 degrees in the font is never reported, however it's bent.
+9. A gap of less than 0.05 mm is closed. Where there's no gap or notch to close, the silhouette is
+   exactly as drawn.
 
 ## Other rules
 - Glyph outlines come from a TrueType font, the silhouette from an SVG file, and the mask is a PNG.
@@ -34,6 +33,11 @@
   Devanagari, since they'd come out in the wrong order.
 - The silhouette is everything that the SVG fills, in any color, white included. Outlines' strokes
   don't count. Make a hole with a path, and not by covering it with another shape.
+- Gaps are closed up to about 0.07 mm, and so is the tip of a notch that's sharper than 87 degrees.
+  A slanted gap may leave a small dent at its mouth. Two corners that only point at each other make
+  the tips of two notches, and may not be joined. At any resolution, a speck of under a tenth of a
+  pixel is filled too if it's beside a closed gap.
+- A path with no area isn't a side of a gap, and nor is the page's edge.
 - A fill that's wholly clear doesn't count, but a gradient or a pattern does, however clear it is.
   Filters and animations are ignored.
 - An SVG is refused if it shows text, images, `<use>` or a nested `<svg>`, clips or masks a shape,

@@ -55,6 +55,11 @@ can be reported as a stroke of almost no width.
 Each letter is measured by itself, even where it overlaps another. So a thin tail that's buried in
 the next letter gets a row, and the join between two letters doesn't.
 
+A gap with silhouette on both sides is closed if it's less than 0.05 mm across in print, whether
+it's between two shapes or within one. It's then part of the silhouette: ink may cross it, it has no
+margin, and the preview doesn't show it. A gap of 0.1 mm or more stays open. One in between may go
+either way, and so may the very tip of a notch. Nothing else is added.
+
 It exits with 1 if the title doesn't fit, 2 for bad input, and 3 if it can't write its output.
 
 On four cores, that title takes about 0.1 s at 600 dpi, and 0.5 s at 2,400. A title of 250 words
@@ -85,13 +90,15 @@ takes about 2 s, and one of 500 about 13 s.
 
 **Checked on every run,** with a proof that no mask gets past the check
 - Every pixel that has any ink is wholly inside the silhouette, as that's drawn at the mask's
-  resolution. Ink is never cut off to achieve that.
+  resolution with its hairline gaps closed. Ink is never cut off to achieve that.
 - Every letter leaves some ink.
 
 **Only tested**
 - Odd silhouettes still take a title, and the margin is kept.
 - That an SVG's hidden shapes are left out, or the file refused, in each of ten ways to write a style.
 - That shapes which share a curve leave no seam.
+- That gaps under 0.05 mm are closed, and that those of 0.1 mm and smooth borders are left exactly as
+  drawn, at random angles and from 1 to 10,000 dpi.
 - Bent curves stay within a twentieth of a pixel of the true ones, in random bands and at any size.
 - Filling, against a count of points.
 - Stroke widths, against known shapes, the mask's pixels and a search at every quarter of a pixel.

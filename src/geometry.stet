@@ -111,6 +111,16 @@ fn turns(first: F64, middle: F64, last: F64) -> List<F64> {
   [q / a, first / q].filter(t => 0.0 < t < 1.0)
 }
 
+pub fn Curve.part(self, from: F64, to: F64) -> Curve {
+  (start, end) = (@at(from), @at(to))
+  Curve {
+    start,
+    leaving: start + @direction(from) * (to - from),
+    arriving: end - @direction(to) * (to - from),
+    end,
+  }
+}
+
 pub fn Curve.reversed(self) -> Curve {
   Curve { start: @end, leaving: @arriving, arriving: @leaving, end: @start }
 }

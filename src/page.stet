@@ -1,8 +1,9 @@
-// Draws a silhouette at the size and resolution that it will be printed.
-import ./geometry { Curve, Edge, Transform }
+// Draws a silhouette at the size and resolution that it will be printed, with its gaps closed.
+import ./gaps { Outline }
+import ./geometry { Curve, Transform }
 import ./mask { Mask, Side }
 import ./png { Dpi }
-import ./raster { Polygon }
+import ./raster
 import ./svg { Silhouette }
 
 const mm_per_inch = 25.4
@@ -24,20 +25,20 @@ pub fn draw(silhouette: Silhouette, width_mm: F64, dpi: Dpi) -> Mask {
   height = side(silhouette.page.height() * scale)
   to_pixels = Transform.scaling(scale, scale).after(Transform { origin: -silhouette.page.low })
 
-  var polygons = List<Polygon>(), followed = Set<Course>()
+  var outlines = List<Outline>(), followed = Set<Course>()
   for shape in silhouette.shapes {
-    var edges = List<Edge>()
+    var pieces = List<Curve>()
     for drawn in shape.outline {
       curve = drawn.transformed(to_pixels)
       controls = [curve.start, curve.leaving, curve.arriving, curve.end]
       if not controls.all(control => control.length() <= max_reach) { fail BadSize.too_far }
-      edges.append(edges_of(curve, edit followed))
+      pieces.append(pieces_of(curve, edit followed))
     }
 
-    polygons.push(Polygon { edges, rule: shape.rule })
+    outlines.push(Outline { pieces, rule: shape.rule })
   }
 
-  raster.fill(polygons, width, height)
+  raster.fill(gaps.closed(outlines, width, height, pixels_per_mm(dpi)), width, height)
 }
 
 // A curve's control points, rounded enough to hide the error in working them out.
@@ -53,15 +54,16 @@ fn course_of(curve: Curve) -> Course {
 
 // Shapes that fit together share a curve, which has to be cut into the same edges for both, or
 // slivers would open between them. So it's always followed in the direction that it first had.
-fn edges_of(curve: Curve, edit followed: Set<Course>) -> List<Edge> {
+fn pieces_of(curve: Curve, edit followed: Set<Course>) -> List<Curve> {
   back = curve.reversed()
-  if followed.has(course_of(back)) {
-    steps = geometry.flatten(1, t => back.at(t))
-    return steps.map(step => Edge { start: step.edge.end, end: step.edge.start })
-  }
+  if followed.has(course_of(back)) { return flat_pieces(back).map(piece => piece.reversed()) }
 
   followed.add(course_of(curve))
-  geometry.flatten(1, t => curve.at(t)).map(step => step.edge)
+  flat_pieces(curve)
+}
+
+fn flat_pieces(curve: Curve) -> List<Curve> {
+  geometry.flatten(1, t => curve.at(t)).map(step => curve.part(step.from, step.to))
 }
 
 fn side(pixels: F64) -> Side {

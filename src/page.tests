@@ -1,7 +1,8 @@
 import math { pi, tau }
 import random
-import ./geometry { Bounds, Point, point }
+import ./geometry { Bounds, Edge, Point, point }
 import ./helpers { contour, distance_to }
+import ./raster { Polygon }
 import ./svg { Shape }
 
 fn drawn(body: Str, width_mm: F64, dpi: Dpi) -> Mask {
@@ -94,9 +95,7 @@ fn is_whole(picture: Mask) -> Bool { picture.pixels.all(pixel => pixel == 255) }
 
 const beyond = [point(-99.0, -99.0), point(99.0, -99.0), point(99.0, 99.0), point(-99.0, 99.0)]
 
-test "gaps under 0.05 mm are closed where they run and where they meet, at any angle or dpi" (
-  seed: u16,
-) {
+fn expect_whole_pie(seed: u16) {
   var rng = random.new(seed)
   dpi = any_dpi(edit rng)
   half = 0.0245 * pixels_per_mm(dpi) * rng.float().pow(0.2)
@@ -116,26 +115,15 @@ test "gaps under 0.05 mm are closed where they run and where they meet, at any a
   expect is_whole(printed(shapes_of(outlines, any_turn(edit rng)), dpi))
 }
 
-// The same curve, as two.
-fn split(curve: Curve, t: F64) -> List<Curve> {
-  (at, speed) = (curve.at(t), curve.direction(t))
-  [
-    Curve {
-      start: curve.start,
-      leaving: curve.start.mix(curve.leaving, t),
-      arriving: at - speed * t,
-      end: at,
-    },
-    Curve {
-      start: at,
-      leaving: at + speed * (1.0 - t),
-      arriving: curve.arriving.mix(curve.end, t),
-      end: curve.end,
-    },
-  ]
+test "gaps under 0.05 mm are closed where they run and where they meet, at any angle or dpi" (
+  seed: u16,
+) {
+  expect_whole_pie(seed)
 }
 
-test "a plug that's within 0.05 mm of its hole fills it, however their border is cut" (seed: u16) {
+fn split(curve: Curve, t: F64) -> List<Curve> { [curve.part(0.0, t), curve.part(t, 1.0)] }
+
+fn expect_plugged(seed: u16) {
   var rng = random.new(seed)
   dpi = any_dpi(edit rng)
   corners = List.filled_by(3 + rng.below(4), _ => point(rng.float(), rng.float()) * 24.0)
@@ -146,7 +134,11 @@ test "a plug that's within 0.05 mm of its hole fills it, however their border is
   expect is_whole(printed(shapes_of([polygon(beyond) + hole, plug], any_turn(edit rng)), dpi))
 }
 
-test "a pinhole under 0.05 mm is closed, whatever its shape" (seed: u16) {
+test "a plug that's within 0.05 mm of its hole fills it, however their border is cut" (seed: u16) {
+  expect_plugged(seed)
+}
+
+fn expect_no_pinhole(seed: u16) {
   var rng = random.new(seed)
   dpi = any_dpi(edit rng)
   radius = 0.0245 * pixels_per_mm(dpi)
@@ -156,7 +148,9 @@ test "a pinhole under 0.05 mm is closed, whatever its shape" (seed: u16) {
   expect is_whole(printed(shapes_of([outline], any_turn(edit rng)), dpi))
 }
 
-test "a gap of 0.1 mm, a smooth border and a square corner are left exactly as drawn" (seed: u16) {
+test "a pinhole under 0.05 mm is closed, whatever its shape" (seed: u16) { expect_no_pinhole(seed) }
+
+fn expect_as_drawn(seed: u16) {
   var rng = random.new(seed)
   dpi = any_dpi(edit rng)
   gap = 0.1001 * pixels_per_mm(dpi)
@@ -169,6 +163,7 @@ test "a gap of 0.1 mm, a smooth border and a square corner are left exactly as d
     [polygon(beyond) + slot],
     [polygon(beyond) + ring(radius + gap), ring(radius)],
     [polygon(beyond) + ring(radius + gap)],
+    [polygon(beyond) + ring(gap / 2.0)],
     [ring(radius)],
     [polygon([point(-radius, 0.0), point(radius, 0.0), point(0.0, -radius)]), line],
   ]
@@ -178,6 +173,18 @@ test "a gap of 0.1 mm, a smooth border and a square corner are left exactly as d
     shapes = shapes_of(outlines, turn)
     expect printed(shapes, dpi) == as_drawn(shapes)
   }
+}
+
+test "a gap of 0.1 mm, a smooth border and a square corner are left exactly as drawn" (seed: u16) {
+  expect_as_drawn(seed)
+}
+
+test "gaps that cross at a slight tilt leave no sliver" { expect_whole_pie(each<u16>(2550, 3757)) }
+test "a pinhole between scanlines is closed" { expect_no_pinhole(each<u16>(70, 6111, 23_627)) }
+
+test "a gap is judged by its true curves, where their edges stray by more than the limit" {
+  expect_plugged(each<u16>(13, 159, 7333))
+  expect_as_drawn(377)
 }
 
 // Here 0.1 mm is 10 pixels, and the polygons have many notches and gaps of about that size.

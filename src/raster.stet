@@ -40,7 +40,7 @@ pub fn fill(polygons: [Polygon], width: Side, height: Side) -> Mask {
   Mask { width, height, pixels }
 }
 
-pub fn Scanner.new(polygons: [Polygon], height: Side) -> Scanner {
+pub fn Scanner.new(polygons: [Polygon], height: Size) -> Scanner {
   Scanner {
     slopes: slopes_of(polygons, height * scanlines_per_row),
     rules: polygons.map(polygon => polygon.rule),

@@ -9,7 +9,9 @@ test "a rectangle loses its margin and a cell on every side" {
 }
 
 test "a pinhole, however faint, splits its column" {
-  room = Room.inside(silhouette_of("<path d='M0 0H100V100H0Z M55 55h.2v.2h-.2z'/>"), 0.0, 10)
+  var silhouette = silhouette_of(helpers.square)
+  silhouette.pixels[55 * 100 + 55] = 254
+  room = Room.inside(silhouette, 0.0, 10)
   expect room.columns[5] == [Run { top: 1.0, bottom: 4.0 }, Run { top: 7.0, bottom: 9.0 }]
 }
 
