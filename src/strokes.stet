@@ -31,10 +31,14 @@ data Span { stroke: Stroke, near: Place, far: Place }
 
 // Returns none for a letter that has no stroke, such as a triangle.
 pub fn thinnest(edges: [BentEdge]) -> Stroke? {
-  corners = edges.map(bent => bent.edge.start) + crossings(edges)
-  straight = thinnest_of(edges.flat_map(bent => spans_from(bent.edge, edges, corners)), edges)
+  straight = thinnest_facing(edges)
   ink = Ink(edges)
   thinnest_of(waists(ink, straight?.width else F64.infinity()), ink.border) else straight
+}
+
+fn thinnest_facing(edges: [BentEdge]) -> Stroke? {
+  corners = edges.map(bent => bent.edge.start) + crossings(edges)
+  thinnest_of(edges.flat_map(bent => spans_from(bent.edge, edges, corners)), edges)
 }
 
 fn thinnest_of(take spans: List<Span>, edges: [BentEdge]) -> Stroke? {

@@ -338,24 +338,29 @@ fn plain_waists(outline: [Edge]) -> List<Stroke> {
   found
 }
 
-test "a letter's row is the thinner of its waists, at any angle, and its other strokes" (
-  seed: u16,
-) {
+fn expect_row_of_star(seed: u16) {
   var rng = random.new(seed)
   outline = contour(star(edit rng))
   edges = unbent(if rng.below(2) == 0 { outline } else { reversed(outline) })
-  facing_width = thinnest_at_every_step(edges, 0.05)
-  found = thinnest(edges)
+  straight = thinnest_facing(edges)
   if plain_waists(outline).min_by(waist => waist.width) is some(waist)
-      and waist.width < facing_width - 0.1 {
-    stroke = found else panic("it has a waist")
+      and waist.width < (straight?.width else F64.infinity()) - touching {
+    stroke = thinnest(edges) else panic("it has a waist")
     expect stroke.width.is_near(waist.width, 1e-6)
     expect (stroke.middle - waist.middle).length() < 1e-3
-  } else if found is some(stroke) {
-    expect stroke.width.is_near(facing_width, 0.1)
   } else {
-    expect facing_width == F64.infinity()
+    expect thinnest(edges) == straight
   }
+}
+
+test "a letter's row is the thinner of its waists, at any angle, and its other strokes" (
+  seed: u16,
+) {
+  expect_row_of_star(seed)
+}
+
+test "sides that only just face each other can still be thinner than every waist" {
+  expect_row_of_star(each<u16>(25_800, 59_395))
 }
 
 fn reversed(outline: [Edge]) -> List<Edge> { contour(outline.map(edge => edge.start).reversed()) }

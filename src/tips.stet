@@ -22,7 +22,7 @@ pub fn Place.along_curve(self) -> F64 { @on.from + (@on.to - @on.from) * @on.edg
 // from it. Otherwise they're -1.
 data Side { ahead: Edge, on: BentEdge, sense: F64, paper: F64 }
 
-// Whether the ink between two places, which face each other across it, is part of a tip.
+// Whether the ink between two places, on opposite sides of it, is part of a tip.
 pub fn is_tip(edges: [BentEdge], first: Place, second: Place) -> Bool {
   across = second.at - first.at
   [1.0, -1.0].any(paper => {
