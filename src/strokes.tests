@@ -232,6 +232,12 @@ test "a bridge is found where it leans too far for one side to be across from th
   }
 }
 
+// From the nearest of these points to the line that's drawn through the others.
+fn distance_between(points: [Point], path: [Point]) -> F64 {
+  edges = List.filled_by(path.size - 1, i => Edge { start: path[i], end: path[i + 1] })
+  points.flat_map(p => edges.map(edge => distance_to(edge, p))).min() else panic("there are points")
+}
+
 test "a short bridge is found in any band, at the distance between its sides" (seed: u16) {
   var rng = random.new(seed)
   (length, top) = (between(edit rng, 0.1, 3.0), between(edit rng, 20.0, 100.0))
@@ -239,14 +245,10 @@ test "a short bridge is found in any band, at the distance between its sides" (s
   into = tapered_band(edit rng, between(edit rng, 100.0, 1000.0))
   line = Bounds { low: point(0.0, 0.0), high: point(120.0 + length, 120.0) }
   [upper, lower] = [top, bottom].map(y => {
-    Edge { start: into.place(line, point(60.0, y)), end: into.place(line, point(60.0 + length, y)) }
+    List.filled_by(17, i => into.place(line, point(60.0 + length * F64(i) / 16.0, y)))
   }) else panic("it has two sides")
 
-  distance = min(
-    min(distance_to(upper, lower.start), distance_to(upper, lower.end)),
-    min(distance_to(lower, upper.start), distance_to(lower, upper.end)),
-  )
-
+  distance = min(distance_between(upper, lower), distance_between(lower, upper))
   for drawn in bridged_blocks(length, top, bottom) {
     expect width_of(bent(drawn, into).edges).is_near(distance, 2.0 * geometry.tolerance)
   }
