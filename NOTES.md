@@ -1,14 +1,16 @@
 # Notes
 
 ## Open questions
-- **Is it a waist where a letter's parts touch at just one point?** I took it that it isn't, as with
-  two triangles that stand tip to tip, since a tip is never reported. The alternative is a row of
-  0.00 mm. Parts that overlap, however little, do have a waist.
+- **Does a soft hyphen keep `--split` out of its word, as `^` does?** I took it that it does, since
+  both say where the word may break. The alternative is that only `^` and `|` do, which may suit text
+  that's pasted with soft hyphens in it.
 
 ## Rules that must always hold
-1. Every letter of my title appears once, in reading order.
+1. Every letter of my title appears once, in reading order. Lines break at every `|`, and otherwise
+   only where a space, a hyphen, a mark or `--split` allows.
 2. No ink falls outside my silhouette, apart from across a gap of less than 0.1 mm.
-3. Of the layouts that were tried, I get the one whose worst letter is least distorted.
+3. Of the layouts that were tried, with all the breaks allowed, I get the one whose worst letter is
+   least distorted.
 4. A band whose guides cross is rejected before anything is drawn.
 5. Bent curves look smooth at the resolution that I asked for.
 6. The stroke widths in the report are those of the letters in the mask. Real strokes are found,
@@ -17,6 +19,7 @@
 8. A tip or a corner of more than 20 degrees in the font is never reported, however it's bent.
 9. A gap of less than 0.05 mm is closed. Where there's no gap or notch to close, the silhouette is
    exactly as drawn.
+10. Adding a `|` at each of a winner's breaks, and leaving out `--split`, gives the same mask.
 
 ## Other rules
 - Glyph outlines come from a TrueType font, the silhouette from an SVG file, and the mask is a PNG.
@@ -45,20 +48,33 @@
   depend on a value that isn't understood, such as `var(…)`, an entity or a missing gradient.
 - The page is the SVG's viewBox, or the shapes' bounds if it has none. The mask can be up to 65,535
   pixels on each side, and takes 2 to 3 bytes of memory for each pixel.
-- Lines run from left to right, and break only at spaces. A no-break space keeps two words together,
-  and any run of spaces is one space.
+- Lines run from left to right. A no-break space offers no break, but unlike `_` it doesn't cancel one
+  that a space or a `^` beside it offers.
+- A word runs from one space to the next, whether that's a plain one, a no-break space or `_`. So
+  MOBY-DICK is one word, and a mark that's beside a space isn't inside a word.
+- For hyphens and `--split`, letters and digits are Unicode's, in any script, and an accent is any
+  visible combining character. An accent, an invisible character, `^` or `|` doesn't part a hyphen from
+  the letter beside it.
+- A mark before an accent is refused even at the start of the title, or with only invisible characters
+  in between.
+- A title with any place to break is tried in the same bands, and by the same standards, as one of
+  several words. The gap between lines and each line's share come from the whole title on one line.
+- `--split` also searches again if there was no layout at all without it. The report counts the bands
+  of the search that gave the winner.
 - Pairs are kerned, but there are no ligatures. An accent that has no composed form is drawn where
   the font puts it by default. A character that the font lacks is refused.
 - A line's ink fills its band from top to bottom, so a line of capitals leaves no room for descenders.
 - Distortion is measured over a letter's width and its line's whole height, at 49 or more places
   along the line. So a small letter can score a little worse than its own ink would.
-- If layouts with the same curves tie on their worst letter, the one with better other lines wins.
+- If layouts with the same curves tie on their worst letter, the one with the fewest breaks inside
+  words wins, counting those after hyphens. Then the one with better other lines does.
 - Where a band would be in several pieces, as across the tips of a flame, only the largest is used.
 - Letters keep about 1/500 of the silhouette's size from its border, on top of the margin.
 - The layout is worked out from the silhouette's pixels, so another --dpi can change a close choice.
 - A place is on a tip if the ink only narrows from there until it ends, and the font draws the sides
   more than 20 degrees from parallel both there and at the end. On a curve, ink that widens by less
   than the outlines' own error, a fifth of a pixel at most, isn't taken to widen.
+- Parts of a letter that touch at just one point make no waist. Parts that overlap, however little, do.
 - A stroke between two sides that face each other is measured straight across from one of them.
 - A waist that only the bending makes is a stroke. So a band that pinches or ripples can give even a
   triangle a row, at the waist's real width and away from its corners.
