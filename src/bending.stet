@@ -10,23 +10,24 @@ pub data BentLetter { character: Char, line: Size, distortion: F64, edges: List<
 // `curve`, between `from` and `to`.
 pub data BentEdge { edge: Edge, error: F64, curve: Curve, from: F64, to: F64 }
 
-// It's on the line that has the word with the title's letter at this index.
-pub spec fn BentLetter.is_with_its_word(self, index: Int, text: Title, chosen: Layout) -> Bool {
-  chosen.lines.get(@line) is some(line) and text.is_letter_in(index, line.first_word, line.end_word)
+// It's on the line that has the piece with the title's letter at this index.
+pub spec fn BentLetter.is_with_its_piece(self, index: Int, text: Title, chosen: Layout) -> Bool {
+  chosen.lines.get(@line) is some(line)
+    and text.is_letter_in(index, line.first_piece, line.end_piece)
 }
 
 pub fn bend(text: Title, chosen: Layout, to_pixels: Transform) -> List<BentLetter> {
   proved require text.has_each_letter() and chosen.is_true(text)
   claim result.map(letter => letter.character) == text.letters.map(letter => letter.character)
   claim every i, letter in result {
-    letter.is_with_its_word(i, text, chosen) and letter.distortion <= chosen.worst
+    letter.is_with_its_piece(i, text, chosen) and letter.distortion <= chosen.worst
   }
 
   claim every i, letter in result {
     identical(letter.edges, bent_edges(text.letters[i], chosen.lines[letter.line], to_pixels))
   }
 
-  line_ends = chosen.lines.map(line => text.words[line.end_word - 1].end)
+  line_ends = chosen.lines.map(line => text.pieces[line.end_piece - 1].end)
   var bent = List<BentLetter>()
   for index, letter in text.letters {
     number = line_ends.partition_point(end => end <= index)

@@ -21,7 +21,7 @@ test "letters run from left to right, and lines from top to bottom" {
       expect middle(after).x > middle(before).x
     } else {
       expect after.line == before.line + 1 and middle(after).y > middle(before).y
-      expect text.words.any(word => word.first == i)
+      expect text.pieces.any(piece => piece.first == i)
     }
   }
 }

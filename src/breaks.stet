@@ -1,43 +1,44 @@
 // Chooses where lines break and which slices each gets, so that the worst letter is least
 // distorted.
 //
-// Every layout is a path from (no words, no slices) to (all words, all slices), and the best path
+// Every layout is a path from (no pieces, no slices) to (all pieces, all slices), and the best path
 // to each point only needs the best paths to earlier ones. So all of them are tried without being
 // listed. Steep dividers can leave a line beside or above the one before it, so a path is kept for
 // each place that its last line could be in.
 part proofs/breaks
 
-// The words `first_word..end_word`, set between two dividers.
-pub data Choice { first_word: Size, end_word: Size, upper: Size, lower: Size }
+// The pieces `first_piece..end_piece`, set between two dividers.
+pub data Choice { first_piece: Size, end_piece: Size, upper: Size, lower: Size }
 
 // `worst` is the distortion of the worst letter.
 pub data Plan { choices: List<Choice>, worst: F64 }
 
 // `total` adds up the distortion of each line, once for each of its slices. The last line starts
-// with `first_word`, and the one before it is under the divider `above`.
-data Route { worst: F64, total: F64, first_word: Size, above: Size }
+// with `first_piece`, and the one before it is under the divider `above`.
+data Route { worst: F64, total: F64, first_piece: Size, above: Size }
 
 fn Route.beats(self, rival: Route?) -> Bool {
   other = rival else return true
   @worst < other.worst or (@worst == other.worst and @total < other.total)
 }
 
-// The lines set the first `words` words in the first `slices` slices. Each has some of both, and
-// starts where the one before it ended, so no word is lost, repeated or out of order.
-pub spec fn shares_out(choices: [Choice], words: Int, slices: Int) -> Bool {
-  last = choices.last() else return words == 0 and slices == 0
-  choices[0].first_word == 0
+// The lines set the first `pieces` pieces in the first `slices` slices. Each has some of both, and
+// starts where the one before it ended, so no piece is lost, repeated or out of order.
+pub spec fn shares_out(choices: [Choice], pieces: Int, slices: Int) -> Bool {
+  last = choices.last() else return pieces == 0 and slices == 0
+  choices[0].first_piece == 0
     and choices[0].upper == 0
-    and last.end_word == words
+    and last.end_piece == pieces
     and last.lower == slices
-    and (every choice in choices { choice.is_inside(words, slices) })
+    and (every choice in choices { choice.is_inside(pieces, slices) })
     and every i in 1..choices.size {
-      choices[i].first_word == choices[i - 1].end_word and choices[i].upper == choices[i - 1].lower
+      choices[i].first_piece == choices[i - 1].end_piece
+        and choices[i].upper == choices[i - 1].lower
     }
 }
 
-pub spec fn Choice.is_inside(self, words: Int, slices: Int) -> Bool {
-  @first_word < @end_word <= words and @upper < @lower <= slices
+pub spec fn Choice.is_inside(self, pieces: Int, slices: Int) -> Bool {
+  @first_piece < @end_piece <= pieces and @upper < @lower <= slices
 }
 
 // Says how distorted a line would be, and which lines can follow which.
@@ -67,67 +68,73 @@ spec fn are_in_order<J: Judge>(choices: [Choice], judge: J) -> Bool {
   }
 }
 
-// The plan sets all the words in all the slices, in reading order, and no letter is worse than it
+// The plan sets all the pieces in all the slices, in reading order, and no letter is worse than it
 // says.
-pub spec fn Plan.is_true<J: Judge>(self, words: Int, slices: Int, judge: J) -> Bool {
+pub spec fn Plan.is_true<J: Judge>(self, pieces: Int, slices: Int, judge: J) -> Bool {
   @worst >= 0.0
-    and shares_out(@choices, words, slices)
+    and shares_out(@choices, pieces, slices)
     and are_in_order(@choices, judge)
     and every choice in @choices { judge.is_within(choice, @worst) }
 }
 
 // Returns the best plan, unless it has a line that's over the ceiling.
-pub fn choose<J: Judge>(words: Size, slices: Size, ceiling: F64, judge: J) -> Plan? {
-  require words > 0, slices > 0, 0.0 <= ceiling < F64.infinity()
-  claim if result is some(plan) { plan.is_true(words, slices, judge) and plan.worst <= ceiling }
+pub fn choose<J: Judge>(pieces: Size, slices: Size, ceiling: F64, judge: J) -> Plan? {
+  require pieces > 0, slices > 0, 0.0 <= ceiling < F64.infinity()
+  claim if result is some(plan) {
+    plan.is_true(pieces, slices, judge) and plan.worst <= ceiling
+  }
+
   claim every rival: Plan {
-    if rival.is_true(words, slices, judge) and rival.worst <= ceiling {
+    if rival.is_true(pieces, slices, judge) and rival.worst <= ceiling {
       result is some(plan) and plan.worst <= rival.worst
     }
   }
 
-  best = try sweep(words, slices, 0.0, ceiling, judge)
+  best = try sweep(pieces, slices, 0.0, ceiling, judge)
 
   // Many layouts may share the worst line. With that as the floor they tie, and the totals decide.
-  sweep(words, slices, best.worst, best.worst, judge)
+  sweep(pieces, slices, best.worst, best.worst, judge)
 }
 
 // A line that's under the floor counts as being at it.
-fn sweep<J: Judge>(words: Size, slices: Size, floor: F64, ceiling: F64, judge: J) -> Plan? {
-  proved require words > 0, slices > 0, 0.0 <= floor <= ceiling < F64.infinity()
-  claim if result is some(plan) { plan.is_true(words, slices, judge) and plan.worst <= ceiling }
+fn sweep<J: Judge>(pieces: Size, slices: Size, floor: F64, ceiling: F64, judge: J) -> Plan? {
+  proved require pieces > 0, slices > 0, 0.0 <= floor <= ceiling < F64.infinity()
+  claim if result is some(plan) {
+    plan.is_true(pieces, slices, judge) and plan.worst <= ceiling
+  }
+
   claim every rival: Plan {
-    if rival.is_true(words, slices, judge) and floor <= rival.worst <= ceiling {
+    if rival.is_true(pieces, slices, judge) and floor <= rival.worst <= ceiling {
       result is some(plan) and plan.worst <= rival.worst
     }
   }
 
-  // `routes[lower][upper][count]` is the best way to set that many words, with the last line
+  // `routes[lower][upper][count]` is the best way to set that many pieces, with the last line
   // between those dividers.
-  var start = List.filled(words + 1, no_route)
-  start[0] = Route { worst: floor, total: 0.0, first_word: 0, above: 0 }
+  var start = List.filled(pieces + 1, no_route)
+  start[0] = Route { worst: floor, total: 0.0, first_piece: 0, above: 0 }
   var routes: List<Level> = [[start]]
   for lower in 1..slices + 1 {
-    invariant routes.size == lower and has_shape(routes, words)
+    invariant routes.size == lower and has_shape(routes, pieces)
     invariant is_under(routes[0][0][0], floor)
 
     // Every route so far is a real one, and no better one has been missed.
     invariant are_linked(routes, ceiling, judge)
     invariant are_complete(routes, slices, ceiling, judge)
 
-    routes.push(next_level(routes, words, slices, ceiling, judge))
+    routes.push(next_level(routes, pieces, slices, ceiling, judge))
   }
 
   prove every rival: Plan {
-    if rival.is_true(words, slices, judge) and floor <= rival.worst <= ceiling {
-      is_under(routes[slices][rival.choices[rival.choices.size - 1].upper][words], rival.worst)
+    if rival.is_true(pieces, slices, judge) and floor <= rival.worst <= ceiling {
+      is_under(routes[slices][rival.choices[rival.choices.size - 1].upper][pieces], rival.worst)
     }
   } by {
-    is_matched(rival, rival.choices.size - 1, routes, words, slices, ceiling, judge)
+    is_matched(rival, rival.choices.size - 1, routes, pieces, slices, ceiling, judge)
   }
 
-  best = try best_before(routes[slices], words, slices, none, judge)
-  choices = lines_to(routes, best.above, slices, words, proof_only(ceiling), judge)
+  best = try best_before(routes[slices], pieces, slices, none, judge)
+  choices = lines_to(routes, best.above, slices, pieces, proof_only(ceiling), judge)
   Plan { choices, worst: best.worst }
 }
 
@@ -139,22 +146,22 @@ const no_route: Route? = none
 // Returns the best routes to the next divider down.
 fn next_level<J: Judge>(
   routes: [Level],
-  words: Size,
+  pieces: Size,
   slices: Size,
   ceiling: F64,
   judge: J,
 ) -> Level {
-  proved require ceiling < F64.infinity() and routes.size > 0 and has_shape(routes, words)
+  proved require ceiling < F64.infinity() and routes.size > 0 and has_shape(routes, pieces)
   proved require are_linked(routes, ceiling, judge)
   claim result.size == routes.size
   claim every upper, row in result {
-    row.size == words + 1
+    row.size == pieces + 1
       and is_linked_row(row, routes[upper], upper, routes.size, ceiling, judge)
       and is_complete(row, routes[upper], upper, routes.size, slices, ceiling, judge)
   }
 
   List.filled_by(routes.size, upper => {
-    next_row(routes[upper], upper, routes.size, words, slices, ceiling, judge)
+    next_row(routes[upper], upper, routes.size, pieces, slices, ceiling, judge)
   })
 }
 
@@ -164,26 +171,26 @@ fn next_row<J: Judge>(
   earlier: [Row],
   upper: Size,
   lower: Size,
-  words: Size,
+  pieces: Size,
   slices: Size,
   ceiling: F64,
   judge: J,
 ) -> Row {
   proved require ceiling < F64.infinity()
-  proved require every row in earlier { row.size == words + 1 and is_in_range(row, ceiling) }
-  claim result.size == words + 1 and is_linked_row(result, earlier, upper, lower, ceiling, judge)
+  proved require every row in earlier { row.size == pieces + 1 and is_in_range(row, ceiling) }
+  claim result.size == pieces + 1 and is_linked_row(result, earlier, upper, lower, ceiling, judge)
   claim is_complete(result, earlier, upper, lower, slices, ceiling, judge)
 
-  var row = List.filled(words + 1, no_route)
-  for first_word in 0..words {
-    before = best_before(earlier, first_word, upper, lower, judge) else continue
+  var row = List.filled(pieces + 1, no_route)
+  for first_piece in 0..pieces {
+    before = best_before(earlier, first_piece, upper, lower, judge) else continue
 
-    // The words and the slices have to run out together.
-    (least, end) = if lower == slices { (words, words + 1) } else { (first_word + 1, words) }
-    for end_word in least..end {
-      invariant row.size == words + 1 and is_linked_row(row, earlier, upper, lower, ceiling, judge)
+    // The pieces and the slices have to run out together.
+    (least, end) = if lower == slices { (pieces, pieces + 1) } else { (first_piece + 1, pieces) }
+    for end_piece in least..end {
+      invariant row.size == pieces + 1 and is_linked_row(row, earlier, upper, lower, ceiling, judge)
       invariant were_tried_before(
-        Choice { first_word, end_word, upper, lower },
+        Choice { first_piece, end_piece, upper, lower },
         row,
         earlier,
         slices,
@@ -191,16 +198,16 @@ fn next_row<J: Judge>(
         judge,
       )
 
-      choice = Choice { first_word, end_word, upper, lower }
-      offer(edit row[end_word], before, choice, ceiling, judge)
+      choice = Choice { first_piece, end_piece, upper, lower }
+      offer(edit row[end_piece], before, choice, ceiling, judge)
     }
   }
 
   row
 }
 
-// Of the routes that set `count` words above a divider, returns the best that a reader could follow
-// with a line down to `lower`, if there's to be one. Its `above` says which row it's from.
+// Of the routes that set `count` pieces above a divider, returns the best that a reader could
+// follow with a line down to `lower`, if there's to be one. Its `above` says which row it's from.
 fn best_before<J: Judge>(
   earlier: [Row],
   count: Size,
@@ -247,7 +254,7 @@ fn offer<J: Judge>(edit best: Route?, before: Route, choice: Choice, ceiling: F6
 
   claim identical(best, old best)
     or (best is some(route)
-      and route.first_word == choice.first_word
+      and route.first_piece == choice.first_piece
       and route.above == before.above
       and before.worst <= route.worst <= ceiling
       and every bound: F64 {
@@ -263,14 +270,14 @@ fn offer<J: Judge>(edit best: Route?, before: Route, choice: Choice, ceiling: F6
   route = Route {
     worst: max(before.worst, line),
     total: before.total + line * F64(choice.lower - choice.upper),
-    first_word: choice.first_word,
+    first_piece: choice.first_piece,
     above: before.above,
   }
 
   if route.beats(best) { best = route }
 }
 
-// Lists the lines of the route that sets `count` words, with its last line between two dividers.
+// Lists the lines of the route that sets `count` pieces, with its last line between two dividers.
 fn lines_to<J: Judge>(
   routes: [Level],
   upper: Size,
@@ -294,6 +301,6 @@ fn lines_to<J: Judge>(
   route = routes[lower][upper][count] else panic("a route extends another")
   if lower == 0 { return [] }
 
-  choice = Choice { first_word: route.first_word, end_word: count, upper, lower }
-  lines_to(routes, route.above, upper, route.first_word, ceiling, judge) + [choice]
+  choice = Choice { first_piece: route.first_piece, end_piece: count, upper, lower }
+  lines_to(routes, route.above, upper, route.first_piece, ceiling, judge) + [choice]
 }

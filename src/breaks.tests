@@ -4,7 +4,7 @@ type Count = Int where 1 <= it <= 5
 
 // A made-up distortion for each line, with many ties, and some lines that can't be set.
 fn made_up(seed: u16, choice: Choice) -> F64 {
-  index = ((choice.first_word * 8 + choice.end_word) * 8 + choice.upper) * 8 + choice.lower
+  index = ((choice.first_piece * 8 + choice.end_piece) * 8 + choice.upper) * 8 + choice.lower
   var rng = random.stream(seed, index)
   if rng.below(4) == 0 { F64.infinity() } else { 1.0 + F64(rng.below(12)) / 2.0 }
 }
@@ -33,15 +33,15 @@ MadeUp is Judge {
   }
 }
 
-// Lists every way to set the remaining words in the remaining slices.
-fn all_layouts(first_word: Size, words: Size, upper: Size, slices: Size) -> List<List<Choice>> {
-  if first_word == words and upper == slices { return [[]] }
+// Lists every way to set the remaining pieces in the remaining slices.
+fn all_layouts(first_piece: Size, pieces: Size, upper: Size, slices: Size) -> List<List<Choice>> {
+  if first_piece == pieces and upper == slices { return [[]] }
 
   var layouts = List<List<Choice>>()
-  for end_word in first_word + 1..=words {
+  for end_piece in first_piece + 1..=pieces {
     for lower in upper + 1..=slices {
-      for rest in all_layouts(end_word, words, lower, slices) {
-        layouts.push([Choice { first_word, end_word, upper, lower }] + rest)
+      for rest in all_layouts(end_piece, pieces, lower, slices) {
+        layouts.push([Choice { first_piece, end_piece, upper, lower }] + rest)
       }
     }
   }
@@ -69,17 +69,17 @@ fn is_readable(seed: u16, layout: [Choice]) -> Bool {
 }
 
 test "no layout in reading order has a better worst line, or the same one and a better total" (
-  words: Count,
+  pieces: Count,
   slices: Count,
   seed: u16,
   ceiling: Count?,
 ) {
   highest = if ceiling is some(count) { F64(count) } else { F64.max_value() }
-  layouts = all_layouts(0, words, 0, slices).filter(layout => {
+  layouts = all_layouts(0, pieces, 0, slices).filter(layout => {
     is_readable(seed, layout) and score(seed, layout).0 <= highest
   })
 
-  found = choose(words, slices, highest, MadeUp { seed })
+  found = choose(pieces, slices, highest, MadeUp { seed })
   expect (found is none) == layouts.is_empty()
 
   plan = found else return

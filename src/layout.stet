@@ -6,7 +6,7 @@ import ./dividers { Bend, Dividers }
 import ./fitting { Fit }
 import ./geometry { Bounds }
 import ./room { Room, Run }
-import ./title { Letter, Title, Word }
+import ./title { Letter, Title, Piece }
 
 // None is quite straight, so that the lines always echo the silhouette.
 const bend_amounts = [0.25, 0.55, 0.9]
@@ -38,27 +38,27 @@ const ceilings = [2.5, 3.5, 4.5, 6.0, 9.0, 15.0, 1e300]
 // The first and last lines may leave this much more of the room empty, for a stem or a tip.
 const tip_allowance = 0.02
 
-// The words `first_word..end_word`, whose bounds in the title are mapped onto the band.
-pub data Line { first_word: Size, end_word: Size, bounds: Bounds, band: Band }
+// The pieces `first_piece..end_piece`, whose bounds in the title are mapped onto the band.
+pub data Line { first_piece: Size, end_piece: Size, bounds: Bounds, band: Band }
 
 // `worst` is the distortion of the worst letter.
 pub data Layout { lines: List<Line>, worst: F64 }
 
-// Each line has some words, and starts where the one before it ended, so each of the title's words
-// is on one line, in order.
-pub spec fn Layout.has_each_word(self, words: Int) -> Bool {
+// Each line has some pieces, and starts where the one before it ended, so each of the title's
+// pieces is on one line, in order.
+pub spec fn Layout.has_each_piece(self, pieces: Int) -> Bool {
   @lines.size > 0
-    and @lines[0].first_word == 0
-    and @lines[@lines.size - 1].end_word == words
-    and (every line in @lines { line.first_word < line.end_word <= words })
-    and every i in 1..@lines.size { @lines[i].first_word == @lines[i - 1].end_word }
+    and @lines[0].first_piece == 0
+    and @lines[@lines.size - 1].end_piece == pieces
+    and (every line in @lines { line.first_piece < line.end_piece <= pieces })
+    and every i in 1..@lines.size { @lines[i].first_piece == @lines[i - 1].end_piece }
 }
 
 // It sets the whole title, and no letter is more distorted than it says.
 pub spec fn Layout.is_true(self, text: Title) -> Bool {
-  @has_each_word(text.words.size) and every line in @lines {
+  @has_each_piece(text.pieces.size) and every line in @lines {
     every i, letter in text.letters {
-      if text.is_letter_in(i, line.first_word, line.end_word) {
+      if text.is_letter_in(i, line.first_piece, line.end_piece) {
         is_letter_within(letter, line.band, line.bounds, @worst)
       }
     }
@@ -75,10 +75,10 @@ pub spec fn Layout.reads_downward(self) -> Bool {
 pub data Search { best: Layout?, bands_tried: Int, bands_crossed: Int }
 
 pub fn search(text: Title, space: Room, slices: Size) -> Search {
-  require not text.words.is_empty(), slices > 0
+  require not text.pieces.is_empty(), slices > 0
   claim if result.best is some(best) { best.is_true(text) and best.reads_downward() }
   claim if space.area() > 0.0 {
-    is_winner(result.best, text, word_spans(text.words), fit_tables(text, space, slices))
+    is_winner(result.best, text, piece_spans(text.pieces), fit_tables(text, space, slices))
   }
 
   if space.area() <= 0.0 {
@@ -87,7 +87,7 @@ pub fn search(text: Title, space: Room, slices: Size) -> Search {
 
   tables = fit_tables(text, space, slices)
   Search {
-    best: best_of_all(text, word_spans(text.words), tables),
+    best: best_of_all(text, piece_spans(text.pieces), tables),
     bands_tried: tables.sum(bands => bands.count(fit => fit is not :no_room)),
     bands_crossed: tables.sum(bands => bands.count(fit => fit is :guides_cross)),
   }
@@ -213,7 +213,7 @@ Trial is breaks.Judge {
     line = span_of(@spans, choice)
     if not (@allows(choice, band, line) returns _) { return false }
     @allows(choice, band, line) and every i, letter in @text.letters {
-      if @text.is_letter_in(i, choice.first_word, choice.end_word) {
+      if @text.is_letter_in(i, choice.first_piece, choice.end_piece) {
         is_letter_within(letter, band, line, bound)
       }
     }
@@ -225,7 +225,7 @@ Trial is breaks.Judge {
     if not @allows(choice, band, line) { return F64.infinity() }
 
     // The worst letter is usually at one end or the other.
-    letters = @text.letters_in(choice.first_word, choice.end_word)
+    letters = @text.letters_in(choice.first_piece, choice.end_piece)
     var worst = band.distortion(line, letters[letters.size - 1].bounds)
     for i, letter in letters[..letters.size - 1] {
       invariant every bound: F64 {
@@ -257,7 +257,7 @@ spec fn is_letter_within(letter: Letter, band: Band, line: Bounds, bound: F64) -
 }
 
 fn Trial.allows(self, choice: Choice, band: Band, line: Bounds) -> Bool {
-  title_width = @spans[0][@text.words.size - 1].width()
+  title_width = @spans[0][@text.pieces.size - 1].width()
   @standard.allows(
     choice,
     @bands.slices(),
@@ -266,10 +266,10 @@ fn Trial.allows(self, choice: Choice, band: Band, line: Bounds) -> Bool {
   )
 }
 
-// Some way to share out the words and the slices has no letter over the bound.
+// Some way to share out the pieces and the slices has no letter over the bound.
 spec fn Trial.has_layout(self, bound: F64) -> Bool {
   any plan: breaks.Plan {
-    identical(plan.worst, bound) and plan.is_true(@text.words.size, @bands.rows.size, self)
+    identical(plan.worst, bound) and plan.is_true(@text.pieces.size, @bands.rows.size, self)
   }
 }
 
@@ -286,12 +286,12 @@ fn Trial.best_layout(self, ceiling: F64) -> Layout? {
     if bound <= ceiling and @has_layout(bound) { result is some(layout) and layout.worst <= bound }
   }
 
-  plan = try breaks.choose(@text.words.size, @bands.slices(), ceiling, self)
+  plan = try breaks.choose(@text.pieces.size, @bands.slices(), ceiling, self)
   lines = plan.choices.map(choice => {
     :fitted(band) = @bands.at(choice) else panic("a plan only uses fitted bands")
     Line {
-      first_word: choice.first_word,
-      end_word: choice.end_word,
+      first_piece: choice.first_piece,
+      end_piece: choice.end_piece,
       bounds: span_of(@spans, choice),
       band,
     }
@@ -313,12 +313,12 @@ fn Standard.allows(
     and share_of_title / @size_range <= share_of_room <= share_of_title * @size_range
 }
 
-// Item j of row i has the bounds of the words from i to i + j.
-fn word_spans(words: [Word]) -> List<List<Bounds>> {
-  List.filled_by(words.size, first => {
+// Item j of row i has the bounds of the pieces from i to i + j.
+fn piece_spans(pieces: [Piece]) -> List<List<Bounds>> {
+  List.filled_by(pieces.size, first => {
     var bounds = Bounds.empty(), row = List<Bounds>()
-    for word in words[first..] {
-      bounds = bounds.join(word.bounds)
+    for piece in pieces[first..] {
+      bounds = bounds.join(piece.bounds)
       row.push(bounds)
     }
 
@@ -327,7 +327,7 @@ fn word_spans(words: [Word]) -> List<List<Bounds>> {
 }
 
 fn span_of(spans: [List<Bounds>], choice: Choice) -> Bounds {
-  spans[choice.first_word][choice.end_word - choice.first_word - 1]
+  spans[choice.first_piece][choice.end_piece - choice.first_piece - 1]
 }
 
 // The band between each pair of dividers. Item j of row i is for the slices from i to i + j.
@@ -349,7 +349,7 @@ fn Bands.count(self, test: fn(Fit) -> Bool) -> Int { @rows.sum(row => row.count(
 // Returns a table for each way to bend the dividers.
 fn fit_tables(text: Title, space: Room, slices: Size) -> List<Bands> {
   var whole = Bounds.empty()
-  for word in text.words { whole = whole.join(word.bounds) }
+  for piece in text.pieces { whole = whole.join(piece.bounds) }
   inset = half_gap(whole, space)
   parallel.map(bends, bend => fit_bands(space, bend, slices, inset))
 }

@@ -12,7 +12,7 @@ test "the silhouette's proportions decide the line breaks" {
     ("<rect width='100' height='100'/>", [1, 2, 3]),
   )
 
-  expect laid_out("ONE TWO SIX", figures).lines.map(line => line.end_word) == line_ends
+  expect laid_out("ONE TWO SIX", figures).lines.map(line => line.end_piece) == line_ends
 }
 
 test "a title with the silhouette's own proportions is hardly distorted" {
@@ -24,7 +24,7 @@ test "a layout's score is that of its worst letter" {
   layout = laid_out("A Pear of Odd Size", each(disk, square))
   var worst = 0.0
   for line in layout.lines {
-    for letter in text.letters_in(line.first_word, line.end_word) {
+    for letter in text.letters_in(line.first_piece, line.end_piece) {
       worst = max(worst, line.band.distortion(line.bounds, letter.bounds))
     }
   }
@@ -55,19 +55,19 @@ fn least_worst(
   text: Title,
   bands: Bands,
   standard: Standard,
-  first_word: Size,
+  first_piece: Size,
   upper: Size,
   previous: Band?,
 ) -> F64 {
-  if first_word == text.words.size and upper == bands.slices() { return 1.0 }
+  if first_piece == text.pieces.size and upper == bands.slices() { return 1.0 }
 
   whole = geometry.bounds_of(text.letters.flat_map(letter => letter.outline))
   var least = F64.infinity()
-  for end_word in first_word + 1..=text.words.size {
-    letters = text.letters_in(first_word, end_word)
+  for end_piece in first_piece + 1..=text.pieces.size {
+    letters = text.letters_in(first_piece, end_piece)
     line = geometry.bounds_of(letters.flat_map(letter => letter.outline))
     for lower in upper + 1..=bands.slices() {
-      choice = Choice { first_word, end_word, upper, lower }
+      choice = Choice { first_piece, end_piece, upper, lower }
       :fitted(band) = bands.at(choice) else continue
       if previous is some(above) and not above.reads_before(band) { continue }
 
@@ -76,7 +76,7 @@ fn least_worst(
         continue
       }
 
-      var worst = least_worst(text, bands, standard, end_word, lower, band)
+      var worst = least_worst(text, bands, standard, end_piece, lower, band)
       for letter in letters { worst = max(worst, band.distortion(line, letter.bounds)) }
       least = min(least, worst)
     }
@@ -106,7 +106,7 @@ test "the winner is as good as the best of a full list of the layouts tried" {
   text = title_of(each("A Tale of Two", "WHALE WATCHING IN", "I I"))
   space = room_in(each(disk, "<path d='M0 99L50 0L99 99Z'/>", "<path d='M0 0H99V20L0 50Z'/>"))
   tables = bend_amounts.map(top => fit_bands(space, Bend { top, bottom: 0.5 }, 6, 0.5))
-  found = best_of_all(text, word_spans(text.words), tables) else panic("it fits")
+  found = best_of_all(text, piece_spans(text.pieces), tables) else panic("it fits")
   expect_winner(found, text, tables)
 }
 
@@ -131,7 +131,13 @@ test "each standard allows all that the one above does" (seed: u16) {
   var rng = random.new(seed)
   for _ in 0..100 {
     upper = rng.below(48)
-    choice = Choice { first_word: 0, end_word: 1, upper, lower: upper + 1 + rng.below(48 - upper) }
+    choice = Choice {
+      first_piece: 0,
+      end_piece: 1,
+      upper,
+      lower: upper + 1 + rng.below(48 - upper),
+    }
+
     (share_of_room, share_of_title) = (rng.float(), rng.float())
     verdicts =
       Standard.all.map(standard => standard.allows(choice, 48, share_of_room, share_of_title))

@@ -10,7 +10,7 @@ import ./title { Title }
 pub data Effort { cells: Size = 512, slices: Size = 48 }
 
 fn Effort.slices_for(self, text: Title) -> Size {
-  if text.words.size == 1 { 1 } else { @slices }
+  if text.pieces.size == 1 { 1 } else { @slices }
 }
 
 pub data Poured {
@@ -27,11 +27,11 @@ pub data NoFit { bands_crossed: Int }
 pub fn pour(text: Title, silhouette: Mask, margin: F64, effort: Effort = Effort {}) -> Poured {
   proved require text.has_each_letter()
 
-  // Every letter of the title is in the mask once, on its word's line, and inside the silhouette.
+  // Every letter of the title is in the mask once, on its piece's line, and inside the silhouette.
   claim if succeeds {
     result.letters.map(letter => letter.character) == text.letters.map(letter => letter.character)
-      and result.layout.has_each_word(text.words.size)
-      and (every i, letter in result.letters { letter.is_with_its_word(i, text, result.layout) })
+      and result.layout.has_each_piece(text.pieces.size)
+      and (every i, letter in result.letters { letter.is_with_its_piece(i, text, result.layout) })
       and result.layout.reads_downward()
       and inking.shows(result.ink, result.letters)
       and inking.is_inside(result.ink, silhouette)

@@ -23,7 +23,7 @@ test "in any silhouette, every letter is drawn in order, inside it, and clear of
   for i, pixel in poured.ink.pixels { expect pixel == 0 or silhouette.pixels[i] == 255 }
 
   for above in poured.layout.lines[..poured.layout.lines.size - 1] {
-    for below in poured.layout.lines.filter(line => line.first_word >= above.end_word) {
+    for below in poured.layout.lines.filter(line => line.first_piece >= above.end_piece) {
       for step in 0..=50 {
         p = above.band.lower.at(F64(step) / 50.0)
         next = below.band.upper

@@ -36,7 +36,7 @@ fn line_table(text: Title, poured: Poured) -> Text {
       if letter.line == number { worst = max(worst, letter.distortion) }
     }
 
-    words = text.words[line.first_word..line.end_word].map(word => word.text).join(" ")
+    words = text.pieces[line.first_piece..line.end_piece].map(piece => piece.text).join(" ")
     rows.push(["{number + 1}", worst.to_fixed(2), words])
   }
 

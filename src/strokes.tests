@@ -6,7 +6,7 @@ import ./geometry { Bounds, Curve, Transform }
 import ./helpers { contour, distance_to, rectangle, unbent }
 import ./layout { Layout, Line }
 import ./spline { Spline }
-import ./title { Letter, Title, Word }
+import ./title { Letter, Title, Piece }
 
 fn width_of(edges: [BentEdge]) -> F64 { thinnest(edges)?.width else panic("it has a stroke") }
 
@@ -56,14 +56,14 @@ fn bent(drawn: [Edge], into: Band) -> bending.BentLetter {
   bounds = geometry.bounds_of(outline)
   text = Title {
     letters: [Letter { character: 'A', outline, bounds }],
-    words: [Word { first: 0, end: 1, text: "A", bounds }],
+    pieces: [Piece { first: 0, end: 1, text: "A", bounds }],
   }
 
   bent_letter(text, into)
 }
 
 fn bent_letter(text: Title, into: Band) -> bending.BentLetter {
-  line = Line { first_word: 0, end_word: 1, bounds: text.words[0].bounds, band: into }
+  line = Line { first_piece: 0, end_piece: 1, bounds: text.pieces[0].bounds, band: into }
   bending.bend(text, Layout { lines: [line], worst: 1.0 }, Transform {})[0]
 }
 

@@ -7,34 +7,34 @@ import ./glyph
 
 pub data Letter { character: Char, outline: List<Curve>, bounds: Bounds }
 
-// A word is the letters `first..end`.
-pub data Word { first: Size, end: Size, text: Text, bounds: Bounds }
+// The letters `first..end`, from one place where a line can break to the next.
+pub data Piece { first: Size, end: Size, text: Text, bounds: Bounds }
 
-pub data Title { letters: List<Letter>, words: List<Word> }
+pub data Title { letters: List<Letter>, pieces: List<Piece> }
 
-// Each word has some letters, and starts where the one before it ended, so each letter is in one
-// word, in order.
+// Each piece has some letters, and starts where the one before it ended, so each letter is in one
+// piece, in order.
 pub spec fn Title.has_each_letter(self) -> Bool {
-  divide(@words, @letters.size) and @words.size > 0
+  divide(@pieces, @letters.size) and @pieces.size > 0
 }
 
-spec fn divide(words: [Word], letters: Int) -> Bool {
-  last = words.last() else return letters == 0
-  words[0].first == 0
+spec fn divide(pieces: [Piece], letters: Int) -> Bool {
+  last = pieces.last() else return letters == 0
+  pieces[0].first == 0
     and last.end == letters
-    and (every word in words { word.first < word.end <= letters })
-    and every i in 1..words.size { words[i].first == words[i - 1].end }
+    and (every piece in pieces { piece.first < piece.end <= letters })
+    and every i in 1..pieces.size { pieces[i].first == pieces[i - 1].end }
 }
 
-pub spec fn Title.is_letter_in(self, index: Int, first_word: Int, end_word: Int) -> Bool {
-  0 <= first_word < end_word <= @words.size
-    and @words[first_word].first <= index < @words[end_word - 1].end
+pub spec fn Title.is_letter_in(self, index: Int, first_piece: Int, end_piece: Int) -> Bool {
+  0 <= first_piece < end_piece <= @pieces.size
+    and @pieces[first_piece].first <= index < @pieces[end_piece - 1].end
 }
 
-pub fn Title.letters_in(self, first_word: Size, end_word: Size) -> [Letter] {
-  require first_word < end_word <= @words.size
+pub fn Title.letters_in(self, first_piece: Size, end_piece: Size) -> [Letter] {
+  require first_piece < end_piece <= @pieces.size
 
-  @letters[@words[first_word].first..@words[end_word - 1].end]
+  @letters[@pieces[first_piece].first..@pieces[end_piece - 1].end]
 }
 
 pub type BadTitle = empty | missing(Char) | needs_shaping(Char)
@@ -96,16 +96,16 @@ fn typeset(characters: [Char], source: Font) -> Title {
   claim if succeeds { result.has_each_letter() }
 
   space = space_width(source)
-  var letters = List<Letter>(), words = List<Word>(), x = 0.0, previous: GlyphId? = none
+  var letters = List<Letter>(), pieces = List<Piece>(), x = 0.0, previous: GlyphId? = none
 
   // What has come since the last letter.
-  var is_spaced = false, starts_word = true
+  var is_spaced = false, starts_piece = true
   for c in characters {
-    invariant divide(words, letters.size)
+    invariant divide(pieces, letters.size)
 
     if not is_drawn(c) {
       if c.is_space() { is_spaced = true }
-      if allows_break(c) { starts_word = true }
+      if allows_break(c) { starts_piece = true }
       continue
     }
 
@@ -122,24 +122,24 @@ fn typeset(characters: [Char], source: Font) -> Title {
     bounds = geometry.bounds_of(outline)
     if not bounds.has_area() { fail BadTitle.missing(c) }
 
-    if starts_word {
-      words.push(Word { first: letters.size, end: 0, text: "", bounds })
+    if starts_piece {
+      pieces.push(Piece { first: letters.size, end: 0, text: "", bounds })
     }
 
     letters.push(Letter { character: c, outline, bounds })
-    edit word = words[words.size - 1]
-    if is_spaced and not starts_word { word.text.push(' ') }
-    word.text.push_char(c)
-    word.end = letters.size
-    word.bounds = word.bounds.join(bounds)
+    edit piece = pieces[pieces.size - 1]
+    if is_spaced and not starts_piece { piece.text.push(' ') }
+    piece.text.push_char(c)
+    piece.end = letters.size
+    piece.bounds = piece.bounds.join(bounds)
 
     x += F64(source.advance(id))
     previous = id
-    (is_spaced, starts_word) = (false, false)
+    (is_spaced, starts_piece) = (false, false)
   }
 
   if letters.is_empty() { fail BadTitle.empty }
-  Title { letters, words }
+  Title { letters, pieces }
 }
 
 fn space_width(source: Font) -> F64 {

@@ -8,12 +8,13 @@ test "letters advance by their widths, and any run of spaces is one space" {
 }
 
 test "words break at spaces, but not at a no-break space" {
-  words = sample("Dr.\u{a0}No  re\u{ad}turns").words
-  expect words.map(word => "{word.text} {word.first} {word.end}") == ["Dr. No 0 5", "returns 5 12"]
+  pieces = sample("Dr.\u{a0}No  re\u{ad}turns").pieces
+  expect pieces.map(piece => "{piece.text} {piece.first} {piece.end}")
+    == ["Dr. No 0 5", "returns 5 12"]
 }
 
 test "a word's bounds hold its highest and lowest letters" {
-  word = sample("aIj").words[0]
+  word = sample("aIj").pieces[0]
   expect word.bounds.low.y <= -1493.0 and word.bounds.high.y > 400.0
 }
 

@@ -10,15 +10,15 @@ spec fn is_in_range(row: [Route?], ceiling: F64) -> Bool {
 }
 
 // The first level has just the row that the routes start from.
-spec fn has_shape(routes: [Level], words: Int) -> Bool {
+spec fn has_shape(routes: [Level], pieces: Int) -> Bool {
   every lower, level in routes {
-    level.size == max(lower, 1) and every row in level { row.size == words + 1 }
+    level.size == max(lower, 1) and every row in level { row.size == pieces + 1 }
   }
 }
 
-// The words and the slices have to run out together.
-spec fn is_step(choice: Choice, words: Int, slices: Int) -> Bool {
-  choice.is_inside(words, slices) and (choice.end_word == words) == (choice.lower == slices)
+// The pieces and the slices have to run out together.
+spec fn is_step(choice: Choice, pieces: Int, slices: Int) -> Bool {
+  choice.is_inside(pieces, slices) and (choice.end_piece == pieces) == (choice.lower == slices)
 }
 
 spec fn can_follow<J: Judge>(above: Int, upper: Int, lower: Size?, judge: J) -> Bool {
@@ -35,14 +35,14 @@ spec fn was_tried<J: Judge>(
   earlier: [Row],
   judge: J,
 ) -> Bool {
-  require choice.end_word < row.size
+  require choice.end_piece < row.size
 
   every above, other in earlier {
-    if choice.first_word < other.size
-        and is_under(other[choice.first_word], bound)
+    if choice.first_piece < other.size
+        and is_under(other[choice.first_piece], bound)
         and can_follow(above, choice.upper, choice.lower, judge)
         and judge.is_within(choice, bound) {
-      is_under(row[choice.end_word], bound)
+      is_under(row[choice.end_piece], bound)
     }
   }
 }
@@ -61,8 +61,8 @@ spec fn were_tried_before<J: Judge>(
         and choice.upper == next.upper
         and choice.lower == next.lower
         and bound <= ceiling
-        and (choice.first_word < next.first_word
-          or (choice.first_word == next.first_word and choice.end_word < next.end_word)) {
+        and (choice.first_piece < next.first_piece
+          or (choice.first_piece == next.first_piece and choice.end_piece < next.end_piece)) {
       was_tried(choice, bound, row, earlier, judge)
     }
   }
@@ -103,24 +103,24 @@ proof fn is_matched<J: Judge>(
   rival: Plan,
   i: Int,
   routes: [Level],
-  words: Int,
+  pieces: Int,
   slices: Int,
   ceiling: F64,
   judge: J,
 ) {
-  require rival.is_true(words, slices, judge) and rival.worst <= ceiling
-  require 0 <= i < rival.choices.size and routes.size == slices + 1 and has_shape(routes, words)
+  require rival.is_true(pieces, slices, judge) and rival.worst <= ceiling
+  require 0 <= i < rival.choices.size and routes.size == slices + 1 and has_shape(routes, pieces)
   require is_under(routes[0][0][0], rival.worst) and are_complete(routes, slices, ceiling, judge)
 
   spec line = rival.choices[i]
-  claim is_under(routes[line.lower][line.upper][line.end_word], rival.worst)
+  claim is_under(routes[line.lower][line.upper][line.end_piece], rival.worst)
 
   if i > 0 {
-    is_matched(rival, i - 1, routes, words, slices, ceiling, judge)
+    is_matched(rival, i - 1, routes, pieces, slices, ceiling, judge)
   }
 
   above = if i > 0 { rival.choices[i - 1].upper } else { 0 }
-  prove is_step(line, words, slices)
+  prove is_step(line, pieces, slices)
   prove can_follow(above, line.upper, line.lower, judge)
   prove was_tried(line, rival.worst, routes[line.lower][line.upper], routes[line.upper], judge)
 }
@@ -137,14 +137,14 @@ spec fn is_linked_row<J: Judge>(
 ) -> Bool {
   is_in_range(row, ceiling) and every count, cell in row {
     if cell is some(route) {
-      route.first_word < count
+      route.first_piece < count
         and route.above < earlier.size
-        and route.first_word < earlier[route.above].size
-        and is_under(earlier[route.above][route.first_word], route.worst)
+        and route.first_piece < earlier[route.above].size
+        and is_under(earlier[route.above][route.first_piece], route.worst)
         and can_follow(route.above, upper, lower, judge)
         and every choice: Choice, bound: F64 {
-          if choice.first_word == route.first_word
-              and choice.end_word == count
+          if choice.first_piece == route.first_piece
+              and choice.end_piece == count
               and choice.upper == upper
               and choice.lower == lower
               and route.worst <= bound < F64.infinity() {
