@@ -1,8 +1,8 @@
 import ./geometry { Point, point }
 import ./helpers { disk, distance_to, room_in, title_of }
 
-fn in_disk(text: Title) -> Layout {
-  layout.search(text, room_in(disk), 6).best else panic("it fits")
+fn in_disk(text: Title, slices: Size = 6) -> Layout {
+  layout.search(text, room_in(disk), slices).best else panic("it fits")
 }
 
 fn middle(letter: BentLetter) -> Point {
@@ -28,7 +28,7 @@ test "letters run from left to right, and lines from top to bottom" {
 
 test "bent outlines are within the tolerance at any resolution, with edges to match" {
   text = title_of("S—T")
-  chosen = in_disk(text)
+  chosen = in_disk(text, slices: 1)
   line = chosen.lines[0]
   var counts = List<Int>()
   for scale in [1.0, 100.0] {

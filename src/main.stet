@@ -6,6 +6,7 @@ import unicode
 import ./font
 import ./font_bytes { BadFont }
 import ./inking { Vanished }
+import ./marks
 import ./mask { Mask }
 import ./page
 import ./png { Dpi }
@@ -75,7 +76,7 @@ fn check_output(output: Path, options: Options) {
 fn read_title(options: Options) -> Title {
   claim if succeeds {
     result.letters.map(letter => letter.character)
-      == unicode.nfc(options.words.join(" ")).char_list().filter(c => title.is_visible(c))
+      == unicode.nfc(options.words.join(" ")).char_list().filter(c => marks.is_visible(c))
   }
 
   file = io.read(options.font.path()) catch e { fail bad_input("{e}") }

@@ -325,3 +325,19 @@ test "a slit of 0.1 mm keeps the title to one side" with scenarios {
     expect pour_into(slit, 254).0 == report_of_a(254, 200, "1.49")
   })
 }
+
+test "a line breaks after a hyphen" with scenarios {
+  expect_report(tiny_font.triangles(), "VAV-AAAA --width 40 --dpi 254", 400, 400, """
+    Mask: 400 x 400 pixels, 40.0 x 40.0 mm at 254 dpi
+    Worst letter: A on line 2, with a distortion of 1.22
+    Bands: 10170 tried, 0 rejected as their guides cross
+
+    line  distortion  words
+       1        1.20  VAV-
+       2        1.22  AAAA
+
+    Thinnest strokes:
+    mm  points  pixels  letter  line  x mm  y mm
+
+    """)
+}

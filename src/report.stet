@@ -36,7 +36,7 @@ fn line_table(text: Title, poured: Poured) -> Text {
       if letter.line == number { worst = max(worst, letter.distortion) }
     }
 
-    words = text.pieces[line.first_piece..line.end_piece].map(piece => piece.text).join(" ")
+    words = title.spell(text.letters_in(line.first_piece, line.end_piece))
     rows.push(["{number + 1}", worst.to_fixed(2), words])
   }
 

@@ -6,7 +6,8 @@ import ./geometry { Bounds, Curve, Transform }
 import ./helpers { contour, distance_to, rectangle, unbent }
 import ./layout { Layout, Line }
 import ./spline { Spline }
-import ./title { Letter, Title, Piece }
+import ./marks
+import ./title { Letter, Title }
 
 fn width_of(edges: [BentEdge]) -> F64 { thinnest(edges)?.width else panic("it has a stroke") }
 
@@ -54,12 +55,7 @@ test "a corner isn't a stroke" {
 fn bent(drawn: [Edge], into: Band) -> bending.BentLetter {
   outline = drawn.map(edge => Curve.line(edge.start, edge.end))
   bounds = geometry.bounds_of(outline)
-  text = Title {
-    letters: [Letter { character: 'A', outline, bounds }],
-    pieces: [Piece { first: 0, end: 1, text: "A", bounds }],
-  }
-
-  bent_letter(text, into)
+  bent_letter(Title([Letter { character: 'A', place: marks.Place {}, outline, bounds }]), into)
 }
 
 fn bent_letter(text: Title, into: Band) -> bending.BentLetter {

@@ -1,4 +1,4 @@
-// TrueType fonts of four letters with straight sides, whose angles and widths are easy to work out.
+// Tiny TrueType fonts whose letters have straight sides, so angles and widths are easy to work out.
 import ./helpers { font_words }
 
 type Letters = List<(Char, List<(Int, Int)>)>
@@ -25,10 +25,20 @@ const blunt_letters: Letters = [
   ('Z', [(0, 0), (0, 110), (50, 60), (85, 120), (120, 120), (120, 60)]),
 ]
 
+// Nothing but triangles, which have no strokes to report.
+const triangle_letters: Letters = [
+  ('-', [(5, 30), (30, 60), (55, 30)]),
+  ('A', [(0, 0), (30, 100), (60, 0)]),
+  ('V', [(0, 100), (60, 100), (30, 0)]),
+  ('_', [(5, 0), (30, 30), (55, 0)]),
+  ('|', [(10, 0), (10, 100), (55, 0)]),
+]
+
 const units_per_em = 120
 
 pub fn narrow() -> List<u8> { file(narrow_letters, advance: 64) }
 pub fn blunt() -> List<u8> { file(blunt_letters, advance: 127) }
+pub fn triangles() -> List<u8> { file(triangle_letters, advance: 64) }
 
 fn file(letters: Letters, advance: Int) -> List<u8> {
   var cmap: List<Int> = [0, 1, 3, 10, 0, 12, 12, 0, 0, 0, 0, 0, 0, letters.size]

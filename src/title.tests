@@ -8,9 +8,9 @@ test "letters advance by their widths, and any run of spaces is one space" {
 }
 
 test "words break at spaces, but not at a no-break space" {
-  pieces = sample("Dr.\u{a0}No  re\u{ad}turns").pieces
-  expect pieces.map(piece => "{piece.text} {piece.first} {piece.end}")
-    == ["Dr. No 0 5", "returns 5 12"]
+  text = sample("Dr.\u{a0}No  re\u{ad}turns")
+  expect text.pieces.map(piece => (piece.first, piece.end)) == [(0, 5), (5, 12)]
+  expect spell(text.letters) == "Dr. No returns"
 }
 
 test "a word's bounds hold its highest and lowest letters" {
