@@ -13,13 +13,15 @@ pub data Choice { first_piece: Size, end_piece: Size, upper: Size, lower: Size }
 // `worst` is the distortion of the worst letter.
 pub data Plan { choices: List<Choice>, worst: F64 }
 
-// `total` adds up the distortion of each line, once for each of its slices. The last line starts
-// with `first_piece`, and the one before it is under the divider `above`.
-data Route { worst: F64, total: F64, first_piece: Size, above: Size }
+// `cuts` counts the breaks inside words, and `total` adds up the distortion of each line, once for
+// each of its slices. The last line starts with `first_piece`, and the one before it is under the
+// divider `above`.
+data Route { worst: F64, cuts: Size, total: F64, first_piece: Size, above: Size }
 
 fn Route.beats(self, rival: Route?) -> Bool {
   other = rival else return true
-  @worst < other.worst or (@worst == other.worst and @total < other.total)
+  if @worst != other.worst { return @worst < other.worst }
+  (@cuts, @total) < (other.cuts, other.total)
 }
 
 // The lines set the first `pieces` pieces in the first `slices` slices. Each has some of both, and
@@ -60,6 +62,9 @@ pub trait Judge {
 
   reads_on(self, above: Size, upper: Size, lower: Size) -> Bool
     claim result == @is_in_order(above, upper, lower)
+
+  // Whether a break just before this piece would be inside a word.
+  cuts_word(self, piece: Size) -> Bool
 }
 
 spec fn are_in_order<J: Judge>(choices: [Choice], judge: J) -> Bool {
@@ -92,7 +97,8 @@ pub fn choose<J: Judge>(pieces: Size, slices: Size, ceiling: F64, judge: J) -> P
 
   best = try sweep(pieces, slices, 0.0, ceiling, judge)
 
-  // Many layouts may share the worst line. With that as the floor they tie, and the totals decide.
+  // Many layouts may share the worst line. With that as the floor they tie, and the cuts and then
+  // the totals decide.
   sweep(pieces, slices, best.worst, best.worst, judge)
 }
 
@@ -112,7 +118,7 @@ fn sweep<J: Judge>(pieces: Size, slices: Size, floor: F64, ceiling: F64, judge: 
   // `routes[lower][upper][count]` is the best way to set that many pieces, with the last line
   // between those dividers.
   var start = List.filled(pieces + 1, no_route)
-  start[0] = Route { worst: floor, total: 0.0, first_piece: 0, above: 0 }
+  start[0] = Route { worst: floor, cuts: 0, total: 0.0, first_piece: 0, above: 0 }
   var routes: List<Level> = [[start]]
   for lower in 1..slices + 1 {
     invariant routes.size == lower and has_shape(routes, pieces)
@@ -269,6 +275,7 @@ fn offer<J: Judge>(edit best: Route?, before: Route, choice: Choice, ceiling: F6
 
   route = Route {
     worst: max(before.worst, line),
+    cuts: before.cuts + Int(judge.cuts_word(choice.first_piece)),
     total: before.total + line * F64(choice.lower - choice.upper),
     first_piece: choice.first_piece,
     above: before.above,

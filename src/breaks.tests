@@ -15,6 +15,12 @@ fn made_up_order(seed: u16, above: Size, upper: Size, lower: Size) -> Bool {
   rng.below(4) != 0
 }
 
+// Half of the pieces start inside a word.
+fn made_up_cut(seed: u16, piece: Size) -> Bool {
+  var rng = random.stream(seed, 8192 + piece)
+  piece > 0 and rng.below(2) == 0
+}
+
 data MadeUp { seed: u16 }
 
 MadeUp is Judge {
@@ -31,6 +37,8 @@ MadeUp is Judge {
   fn reads_on(self, above: Size, upper: Size, lower: Size) -> Bool {
     made_up_order(@seed, above, upper, lower)
   }
+
+  fn cuts_word(self, piece: Size) -> Bool { made_up_cut(@seed, piece) }
 }
 
 // Lists every way to set the remaining pieces in the remaining slices.
@@ -49,14 +57,14 @@ fn all_layouts(first_piece: Size, pieces: Size, upper: Size, slices: Size) -> Li
   layouts
 }
 
-fn score(seed: u16, layout: [Choice]) -> (F64, F64) {
+fn score(seed: u16, layout: [Choice]) -> (F64, Int, F64) {
   var worst = 0.0, total = 0.0
   for choice in layout {
     worst = max(worst, made_up(seed, choice))
     total += made_up(seed, choice) * F64(choice.lower - choice.upper)
   }
 
-  (worst, total)
+  (worst, layout.count(choice => made_up_cut(seed, choice.first_piece)), total)
 }
 
 fn is_readable(seed: u16, layout: [Choice]) -> Bool {
@@ -68,7 +76,7 @@ fn is_readable(seed: u16, layout: [Choice]) -> Bool {
   true
 }
 
-test "no layout in reading order has a better worst line, or the same one and a better total" (
+test "no layout in reading order is better by its worst line, then its cuts, then its total" (
   pieces: Count,
   slices: Count,
   seed: u16,
@@ -84,12 +92,8 @@ test "no layout in reading order has a better worst line, or the same one and a 
 
   plan = found else return
   expect layouts.has(plan.choices)
-  (worst, total) = score(seed, plan.choices)
-  expect plan.worst == worst
-  for layout in layouts {
-    (other_worst, other_total) = score(seed, layout)
-    expect worst < other_worst or (worst == other_worst and total <= other_total)
-  }
+  expect plan.worst == score(seed, plan.choices).0
+  for layout in layouts { expect score(seed, plan.choices) <= score(seed, layout) }
 }
 
 data BySlices {}
@@ -99,6 +103,7 @@ BySlices is Judge {
   fn distortion(self, choice: Choice, _limit: F64) -> F64 { by_slices(choice) }
   spec fn is_in_order(self, _above: Int, _upper: Int, _lower: Int) -> Bool { true }
   fn reads_on(self, _above: Size, _upper: Size, _lower: Size) -> Bool { true }
+  fn cuts_word(self, _piece: Size) -> Bool { false }
 }
 
 fn by_slices(choice: Choice) -> F64 {

@@ -250,6 +250,10 @@ Trial is breaks.Judge {
   fn reads_on(self, above: Size, upper: Size, lower: Size) -> Bool {
     above < upper < lower <= @bands.slices() and @bands.read_on(above, upper, lower)
   }
+
+  fn cuts_word(self, piece: Size) -> Bool {
+    piece > 0 and not @text.letters[@text.pieces[piece].first].place.is_spaced
+  }
 }
 
 spec fn is_letter_within(letter: Letter, band: Band, line: Bounds, bound: F64) -> Bool {
