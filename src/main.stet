@@ -6,7 +6,7 @@ import unicode
 import ./font
 import ./font_bytes { BadFont }
 import ./inking { Vanished }
-import ./marks
+import ./marks { BadMark }
 import ./mask { Mask }
 import ./page
 import ./png { Dpi }
@@ -76,13 +76,14 @@ fn check_output(output: Path, options: Options) {
 fn read_title(options: Options) -> Title {
   claim if succeeds {
     result.letters.map(letter => letter.character)
-      == unicode.nfc(options.words.join(" ")).char_list().filter(c => marks.is_visible(c))
+      == marks.drawn(unicode.nfc(options.words.join(" ")).char_list())
   }
 
   file = io.read(options.font.path()) catch e { fail bad_input("{e}") }
   title.set(options.words.join(" "), font.parse(file)) catch e {
     fail match e {
       BadFont(reason) => bad_input("{options.font.text()}: {reason.message}")
+      BadMark(reason) => bad_input(reason.message)
       BadTitle(reason) => bad_input("{reason}")
     }
   }

@@ -53,6 +53,16 @@ test "a run that's refused says why, and changes no file" with scenarios {
     ("A -f font.ttf -s box.svg -o font.ttf", 2, "font.ttf is one of the inputs"),
     ("A -f font.ttf -s box.svg -o out.png --preview box.svg", 2, "box.svg is one of the inputs"),
     ("AΩ -f font.ttf -s box.svg -o out.png", 2, "the font has no outline for Ω (U+03A9)"),
+    (
+      `'A\B' -f font.ttf -s box.svg -o out.png`,
+      2,
+      "a backslash in the title has to be followed by ^, |, _, - or another backslash",
+    ),
+    (
+      "'E^\u{301}' -f font.ttf -s box.svg -o out.png",
+      2,
+      "a mark in the title can't come just before a combining accent",
+    ),
     ("-f font.ttf -s box.svg -o out.png", 2, "the title has no letters"),
     (
       "A -f font.ttf -s box.svg -o out.png --margin 30",
@@ -335,6 +345,72 @@ test "a line breaks after a hyphen" with scenarios {
     line  distortion  words
        1        1.20  VAV-
        2        1.22  AAAA
+
+    Thinnest strokes:
+    mm  points  pixels  letter  line  x mm  y mm
+
+    """)
+}
+
+test "an escaped hyphen or bar is drawn, and offers no break" with scenarios {
+  expect_report(tiny_font.triangles(), "'VVV AAA\\-A\\|AA' --width 30 --dpi 254", 300, 600, """
+    Mask: 300 x 600 pixels, 30.0 x 60.0 mm at 254 dpi
+    Worst letter: V on line 1, with a distortion of 2.73
+    Bands: 10584 tried, 0 rejected as their guides cross
+
+    line  distortion  words
+       1        2.73  VVV
+       2        2.68  AAA-A|AA
+
+    Thinnest strokes:
+    mm  points  pixels  letter  line  x mm  y mm
+
+    """)
+}
+
+test "lines may break at ^ and at a soft hyphen, which aren't shown" with scenarios {
+  expect_report(tiny_font.triangles(), "'V^AV^VA\u{ad}AAAAAA' --width 30 --dpi 254", 300, 600, """
+    Mask: 300 x 600 pixels, 30.0 x 60.0 mm at 254 dpi
+    Worst letter: A on line 3, with a distortion of 1.68
+    Bands: 10584 tried, 0 rejected as their guides cross
+
+    line  distortion  words
+       1        1.15  VAV
+       2        1.10  VA
+       3        1.68  AAAAAA
+
+    Thinnest strokes:
+    mm  points  pixels  letter  line  x mm  y mm
+
+    """)
+}
+
+test "_ keeps two words on a line" with scenarios {
+  expect_report(tiny_font.triangles(), "'AV_VV AAAAA' --width 40 --dpi 254", 400, 500, """
+    Mask: 400 x 500 pixels, 40.0 x 50.0 mm at 254 dpi
+    Worst letter: A on line 2, with a distortion of 1.85
+    Bands: 10170 tried, 0 rejected as their guides cross
+
+    line  distortion  words
+       1        1.80  AV VV
+       2        1.85  AAAAA
+
+    Thinnest strokes:
+    mm  points  pixels  letter  line  x mm  y mm
+
+    """)
+}
+
+test "a word isn't broken just to improve a line that isn't the worst" with scenarios {
+  expect_report(tiny_font.triangles(), "'VV^VV AV AAAAAAAAA' --width 30 --dpi 254", 300, 600, """
+    Mask: 300 x 600 pixels, 30.0 x 60.0 mm at 254 dpi
+    Worst letter: A on line 3, with a distortion of 2.79
+    Bands: 10584 tried, 0 rejected as their guides cross
+
+    line  distortion  words
+       1        2.18  VVVV
+       2        1.35  AV
+       3        2.79  AAAAAAAAA
 
     Thinnest strokes:
     mm  points  pixels  letter  line  x mm  y mm

@@ -26,3 +26,39 @@ test "a space parts a hyphen from its letter" {
   expect places("A \u{301}-B") == "A /\u{301}-B"
   expect places("A-\u{a0}B") == "A- B"
 }
+
+test "a line may break at ^ or a soft hyphen, and not at _" {
+  expect places("FRAN^KEN\u{ad}STEIN &_SON") == "FRAN/KEN/STEIN /& SON"
+}
+
+test "marks and spaces in a row are one place, where _ outranks the rest" {
+  expect places(each("A _ B", "A^_B", "A_\u{ad}B", "A__B")) == "A B"
+  expect places(each("A ^ B", "A^^ B", "A\u{a0}^B")) == "A /B"
+  expect places("A-_B") == "A- B"
+  expect places("A_-B") == "A -B"
+}
+
+test "a mark that takes no room doesn't part a hyphen from its letter" {
+  expect places("A^-B") == "A/-/B"
+}
+
+test "a backslash draws a mark or itself, or a hyphen that offers no break" {
+  expect places(`A\^\|\_\\B\-C`) == `A^|_\B-C`
+  expect places(`A\\^B\-^C`) == `A\/B-/C`
+  expect places("\\^\u{301}") == "^\u{301}"
+}
+
+test "any other backslash is refused" {
+  typed = each(`A\B`, `A\`, `A\\\`, `A\ B`, `A\–B`, "A\\\u{ad}B", "A\\\u{200d}^")
+  expect places(typed) fails BadMark.backslash
+}
+
+test "a mark can't part an accent from its letter" {
+  (mark, between, accent) =
+    (each("^", "\u{ad}", "_"), each("", "\u{200d}"), each("\u{301}", "\u{20dd}"))
+  expect places("V{mark}{between}{accent}") fails BadMark.before_accent
+}
+
+test "a mark may come before a space that has an accent" {
+  expect places("V^ \u{301}") == "V /\u{301}"
+}

@@ -8,7 +8,7 @@ type Seed = u16
 table Sample | text: Str {
   short      | "I"
   mixed      | "A jolly, Big WHALE"
-  marks      | "— « Été » _ ..."
+  marks      | `— « Été » \_ ...`
 }
 
 test "in any silhouette, every letter is drawn in order, inside it, and clear of other lines" (
@@ -19,7 +19,8 @@ test "in any silhouette, every letter is drawn in order, inside it, and clear of
   effort = Effort { cells: 64, slices: 5 }
   poured = pour(title_of(sample.text), silhouette, 0.0, effort) catch _ { return }
 
-  expect poured.letters.map(letter => letter.character) == sample.text.replace(" ", "").char_list()
+  expect poured.letters.map(letter => letter.character)
+    == sample.text.replace(" ", "").replace("\\", "").char_list()
   for i, pixel in poured.ink.pixels { expect pixel == 0 or silhouette.pixels[i] == 255 }
 
   for above in poured.layout.lines[..poured.layout.lines.size - 1] {
@@ -127,7 +128,7 @@ test "in any silhouette, each letter has a stroke, no thinner than bending could
 
 fn expect_smooth_outlines(seed: Seed) {
   var rng = random.new(seed)
-  text = title_of(["S—T", "W", "_o_", "Quiz & 8"][rng.below(4)])
+  text = title_of(["S—T", "W", `\_o\_`, "Quiz & 8"][rng.below(4)])
   best = layout.search(text, Room.inside(odd_silhouette(seed), 0.0, 128), 1).best else return
   line = best.lines[0]
   zoom = 0.3 * F64(1000.0).pow(rng.float())

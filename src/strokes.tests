@@ -58,6 +58,11 @@ fn bent(drawn: [Edge], into: Band) -> bending.BentLetter {
   bent_letter(Title([Letter { character: 'A', place: marks.Place {}, outline, bounds }]), into)
 }
 
+fn any_letter(edit rng: random.Rng) -> Title {
+  c = Char(u8(33 + rng.below(94)))
+  helpers.title_of(if c is '^' | '|' | '_' | '\\' { "\\{c}" } else { "{c}" })
+}
+
 fn bent_letter(text: Title, into: Band) -> bending.BentLetter {
   line = Line { first_piece: 0, end_piece: 1, bounds: text.pieces[0].bounds, band: into }
   bending.bend(text, Layout { lines: [line], worst: 1.0 }, Transform {})[0]
@@ -276,7 +281,7 @@ fn thinnest_at_every_step(edges: [BentEdge], step: F64) -> F64 {
 
 test "probing at every step finds no thinner stroke in a bent letter" (seed: u16) {
   var rng = random.new(seed)
-  text = helpers.title_of("{Char(u8(33 + rng.below(94)))}")
+  text = any_letter(edit rng)
   edges = bent_letter(text, tapered_band(edit rng, 40.0)).edges
   found = thinnest(edges)?.width else F64.infinity()
   expect found <= thinnest_at_every_step(edges, 0.25) + geometry.tolerance
@@ -428,7 +433,7 @@ test "two corners that only touch are tips" {
 
 test "no waist in a bent letter is thinner than its row" (seed: u16) {
   var rng = random.new(seed)
-  text = helpers.title_of("{Char(u8(33 + rng.below(94)))}")
+  text = any_letter(edit rng)
   edges = bent_letter(text, tapered_band(edit rng, 200.0)).edges
   found = thinnest(edges)?.width else F64.infinity()
   for waist in plain_waists(edges.map(bent => bent.edge)) {

@@ -86,8 +86,7 @@ fn describe(c: Char) -> Text { "{c} (U+{Int(c).hex(4).upper_ascii()})" }
 
 pub fn set(text: Str, source: Font) -> Title {
   claim if succeeds {
-    result.letters.map(letter => letter.character)
-      == unicode.nfc(text).char_list().filter(c => marks.is_visible(c))
+    result.letters.map(letter => letter.character) == marks.drawn(unicode.nfc(text).char_list())
   }
 
   claim if succeeds { result.has_each_letter() }

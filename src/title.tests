@@ -8,7 +8,7 @@ test "letters advance by their widths, and any run of spaces is one space" {
 }
 
 test "words break at spaces, but not at a no-break space" {
-  text = sample("Dr.\u{a0}No  re\u{ad}turns")
+  text = sample("Dr.\u{a0}No  re\u{200b}turns")
   expect text.pieces.map(piece => (piece.first, piece.end)) == [(0, 5), (5, 12)]
   expect spell(text.letters) == "Dr. No returns"
 }
@@ -52,3 +52,12 @@ test "a pair is kerned, but not across a space" {
   expect sample("AV").letters[1].bounds.low.x == 1585.0 - 139.0 + 10.0
   expect sample("A V").letters[1].bounds.low.x == 1585.0 + 713.0 + 10.0
 }
+
+fn outlines(text: Str) -> List<List<Curve>> { sample(text).letters.map(letter => letter.outline) }
+
+test "^ takes no room and keeps the kerning, and _ is one space" {
+  expect outlines(each("A^V", "A\u{ad}V", "^A^^V_")) == outlines("AV")
+  expect outlines(each("A_V", "A _^_ V")) == outlines("A V")
+}
+
+test "marks alone aren't a title" { expect sample("^ _") fails BadTitle.empty }
