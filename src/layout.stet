@@ -267,7 +267,7 @@ fn Trial.allows(self, choice: Choice, band: Band, line: Bounds) -> Bool {
     @bands.slices(),
     band.area / @bands.room_area,
     line.width() / title_width,
-  )
+  ) and @text.can_be_line(choice.first_piece, choice.end_piece)
 }
 
 // Some way to share out the pieces and the slices has no letter over the bound.

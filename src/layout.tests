@@ -65,6 +65,8 @@ fn least_worst(
   var least = F64.infinity()
   for end_piece in first_piece + 1..=text.pieces.size {
     letters = text.letters_in(first_piece, end_piece)
+    if letters[1..].any(letter => letter.place.rule is :forced) { break }
+
     line = geometry.bounds_of(letters.flat_map(letter => letter.outline))
     for lower in upper + 1..=bands.slices() {
       choice = Choice { first_piece, end_piece, upper, lower }
@@ -103,7 +105,8 @@ fn expect_winner(found: Layout?, text: Title, tables: [Bands]) {
 }
 
 test "the winner is as good as the best of a full list of the layouts tried" {
-  text = title_of(each("A Tale of Two", "WHALE WATCHING IN", "I I"))
+  text =
+    title_of(each("A Tale of Two", "WHALE WATCHING IN", "I I", "A|TALE OF_T^WO", "MOBY-DICK | I"))
   space = room_in(each(disk, "<path d='M0 99L50 0L99 99Z'/>", "<path d='M0 0H99V20L0 50Z'/>"))
   tables = bend_amounts.map(top => fit_bands(space, Bend { top, bottom: 0.5 }, 6, 0.5))
   found = best_of_all(text, piece_spans(text.pieces), tables) else panic("it fits")

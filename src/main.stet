@@ -106,16 +106,32 @@ fn pour(text: Title, silhouette: Mask, options: Options) -> Poured {
 
   pouring.pour(text, silhouette, options.margin * page.pixels_per_mm(options.dpi)) catch e {
     message = match e {
-      NoFit(fit) => if fit.bands_crossed > 0 {
-        "the title doesn't fit: every layout has a band whose guides cross"
-      } else {
-        "the title doesn't fit: the silhouette has no room inside the margin"
-      }
+      NoFit(fit) => "the title doesn't fit: {why_not(fit, text.forced_breaks())}"
       Vanished(letter) =>
         "the letter {letter.character} would leave no ink, so raise --width or --dpi"
     }
 
     fail Failure { trouble: :doesnt_fit, message }
+  }
+}
+
+fn why_not(fit: NoFit, forced_breaks: Int) -> Text {
+  no_room = "the silhouette has no room inside the margin"
+  if forced_breaks == 0 {
+    return if fit.bands_crossed > 0 {
+      "every layout has a band whose guides cross"
+    } else {
+      no_room
+    }
+  }
+
+  unkept = "no layout keeps its forced breaks (|)"
+  if forced_breaks >= pouring.most_lines {
+    "{unkept}, as they make {forced_breaks + 1} lines and the most is {pouring.most_lines}"
+  } else if fit.bands_tried == 0 {
+    "{unkept}, as {no_room}"
+  } else {
+    unkept
   }
 }
 

@@ -74,6 +74,23 @@ test "a run that's refused says why, and changes no file" with scenarios {
       1,
       "the title doesn't fit: every layout has a band whose guides cross",
     ),
+    (
+      "'A|A' -f font.ttf -s box.svg -o out.png --margin 30",
+      1,
+      "the title doesn't fit: no layout keeps its forced breaks (|), as the silhouette has no room "
+        + "inside the margin",
+    ),
+    (
+      "'{"A|".repeat(49)}' -f font.ttf -s box.svg -o out.png",
+      1,
+      "the title doesn't fit: no layout keeps its forced breaks (|), as they make 49 lines and the "
+        + "most is 48",
+    ),
+    (
+      "'A|A' -f font.ttf -s strip.svg -o out.png",
+      1,
+      "the title doesn't fit: no layout keeps its forced breaks (|)",
+    ),
   )
 
   with_tool(() => {
@@ -411,6 +428,23 @@ test "a word isn't broken just to improve a line that isn't the worst" with scen
        1        2.18  VVVV
        2        1.35  AV
        3        2.79  AAAAAAAAA
+
+    Thinnest strokes:
+    mm  points  pixels  letter  line  x mm  y mm
+
+    """)
+}
+
+test "lines break at every |, but for those at the ends" with scenarios {
+  expect_report(tiny_font.triangles(), "'|VVV | | AV|AAA A|' --width 40 --dpi 254", 400, 400, """
+    Mask: 400 x 400 pixels, 40.0 x 40.0 mm at 254 dpi
+    Worst letter: A on line 3, with a distortion of 1.82
+    Bands: 10170 tried, 0 rejected as their guides cross
+
+    line  distortion  words
+       1        1.78  VVV
+       2        1.78  AV
+       3        1.82  AAA A
 
     Thinnest strokes:
     mm  points  pixels  letter  line  x mm  y mm

@@ -7,6 +7,7 @@ pub table Rule | can_break: Bool {
   after_hyphen | true
   optional     | true
   tied         | false
+  forced       | true
 }
 
 // All that was typed between two drawn characters.
@@ -19,6 +20,7 @@ fn Place.add(edit self, c: Char) {
 
 fn rule_of(c: Char) -> Rule {
   match c {
+    '|' => :forced
     '_' => :tied
     '^' | '\u{ad}' => :optional
     '\u{a0}' | '\u{2007}' | '\u{202f}' => :joined
@@ -48,7 +50,7 @@ pub spec fn is_visible(c: Char) -> Bool {
 pub spec fn drawn(typed: [Char]) -> [Char] {
   last = typed.last() else return []
   before = typed[..typed.size - 1]
-  is_kept = ends_in_escape(before) or (is_visible(last) and last is not '^' | '_' | '\\')
+  is_kept = ends_in_escape(before) or (is_visible(last) and last is not '^' | '|' | '_' | '\\')
   if is_kept { drawn(before) + [last] } else { drawn(before) }
 }
 
@@ -85,7 +87,7 @@ pub fn parse(typed: [Char]) -> List<Symbol> {
   symbols
 }
 
-fn is_mark(c: Char) -> Bool { c is '^' | '\u{ad}' | '_' }
+fn is_mark(c: Char) -> Bool { c is '^' | '\u{ad}' | '|' | '_' }
 
 // Spaces, and invisible characters such as a joiner.
 fn is_blank(c: Char) -> Bool {

@@ -1,9 +1,12 @@
-// Shows each space as one, and a / wherever a line may break.
+// Shows each space as one, a | where a line must break, and a / where it may.
 fn places(typed: Str) -> Text {
   var shown = ""
   for i, symbol in parse(typed.char_list()) {
     if i > 0 and symbol.place.is_spaced { shown.push(' ') }
-    if i > 0 and symbol.place.rule.can_break { shown.push('/') }
+    if i > 0 and symbol.place.rule.can_break {
+      shown.push(if symbol.place.rule is :forced { '|' } else { '/' })
+    }
+
     shown.push_char(symbol.character)
   }
 
@@ -38,6 +41,12 @@ test "marks and spaces in a row are one place, where _ outranks the rest" {
   expect places("A_-B") == "A -B"
 }
 
+test "a line must break at |, which outranks all else" {
+  expect places(each("A|B", "A||B", "A^|^B")) == "A|B"
+  expect places(each("A | B", "A_|B", "A|_B", "A| |^B")) == "A |B"
+  expect places("A-|B") == "A-|B"
+}
+
 test "a mark that takes no room doesn't part a hyphen from its letter" {
   expect places("A^-B") == "A/-/B"
 }
@@ -55,7 +64,7 @@ test "any other backslash is refused" {
 
 test "a mark can't part an accent from its letter" {
   (mark, between, accent) =
-    (each("^", "\u{ad}", "_"), each("", "\u{200d}"), each("\u{301}", "\u{20dd}"))
+    (each("^", "\u{ad}", "|", "_"), each("", "\u{200d}"), each("\u{301}", "\u{20dd}"))
   expect places("V{mark}{between}{accent}") fails BadMark.before_accent
 }
 

@@ -6,8 +6,11 @@ import ./mask { Mask }
 import ./room { Room }
 import ./title { Title }
 
+// Each line takes at least one slice.
+pub const most_lines = 48
+
 // How finely to search: the grid's cells along the silhouette, and the slices that lines share.
-pub data Effort { cells: Size = 512, slices: Size = 48 }
+pub data Effort { cells: Size = 512, slices: Size = most_lines }
 
 fn Effort.slices_for(self, text: Title) -> Size {
   if text.pieces.size == 1 { 1 } else { @slices }
@@ -21,7 +24,7 @@ pub data Poured {
   bands_crossed: Int,
 }
 
-pub data NoFit { bands_crossed: Int }
+pub data NoFit { bands_tried: Int, bands_crossed: Int }
 
 // The margin is in pixels.
 pub fn pour(text: Title, silhouette: Mask, margin: F64, effort: Effort = Effort {}) -> Poured {
@@ -49,7 +52,8 @@ pub fn pour(text: Title, silhouette: Mask, margin: F64, effort: Effort = Effort 
 
   space = Room.inside(silhouette, margin, effort.cells)
   search = layout.search(text, space, effort.slices_for(text))
-  best = search.best else fail NoFit { bands_crossed: search.bands_crossed }
+  best = search.best
+    else fail NoFit { bands_tried: search.bands_tried, bands_crossed: search.bands_crossed }
   letters = bending.bend(text, best, space.to_pixels)
   Poured {
     ink: inking.draw(letters, silhouette),

@@ -9,8 +9,9 @@ import ./marks { Place, Symbol }
 // `place` is the one before it.
 pub data Letter { character: Char, place: Place, outline: List<Curve>, bounds: Bounds }
 
-// The letters `first..end`, from one place where a line can break to the next.
-pub data Piece { first: Size, end: Size, bounds: Bounds }
+// The letters `first..end`, from one place where a line can break to the next. A line that starts
+// with them can't go past `most_end`.
+pub data Piece { first: Size, end: Size, most_end: Size, bounds: Bounds }
 
 pub data Title { letters: List<Letter>, pieces: List<Piece> }
 
@@ -23,7 +24,12 @@ pub fn Title.new(take letters: List<Letter>) -> Title {
     invariant divide(pieces, i)
 
     if i == 0 or letter.place.rule.can_break {
-      pieces.push(Piece { first: i, end: i, bounds: letter.bounds })
+      pieces.push(Piece {
+        first: i,
+        end: i,
+        most_end: next_forced(letters, i),
+        bounds: letter.bounds,
+      })
     }
 
     edit piece = pieces[pieces.size - 1]
@@ -32,6 +38,23 @@ pub fn Title.new(take letters: List<Letter>) -> Title {
   }
 
   Title { letters, pieces }
+}
+
+// Returns the index of the next letter that has to start a line, or else the title's end.
+fn next_forced(letters: [Letter], first: Size) -> Size {
+  for i in first + 1..letters.size {
+    if letters[i].place.rule is :forced { return i }
+  }
+
+  letters.size
+}
+
+pub fn Title.can_be_line(self, first_piece: Size, end_piece: Size) -> Bool {
+  @pieces[end_piece - 1].end <= @pieces[first_piece].most_end
+}
+
+pub fn Title.forced_breaks(self) -> Int {
+  @letters[1..].count(letter => letter.place.rule is :forced)
 }
 
 // Each piece has some letters, and starts where the one before it ended, so each letter is in one

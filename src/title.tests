@@ -55,9 +55,14 @@ test "a pair is kerned, but not across a space" {
 
 fn outlines(text: Str) -> List<List<Curve>> { sample(text).letters.map(letter => letter.outline) }
 
-test "^ takes no room and keeps the kerning, and _ is one space" {
-  expect outlines(each("A^V", "A\u{ad}V", "^A^^V_")) == outlines("AV")
-  expect outlines(each("A_V", "A _^_ V")) == outlines("A V")
+test "^ and | take no room and keep the kerning, and _ is one space" {
+  expect outlines(each("A^V", "A|V", "A\u{ad}V", "^A^^V_")) == outlines("AV")
+  expect outlines(each("A_V", "A | V", "A _^_ V")) == outlines("A V")
 }
 
-test "marks alone aren't a title" { expect sample("^ _") fails BadTitle.empty }
+test "marks alone aren't a title" { expect sample("^ _|") fails BadTitle.empty }
+
+test "a | at either end forces nothing" {
+  text = sample("| A B |")
+  expect text.forced_breaks() == 0 and text.can_be_line(0, 2)
+}

@@ -1,5 +1,5 @@
 #!/bin/sh
-# Pours a very long title, and makes the widest mask that's allowed.
+# Pours a very long title and one with the most lines, and makes the widest mask that's allowed.
 set -eu
 examples=$(dirname "$0")/../examples
 
@@ -7,6 +7,10 @@ title=$(for _ in $(seq 20); do printf 'It was the best of times, it was the wors
 "$PROGRAM" "$title" -f "$examples/sample.ttf" -s "$examples/pear.svg" -o long.png --dpi 1200 > report
 poured=$(sed -n '/^line /,/^$/p' report | sed '1d; $d; s/^ *[0-9]* *[0-9.]* *//' | tr '\n' ' ')
 [ "$poured" = "$title" ]
+
+title=$(for _ in $(seq 48); do printf 'A|'; done)
+"$PROGRAM" "$title" -f "$examples/sample.ttf" -s "$examples/flame.svg" -o lines.png > report
+grep -q '^  48 .* A$' report
 
 echo '<svg><ellipse rx="200" ry="10"/></svg>' > banner.svg
 "$PROGRAM" THE LONGEST BANNER IN TOWN -f "$examples/sample.ttf" -s banner.svg -o wide.png \
