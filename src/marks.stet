@@ -96,7 +96,7 @@ fn is_blank(c: Char) -> Bool {
   c.is_space() or unicode.is_default_ignorable(c)
 }
 
-fn is_accent(c: Char) -> Bool {
+pub fn is_accent(c: Char) -> Bool {
   unicode.category(c) is :nonspacing_mark | :spacing_mark | :enclosing_mark
 }
 

@@ -28,10 +28,12 @@ const blunt_letters: Letters = [
 // Nothing but triangles, which have no strokes to report.
 const triangle_letters: Letters = [
   ('-', [(5, 30), (30, 60), (55, 30)]),
+  ('7', [(0, 100), (60, 100), (20, 0)]),
   ('A', [(0, 0), (30, 100), (60, 0)]),
   ('V', [(0, 100), (60, 100), (30, 0)]),
   ('_', [(5, 0), (30, 30), (55, 0)]),
   ('|', [(10, 0), (10, 100), (55, 0)]),
+  ('\u{301}', [(-50, 105), (-20, 120), (-30, 105)]),
 ]
 
 const units_per_em = 120

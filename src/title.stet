@@ -5,17 +5,18 @@ import ./font { Font, GlyphId }
 import ./geometry { Bounds, Curve, Transform, point }
 import ./glyph
 import ./marks { Place, Symbol }
+import ./splits { Least, Splits }
 
 // `place` is the one before it.
 pub data Letter { character: Char, place: Place, outline: List<Curve>, bounds: Bounds }
 
 // The letters `first..end`, from one place where a line can break to the next. A line that starts
-// with them can't go past `most_end`.
-pub data Piece { first: Size, end: Size, most_end: Size, bounds: Bounds }
+// with them has to end between `least_end` and `most_end`.
+pub data Piece { first: Size, end: Size, least_end: Size, most_end: Size, bounds: Bounds }
 
 pub data Title { letters: List<Letter>, pieces: List<Piece> }
 
-pub fn Title.new(take letters: List<Letter>) -> Title {
+pub fn Title.new(take letters: List<Letter>, extra: Splits = Splits()) -> Title {
   require not letters.is_empty()
   claim identical(result.letters, old letters) and result.has_each_letter()
 
@@ -23,10 +24,11 @@ pub fn Title.new(take letters: List<Letter>) -> Title {
   for i, letter in letters {
     invariant divide(pieces, i)
 
-    if i == 0 or letter.place.rule.can_break {
+    if i == 0 or letter.place.rule.can_break or extra.has(i) {
       pieces.push(Piece {
         first: i,
         end: i,
+        least_end: extra.get(i) else i + 1,
         most_end: next_forced(letters, i),
         bounds: letter.bounds,
       })
@@ -40,6 +42,10 @@ pub fn Title.new(take letters: List<Letter>) -> Title {
   Title { letters, pieces }
 }
 
+pub fn Title.with_splits(self, least: Least) -> Title {
+  Title(@letters, splits.find(@letters, least))
+}
+
 // Returns the index of the next letter that has to start a line, or else the title's end.
 fn next_forced(letters: [Letter], first: Size) -> Size {
   for i in first + 1..letters.size {
@@ -50,7 +56,7 @@ fn next_forced(letters: [Letter], first: Size) -> Size {
 }
 
 pub fn Title.can_be_line(self, first_piece: Size, end_piece: Size) -> Bool {
-  @pieces[end_piece - 1].end <= @pieces[first_piece].most_end
+  @pieces[first_piece].least_end <= @pieces[end_piece - 1].end <= @pieces[first_piece].most_end
 }
 
 pub fn Title.forced_breaks(self) -> Int {

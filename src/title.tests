@@ -1,4 +1,6 @@
+import random
 import ./helpers { sample_font }
+import ./tiny_font
 
 fn sample(text: Str) -> Title { set(text, font.parse(sample_font)) }
 
@@ -65,4 +67,122 @@ test "marks alone aren't a title" { expect sample("^ _|") fails BadTitle.empty }
 test "a | at either end forces nothing" {
   text = sample("| A B |")
   expect text.forced_breaks() == 0 and text.can_be_line(0, 2)
+}
+
+// A title as it's typed. Each gap comes before the character at its index.
+data Typed { gaps: List<Text>, characters: List<Text> }
+
+const accent = "\u{301}"
+const some_characters: List<Text> = ["-", "-", `\-`, `\|`, "7", accent, accent]
+const some_gaps: List<Text> = [" ", "\u{a0}", "^", "\u{ad}", "|", "_"]
+
+fn any_typed(edit rng: random.Rng) -> Typed {
+  var typed = Typed { gaps: [], characters: [] }
+  for _ in 0..1 + rng.below(9) {
+    character = if rng.below(3) == 0 { some_characters[rng.below(7)] } else { "V" }
+    var gap = ""
+    while character != accent and rng.below(5) == 0 { gap.add(some_gaps[rng.below(6)]) }
+    typed.gaps.push(gap)
+    typed.characters.push(character)
+  }
+
+  typed
+}
+
+fn Typed.gap_has(self, at: Int, any_of: Str) -> Bool {
+  any_of.char_list().any(c => @gaps[at].char_list().has(c))
+}
+
+fn Typed.starts_word(self, at: Int) -> Bool { at == 0 or @gap_has(at, " \u{a0}_") }
+
+fn Typed.is_after_hyphen(self, at: Int) -> Bool {
+  if @characters[at - 1] != "-" or @starts_word(at - 1) or @starts_word(at) { return false }
+
+  var before = at - 2
+  while before > 0 and @characters[before] == accent { before -= 1 }
+  @characters[before] is "V" | "7" and @characters[at] is "V" | "7"
+}
+
+fn Typed.is_in_marked_word(self, at: Int) -> Bool {
+  var first = at, end = at + 1
+  while not @starts_word(first) { first -= 1 }
+  while end < @gaps.size and not @starts_word(end) { end += 1 }
+  @gaps[first + 1..end].any(gap => not gap.is_empty())
+}
+
+// Counts the letters on each side of a break, as far as the next break or the end of their run.
+fn Typed.shorter_side(self, at: Int, breaks: [Int]) -> Int {
+  var before = 0, after = 0
+  for i in reverse 0..at {
+    if @characters[i] == "V" { before += 1 } else if @characters[i] != accent { break }
+    if @starts_word(i) or breaks.has(i) { break }
+  }
+
+  for i in at..@characters.size {
+    if i > at and (@starts_word(i) or breaks.has(i)) { break }
+    if @characters[i] == "V" { after += 1 } else if @characters[i] != accent { break }
+  }
+
+  min(before, after)
+}
+
+// The rules for breaking lines, written from the README and not from the code.
+fn Typed.allows(self, breaks: [Int], split: Int?) -> Bool {
+  for at in 1..@gaps.size {
+    is_allowed = if @gap_has(at, "|") {
+      breaks.has(at)
+    } else if not breaks.has(at) {
+      true
+    } else if @gap_has(at, "_") {
+      false
+    } else if @gap_has(at, " ^\u{ad}") or @is_after_hyphen(at) {
+      true
+    } else {
+      split is some(least)
+        and @characters[at] == "V"
+        and not @starts_word(at)
+        and not @is_in_marked_word(at)
+        and @shorter_side(at, breaks) >= least
+    }
+
+    if not is_allowed { return false }
+  }
+
+  true
+}
+
+fn can_break_at(text: Title, breaks: [Int]) -> Bool {
+  var first = 0
+  for end in breaks + [text.letters.size] {
+    last = text.pieces.find_where(piece => piece.end == end) else return false
+    if not text.can_be_line(first, last + 1) { return false }
+    first = last + 1
+  }
+
+  true
+}
+
+test "a title can break at just those sets of places that the rules allow" (seed: u16) {
+  var rng = random.new(seed)
+  file = tiny_font.triangles()
+  for _ in 0..10 {
+    typed = any_typed(edit rng)
+    count = typed.gaps.size
+    whole = set(
+      List.filled_by(count, i => typed.gaps[i] + typed.characters[i]).join(""),
+      font.parse(file),
+    )
+    least = 1 + rng.below(3)
+    split = whole.with_splits(least)
+    for bits in 0..1 << (count - 1) {
+      breaks = List.filled_by(count - 1, i => i + 1).filter(at => (bits >> (at - 1)) % 2 == 1)
+      expect can_break_at(whole, breaks) == typed.allows(breaks, none)
+      expect can_break_at(split, breaks) == typed.allows(breaks, least)
+    }
+  }
+}
+
+test "two splits can't leave a short piece between them" {
+  text = sample("ABCDEFG").with_splits(3)
+  expect can_break_at(text, [3]) and can_break_at(text, [4]) and not can_break_at(text, [3, 4])
 }
