@@ -12,6 +12,7 @@ import ./page
 import ./png { Dpi }
 import ./pouring { NoFit, Poured }
 import ./report
+import ./splits { Least }
 import ./svg
 import ./title { BadTitle, Title }
 
@@ -42,6 +43,7 @@ data Options {
   width: Width = 150.0,  // the printed width of the SVG's page, in millimeters
   dpi: Dpi = 300,        // pixels per inch
   margin: Margin = 1.0,  // space to leave inside the silhouette, in millimeters
+  split: Least?,         // as a last resort, split words into pieces of N letters or more
 }
 
 Options is cli.Cli {
@@ -51,7 +53,8 @@ Options is cli.Cli {
   out as "-o --out PNG",
   preview as "--preview PNG",
   width as "--width MM",
-  margin as "--margin MM"
+  margin as "--margin MM",
+  split as "--split N"
 }
 
 table Trouble  | exit_code: u8 {
@@ -100,11 +103,21 @@ fn pour(text: Title, silhouette: Mask, options: Options) -> Poured {
   claim if succeeds {
     identical(
       result,
-      pouring.pour(text, silhouette, options.margin * page.pixels_per_mm(options.dpi)),
+      pouring.pour(
+        text,
+        silhouette,
+        options.margin * page.pixels_per_mm(options.dpi),
+        split: options.split,
+      ),
     )
   }
 
-  pouring.pour(text, silhouette, options.margin * page.pixels_per_mm(options.dpi)) catch e {
+  pouring.pour(
+    text,
+    silhouette,
+    options.margin * page.pixels_per_mm(options.dpi),
+    split: options.split,
+  ) catch e {
     message = match e {
       NoFit(fit) => "the title doesn't fit: {why_not(fit, text.forced_breaks())}"
       Vanished(letter) =>
@@ -166,7 +179,7 @@ fn run(options: Options) {
   }
 
   save(options.out.path(), poured.ink, options.dpi)
-  io.write_stdout(report.describe(text, poured, options.dpi)) catch e {
+  io.write_stdout(report.describe(poured, options.dpi)) catch e {
     fail Failure { trouble: :write_failed, message: "the report is incomplete: {e}" }
   }
 }

@@ -451,3 +451,69 @@ test "lines break at every |, but for those at the ends" with scenarios {
 
     """)
 }
+
+test "a winner with a distortion of 5 or less isn't split" with scenarios {
+  expect_report(tiny_font.triangles(), "AAAAAAA --width 40 --dpi 254 --split 2", 400, 440, """
+    Mask: 400 x 440 pixels, 40.0 x 44.0 mm at 254 dpi
+    Worst letter: A on line 1, with a distortion of 4.90
+    Bands: 9 tried, 0 rejected as their guides cross
+
+    line  distortion  words
+       1        4.90  AAAAAAA
+
+    Thinnest strokes:
+    mm  points  pixels  letter  line  x mm  y mm
+
+    """)
+}
+
+test "one that's worse is split, into pieces that are long enough" with scenarios {
+  expect_report(tiny_font.triangles(), "AV-VVVVAAAAA --width 20 --dpi 254 --split 3", 200, 800, """
+    Mask: 200 x 800 pixels, 20.0 x 80.0 mm at 254 dpi
+    Worst letter: A on line 4, with a distortion of 1.87
+    Bands: 10584 tried, 0 rejected as their guides cross
+
+    line  distortion  words
+       1        1.82  AV-
+       2        1.82  VVV
+       3        1.82  VAA
+       4        1.87  AAA
+
+    Thinnest strokes:
+    mm  points  pixels  letter  line  x mm  y mm
+
+    """)
+}
+
+test "the first search stands if splitting does no better, and its bands are reported"
+    with scenarios {
+  with_tool(() => {
+    command = "II -f font.ttf -s box.svg -o out.png --dpi 20 --margin 10"
+    whole = run_command(command)
+    expect whole.stdout.contains("distortion of 5.79") and whole.stdout.contains("Bands: 9 tried")
+    expect run_command("{command} --split 1") == whole
+  })
+}
+
+test "a word that doesn't fit whole is split" with scenarios {
+  with_tool(() => {
+    command = "ABC -f font.ttf -s strip.svg -o out.png --dpi 20"
+    expect run_command(command).exit_code == 1
+    expect run_command("{command} --split 1").stdout.contains("on line 3")
+  })
+}
+
+test "--split takes only a whole number from 1 up" with scenarios {
+  (value, message) = each(
+    ("0", "must be 1 or more"),
+    ("-2", "must be 1 or more"),
+    ("2.5", "has to be an integer"),
+    ("two", "has to be an integer"),
+  )
+
+  with_tool(() => {
+    ran = run_command("AA -f font.ttf -s box.svg -o out.png --split {value}")
+    expect ran.exit_code == 2 and ran.stderr.contains(message)
+    expect read_file_bytes("out.png") is none
+  })
+}

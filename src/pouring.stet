@@ -1,13 +1,17 @@
 // The whole job, from a title and a silhouette to the title mask.
 import ./bending { BentLetter }
 import ./inking
-import ./layout { Layout }
+import ./layout { Layout, Search }
 import ./mask { Mask }
 import ./room { Room }
+import ./splits { Least }
 import ./title { Title }
 
 // Each line takes at least one slice.
 pub const most_lines = 48
+
+// Words aren't split while a layout with no more distortion than this can be had without.
+const bearable = 5.0
 
 // How finely to search: the grid's cells along the silhouette, and the slices that lines share.
 pub data Effort { cells: Size = 512, slices: Size = most_lines }
@@ -16,7 +20,9 @@ fn Effort.slices_for(self, text: Title) -> Size {
   if text.pieces.size == 1 { 1 } else { @slices }
 }
 
+// `text` is the title in the pieces that the layout was chosen from.
 pub data Poured {
+  text: Title,
   ink: Mask,
   layout: Layout,
   letters: List<BentLetter>,
@@ -27,14 +33,22 @@ pub data Poured {
 pub data NoFit { bands_tried: Int, bands_crossed: Int }
 
 // The margin is in pixels.
-pub fn pour(text: Title, silhouette: Mask, margin: F64, effort: Effort = Effort {}) -> Poured {
+pub fn pour(
+  text: Title,
+  silhouette: Mask,
+  margin: F64,
+  effort: Effort = Effort {},
+  split: Least? = none,
+) -> Poured {
   proved require text.has_each_letter()
 
   // Every letter of the title is in the mask once, on its piece's line, and inside the silhouette.
   claim if succeeds {
     result.letters.map(letter => letter.character) == text.letters.map(letter => letter.character)
-      and result.layout.has_each_piece(text.pieces.size)
-      and (every i, letter in result.letters { letter.is_with_its_piece(i, text, result.layout) })
+      and result.layout.has_each_piece(result.text.pieces.size)
+      and (every i, letter in result.letters {
+        letter.is_with_its_piece(i, result.text, result.layout)
+      })
       and result.layout.reads_downward()
       and inking.shows(result.ink, result.letters)
       and inking.is_inside(result.ink, silhouette)
@@ -42,24 +56,45 @@ pub fn pour(text: Title, silhouette: Mask, margin: F64, effort: Effort = Effort 
 
   // What's drawn is the search's winner, and no letter is more distorted than its score.
   spec room = Room.inside(silhouette, margin, effort.cells)
-  spec winner = layout.search(text, room, effort.slices_for(text)).best
+  spec kept = best_attempt(text, split, room, effort)
+  spec winner = kept.search.best
   claim (fails NoFit) == (winner is none)
   claim if succeeds {
     identical(some(result.layout), winner)
-      and identical(result.letters, bending.bend(text, result.layout, room.to_pixels))
+      and identical(result.letters, bending.bend(kept.text, result.layout, room.to_pixels))
       and every letter in result.letters { letter.distortion <= result.layout.worst }
   }
 
   space = Room.inside(silhouette, margin, effort.cells)
-  search = layout.search(text, space, effort.slices_for(text))
+  Attempt { text: divided, search } = best_attempt(text, split, space, effort)
   best = search.best
     else fail NoFit { bands_tried: search.bands_tried, bands_crossed: search.bands_crossed }
-  letters = bending.bend(text, best, space.to_pixels)
+  letters = bending.bend(divided, best, space.to_pixels)
   Poured {
+    text: divided,
     ink: inking.draw(letters, silhouette),
     layout: best,
     letters,
     bands_tried: search.bands_tried,
     bands_crossed: search.bands_crossed,
   }
+}
+
+data Attempt { text: Title, search: Search }
+
+fn Attempt.new(take text: Title, space: Room, effort: Effort) -> Attempt {
+  search = layout.search(text, space, effort.slices_for(text))
+  Attempt { text, search }
+}
+
+fn Attempt.worst(self) -> F64 { @search.best?.worst else F64.infinity() }
+
+// Splitting words is a last resort, and has to lessen the distortion.
+fn best_attempt(text: Title, split: Least?, space: Room, effort: Effort) -> Attempt {
+  whole = Attempt(text, space, effort)
+  least = split else return whole
+  if whole.worst() <= bearable { return whole }
+
+  finer = Attempt(text.with_splits(least), space, effort)
+  if finer.worst() < whole.worst() { finer } else { whole }
 }

@@ -1,6 +1,7 @@
 import random
 import ./geometry { Bounds, Point, Transform, point }
 import ./helpers { distance_to, odd_silhouette, silhouette_of, title_of }
+import ./inking { Vanished }
 import ./strokes
 
 type Seed = u16
@@ -154,3 +155,54 @@ test "in any silhouette and at any size, edges are within a twentieth of a pixel
 }
 
 test "an edge doesn't cut off a sudden turn near its end" { expect_smooth_outlines(13_854) }
+
+// Few letters, and half of the time a plain box, so that layouts often tie.
+fn any_job(seed: Seed) -> (Text, Mask, Least) {
+  var rng = random.new(seed), typed = "H"
+  for _ in 0..3 + rng.below(12) {
+    if rng.below(4) == 0 { typed.push(" ^^-_|"[rng.below(6)]) }
+    typed.push("HHHW"[rng.below(4)])
+  }
+
+  box = silhouette_of("<rect width='{15 + rng.below(85)}' height='100'/>")
+  (typed, if rng.below(2) == 0 { box } else { odd_silhouette(seed) }, 1 + rng.below(3))
+}
+
+const coarse = Effort { cells: 64, slices: 8 }
+
+fn with_forced_breaks(typed: Str, poured: Poured) -> Text {
+  var forced = "", i = 0
+  for c in typed.chars {
+    if c is 'H' | 'W' | '-' {
+      if i > 0 and poured.letters[i].line != poured.letters[i - 1].line { forced.push('|') }
+      i += 1
+    }
+
+    forced.push_char(c)
+  }
+
+  forced
+}
+
+test "adding a | at each of a winner's breaks, with no splitting, gives the same mask" (
+  seed: Seed,
+) {
+  (typed, silhouette, least) = any_job(seed)
+  first = pour(title_of(typed), silhouette, 0.0, coarse, least) catch _ { return }
+  again = pour(title_of(with_forced_breaks(typed, first)), silhouette, 0.0, coarse)
+  expect again.ink.pixels == first.ink.pixels
+}
+
+test "splitting changes nothing, unless it improves on a distortion of more than 5" (seed: Seed) {
+  (typed, silhouette, least) = any_job(seed)
+  text = title_of(typed)
+  whole = pour(text, silhouette, 0.0, coarse) catch _ { return }
+  split = pour(text, silhouette, 0.0, coarse, least) catch Vanished { .. } { return }
+
+  finer = layout.search(text.with_splits(least), Room.inside(silhouette, 0.0, 64), 8).best
+  if whole.layout.worst > 5.0 and finer is some(best) and best.worst < whole.layout.worst {
+    expect split.layout.worst == best.worst
+  } else {
+    expect split.ink.pixels == whole.ink.pixels and split.bands_tried == whole.bands_tried
+  }
+}

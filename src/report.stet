@@ -5,12 +5,12 @@ import ./page
 import ./png { Dpi }
 import ./pouring { Poured }
 import ./strokes
-import ./title { Title }
+import ./title
 
 const strokes_listed = 5
 const points_per_inch = 72.0
 
-pub fn describe(text: Title, poured: Poured, dpi: Dpi) -> Text {
+pub fn describe(poured: Poured, dpi: Dpi) -> Text {
   (width, height) = (poured.ink.width, poured.ink.height)
   size = "{in_mm(F64(width), dpi).to_fixed(1)} x {in_mm(F64(height), dpi).to_fixed(1)} mm"
   worst = poured.letters.max_by(letter => letter.distortion) else panic("a title has letters")
@@ -19,7 +19,7 @@ pub fn describe(text: Title, poured: Poured, dpi: Dpi) -> Text {
       + "Worst letter: {worst.character} on line {worst.line + 1}, "
       + "with a distortion of {worst.distortion.to_fixed(2)}\n"
       + "Bands: {poured.bands_tried} tried, {poured.bands_crossed} rejected as their guides cross\n",
-    line_table(text, poured),
+    line_table(poured),
     "Thinnest strokes:\n" + stroke_table(poured, dpi),
   ]
 
@@ -28,7 +28,7 @@ pub fn describe(text: Title, poured: Poured, dpi: Dpi) -> Text {
 
 fn in_mm(pixels: F64, dpi: Dpi) -> F64 { pixels / page.pixels_per_mm(dpi) }
 
-fn line_table(text: Title, poured: Poured) -> Text {
+fn line_table(poured: Poured) -> Text {
   var rows: List<List<Text>> = [["line", "distortion", "words"]]
   for number, line in poured.layout.lines {
     var worst = 0.0
@@ -36,7 +36,7 @@ fn line_table(text: Title, poured: Poured) -> Text {
       if letter.line == number { worst = max(worst, letter.distortion) }
     }
 
-    words = title.spell(text.letters_in(line.first_piece, line.end_piece))
+    words = title.spell(poured.text.letters_in(line.first_piece, line.end_piece))
     rows.push(["{number + 1}", worst.to_fixed(2), words])
   }
 
