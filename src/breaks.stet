@@ -15,8 +15,8 @@ pub data Plan { choices: List<Choice>, worst: F64 }
 
 // `cuts` counts the breaks inside words, and `total` adds up the distortion of each line, once for
 // each of its slices. The last line starts with `first_piece`, and the one before it is under the
-// divider `above`.
-data Route { worst: F64, cuts: Size, total: F64, first_piece: Size, above: Size }
+// divider `above`. Two of these are narrow because the search is slower with a larger Route.
+data Route { worst: F64, total: F64, first_piece: Size, above: u32, cuts: u32 }
 
 fn Route.beats(self, rival: Route?) -> Bool {
   other = rival else return true
@@ -241,7 +241,7 @@ fn best_before<J: Judge>(
     route = earlier[above][count] else continue
     if not route.beats(best) { continue }
     if upper > 0 and lower is some(next) and not judge.reads_on(above, upper, next) { continue }
-    best = Route { ..route, above }
+    best = Route { ..route, above: u32(above) }
   }
 
   best
@@ -275,7 +275,7 @@ fn offer<J: Judge>(edit best: Route?, before: Route, choice: Choice, ceiling: F6
 
   route = Route {
     worst: max(before.worst, line),
-    cuts: before.cuts + Int(judge.cuts_word(choice.first_piece)),
+    cuts: before.cuts + u32(judge.cuts_word(choice.first_piece)),
     total: before.total + line * F64(choice.lower - choice.upper),
     first_piece: choice.first_piece,
     above: before.above,
