@@ -67,6 +67,10 @@ data Failure { trouble: Trouble, message: Text }
 
 fn bad_input(message: Str) -> Failure { Failure { trouble: :bad_input, message } }
 
+fn doesnt_fit(reason: Str) -> Failure {
+  Failure { trouble: :doesnt_fit, message: "the title doesn't fit: {reason}" }
+}
+
 fn check_output(output: Path, options: Options) {
   is_input = (io.is_same_file(output, options.font.path())
       or io.is_same_file(output, options.shape.path())) catch e {
@@ -118,34 +122,33 @@ fn pour(text: Title, silhouette: Mask, options: Options) -> Poured {
     options.margin * page.pixels_per_mm(options.dpi),
     split: options.split,
   ) catch e {
-    message = match e {
-      NoFit(fit) => "the title doesn't fit: {why_not(fit, text.forced_breaks())}"
-      Vanished(letter) =>
-        "the letter {letter.character} would leave no ink, so raise --width or --dpi"
+    fail match e {
+      NoFit(fit) => doesnt_fit(why_not(fit, text))
+      Vanished(letter) => Failure {
+        trouble: :doesnt_fit,
+        message: "the letter {letter.character} would leave no ink, so raise --width or --dpi",
+      }
     }
-
-    fail Failure { trouble: :doesnt_fit, message }
   }
 }
 
-fn why_not(fit: NoFit, forced_breaks: Int) -> Text {
+const unkept = "no layout keeps its forced breaks (|)"
+
+// A search would find this out too, but slowly.
+fn check_line_count(text: Title) {
+  lines = text.forced_breaks() + 1
+  if lines > pouring.most_lines {
+    fail doesnt_fit("{unkept}, as they make {lines} lines and the most is {pouring.most_lines}")
+  }
+}
+
+fn why_not(fit: NoFit, text: Title) -> Text {
   no_room = "the silhouette has no room inside the margin"
-  if forced_breaks == 0 {
-    return if fit.bands_crossed > 0 {
-      "every layout has a band whose guides cross"
-    } else {
-      no_room
-    }
+  if text.forced_breaks() > 0 {
+    return if fit.bands_tried > 0 { unkept } else { "{unkept}, as {no_room}" }
   }
 
-  unkept = "no layout keeps its forced breaks (|)"
-  if forced_breaks >= pouring.most_lines {
-    "{unkept}, as they make {forced_breaks + 1} lines and the most is {pouring.most_lines}"
-  } else if fit.bands_tried == 0 {
-    "{unkept}, as {no_room}"
-  } else {
-    unkept
-  }
+  if fit.bands_crossed > 0 { "every layout has a band whose guides cross" } else { no_room }
 }
 
 fn save(path: Path, picture: Mask, dpi: Dpi) {
@@ -171,6 +174,7 @@ fn run(options: Options) {
   if options.preview is some(preview) { check_output(preview.path(), options) }
   text = read_title(options)
   silhouette = read_silhouette(options)
+  check_line_count(text)
   poured = pour(text, silhouette, options)
 
   // The mask goes last, so that it's what's left if both options name one file.
