@@ -65,6 +65,13 @@ pub spec fn Layout.is_true(self, text: Title) -> Bool {
   }
 }
 
+pub spec fn Layout.breaks_as_allowed(self, text: Title) -> Bool {
+  every line in @lines {
+    text.can_be_line(line.first_piece, line.end_piece) returns _
+      and text.can_be_line(line.first_piece, line.end_piece)
+  }
+}
+
 pub spec fn Layout.reads_downward(self) -> Bool {
   every i in 1..@lines.size {
     @lines[i - 1].band.reads_before(@lines[i].band) returns _
@@ -76,7 +83,10 @@ pub data Search { best: Layout?, bands_tried: Int, bands_crossed: Int }
 
 pub fn search(text: Title, space: Room, slices: Size) -> Search {
   require not text.pieces.is_empty(), slices > 0
-  claim if result.best is some(best) { best.is_true(text) and best.reads_downward() }
+  claim if result.best is some(best) {
+    best.is_true(text) and best.breaks_as_allowed(text) and best.reads_downward()
+  }
+
   claim if space.area() > 0.0 {
     is_winner(result.best, text, piece_spans(text.pieces), fit_tables(text, space, slices))
   }
@@ -132,7 +142,10 @@ spec fn is_winner(found: Layout?, text: Title, spans: [List<Bounds>], tables: [B
 }
 
 fn best_of_all(text: Title, spans: [List<Bounds>], tables: [Bands]) -> Layout? {
-  claim if result is some(best) { best.is_true(text) and best.reads_downward() }
+  claim if result is some(best) {
+    best.is_true(text) and best.breaks_as_allowed(text) and best.reads_downward()
+  }
+
   claim is_winner(result, text, spans, tables)
 
   for rank, standard in Standard.all {
@@ -168,6 +181,7 @@ fn best_under(
 ) -> Layout? {
   claim if result is some(best) {
     best.is_true(text)
+      and best.breaks_as_allowed(text)
       and best.reads_downward()
       and best.worst <= ceiling
       and can_meet(standard, best.worst, text, spans, tables)
@@ -281,6 +295,7 @@ fn Trial.best_layout(self, ceiling: F64) -> Layout? {
   require 0.0 <= ceiling < F64.infinity()
   claim if result is some(layout) {
     layout.is_true(@text)
+      and layout.breaks_as_allowed(@text)
       and layout.reads_downward()
       and layout.worst <= ceiling
       and @has_layout(layout.worst)

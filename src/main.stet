@@ -12,7 +12,7 @@ import ./page
 import ./png { Dpi }
 import ./pouring { NoFit, Poured }
 import ./report
-import ./splits { Least }
+import ./splits { Least, Splits }
 import ./svg
 import ./title { BadTitle, Title }
 
@@ -103,7 +103,7 @@ fn read_silhouette(options: Options) -> Mask {
 }
 
 fn pour(text: Title, silhouette: Mask, options: Options) -> Poured {
-  proved require text.has_each_letter()
+  proved require text.has_each_letter() and text.has_each_break(Splits())
   claim if succeeds {
     identical(
       result,

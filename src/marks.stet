@@ -62,7 +62,10 @@ pub fn parse(typed: [Char]) -> List<Symbol> {
   claim if succeeds { result.map(symbol => symbol.character) == drawn(typed) }
 
   var symbols = List<Symbol>(), place = Place {}, is_escaped = false, follows_mark = false
-  for c in typed {
+  for i, c in typed {
+    invariant symbols.map(symbol => symbol.character) == drawn(typed[..i])
+    invariant is_escaped == ends_in_escape(typed[..i])
+
     if is_escaped {
       if c is not '^' | '|' | '_' | '\\' | '-' { fail BadMark.backslash }
     } else if c == '\\' {

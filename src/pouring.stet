@@ -4,7 +4,7 @@ import ./inking
 import ./layout { Layout, Search }
 import ./mask { Mask }
 import ./room { Room }
-import ./splits { Least }
+import ./splits { Least, Splits }
 import ./title { Title }
 
 // Each line takes at least one slice.
@@ -40,7 +40,7 @@ pub fn pour(
   effort: Effort = Effort {},
   split: Least? = none,
 ) -> Poured {
-  proved require text.has_each_letter()
+  proved require text.has_each_letter() and text.has_each_break(Splits())
 
   // Every letter of the title is in the mask once, on its piece's line, and inside the silhouette.
   claim if succeeds {
@@ -52,6 +52,14 @@ pub fn pour(
       and result.layout.reads_downward()
       and inking.shows(result.ink, result.letters)
       and inking.is_inside(result.ink, silhouette)
+  }
+
+  // Lines break at every forced break, and otherwise only where the title or a split allows.
+  claim if succeeds {
+    identical(result.text.letters, text.letters)
+      and (keeps_rules(result.layout, result.text, Splits())
+        or (split is some(least)
+          and keeps_rules(result.layout, result.text, splits.find(text.letters, least))))
   }
 
   // What's drawn is the search's winner, and no letter is more distorted than its score.
@@ -69,6 +77,11 @@ pub fn pour(
   Attempt { text: divided, search } = best_attempt(text, split, space, effort)
   best = search.best
     else fail NoFit { bands_tried: search.bands_tried, bands_crossed: search.bands_crossed }
+  proof follows_rules(best, divided, Splits())
+  if split is some(least) {
+    proof follows_rules(best, divided, splits.find(text.letters, least))
+  }
+
   letters = bending.bend(divided, best, space.to_pixels)
   Poured {
     text: divided,
@@ -77,6 +90,37 @@ pub fn pour(
     letters,
     bands_tried: search.bands_tried,
     bands_crossed: search.bands_crossed,
+  }
+}
+
+spec fn keeps_rules(chosen: Layout, text: Title, extra: Splits) -> Bool {
+  every line in chosen.lines {
+    line.first_piece < line.end_piece <= text.pieces.size
+      and title.is_line(
+        text.letters,
+        extra,
+        text.pieces[line.first_piece].first,
+        text.pieces[line.end_piece - 1].end,
+      )
+  }
+}
+
+proof fn follows_rules(chosen: Layout, text: Title, extra: Splits) {
+  require text.has_each_letter() and chosen.has_each_piece(text.pieces.size)
+  require chosen.breaks_as_allowed(text)
+  claim if text.has_each_break(extra) { keeps_rules(chosen, text, extra) }
+
+  if text.has_each_break(extra) {
+    prove every line in chosen.lines {
+      title.is_line(
+        text.letters,
+        extra,
+        text.pieces[line.first_piece].first,
+        text.pieces[line.end_piece - 1].end,
+      )
+    } by {
+      title.offers_each_line(text, extra, line.first_piece, line.end_piece)
+    }
   }
 }
 
@@ -91,6 +135,16 @@ fn Attempt.worst(self) -> F64 { @search.best?.worst else F64.infinity() }
 
 // Splitting words is a last resort, and has to lessen the distortion.
 fn best_attempt(text: Title, split: Least?, space: Room, effort: Effort) -> Attempt {
+  spec first = Attempt(text, space, effort)
+  claim if split is some(least) and not (first.worst() <= 5.0) {
+    (identical(result, first)
+        or (identical(result, Attempt(text.with_splits(least), space, effort))
+          and result.worst() < first.worst()))
+      and not (Attempt(text.with_splits(least), space, effort).worst() < result.worst())
+  } else {
+    identical(result, first)
+  }
+
   whole = Attempt(text, space, effort)
   least = split else return whole
   if whole.worst() <= bearable { return whole }

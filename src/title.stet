@@ -19,10 +19,12 @@ pub data Title { letters: List<Letter>, pieces: List<Piece> }
 pub fn Title.new(take letters: List<Letter>, extra: Splits = Splits()) -> Title {
   require not letters.is_empty()
   claim identical(result.letters, old letters) and result.has_each_letter()
+  claim result.has_each_break(extra)
 
   var pieces = List<Piece>()
   for i, letter in letters {
     invariant divide(pieces, i)
+    invariant every piece in pieces { piece.is_between_breaks(letters, extra) }
 
     if i == 0 or letter.place.rule.can_break or extra.has(i) {
       pieces.push(Piece {
@@ -43,11 +45,17 @@ pub fn Title.new(take letters: List<Letter>, extra: Splits = Splits()) -> Title 
 }
 
 pub fn Title.with_splits(self, least: Least) -> Title {
+  claim identical(result.letters, @letters) and result.has_each_letter()
+  claim result.has_each_break(splits.find(@letters, least))
+
   Title(@letters, splits.find(@letters, least))
 }
 
 // Returns the index of the next letter that has to start a line, or else the title's end.
 fn next_forced(letters: [Letter], first: Size) -> Size {
+  proved require first < letters.size
+  claim is_next_forced(letters, first, result)
+
   for i in first + 1..letters.size {
     if letters[i].place.rule is :forced { return i }
   }
@@ -75,6 +83,46 @@ spec fn divide(pieces: [Piece], letters: Int) -> Bool {
     and last.end == letters
     and (every piece in pieces { piece.first < piece.end <= letters })
     and every i in 1..pieces.size { pieces[i].first == pieces[i - 1].end }
+}
+
+// A piece starts at each place where a line can, and nowhere else.
+pub spec fn Title.has_each_break(self, extra: Splits) -> Bool {
+  every piece in @pieces { piece.is_between_breaks(@letters, extra) }
+}
+
+spec fn Piece.is_between_breaks(self, letters: [Letter], extra: Splits) -> Bool {
+  can_start_line(letters, extra, @first)
+    and (every i in @first + 1..@end { not can_start_line(letters, extra, i) })
+    and @least_end == (extra.get(@first) else @first + 1)
+    and is_next_forced(letters, @first, @most_end)
+}
+
+spec fn can_start_line(letters: [Letter], extra: Splits, at: Int) -> Bool {
+  0 <= at < letters.size
+    and (at == 0 or letters[at].place.rule is :after_hyphen | :optional | :forced or extra.has(at))
+}
+
+spec fn is_next_forced(letters: [Letter], first: Int, next: Int) -> Bool {
+  0 <= first < next <= letters.size
+    and (next == letters.size or letters[next].place.rule is :forced)
+    and every i in first + 1..next { letters[i].place.rule is not :forced }
+}
+
+// The letters `first..end` start where a line can, have no forced break inside, and aren't too few
+// to follow a split.
+pub spec fn is_line(letters: [Letter], extra: Splits, first: Int, end: Int) -> Bool {
+  can_start_line(letters, extra, first)
+    and first < end <= letters.size
+    and (every i in first + 1..end { letters[i].place.rule is not :forced })
+    and end >= (extra.get(first) else first)
+}
+
+// The search is offered every line that the rules allow, and no other.
+pub proof fn offers_each_line(text: Title, extra: Splits, first_piece: Size, end_piece: Size) {
+  require text.has_each_letter() and text.has_each_break(extra)
+  require first_piece < end_piece <= text.pieces.size
+  claim text.can_be_line(first_piece, end_piece)
+    == is_line(text.letters, extra, text.pieces[first_piece].first, text.pieces[end_piece - 1].end)
 }
 
 pub spec fn Title.is_letter_in(self, index: Int, first_piece: Int, end_piece: Int) -> Bool {
@@ -118,7 +166,7 @@ pub fn set(text: Str, source: Font) -> Title {
     result.letters.map(letter => letter.character) == marks.drawn(unicode.nfc(text).char_list())
   }
 
-  claim if succeeds { result.has_each_letter() }
+  claim if succeeds { result.has_each_letter() and result.has_each_break(Splits()) }
 
   symbols = marks.parse(unicode.nfc(text).char_list())
   if symbols.is_empty() { fail BadTitle.empty }
