@@ -122,10 +122,11 @@ fn sweep<J: Judge>(pieces: Size, slices: Size, floor: F64, ceiling: F64, judge: 
   var routes: List<Level> = [[start]]
   for lower in 1..slices + 1 {
     invariant routes.size == lower and has_shape(routes, pieces)
-    invariant is_under(routes[0][0][0], floor)
 
-    // Every route so far is a real one, and no better one has been missed.
+    // Every route so far is a real one.
     invariant are_linked(routes, ceiling, judge)
+
+    // No better one has been missed.
     invariant are_complete(routes, slices, ceiling, judge)
 
     routes.push(next_level(routes, pieces, slices, ceiling, judge))

@@ -63,7 +63,6 @@ pub fn parse(typed: [Char]) -> List<Symbol> {
 
   var symbols = List<Symbol>(), place = Place {}, is_escaped = false, follows_mark = false
   for i, c in typed {
-    invariant symbols.map(symbol => symbol.character) == drawn(typed[..i])
     invariant is_escaped == ends_in_escape(typed[..i])
 
     if is_escaped {

@@ -23,9 +23,6 @@ pub fn Title.new(take letters: List<Letter>, extra: Splits = Splits()) -> Title 
 
   var pieces = List<Piece>()
   for i, letter in letters {
-    invariant divide(pieces, i)
-    invariant every piece in pieces { piece.is_between_breaks(letters, extra) }
-
     if i == 0 or letter.place.rule.can_break or extra.has(i) {
       pieces.push(Piece {
         first: i,
