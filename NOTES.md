@@ -60,7 +60,7 @@
 - A title with any place to break is tried in the same bands, and by the same standards, as one of
   several words. The gap between lines and each line's share come from the whole title on one line.
 - `--split` also searches again if there was no layout at all without it. The report counts the bands
-  of the search that gave the winner.
+  of the search that gave the winner. An N that's too large for a 64-bit integer is refused.
 - Pairs are kerned, but there are no ligatures. An accent that has no composed form is drawn where
   the font puts it by default. A character that the font lacks is refused.
 - A line's ink fills its band from top to bottom, so a line of capitals leaves no room for descenders.

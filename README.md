@@ -39,7 +39,49 @@ That prints:
 | `--width` | The printed width of the page, 150 mm by default |
 | `--dpi` | The resolution, 300 by default |
 | `--margin` | Space to leave inside the silhouette, 1 mm by default |
+| `--split` | As a last resort, split words into pieces of this many letters or more |
 
+## Where lines break
+A line may break at a space, or after a hyphen (- or U+2010), an en dash or an em dash that has a
+letter or digit on both sides, as in MOBY-DICK. Marks in the title say more:
+
+| Mark | |
+|-|-|
+| `^`, or a soft hyphen | A line may break here |
+| <code>&#124;</code> | A line must break here |
+| `_` | A space where a line mustn't break |
+
+`\^`, `\|`, `\_` and `\\` draw that character, and `\-` draws a hyphen that offers no break. Any other
+backslash is refused, and so is a mark just before a combining accent.
+
+Put the title in single quotes, since a shell has its own uses for `|`, `\`, `&` and sometimes `^`.
+If it has an apostrophe, write that as `'\''`.
+
+    pour() { out/pour "$@" -f examples/sample.ttf -s examples/pear.svg -o out/mask.png; }
+
+    pour 'FRAN^KEN^STEIN | Mary Shelley'   # FRAN / KEN / STEIN / Mary / Shelley
+    pour 'PRIDE &_PREJU^DICE'              # PRIDE / & PREJU / DICE
+    pour 'CATCH\-22'                       # CATCH-22
+    pour FRANKENSTEIN --split 3            # FRA / NKE / NST / EIN
+
+Marks aren't drawn or shown in the report, and a break adds no hyphen. `^` and `|` take no room, so
+pieces that share a line are spaced and kerned like the whole word. Marks and spaces in a row are one
+place, with one space at most. There `|` outranks `_`, which outranks the rest. At either end of the
+title they're ignored.
+
+**A title can have 48 lines at most,** and a silhouette may have room for fewer. If no layout keeps
+the forced breaks, the title doesn't fit.
+
+`--split N` also lets a run of alphabetic letters break anywhere, so long as each of its pieces has
+N letters or more. An accent stays with its letter, and isn't counted. A word with `^`, a soft hyphen
+or `|` inside it isn't split further. If the winner without `--split` has a distortion of 5 or less,
+it stands. Otherwise there's a second search with these breaks, whose winner is kept if it's less
+distorted.
+
+To keep a layout that you like, add a `|` at each of its breaks and leave out `--split`. Leave any
+spaces in, and the mask will be the same.
+
+## The report
 A letter's *distortion* is the most that it's stretched, anywhere and in any direction, divided by
 the least. One that's only resized scores 1, and those at the ends of a curved line often score 3.
 
@@ -55,21 +97,31 @@ can be reported as a stroke of almost no width.
 Each letter is measured by itself, even where it overlaps another. So a thin tail that's buried in
 the next letter gets a row, and the join between two letters doesn't.
 
+## Gaps in the silhouette
 A gap with silhouette on both sides is closed if it's less than 0.05 mm across in print, whether
 it's between two shapes or within one. It's then part of the silhouette: ink may cross it, it has no
 margin, and the preview doesn't show it. A gap of 0.1 mm or more stays open. One in between may go
 either way, and so may the very tip of a notch. Nothing else is added.
 
+## Exit codes and speed
 It exits with 1 if the title doesn't fit, 2 for bad input, and 3 if it can't write its output.
 
 On four cores, that title takes about 0.1 s at 600 dpi, and 0.5 s at 2,400. A title of 250 words
-takes about 2 s, and one of 500 about 13 s.
+takes about 2 s, and one of 500 about 13 s. Each piece of a word counts as a word, so 500 letters
+take about 17 s with `--split 1`. It's also slow to force a line that's under about 1/200 of the
+title: a lone I after 40 words takes 5 s, and after 100 words 40 s.
 
 ## How sure it is
 **Proved,** for runs that finish. Apart from the last, these don't rule out a crash.
-- The letters that are set and bent are the title's visible characters, each once and in order. The
-  lines use each word once and in order, and each letter is bent into its word's line. That a letter
-  has the right outline, and lands to the right of the one before it, is only tested.
+- The letters that are set and bent are the title's visible characters, apart from its marks and
+  the backslashes that escape, each once and in order. The lines use each piece of the title once and
+  in order, and each letter is bent into its piece's line. That a letter has the right outline, and
+  lands to the right of the one before it, is only tested.
+- Lines break at every forced break that was found, and otherwise only at a break or a split that was
+  found. The search is offered every line that those allow. Finding them in the title, and how near
+  two splits can be, is only tested, against a separate statement of the rules.
+- The second search of `--split` wins just when the first had no winner or one worse than 5, and the
+  second's is less distorted.
 - Each line's band passes the test for coming after the one before it: that it's under it, or lower
   than its nearest end. That this puts the ink in reading order is only tested, in random silhouettes.
 - The mask has the ink of every bent letter, and no other ink. Filling one letter is only tested.
@@ -94,6 +146,8 @@ takes about 2 s, and one of 500 about 13 s.
 - Every letter leaves some ink.
 
 **Only tested**
+- That adding a `|` at each of a winner's breaks gives the same mask, in random silhouettes.
+- That marks take no room and keep the kerning, and that bad ones are refused.
 - Odd silhouettes still take a title, and the margin is kept.
 - That an SVG's hidden shapes are left out, or the file refused, in each of ten ways to write a style.
 - That shapes which share a curve leave no seam.

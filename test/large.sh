@@ -1,11 +1,17 @@
 #!/bin/sh
-# Pours a very long title and one with the most lines, and makes the widest mask that's allowed.
+# Pours a very long title, a very long word and a title with the most lines, and makes the
+# widest mask that's allowed.
 set -eu
 examples=$(dirname "$0")/../examples
 
 title=$(for _ in $(seq 20); do printf 'It was the best of times, it was the worst. '; done)
 "$PROGRAM" "$title" -f "$examples/sample.ttf" -s "$examples/pear.svg" -o long.png --dpi 1200 > report
 poured=$(sed -n '/^line /,/^$/p' report | sed '1d; $d; s/^ *[0-9]* *[0-9.]* *//' | tr '\n' ' ')
+[ "$poured" = "$title" ]
+
+title=$(for _ in $(seq 15); do printf FRANKENSTEIN; done)
+"$PROGRAM" "$title" -f "$examples/sample.ttf" -s "$examples/pear.svg" -o word.png --split 1 > report
+poured=$(sed -n '/^line /,/^$/p' report | sed '1d; $d; s/^ *[0-9]* *[0-9.]* *//' | tr -d '\n')
 [ "$poured" = "$title" ]
 
 title=$(for _ in $(seq 48); do printf 'A|'; done)

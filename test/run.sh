@@ -47,6 +47,12 @@ for x in 50 50.01; do
 done
 diff lines_50 lines_50.01
 
+# A long word is split, and forcing the same breaks gives the same mask.
+expect_exit 0 "$PROGRAM" FRANKENSTEIN --split 3 -f "$examples/sample.ttf" -s "$examples/pear.svg" -o split.png
+expect_text out 'with a distortion of 3.66'
+expect_exit 0 "$PROGRAM" 'FRA|NKE|NST|EIN' -f "$examples/sample.ttf" -s "$examples/pear.svg" -o forced.png
+cmp split.png forced.png
+
 expect_exit 2 "$PROGRAM" A PEAR -f "$examples/sample.ttf" -s missing.svg -o pear.png
 expect_text err 'no such file or folder'
 
