@@ -1,9 +1,10 @@
 # Notes
 
 ## Open questions
-- **Does a soft hyphen keep `--split` out of its word, as `^` does?** I took it that it does, since
-  both say where the word may break. The alternative is that only `^` and `|` do, which may suit text
-  that's pasted with soft hyphens in it.
+- **What should happen when `--tracking` is so tight that a letter would come before the one that it
+  follows?** An I that's 0.37 em wide, less 0.5 em, sends the next letter backward, which rule 1
+  forbids. I keep such a pair off one line: the line breaks between them if it may, and otherwise the
+  title doesn't fit. The alternative is to tighten just that pair by less than was asked.
 
 ## Rules that must always hold
 1. Every letter of my title appears once, in reading order. Lines break at every `|`, and otherwise
@@ -20,6 +21,8 @@
 9. A gap of less than 0.05 mm is closed. Where there's no gap or notch to close, the silhouette is
    exactly as drawn.
 10. Adding a `|` at each of a winner's breaks, and leaving out `--split`, gives the same mask.
+11. The distortions and strokes in the report are those of the letters as they're tracked in the mask.
+12. A `--tracking` of 0 gives the same mask and report as leaving it out.
 
 ## Other rules
 - Glyph outlines come from a TrueType font, the silhouette from an SVG file, and the mask is a PNG.
@@ -52,17 +55,24 @@
   that a space or a `^` beside it offers.
 - A word runs from one space to the next, whether that's a plain one, a no-break space or `_`. So
   MOBY-DICK is one word, and a mark that's beside a space isn't inside a word.
+- A soft hyphen keeps `--split` out of its word, as `^` does.
 - For hyphens and `--split`, letters and digits are Unicode's, in any script, and an accent is any
   visible combining character. An accent, an invisible character, `^` or `|` doesn't part a hyphen from
   the letter beside it.
 - A mark before an accent is refused even at the start of the title, or with only invisible characters
   in between.
 - A title with any place to break is tried in the same bands, and by the same standards, as one of
-  several words. The gap between lines and each line's share come from the whole title on one line.
+  several words. The gap between lines and each line's share come from the whole title on one line,
+  as it's tracked.
 - `--split` also searches again if there was no layout at all without it. The report counts the bands
   of the search that gave the winner. An N that's too large for a 64-bit integer is refused.
 - Pairs are kerned, but there are no ligatures. An accent that has no composed form is drawn where
   the font puts it by default. A character that the font lacks is refused.
+- Tracking isn't rounded to the font's units. Spaces in a row are tracked as one, and an accent with no
+  letter, at the start of the title or after a space, is tracked as a letter.
+- Tracking puts a letter out of order if it takes the letter's origin back to that of the one before
+  it, or the middle of its ink back to that one's middle, or further. A letter's accents aren't
+  counted, and nor is an order that the font's own spacing lacks.
 - A line's ink fills its band from top to bottom, so a line of capitals leaves no room for descenders.
 - Distortion is measured over a letter's width and its line's whole height, at 49 or more places
   along the line. So a small letter can score a little worse than its own ink would.
