@@ -7,6 +7,9 @@ import ./glyph
 import ./marks { Place, Symbol }
 import ./splits { Least, Splits }
 
+// Thousandths of an em to add after each letter and each space.
+pub type Tracking = Int where -500 <= it <= 1000
+
 // `place` is the one before it.
 pub data Letter { character: Char, place: Place, outline: List<Curve>, bounds: Bounds }
 
@@ -158,7 +161,7 @@ pub BadTitle is Shown {
 
 fn describe(c: Char) -> Text { "{c} (U+{Int(c).hex(4).upper_ascii()})" }
 
-pub fn set(text: Str, source: Font) -> Title {
+pub fn set(text: Str, source: Font, tracking: Tracking = 0) -> Title {
   claim if succeeds {
     result.letters.map(letter => letter.character) == marks.drawn(unicode.nfc(text).char_list())
   }
@@ -167,7 +170,7 @@ pub fn set(text: Str, source: Font) -> Title {
 
   symbols = marks.parse(unicode.nfc(text).char_list())
   if symbols.is_empty() { fail BadTitle.empty }
-  Title(typeset(symbols, source))
+  Title(typeset(symbols, source, tracking))
 }
 
 // Whether its script runs from right to left, or reorders its letters as Devanagari does. One glyph
@@ -177,12 +180,13 @@ fn needs_shaping(c: Char) -> Bool {
     | 0xaae0..=0xaaff | 0xfb1d..=0xfdff | 0xfe70..=0xfefe | 0x10800..=0x11fff | 0x1e800..=0x1efff
 }
 
-fn typeset(symbols: [Symbol], source: Font) -> List<Letter> {
+fn typeset(symbols: [Symbol], source: Font, tracking: Tracking) -> List<Letter> {
   claim if succeeds {
     result.map(letter => letter.character) == symbols.map(symbol => symbol.character)
   }
 
   space = space_width(source)
+  track = F64(tracking * source.units_per_em) / 1000.0
   var letters = List<Letter>(), x = 0.0, previous: GlyphId? = none
   for symbol in symbols {
     c = symbol.character
@@ -193,6 +197,8 @@ fn typeset(symbols: [Symbol], source: Font) -> List<Letter> {
     } else if previous is some(left) {
       x += source.kerning.between(left, id)
     }
+
+    if previous is not none { x += track * F64(times_tracked(symbol)) }
 
     shift = Transform { origin: point(x, 0.0) }
     outline = glyph.outline(source, id).map(curve => curve.transformed(shift))
@@ -205,6 +211,12 @@ fn typeset(symbols: [Symbol], source: Font) -> List<Letter> {
   }
 
   letters
+}
+
+// How often the tracking comes between a symbol and the one before it. A letter's own comes after
+// its accents.
+fn times_tracked(symbol: Symbol) -> Int {
+  if symbol.place.is_spaced { 2 } else if marks.is_accent(symbol.character) { 0 } else { 1 }
 }
 
 fn space_width(source: Font) -> F64 {

@@ -2,7 +2,16 @@ import random
 import ./helpers { sample_font }
 import ./tiny_font
 
-fn sample(text: Str) -> Title { set(text, font.parse(sample_font)) }
+fn sample(text: Str, tracking: Tracking = 0) -> Title {
+  set(text, font.parse(sample_font), tracking)
+}
+
+fn triangles(text: Str, tracking: Tracking) -> Title {
+  file = tiny_font.triangles()
+  set(text, font.parse(file), tracking)
+}
+
+fn lefts_of(text: Title) -> List<F64> { text.letters.map(letter => letter.bounds.low.x) }
 
 test "letters advance by their widths, and any run of spaces is one space" {
   lefts = sample(" II \t\n I ").letters.map(letter => letter.bounds.low.x - 713.0)
@@ -62,6 +71,34 @@ test "^ and | take no room and keep the kerning, and _ is one space" {
   expect outlines(each("A_V", "A | V", "A _^_ V")) == outlines("A V")
 }
 
+test "tracking comes on top of the kerning, and isn't rounded" {
+  expect lefts_of(sample("AV", 125))[1] == 1585.0 - 139.0 + 256.0 + 10.0
+  expect lefts_of(sample("AV", -125))[1] == 1585.0 - 139.0 - 256.0 + 10.0
+  expect (lefts_of(sample("AV", 1))[1] - (1585.0 - 139.0 + 2.048 + 10.0)).abs() < 1e-9
+}
+
+// The triangles advance by 64 and a space by 30, and a tracking of 250 is 30 more.
+test "any kind of space is tracked too, and several count as one" {
+  space = each(" ", "\u{a0}", "_", " \t ", " | ", "_^_")
+  expect lefts_of(triangles("A{space}V", 250)) == [0.0, 64.0 + 30.0 + 30.0 + 30.0]
+}
+
+test "marks and invisible characters add no tracking" {
+  mark = each("", "^", "|", "\u{ad}", "\u{200b}", "\u{fe0f}")
+  expect lefts_of(triangles("{mark}A{mark}V{mark}", 250)) == [0.0, 94.0]
+}
+
+test "hyphens, digits and punctuation are tracked as letters" {
+  expect lefts_of(triangles(`A-7\|A`, 250)) == [0.0, 94.0 + 5.0, 188.0, 282.0 + 10.0, 376.0]
+}
+
+test "accents stay on their letter, and are tracked with it as one" {
+  typed = each("V\u{301}\u{301}A", "V\u{200d}\u{301}\u{301}A")
+  (tracking, added) = each<(Tracking, F64)>((250, 30.0), (-500, -60.0))
+  plain = lefts_of(triangles(typed, 0))
+  expect lefts_of(triangles(typed, tracking)) == [plain[0], plain[1], plain[2], plain[3] + added]
+}
+
 test "marks alone aren't a title" { expect sample("^ _|") fails BadTitle.empty }
 
 test "a | at either end forces nothing" {
@@ -87,6 +124,10 @@ fn any_typed(edit rng: random.Rng) -> Typed {
   }
 
   typed
+}
+
+fn Typed.text(self) -> Text {
+  List.filled_by(@gaps.size, i => @gaps[i] + @characters[i]).join("")
 }
 
 fn Typed.gap_has(self, at: Int, any_of: Str) -> Bool {
@@ -164,20 +205,43 @@ fn can_break_at(text: Title, breaks: [Int]) -> Bool {
 
 test "a title can break at just those sets of places that the rules allow" (seed: u16) {
   var rng = random.new(seed)
-  file = tiny_font.triangles()
   for _ in 0..10 {
     typed = any_typed(edit rng)
     count = typed.gaps.size
-    whole = set(
-      List.filled_by(count, i => typed.gaps[i] + typed.characters[i]).join(""),
-      font.parse(file),
-    )
+    whole = triangles(typed.text(), 0)
     least = 1 + rng.below(3)
     split = whole.with_splits(least)
     for bits in 0..1 << (count - 1) {
       breaks = List.filled_by(count - 1, i => i + 1).filter(at => (bits >> (at - 1)) % 2 == 1)
       expect can_break_at(whole, breaks) == typed.allows(breaks, none)
       expect can_break_at(split, breaks) == typed.allows(breaks, least)
+    }
+  }
+}
+
+// How often the tracking has been added before a character, from the README and not from the code.
+fn Typed.tracked_before(self, at: Int) -> Int {
+  var count = 0
+  for i in 1..=at {
+    if @characters[i] != accent { count += 1 }
+    if @starts_word(i) { count += 1 }
+  }
+
+  count
+}
+
+test "tracking moves each outline by the letters and spaces before it, and no more" (
+  seed: u16,
+  tracking: Tracking,
+) {
+  var rng = random.new(seed)
+  typed = any_typed(edit rng)
+  (plain, tracked) = (triangles(typed.text(), 0), triangles(typed.text(), tracking))
+  expect tracked.letters.map(letter => letter.place) == plain.letters.map(letter => letter.place)
+  for i, letter in tracked.letters {
+    moved = point(F64(typed.tracked_before(i) * tracking) * 0.12, 0.0)
+    for k, curve in plain.letters[i].outline {
+      expect (letter.outline[k].at(0.3) - curve.at(0.3) - moved).length() < 1e-9
     }
   }
 }
