@@ -7,7 +7,7 @@ import ./mask { Mask }
 import ./page
 import ./room { Room }
 import ./svg
-import ./title { Title }
+import ./title { Title, Tracking }
 
 pub fn distance_to(edge: Edge, p: Point) -> F64 {
   along = edge.end - edge.start
@@ -70,4 +70,6 @@ pub fn room_in(figures: Str) -> Room { Room.inside(silhouette_of(figures), 0.0, 
 pub const disk = "<circle cx='50' cy='50' r='50'/>"
 pub const square = "<rect width='100' height='100'/>"
 
-pub fn title_of(text: Str) -> Title { title.set(text, font.parse(sample_font)) }
+pub fn title_of(text: Str, tracking: Tracking = 0) -> Title {
+  title.set(text, font.parse(sample_font), tracking)
+}

@@ -65,7 +65,7 @@ fn least_worst(
   var least = F64.infinity()
   for end_piece in first_piece + 1..=text.pieces.size {
     letters = text.letters_in(first_piece, end_piece)
-    if letters[1..].any(letter => letter.place.rule is :forced) { break }
+    if letters[1..].any(letter => letter.place.rule is :forced or letter.is_pulled_back) { break }
 
     line = geometry.bounds_of(letters.flat_map(letter => letter.outline))
     for lower in upper + 1..=bands.slices() {
@@ -111,6 +111,12 @@ test "the winner is as good as the best of a full list of the layouts tried" {
   tables = bend_amounts.map(top => fit_bands(space, Bend { top, bottom: 0.5 }, 6, 0.5))
   found = best_of_all(text, piece_spans(text.pieces), tables) else panic("it fits")
   expect_winner(found, text, tables)
+}
+
+test "the winner for a tracked title is as good as the best of a full list" {
+  text = title_of("THE OLD I AM HERE", each<title.Tracking>(-400, -150, 1000))
+  space = room_in(each(disk, square))
+  expect_winner(search(text, space, 6).best else panic("it fits"), text, fit_tables(text, space, 6))
 }
 
 fn expect_winner_in_odd_room(seed: u16) {

@@ -3,6 +3,7 @@ import ./geometry { Bounds, Point, Transform, point }
 import ./helpers { distance_to, odd_silhouette, silhouette_of, title_of }
 import ./inking { Vanished }
 import ./strokes
+import ./title { Tracking }
 
 type Seed = u16
 
@@ -205,4 +206,41 @@ test "splitting changes nothing, unless it improves on a distortion of more than
   } else {
     expect split.ink.pixels == whole.ink.pixels and split.bands_tried == whole.bands_tried
   }
+}
+
+// Half of them are tight enough to pull some letters back.
+fn any_tracking(edit rng: random.Rng) -> Tracking {
+  if rng.below(2) == 0 { rng.below(1501) - 500 } else { rng.below(250) - 500 }
+}
+
+test "however it's tracked, each line's letters run to the right, and its ink spans its band" (
+  seed: Seed,
+) {
+  var rng = random.new(seed), typed = "H"
+  for _ in 0..2 + rng.below(6) {
+    if rng.below(2) == 0 { typed.push(" ^_"[rng.below(3)]) }
+    typed.push("HWTIij."[rng.below(7)])
+  }
+
+  text = title_of(typed, any_tracking(edit rng))
+  poured = pour(text, odd_silhouette(seed), 0.0, coarse, 1) catch _ { return }
+  for line in poured.layout.lines {
+    inks = poured.text.letters_in(line.first_piece, line.end_piece)
+      .map(letter => geometry.bounds_of(letter.outline))
+    for i in 1..inks.size {
+      expect inks[i].low.x + inks[i].high.x > inks[i - 1].low.x + inks[i - 1].high.x
+    }
+
+    expect inks.map(ink => ink.low.x).min() == line.bounds.low.x
+    expect inks.map(ink => ink.high.x).max() == line.bounds.high.x
+  }
+}
+
+test "adding a | at each of a tracked winner's breaks gives the same mask" (seed: Seed) {
+  var rng = random.new(seed)
+  (typed, silhouette, least) = any_job(seed)
+  tracking = any_tracking(edit rng)
+  first = pour(title_of(typed, tracking), silhouette, 0.0, coarse, least) catch _ { return }
+  again = pour(title_of(with_forced_breaks(typed, first), tracking), silhouette, 0.0, coarse)
+  expect again.ink.pixels == first.ink.pixels
 }

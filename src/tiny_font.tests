@@ -41,6 +41,7 @@ const units_per_em = 120
 pub fn narrow() -> List<u8> { file(narrow_letters, advance: 64) }
 pub fn blunt() -> List<u8> { file(blunt_letters, advance: 127) }
 pub fn triangles() -> List<u8> { file(triangle_letters, advance: 64) }
+pub fn half_em() -> List<u8> { file(triangle_letters, advance: units_per_em / 2) }
 
 fn file(letters: Letters, advance: Int) -> List<u8> {
   var cmap: List<Int> = [0, 1, 3, 10, 0, 12, 12, 0, 0, 0, 0, 0, 0, letters.size]

@@ -10,8 +10,17 @@ import ./splits { Least, Splits }
 // Thousandths of an em to add after each letter and each space.
 pub type Tracking = Int where -500 <= it <= 1000
 
-// `place` is the one before it.
-pub data Letter { character: Char, place: Place, outline: List<Curve>, bounds: Bounds }
+// `place` is the one before it. `is_pulled_back` says that tracking has taken it as far back as the
+// letter before it, so the two would be out of order on one line.
+pub data Letter {
+  character: Char,
+  place: Place,
+  is_pulled_back: Bool = false,
+  outline: List<Curve>,
+  bounds: Bounds,
+}
+
+pub fn Letter.must_start_line(self) -> Bool { @place.rule is :forced or @is_pulled_back }
 
 // The letters `first..end`, from one place where a line can break to the next. A line that starts
 // with them has to end between `least_end` and `most_end`.
@@ -57,7 +66,7 @@ fn next_forced(letters: [Letter], first: Size) -> Size {
   claim is_next_forced(letters, first, result)
 
   for i in first + 1..letters.size {
-    if letters[i].place.rule is :forced { return i }
+    if letters[i].must_start_line() { return i }
   }
 
   letters.size
@@ -104,16 +113,20 @@ spec fn can_start_line(letters: [Letter], extra: Splits, at: Int) -> Bool {
 
 spec fn is_next_forced(letters: [Letter], first: Int, next: Int) -> Bool {
   0 <= first < next <= letters.size
-    and (next == letters.size or letters[next].place.rule is :forced)
-    and every i in first + 1..next { letters[i].place.rule is not :forced }
+    and (next == letters.size or not can_follow(letters[next]))
+    and every i in first + 1..next { can_follow(letters[i]) }
 }
 
-// The letters `first..end` start where a line can, have no forced break inside, and aren't too few
-// to follow a split.
+spec fn can_follow(letter: Letter) -> Bool {
+  letter.place.rule is not :forced and not letter.is_pulled_back
+}
+
+// The letters `first..end` start where a line can, have no forced break or step backward inside,
+// and aren't too few to follow a split.
 pub spec fn is_line(letters: [Letter], extra: Splits, first: Int, end: Int) -> Bool {
   can_start_line(letters, extra, first)
     and first < end <= letters.size
-    and (every i in first + 1..end { letters[i].place.rule is not :forced })
+    and (every i in first + 1..end { can_follow(letters[i]) })
     and end >= (extra.get(first) else first)
 }
 
@@ -187,7 +200,7 @@ fn typeset(symbols: [Symbol], source: Font, tracking: Tracking) -> List<Letter> 
 
   space = space_width(source)
   track = F64(tracking * source.units_per_em) / 1000.0
-  var letters = List<Letter>(), x = 0.0, previous: GlyphId? = none
+  var letters = List<Letter>(), x = 0.0, previous: GlyphId? = none, last: Stand? = none
   for symbol in symbols {
     c = symbol.character
     if needs_shaping(c) { fail BadTitle.needs_shaping(c) }
@@ -198,14 +211,20 @@ fn typeset(symbols: [Symbol], source: Font, tracking: Tracking) -> List<Letter> 
       x += source.kerning.between(left, id)
     }
 
-    if previous is not none { x += track * F64(times_tracked(symbol)) }
+    times = times_tracked(symbol)
+    added = if letters.is_empty() { 0.0 } else { track * F64(times) }
+    x += added
 
     shift = Transform { origin: point(x, 0.0) }
     outline = glyph.outline(source, id).map(curve => curve.transformed(shift))
     bounds = geometry.bounds_of(outline)
     if not bounds.has_area() { fail BadTitle.missing(c) }
 
-    letters.push(Letter { character: c, place: symbol.place, outline, bounds })
+    stand = Stand { origin: x, middle: (bounds.low.x + bounds.high.x) / 2.0 }
+    is_pulled_back = last is some(before) and stand.is_pulled_back(before, added)
+    if times > 0 or last is none { last = stand }  // An accent goes with its letter.
+
+    letters.push(Letter { character: c, place: symbol.place, is_pulled_back, outline, bounds })
     x += F64(source.advance(id))
     previous = id
   }
@@ -217,6 +236,14 @@ fn typeset(symbols: [Symbol], source: Font, tracking: Tracking) -> List<Letter> 
 // its accents.
 fn times_tracked(symbol: Symbol) -> Int {
   if symbol.place.is_spaced { 2 } else if marks.is_accent(symbol.character) { 0 } else { 1 }
+}
+
+// Where a letter is along the baseline: its origin, and the middle of its ink.
+data Stand { origin: F64, middle: F64 }
+
+// Whether it would be ahead of the letter before it but for the tracking that was added.
+fn Stand.is_pulled_back(self, before: Stand, added: F64) -> Bool {
+  [@origin - before.origin, @middle - before.middle].any(lead => added < lead <= 0.0)
 }
 
 fn space_width(source: Font) -> F64 {

@@ -99,6 +99,45 @@ test "accents stay on their letter, and are tracked with it as one" {
   expect lefts_of(triangles(typed, tracking)) == [plain[0], plain[1], plain[2], plain[3] + added]
 }
 
+fn pulled_back(text: Title) -> List<Bool> { text.letters.map(letter => letter.is_pulled_back) }
+
+// An I advances by 762, which is 372.07 thousandths of the em.
+test "a letter is pulled back once its origin reaches that of the one before" {
+  typed = each("II", "IW")
+  expect pulled_back(sample(typed, -372)) == [false, false]
+  expect pulled_back(sample(typed, -373)) == [false, true]
+}
+
+test "a narrow letter is pulled back once its middle reaches that of the one before" {
+  expect pulled_back(sample("ij", -250)) == [false, false]
+  expect pulled_back(sample("ij", -300)) == [false, true]
+}
+
+test "a letter that lands just on the one before is pulled back" {
+  file = tiny_font.half_em()
+  expect pulled_back(set("AA", font.parse(file), -499)) == [false, false]
+  expect pulled_back(set("AA", font.parse(file), -500)) == [false, true]
+}
+
+test "a space can pull a letter back, and an accent is neither pulled back nor passed" {
+  expect pulled_back(triangles("V\u{301} A", -391)) == [false, false, false]
+  expect pulled_back(triangles("V\u{301}A A", -392)) == [false, false, false, true]
+}
+
+test "only tightening pulls a letter back" (seed: u16, tracking: Tracking) {
+  var rng = random.new(seed)
+  expect not pulled_back(triangles(any_typed(edit rng).text(), tracking.abs())).has(true)
+}
+
+test "a letter that's pulled back has to start a line, and offers no break of its own" {
+  spaced = triangles("AA VV", -500)
+  expect can_break_at(spaced, [2]) and not can_break_at(spaced, [])
+
+  word = sample("HILL", -400)
+  expect not can_break_at(word, []) and not can_break_at(word, [2])
+  expect can_break_at(word.with_splits(2), [2])
+}
+
 test "marks alone aren't a title" { expect sample("^ _|") fails BadTitle.empty }
 
 test "a | at either end forces nothing" {
