@@ -14,7 +14,7 @@ import ./pouring { NoFit, Poured }
 import ./report
 import ./splits { Least, Splits }
 import ./svg
-import ./title { BadTitle, Title }
+import ./title { BadTitle, Title, Tracking }
 
 // Nothing is written until the whole title has been inked and checked, and nothing else is changed.
 claim before io.save(_, _, _) { inking.draw returned _ }
@@ -35,15 +35,16 @@ type Margin = F64 where it >= 0.0, "can't be negative"
 
 // Pours a title into a silhouette, and writes it as a mask.
 data Options {
-  words: List<Text>,     // the title
-  font: cli.File,        // the glyph outlines, as a TrueType font
-  shape: cli.File,       // the silhouette, as an SVG file
-  out: cli.File,         // where to write the mask, as a PNG file
-  preview: cli.File?,    // where to write a picture of the title in its silhouette
-  width: Width = 150.0,  // the printed width of the SVG's page, in millimeters
-  dpi: Dpi = 300,        // pixels per inch
-  margin: Margin = 1.0,  // space to leave inside the silhouette, in millimeters
-  split: Least?,         // as a last resort, split words into pieces of N letters or more
+  words: List<Text>,       // the title
+  font: cli.File,          // the glyph outlines, as a TrueType font
+  shape: cli.File,         // the silhouette, as an SVG file
+  out: cli.File,           // where to write the mask, as a PNG file
+  preview: cli.File?,      // where to write a picture of the title in its silhouette
+  width: Width = 150.0,    // the printed width of the SVG's page, in millimeters
+  dpi: Dpi = 300,          // pixels per inch
+  margin: Margin = 1.0,    // space to leave inside the silhouette, in millimeters
+  split: Least?,           // as a last resort, split words into pieces of N letters or more
+  tracking: Tracking = 0,  // thousandths of an em to add after each letter and each space
 }
 
 Options is cli.Cli {
@@ -54,7 +55,8 @@ Options is cli.Cli {
   preview as "--preview PNG",
   width as "--width MM",
   margin as "--margin MM",
-  split as "--split N"
+  split as "--split N",
+  tracking as "--tracking N"
 }
 
 table Trouble  | exit_code: u8 {
@@ -87,7 +89,7 @@ fn read_title(options: Options) -> Title {
   }
 
   file = io.read(options.font.path()) catch e { fail bad_input("{e}") }
-  title.set(options.words.join(" "), font.parse(file)) catch e {
+  title.set(options.words.join(" "), font.parse(file), options.tracking) catch e {
     fail match e {
       BadFont(reason) => bad_input("{options.font.text()}: {reason.message}")
       BadMark(reason) => bad_input(reason.message)

@@ -517,3 +517,150 @@ test "--split takes only a whole number from 1 up" with scenarios {
     expect read_file_bytes("out.png") is none
   })
 }
+
+test "loose tracking widens a line" with scenarios {
+  arguments = "AAAA --width 60 --dpi 254 --tracking 250"
+  expect_report(tiny_font.triangles(), arguments, 600, 200, """
+    Mask: 600 x 200 pixels, 60.0 x 20.0 mm at 254 dpi
+    Worst letter: A on line 1, with a distortion of 1.13
+    Bands: 9 tried, 0 rejected as their guides cross
+
+    line  distortion  words
+       1        1.13  AAAA
+
+    Thinnest strokes:
+    mm  points  pixels  letter  line  x mm  y mm
+
+    """)
+}
+
+test "tight tracking narrows a line" with scenarios {
+  arguments = "VVVVVVVV --width 60 --dpi 254 --tracking -125"
+  expect_report(tiny_font.triangles(), arguments, 600, 200, """
+    Mask: 600 x 200 pixels, 60.0 x 20.0 mm at 254 dpi
+    Worst letter: V on line 1, with a distortion of 1.33
+    Bands: 9 tried, 0 rejected as their guides cross
+
+    line  distortion  words
+       1        1.33  VVVVVVVV
+
+    Thinnest strokes:
+    mm  points  pixels  letter  line  x mm  y mm
+
+    """)
+}
+
+test "_ is tracked as a space is" with scenarios {
+  arguments = "'AAA_AAA' --width 60 --dpi 254 --tracking 125"
+  expect_report(tiny_font.triangles(), arguments, 600, 200, """
+    Mask: 600 x 200 pixels, 60.0 x 20.0 mm at 254 dpi
+    Worst letter: A on line 1, with a distortion of 1.65
+    Bands: 9 tried, 0 rejected as their guides cross
+
+    line  distortion  words
+       1        1.65  AAA AAA
+
+    Thinnest strokes:
+    mm  points  pixels  letter  line  x mm  y mm
+
+    """)
+}
+
+test "the breaks are chosen for the tracked title" with scenarios {
+  arguments = "'VA AV AAAAA' --width 40 --dpi 254 --tracking 1000"
+  expect_report(tiny_font.triangles(), arguments, 400, 400, """
+    Mask: 400 x 400 pixels, 40.0 x 40.0 mm at 254 dpi
+    Worst letter: A on line 3, with a distortion of 2.59
+    Bands: 10584 tried, 0 rejected as their guides cross
+
+    line  distortion  words
+       1        1.26  VA
+       2        1.29  AV
+       3        2.59  AAAAA
+
+    Thinnest strokes:
+    mm  points  pixels  letter  line  x mm  y mm
+
+    """)
+}
+
+test "^ and | add no tracking" with scenarios {
+  arguments = "'AA^AA^A|VVVVVVVV' --width 40 --dpi 254 --tracking 250"
+  expect_report(tiny_font.triangles(), arguments, 400, 400, """
+    Mask: 400 x 400 pixels, 40.0 x 40.0 mm at 254 dpi
+    Worst letter: A on line 1, with a distortion of 2.01
+    Bands: 10584 tried, 0 rejected as their guides cross
+
+    line  distortion  words
+       1        2.01  AA
+       2        1.07  AAA
+       3        1.88  VVVVVVVV
+
+    Thinnest strokes:
+    mm  points  pixels  letter  line  x mm  y mm
+
+    """)
+}
+
+test "tracking can call for a split" with scenarios {
+  arguments = "'V_VVVAAA' --width 40 --dpi 254 --split 3 --tracking 750"
+  expect_report(tiny_font.triangles(), arguments, 400, 400, """
+    Mask: 400 x 400 pixels, 40.0 x 40.0 mm at 254 dpi
+    Worst letter: A on line 2, with a distortion of 2.34
+    Bands: 10170 tried, 0 rejected as their guides cross
+
+    line  distortion  words
+       1        2.21  V VVV
+       2        2.34  AAA
+
+    Thinnest strokes:
+    mm  points  pixels  letter  line  x mm  y mm
+
+    """)
+}
+
+test "an accent and its letter are tracked as one" with scenarios {
+  arguments = "'V\u{301}V\u{301}V\u{301}|AAAAAAA' --width 40 --dpi 254 --tracking 500"
+  expect_report(tiny_font.accented(), arguments, 400, 400, """
+    Mask: 400 x 400 pixels, 40.0 x 40.0 mm at 254 dpi
+    Worst letter: A on line 2, with a distortion of 2.59
+    Bands: 10170 tried, 0 rejected as their guides cross
+
+    line  distortion  words
+       1        1.63  V\u{301}V\u{301}V\u{301}
+       2        2.59  AAAAAAA
+
+    Thinnest strokes:
+    mm  points  pixels  letter  line  x mm  y mm
+
+    """)
+}
+
+test "a tracking of 0 changes nothing" with scenarios {
+  with_tool(() => {
+    command = "'AVA TO' -f font.ttf -s box.svg --dpi 50"
+    plain = run_command("{command} -o plain.png")
+    expect plain.exit_code == 0 and run_command("{command} -o zero.png --tracking 0") == plain
+    expect read_file_bytes("zero.png") == read_file_bytes("plain.png")
+  })
+}
+
+test "--tracking takes only a whole number from -500 to 1000" with scenarios {
+  (value, exit_code) = each(
+    ("-500", 0),
+    ("1000", 0),
+    ("-501", 2),
+    ("1001", 2),
+    ("2.5", 2),
+    ("1e2", 2),
+    ("wide", 2),
+    ("''", 2),
+    ("99999999999999999999", 2),
+  )
+
+  with_tool(() => {
+    ran = run_command("HH -f font.ttf -s box.svg -o out.png --dpi 20 --tracking {value}")
+    expect ran.exit_code == exit_code and ran.stderr.contains("--tracking") == (exit_code == 2)
+    expect (read_file_bytes("out.png") is none) == (exit_code == 2)
+  })
+}

@@ -36,14 +36,23 @@ const triangle_letters: Letters = [
   ('\u{301}', [(-50, 105), (-20, 120), (-30, 105)]),
 ]
 
+// Two triangles, and an accent that's drawn to the left of its origin.
+const accented_letters: Letters = [
+  ('A', [(0, 0), (30, 100), (60, 0)]),
+  ('V', [(0, 100), (60, 100), (30, 0)]),
+  ('\u{301}', [(-44, 104), (-24, 124), (-20, 104)]),
+]
+
 const units_per_em = 120
 
 pub fn narrow() -> List<u8> { file(narrow_letters, advance: 64) }
 pub fn blunt() -> List<u8> { file(blunt_letters, advance: 127) }
 pub fn triangles() -> List<u8> { file(triangle_letters, advance: 64) }
 pub fn half_em() -> List<u8> { file(triangle_letters, advance: units_per_em / 2) }
+pub fn accented() -> List<u8> { file(accented_letters, advance: 64, last_advance: 0) }
 
-fn file(letters: Letters, advance: Int) -> List<u8> {
+fn file(letters: Letters, advance: Int, last_advance: Int? = none) -> List<u8> {
+  advances = List.filled(letters.size, advance) + [last_advance else advance]
   var cmap: List<Int> = [0, 1, 3, 10, 0, 12, 12, 0, 0, 0, 0, 0, 0, letters.size]
   var glyf = List<Int>(), loca: List<Int> = [0, 0]
   for i, (character, corners) in letters {
@@ -56,8 +65,8 @@ fn file(letters: Letters, advance: Int) -> List<u8> {
     ("cmap", cmap),
     ("glyf", glyf),
     ("head", List.filled(9, 0) + [units_per_em] + List.filled(17, 0)),
-    ("hhea", List.filled(17, 0) + [1]),
-    ("hmtx", [advance, 0]),
+    ("hhea", List.filled(17, 0) + [advances.size]),
+    ("hmtx", advances.flat_map(width => [width, 0])),
     ("loca", loca),
   ]
 
