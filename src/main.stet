@@ -135,6 +135,7 @@ fn pour(text: Title, silhouette: Mask, options: Options) -> Poured {
 }
 
 const unkept = "no layout keeps its forced breaks (|)"
+const too_tight = "no layout keeps its letters in order with this --tracking"
 
 // A search would find this out too, but slowly.
 fn check_line_count(text: Title) {
@@ -142,9 +143,18 @@ fn check_line_count(text: Title) {
   if lines > pouring.most_lines {
     fail doesnt_fit("{unkept}, as they make {lines} lines and the most is {pouring.most_lines}")
   }
+
+  if text.fewest_lines() > pouring.most_lines { fail doesnt_fit(too_tight) }
 }
 
 fn why_not(fit: NoFit, text: Title) -> Text {
+  if text.jumbled_piece() is some(piece) and fit.bands_tried > 0 {
+    letters = title.spell(text.letters[piece.first..piece.end])
+    return "--tracking would put the letters of {letters} out of order"
+  }
+
+  if text.fewest_lines() > text.forced_breaks() + 1 and fit.bands_tried > 0 { return too_tight }
+
   no_room = "the silhouette has no room inside the margin"
   if text.forced_breaks() > 0 {
     return if fit.bands_tried > 0 { unkept } else { "{unkept}, as {no_room}" }

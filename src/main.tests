@@ -91,6 +91,31 @@ test "a run that's refused says why, and changes no file" with scenarios {
       1,
       "the title doesn't fit: no layout keeps its forced breaks (|)",
     ),
+    (
+      "THE FILM -f font.ttf -s box.svg -o out.png --tracking -400",
+      1,
+      "the title doesn't fit: --tracking would put the letters of FILM out of order",
+    ),
+    (
+      "FILM -f font.ttf -s box.svg -o out.png --tracking -400 --split 3",
+      1,
+      "the title doesn't fit: --tracking would put the letters of FILM out of order",
+    ),
+    (
+      "FILM -f font.ttf -s box.svg -o out.png --tracking -400 --margin 30",
+      1,
+      "the title doesn't fit: the silhouette has no room inside the margin",
+    ),
+    (
+      "I I -f font.ttf -s strip.svg -o out.png --tracking -400",
+      1,
+      "the title doesn't fit: no layout keeps its letters in order with this --tracking",
+    ),
+    (
+      "{"I ".repeat(49)} -f font.ttf -s box.svg -o out.png --tracking -400",
+      1,
+      "the title doesn't fit: no layout keeps its letters in order with this --tracking",
+    ),
   )
 
   with_tool(() => {
@@ -662,5 +687,15 @@ test "--tracking takes only a whole number from -500 to 1000" with scenarios {
     ran = run_command("HH -f font.ttf -s box.svg -o out.png --dpi 20 --tracking {value}")
     expect ran.exit_code == exit_code and ran.stderr.contains("--tracking") == (exit_code == 2)
     expect (read_file_bytes("out.png") is none) == (exit_code == 2)
+  })
+}
+
+test "letters that tracking would put out of order go on different lines, if they can"
+    with scenarios {
+  (arguments, first, second) =
+    each(("HI HO", "HI", "HO"), ("FI^LM", "FI", "LM"), ("FILM --split 2", "FI", "LM"))
+  with_tool(() => {
+    ran = run_command("{arguments} -f font.ttf -s box.svg -o out.png --dpi 20 --tracking -400")
+    expect ran.stdout.lines()[5..8].map(row => row.cut_last(' ').1 else "") == [first, second, ""]
   })
 }

@@ -16,8 +16,9 @@ const bearable = 5.0
 // How finely to search: the grid's cells along the silhouette, and the slices that lines share.
 pub data Effort { cells: Size = 512, slices: Size = most_lines }
 
+// A title with a jumbled piece has no layout, which more slices would only be slow to find out.
 fn Effort.slices_for(self, text: Title) -> Size {
-  if text.pieces.size == 1 { 1 } else { @slices }
+  if text.pieces.size == 1 or text.jumbled_piece() is not none { 1 } else { @slices }
 }
 
 // `text` is the title in the pieces that the layout was chosen from.

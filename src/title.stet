@@ -20,7 +20,7 @@ pub data Letter {
   bounds: Bounds,
 }
 
-pub fn Letter.must_start_line(self) -> Bool { @place.rule is :forced or @is_pulled_back }
+fn Letter.must_start_line(self) -> Bool { @place.rule is :forced or @is_pulled_back }
 
 // The letters `first..end`, from one place where a line can break to the next. A line that starts
 // with them has to end between `least_end` and `most_end`.
@@ -78,6 +78,15 @@ pub fn Title.can_be_line(self, first_piece: Size, end_piece: Size) -> Bool {
 
 pub fn Title.forced_breaks(self) -> Int {
   @letters[1..].count(letter => letter.place.rule is :forced)
+}
+
+pub fn Title.fewest_lines(self) -> Int {
+  1 + @letters[1..].count(letter => letter.must_start_line())
+}
+
+// Returns a piece that can't be on any line, as tracking has put its own letters out of order.
+pub fn Title.jumbled_piece(self) -> Piece? {
+  @pieces.first_where(piece => piece.most_end < piece.end)
 }
 
 // Each piece has some letters, and starts where the one before it ended, so each letter is in one

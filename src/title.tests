@@ -289,3 +289,10 @@ test "two splits can't leave a short piece between them" {
   text = sample("ABCDEFG").with_splits(3)
   expect can_break_at(text, [3]) and can_break_at(text, [4]) and not can_break_at(text, [3, 4])
 }
+
+test "a title has a jumbled piece just when no breaks can keep its letters in order" (seed: u16) {
+  var rng = random.new(seed)
+  text = triangles(any_typed(edit rng).text(), -rng.below(2) * 500)
+  every_break = text.pieces[1..].map(piece => Int(piece.first))
+  expect (text.jumbled_piece() is none) == can_break_at(text, every_break)
+}
