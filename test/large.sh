@@ -9,6 +9,18 @@ title=$(for _ in $(seq 20); do printf 'It was the best of times, it was the wors
 poured=$(sed -n '/^line /,/^$/p' report | sed '1d; $d; s/^ *[0-9]* *[0-9.]* *//' | tr '\n' ' ')
 [ "$poured" = "$title" ]
 
+for tracking in -250 1000; do
+  "$PROGRAM" "$title" -f "$examples/sample.ttf" -s "$examples/pear.svg" -o long.png --tracking $tracking > report
+  poured=$(sed -n '/^line /,/^$/p' report | sed '1d; $d; s/^ *[0-9]* *[0-9.]* *//' | tr '\n' ' ')
+  [ "$poured" = "$title" ]
+done
+
+# A search for a layout that can't exist would take minutes here.
+title=$(for _ in $(seq 40); do printf 'THE MOON AND THE SEA '; done)
+"$PROGRAM" "$title FILM" -f "$examples/sample.ttf" -s "$examples/pear.svg" -o tight.png --tracking -400 \
+  2> refusal || [ $? = 1 ]
+grep -q 'letters of FILM out of order' refusal
+
 title=$(for _ in $(seq 15); do printf FRANKENSTEIN; done)
 "$PROGRAM" "$title" -f "$examples/sample.ttf" -s "$examples/pear.svg" -o word.png --split 1 > report
 poured=$(sed -n '/^line /,/^$/p' report | sed '1d; $d; s/^ *[0-9]* *[0-9.]* *//' | tr -d '\n')

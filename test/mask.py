@@ -31,13 +31,17 @@ def read_png(path):
     return [raw[y * (width + 1) + 1 : (y + 1) * (width + 1)] for y in range(height)]
 
 
-def pieces(pixels):
+SIDES = [(-1, 0), (1, 0), (0, -1), (0, 1)]
+CORNERS = [(-1, -1), (1, -1), (-1, 1), (1, 1)]
+
+
+def pieces(pixels, steps=SIDES):
     """Splits a set of pixels into its connected pieces."""
     left, found = set(pixels), []
     while left:
         piece = [left.pop()]
         for x, y in piece:
-            for near in {(x - 1, y), (x + 1, y), (x, y - 1), (x, y + 1)} & left:
+            for near in {(x + dx, y + dy) for dx, dy in steps} & left:
                 left.remove(near)
                 piece.append(near)
         found.append(set(piece))
@@ -71,36 +75,43 @@ def widest_disk(ink, x, y):
     return max(2 * min(math.dist(center, pixel) for pixel in paper) - 0.5 for center in centers)
 
 
+def check(options, least_ink):
+    command = [os.environ["PROGRAM"], TITLE, "-f", FONT, "-s", "shape.svg", "-o", "mask.png"]
+    command += ["--width", "60", "--dpi", "254", "--margin", "1.2", *options]
+    report = subprocess.run(command, check=True, capture_output=True, text=True).stdout.split("\n\n")
+    rows = read_png("mask.png")
+    assert (len(rows[0]), len(rows)) == (100 * SCALE, 120 * SCALE)
+
+    # No ink is outside the silhouette or in its margin, and plenty is inside.
+    inked = [(x, y) for y, row in enumerate(rows) for x, value in enumerate(row) if value]
+    for x, y in inked:
+        u, v = (x + 0.5) / SCALE, (y + 0.5) / SCALE
+        assert math.hypot((u - 50) / 48, (v - 60) / 58) <= 1 and math.hypot(u - 10, v - 60) >= 4
+    assert len(inked) > least_ink * math.pi * 48 * 58 * SCALE**2
+
+    # The lines spell the title, and the mask has a piece for each letter, with its holes.
+    lines = [row.split(None, 2)[2] for row in report[1].splitlines()[1:]]
+    assert " ".join(lines) == TITLE
+    ink = {(x, y) for x, y in inked if rows[y][x] >= 128}
+    letters = pieces(ink, SIDES + CORNERS)  # A sharp tip's last pixel may only touch at a corner.
+    letters.sort(key=lambda piece: sum(y for _, y in piece) / len(piece))
+    assert len(letters) == len(TITLE.replace(" ", ""))
+    for line in lines:
+        spelling = line.replace(" ", "")
+        found, letters = letters[: len(spelling)], letters[len(spelling) :]
+        found.sort(key=lambda piece: sum(x for x, _ in piece) / len(piece))
+        assert [count_holes(piece) for piece in found] == [HOLES.get(c, 0) for c in spelling], line
+
+    # Each stroke in the report is there in the mask, with that width. A millimeter is 10 pixels.
+    strokes = [row.split() for row in report[2].splitlines()[2:]]
+    assert len(strokes) == 5
+    for mm, _, _, letter, _, x, y in strokes:
+        at = (float(x) * 10, float(y) * 10)
+        width = float(mm) * 10
+        assert shortest_chord(ink, *at) - 1.5 <= width <= widest_disk(ink, *at) + 1.5, letter
+
+
 with open("shape.svg", "w") as file:
     file.write(SHAPE)
-command = [os.environ["PROGRAM"], TITLE, "-f", FONT, "-s", "shape.svg", "-o", "mask.png"]
-command += ["--width", "60", "--dpi", "254", "--margin", "1.2"]
-report = subprocess.run(command, check=True, capture_output=True, text=True).stdout.split("\n\n")
-rows = read_png("mask.png")
-assert (len(rows[0]), len(rows)) == (100 * SCALE, 120 * SCALE)
-
-# No ink is outside the silhouette or in its margin, and plenty is inside.
-inked = [(x, y) for y, row in enumerate(rows) for x, value in enumerate(row) if value]
-for x, y in inked:
-    u, v = (x + 0.5) / SCALE, (y + 0.5) / SCALE
-    assert math.hypot((u - 50) / 48, (v - 60) / 58) <= 1 and math.hypot(u - 10, v - 60) >= 4
-assert len(inked) > 0.4 * math.pi * 48 * 58 * SCALE**2
-
-# The lines spell the title, and the mask has a piece for each letter, with that letter's holes.
-lines = [row.split(None, 2)[2] for row in report[1].splitlines()[1:]]
-assert " ".join(lines) == TITLE
-ink = {(x, y) for x, y in inked if rows[y][x] >= 128}
-letters = sorted(pieces(ink), key=lambda piece: sum(y for _, y in piece) / len(piece))
-assert len(letters) == len(TITLE.replace(" ", ""))
-for line in lines:
-    spelling = line.replace(" ", "")
-    found, letters = letters[: len(spelling)], letters[len(spelling) :]
-    found.sort(key=lambda piece: sum(x for x, _ in piece) / len(piece))
-    assert [count_holes(piece) for piece in found] == [HOLES.get(c, 0) for c in spelling], line
-
-# Each stroke in the report is there in the mask, with that width. A millimeter is 10 pixels.
-strokes = [row.split() for row in report[2].splitlines()[2:]]
-assert len(strokes) == 5
-for mm, _, _, letter, _, x, y in strokes:
-    at = (float(x) * 10, float(y) * 10)
-    assert shortest_chord(ink, *at) - 1.5 <= float(mm) * 10 <= widest_disk(ink, *at) + 1.5, letter
+check([], least_ink=0.4)
+check(["--tracking", "200"], least_ink=0.3)

@@ -72,3 +72,4 @@ cmp shape.svg "$examples/pear.svg"
 
 expect_exit 0 "$PROGRAM" --help
 expect_text out usage
+expect_text out '--tracking N'
