@@ -40,6 +40,22 @@ That prints:
 | `--dpi` | The resolution, 300 by default |
 | `--margin` | Space to leave inside the silhouette, 1 mm by default |
 | `--split` | As a last resort, split words into pieces of this many letters or more |
+| `--tracking` | Thousandths of an em to add after each letter and space, from -500 to 1000. It's 0 by default |
+
+## Tighter or looser letters
+`--tracking N` adds N thousandths of the font's em after each letter and each space, on top of the
+kerning and before the title is bent. A negative N takes that much away. Try `--tracking -60` to show
+the silhouette better, or `--tracking 200` for foil or a stencil. The layout is chosen for the tracked
+title, so the breaks may change, and so may whether `--split` is needed.
+
+Two letters with a space between them get it twice, whether that's a plain space, a no-break space or
+`_`. Hyphens, digits and punctuation count as letters, and a letter and its accents count as one.
+`^`, `|` and invisible characters add none, and nothing is added at the ends of a line.
+
+Tight letters may touch or overlap, but **they're never put out of order.** Where the tracking would
+pull a letter back as far as the one before it, the line has to break between them. If it can't, the
+title doesn't fit. In the sample font, the j of ij is pulled back from -285, and a letter after an I
+from about -375.
 
 ## Where lines break
 A line may break at a space, or after a hyphen (- or U+2010), an en dash or an em dash that has a
@@ -109,7 +125,8 @@ It exits with 1 if the title doesn't fit, 2 for bad input, and 3 if it can't wri
 On four cores, that title takes about 0.1 s at 600 dpi, and 0.5 s at 2,400. A title of 250 words
 takes about 2 s, and one of 500 about 13 s. Each piece of a word counts as a word, so 500 letters
 take about 17 s with `--split 1`. It's also slow to force a line that's under about 1/200 of the
-title: a lone I after 40 words takes 5 s, and after 100 words 40 s.
+title: a lone I after 40 words takes 5 s, and after 100 words 40 s. Very tight tracking can
+force such a line too.
 
 ## How sure it is
 **Proved,** for runs that finish. Apart from the last, these don't rule out a crash.
@@ -118,8 +135,9 @@ title: a lone I after 40 words takes 5 s, and after 100 words 40 s.
   in order, and each letter is bent into its piece's line. That a letter has the right outline, and
   lands to the right of the one before it, is only tested.
 - Lines break at every forced break that was found, and otherwise only at a break or a split that was
-  found. The search is offered every line that those allow. Finding them in the title, and how near
-  two splits can be, is only tested, against a separate statement of the rules.
+  found. No letter that tracking was found to pull back shares a line with the one before it. The
+  search is offered every line that those allow. Finding them in the title, and how near two splits
+  can be, is only tested, for breaks and splits against a separate statement of the rules.
 - The second search of `--split` wins just when the first had no winner or one worse than 5, and the
   second's is less distorted.
 - Each line's band passes the test for coming after the one before it: that it's under it, or lower
@@ -147,6 +165,10 @@ title: a lone I after 40 words takes 5 s, and after 100 words 40 s.
 
 **Only tested**
 - That adding a `|` at each of a winner's breaks gives the same mask, in random silhouettes.
+- How far tracking moves each letter, against a separate statement of the rules, and that tracked
+  letters still run to the right and span their band, in random silhouettes.
+- That a title has no layout if tracking pulls a letter back where no line can break. The search is cut
+  short for such a title.
 - That marks take no room and keep the kerning, and that bad ones are refused.
 - Odd silhouettes still take a title, and the margin is kept.
 - That an SVG's hidden shapes are left out, or the file refused, in each of ten ways to write a style.
