@@ -129,39 +129,40 @@ title: a lone I after 40 words takes 5 s, and after 100 words 40 s. Very tight t
 force such a line too.
 
 ## How sure it is
-**Proved,** for runs that finish. Apart from the last, these don't rule out a crash.
-- The letters that are set and bent are the title's visible characters, apart from its marks and
-  the backslashes that escape, each once and in order. The lines use each piece of the title once and
-  in order, and each letter is bent into its piece's line. That a letter has the right outline, and
-  lands to the right of the one before it, is only tested.
-- Lines break at every forced break that was found, and otherwise only at a break or a split that was
-  found. No letter that tracking was found to pull back shares a line with the one before it. The
-  search is offered every line that those allow. Finding them in the title, and how near two splits
-  can be, is only tested, for breaks and splits against a separate statement of the rules.
-- The second search of `--split` wins just when the first had no winner or one worse than 5, and the
-  second's is less distorted.
-- Each line's band passes the test for coming after the one before it: that it's under it, or lower
-  than its nearest end. That this puts the ink in reading order is only tested, in random silhouettes.
+**Proved,** for runs that finish. Only the last rules out a crash, and none shows that a title which
+could fit is never refused.
+- Each visible character of the title is set once, in order, and bent into its own line's band. Marks
+  and the backslashes that escape are left out. That a letter has the right outline, and lands to the
+  right of the one before it, is only tested.
+- Lines break at every `|`, and wherever tracking pulls a letter back. Otherwise they break only where
+  the title or `--split` allows, and none of those places is kept from the search. Finding all these
+  places in the title, and how near two splits can be, is only tested.
+- `--split` changes the layout just when there was none without it, or one worse than 5, and the split
+  one is less distorted.
+- Each line passes a test for coming after the one before it. What that test does is only tested, and
+  it just asks whether the line's middle is lower. **So check the reading order in the preview.** In a
+  steep banner or a shape with two wings, the words can read in the wrong order (see REVIEWS.md).
 - The mask has the ink of every bent letter, and no other ink. Filling one letter is only tested.
-- No letter is more distorted than the winner's score, and no layout in reading order that fills the
-  silhouette to the same standard has a better score, with any breaks, slices or curves that were
-  tried. The standard is only relaxed if no layout was good enough under it. Measuring distortion,
-  fitting the bands, judging how well a line fills, and breaking ties are only tested. So is that a
-  relaxed standard allows all that a stricter one did.
-- Letters are only bent into bands, and a band is made exactly when its guides pass the test for
-  crossing, which is checked against a separate statement of it. They then don't meet at the end of
-  any span. That they can't cross in between is only tested, on guides as near as the test allows.
+- No letter is more distorted than the winner's score, and no layout that was tried has a better score
+  while filling the silhouette to the same standard. A lower standard is only used if no layout was
+  good enough at a higher one. So a very distorted layout can beat one that fills the shape badly, and
+  the lowest standard allows a line of any size, however tiny. Which bands are tried, measuring
+  distortion, the standards themselves, and breaking ties are only tested.
+- A band is rejected, before any letter is bent into it, exactly when its guides fail the test for
+  crossing. Guides that pass don't meet at their ends, or at evenly spaced points along them. That they
+  can't cross in between is only tested, on guides as near as the test allows.
 - No file is written until the whole title has been inked, and none by a run that exits with 1 or 2.
   When a run succeeds, the last file that it saved is the PNG of that ink, at `--out`.
 - No file is written unless the system has said that it's neither the font nor the silhouette. That
   it sees through links is only tested.
-- No font, however damaged, can make the code that reads it panic, or keep more kerning subtables than
-  the font has bytes. Its other uses of memory, and its time, have no proved limit.
+- No font, however damaged, can crash the code that reads it, or make it keep more kerning subtables
+  than the font has bytes. That doesn't cover bending and measuring its letters, and there's no proved
+  limit on time or on other uses of memory.
 
 **Checked on every run,** with a proof that no mask gets past the check
 - Every pixel that has any ink is wholly inside the silhouette, as that's drawn at the mask's
   resolution with its hairline gaps closed. Ink is never cut off to achieve that.
-- Every letter leaves some ink.
+- Every letter leaves some ink, though that may be just one faint pixel.
 
 **Only tested**
 - That adding a `|` at each of a winner's breaks gives the same mask, in random silhouettes.
@@ -169,8 +170,10 @@ force such a line too.
   letters still run to the right and span their band, in random silhouettes.
 - That a title has no layout if tracking pulls a letter back where no line can break. The search is cut
   short for such a title.
+- Finding breaks and splits, against a separate statement of the rules.
 - That marks take no room and keep the kerning, and that bad ones are refused.
-- Odd silhouettes still take a title, and the margin is kept.
+- That the margin is kept, and that odd silhouettes still take a title of three words. A single word
+  can be refused by a roomy one, such as an hourglass (see REVIEWS.md).
 - That an SVG's hidden shapes are left out, or the file refused, in each of ten ways to write a style.
 - That shapes which share a curve leave no seam.
 - That gaps under 0.05 mm are closed, and that those of 0.1 mm and smooth borders are left exactly as
