@@ -2,7 +2,10 @@ import random
 import ./geometry { Bounds, Point, Transform, point }
 import ./helpers { distance_to, odd_silhouette, silhouette_of, title_of }
 import ./inking { Vanished }
+import ./page
+import ./png { Dpi }
 import ./strokes
+import ./svg
 import ./title { Tracking }
 
 type Seed = u16
@@ -243,4 +246,26 @@ test "adding a | at each of a tracked winner's breaks gives the same mask" (seed
   first = pour(title_of(typed, tracking), silhouette, 0.0, coarse, least) catch _ { return }
   again = pour(title_of(with_forced_breaks(typed, first), tracking), silhouette, 0.0, coarse)
   expect again.ink.pixels == first.ink.pixels
+}
+
+// With the command's default options.
+fn pour_as_usual(typed: Str, figures: Str, dpi: Dpi = 300) -> Poured {
+  silhouette = page.draw(svg.parse("<svg viewBox='0 0 100 100'>{figures}</svg>"), 150.0, dpi)
+  pour(title_of(typed), silhouette, page.pixels_per_mm(dpi))
+}
+
+fn line_inks(poured: Poured) -> List<Bounds> {
+  poured.letters.chunks_by(letter => letter.line).map(letters => extent(letters))
+}
+
+const banner = "<rect y='44' width='100' height='12' transform='rotate(-40 50 50)'/>"
+const wings = "<ellipse cx='25' cy='50' rx='23' ry='45'/><ellipse cx='75' cy='50' rx='23' ry='45'/>"
+
+test "words don't run backward along a banner, or hop back to the left wing" {
+  (typed, figures) =
+    each(("MAN BITES DOG", banner), ("THE CURIOUS CASE OF THE MISSING PEAR", wings))
+  inks = line_inks(pour_as_usual(typed, figures) catch NoFit { .. } { return })
+  for i in 1..inks.size {
+    expect inks[i].high.x > inks[i - 1].low.x + inks[i].width() / 2.0
+  }
 }
