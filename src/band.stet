@@ -153,6 +153,20 @@ pub fn Band.reads_before(self, next: Band) -> Bool {
     or (next.upper.left <= own.x <= next.upper.right and own.y < next.upper.height_at(own.x))
 }
 
+// If the next band both starts and ends further left, it's under this one for at least two thirds
+// of the narrower one's width.
+pub spec fn Band.is_near_enough_to(self, next: Band) -> Bool {
+  shared = min(@right(), next.right()) - max(@left(), next.left())
+  narrower = min(@right() - @left(), next.right() - next.left())
+  if next.left() < @left() and next.right() < @right() {
+    3.0 * shared >= 2.0 * narrower
+  } else {
+    true
+  }
+}
+
+fn Band.left(self) -> F64 { min(@upper.left, @lower.left) }
+fn Band.right(self) -> F64 { max(@upper.right, @lower.right) }
 fn Band.middle(self) -> Point { @upper.at(0.5).mix(@lower.at(0.5), 0.5) }
 
 // Where a point goes, when the line that has these bounds fills the band.

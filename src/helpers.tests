@@ -65,6 +65,23 @@ pub fn odd_silhouette(seed: u16) -> Mask {
   silhouette_of(figures + "<polygon points='{points}'/>")
 }
 
+// One to three bars and ellipses at any angle, which may cross or lie apart. Layouts are hard to
+// find in these.
+pub fn slanted_silhouette(seed: u16) -> Mask {
+  var rng = random.new(seed), figures = ""
+  for _ in 0..1 + rng.below(3) {
+    (length, width) = (20 + rng.below(40), 5 + rng.below(10))
+    place = "translate({20 + rng.below(60)} {20 + rng.below(60)}) rotate({rng.below(180)})"
+    figures += if rng.below(2) == 0 {
+      "<ellipse rx='{length}' ry='{width}' transform='{place}'/>"
+    } else {
+      "<path d='M-{length} -{width}H{length}V{width}H-{length}Z' transform='{place}'/>"
+    }
+  }
+
+  silhouette_of(figures)
+}
+
 pub fn room_in(figures: Str) -> Room { Room.inside(silhouette_of(figures), 0.0, 100) }
 
 pub const disk = "<circle cx='50' cy='50' r='50'/>"

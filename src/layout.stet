@@ -79,6 +79,10 @@ pub spec fn Layout.reads_downward(self) -> Bool {
   }
 }
 
+pub spec fn Layout.never_steps_far_left(self) -> Bool {
+  every i in 1..@lines.size { @lines[i - 1].band.is_near_enough_to(@lines[i].band) }
+}
+
 pub data Search { best: Layout?, bands_tried: Int, bands_crossed: Int }
 
 pub fn search(text: Title, space: Room, slices: Size) -> Search {

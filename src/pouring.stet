@@ -63,6 +63,9 @@ pub fn pour(
           and keeps_rules(result.layout, result.text, splits.find(text.letters, least))))
   }
 
+  // No line steps too far left.
+  claim if succeeds { result.layout.never_steps_far_left() }
+
   // What's drawn is the search's winner, and no letter is more distorted than its score.
   spec room = Room.inside(silhouette, margin, effort.cells)
   spec kept = best_attempt(text, split, room, effort)

@@ -1,7 +1,8 @@
 import random
 import ./geometry { Bounds, Point, Transform, point }
-import ./helpers { distance_to, odd_silhouette, silhouette_of, title_of }
+import ./helpers { distance_to, odd_silhouette, silhouette_of, slanted_silhouette, title_of }
 import ./inking { Vanished }
+import ./layout { Line }
 import ./page
 import ./png { Dpi }
 import ./strokes
@@ -268,4 +269,43 @@ test "words don't run backward along a banner, or hop back to the left wing" {
   for i in 1..inks.size {
     expect inks[i].high.x > inks[i - 1].low.x + inks[i].width() / 2.0
   }
+}
+
+// Where the box around a line's ink is bent to, as points around its border.
+fn border_of(line: Line) -> List<Point> {
+  (low, high) = (line.bounds.low, line.bounds.high)
+  top = List.filled_by(201, step => low.mix(point(high.x, low.y), F64(step) / 200.0))
+  bottom = List.filled_by(201, step => high.mix(point(low.x, high.y), F64(step) / 200.0))
+  (top + bottom).map(p => line.band.place(line.bounds, p))
+}
+
+fn reach_of(line: Line) -> Bounds {
+  var bounds = Bounds.empty()
+  for p in border_of(line) { bounds = bounds.including(p) }
+  bounds
+}
+
+fn expect_no_long_step_left(poured: Poured) {
+  reaches = poured.layout.lines.map(line => reach_of(line))
+  for i in 1..reaches.size {
+    (before, after) = (reaches[i - 1], reaches[i])
+    if after.low.x < before.low.x - 1e-6 and after.high.x < before.high.x - 1e-6 {
+      expect after.high.x - before.low.x > min(before.width(), after.width()) * 2.0 / 3.0 - 1e-6
+    }
+  }
+}
+
+const awkward_titles = ["MAN BITES DOG", "I | CLAUDIUS", "DUNE", "A|jolly, Big|WHALE"]
+
+fn awkward_job(seed: Seed) -> (Title, Mask) {
+  var rng = random.new(seed)
+  text = title_of(awkward_titles[rng.below(awkward_titles.size)])
+  (text, if rng.below(3) == 0 { odd_silhouette(seed) } else { slanted_silhouette(seed) })
+}
+
+test "in any silhouette, a line that's further left is mostly under the one before it" (
+  seed: Seed,
+) {
+  (text, silhouette) = awkward_job(seed)
+  expect_no_long_step_left(pour(text, silhouette, 0.0, coarse) catch _ { return })
 }
