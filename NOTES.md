@@ -23,6 +23,8 @@
 10. Adding a `|` at each of a winner's breaks, and leaving out `--split`, gives the same mask.
 11. The distortions and strokes in the report are those of the letters as they're tracked in the mask.
 12. A `--tracking` of 0 gives the same mask and report as leaving it out.
+13. No line steps too far left. If a band both starts and ends further left than the one before it,
+    it's under that one for at least two thirds of the narrower one's width.
 
 ## Other rules
 - Glyph outlines come from a TrueType font, the silhouette from an SVG file, and the mask is a PNG.
@@ -34,6 +36,7 @@
   there's none (`Standard` in src/layout.stet).
 - Each line is under the one before it, or at least lower than its nearest end. A layout that isn't
   like that, as can happen among islands, is rejected like one whose guides cross.
+- A band whose ends lean starts and ends at its outer corners.
 - Fonts with PostScript outlines (most .otf files) and font collections are refused. So are letters
   of scripts that run from right to left or reorder their letters, such as Arabic, Hebrew and
   Devanagari, since they'd come out in the wrong order.

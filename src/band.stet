@@ -147,7 +147,15 @@ fn measure(upper: Guide, lower: Guide, pace: Spline) -> List<Station> {
 
 // Whether a reader would come to this band before the next. The next one's middle has to be lower
 // than the nearest part of this one's bottom, or else this one's middle has to be straight over it.
+// Nor can the next one be far to the left, where a reader would come to it first.
 pub fn Band.reads_before(self, next: Band) -> Bool {
+  claim if result { @is_near_enough_to(next) }
+
+  if next.left() < @left() and next.right() < @right() {
+    narrower = min(@right() - @left(), next.right() - next.left())
+    if not (3.0 * (next.right() - @left()) >= 2.0 * narrower) { return false }
+  }
+
   (own, its) = (@middle(), next.middle())
   its.y > @lower.height_at(its.x.clamp(@lower.left, @lower.right))
     or (next.upper.left <= own.x <= next.upper.right and own.y < next.upper.height_at(own.x))

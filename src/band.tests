@@ -147,9 +147,11 @@ test "each span of a guide is the Bézier curve of its hull" (a: Sketch, at: u8)
 test "a band reads before one that's under it, but not one that's beside it or higher" {
   (left, right, left_y, right_y, is_next) = each(
     (40.0, 60.0, 11.0, 11.0, true),
-    (0.0, 30.0, 11.0, 11.0, true),
+    (0.0, 30.0, 11.0, 11.0, false),
+    (70.0, 90.0, 11.0, 11.0, true),
     (40.0, 200.0, 20.0, -60.0, true),
     (0.0, 30.0, 2.0, 2.0, false),
+    (70.0, 90.0, 2.0, 2.0, false),
     (70.0, 90.0, -20.0, -20.0, false),
     (40.0, 60.0, -11.0, -11.0, false),
   )
@@ -157,4 +159,26 @@ test "a band reads before one that's under it, but not one that's beside it or h
   first = band_between(straight(40.0, 60.0, 0.0, 0.0), straight(40.0, 60.0, 10.0, 10.0))
   bottom = straight(left, right, left_y + 10.0, right_y + 10.0)
   expect first.reads_before(band_between(straight(left, right, left_y, right_y), bottom)) == is_next
+}
+
+test "a band that's further left has to be under two thirds of the narrower one" {
+  (left, right, is_next) = each(
+    (0.0, 50.0, true),
+    (0.0, 49.9, false),
+    (25.0, 40.0, true),
+    (24.9, 39.9, false),
+    (30.0, 31.0, true),
+    (-900.0, 60.0, true),
+  )
+
+  first = band_between(straight(30.0, 60.0, 0.0, 0.0), straight(30.0, 60.0, 10.0, 10.0))
+  next = band_between(straight(left, right, 11.0, 11.0), straight(left, right, 20.0, 20.0))
+  expect first.reads_before(next) == is_next
+}
+
+test "a band that leans starts and ends at its outer corners" {
+  first = band_between(straight(40.0, 60.0, 0.0, 0.0), straight(30.0, 50.0, 10.0, 10.0))
+  (right, is_next) = each((50.0, true), (49.9, false))
+  next = band_between(straight(0.0, 40.0, 11.0, 11.0), straight(10.0, right, 20.0, 20.0))
+  expect first.reads_before(next) == is_next
 }
