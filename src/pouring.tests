@@ -309,3 +309,11 @@ test "in any silhouette, a line that's further left is mostly under the one befo
   (text, silhouette) = awkward_job(seed)
   expect_no_long_step_left(pour(text, silhouette, 0.0, coarse) catch _ { return })
 }
+
+const hourglass = "<path d='M20 0H80L53 50L80 100H20L47 50Z'/>"
+
+// The hourglass has about 6,900 mm² inside its margin, and most of that is due to CLAUDIUS.
+test "a long word isn't squeezed into a corner to leave half of an hourglass to an I" {
+  ink = line_inks(pour_as_usual("I | CLAUDIUS", hourglass))[1]
+  expect ink.width() * ink.height() > 300.0 * page.pixels_per_mm(300).powi(2)
+}
