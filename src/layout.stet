@@ -83,6 +83,13 @@ pub spec fn Layout.never_steps_far_left(self) -> Bool {
   every i in 1..@lines.size { @lines[i - 1].band.is_near_enough_to(@lines[i].band) }
 }
 
+// Each band has a twentieth of its due, which is its line's share of the area.
+pub spec fn Layout.has_no_speck(self, area: F64, title_length: F64) -> Bool {
+  every line in @lines {
+    line.band.area >= area * (line.bounds.width() / title_length) / 20.0
+  }
+}
+
 pub data Search { best: Layout?, bands_tried: Int, bands_crossed: Int }
 
 pub fn search(text: Title, space: Room, slices: Size) -> Search {
@@ -371,9 +378,7 @@ fn Bands.count(self, test: fn(Fit) -> Bool) -> Int { @rows.sum(row => row.count(
 
 // Returns a table for each way to bend the dividers.
 fn fit_tables(text: Title, space: Room, slices: Size) -> List<Bands> {
-  var whole = Bounds.empty()
-  for piece in text.pieces { whole = whole.join(piece.bounds) }
-  inset = half_gap(whole, space)
+  inset = half_gap(text.bounds(), space)
   parallel.map(bends, bend => fit_bands(space, bend, slices, inset))
 }
 

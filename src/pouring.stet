@@ -63,11 +63,14 @@ pub fn pour(
           and keeps_rules(result.layout, result.text, splits.find(text.letters, least))))
   }
 
-  // No line steps too far left.
-  claim if succeeds { result.layout.never_steps_far_left() }
+  // No line steps too far left, and none is a speck.
+  spec room = Room.inside(silhouette, margin, effort.cells)
+  claim if succeeds {
+    result.layout.never_steps_far_left()
+      and result.layout.has_no_speck(room.area(), result.text.bounds().width())
+  }
 
   // What's drawn is the search's winner, and no letter is more distorted than its score.
-  spec room = Room.inside(silhouette, margin, effort.cells)
   spec kept = best_attempt(text, split, room, effort)
   spec winner = kept.search.best
   claim (fails NoFit) == (winner is none)

@@ -1,13 +1,15 @@
 import random
 import ./geometry { Bounds, Point, Transform, point }
-import ./helpers { distance_to, odd_silhouette, silhouette_of, slanted_silhouette, title_of }
+import ./helpers {
+  contour, distance_to, odd_silhouette, silhouette_of, slanted_silhouette, title_of,
+}
 import ./inking { Vanished }
 import ./layout { Line }
 import ./page
 import ./png { Dpi }
 import ./strokes
 import ./svg
-import ./title { Tracking }
+import ./title { Letter, Tracking }
 
 type Seed = u16
 
@@ -300,7 +302,15 @@ const awkward_titles = ["MAN BITES DOG", "I | CLAUDIUS", "DUNE", "A|jolly, Big|W
 fn awkward_job(seed: Seed) -> (Title, Mask) {
   var rng = random.new(seed)
   text = title_of(awkward_titles[rng.below(awkward_titles.size)])
-  (text, if rng.below(3) == 0 { odd_silhouette(seed) } else { slanted_silhouette(seed) })
+  match rng.below(4) {
+    0 => (text, odd_silhouette(seed))
+    1 => {
+      (top, bottom, waist) = (10 + rng.below(40), 10 + rng.below(40), 20 + rng.below(60))
+      corners = "{50 + bottom} 100 {50 - bottom} 100 47 {waist} {50 - top} 0"
+      (text, silhouette_of("<polygon points='{corners} {50 + top} 0 53 {waist}'/>"))
+    }
+    else => (text, slanted_silhouette(seed))
+  }
 }
 
 test "in any silhouette, a line that's further left is mostly under the one before it" (
@@ -316,4 +326,28 @@ const hourglass = "<path d='M20 0H80L53 50L80 100H20L47 50Z'/>"
 test "a long word isn't squeezed into a corner to leave half of an hourglass to an I" {
   ink = line_inks(pour_as_usual("I | CLAUDIUS", hourglass))[1]
   expect ink.width() * ink.height() > 300.0 * page.pixels_per_mm(300).powi(2)
+}
+
+fn length_of(letters: [Letter]) -> F64 {
+  geometry.bounds_of(letters.flat_map(letter => letter.outline)).width()
+}
+
+// This measures each band by its border, where the search averages its rungs, so they differ a
+// little.
+fn expect_no_speck(poured: Poured, space: Room) {
+  for line in poured.layout.lines {
+    area = contour(border_of(line)).sum(edge => edge.start.cross(edge.end)) / 2.0
+    letters = poured.text.letters_in(line.first_piece, line.end_piece)
+    due = space.area() * length_of(letters) / length_of(poured.text.letters)
+    expect area >= 0.98 * due / 20.0
+  }
+}
+
+// A speck needs thin slices.
+const fine = Effort { cells: 64, slices: 24 }
+
+test "in any silhouette, each line has a twentieth of its due" (seed: Seed) {
+  (text, silhouette) = awkward_job(seed)
+  poured = pour(text, silhouette, 0.0, fine) catch _ { return }
+  expect_no_speck(poured, Room.inside(silhouette, 0.0, fine.cells))
 }

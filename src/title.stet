@@ -76,6 +76,13 @@ pub fn Title.can_be_line(self, first_piece: Size, end_piece: Size) -> Bool {
   @pieces[first_piece].least_end <= @pieces[end_piece - 1].end <= @pieces[first_piece].most_end
 }
 
+// Those of the whole title on one line.
+pub fn Title.bounds(self) -> Bounds {
+  var whole = Bounds.empty()
+  for piece in @pieces { whole = whole.join(piece.bounds) }
+  whole
+}
+
 pub fn Title.forced_breaks(self) -> Int {
   @letters[1..].count(letter => letter.place.rule is :forced)
 }
