@@ -25,6 +25,8 @@
 12. A `--tracking` of 0 gives the same mask and report as leaving it out.
 13. No line steps too far left. If a band both starts and ends further left than the one before it,
     it's under that one for at least two thirds of the narrower one's width.
+14. No line is a speck. Every band has at least a twentieth of its due, which is the whole
+    silhouette's area inside the margin, times its line's share of the title's length.
 
 ## Other rules
 - Glyph outlines come from a TrueType font, the silhouette from an SVG file, and the mask is a PNG.
@@ -37,6 +39,8 @@
 - Each line is under the one before it, or at least lower than its nearest end. A layout that isn't
   like that, as can happen among islands, is rejected like one whose guides cross.
 - A band whose ends lean starts and ends at its outer corners.
+- A line's due is measured on the layout's grid, so the area leaves out the 1/500 that letters keep
+  from the border (below). Lengths are those of the ink, with the whole title on one line.
 - Fonts with PostScript outlines (most .otf files) and font collections are refused. So are letters
   of scripts that run from right to left or reorder their letters, such as Arabic, Hebrew and
   Devanagari, since they'd come out in the wrong order.

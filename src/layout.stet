@@ -35,6 +35,9 @@ table Standard | least_fill: F64 | size_range: F64 | good_enough: F64 {
 // in steps. This only saves time, and doesn't change which layout wins.
 const ceilings = [2.5, 3.5, 4.5, 6.0, 9.0, 15.0, 1e300]
 
+// By any standard, a band has at least its due divided by this.
+const speck_ratio = 20.0
+
 // The first and last lines may leave this much more of the room empty, for a stem or a tip.
 const tip_allowance = 0.02
 
@@ -95,7 +98,10 @@ pub data Search { best: Layout?, bands_tried: Int, bands_crossed: Int }
 pub fn search(text: Title, space: Room, slices: Size) -> Search {
   require not text.pieces.is_empty(), slices > 0
   claim if result.best is some(best) {
-    best.is_true(text) and best.breaks_as_allowed(text) and best.reads_downward()
+    best.is_true(text)
+      and best.breaks_as_allowed(text)
+      and best.reads_downward()
+      and best.has_no_speck(space.area(), text.bounds().width())
   }
 
   claim if space.area() > 0.0 {
@@ -154,7 +160,10 @@ spec fn is_winner(found: Layout?, text: Title, spans: [List<Bounds>], tables: [B
 
 fn best_of_all(text: Title, spans: [List<Bounds>], tables: [Bands]) -> Layout? {
   claim if result is some(best) {
-    best.is_true(text) and best.breaks_as_allowed(text) and best.reads_downward()
+    best.is_true(text)
+      and best.breaks_as_allowed(text)
+      and best.reads_downward()
+      and any bands in tables { best.has_no_speck(bands.whole.area, bands.whole.length) }
   }
 
   claim is_winner(result, text, spans, tables)
@@ -194,6 +203,7 @@ fn best_under(
     best.is_true(text)
       and best.breaks_as_allowed(text)
       and best.reads_downward()
+      and (any bands in tables { best.has_no_speck(bands.whole.area, bands.whole.length) })
       and best.worst <= ceiling
       and can_meet(standard, best.worst, text, spans, tables)
   }
@@ -286,13 +296,10 @@ spec fn is_letter_within(letter: Letter, band: Band, line: Bounds, bound: F64) -
 }
 
 fn Trial.allows(self, choice: Choice, band: Band, line: Bounds) -> Bool {
-  title_width = @spans[0][@text.pieces.size - 1].width()
-  @standard.allows(
-    choice,
-    @bands.slices(),
-    band.area / @bands.room_area,
-    line.width() / title_width,
-  ) and @text.can_be_line(choice.first_piece, choice.end_piece)
+  share_of_title = line.width() / @bands.whole.length
+  @standard.allows(choice, @bands.slices(), band.area / @bands.room_area, share_of_title)
+    and band.area >= @bands.whole.area * share_of_title / speck_ratio
+    and @text.can_be_line(choice.first_piece, choice.end_piece)
 }
 
 // Some way to share out the pieces and the slices has no letter over the bound.
@@ -308,6 +315,7 @@ fn Trial.best_layout(self, ceiling: F64) -> Layout? {
     layout.is_true(@text)
       and layout.breaks_as_allowed(@text)
       and layout.reads_downward()
+      and layout.has_no_speck(@bands.whole.area, @bands.whole.length)
       and layout.worst <= ceiling
       and @has_layout(layout.worst)
   }
@@ -360,8 +368,11 @@ fn span_of(spans: [List<Bounds>], choice: Choice) -> Bounds {
   spans[choice.first_piece][choice.end_piece - choice.first_piece - 1]
 }
 
+// What a line's due is a share of: the silhouette's area inside the margin, and the title's length.
+data Whole { area: F64, length: F64 }
+
 // The band between each pair of dividers. Item j of row i is for the slices from i to i + j.
-data Bands { rows: List<List<Fit>>, room_area: F64 }
+data Bands { rows: List<List<Fit>>, room_area: F64, whole: Whole }
 
 fn Bands.slices(self) -> Size { @rows.size }
 
@@ -378,11 +389,12 @@ fn Bands.count(self, test: fn(Fit) -> Bool) -> Int { @rows.sum(row => row.count(
 
 // Returns a table for each way to bend the dividers.
 fn fit_tables(text: Title, space: Room, slices: Size) -> List<Bands> {
+  whole = Whole { area: space.area(), length: text.bounds().width() }
   inset = half_gap(text.bounds(), space)
-  parallel.map(bends, bend => fit_bands(space, bend, slices, inset))
+  parallel.map(bends, bend => fit_bands(space, bend, slices, inset, whole))
 }
 
-fn fit_bands(space: Room, bend: Bend, slices: Size, inset: F64) -> Bands {
+fn fit_bands(space: Room, bend: Bend, slices: Size, inset: F64, whole: Whole) -> Bands {
   cuts = Dividers(space, bend, slices)
   rows = parallel.filled_by(slices, upper => List.filled_by(slices - upper, extra => {
     fitting.fit(space, x => {
@@ -391,7 +403,7 @@ fn fit_bands(space: Room, bend: Bend, slices: Size, inset: F64) -> Bands {
     })
   }))
 
-  Bands { rows, room_area: space.area() }
+  Bands { rows, room_area: space.area(), whole }
 }
 
 // A typical line is as tall as the whole title would be, in one line with the room's area.

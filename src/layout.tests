@@ -73,6 +73,9 @@ fn least_worst(
       :fitted(band) = bands.at(choice) else continue
       if previous is some(above) and not above.reads_before(band) { continue }
 
+      due = bands.whole.area * line.width() / whole.width()
+      if band.area < due / 20.0 { continue }
+
       share = band.area / bands.room_area
       if not standard.allows(choice, bands.slices(), share, line.width() / whole.width()) {
         continue
@@ -108,7 +111,8 @@ test "the winner is as good as the best of a full list of the layouts tried" {
   text =
     title_of(each("A Tale of Two", "WHALE WATCHING IN", "I I", "A|TALE OF_T^WO", "MOBY-DICK | I"))
   space = room_in(each(disk, "<path d='M0 99L50 0L99 99Z'/>", "<path d='M0 0H99V20L0 50Z'/>"))
-  tables = bend_amounts.map(top => fit_bands(space, Bend { top, bottom: 0.5 }, 6, 0.5))
+  whole = Whole { area: space.area(), length: text.bounds().width() }
+  tables = bend_amounts.map(top => fit_bands(space, Bend { top, bottom: 0.5 }, 6, 0.5, whole))
   found = best_of_all(text, piece_spans(text.pieces), tables) else panic("it fits")
   expect_winner(found, text, tables)
 }
