@@ -267,7 +267,7 @@ const wings = "<ellipse cx='25' cy='50' rx='23' ry='45'/><ellipse cx='75' cy='50
 test "words don't run backward along a banner, or hop back to the left wing" {
   (typed, figures) =
     each(("MAN BITES DOG", banner), ("THE CURIOUS CASE OF THE MISSING PEAR", wings))
-  inks = line_inks(pour_as_usual(typed, figures) catch NoFit { .. } { return })
+  inks = line_inks(pour_as_usual(typed, figures))
   for i in 1..inks.size {
     expect inks[i].high.x > inks[i - 1].low.x + inks[i].width() / 2.0
   }
@@ -350,4 +350,12 @@ test "in any silhouette, each line has a twentieth of its due" (seed: Seed) {
   (text, silhouette) = awkward_job(seed)
   poured = pour(text, silhouette, 0.0, fine) catch _ { return }
   expect_no_speck(poured, Room.inside(silhouette, 0.0, fine.cells))
+}
+
+const feather = "<ellipse cx='50' cy='50' rx='60' ry='12' transform='rotate(-55 50 50)'/>"
+
+test "DUNE is at least 30 mm wide in an hourglass, a banner and a feather" {
+  dpi = each<Dpi>(72, 96, 150, 300, 600, 1200)
+  poured = pour_as_usual("DUNE", each(hourglass, banner, feather), dpi)
+  expect extent(poured.letters).width() >= 30.0 * page.pixels_per_mm(dpi)
 }
