@@ -359,3 +359,28 @@ test "DUNE is at least 30 mm wide in an hourglass, a banner and a feather" {
   poured = pour_as_usual("DUNE", each(hourglass, banner, feather), dpi)
   expect extent(poured.letters).width() >= 30.0 * page.pixels_per_mm(dpi)
 }
+
+// Whether the room holds an upright square, somewhere, with this share of its area.
+fn has_square(space: Room, share: F64) -> Bool {
+  side = (share * space.area()).sqrt().ceil().to_int_clamped(1)
+  for left in 0..=space.columns.size - side {
+    for top in 0..coarse.cells {
+      is_inside = space.columns[left..left + side].all(runs => {
+        runs.any(run => run.top <= F64(top) and F64(top + side) <= run.bottom)
+      })
+
+      if is_inside { return true }
+    }
+  }
+
+  false
+}
+
+test "a title is never refused by a silhouette that has a twelfth of its room in one square" (
+  seed: Seed,
+) {
+  (text, silhouette) = awkward_job(seed)
+  if has_square(Room.inside(silhouette, 0.0, coarse.cells), 1.0 / 12.0) {
+    _ = pour(text, silhouette, 0.0, coarse) catch Vanished { .. } {}
+  }
+}
