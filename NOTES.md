@@ -5,6 +5,11 @@
   follows?** An I that's 0.37 em wide, less 0.5 em, sends the next letter backward, which rule 1
   forbids. I keep such a pair off one line: the line breaks between them if it may, and otherwise the
   title doesn't fit. The alternative is to tighten just that pair by less than was asked.
+- **Should `--split` break a word just to fill the whole silhouette?** `DUNE` takes a part of a
+  silhouette that has no layout for it. If `DUNE --split 2` has a layout of the whole, it gets that, even
+  if it's more distorted. I chose that because a part is for when "no layout of the whole silhouette
+  keeps the rules", and such a run has to give the same mask as it did before there were parts. The
+  alternative is to keep the word whole if its distortion in the part is 5 or less.
 
 ## Rules that must always hold
 1. Every letter of my title appears once, in reading order. Lines break at every `|`, and otherwise
@@ -32,10 +37,14 @@
 - Glyph outlines come from a TrueType font, the silhouette from an SVG file, and the mask is a PNG.
 - Distortion is the most that a letter is stretched, anywhere and in any direction, divided by the
   least. A letter that's only moved, turned or resized scores 1.
-- Every layout that's tried shares out the whole silhouette among its lines, or a small, straight
-  title would always win. At first each line has to cover three quarters of its share, and be near
+- At first, every layout that's tried shares out the whole silhouette among its lines, or a small,
+  straight title would always win. Each line has to cover three quarters of its share, and be near
   the others in size. That's relaxed in steps, only while the best layout is badly distorted or
   there's none (`Standard` in src/layout.stet).
+- A part of the silhouette is what an upright rectangle shows of it. The parts that are tried are the
+  largest of each proportion, if they'd hold a band with half the area of the largest of all. Their
+  lines meet the same standards, as shares of that largest band, which also sets the gap between them.
+  Nothing centers the title, so it may be at either end of a banner.
 - Each line is under the one before it, or at least lower than its nearest end. A layout that isn't
   like that, as can happen among islands, is rejected like one whose guides cross.
 - A band whose ends lean starts and ends at its outer corners.
@@ -72,7 +81,8 @@
   several words. The gap between lines and each line's share come from the whole title on one line,
   as it's tracked.
 - `--split` also searches again if there was no layout at all without it. The report counts the bands
-  of the search that gave the winner. An N that's too large for a 64-bit integer is refused.
+  of the search that gave the winner, which for parts is those of every part that was tried.
+  An N that's too large for a 64-bit integer is refused.
 - Pairs are kerned, but there are no ligatures. An accent that has no composed form is drawn where
   the font puts it by default. A character that the font lacks is refused.
 - Tracking isn't rounded to the font's units. Spaces in a row are tracked as one, and an accent with no

@@ -173,6 +173,7 @@ pub spec fn Band.is_near_enough_to(self, next: Band) -> Bool {
   }
 }
 
+pub fn Band.width(self) -> F64 { @right() - @left() }
 fn Band.left(self) -> F64 { min(@upper.left, @lower.left) }
 fn Band.right(self) -> F64 { max(@upper.right, @lower.right) }
 fn Band.middle(self) -> Point { @upper.at(0.5).mix(@lower.at(0.5), 0.5) }

@@ -5,6 +5,7 @@ import ./breaks { Choice }
 import ./dividers { Bend, Dividers }
 import ./fitting { Fit }
 import ./geometry { Bounds }
+import ./parts { Parts }
 import ./room { Room, Run }
 import ./title { Letter, Title, Piece }
 
@@ -95,7 +96,10 @@ pub spec fn Layout.has_no_speck(self, area: F64, title_length: F64) -> Bool {
 
 pub data Search { best: Layout?, bands_tried: Int, bands_crossed: Int }
 
-pub fn search(text: Title, space: Room, slices: Size) -> Search {
+// Whether the lines share out the whole room, or just one of its good parts.
+pub type Scope = whole | part
+
+pub fn search(text: Title, space: Room, slices: Size, scope: Scope = :whole) -> Search {
   require not text.pieces.is_empty(), slices > 0
   claim if result.best is some(best) {
     best.is_true(text)
@@ -105,14 +109,14 @@ pub fn search(text: Title, space: Room, slices: Size) -> Search {
   }
 
   claim if space.area() > 0.0 {
-    is_winner(result.best, text, piece_spans(text.pieces), fit_tables(text, space, slices))
+    is_winner(result.best, text, piece_spans(text.pieces), fit_tables(text, space, slices, scope))
   }
 
   if space.area() <= 0.0 {
     return Search { best: none, bands_tried: 0, bands_crossed: 0 }
   }
 
-  tables = fit_tables(text, space, slices)
+  tables = fit_tables(text, space, slices, scope)
   Search {
     best: best_of_all(text, piece_spans(text.pieces), tables),
     bands_tried: tables.sum(bands => bands.count(fit => fit is not :no_room)),
@@ -372,6 +376,9 @@ fn span_of(spans: [List<Bounds>], choice: Choice) -> Bounds {
 data Whole { area: F64, length: F64 }
 
 // The band between each pair of dividers. Item j of row i is for the slices from i to i + j.
+//
+// The standards go by `room_area`. For all parts it's the same, so a smaller part meets them less
+// well.
 data Bands { rows: List<List<Fit>>, room_area: F64, whole: Whole }
 
 fn Bands.slices(self) -> Size { @rows.size }
@@ -387,26 +394,32 @@ fn Bands.read_on(self, above: Size, upper: Size, lower: Size) -> Bool {
 
 fn Bands.count(self, test: fn(Fit) -> Bool) -> Int { @rows.sum(row => row.count(test)) }
 
-// Returns a table for each way to bend the dividers.
-fn fit_tables(text: Title, space: Room, slices: Size) -> List<Bands> {
+// Returns a table for each way to bend the dividers, in the room or in each of its good parts.
+fn fit_tables(text: Title, space: Room, slices: Size, scope: Scope = :whole) -> List<Bands> {
   whole = Whole { area: space.area(), length: text.bounds().width() }
-  inset = half_gap(text.bounds(), space)
-  parallel.map(bends, bend => fit_bands(space, bend, slices, inset, whole))
+  Parts { rooms, area } = match scope {
+    :whole => Parts { rooms: [space], area: whole.area }
+    :part => parts.find(space, whole.area / speck_ratio)
+  }
+
+  inset = half_gap(text.bounds(), area)
+  parallel.filled_by(rooms.size * bends.size, i => {
+    rows = fit_bands(rooms[i / bends.size], bends[i % bends.size], slices, inset)
+    Bands { rows, room_area: area, whole }
+  })
 }
 
-fn fit_bands(space: Room, bend: Bend, slices: Size, inset: F64, whole: Whole) -> Bands {
+fn fit_bands(space: Room, bend: Bend, slices: Size, inset: F64) -> List<List<Fit>> {
   cuts = Dividers(space, bend, slices)
-  rows = parallel.filled_by(slices, upper => List.filled_by(slices - upper, extra => {
+  parallel.filled_by(slices, upper => List.filled_by(slices - upper, extra => {
     fitting.fit(space, x => {
       run = cuts.between(upper, upper + extra + 1, x)
       Run { top: run.top + inset, bottom: run.bottom - inset }
     })
   }))
-
-  Bands { rows, room_area: space.area(), whole }
 }
 
 // A typical line is as tall as the whole title would be, in one line with the room's area.
-fn half_gap(whole: Bounds, space: Room) -> F64 {
-  line_gap * (space.area() * whole.height() / whole.width()).sqrt() / 2.0
+fn half_gap(whole: Bounds, area: F64) -> F64 {
+  line_gap * (area * whole.height() / whole.width()).sqrt() / 2.0
 }

@@ -1,6 +1,6 @@
 import random
 import ./geometry
-import ./helpers { disk, odd_silhouette, room_in, square, title_of }
+import ./helpers { disk, odd_silhouette, room_in, slanted_silhouette, square, title_of }
 
 fn laid_out(text: Str, figures: Str) -> Layout {
   search(title_of(text), room_in(figures), 6).best else panic("the title fits")
@@ -112,7 +112,14 @@ test "the winner is as good as the best of a full list of the layouts tried" {
     title_of(each("A Tale of Two", "WHALE WATCHING IN", "I I", "A|TALE OF_T^WO", "MOBY-DICK | I"))
   space = room_in(each(disk, "<path d='M0 99L50 0L99 99Z'/>", "<path d='M0 0H99V20L0 50Z'/>"))
   whole = Whole { area: space.area(), length: text.bounds().width() }
-  tables = bend_amounts.map(top => fit_bands(space, Bend { top, bottom: 0.5 }, 6, 0.5, whole))
+  tables = bend_amounts.map(top => {
+    Bands {
+      rows: fit_bands(space, Bend { top, bottom: 0.5 }, 6, 0.5),
+      room_area: whole.area,
+      whole,
+    }
+  })
+
   found = best_of_all(text, piece_spans(text.pieces), tables) else panic("it fits")
   expect_winner(found, text, tables)
 }
@@ -156,4 +163,12 @@ test "each standard allows all that the one above does" (seed: u16) {
       Standard.all.map(standard => standard.allows(choice, 48, share_of_room, share_of_title))
     expect verdicts.is_sorted()
   }
+}
+
+test "among parts, the winner is as good as the best of a full list" (seed: u16) {
+  text = title_of("A jolly WHALE")
+  space = Room.inside(slanted_silhouette(seed), 0.0, 64)
+  if space.area() <= 0.0 { return }
+
+  expect_winner(search(text, space, 4, :part).best, text, fit_tables(text, space, 4, :part))
 }

@@ -137,6 +137,9 @@ fn pour(text: Title, silhouette: Mask, options: Options) -> Poured {
 const unkept = "no layout keeps its forced breaks (|)"
 const too_tight = "no layout keeps its letters in order with this --tracking"
 
+const breaks_rules =
+  "every layout has a band whose guides cross, or a line that's too small or out of order"
+
 // A search would find this out too, but slowly.
 fn check_line_count(text: Title) {
   lines = text.forced_breaks() + 1
@@ -160,7 +163,7 @@ fn why_not(fit: NoFit, text: Title) -> Text {
     return if fit.bands_tried > 0 { unkept } else { "{unkept}, as {no_room}" }
   }
 
-  if fit.bands_crossed > 0 { "every layout has a band whose guides cross" } else { no_room }
+  if fit.bands_tried > 0 { breaks_rules } else { no_room }
 }
 
 fn save(path: Path, picture: Mask, dpi: Dpi) {

@@ -6,11 +6,15 @@ import ./tiny_font
 const box = "<svg viewBox='0 0 3 1'><rect width='3' height='1'/></svg>"
 const strip = "<svg><path d='M0 0L50 80V100L0 20Z'/></svg>"
 
+// No part of it has a twentieth of the area.
+const thread = "<svg><path d='M0 0L50 92V100L0 8Z'/></svg>"
+
 fn with_tool(scene: fn()) {
   files: List<(Str, [u8])> = [
     ("font.ttf", sample_font),
     ("box.svg", box),
     ("strip.svg", strip),
+    ("thread.svg", thread),
     ("bad.svg", "<svg>"),
   ]
 
@@ -70,9 +74,10 @@ test "a run that's refused says why, and changes no file" with scenarios {
       "the title doesn't fit: the silhouette has no room inside the margin",
     ),
     (
-      "A -f font.ttf -s strip.svg -o out.png",
+      "A -f font.ttf -s thread.svg -o out.png",
       1,
-      "the title doesn't fit: every layout has a band whose guides cross",
+      "the title doesn't fit: every layout has a band whose guides cross, or a line that's too small "
+        + "or out of order",
     ),
     (
       "'A|A' -f font.ttf -s box.svg -o out.png --margin 30",
@@ -87,7 +92,7 @@ test "a run that's refused says why, and changes no file" with scenarios {
         + "most is 48",
     ),
     (
-      "'A|A' -f font.ttf -s strip.svg -o out.png",
+      "'A|A' -f font.ttf -s thread.svg -o out.png",
       1,
       "the title doesn't fit: no layout keeps its forced breaks (|)",
     ),
@@ -107,7 +112,7 @@ test "a run that's refused says why, and changes no file" with scenarios {
       "the title doesn't fit: the silhouette has no room inside the margin",
     ),
     (
-      "I I -f font.ttf -s strip.svg -o out.png --tracking -400",
+      "I I -f font.ttf -s thread.svg -o out.png --tracking -400",
       1,
       "the title doesn't fit: no layout keeps its letters in order with this --tracking",
     ),
@@ -520,10 +525,11 @@ test "the first search stands if splitting does no better, and its bands are rep
   })
 }
 
-test "a word that doesn't fit whole is split" with scenarios {
+test "a word takes a part of the silhouette, unless splitting it lets it take the whole"
+    with scenarios {
   with_tool(() => {
     command = "ABC -f font.ttf -s strip.svg -o out.png --dpi 20"
-    expect run_command(command).exit_code == 1
+    expect run_command(command).stdout.lines()[5].ends_with(" ABC")
     expect run_command("{command} --split 1").stdout.contains("on line 3")
   })
 }

@@ -1,7 +1,7 @@
 // The whole job, from a title and a silhouette to the title mask.
 import ./bending { BentLetter }
 import ./inking
-import ./layout { Layout, Search }
+import ./layout { Layout, Scope, Search }
 import ./mask { Mask }
 import ./room { Room }
 import ./splits { Least, Splits }
@@ -31,7 +31,7 @@ pub data Poured {
   bands_crossed: Int,
 }
 
-pub data NoFit { bands_tried: Int, bands_crossed: Int }
+pub data NoFit { bands_tried: Int }
 
 // The margin is in pixels.
 pub fn pour(
@@ -71,7 +71,7 @@ pub fn pour(
   }
 
   // What's drawn is the search's winner, and no letter is more distorted than its score.
-  spec kept = best_attempt(text, split, room, effort)
+  spec kept = widest_attempt(text, split, room, effort)
   spec winner = kept.search.best
   claim (fails NoFit) == (winner is none)
   claim if succeeds {
@@ -81,9 +81,8 @@ pub fn pour(
   }
 
   space = Room.inside(silhouette, margin, effort.cells)
-  Attempt { text: divided, search } = best_attempt(text, split, space, effort)
-  best = search.best
-    else fail NoFit { bands_tried: search.bands_tried, bands_crossed: search.bands_crossed }
+  Attempt { text: divided, search } = widest_attempt(text, split, space, effort)
+  best = search.best else fail NoFit { bands_tried: search.bands_tried }
   proof follows_rules(best, divided, Splits())
   if split is some(least) {
     proof follows_rules(best, divided, splits.find(text.letters, least))
@@ -133,29 +132,45 @@ proof fn follows_rules(chosen: Layout, text: Title, extra: Splits) {
 
 data Attempt { text: Title, search: Search }
 
-fn Attempt.new(take text: Title, space: Room, effort: Effort) -> Attempt {
-  search = layout.search(text, space, effort.slices_for(text))
+fn Attempt.new(take text: Title, space: Room, scope: Scope, effort: Effort) -> Attempt {
+  search = layout.search(text, space, effort.slices_for(text), scope)
   Attempt { text, search }
 }
 
 fn Attempt.worst(self) -> F64 { @search.best?.worst else F64.infinity() }
 
+// A part of the room is only used if no layout of the whole keeps the rules, even with splits.
+fn widest_attempt(text: Title, split: Least?, space: Room, effort: Effort) -> Attempt {
+  spec first = best_attempt(text, split, space, :whole, effort)
+  spec second = best_attempt(text, split, space, :part, effort)
+  claim identical(
+    result,
+    if first.search.best is none and second.search.best is not none { second } else { first },
+  )
+
+  everywhere = best_attempt(text, split, space, :whole, effort)
+  if everywhere.search.best is not none { return everywhere }
+
+  somewhere = best_attempt(text, split, space, :part, effort)
+  if somewhere.search.best is not none { somewhere } else { everywhere }
+}
+
 // Splitting words is a last resort, and has to lessen the distortion.
-fn best_attempt(text: Title, split: Least?, space: Room, effort: Effort) -> Attempt {
-  spec first = Attempt(text, space, effort)
+fn best_attempt(text: Title, split: Least?, space: Room, scope: Scope, effort: Effort) -> Attempt {
+  spec first = Attempt(text, space, scope, effort)
   claim if split is some(least) and not (first.worst() <= 5.0) {
     (identical(result, first)
-        or (identical(result, Attempt(text.with_splits(least), space, effort))
+        or (identical(result, Attempt(text.with_splits(least), space, scope, effort))
           and result.worst() < first.worst()))
-      and not (Attempt(text.with_splits(least), space, effort).worst() < result.worst())
+      and not (Attempt(text.with_splits(least), space, scope, effort).worst() < result.worst())
   } else {
     identical(result, first)
   }
 
-  whole = Attempt(text, space, effort)
+  whole = Attempt(text, space, scope, effort)
   least = split else return whole
   if whole.worst() <= bearable { return whole }
 
-  finer = Attempt(text.with_splits(least), space, effort)
+  finer = Attempt(text.with_splits(least), space, scope, effort)
   if finer.worst() < whole.worst() { finer } else { whole }
 }

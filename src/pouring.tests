@@ -200,18 +200,37 @@ test "adding a | at each of a winner's breaks, with no splitting, gives the same
   expect again.ink.pixels == first.ink.pixels
 }
 
-test "splitting changes nothing, unless it improves on a distortion of more than 5" (seed: Seed) {
-  (typed, silhouette, least) = any_job(seed)
+fn expect_split_as_last_resort(typed: Str, silhouette: Mask, least: Least) {
   text = title_of(typed)
   whole = pour(text, silhouette, 0.0, coarse) catch _ { return }
   split = pour(text, silhouette, 0.0, coarse, least) catch Vanished { .. } { return }
 
-  finer = layout.search(text.with_splits(least), Room.inside(silhouette, 0.0, 64), 8).best
+  space = Room.inside(silhouette, 0.0, 64)
+  is_in_part = layout.search(text, space, 8).best is none
+  if is_in_part and layout.search(text.with_splits(least), space, 8).best is some(filling) {
+    expect split.layout.worst == filling.worst
+    return
+  }
+
+  finer =
+    layout.search(text.with_splits(least), space, 8, if is_in_part { :part } else { :whole }).best
   if whole.layout.worst > 5.0 and finer is some(best) and best.worst < whole.layout.worst {
     expect split.layout.worst == best.worst
   } else {
     expect split.ink.pixels == whole.ink.pixels and split.bands_tried == whole.bands_tried
   }
+}
+
+test "splitting changes nothing, unless it fills the whole or improves on a distortion of over 5" (
+  seed: Seed,
+) {
+  (typed, silhouette, least) = any_job(seed)
+  expect_split_as_last_resort(typed, silhouette, least)
+}
+
+test "a split that fills the whole silhouette beats a part of it" {
+  (typed, silhouette, least) = any_job(8207)
+  expect_split_as_last_resort(typed, silhouette, least)
 }
 
 // Half of them are tight enough to pull some letters back.
@@ -360,9 +379,10 @@ test "DUNE is at least 30 mm wide in an hourglass, a banner and a feather" {
   expect extent(poured.letters).width() >= 30.0 * page.pixels_per_mm(dpi)
 }
 
-// Whether the room holds an upright square, somewhere, with this share of its area.
+// Whether the room holds an upright square, somewhere, with this share of its area. A band runs
+// from the middle of one column to that of another, so a single cell is no room at all.
 fn has_square(space: Room, share: F64) -> Bool {
-  side = (share * space.area()).sqrt().ceil().to_int_clamped(1)
+  side = (share * space.area()).sqrt().ceil().to_int_clamped(2)
   for left in 0..=space.columns.size - side {
     for top in 0..coarse.cells {
       is_inside = space.columns[left..left + side].all(runs => {
@@ -383,4 +403,38 @@ test "a title is never refused by a silhouette that has a twelfth of its room in
   if has_square(Room.inside(silhouette, 0.0, coarse.cells), 1.0 / 12.0) {
     _ = pour(text, silhouette, 0.0, coarse) catch Vanished { .. } {}
   }
+}
+
+test "a part of the silhouette is only used if the whole has no layout" (seed: Seed) {
+  (text, silhouette) = awkward_job(seed)
+  effort = Effort { cells: 64, slices: 1 + Int(seed) % 8 }
+  whole = layout.search(text, Room.inside(silhouette, 0.0, 64), effort.slices).best else return
+  poured = pour(text, silhouette, 0.0, effort) catch Vanished { .. } { return }
+  expect poured.layout.lines.map(line => border_of(line))
+    == whole.lines.map(line => border_of(line))
+}
+
+// A bar that rises so steeply that few titles have a layout of the whole of it.
+fn steep_bar(seed: Seed) -> Mask {
+  var rng = random.new(seed)
+  turn = "rotate(-{35 + rng.below(30)} 50 50)"
+  silhouette_of("<rect y='44' width='100' height='{10 + rng.below(8)}' transform='{turn}'/>")
+}
+
+test "in a steep bar, a title keeps the rules, and a | at each of its breaks gives the same mask" (
+  seed: Seed,
+) {
+  (typed, _, least) = any_job(seed)
+  silhouette = steep_bar(seed)
+  first = pour(title_of(typed), silhouette, 0.0, coarse, least) catch _ { return }
+  expect_no_long_step_left(first)
+  expect_no_speck(first, Room.inside(silhouette, 0.0, coarse.cells))
+
+  again = pour(title_of(with_forced_breaks(typed, first)), silhouette, 0.0, coarse)
+  expect again.ink.pixels == first.ink.pixels
+}
+
+test "splitting is a last resort in a steep bar too" (seed: Seed) {
+  (typed, _, least) = any_job(seed)
+  expect_split_as_last_resort(typed, steep_bar(seed), least)
 }

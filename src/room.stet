@@ -41,6 +41,14 @@ pub fn Room.inside(silhouette: Mask, margin: F64, cells: Int) -> Room {
 
 pub fn Room.area(self) -> F64 { @columns.sum(runs => runs.sum(run => run.height())) }
 
+// Returns what's left when each column is cut down to its slice.
+pub fn Room.cut(self, slice: fn(Int) -> Run) -> Room {
+  Room {
+    ..self,
+    columns: List.filled_by(@columns.size, x => common_runs(@columns[x], [slice(x)], 0.0)),
+  }
+}
+
 fn solid_bounds(silhouette: Mask) -> Bounds {
   var bounds = Bounds.empty()
   for y in 0..silhouette.height {
