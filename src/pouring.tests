@@ -351,14 +351,13 @@ fn length_of(letters: [Letter]) -> F64 {
   geometry.bounds_of(letters.flat_map(letter => letter.outline)).width()
 }
 
-// This measures each band by its border, where the search averages its rungs, so they differ a
-// little.
+// This measures each band by a polygon, which cuts its curves a little short.
 fn expect_no_speck(poured: Poured, space: Room) {
   for line in poured.layout.lines {
     area = contour(border_of(line)).sum(edge => edge.start.cross(edge.end)) / 2.0
     letters = poured.text.letters_in(line.first_piece, line.end_piece)
     due = space.area() * length_of(letters) / length_of(poured.text.letters)
-    expect area >= 0.98 * due / 20.0
+    expect area >= 0.999 * due / 20.0
   }
 }
 
@@ -369,6 +368,12 @@ test "in any silhouette, each line has a twentieth of its due" (seed: Seed) {
   (text, silhouette) = awkward_job(seed)
   poured = pour(text, silhouette, 0.0, fine) catch _ { return }
   expect_no_speck(poured, Room.inside(silhouette, 0.0, fine.cells))
+}
+
+test "a band is a speck by its real area, though its rungs suggest more" {
+  (text, silhouette) = awkward_job(each<Seed>(3489, 59_890, 63_568))
+  poured = pour(text, silhouette, 0.0, coarse)
+  expect_no_speck(poured, Room.inside(silhouette, 0.0, coarse.cells))
 }
 
 const feather = "<ellipse cx='50' cy='50' rx='60' ry='12' transform='rotate(-55 50 50)'/>"
