@@ -23,10 +23,14 @@ fn Guide.hull(self, span: Int) -> [Point; 3] {
 //
 // `pace` says how far along the guides each part of the line goes. It slows where the band is
 // low, so that letters there get narrower as well as shorter.
+//
+// `rough_area` is an average over the stations, which can be well off where the band flares. The
+// standards were tuned to it, so giving them `area` would change which layouts win.
 pub type Band {
   pub readonly upper: Guide,
   pub readonly lower: Guide,
   pub readonly area: F64,
+  pub readonly rough_area: F64,
   pace: Spline,
   stations: List<Station>,
 }
@@ -90,8 +94,17 @@ pub fn Band.between(take upper: Guide, take lower: Guide) -> Band? {
   if guides_cross(upper, lower) { return none }
   pace = even_pace(upper, lower)
   stations = measure(upper, lower, pace)
-  area = stations.sum(station => station.area.sum() / 2.0) / F64(stations.size)
-  Band { upper, lower, area, pace, stations }
+  rough_area = stations.sum(station => station.area.sum() / 2.0) / F64(stations.size)
+  area = area_between(upper, lower)
+  Band { upper, lower, area, rough_area, pace, stations }
+}
+
+// Going around the border, each side adds or takes away the area that's straight above it.
+fn area_between(upper: Guide, lower: Guide) -> F64 {
+  (lower.right - lower.left) * lower.heights.mean()
+    + (upper.right - lower.right) * (upper.heights.at(1.0) + lower.heights.at(1.0)) / 2.0
+    + (upper.left - upper.right) * upper.heights.mean()
+    + (lower.left - upper.left) * (upper.heights.at(0.0) + lower.heights.at(0.0)) / 2.0
 }
 
 // Whether the guides may cross or touch anywhere, or a rung may cross another.

@@ -1,3 +1,5 @@
+import ./helpers
+
 fn straight(left: F64, right: F64, left_y: F64, right_y: F64) -> Guide {
   Guide { left, right, heights: Spline.near(4, s => left_y + (right_y - left_y) * s) }
 }
@@ -181,4 +183,12 @@ test "a band that leans starts and ends at its outer corners" {
   (right, is_next) = each((50.0, true), (49.9, false))
   next = band_between(straight(0.0, 40.0, 11.0, 11.0), straight(10.0, right, 20.0, 20.0))
   expect first.reads_before(next) == is_next
+}
+
+test "a band's area is that of a fine polygon around it" (a: Sketch, b: Sketch) {
+  wavy = tightest_band(a, b)
+  top = List.filled_by(1001, step => wavy.upper.at(F64(step) / 1000.0))
+  bottom = List.filled_by(1001, step => wavy.lower.at(1.0 - F64(step) / 1000.0))
+  area = helpers.contour(top + bottom).sum(edge => edge.start.cross(edge.end)) / 2.0
+  expect wavy.area.is_near(area, 1.0)
 }

@@ -301,7 +301,7 @@ spec fn is_letter_within(letter: Letter, band: Band, line: Bounds, bound: F64) -
 
 fn Trial.allows(self, choice: Choice, band: Band, line: Bounds) -> Bool {
   share_of_title = line.width() / @bands.whole.length
-  @standard.allows(choice, @bands.slices(), band.area / @bands.room_area, share_of_title)
+  @standard.allows(choice, @bands.slices(), band.rough_area / @bands.room_area, share_of_title)
     and band.area >= @bands.whole.area * share_of_title / speck_ratio
     and @text.can_be_line(choice.first_piece, choice.end_piece)
 }

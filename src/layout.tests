@@ -76,7 +76,7 @@ fn least_worst(
       due = bands.whole.area * line.width() / whole.width()
       if band.area < due / 20.0 { continue }
 
-      share = band.area / bands.room_area
+      share = band.rough_area / bands.room_area
       if not standard.allows(choice, bands.slices(), share, line.width() / whole.width()) {
         continue
       }

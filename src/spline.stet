@@ -39,6 +39,15 @@ pub fn Spline.slope(self, s: F64) -> F64 {
   (before + (after - before) * t) * F64(@spans())
 }
 
+pub fn Spline.mean(self) -> F64 {
+  var total = 0.0
+  for span in 0..@spans() {
+    total += @controls[span] + 4.0 * @controls[span + 1] + @controls[span + 2]
+  }
+
+  total / (6.0 * F64(@spans()))
+}
+
 // Raises the spline until it's at or over each floor. The floors are evenly spaced from 0 to 1.
 //
 // Where it's short, each control is asked for the least that would make that up between them. No
