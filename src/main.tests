@@ -337,11 +337,7 @@ fn pour_into(figures: Str, dpi: Dpi) -> (Text, List<u8>?, List<u8>?) {
   (ran.stdout, read_file_bytes("out.png"), read_file_bytes("preview.png"))
 }
 
-fn with_blunt_font(scene: fn()) {
-  typeface = tiny_font.blunt()
-  files: List<(Str, [u8])> = [("tiny.ttf", typeface)]
-  scenarios.run(main, autostart: false, files: files, scene)
-}
+fn with_blunt_font(scene: fn()) { with_font(tiny_font.blunt(), scene) }
 
 fn report_of_a(dpi: Dpi, pixels: Int, distortion: Str) -> Text {
   """
@@ -703,5 +699,69 @@ test "letters that tracking would put out of order go on different lines, if the
   with_tool(() => {
     ran = run_command("{arguments} -f font.ttf -s box.svg -o out.png --dpi 20 --tracking -400")
     expect ran.stdout.lines()[5..8].map(row => row.cut_last(' ').1 else "") == [first, second, ""]
+  })
+}
+
+// Pours a title into a square viewBox that's filled, and whose root has these attributes.
+fn pour_into_page(attributes: Str, arguments: Str) -> CommandResult {
+  figure = "<rect width='100' height='100'/>"
+  scenarios.write_file("page.svg", "<svg viewBox='0 0 100 100' {attributes}>{figure}</svg>")
+  run_command("{arguments} -f tiny.ttf -s page.svg -o out.png --dpi 254 --margin 0")
+}
+
+fn with_font(typeface: [u8], scene: fn()) {
+  files: List<(Str, [u8])> = [("tiny.ttf", typeface)]
+  scenarios.run(main, autostart: false, files: files, scene)
+}
+
+// The report of a title on one line, at 254 dpi, whose letters are all the same triangle.
+fn report_of_word(word: Str, across: Int, down: Int, distortion: Str) -> Text {
+  """
+    Mask: {10 * across} x {10 * down} pixels, {across}.0 x {down}.0 mm at 254 dpi
+    Worst letter: {word[..1]} on line 1, with a distortion of {distortion}
+    Bands: 9 tried, 0 rejected as their guides cross
+
+    line  distortion  words
+       1        {distortion}  {word}
+
+    Thinnest strokes:
+    mm  points  pixels  letter  line  x mm  y mm
+
+    """
+}
+
+const stretched = "preserveAspectRatio='none'"
+
+test "a page is stretched to its width and height, just if the SVG asks for that" with scenarios {
+  (attributes, word, across, down, distortion) = each(
+    ("width='600' height='200' {stretched}", "AA", 60, 20, "1.71"),
+    ("width='144pt' height='10.16cm' {stretched}", "V", 30, 60, "1.73"),
+    ("width='100%' height='50%' {stretched}", "AA", 40, 40, "1.77"),
+    ("width='600' height='200'", "VVV", 40, 40, "2.69"),
+  )
+
+  with_font(tiny_font.raised(), () => {
+    expect pour_into_page(attributes, "{word} --width {across}")
+      == CommandResult { stdout: report_of_word(word, across, down, distortion) }
+  })
+}
+
+test "a page that's stretched to an unknown size is refused" with scenarios {
+  with_font(tiny_font.raised(), () => {
+    ran = pour_into_page("width='6em' height='200' {stretched}", "AA --width 60")
+    expect ran.exit_code == 2 and ran.stdout == "" and read_file_bytes("out.png") is none
+  })
+}
+
+test "a stretched circle takes a title just as an ellipse does" with scenarios {
+  circle = "<svg width='200' height='100' viewBox='0 0 100 100' {stretched}>{helpers.disk}</svg>"
+  ellipse = "<svg viewBox='0 0 200 100'><ellipse cx='100' cy='50' rx='100' ry='50'/></svg>"
+  with_tool(() => {
+    scenarios.write_file("circle.svg", circle)
+    scenarios.write_file("ellipse.svg", ellipse)
+    ran = run_command("A PEAR -f font.ttf -s circle.svg -o a.png --dpi 50")
+    expect ran.stdout.starts_with("Mask: 295 x 148 pixels, 149.9 x 75.2 mm")
+    expect ran == run_command("A PEAR -f font.ttf -s ellipse.svg -o b.png --dpi 50")
+    expect read_file_bytes("a.png") == read_file_bytes("b.png")
   })
 }

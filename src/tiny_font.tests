@@ -43,12 +43,19 @@ const accented_letters: Letters = [
   ('\u{301}', [(-44, 104), (-24, 124), (-20, 104)]),
 ]
 
+// Two triangles that are well above the baseline.
+const raised_letters: Letters = [
+  ('A', [(0, 40), (30, 110), (60, 40)]),
+  ('V', [(0, 110), (60, 110), (30, 40)]),
+]
+
 const units_per_em = 120
 
 pub fn narrow() -> List<u8> { file(narrow_letters, advance: 64) }
 pub fn blunt() -> List<u8> { file(blunt_letters, advance: 127) }
 pub fn triangles() -> List<u8> { file(triangle_letters, advance: 64) }
 pub fn half_em() -> List<u8> { file(triangle_letters, advance: units_per_em / 2) }
+pub fn raised() -> List<u8> { file(raised_letters, advance: 64) }
 pub fn accented() -> List<u8> { file(accented_letters, advance: 64, last_advance: 0) }
 
 fn file(letters: Letters, advance: Int, last_advance: Int? = none) -> List<u8> {
