@@ -205,3 +205,46 @@ test "in any silhouette, nothing is lost, and nothing is added where there's 0.1
     expect pixel == before.pixels[i] or edges.any(edge => distance_to(edge, middle) < 5.0)
   }
 }
+
+// How many of each there are to the inch.
+const units: List<(Text, F64)> = [
+  ("", 96.0),
+  ("px", 96.0),
+  ("pt", 72.0),
+  ("pc", 6.0),
+  ("mm", 25.4),
+  ("cm", 2.54),
+  ("in", 1.0),
+]
+
+fn in_any_unit(inches: F64, edit rng: random.Rng) -> Text {
+  (unit, per_inch) = units[rng.below(units.size)]
+  "{inches * per_inch}{unit}"
+}
+
+test "in any viewBox and units, a shape is drawn where a viewer would stretch it to" (seed: u16) {
+  var rng = random.new(seed)
+  (across, down) = (10 + rng.below(70), 10 + rng.below(70))
+  low = point(rng.float() - 0.5, rng.float() - 0.5) * 200.0
+  view = point(5.0 + 50.0 * rng.float(), 5.0 + 50.0 * rng.float())
+  middle = low + point(view.x * rng.float(), view.y * rng.float())
+  radius = 0.6 * min(view.x, view.y)
+  width = in_any_unit(F64(across) / 7.0, edit rng)
+  height = in_any_unit(F64(down) / 7.0, edit rng)
+  file = "<svg width='{width}' height='{height}' viewBox='{low.x} {low.y} {view.x} {view.y}'"
+    + " preserveAspectRatio='none'><g transform='translate({middle.x} {middle.y}) rotate(30)'>"
+    + "<circle r='{radius}'/></g></svg>"
+
+  picture = draw(svg.parse(file), 25.4, across)
+  expect (picture.width, picture.height) == (across, down)
+
+  pixel = point(view.x / F64(across), view.y / F64(down))
+  for y in 0..down {
+    for x in 0..across {
+      seen = low + point((F64(x) + 0.5) * pixel.x, (F64(y) + 0.5) * pixel.y)
+      outside = (seen - middle).length() - radius
+      if outside > 0.0 { expect picture.row(y)[x] < 255 }
+      if outside < -pixel.length() { expect picture.row(y)[x] == 255 }
+    }
+  }
+}
