@@ -14,7 +14,7 @@
 ## Rules that must always hold
 1. Every letter of my title appears once, in reading order. Lines break at every `|`, and otherwise
    only where a space, a hyphen, a mark or `--split` allows.
-2. No ink falls outside my silhouette, apart from across a gap of less than 0.1 mm.
+2. No ink falls outside my silhouette, as it's stretched, apart from across a gap of less than 0.1 mm.
 3. Of the layouts that were tried, with all the breaks allowed, I get the one whose worst letter is
    least distorted.
 4. A band whose guides cross is rejected before anything is drawn.
@@ -67,6 +67,9 @@
   depend on a value that isn't understood, such as `var(…)`, an entity or a missing gradient.
 - The page is the SVG's viewBox, or the shapes' bounds if it has none. The mask can be up to 65,535
   pixels on each side, and takes 2 to 3 bytes of memory for each pixel.
+- `none meet`, `none slice` and `defer none` stretch a page as `none` does, and units may be in
+  capitals. A width or a height in the root's `style` outranks its attribute. A size that's blank, 0 or
+  negative is refused, and so is a bad one whose other side is missing or a percentage.
 - Lines run from left to right. A no-break space offers no break, but unlike `_` it doesn't cancel one
   that a space or a `^` beside it offers.
 - A word runs from one space to the next, whether that's a plain one, a no-break space or `_`. So

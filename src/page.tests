@@ -27,6 +27,14 @@ test "impossible sizes are refused" {
   expect drawn("<path d='M0 0Q1e12 0 1 1'/>", 10.0, 300) fails BadSize.too_far
 }
 
+test "a page that's stretched beyond any mask is refused" {
+  root = "<svg viewBox='10 10 4 2' preserveAspectRatio='none'"
+  tall = svg.parse("{root} width='1e-300' height='1e300'>{disk}</svg>")
+  flat = svg.parse("{root} width='1e300' height='1e-300'>{disk}</svg>")
+  expect draw(tall, 150.0, 300) fails BadSize.too_many_pixels
+  expect draw(flat, 150.0, 300) fails BadSize.no_pixels
+}
+
 test "two halves that share a curved side fill the page between them" {
   halves = "<path d='M10 10h2c1 .6-1 1.4 0 2h-2z'/><path d='M14 10v2h-2c-1-.6 1-1.4 0-2z'/>"
   expect drawn(halves, 25.4, 400).pixels.count(pixel => pixel != 255) == 0

@@ -26,6 +26,17 @@ const paint_kinds: List<Text> = ["linearGradient", "radialGradient", "pattern"]
 // The properties that give a figure its outline.
 const dimensions: List<Text> = ["d", "x", "y", "width", "height", "cx", "cy", "r", "rx", "ry"]
 
+// The units that the root's width and height may have, and how many of each make an inch.
+const units: List<(Text, F64)> = [
+  ("", 96.0),
+  ("px", 96.0),
+  ("pt", 72.0),
+  ("pc", 6.0),
+  ("mm", 25.4),
+  ("cm", 2.54),
+  ("in", 1.0),
+]
+
 const sheet_advice = "a style sheet isn't supported, so export with inline styles"
 
 // What any element may refer to: the ids of the gradients and patterns, and the names of the
@@ -62,7 +73,21 @@ pub fn parse(text: Str) -> Silhouette {
   var drawn = Bounds.empty()
   for shape in shapes { drawn = drawn.join(geometry.bounds_of(shape.outline)) }
   if not drawn.has_area() { fail BadSvg { message: "it has no filled shape" } }
-  Silhouette { shapes, page: view else drawn }
+
+  page = view else return Silhouette { shapes, page: drawn }
+  stretch = reading(text, root, () => stretch_of(root, page))
+    else return Silhouette { shapes, page }
+  Silhouette { shapes, page }.stretched(stretch)
+}
+
+fn Silhouette.stretched(self, factor: F64) -> Silhouette {
+  by = Transform.scaling(1.0, factor)
+  Silhouette {
+    shapes: @shapes.map(shape => {
+      Shape { ..shape, outline: shape.outline.map(curve => curve.transformed(by)) }
+    }),
+    page: Bounds { low: by.apply(@page.low), high: by.apply(@page.high) },
+  }
 }
 
 fn at_line(line: Int, message: Str) -> BadSvg { BadSvg { message: "line {line}: {message}" } }
@@ -111,6 +136,38 @@ fn view_of(root: Tag) -> Bounds? {
   }
 
   fail BadSvg { message: "the viewBox isn't a rectangle" }
+}
+
+// The factor by which a viewer makes the viewBox taller, if it doesn't keep its proportions.
+fn stretch_of(root: Tag, view: Bounds) -> F64? {
+  own = style.of_tag(root)
+  if not (try own.get("preserveAspectRatio")).words().has("none") { return none }
+
+  (width, height) = (inches_of(root, own, "width"), inches_of(root, own, "height"))
+  factor = (try height) / (try width) * view.width() / view.height()
+
+  // Converting units can leave a hair's difference between proportions that are the same.
+  if factor.is_near(1.0, 1e-12) { none } else { factor }
+}
+
+// It's none if the size is left to the viewer. A Style passes over a blank attribute, which is
+// refused here.
+fn inches_of(root: Tag, own: Style, name: Str) -> F64? {
+  text = (try (own.get(name) else root.attribute(name))).lower_ascii()
+  if text == "auto" or number_before(text, "%") is not none { return none }
+
+  for (unit, per_inch) in units {
+    if number_before(text, unit) is some(number) and number > 0.0 { return number / per_inch }
+  }
+
+  fail BadSvg {
+    message: "to stretch the page, {name} has to be over 0, in px, pt, pc, mm, cm or in",
+  }
+}
+
+fn number_before(text: Str, unit: Str) -> F64? {
+  number = try (try text.strip_suffix(unit)).to_float()
+  if number.is_finite() { number } else { none }
 }
 
 fn enter(outer: Look, tag: Tag, is_root: Bool, defined: Definitions) -> Look {

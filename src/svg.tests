@@ -27,6 +27,44 @@ test "with no viewBox, the page ends at a curve and not at its handles" {
   expect parse("<svg><path d='M0 0C200 0 200 100 0 100Z'/></svg>").page.high == point(150.0, 100.0)
 }
 
+fn page_of(attributes: Str) -> Point {
+  parse("<svg viewBox='0 0 10 20' {attributes}>{square}</svg>").page.high
+}
+
+test "a page is stretched, however that's written" {
+  attributes = each(
+    "width='200' height='100' preserveAspectRatio=' none '",
+    "width='2e2' height=' 75PT ' preserveAspectRatio='none slice'",
+    "width='2in' height='+96px' preserveAspectRatio='defer none'",
+    "width='9' style='width: 2cm; height: 10mm' preserveAspectRatio='&#110;one'",
+  )
+
+  expect (page_of(attributes) - point(10.0, 5.0)).length() < 1e-9
+}
+
+test "a page isn't stretched if a side is left to the viewer, or it already has those proportions" {
+  size = each(
+    "",
+    "width='200'",
+    "height='100'",
+    "width='auto' height='100'",
+    "width='200' height='100%'",
+    "width='7cm' height='140mm'",
+  )
+
+  expect page_of("{size} preserveAspectRatio='none'") == point(10.0, 20.0)
+}
+
+test "a size that can't be understood is refused, but only if it would stretch the page" {
+  bad = each("6em", "", "0", "-5", "5 px", "px", "%", "inherit", "1e999", "nan", "calc(1in)", "&a;")
+  size = each("width='{bad}' height='1'", "width='1' height='{bad}'", "width='5%' height='{bad}'")
+  expect page_of("{size} preserveAspectRatio='none'") fails BadSvg { .. }
+
+  expect page_of(size) == point(10.0, 20.0)
+  expect page_of("{size} preserveAspectRatio='xMinYMid slice'") == point(10.0, 20.0)
+  expect parse("<svg {size} preserveAspectRatio='none'>{square}</svg>").page.high == point(1.0, 1.0)
+}
+
 test "only what's filled and shown counts" {
   unseen = each(
     "<defs>{square}<use/></defs>",
