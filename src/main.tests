@@ -1,9 +1,10 @@
 // These tests run the real main on a simulated machine.
 import server/scenarios { CommandResult, read_file_bytes, run_command }
 import ./helpers { sample_font }
-import ./tiny_font
+import ./tiny_font { Stray }
 
 const box = "<svg viewBox='0 0 3 1'><rect width='3' height='1'/></svg>"
+const pear: [u8] = embed "../examples/pear.svg"
 const strip = "<svg><path d='M0 0L50 80V100L0 20Z'/></svg>"
 
 // No part of it has a twentieth of the area.
@@ -762,6 +763,26 @@ test "a stretched circle takes a title just as an ellipse does" with scenarios {
     ran = run_command("A PEAR -f font.ttf -s circle.svg -o a.png --dpi 50")
     expect ran.stdout.starts_with("Mask: 295 x 148 pixels, 149.9 x 75.2 mm")
     expect ran == run_command("A PEAR -f font.ttf -s ellipse.svg -o b.png --dpi 50")
+    expect read_file_bytes("a.png") == read_file_bytes("b.png")
+  })
+}
+
+test "a line in a glyph has no stroke and takes no room" with scenarios {
+  (word, distortion) = each(("AAAAA", "1.49"), ("VV", "1.71"))
+  report = report_of_word(word, 60, 20, distortion)
+  expect_report(tiny_font.with_strays(), "{word} --width 60 --dpi 254", 600, 200, report)
+}
+
+test "a line in the E changes nothing in the pear" with scenarios {
+  with_tool(() => {
+    scenarios.write_file("pear.svg", pear)
+    scenarios.write_file("stray.ttf", tiny_font.sample_with(Stray {
+      points: [(600, -900), (900, -700)],
+    }))
+
+    plain = run_command("THE PEAR -f font.ttf -s pear.svg -o a.png --dpi 50")
+    expect plain.exit_code == 0
+    expect run_command("THE PEAR -f stray.ttf -s pear.svg -o b.png --dpi 50") == plain
     expect read_file_bytes("a.png") == read_file_bytes("b.png")
   })
 }

@@ -1,5 +1,7 @@
 // Tiny TrueType fonts whose letters have straight sides, so angles and widths are easy to work out.
-import ./helpers { font_words }
+import ./font
+import ./glyph
+import ./helpers { font_words, sample_font }
 
 type Letters = List<(Char, List<(Int, Int)>)>
 
@@ -58,13 +60,54 @@ pub fn half_em() -> List<u8> { file(triangle_letters, advance: units_per_em / 2)
 pub fn raised() -> List<u8> { file(raised_letters, advance: 64) }
 pub fn accented() -> List<u8> { file(accented_letters, advance: 64, last_advance: 0) }
 
-fn file(letters: Letters, advance: Int, last_advance: Int? = none) -> List<u8> {
+// The same as `raised`, but each letter has a second contour that's just a line.
+pub fn with_strays() -> List<u8> {
+  strays: List<Stray> = [
+    Stray { points: [(0, 0), (30, 20)] },
+    Stray { points: [(70, 60), (95, 90), (120, 120)] },
+  ]
+
+  file(raised_letters, advance: 64, strays: strays)
+}
+
+// A contour to add to a letter. `controls` has the indexes of the points that are off the curve.
+pub data Stray { points: List<(Int, Int)>, controls: List<Int> = [] }
+
+// The sample font, with a contour added to its E. That takes the room of its F and its G.
+pub fn sample_with(stray: Stray) -> List<u8> {
+  source = font.parse(sample_font)
+  id = Int(source.glyph_for('E') else panic("it has an E"))
+  corners = glyph.outline(source, u16(id)).map(curve => {
+    (curve.start.x.to_int_clamped(), -curve.start.y.to_int_clamped())
+  })
+
+  words = glyph_words(corners, stray)
+  entry = table_start("loca") + 2 * id
+  start = Int(sample_font.be16(entry) else panic("it has an entry"))
+  at = table_start("glyf") + 2 * start
+  var changed = copy sample_font
+  changed[at..at + 2 * words.size].copy_from(font_words(words))
+  changed[entry + 2..entry + 4].copy_from(font_words([start + words.size]))
+  changed
+}
+
+fn table_start(tag: Str) -> Int {
+  entry = sample_font.find_bytes(tag) else panic("it has the table")
+  Int(sample_font.be32(entry + 8) else panic("the entry is whole"))
+}
+
+fn file(
+  letters: Letters,
+  advance: Int,
+  last_advance: Int? = none,
+  strays: [Stray] = [],
+) -> List<u8> {
   advances = List.filled(letters.size, advance) + [last_advance else advance]
   var cmap: List<Int> = [0, 1, 3, 10, 0, 12, 12, 0, 0, 0, 0, 0, 0, letters.size]
   var glyf = List<Int>(), loca: List<Int> = [0, 0]
   for i, (character, corners) in letters {
     cmap.extend([0, Int(character), 0, Int(character), 0, i + 1])
-    glyf.append(glyph_words(corners))
+    glyf.append(glyph_words(corners, strays.get(i) else Stray { points: [] }))
     loca.push(glyf.size)
   }
 
@@ -88,15 +131,23 @@ fn file(letters: Letters, advance: Int, last_advance: Int? = none) -> List<u8> {
   directory + contents
 }
 
-fn glyph_words(corners: [(Int, Int)]) -> List<Int> {
-  var words: List<Int> = [1, 0, 0, 0, 0, corners.size - 1, 0]
-  words.push(0x0900 + corners.size - 1)  // One repeated flag puts every point on the curve.
-  for i, (x, _) in corners {
-    words.push(if i == 0 { x } else { x - corners[i - 1].0 })
+fn glyph_words(corners: [(Int, Int)], stray: Stray) -> List<Int> {
+  points = corners + stray.points
+  var ends: List<Int> = [corners.size - 1]
+  ends.push_unique(points.size - 1)
+  var words: List<Int> = [ends.size, 0, 0, 0, 0] + ends + [0]
+
+  // Each flag is repeated no more times, just to fill a word.
+  for i in 0..points.size {
+    words.push(if stray.controls.has(i - corners.size) { 0x0800 } else { 0x0900 })
   }
 
-  for i, (_, y) in corners {
-    words.push(if i == 0 { y } else { y - corners[i - 1].1 })
+  for i, (x, _) in points {
+    words.push(if i == 0 { x } else { x - points[i - 1].0 })
+  }
+
+  for i, (_, y) in points {
+    words.push(if i == 0 { y } else { y - points[i - 1].1 })
   }
 
   words
