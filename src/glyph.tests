@@ -1,5 +1,7 @@
+import random
 import ./geometry { Bounds }
 import ./helpers { font_words, sample_font }
+import ./tiny_font { Stray }
 
 fn outline_in(file: [u8], character: Char) -> List<Curve> {
   source = font.parse(file)
@@ -54,4 +56,43 @@ test "a glyph that contains itself is refused" {
   var file = copy sample_font
   file[at + header_size + 2..at + header_size + 4].copy_from(font_words([169]))
   expect outline_in(file, 'é') fails :damaged
+}
+
+// Points on a line at any angle, in any order. Some may coincide, and any may be off the curve.
+fn any_stray(seed: u16) -> Stray {
+  var rng = random.new(seed)
+  (x, y) = (rng.below(4000) - 2000, rng.below(4000) - 2000)
+  (right, up) = (rng.below(7) - 3, rng.below(7) - 3)
+  steps = List.filled_by(1 + rng.below(6), _ => 77 * rng.below(6))
+  Stray {
+    points: steps.map(step => (x + step * right, y + step * up)),
+    controls: List.filled_by(rng.below(8), _ => rng.below(steps.size)),
+  }
+}
+
+// All else that the program knows of a letter's shape comes from its outline.
+test "a contour whose points are on one line leaves the outline as it was" (seed: u16) {
+  expect outline_in(tiny_font.sample_with(any_stray(seed)), 'E') == outline_in(sample_font, 'E')
+}
+
+test "such a contour is left out of a part too, however that's turned and scaled" (seed: u16) {
+  var rng = random.new(seed)
+  placement = Transform.turning(7.0 * rng.float()).after(Transform.scaling(rng.float(), 2.0))
+  nodes = any_stray(seed).points.map(((x, y)) => {
+    Node { at: placement.apply(point(F64(x), F64(y))), is_on_curve: true }
+  })
+
+  var curves = List<Curve>()
+  add_contour(edit curves, nodes)
+  expect curves.is_empty()
+}
+
+test "a contour that's off a line by the least amount is kept" {
+  stray = each(
+    Stray { points: [(0, 0), (16_000, 15_999), (15_999, 15_998)] },
+    Stray { points: [(0, 0), (0, 0), (900, 0), (400, 0), (1, 1)] },
+    Stray { points: [(0, 0), (1, 1), (900, 0)], controls: [1] },
+  )
+
+  expect outline_in(tiny_font.sample_with(stray), 'E').size > outline_in(sample_font, 'E').size
 }
