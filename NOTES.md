@@ -88,6 +88,8 @@
   An N that's too large for a 64-bit integer is refused.
 - Pairs are kerned, but there are no ligatures. An accent that has no composed form is drawn where
   the font puts it by default. A character that the font lacks is refused.
+- A contour whose points, on the curve or off it, all lie on one straight line is left out of its glyph.
+  A character that has no other contour is refused, as if the font lacked it.
 - Tracking isn't rounded to the font's units. Spaces in a row are tracked as one, and an accent with no
   letter, at the start of the title or after a space, is tracked as a letter.
 - Tracking puts a letter out of order if it takes the letter's origin back to that of the one before

@@ -136,7 +136,7 @@ fn read_step(edit input: cursor.Cursor, flag: u8) -> F64 {
 
 // Halfway between two control points there's a point on the curve, which the font leaves out.
 fn add_contour(edit curves: List<Curve>, nodes: [Node]) {
-  if nodes.size < 2 { return }  // A lone point is only an anchor.
+  if are_on_one_line(nodes) { return }  // It has no ink, and is only an anchor or a stray.
 
   for i, node in nodes {
     before = nodes[if i == 0 { nodes.size - 1 } else { i - 1 }]
@@ -149,4 +149,13 @@ fn add_contour(edit curves: List<Curve>, nodes: [Node]) {
       curves.push(Curve.line(node.at, after.at))
     }
   }
+}
+
+// A font's points are whole units, so a cross product this small comes from rounding in a part.
+const flat = 1e-6
+
+fn are_on_one_line(nodes: [Node]) -> Bool {
+  first = nodes.first() else return true
+  other = nodes.first_where(node => node.at != first.at) else return true
+  nodes.all(node => (other.at - first.at).cross(node.at - first.at).abs() < flat)
 }
