@@ -34,3 +34,13 @@ echo '<svg><ellipse rx="200" ry="10"/></svg>' > banner.svg
 "$PROGRAM" THE LONGEST BANNER IN TOWN -f "$examples/sample.ttf" -s banner.svg -o wide.png \
   --width 25.4 --dpi 65535 --margin 0 > report
 grep -q '^Mask: 65535 x 3277 pixels' report
+
+# This banner is too thin and steep for ten words to share it out, so they take a part of it. There
+# are then more bands than the 10,584 of a whole silhouette.
+title='It was the best of times, it was the worst. '
+echo '<svg viewBox="0 0 100 100"><rect y="47.5" width="100" height="5" transform="rotate(-40 50 50)"/></svg>' \
+  > steep.svg
+"$PROGRAM" "$title" -f "$examples/sample.ttf" -s steep.svg -o part.png --dpi 2400 > report
+poured=$(sed -n '/^line /,/^$/p' report | sed '1d; $d; s/^ *[0-9]* *[0-9.]* *//' | tr '\n' ' ')
+[ "$poured" = "$title" ]
+[ "$(sed -n 's/^Bands: \([0-9]*\) .*/\1/p' report)" -gt 10584 ]
