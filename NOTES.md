@@ -1,20 +1,17 @@
 # Notes
 
 ## Open questions
-- **What should happen when `--tracking` is so tight that a letter would come before the one that it
-  follows?** An I that's 0.37 em wide, less 0.5 em, sends the next letter backward, which rule 1
-  forbids. I keep such a pair off one line: the line breaks between them if it may, and otherwise the
-  title doesn't fit. The alternative is to tighten just that pair by less than was asked.
 - **Should `--split` break a word just to fill the whole silhouette?** `DUNE` takes a part of a
-  silhouette that has no layout for it. If `DUNE --split 2` has a layout of the whole, it gets that, even
-  if it's more distorted. I chose that because a part is for when "no layout of the whole silhouette
-  keeps the rules", and such a run has to give the same mask as it did before there were parts. The
-  alternative is to keep the word whole if its distortion in the part is 5 or less.
+  silhouette that has no layout for it. If `DUNE --split 2` has a layout of the whole, it gets that,
+  even if it's more distorted. I chose that because a part is for when "no layout of the whole
+  silhouette keeps the rules", and a run with no fault has to keep its mask. The alternative is to
+  leave the word unbroken if its distortion in the part is 5 or less.
 
 ## Rules that must always hold
 1. Every letter of my title appears once, in reading order. Lines break at every `|`, and otherwise
    only where a space, a hyphen, a mark or `--split` allows.
-2. No ink falls outside my silhouette, as it's stretched, apart from across a gap of less than 0.1 mm.
+2. No ink falls outside my silhouette, as it's stretched, apart from across a gap of less than
+   0.1 mm.
 3. Of the layouts that were tried, with all the breaks allowed, I get the one whose worst letter is
    least distorted.
 4. A band whose guides cross is rejected before anything is drawn.

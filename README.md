@@ -97,6 +97,22 @@ distorted.
 To keep a layout that you like, add a `|` at each of its breaks and leave out `--split`. Leave any
 spaces in, and the mask will be the same.
 
+## Where lines go
+Two rules hold for every layout:
+- **No line steps too far left.** If a band both starts and ends further left than the band before it,
+  it lies under that band for at least two thirds of the narrower one's width.
+- **No line is a speck.** Every band has at least a twentieth of its due. That's the whole silhouette's
+  area inside the margin, times its line's share of the title's length.
+
+They ask no more than that. A line may step any distance to the right, or hop to another island there,
+and a short line may sit over the far end of a long one. A line with a twentieth of its due is still
+small. So look at the preview if the silhouette is steep or in pieces.
+
+The lines share out the whole silhouette if any layout of it keeps the rules, even one that needs
+`--split`. Otherwise the title takes a good part of it, under the same rules, as `DUNE` does in a
+steep banner. Only if that fails too does the title not fit. An unbroken word never fits a silhouette
+that has no place with a twentieth of its area, such as a mosaic of 36 tiles.
+
 ## The report
 A letter's *distortion* is the most that it's stretched, anywhere and in any direction, divided by
 the least. One that's only resized scores 1, and those at the ends of a curved line often score 3.
@@ -113,20 +129,36 @@ can be reported as a stroke of almost no width.
 Each letter is measured by itself, even where it overlaps another. So a thin tail that's buried in
 the next letter gets a row, and the join between two letters doesn't.
 
+## Stretched silhouettes
+If an SVG has a viewBox and `preserveAspectRatio="none"`, its page and shapes are stretched to the
+proportions of its `width` and `height`. Each may be a plain number, or in px, pt, pc, mm, cm or in, at
+96 px to the inch. If either is missing, `auto` or a percentage, nothing is stretched. Anything else
+there is refused. The printed size still comes from `--width`.
+
 ## Gaps in the silhouette
 A gap with silhouette on both sides is closed if it's less than 0.05 mm across in print, whether
 it's between two shapes or within one. It's then part of the silhouette: ink may cross it, it has no
 margin, and the preview doesn't show it. A gap of 0.1 mm or more stays open. One in between may go
 either way, and so may the very tip of a notch. Nothing else is added.
 
+## Watch out for these
+- **A white background counts as silhouette,** like any other fill, so the title would fill the page.
+  Take it out of the SVG.
+- **A faulty SVG may be read unlike a viewer,** as when one shape is inside another's tag. Ink can then
+  land where the viewer shows nothing. `--preview` shows the silhouette that was read.
+- **Distressed fonts, and long texts in some shapes, take minutes.** A font with hundreds of holes in a
+  letter is slow to measure. An arch or a mosaic can take over a minute for 250 words.
+- **A pair that a font kerns separately for several scripts is kerned too much,** once for each script,
+  so its letters may merge.
+
 ## Exit codes and speed
 It exits with 1 if the title doesn't fit, 2 for bad input, and 3 if it can't write its output.
 
-On four cores, that title takes about 0.1 s at 600 dpi, and 0.5 s at 2,400. A title of 250 words
-takes about 2 s, and one of 500 about 13 s. Each piece of a word counts as a word, so 500 letters
-take about 17 s with `--split 1`. It's also slow to force a line that's under about 1/200 of the
-title: a lone I after 40 words takes 5 s, and after 100 words 40 s. Very tight tracking can
-force such a line too.
+On four cores, that title takes about 0.1 s at 600 dpi, and 0.5 s at 2,400. In the pear, a title
+of 250 words takes about 2 s, and one of 500 about 13 s. Each piece of a word counts as a word, so 500
+letters take about 17 s with `--split 1`. It's also slow to force a line that's under about 1/200 of
+the title: a lone I after 40 words takes 5 s, and after 100 words 40 s. Very tight tracking can force
+such a line too. A few words that have to take a part of the silhouette need about 0.5 s and 300 MB.
 
 ## How sure it is
 **Proved,** for runs that finish. Only the last rules out a crash, and none shows that a title which
@@ -137,16 +169,18 @@ could fit is never refused.
 - Lines break at every `|`, and wherever tracking pulls a letter back. Otherwise they break only where
   the title or `--split` allows, and none of those places is kept from the search. Finding all these
   places in the title, and how near two splits can be, is only tested.
-- `--split` changes the layout just when there was none without it, or one worse than 5, and the split
-  one is less distorted.
-- Each line passes a test for coming after the one before it. What that test does is only tested, and
-  it just asks whether the line's middle is lower. **So check the reading order in the preview.** In a
-  steep banner or a shape with two wings, the words can read in the wrong order (see REVIEWS.md).
+- A part of the silhouette is used just when the search of the whole finds no layout, with `--split`
+  if that's given, and the search of the parts does. Which parts are tried is only tested.
+- In the whole silhouette, and again among its parts, `--split` changes the layout just when there was
+  none without it, or one worse than 5, and the split one is less distorted.
+- No line steps too far left, and none is a speck, by the two rules above, in the whole silhouette or
+  in a part. Measuring the bands' ends, the areas and the lengths is only tested.
+- Each line passes a test for being lower than the one before it. What that test does is only tested.
 - The mask has the ink of every bent letter, and no other ink. Filling one letter is only tested.
 - No letter is more distorted than the winner's score, and no layout that was tried has a better score
   while filling the silhouette to the same standard. A lower standard is only used if no layout was
   good enough at a higher one. So a very distorted layout can beat one that fills the shape badly, and
-  the lowest standard allows a line of any size, however tiny. Which bands are tried, measuring
+  the lowest standard allows any line that isn't a speck. Which bands are tried, measuring
   distortion, the standards themselves, and breaking ties are only tested.
 - A band is rejected, before any letter is bent into it, exactly when its guides fail the test for
   crossing. Guides that pass don't meet at their ends, or at evenly spaced points along them. That they
@@ -165,15 +199,18 @@ could fit is never refused.
 - Every letter leaves some ink, though that may be just one faint pixel.
 
 **Only tested**
-- That adding a `|` at each of a winner's breaks gives the same mask, in random silhouettes.
+- That adding a `|` at each of a winner's breaks gives the same mask, in random silhouettes and in
+  parts of steep bars.
 - How far tracking moves each letter, against a separate statement of the rules, and that tracked
   letters still run to the right and span their band, in random silhouettes.
 - That a title has no layout if tracking pulls a letter back where no line can break. The search is cut
   short for such a title.
 - Finding breaks and splits, against a separate statement of the rules.
 - That marks take no room and keep the kerning, and that bad ones are refused.
-- That the margin is kept, and that odd silhouettes still take a title of three words. A single word
-  can be refused by a roomy one, such as an hourglass (see REVIEWS.md).
+- That the margin is kept, and that odd silhouettes still take a title of three words.
+- That a short title fits any silhouette that has a twelfth of its room in one square.
+- That an SVG is stretched as a viewer would stretch it, with random viewBoxes and in each unit.
+- That a glyph's contour whose points are on one straight line changes nothing.
 - That an SVG's hidden shapes are left out, or the file refused, in each of ten ways to write a style.
 - That shapes which share a curve leave no seam.
 - That gaps under 0.05 mm are closed, and that those of 0.1 mm and smooth borders are left exactly as
