@@ -531,6 +531,159 @@ test "a word takes a part of the silhouette, unless splitting it lets it take th
   })
 }
 
+const banner = "<svg viewBox='0 0 100 100'>"
+  + "<rect y='44' width='100' height='12' transform='rotate(-40 50 50)'/></svg>"
+
+// Pours triangles into a page that's 50 mm wide, with no margin.
+fn expect_report_in(shape: Str, arguments: Str, report: Str) {
+  with_font(tiny_font.triangles(), () => {
+    scenarios.write_file("shape.svg", shape)
+    options = "-f tiny.ttf -s shape.svg -o out.png --width 50 --dpi 254 --margin 0"
+    expect run_command("{arguments} {options}") == CommandResult { stdout: report }
+  })
+}
+
+test "a word that's readable in a part isn't split to fill the whole" with scenarios {
+  expect_report_in(
+    banner,
+    "VVV --split 1",
+    """
+      Mask: 500 x 500 pixels, 50.0 x 50.0 mm at 254 dpi
+      Worst letter: V on line 1, with a distortion of 2.98
+      Bands: 81 tried, 0 rejected as their guides cross
+
+      line  distortion  words
+         1        2.98  VVV
+
+      Thinnest strokes:
+      mm  points  pixels  letter  line  x mm  y mm
+
+      """,
+  )
+}
+
+test "two words that are readable in a part aren't split" with scenarios {
+  expect_report_in(
+    banner,
+    "AAAA AAAA --split 2",
+    """
+      Mask: 500 x 500 pixels, 50.0 x 50.0 mm at 254 dpi
+      Worst letter: A on line 2, with a distortion of 3.24
+      Bands: 92582 tried, 4730 rejected as their guides cross
+
+      line  distortion  words
+         1        3.19  AAAA
+         2        3.24  AAAA
+
+      Thinnest strokes:
+      mm  points  pixels  letter  line  x mm  y mm
+
+      """,
+  )
+}
+
+test "a word with a distortion of just under 5 in a part isn't split" with scenarios {
+  expect_report_in(
+    strip,
+    "AAAAAAAA --split 2",
+    """
+      Mask: 500 x 1000 pixels, 50.0 x 100.0 mm at 254 dpi
+      Worst letter: A on line 1, with a distortion of 4.92
+      Bands: 81 tried, 0 rejected as their guides cross
+
+      line  distortion  words
+         1        4.92  AAAAAAAA
+
+      Thinnest strokes:
+      mm  points  pixels  letter  line  x mm  y mm
+
+      """,
+  )
+}
+
+test "a part with a distortion of over 5 stands if the splits fill the whole and do no better"
+    with scenarios {
+  expect_report_in(
+    banner,
+    "AAAAAAAAAAAAAAAAAAAA --split 7",
+    """
+      Mask: 500 x 500 pixels, 50.0 x 50.0 mm at 254 dpi
+      Worst letter: A on line 1, with a distortion of 5.20
+      Bands: 81 tried, 0 rejected as their guides cross
+
+      line  distortion  words
+         1        5.20  AAAAAAAAAAAAAAAAAAAA
+
+      Thinnest strokes:
+      mm  points  pixels  letter  line  x mm  y mm
+
+      """,
+  )
+}
+
+test "a part with a distortion of over 5 loses to splits that fill the whole and do better"
+    with scenarios {
+  expect_report_in(
+    strip,
+    "AAAAAAAAAA --split 2",
+    """
+      Mask: 500 x 1000 pixels, 50.0 x 100.0 mm at 254 dpi
+      Worst letter: A on line 2, with a distortion of 3.79
+      Bands: 10353 tried, 7969 rejected as their guides cross
+
+      line  distortion  words
+         1        3.53  AAA
+         2        3.79  AAAA
+         3        3.53  AAA
+
+      Thinnest strokes:
+      mm  points  pixels  letter  line  x mm  y mm
+
+      """,
+  )
+}
+
+test "the search with splits takes a part if the whole has no layout" with scenarios {
+  expect_report_in(
+    strip,
+    "AAAAAAAAAA --split 4",
+    """
+      Mask: 500 x 1000 pixels, 50.0 x 100.0 mm at 254 dpi
+      Worst letter: A on line 1, with a distortion of 3.22
+      Bands: 92986 tried, 11519 rejected as their guides cross
+
+      line  distortion  words
+         1        3.22  AAAA
+         2        3.05  AAAAAA
+
+      Thinnest strokes:
+      mm  points  pixels  letter  line  x mm  y mm
+
+      """,
+  )
+}
+
+test "a word is broken to fill the whole if the title has ^" with scenarios {
+  expect_report_in(
+    strip,
+    "'AA^AAAA^AA'",
+    """
+      Mask: 500 x 1000 pixels, 50.0 x 100.0 mm at 254 dpi
+      Worst letter: A on line 3, with a distortion of 4.24
+      Bands: 10301 tried, 7911 rejected as their guides cross
+
+      line  distortion  words
+         1        3.95  AA
+         2        3.83  AAAA
+         3        4.24  AA
+
+      Thinnest strokes:
+      mm  points  pixels  letter  line  x mm  y mm
+
+      """,
+  )
+}
+
 test "--split takes only a whole number from 1 up" with scenarios {
   (value, message) = each(
     ("0", "must be 1 or more"),

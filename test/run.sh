@@ -53,6 +53,18 @@ expect_text out 'with a distortion of 3.66'
 expect_exit 0 "$PROGRAM" 'FRA|NKE|NST|EIN' -f "$examples/sample.ttf" -s "$examples/pear.svg" -o forced.png
 cmp split.png forced.png
 
+# These are readable in a part of a banner, so --split changes nothing.
+echo '<svg viewBox="0 0 100 100"><rect y="44" width="100" height="12" transform="rotate(-40 50 50)"/></svg>' \
+  > banner.svg
+for case in 'JANE EYRE:3.35' 'MAN BITES DOG:3.34'; do
+  expect_exit 0 "$PROGRAM" "${case%:*}" -f "$examples/sample.ttf" -s banner.svg -o plain.png
+  expect_text out "with a distortion of ${case#*:}"
+  mv out plain_report
+  expect_exit 0 "$PROGRAM" "${case%:*}" --split 2 -f "$examples/sample.ttf" -s banner.svg -o split.png
+  diff plain_report out
+  cmp plain.png split.png
+done
+
 expect_exit 2 "$PROGRAM" A PEAR -f "$examples/sample.ttf" -s missing.svg -o pear.png
 expect_text err 'no such file or folder'
 
