@@ -99,6 +99,24 @@ pub fn pour(
   }
 }
 
+// Allowing splits only changes what's poured if that was badly distorted, and then for the better.
+pub proof fn splitting_does_no_harm(
+  text: Title,
+  silhouette: Mask,
+  margin: F64,
+  effort: Effort,
+  least: Least,
+) {
+  require text.has_each_letter() and text.has_each_break(Splits())
+  claim if pour(text, silhouette, margin, effort) returns plain {
+    if plain.layout.worst <= 5.0 {
+      pour(text, silhouette, margin, effort, least) returns split and identical(split, plain)
+    } else if pour(text, silhouette, margin, effort, least) returns split {
+      identical(split, plain) or split.layout.worst < plain.layout.worst
+    }
+  }
+}
+
 spec fn keeps_rules(chosen: Layout, text: Title, extra: Splits) -> Bool {
   every line in chosen.lines {
     line.first_piece < line.end_piece <= text.pieces.size

@@ -7,6 +7,7 @@ import ./inking { Vanished }
 import ./layout { Line }
 import ./page
 import ./png { Dpi }
+import ./report
 import ./strokes
 import ./svg
 import ./title { Letter, Tracking }
@@ -200,35 +201,42 @@ test "adding a | at each of a winner's breaks, with no splitting, gives the same
   expect again.ink.pixels == first.ink.pixels
 }
 
+// The winner of one search, which takes a part only if the whole has no layout.
+fn winner_of(text: Title, silhouette: Mask) -> Layout? {
+  space = Room.inside(silhouette, 0.0, coarse.cells)
+  layout.search(text, space, coarse.slices, :whole).best
+    else layout.search(text, space, coarse.slices, :part).best
+}
+
 fn expect_split_as_last_resort(typed: Str, silhouette: Mask, least: Least) {
   text = title_of(typed)
-  whole = pour(text, silhouette, 0.0, coarse) catch _ { return }
-  split = pour(text, silhouette, 0.0, coarse, least) catch Vanished { .. } { return }
-
-  space = Room.inside(silhouette, 0.0, 64)
-  is_in_part = layout.search(text, space, 8).best is none
-  if is_in_part and layout.search(text.with_splits(least), space, 8).best is some(filling) {
-    expect split.layout.worst == filling.worst
+  finer = winner_of(text.with_splits(least), silhouette)
+  split = pour(text, silhouette, 0.0, coarse, least) catch e {
+    if e is NoFit(_) { expect finer is none and winner_of(text, silhouette) is none }
     return
   }
 
-  finer =
-    layout.search(text.with_splits(least), space, 8, if is_in_part { :part } else { :whole }).best
-  if whole.layout.worst > 5.0 and finer is some(best) and best.worst < whole.layout.worst {
+  plain = pour(text, silhouette, 0.0, coarse) catch e {
+    if e is NoFit(_) { expect split.layout.worst == finer?.worst }
+    return
+  }
+
+  if plain.layout.worst > 5.0 and finer is some(best) and best.worst < plain.layout.worst {
     expect split.layout.worst == best.worst
   } else {
-    expect split.ink.pixels == whole.ink.pixels and split.bands_tried == whole.bands_tried
+    expect split.ink.pixels == plain.ink.pixels
+    expect report.describe(split, 100) == report.describe(plain, 100)
   }
 }
 
-test "splitting changes nothing, unless it fills the whole or improves on a distortion of over 5" (
+test "splitting changes nothing, unless there's no layout or it improves on a distortion of over 5" (
   seed: Seed,
 ) {
   (typed, silhouette, least) = any_job(seed)
   expect_split_as_last_resort(typed, silhouette, least)
 }
 
-test "a split that fills the whole silhouette beats a part of it" {
+test "splitting is a last resort where only the splits could fill the whole silhouette" {
   (typed, silhouette, least) = any_job(8207)
   expect_split_as_last_resort(typed, silhouette, least)
 }
@@ -442,4 +450,28 @@ test "in a steep bar, a title keeps the rules, and a | at each of its breaks giv
 test "splitting is a last resort in a steep bar too" (seed: Seed) {
   (typed, _, least) = any_job(seed)
   expect_split_as_last_resort(typed, steep_bar(seed), least)
+}
+
+// A steep strip with upright ends. Often a title has no layout of the whole of it unless it's
+// split.
+fn steep_strip(seed: Seed) -> Mask {
+  var rng = random.new(seed)
+  (width, depth) = (70 + rng.below(20), 19 + rng.below(10))
+  silhouette_of("<path d='M0 0L{width} {100 - depth}V100L0 {depth}Z'/>")
+}
+
+fn any_word(seed: Seed) -> Text {
+  var rng = random.new(seed)
+  List.filled_by(3 + rng.below(8), _ => ["H", "W"][rng.below(2)]).join("")
+}
+
+test "in a steep strip, splitting is a last resort, and a | at each break gives the same mask" (
+  seed: Seed,
+) {
+  (typed, silhouette, least) = (any_word(seed), steep_strip(seed), 1 + Int(seed) % 2)
+  expect_split_as_last_resort(typed, silhouette, least)
+
+  first = pour(title_of(typed), silhouette, 0.0, coarse, least) catch _ { return }
+  again = pour(title_of(with_forced_breaks(typed, first)), silhouette, 0.0, coarse)
+  expect again.ink.pixels == first.ink.pixels
 }
