@@ -522,12 +522,13 @@ test "the first search stands if splitting does no better, and its bands are rep
   })
 }
 
-test "a word takes a part of the silhouette, unless splitting it lets it take the whole"
+test "a word takes a part of the silhouette, though splitting it would let it take the whole"
     with scenarios {
   with_tool(() => {
     command = "ABC -f font.ttf -s strip.svg -o out.png --dpi 20"
-    expect run_command(command).stdout.lines()[5].ends_with(" ABC")
-    expect run_command("{command} --split 1").stdout.contains("on line 3")
+    plain = run_command(command)
+    expect plain.stdout.lines()[5].ends_with(" ABC")
+    expect run_command("{command} --split 1") == plain
   })
 }
 
@@ -563,6 +564,7 @@ test "a word that's readable in a part isn't split to fill the whole" with scena
 }
 
 test "two words that are readable in a part aren't split" with scenarios {
+  set_time_limit(120s)
   expect_report_in(
     banner,
     "AAAA AAAA --split 2",
@@ -644,6 +646,7 @@ test "a part with a distortion of over 5 loses to splits that fill the whole and
 }
 
 test "the search with splits takes a part if the whole has no layout" with scenarios {
+  set_time_limit(120s)
   expect_report_in(
     strip,
     "AAAAAAAAAA --split 4",

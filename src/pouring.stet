@@ -71,7 +71,7 @@ pub fn pour(
   }
 
   // What's drawn is the search's winner, and no letter is more distorted than its score.
-  spec kept = widest_attempt(text, split, room, effort)
+  spec kept = best_attempt(text, split, room, effort)
   spec winner = kept.search.best
   claim (fails NoFit) == (winner is none)
   claim if succeeds {
@@ -81,7 +81,7 @@ pub fn pour(
   }
 
   space = Room.inside(silhouette, margin, effort.cells)
-  Attempt { text: divided, search } = widest_attempt(text, split, space, effort)
+  Attempt { text: divided, search } = best_attempt(text, split, space, effort)
   best = search.best else fail NoFit { bands_tried: search.bands_tried }
   proof follows_rules(best, divided, Splits())
   if split is some(least) {
@@ -157,38 +157,38 @@ fn Attempt.new(take text: Title, space: Room, scope: Scope, effort: Effort) -> A
 
 fn Attempt.worst(self) -> F64 { @search.best?.worst else F64.infinity() }
 
-// A part of the room is only used if no layout of the whole keeps the rules, even with splits.
-fn widest_attempt(text: Title, split: Least?, space: Room, effort: Effort) -> Attempt {
-  spec first = best_attempt(text, split, space, :whole, effort)
-  spec second = best_attempt(text, split, space, :part, effort)
+// A part of the room is only used if no layout of the whole keeps the rules.
+fn widest_attempt(text: Title, space: Room, effort: Effort) -> Attempt {
+  spec first = Attempt(text, space, :whole, effort)
+  spec second = Attempt(text, space, :part, effort)
   claim identical(
     result,
     if first.search.best is none and second.search.best is not none { second } else { first },
   )
 
-  everywhere = best_attempt(text, split, space, :whole, effort)
+  everywhere = Attempt(text, space, :whole, effort)
   if everywhere.search.best is not none { return everywhere }
 
-  somewhere = best_attempt(text, split, space, :part, effort)
+  somewhere = Attempt(text, space, :part, effort)
   if somewhere.search.best is not none { somewhere } else { everywhere }
 }
 
 // Splitting words is a last resort, and has to lessen the distortion.
-fn best_attempt(text: Title, split: Least?, space: Room, scope: Scope, effort: Effort) -> Attempt {
-  spec first = Attempt(text, space, scope, effort)
+fn best_attempt(text: Title, split: Least?, space: Room, effort: Effort) -> Attempt {
+  spec first = widest_attempt(text, space, effort)
   claim if split is some(least) and not (first.worst() <= 5.0) {
     (identical(result, first)
-        or (identical(result, Attempt(text.with_splits(least), space, scope, effort))
+        or (identical(result, widest_attempt(text.with_splits(least), space, effort))
           and result.worst() < first.worst()))
-      and not (Attempt(text.with_splits(least), space, scope, effort).worst() < result.worst())
+      and not (widest_attempt(text.with_splits(least), space, effort).worst() < result.worst())
   } else {
     identical(result, first)
   }
 
-  whole = Attempt(text, space, scope, effort)
-  least = split else return whole
-  if whole.worst() <= bearable { return whole }
+  unsplit = widest_attempt(text, space, effort)
+  least = split else return unsplit
+  if unsplit.worst() <= bearable { return unsplit }
 
-  finer = Attempt(text.with_splits(least), space, scope, effort)
-  if finer.worst() < whole.worst() { finer } else { whole }
+  finer = widest_attempt(text.with_splits(least), space, effort)
+  if finer.worst() < unsplit.worst() { finer } else { unsplit }
 }
