@@ -1,11 +1,11 @@
 # Notes
 
 ## Open questions
-- **Should `--split` break a word just to fill the whole silhouette?** `DUNE` takes a part of a
-  silhouette that has no layout for it. If `DUNE --split 2` has a layout of the whole, it gets that,
-  even if it's more distorted. I chose that because a part is for when "no layout of the whole
-  silhouette keeps the rules", and a run with no fault has to keep its mask. The alternative is to
-  leave the word unbroken if its distortion in the part is 5 or less.
+- **Should `--split` give up its winner if one of its letters would leave no ink?** The run is
+  refused, with the advice to raise `--width` or `--dpi`, even if the more distorted winner without
+  `--split` could be drawn. I've only seen that in a mask 10 pixels across. I left it because refusals
+  are to stay as they are, and rule 3 asks for the least distorted layout. A strict reading of rule 15
+  would draw the first winner instead.
 
 ## Rules that must always hold
 1. Every letter of my title appears once, in reading order. Lines break at every `|`, and otherwise
@@ -29,6 +29,8 @@
     it's under that one for at least two thirds of the narrower one's width.
 14. No line is a speck. Every band has at least a twentieth of its due, which is the whole
     silhouette's area inside the margin, times its line's share of the title's length.
+15. In any silhouette, `--split` changes my mask and report only if I'd otherwise have none, or a
+    distortion over 5, and then only to a less distorted layout.
 
 ## Other rules
 - Glyph outlines come from a TrueType font, the silhouette from an SVG file, and the mask is a PNG.
@@ -80,9 +82,9 @@
 - A title with any place to break is tried in the same bands, and by the same standards, as one of
   several words. The gap between lines and each line's share come from the whole title on one line,
   as it's tracked.
-- `--split` also searches again if there was no layout at all without it. The report counts the bands
-  of the search that gave the winner, which for parts is those of every part that was tried.
-  An N that's too large for a 64-bit integer is refused.
+- The report counts the bands of the search that gave the winner, which for parts is those of every
+  part that was tried.
+- A `--split` that's too large for a 64-bit integer is refused.
 - Pairs are kerned, but there are no ligatures. An accent that has no composed form is drawn where
   the font puts it by default. A character that the font lacks is refused.
 - A contour whose points, on the curve or off it, all lie on one straight line is left out of its glyph.

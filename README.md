@@ -91,8 +91,9 @@ the forced breaks, the title doesn't fit.
 `--split N` also lets a run of alphabetic letters break anywhere, so long as each of its pieces has
 N letters or more. An accent stays with its letter, and isn't counted. A word with `^`, a soft hyphen
 or `|` inside it isn't split further. If the winner without `--split` has a distortion of 5 or less,
-it stands. Otherwise there's a second search with these breaks, whose winner is kept if it's less
-distorted.
+it stands, whether it has the whole silhouette or a part. Otherwise, or if there's none, there's a
+second search with these breaks, whose winner is kept if it's less distorted. So `--split` never breaks
+a word just to fill the whole silhouette. For that, type `^` or `|`.
 
 To keep a layout that you like, add a `|` at each of its breaks and leave out `--split`. Leave any
 spaces in, and the mask will be the same.
@@ -108,10 +109,11 @@ They ask no more than that. A line may step any distance to the right, or hop to
 and a short line may sit over the far end of a long one. A line with a twentieth of its due is still
 small. So look at the preview if the silhouette is steep or in pieces.
 
-The lines share out the whole silhouette if any layout of it keeps the rules, even one that needs
-`--split`. Otherwise the title takes a good part of it, under the same rules, as `DUNE` does in a
-steep banner. Only if that fails too does the title not fit. An unbroken word never fits a silhouette
-that has no place with a twentieth of its area, such as a mosaic of 36 tiles.
+The lines share out the whole silhouette if any layout of it keeps the rules. Otherwise the title takes
+a good part of it, under the same rules, as `DUNE` does in a steep banner. The second search of
+`--split` makes that choice afresh. Only if no search finds a layout does the title not fit. An
+unbroken word never fits a silhouette that has no place with a twentieth of its area, such as a mosaic
+of 36 tiles.
 
 ## The report
 A letter's *distortion* is the most that it's stretched, anywhere and in any direction, divided by
@@ -169,10 +171,12 @@ could fit is never refused.
 - Lines break at every `|`, and wherever tracking pulls a letter back. Otherwise they break only where
   the title or `--split` allows, and none of those places is kept from the search. Finding all these
   places in the title, and how near two splits can be, is only tested.
-- A part of the silhouette is used just when the search of the whole finds no layout, with `--split`
-  if that's given, and the search of the parts does. Which parts are tried is only tested.
-- In the whole silhouette, and again among its parts, `--split` changes the layout just when there was
-  none without it, or one worse than 5, and the split one is less distorted.
+- Each search, with splits or without, takes a part of the silhouette just when it finds no layout of
+  the whole, and finds one of a part. Which parts are tried is only tested.
+- In any silhouette, `--split` changes the layout just when there was none without it, or one worse
+  than 5, and the second search's winner is less distorted. Otherwise the ink is the same, and so is all
+  that the report is made from. A less distorted winner may still be refused, if one of its letters
+  would leave no ink.
 - No line steps too far left, and none is a speck, by the two rules above, in the whole silhouette or
   in a part. Measuring the bands' ends, the areas and the lengths is only tested.
 - Each line passes a test for being lower than the one before it. What that test does is only tested.
@@ -200,7 +204,7 @@ could fit is never refused.
 
 **Only tested**
 - That adding a `|` at each of a winner's breaks gives the same mask, in random silhouettes and in
-  parts of steep bars.
+  steep bars and strips.
 - How far tracking moves each letter, against a separate statement of the rules, and that tracked
   letters still run to the right and span their band, in random silhouettes.
 - That a title has no layout if tracking pulls a letter back where no line can break. The search is cut
