@@ -92,8 +92,9 @@ the forced breaks, the title doesn't fit.
 N letters or more. An accent stays with its letter, and isn't counted. A word with `^`, a soft hyphen
 or `|` inside it isn't split further. If the winner without `--split` has a distortion of 5 or less,
 it stands, whether it has the whole silhouette or a part. Otherwise, or if there's none, there's a
-second search with these breaks, whose winner is kept if it's less distorted. So `--split` never breaks
-a word just to fill the whole silhouette. For that, type `^` or `|`.
+second search with these breaks, whose winner is kept if it's less distorted. If that winner has a
+letter that would leave no ink, the run is refused, even where the layout without `--split` could be
+drawn. `--split` never breaks a word just to fill the whole silhouette. For that, type `^` or `|`.
 
 To keep a layout that you like, add a `|` at each of its breaks and leave out `--split`. Leave any
 spaces in, and the mask will be the same.
