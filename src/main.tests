@@ -43,15 +43,54 @@ fn pour_title(arguments: Str, shape: Str, typeface: [u8] = sample_font) -> Outco
   run_tool("{arguments} -f font.ttf -s shape.svg -o out.png", shape, typeface)
 }
 
-// Pours a title with no margin.
-fn expect_report(arguments: Str, shape: Str, typeface: [u8], report: Str) {
-  expect pour_title("{arguments} --margin 0", shape, typeface).ended
-    == CommandResult { stdout: report }
-}
-
 fn refusal(exit_code: Int, message: Str) -> Outcome {
   ended = CommandResult { exit_code, stderr: "pour: {message}\n" }
   Outcome { ended, mask: none, preview: none }
+}
+
+// What a report says. The defaults are for a title in one piece, whose letters have no strokes.
+data Report {
+  mm: (F64, F64),
+  dpi: Dpi = 254,
+  worst: (Char, Int),  // the letter and its line
+  bands_tried: Int = 9,
+  bands_crossed: Int = 0,
+  lines: List<(Text, Text)>,  // each one's distortion and words
+  strokes: List<Text> = [],   // the rows of the table
+}
+
+fn Report.text(self) -> Text {
+  ((width, height), (letter, line)) = (@mm, @worst)
+  (across, down) = ((width / 25.4 * F64(@dpi)).round(), (height / 25.4 * F64(@dpi)).round())
+  var text = """
+    Mask: {across} x {down} pixels, {width.to_fixed(1)} x {height.to_fixed(1)} mm at {@dpi} dpi
+    Worst letter: {letter} on line {line}, with a distortion of {@lines[line - 1].0}
+    Bands: {@bands_tried} tried, {@bands_crossed} rejected as their guides cross
+
+    line  distortion  words
+
+    """
+
+  for i, (distortion, words) in @lines {
+    text.add("   {i + 1}  {distortion.pad_start(10)}  {words}\n")
+  }
+
+  first_heading = "mm".pad_start(@strokes.first()?.cut(' ').0.size else 0)
+  text.add("\nThinnest strokes:\n{first_heading}  points  pixels  letter  line  x mm  y mm\n")
+  for row in @strokes { text.add("{row}\n") }
+  text
+}
+
+// The report of a word on one line, whose letters are all the same triangle.
+fn report_of_word(word: Str, mm: (F64, F64), distortion: Str, dpi: Dpi = 254) -> Report {
+  Report { mm, dpi, worst: (Char(word[0]), 1), lines: [(distortion, word)] }
+}
+
+// Pours a title at the report's width and resolution, with no margin.
+fn expect_report(arguments: Str, shape: Str, typeface: [u8], report: Report) {
+  options = "--width {report.mm.0} --dpi {report.dpi} --margin 0"
+  expect pour_title("{arguments} {options}", shape, typeface).ended
+    == CommandResult { stdout: report.text() }
 }
 
 // The line is 22.8 pixels high, and the font's bars are 291 of its 1,493 units: 4.4 pixels.
@@ -133,118 +172,51 @@ test "a run whose title doesn't fit says why, and changes no file" with scenario
 
 test "a triangle has no row however it's stretched, and the table keeps its heading"
     with scenarios {
-  expect_report("A --width 20 --dpi 254", box(1, 2), tiny_font.narrow(), """
-    Mask: 200 x 400 pixels, 20.0 x 40.0 mm at 254 dpi
-    Worst letter: A on line 1, with a distortion of 1.01
-    Bands: 9 tried, 0 rejected as their guides cross
+  (shape, mm, distortion) = each(
+    (box(1, 2), (20.0, 40.0), "1.01"),
+    (box(1, 20), (10.0, 200.0), "11.59"),
+    (box(10, 1), (100.0, 10.0), "20.78"),
+    (box(1, 3), (20.0, 60.0), "1.53"),
+  )
 
-    line  distortion  words
-       1        1.01  A
-
-    Thinnest strokes:
-    mm  points  pixels  letter  line  x mm  y mm
-
-    """)
-
-  expect_report("A --width 10 --dpi 254", box(1, 20), tiny_font.narrow(), """
-    Mask: 100 x 2000 pixels, 10.0 x 200.0 mm at 254 dpi
-    Worst letter: A on line 1, with a distortion of 11.59
-    Bands: 9 tried, 0 rejected as their guides cross
-
-    line  distortion  words
-       1       11.59  A
-
-    Thinnest strokes:
-    mm  points  pixels  letter  line  x mm  y mm
-
-    """)
-
-  expect_report("A --width 100 --dpi 254", box(10, 1), tiny_font.narrow(), """
-    Mask: 1000 x 100 pixels, 100.0 x 10.0 mm at 254 dpi
-    Worst letter: A on line 1, with a distortion of 20.78
-    Bands: 9 tried, 0 rejected as their guides cross
-
-    line  distortion  words
-       1       20.78  A
-
-    Thinnest strokes:
-    mm  points  pixels  letter  line  x mm  y mm
-
-    """)
-
-  expect_report("A --width 20 --dpi 254", box(1, 3), tiny_font.narrow(), """
-    Mask: 200 x 600 pixels, 20.0 x 60.0 mm at 254 dpi
-    Worst letter: A on line 1, with a distortion of 1.53
-    Bands: 9 tried, 0 rejected as their guides cross
-
-    line  distortion  words
-       1        1.53  A
-
-    Thinnest strokes:
-    mm  points  pixels  letter  line  x mm  y mm
-
-    """)
+  expect_report("A", shape, tiny_font.narrow(), report_of_word("A", mm, distortion))
 }
 
 test "a bar's row is its waist, and not the corner of its slanted top" with scenarios {
-  expect_report("X --width 1.4 --dpi 12700", box(1, 3), tiny_font.narrow(), """
-    Mask: 700 x 2100 pixels, 1.4 x 4.2 mm at 12700 dpi
-    Worst letter: X on line 1, with a distortion of 1.02
-    Bands: 9 tried, 0 rejected as their guides cross
+  expect_report("X", box(1, 3), tiny_font.narrow(), Report {
+    mm: (1.4, 4.2),
+    dpi: 12_700,
+    worst: ('X', 1),
+    lines: [("1.02", "X")],
+    strokes: ["0.82    2.33   411.0       X     1   0.7   2.1"],
+  })
 
-    line  distortion  words
-       1        1.02  X
+  expect_report("X", box(1, 20), tiny_font.narrow(), Report {
+    mm: (0.2, 4.0),
+    dpi: 12_700,
+    worst: ('X', 1),
+    lines: [("7.73", "X")],
+    strokes: ["0.10    0.29    51.6       X     1   0.1   2.0"],
+  })
 
-    Thinnest strokes:
-      mm  points  pixels  letter  line  x mm  y mm
-    0.82    2.33   411.0       X     1   0.7   2.1
-
-    """)
-
-  expect_report("X --width 0.2 --dpi 12700", box(1, 20), tiny_font.narrow(), """
-    Mask: 100 x 2000 pixels, 0.2 x 4.0 mm at 12700 dpi
-    Worst letter: X on line 1, with a distortion of 7.73
-    Bands: 9 tried, 0 rejected as their guides cross
-
-    line  distortion  words
-       1        7.73  X
-
-    Thinnest strokes:
-      mm  points  pixels  letter  line  x mm  y mm
-    0.10    0.29    51.6       X     1   0.1   2.0
-
-    """)
-
-  expect_report("XA --width 0.2 --dpi 12700", box(1, 20), tiny_font.narrow(), """
-    Mask: 100 x 2000 pixels, 0.2 x 4.0 mm at 12700 dpi
-    Worst letter: A on line 1, with a distortion of 23.95
-    Bands: 9 tried, 0 rejected as their guides cross
-
-    line  distortion  words
-       1       23.95  XA
-
-    Thinnest strokes:
-      mm  points  pixels  letter  line  x mm  y mm
-    0.03    0.09    16.6       X     1   0.0   2.0
-
-    """)
+  expect_report("XA", box(1, 20), tiny_font.narrow(), Report {
+    mm: (0.2, 4.0),
+    dpi: 12_700,
+    worst: ('A', 1),
+    lines: [("23.95", "XA")],
+    strokes: ["0.03    0.09    16.6       X     1   0.0   2.0"],
+  })
 }
 
 test "a squeezed hourglass's waist is a stroke, though the font draws its sides at an angle"
     with scenarios {
-  expect_report("H --width 0.2 --dpi 1270", box(1, 20), tiny_font.narrow(), """
-    Mask: 10 x 200 pixels, 0.2 x 4.0 mm at 1270 dpi
-    Worst letter: H on line 1, with a distortion of 7.73
-    Bands: 9 tried, 0 rejected as their guides cross
-
-    line  distortion  words
-       1        7.73  H
-
-    Thinnest strokes:
-      mm  points  pixels  letter  line  x mm  y mm
-    0.05    0.15     2.6       H     1   0.1   2.0
-
-    """)
+  expect_report("H", box(1, 20), tiny_font.narrow(), Report {
+    mm: (0.2, 4.0),
+    dpi: 1270,
+    worst: ('H', 1),
+    lines: [("7.73", "H")],
+    strokes: ["0.05    0.15     2.6       H     1   0.1   2.0"],
+  })
 }
 
 test "a short bridge between two blocks is the thinnest stroke" with scenarios {
@@ -253,77 +225,36 @@ test "a short bridge between two blocks is the thinnest stroke" with scenarios {
 }
 
 test "a blunt waist is a stroke, from a corner to a side or to another corner" with scenarios {
-  expect_report("M --width 68 --dpi 254", box(4, 1), tiny_font.blunt(), """
-    Mask: 680 x 170 pixels, 68.0 x 17.0 mm at 254 dpi
-    Worst letter: M on line 1, with a distortion of 2.69
-    Bands: 9 tried, 0 rejected as their guides cross
+  expect_report("M", box(4, 1), tiny_font.blunt(), Report {
+    mm: (68.0, 17.0),
+    worst: ('M', 1),
+    lines: [("2.69", "M")],
+    strokes: ["4.18   11.86    41.8       M     1  34.0  14.8"],
+  })
 
-    line  distortion  words
-       1        2.69  M
+  expect_report("X", box(1, 1), tiny_font.blunt(), Report {
+    mm: (30.0, 30.0),
+    worst: ('X', 1),
+    lines: [("1.06", "X")],
+    strokes: ["4.97   14.09    49.7       X     1  15.0  15.8"],
+  })
 
-    Thinnest strokes:
-      mm  points  pixels  letter  line  x mm  y mm
-    4.18   11.86    41.8       M     1  34.0  14.8
+  expect_report("Z", box(1, 1), tiny_font.blunt(), Report {
+    mm: (27.0, 27.0),
+    worst: ('Z', 1),
+    lines: [("1.00", "Z")],
+    strokes: ["7.01   19.88    70.1       Z     1  12.8  16.6"],
+  })
 
-    """)
-
-  expect_report("X --width 30 --dpi 254", box(1, 1), tiny_font.blunt(), """
-    Mask: 300 x 300 pixels, 30.0 x 30.0 mm at 254 dpi
-    Worst letter: X on line 1, with a distortion of 1.06
-    Bands: 9 tried, 0 rejected as their guides cross
-
-    line  distortion  words
-       1        1.06  X
-
-    Thinnest strokes:
-      mm  points  pixels  letter  line  x mm  y mm
-    4.97   14.09    49.7       X     1  15.0  15.8
-
-    """)
-
-  expect_report("Z --width 27 --dpi 254", box(1, 1), tiny_font.blunt(), """
-    Mask: 270 x 270 pixels, 27.0 x 27.0 mm at 254 dpi
-    Worst letter: Z on line 1, with a distortion of 1.00
-    Bands: 9 tried, 0 rejected as their guides cross
-
-    line  distortion  words
-       1        1.00  Z
-
-    Thinnest strokes:
-      mm  points  pixels  letter  line  x mm  y mm
-    7.01   19.88    70.1       Z     1  12.8  16.6
-
-    """)
-
-  expect_report("MAX --width 117 --dpi 254", box(3, 1), tiny_font.blunt(), """
-    Mask: 1170 x 390 pixels, 117.0 x 39.0 mm at 254 dpi
-    Worst letter: M on line 1, with a distortion of 1.03
-    Bands: 9 tried, 0 rejected as their guides cross
-
-    line  distortion  words
-       1        1.03  MAX
-
-    Thinnest strokes:
-      mm  points  pixels  letter  line  x mm  y mm
-    6.05   17.14    60.5       M     1  19.0  35.6
-    6.22   17.63    62.2       X     1  98.0  20.5
-
-    """)
-}
-
-fn report_of_a(dpi: Dpi, pixels: Int, distortion: Str) -> Text {
-  """
-    Mask: {pixels} x {pixels} pixels, 20.0 x 20.0 mm at {dpi} dpi
-    Worst letter: A on line 1, with a distortion of {distortion}
-    Bands: 9 tried, 0 rejected as their guides cross
-
-    line  distortion  words
-       1        {distortion}  A
-
-    Thinnest strokes:
-    mm  points  pixels  letter  line  x mm  y mm
-
-    """
+  expect_report("MAX", box(3, 1), tiny_font.blunt(), Report {
+    mm: (117.0, 39.0),
+    worst: ('M', 1),
+    lines: [("1.03", "MAX")],
+    strokes: [
+      "6.05   17.14    60.5       M     1  19.0  35.6",
+      "6.22   17.63    62.2       X     1  98.0  20.5",
+    ],
+  })
 }
 
 fn on_small_page(figures: Str) -> Text { "<svg viewBox='0 0 20 20'>{figures}</svg>" }
@@ -337,174 +268,89 @@ const recut = "<path fill-rule='evenodd' d='M0 0H20V20H0Z M2 16C6 0 18 0 18 16Z'
 const hair = "<path d='M-1 -1H4L16 21H-1Z'/>" + "<path d='M4.05 -1H21V21H16.05Z'/>"
 
 test "a square with a hairline gap takes a title just as a whole one does" with scenarios {
-  (figures, dpi, pixels) = each((plug, 254, 200), (recut, 254, 200), (hair, 2540, 2000))
+  (figures, dpi) = each<(Str, Dpi)>((plug, 254), (recut, 254), (hair, 2540))
   arguments = "A --preview preview.png --width 20 --dpi {dpi} --margin 0"
   ran = pour_title(arguments, on_small_page(figures), tiny_font.blunt())
-  expect ran.ended == CommandResult { stdout: report_of_a(dpi, pixels, "2.00") }
+  expect ran.ended
+    == CommandResult { stdout: report_of_word("A", (20.0, 20.0), "2.00", dpi).text() }
   expect ran == pour_title(arguments, box(20, 20), tiny_font.blunt())
 }
 
 test "a slit of 0.1 mm keeps the title to one side" with scenarios {
   slit = "<rect width='15' height='20'/>" + "<rect x='15.1' width='4.9' height='20'/>"
-  report = report_of_a(254, 200, "1.49")
-  expect_report("A --width 20 --dpi 254", on_small_page(slit), tiny_font.blunt(), report)
+  report = report_of_word("A", (20.0, 20.0), "1.49")
+  expect_report("A", on_small_page(slit), tiny_font.blunt(), report)
 }
 
 test "a line breaks after a hyphen" with scenarios {
-  expect_report("VAV-AAAA --width 40 --dpi 254", box(400, 400), tiny_font.triangles(), """
-    Mask: 400 x 400 pixels, 40.0 x 40.0 mm at 254 dpi
-    Worst letter: A on line 2, with a distortion of 1.22
-    Bands: 10170 tried, 0 rejected as their guides cross
-
-    line  distortion  words
-       1        1.20  VAV-
-       2        1.22  AAAA
-
-    Thinnest strokes:
-    mm  points  pixels  letter  line  x mm  y mm
-
-    """)
+  expect_report("VAV-AAAA", box(400, 400), tiny_font.triangles(), Report {
+    mm: (40.0, 40.0),
+    worst: ('A', 2),
+    bands_tried: 10_170,
+    lines: [("1.20", "VAV-"), ("1.22", "AAAA")],
+  })
 }
 
 test "an escaped hyphen or bar is drawn, and offers no break" with scenarios {
-  expect_report(
-    "'VVV AAA\\-A\\|AA' --width 30 --dpi 254",
-    box(300, 600),
-    tiny_font.triangles(),
-    """
-      Mask: 300 x 600 pixels, 30.0 x 60.0 mm at 254 dpi
-      Worst letter: V on line 1, with a distortion of 2.73
-      Bands: 10584 tried, 0 rejected as their guides cross
-
-      line  distortion  words
-         1        2.73  VVV
-         2        2.68  AAA-A|AA
-
-      Thinnest strokes:
-      mm  points  pixels  letter  line  x mm  y mm
-
-      """,
-  )
+  expect_report("'VVV AAA\\-A\\|AA'", box(300, 600), tiny_font.triangles(), Report {
+    mm: (30.0, 60.0),
+    worst: ('V', 1),
+    bands_tried: 10_584,
+    lines: [("2.73", "VVV"), ("2.68", "AAA-A|AA")],
+  })
 }
 
 test "lines may break at ^ and at a soft hyphen, which aren't shown" with scenarios {
-  expect_report(
-    "'V^AV^VA\u{ad}AAAAAA' --width 30 --dpi 254",
-    box(300, 600),
-    tiny_font.triangles(),
-    """
-      Mask: 300 x 600 pixels, 30.0 x 60.0 mm at 254 dpi
-      Worst letter: A on line 3, with a distortion of 1.68
-      Bands: 10584 tried, 0 rejected as their guides cross
-
-      line  distortion  words
-         1        1.15  VAV
-         2        1.10  VA
-         3        1.68  AAAAAA
-
-      Thinnest strokes:
-      mm  points  pixels  letter  line  x mm  y mm
-
-      """,
-  )
+  expect_report("'V^AV^VA\u{ad}AAAAAA'", box(300, 600), tiny_font.triangles(), Report {
+    mm: (30.0, 60.0),
+    worst: ('A', 3),
+    bands_tried: 10_584,
+    lines: [("1.15", "VAV"), ("1.10", "VA"), ("1.68", "AAAAAA")],
+  })
 }
 
 test "_ keeps two words on a line" with scenarios {
-  expect_report("'AV_VV AAAAA' --width 40 --dpi 254", box(400, 500), tiny_font.triangles(), """
-    Mask: 400 x 500 pixels, 40.0 x 50.0 mm at 254 dpi
-    Worst letter: A on line 2, with a distortion of 1.85
-    Bands: 10170 tried, 0 rejected as their guides cross
-
-    line  distortion  words
-       1        1.80  AV VV
-       2        1.85  AAAAA
-
-    Thinnest strokes:
-    mm  points  pixels  letter  line  x mm  y mm
-
-    """)
+  expect_report("'AV_VV AAAAA'", box(400, 500), tiny_font.triangles(), Report {
+    mm: (40.0, 50.0),
+    worst: ('A', 2),
+    bands_tried: 10_170,
+    lines: [("1.80", "AV VV"), ("1.85", "AAAAA")],
+  })
 }
 
 test "a word isn't broken just to improve a line that isn't the worst" with scenarios {
-  expect_report(
-    "'VV^VV AV AAAAAAAAA' --width 30 --dpi 254",
-    box(300, 600),
-    tiny_font.triangles(),
-    """
-      Mask: 300 x 600 pixels, 30.0 x 60.0 mm at 254 dpi
-      Worst letter: A on line 3, with a distortion of 2.79
-      Bands: 10584 tried, 0 rejected as their guides cross
-
-      line  distortion  words
-         1        2.18  VVVV
-         2        1.35  AV
-         3        2.79  AAAAAAAAA
-
-      Thinnest strokes:
-      mm  points  pixels  letter  line  x mm  y mm
-
-      """,
-  )
+  expect_report("'VV^VV AV AAAAAAAAA'", box(300, 600), tiny_font.triangles(), Report {
+    mm: (30.0, 60.0),
+    worst: ('A', 3),
+    bands_tried: 10_584,
+    lines: [("2.18", "VVVV"), ("1.35", "AV"), ("2.79", "AAAAAAAAA")],
+  })
 }
 
 test "lines break at every |, but for those at the ends" with scenarios {
-  expect_report(
-    "'|VVV | | AV|AAA A|' --width 40 --dpi 254",
-    box(400, 400),
-    tiny_font.triangles(),
-    """
-      Mask: 400 x 400 pixels, 40.0 x 40.0 mm at 254 dpi
-      Worst letter: A on line 3, with a distortion of 1.82
-      Bands: 10170 tried, 0 rejected as their guides cross
-
-      line  distortion  words
-         1        1.78  VVV
-         2        1.78  AV
-         3        1.82  AAA A
-
-      Thinnest strokes:
-      mm  points  pixels  letter  line  x mm  y mm
-
-      """,
-  )
+  expect_report("'|VVV | | AV|AAA A|'", box(400, 400), tiny_font.triangles(), Report {
+    mm: (40.0, 40.0),
+    worst: ('A', 3),
+    bands_tried: 10_170,
+    lines: [("1.78", "VVV"), ("1.78", "AV"), ("1.82", "AAA A")],
+  })
 }
 
 test "a winner with a distortion of 5 or less isn't split" with scenarios {
-  expect_report("AAAAAAA --width 40 --dpi 254 --split 2", box(400, 440), tiny_font.triangles(), """
-    Mask: 400 x 440 pixels, 40.0 x 44.0 mm at 254 dpi
-    Worst letter: A on line 1, with a distortion of 4.90
-    Bands: 9 tried, 0 rejected as their guides cross
-
-    line  distortion  words
-       1        4.90  AAAAAAA
-
-    Thinnest strokes:
-    mm  points  pixels  letter  line  x mm  y mm
-
-    """)
+  expect_report("AAAAAAA --split 2", box(400, 440), tiny_font.triangles(), Report {
+    mm: (40.0, 44.0),
+    worst: ('A', 1),
+    lines: [("4.90", "AAAAAAA")],
+  })
 }
 
 test "one that's worse is split, into pieces that are long enough" with scenarios {
-  expect_report(
-    "AV-VVVVAAAAA --width 20 --dpi 254 --split 3",
-    box(200, 800),
-    tiny_font.triangles(),
-    """
-      Mask: 200 x 800 pixels, 20.0 x 80.0 mm at 254 dpi
-      Worst letter: A on line 4, with a distortion of 1.87
-      Bands: 10584 tried, 0 rejected as their guides cross
-
-      line  distortion  words
-         1        1.82  AV-
-         2        1.82  VVV
-         3        1.82  VAA
-         4        1.87  AAA
-
-      Thinnest strokes:
-      mm  points  pixels  letter  line  x mm  y mm
-
-      """,
-  )
+  expect_report("AV-VVVVAAAAA --split 3", box(200, 800), tiny_font.triangles(), Report {
+    mm: (20.0, 80.0),
+    worst: ('A', 4),
+    bands_tried: 10_584,
+    lines: [("1.82", "AV-"), ("1.82", "VVV"), ("1.82", "VAA"), ("1.87", "AAA")],
+  })
 }
 
 test "the first search stands if splitting does no better, and its bands are reported"
@@ -523,123 +369,74 @@ test "a word takes a part of the silhouette, though splitting it would let it ta
 }
 
 test "a word that's readable in a part isn't split to fill the whole" with scenarios {
-  expect_report("VVV --split 1 --width 50 --dpi 254", banner, tiny_font.triangles(), """
-    Mask: 500 x 500 pixels, 50.0 x 50.0 mm at 254 dpi
-    Worst letter: V on line 1, with a distortion of 2.98
-    Bands: 81 tried, 0 rejected as their guides cross
-
-    line  distortion  words
-       1        2.98  VVV
-
-    Thinnest strokes:
-    mm  points  pixels  letter  line  x mm  y mm
-
-    """)
+  expect_report("VVV --split 1", banner, tiny_font.triangles(), Report {
+    mm: (50.0, 50.0),
+    worst: ('V', 1),
+    bands_tried: 81,
+    lines: [("2.98", "VVV")],
+  })
 }
 
 test "two words that are readable in a part aren't split" with scenarios {
   set_time_limit(120s)
-  expect_report("AAAA AAAA --split 2 --width 50 --dpi 254", banner, tiny_font.triangles(), """
-    Mask: 500 x 500 pixels, 50.0 x 50.0 mm at 254 dpi
-    Worst letter: A on line 2, with a distortion of 3.24
-    Bands: 92582 tried, 4730 rejected as their guides cross
-
-    line  distortion  words
-       1        3.19  AAAA
-       2        3.24  AAAA
-
-    Thinnest strokes:
-    mm  points  pixels  letter  line  x mm  y mm
-
-    """)
+  expect_report("AAAA AAAA --split 2", banner, tiny_font.triangles(), Report {
+    mm: (50.0, 50.0),
+    worst: ('A', 2),
+    bands_tried: 92_582,
+    bands_crossed: 4730,
+    lines: [("3.19", "AAAA"), ("3.24", "AAAA")],
+  })
 }
 
 test "a word with a distortion of just under 5 in a part isn't split" with scenarios {
-  expect_report("AAAAAAAA --split 2 --width 50 --dpi 254", strip, tiny_font.triangles(), """
-    Mask: 500 x 1000 pixels, 50.0 x 100.0 mm at 254 dpi
-    Worst letter: A on line 1, with a distortion of 4.92
-    Bands: 81 tried, 0 rejected as their guides cross
-
-    line  distortion  words
-       1        4.92  AAAAAAAA
-
-    Thinnest strokes:
-    mm  points  pixels  letter  line  x mm  y mm
-
-    """)
+  expect_report("AAAAAAAA --split 2", strip, tiny_font.triangles(), Report {
+    mm: (50.0, 100.0),
+    worst: ('A', 1),
+    bands_tried: 81,
+    lines: [("4.92", "AAAAAAAA")],
+  })
 }
 
 test "a part with a distortion of over 5 stands if the splits fill the whole and do no better"
     with scenarios {
-  expect_report(
-    "AAAAAAAAAAAAAAAAAAAA --split 7 --width 50 --dpi 254",
-    banner,
-    tiny_font.triangles(),
-    """
-      Mask: 500 x 500 pixels, 50.0 x 50.0 mm at 254 dpi
-      Worst letter: A on line 1, with a distortion of 5.20
-      Bands: 81 tried, 0 rejected as their guides cross
-
-      line  distortion  words
-         1        5.20  AAAAAAAAAAAAAAAAAAAA
-
-      Thinnest strokes:
-      mm  points  pixels  letter  line  x mm  y mm
-
-      """,
-  )
+  expect_report("AAAAAAAAAAAAAAAAAAAA --split 7", banner, tiny_font.triangles(), Report {
+    mm: (50.0, 50.0),
+    worst: ('A', 1),
+    bands_tried: 81,
+    lines: [("5.20", "AAAAAAAAAAAAAAAAAAAA")],
+  })
 }
 
 test "a part with a distortion of over 5 loses to splits that fill the whole and do better"
     with scenarios {
-  expect_report("AAAAAAAAAA --split 2 --width 50 --dpi 254", strip, tiny_font.triangles(), """
-    Mask: 500 x 1000 pixels, 50.0 x 100.0 mm at 254 dpi
-    Worst letter: A on line 2, with a distortion of 3.79
-    Bands: 10353 tried, 7969 rejected as their guides cross
-
-    line  distortion  words
-       1        3.53  AAA
-       2        3.79  AAAA
-       3        3.53  AAA
-
-    Thinnest strokes:
-    mm  points  pixels  letter  line  x mm  y mm
-
-    """)
+  expect_report("AAAAAAAAAA --split 2", strip, tiny_font.triangles(), Report {
+    mm: (50.0, 100.0),
+    worst: ('A', 2),
+    bands_tried: 10_353,
+    bands_crossed: 7969,
+    lines: [("3.53", "AAA"), ("3.79", "AAAA"), ("3.53", "AAA")],
+  })
 }
 
 test "the search with splits takes a part if the whole has no layout" with scenarios {
   set_time_limit(120s)
-  expect_report("AAAAAAAAAA --split 4 --width 50 --dpi 254", strip, tiny_font.triangles(), """
-    Mask: 500 x 1000 pixels, 50.0 x 100.0 mm at 254 dpi
-    Worst letter: A on line 1, with a distortion of 3.22
-    Bands: 92986 tried, 11519 rejected as their guides cross
-
-    line  distortion  words
-       1        3.22  AAAA
-       2        3.05  AAAAAA
-
-    Thinnest strokes:
-    mm  points  pixels  letter  line  x mm  y mm
-
-    """)
+  expect_report("AAAAAAAAAA --split 4", strip, tiny_font.triangles(), Report {
+    mm: (50.0, 100.0),
+    worst: ('A', 1),
+    bands_tried: 92_986,
+    bands_crossed: 11_519,
+    lines: [("3.22", "AAAA"), ("3.05", "AAAAAA")],
+  })
 }
 
 test "a word is broken to fill the whole if the title has ^" with scenarios {
-  expect_report("'AA^AAAA^AA' --width 50 --dpi 254", strip, tiny_font.triangles(), """
-    Mask: 500 x 1000 pixels, 50.0 x 100.0 mm at 254 dpi
-    Worst letter: A on line 3, with a distortion of 4.24
-    Bands: 10301 tried, 7911 rejected as their guides cross
-
-    line  distortion  words
-       1        3.95  AA
-       2        3.83  AAAA
-       3        4.24  AA
-
-    Thinnest strokes:
-    mm  points  pixels  letter  line  x mm  y mm
-
-    """)
+  expect_report("'AA^AAAA^AA'", strip, tiny_font.triangles(), Report {
+    mm: (50.0, 100.0),
+    worst: ('A', 3),
+    bands_tried: 10_301,
+    bands_crossed: 7911,
+    lines: [("3.95", "AA"), ("3.83", "AAAA"), ("4.24", "AA")],
+  })
 }
 
 test "--split takes only a whole number from 1 up" with scenarios {
@@ -655,121 +452,73 @@ test "--split takes only a whole number from 1 up" with scenarios {
 }
 
 test "loose tracking widens a line" with scenarios {
-  arguments = "AAAA --width 60 --dpi 254 --tracking 250"
-  expect_report(arguments, box(600, 200), tiny_font.triangles(), """
-    Mask: 600 x 200 pixels, 60.0 x 20.0 mm at 254 dpi
-    Worst letter: A on line 1, with a distortion of 1.13
-    Bands: 9 tried, 0 rejected as their guides cross
-
-    line  distortion  words
-       1        1.13  AAAA
-
-    Thinnest strokes:
-    mm  points  pixels  letter  line  x mm  y mm
-
-    """)
+  expect_report("AAAA --tracking 250", box(600, 200), tiny_font.triangles(), Report {
+    mm: (60.0, 20.0),
+    worst: ('A', 1),
+    lines: [("1.13", "AAAA")],
+  })
 }
 
 test "tight tracking narrows a line" with scenarios {
-  arguments = "VVVVVVVV --width 60 --dpi 254 --tracking -125"
-  expect_report(arguments, box(600, 200), tiny_font.triangles(), """
-    Mask: 600 x 200 pixels, 60.0 x 20.0 mm at 254 dpi
-    Worst letter: V on line 1, with a distortion of 1.33
-    Bands: 9 tried, 0 rejected as their guides cross
-
-    line  distortion  words
-       1        1.33  VVVVVVVV
-
-    Thinnest strokes:
-    mm  points  pixels  letter  line  x mm  y mm
-
-    """)
+  expect_report("VVVVVVVV --tracking -125", box(600, 200), tiny_font.triangles(), Report {
+    mm: (60.0, 20.0),
+    worst: ('V', 1),
+    lines: [("1.33", "VVVVVVVV")],
+  })
 }
 
 test "_ is tracked as a space is" with scenarios {
-  arguments = "'AAA_AAA' --width 60 --dpi 254 --tracking 125"
-  expect_report(arguments, box(600, 200), tiny_font.triangles(), """
-    Mask: 600 x 200 pixels, 60.0 x 20.0 mm at 254 dpi
-    Worst letter: A on line 1, with a distortion of 1.65
-    Bands: 9 tried, 0 rejected as their guides cross
-
-    line  distortion  words
-       1        1.65  AAA AAA
-
-    Thinnest strokes:
-    mm  points  pixels  letter  line  x mm  y mm
-
-    """)
+  expect_report("'AAA_AAA' --tracking 125", box(600, 200), tiny_font.triangles(), Report {
+    mm: (60.0, 20.0),
+    worst: ('A', 1),
+    lines: [("1.65", "AAA AAA")],
+  })
 }
 
 test "the breaks are chosen for the tracked title" with scenarios {
-  arguments = "'VA AV AAAAA' --width 40 --dpi 254 --tracking 1000"
-  expect_report(arguments, box(400, 400), tiny_font.triangles(), """
-    Mask: 400 x 400 pixels, 40.0 x 40.0 mm at 254 dpi
-    Worst letter: A on line 3, with a distortion of 2.59
-    Bands: 10584 tried, 0 rejected as their guides cross
-
-    line  distortion  words
-       1        1.26  VA
-       2        1.29  AV
-       3        2.59  AAAAA
-
-    Thinnest strokes:
-    mm  points  pixels  letter  line  x mm  y mm
-
-    """)
+  expect_report("'VA AV AAAAA' --tracking 1000", box(400, 400), tiny_font.triangles(), Report {
+    mm: (40.0, 40.0),
+    worst: ('A', 3),
+    bands_tried: 10_584,
+    lines: [("1.26", "VA"), ("1.29", "AV"), ("2.59", "AAAAA")],
+  })
 }
 
 test "^ and | add no tracking" with scenarios {
-  arguments = "'AA^AA^A|VVVVVVVV' --width 40 --dpi 254 --tracking 250"
-  expect_report(arguments, box(400, 400), tiny_font.triangles(), """
-    Mask: 400 x 400 pixels, 40.0 x 40.0 mm at 254 dpi
-    Worst letter: A on line 1, with a distortion of 2.01
-    Bands: 10584 tried, 0 rejected as their guides cross
-
-    line  distortion  words
-       1        2.01  AA
-       2        1.07  AAA
-       3        1.88  VVVVVVVV
-
-    Thinnest strokes:
-    mm  points  pixels  letter  line  x mm  y mm
-
-    """)
+  expect_report("'AA^AA^A|VVVVVVVV' --tracking 250", box(400, 400), tiny_font.triangles(), Report {
+    mm: (40.0, 40.0),
+    worst: ('A', 1),
+    bands_tried: 10_584,
+    lines: [("2.01", "AA"), ("1.07", "AAA"), ("1.88", "VVVVVVVV")],
+  })
 }
 
 test "tracking can call for a split" with scenarios {
-  arguments = "'V_VVVAAA' --width 40 --dpi 254 --split 3 --tracking 750"
-  expect_report(arguments, box(400, 400), tiny_font.triangles(), """
-    Mask: 400 x 400 pixels, 40.0 x 40.0 mm at 254 dpi
-    Worst letter: A on line 2, with a distortion of 2.34
-    Bands: 10170 tried, 0 rejected as their guides cross
-
-    line  distortion  words
-       1        2.21  V VVV
-       2        2.34  AAA
-
-    Thinnest strokes:
-    mm  points  pixels  letter  line  x mm  y mm
-
-    """)
+  expect_report(
+    "'V_VVVAAA' --split 3 --tracking 750",
+    box(400, 400),
+    tiny_font.triangles(),
+    Report {
+      mm: (40.0, 40.0),
+      worst: ('A', 2),
+      bands_tried: 10_170,
+      lines: [("2.21", "V VVV"), ("2.34", "AAA")],
+    },
+  )
 }
 
 test "an accent and its letter are tracked as one" with scenarios {
-  arguments = "'V\u{301}V\u{301}V\u{301}|AAAAAAA' --width 40 --dpi 254 --tracking 500"
-  expect_report(arguments, box(400, 400), tiny_font.accented(), """
-    Mask: 400 x 400 pixels, 40.0 x 40.0 mm at 254 dpi
-    Worst letter: A on line 2, with a distortion of 2.59
-    Bands: 10170 tried, 0 rejected as their guides cross
-
-    line  distortion  words
-       1        1.63  V\u{301}V\u{301}V\u{301}
-       2        2.59  AAAAAAA
-
-    Thinnest strokes:
-    mm  points  pixels  letter  line  x mm  y mm
-
-    """)
+  expect_report(
+    "'V\u{301}V\u{301}V\u{301}|AAAAAAA' --tracking 500",
+    box(400, 400),
+    tiny_font.accented(),
+    Report {
+      mm: (40.0, 40.0),
+      worst: ('A', 2),
+      bands_tried: 10_170,
+      lines: [("1.63", "V\u{301}V\u{301}V\u{301}"), ("2.59", "AAAAAAA")],
+    },
+  )
 }
 
 test "a tracking of 0 changes nothing" with scenarios {
@@ -805,35 +554,18 @@ test "letters that tracking would put out of order go on different lines, if the
   expect report.lines()[5..8].map(row => row.cut_last(' ').1 else "") == [first, second, ""]
 }
 
-// The report of a title on one line, at 254 dpi, whose letters are all the same triangle.
-fn report_of_word(word: Str, across: Int, down: Int, distortion: Str) -> Text {
-  """
-    Mask: {10 * across} x {10 * down} pixels, {across}.0 x {down}.0 mm at 254 dpi
-    Worst letter: {word[..1]} on line 1, with a distortion of {distortion}
-    Bands: 9 tried, 0 rejected as their guides cross
-
-    line  distortion  words
-       1        {distortion}  {word}
-
-    Thinnest strokes:
-    mm  points  pixels  letter  line  x mm  y mm
-
-    """
-}
-
 const stretched = "preserveAspectRatio='none'"
 
 test "a page is stretched to its width and height, just if the SVG asks for that" with scenarios {
-  (attributes, word, across, down, distortion) = each(
-    ("width='600' height='200' {stretched}", "AA", 60, 20, "1.71"),
-    ("width='144pt' height='10.16cm' {stretched}", "V", 30, 60, "1.73"),
-    ("width='100%' height='50%' {stretched}", "AA", 40, 40, "1.77"),
-    ("width='600' height='200'", "VVV", 40, 40, "2.69"),
+  (attributes, word, mm, distortion) = each(
+    ("width='600' height='200' {stretched}", "AA", (60.0, 20.0), "1.71"),
+    ("width='144pt' height='10.16cm' {stretched}", "V", (30.0, 60.0), "1.73"),
+    ("width='100%' height='50%' {stretched}", "AA", (40.0, 40.0), "1.77"),
+    ("width='600' height='200'", "VVV", (40.0, 40.0), "2.69"),
   )
 
-  arguments = "{word} --width {across} --dpi 254"
-  report = report_of_word(word, across, down, distortion)
-  expect_report(arguments, box(100, 100, attributes), tiny_font.raised(), report)
+  report = report_of_word(word, mm, distortion)
+  expect_report(word, box(100, 100, attributes), tiny_font.raised(), report)
 }
 
 test "a page that's stretched to an unknown size is refused" with scenarios {
@@ -852,8 +584,8 @@ test "a stretched circle takes a title just as an ellipse does" with scenarios {
 
 test "a line in a glyph has no stroke and takes no room" with scenarios {
   (word, distortion) = each(("AAAAA", "1.49"), ("VV", "1.71"))
-  report = report_of_word(word, 60, 20, distortion)
-  expect_report("{word} --width 60 --dpi 254", box(600, 200), tiny_font.with_strays(), report)
+  report = report_of_word(word, (60.0, 20.0), distortion)
+  expect_report(word, box(600, 200), tiny_font.with_strays(), report)
 }
 
 test "a line in the E changes nothing in the pear" with scenarios {
