@@ -93,6 +93,8 @@ fn expect_report(arguments: Str, shape: Str, typeface: [u8], report: Report) {
     == CommandResult { stdout: report.text() }
 }
 
+// The mask and the report
+
 // The line is 22.8 pixels high, and the font's bars are 291 of its 1,493 units: 4.4 pixels.
 const hill_report = """
   Mask: 90 x 30 pixels, 25.4 x 8.5 mm at 90 dpi
@@ -115,59 +117,6 @@ test "the mask is written at its printed size, and the report is printed" with s
   ran = pour_title("HILL --width 25.4 --dpi 90", wide_box)
   expect ran.ended == CommandResult { stdout: hill_report }
   expect (ran.mask?.be32(16), ran.mask?.be32(20)) == (90, 30)
-}
-
-test "a run with the wrong files says why, and changes none" with scenarios {
-  (files, message) = each(
-    ("-f font.ttf -s none.svg -o out.png", "\"none.svg\": no such file or folder"),
-    ("-f shape.svg -s shape.svg -o out.png", "shape.svg: it isn't a TrueType font"),
-    ("-f font.ttf -s shape.svg -o ./shape.svg", "./shape.svg is one of the inputs"),
-    ("-f font.ttf -s shape.svg -o font.ttf", "font.ttf is one of the inputs"),
-    ("-f font.ttf -s shape.svg -o out.png --preview shape.svg", "shape.svg is one of the inputs"),
-  )
-
-  expect run_tool("A {files} --dpi 20", wide_box) == refusal(2, message)
-}
-
-test "a run with a bad title or silhouette says why, and changes no file" with scenarios {
-  (typed, shape, message) = each<(Str, Str, Str)>(
-    ("A", "<svg>", "shape.svg: line 1: <svg> is never closed"),
-    ("AΩ", wide_box, "the font has no outline for Ω (U+03A9)"),
-    (
-      `'A\B'`,
-      wide_box,
-      "a backslash in the title has to be followed by ^, |, _, - or another backslash",
-    ),
-    ("'E^\u{301}'", wide_box, "a mark in the title can't come just before a combining accent"),
-    ("", wide_box, "the title has no letters"),
-  )
-
-  expect pour_title("{typed} --dpi 20", shape) == refusal(2, message)
-}
-
-test "a run whose title doesn't fit says why, and changes no file" with scenarios {
-  no_room = "the silhouette has no room inside the margin"
-  unkept = "no layout keeps its forced breaks (|)"
-  jumbled = "--tracking would put the letters of FILM out of order"
-  too_tight = "no layout keeps its letters in order with this --tracking"
-  (arguments, shape, reason) = each<(Text, Str, Text)>(
-    ("A --margin 30", wide_box, no_room),
-    (
-      "A",
-      thread,
-      "every layout has a band whose guides cross, or a line that's too small or out of order",
-    ),
-    ("'A|A' --margin 30", wide_box, "{unkept}, as {no_room}"),
-    ("'{"A|".repeat(49)}'", wide_box, "{unkept}, as they make 49 lines and the most is 48"),
-    ("'A|A'", thread, unkept),
-    ("THE FILM --tracking -400", wide_box, jumbled),
-    ("FILM --tracking -400 --split 3", wide_box, jumbled),
-    ("FILM --tracking -400 --margin 30", wide_box, no_room),
-    ("I I --tracking -400", thread, too_tight),
-    ("{"I ".repeat(49)} --tracking -400", wide_box, too_tight),
-  )
-
-  expect pour_title("{arguments} --dpi 20", shape) == refusal(1, "the title doesn't fit: {reason}")
 }
 
 test "a triangle has no row however it's stretched, and the table keeps its heading"
@@ -257,6 +206,23 @@ test "a blunt waist is a stroke, from a corner to a side or to another corner" w
   })
 }
 
+// Glyphs
+
+test "a line in a glyph has no stroke and takes no room" with scenarios {
+  (word, distortion) = each(("AAAAA", "1.49"), ("VV", "1.71"))
+  report = report_of_word(word, (60.0, 20.0), distortion)
+  expect_report(word, box(600, 200), tiny_font.with_strays(), report)
+}
+
+test "a line in the E changes nothing in the pear" with scenarios {
+  with_line = tiny_font.sample_with(Stray { points: [(600, -900), (900, -700)] })
+  plain = pour_title("THE PEAR --dpi 50", pear)
+  expect plain.ended.exit_code == 0
+  expect pour_title("THE PEAR --dpi 50", pear, with_line) == plain
+}
+
+// Silhouettes
+
 fn on_small_page(figures: Str) -> Text { "<svg viewBox='0 0 20 20'>{figures}</svg>" }
 
 const plug = "<path fill-rule='evenodd' d='M0 0H20V20H0Z M5 5H15V15H5Z'/>"
@@ -281,6 +247,36 @@ test "a slit of 0.1 mm keeps the title to one side" with scenarios {
   report = report_of_word("A", (20.0, 20.0), "1.49")
   expect_report("A", on_small_page(slit), tiny_font.blunt(), report)
 }
+
+const stretched = "preserveAspectRatio='none'"
+
+test "a page is stretched to its width and height, just if the SVG asks for that" with scenarios {
+  (attributes, word, mm, distortion) = each(
+    ("width='600' height='200' {stretched}", "AA", (60.0, 20.0), "1.71"),
+    ("width='144pt' height='10.16cm' {stretched}", "V", (30.0, 60.0), "1.73"),
+    ("width='100%' height='50%' {stretched}", "AA", (40.0, 40.0), "1.77"),
+    ("width='600' height='200'", "VVV", (40.0, 40.0), "2.69"),
+  )
+
+  report = report_of_word(word, mm, distortion)
+  expect_report(word, box(100, 100, attributes), tiny_font.raised(), report)
+}
+
+test "a page that's stretched to an unknown size is refused" with scenarios {
+  shape = box(100, 100, "width='6em' height='200' {stretched}")
+  ran = pour_title("AA --width 60 --dpi 254 --margin 0", shape, tiny_font.raised())
+  expect ran.ended.exit_code == 2 and ran.ended.stdout == "" and ran.mask is none
+}
+
+test "a stretched circle takes a title just as an ellipse does" with scenarios {
+  circle = "<svg width='200' height='100' viewBox='0 0 100 100' {stretched}>{helpers.disk}</svg>"
+  ellipse = "<svg viewBox='0 0 200 100'><ellipse cx='100' cy='50' rx='100' ry='50'/></svg>"
+  ran = pour_title("A PEAR --dpi 50", circle)
+  expect ran.ended.stdout.starts_with("Mask: 295 x 148 pixels, 149.9 x 75.2 mm")
+  expect ran == pour_title("A PEAR --dpi 50", ellipse)
+}
+
+// Where lines break
 
 test "a line breaks after a hyphen" with scenarios {
   expect_report("VAV-AAAA", box(400, 400), tiny_font.triangles(), Report {
@@ -336,6 +332,18 @@ test "lines break at every |, but for those at the ends" with scenarios {
   })
 }
 
+test "a word is broken to fill the whole if the title has ^" with scenarios {
+  expect_report("'AA^AAAA^AA'", strip, tiny_font.triangles(), Report {
+    mm: (50.0, 100.0),
+    worst: ('A', 3),
+    bands_tried: 10_301,
+    bands_crossed: 7911,
+    lines: [("3.95", "AA"), ("3.83", "AAAA"), ("4.24", "AA")],
+  })
+}
+
+// Splitting words
+
 test "a winner with a distortion of 5 or less isn't split" with scenarios {
   expect_report("AAAAAAA --split 2", box(400, 440), tiny_font.triangles(), Report {
     mm: (40.0, 44.0),
@@ -344,7 +352,8 @@ test "a winner with a distortion of 5 or less isn't split" with scenarios {
   })
 }
 
-test "one that's worse is split, into pieces that are long enough" with scenarios {
+test "a winner with a distortion of over 5 is split, into pieces that are long enough"
+    with scenarios {
   expect_report("AV-VVVVAAAAA --split 3", box(200, 800), tiny_font.triangles(), Report {
     mm: (20.0, 80.0),
     worst: ('A', 4),
@@ -429,27 +438,7 @@ test "the search with splits takes a part if the whole has no layout" with scena
   })
 }
 
-test "a word is broken to fill the whole if the title has ^" with scenarios {
-  expect_report("'AA^AAAA^AA'", strip, tiny_font.triangles(), Report {
-    mm: (50.0, 100.0),
-    worst: ('A', 3),
-    bands_tried: 10_301,
-    bands_crossed: 7911,
-    lines: [("3.95", "AA"), ("3.83", "AAAA"), ("4.24", "AA")],
-  })
-}
-
-test "--split takes only a whole number from 1 up" with scenarios {
-  (value, message) = each(
-    ("0", "must be 1 or more"),
-    ("-2", "must be 1 or more"),
-    ("2.5", "has to be an integer"),
-    ("two", "has to be an integer"),
-  )
-
-  ran = pour_title("AA --split {value}", wide_box)
-  expect ran.ended.exit_code == 2 and ran.ended.stderr.contains(message) and ran.mask is none
-}
+// Tracking
 
 test "loose tracking widens a line" with scenarios {
   expect_report("AAAA --tracking 250", box(600, 200), tiny_font.triangles(), Report {
@@ -527,6 +516,81 @@ test "a tracking of 0 changes nothing" with scenarios {
   expect pour_title("'AVA TO' --dpi 50 --tracking 0", wide_box) == plain
 }
 
+test "letters that tracking would put out of order go on different lines, if they can"
+    with scenarios {
+  (arguments, first, second) =
+    each(("HI HO", "HI", "HO"), ("FI^LM", "FI", "LM"), ("FILM --split 2", "FI", "LM"))
+  report = pour_title("{arguments} --dpi 20 --tracking -400", wide_box).ended.stdout
+  expect report.lines()[5..8].map(row => row.cut_last(' ').1 else "") == [first, second, ""]
+}
+
+// Refusals
+
+test "a run with the wrong files says why, and changes none" with scenarios {
+  (files, message) = each(
+    ("-f font.ttf -s none.svg -o out.png", "\"none.svg\": no such file or folder"),
+    ("-f shape.svg -s shape.svg -o out.png", "shape.svg: it isn't a TrueType font"),
+    ("-f font.ttf -s shape.svg -o ./shape.svg", "./shape.svg is one of the inputs"),
+    ("-f font.ttf -s shape.svg -o font.ttf", "font.ttf is one of the inputs"),
+    ("-f font.ttf -s shape.svg -o out.png --preview shape.svg", "shape.svg is one of the inputs"),
+  )
+
+  expect run_tool("A {files} --dpi 20", wide_box) == refusal(2, message)
+}
+
+test "a run with a bad title or silhouette says why, and changes no file" with scenarios {
+  (typed, shape, message) = each<(Str, Str, Str)>(
+    ("A", "<svg>", "shape.svg: line 1: <svg> is never closed"),
+    ("AΩ", wide_box, "the font has no outline for Ω (U+03A9)"),
+    (
+      `'A\B'`,
+      wide_box,
+      "a backslash in the title has to be followed by ^, |, _, - or another backslash",
+    ),
+    ("'E^\u{301}'", wide_box, "a mark in the title can't come just before a combining accent"),
+    ("", wide_box, "the title has no letters"),
+  )
+
+  expect pour_title("{typed} --dpi 20", shape) == refusal(2, message)
+}
+
+test "a run whose title doesn't fit says why, and changes no file" with scenarios {
+  no_room = "the silhouette has no room inside the margin"
+  unkept = "no layout keeps its forced breaks (|)"
+  jumbled = "--tracking would put the letters of FILM out of order"
+  too_tight = "no layout keeps its letters in order with this --tracking"
+  (arguments, shape, reason) = each<(Text, Str, Text)>(
+    ("A --margin 30", wide_box, no_room),
+    (
+      "A",
+      thread,
+      "every layout has a band whose guides cross, or a line that's too small or out of order",
+    ),
+    ("'A|A' --margin 30", wide_box, "{unkept}, as {no_room}"),
+    ("'{"A|".repeat(49)}'", wide_box, "{unkept}, as they make 49 lines and the most is 48"),
+    ("'A|A'", thread, unkept),
+    ("THE FILM --tracking -400", wide_box, jumbled),
+    ("FILM --tracking -400 --split 3", wide_box, jumbled),
+    ("FILM --tracking -400 --margin 30", wide_box, no_room),
+    ("I I --tracking -400", thread, too_tight),
+    ("{"I ".repeat(49)} --tracking -400", wide_box, too_tight),
+  )
+
+  expect pour_title("{arguments} --dpi 20", shape) == refusal(1, "the title doesn't fit: {reason}")
+}
+
+test "--split takes only a whole number from 1 up" with scenarios {
+  (value, message) = each(
+    ("0", "must be 1 or more"),
+    ("-2", "must be 1 or more"),
+    ("2.5", "has to be an integer"),
+    ("two", "has to be an integer"),
+  )
+
+  ran = pour_title("AA --split {value}", wide_box)
+  expect ran.ended.exit_code == 2 and ran.ended.stderr.contains(message) and ran.mask is none
+}
+
 test "--tracking takes only a whole number from -500 to 1000" with scenarios {
   (value, exit_code) = each(
     ("-500", 0),
@@ -544,53 +608,4 @@ test "--tracking takes only a whole number from -500 to 1000" with scenarios {
   expect ran.ended.exit_code == exit_code
   expect ran.ended.stderr.contains("--tracking") == (exit_code == 2)
   expect (ran.mask is none) == (exit_code == 2)
-}
-
-test "letters that tracking would put out of order go on different lines, if they can"
-    with scenarios {
-  (arguments, first, second) =
-    each(("HI HO", "HI", "HO"), ("FI^LM", "FI", "LM"), ("FILM --split 2", "FI", "LM"))
-  report = pour_title("{arguments} --dpi 20 --tracking -400", wide_box).ended.stdout
-  expect report.lines()[5..8].map(row => row.cut_last(' ').1 else "") == [first, second, ""]
-}
-
-const stretched = "preserveAspectRatio='none'"
-
-test "a page is stretched to its width and height, just if the SVG asks for that" with scenarios {
-  (attributes, word, mm, distortion) = each(
-    ("width='600' height='200' {stretched}", "AA", (60.0, 20.0), "1.71"),
-    ("width='144pt' height='10.16cm' {stretched}", "V", (30.0, 60.0), "1.73"),
-    ("width='100%' height='50%' {stretched}", "AA", (40.0, 40.0), "1.77"),
-    ("width='600' height='200'", "VVV", (40.0, 40.0), "2.69"),
-  )
-
-  report = report_of_word(word, mm, distortion)
-  expect_report(word, box(100, 100, attributes), tiny_font.raised(), report)
-}
-
-test "a page that's stretched to an unknown size is refused" with scenarios {
-  shape = box(100, 100, "width='6em' height='200' {stretched}")
-  ran = pour_title("AA --width 60 --dpi 254 --margin 0", shape, tiny_font.raised())
-  expect ran.ended.exit_code == 2 and ran.ended.stdout == "" and ran.mask is none
-}
-
-test "a stretched circle takes a title just as an ellipse does" with scenarios {
-  circle = "<svg width='200' height='100' viewBox='0 0 100 100' {stretched}>{helpers.disk}</svg>"
-  ellipse = "<svg viewBox='0 0 200 100'><ellipse cx='100' cy='50' rx='100' ry='50'/></svg>"
-  ran = pour_title("A PEAR --dpi 50", circle)
-  expect ran.ended.stdout.starts_with("Mask: 295 x 148 pixels, 149.9 x 75.2 mm")
-  expect ran == pour_title("A PEAR --dpi 50", ellipse)
-}
-
-test "a line in a glyph has no stroke and takes no room" with scenarios {
-  (word, distortion) = each(("AAAAA", "1.49"), ("VV", "1.71"))
-  report = report_of_word(word, (60.0, 20.0), distortion)
-  expect_report(word, box(600, 200), tiny_font.with_strays(), report)
-}
-
-test "a line in the E changes nothing in the pear" with scenarios {
-  with_line = tiny_font.sample_with(Stray { points: [(600, -900), (900, -700)] })
-  plain = pour_title("THE PEAR --dpi 50", pear)
-  expect plain.ended.exit_code == 0
-  expect pour_title("THE PEAR --dpi 50", pear, with_line) == plain
 }
