@@ -48,6 +48,8 @@ fn refusal(exit_code: Int, message: Str) -> Outcome {
   Outcome { ended, mask: none, preview: none }
 }
 
+fn misfit(reason: Str) -> Outcome { refusal(1, "the title doesn't fit: {reason}") }
+
 // What a report says. The defaults are for a title in one piece, whose letters have no strokes.
 data Report {
   mm: (F64, F64),
@@ -117,6 +119,19 @@ test "the mask is written at its printed size, and the report is printed" with s
   ran = pour_title("HILL --width 25.4 --dpi 90", wide_box)
   expect ran.ended == CommandResult { stdout: hill_report }
   expect (ran.mask?.be32(16), ran.mask?.be32(20)) == (90, 30)
+}
+
+test "by default, the mask is 150 mm wide at 300 dpi, and has a margin" with scenarios {
+  report = Report {
+    mm: (150.0, 100.0),
+    dpi: 300,
+    worst: ('M', 1),
+    lines: [("2.51", "M")],
+    strokes: ["19.47   55.18   229.9       M     1  75.0  88.9"],
+  }
+
+  expect pour_title("M", box(300, 200), tiny_font.mixed()).ended
+    == CommandResult { stdout: report.text() }
 }
 
 test "a triangle has no row however it's stretched, and the table keeps its heading"
@@ -246,6 +261,18 @@ test "a slit of 0.1 mm keeps the title to one side" with scenarios {
   slit = "<rect width='15' height='20'/>" + "<rect x='15.1' width='4.9' height='20'/>"
   report = report_of_word("A", (20.0, 20.0), "1.49")
   expect_report("A", on_small_page(slit), tiny_font.blunt(), report)
+}
+
+test "a title is laid out in two islands, of which the lower is further left" with scenarios {
+  steps = "<svg viewBox='0 0 100 100'>"
+    + "<rect x='60' width='40' height='40'/><rect y='50' width='50' height='50'/></svg>"
+  expect_report("'VV AAA'", steps, tiny_font.mixed(), Report {
+    mm: (50.0, 50.0),
+    worst: ('A', 2),
+    bands_tried: 10_140,
+    bands_crossed: 362,
+    lines: [("1.54", "VV"), ("2.56", "AAA")],
+  })
 }
 
 const stretched = "preserveAspectRatio='none'"
@@ -524,12 +551,23 @@ test "letters that tracking would put out of order go on different lines, if the
   expect report.lines()[5..8].map(row => row.cut_last(' ').1 else "") == [first, second, ""]
 }
 
+test "a line breaks where tracking would pull back the middle of a thin letter" with scenarios {
+  arguments = "'AAAAAAAA^IAAAAAAAAAAAAAAA' --tracking -500"
+  expect_report(arguments, box(300, 200), tiny_font.mixed(), Report {
+    mm: (60.0, 40.0),
+    worst: ('A', 1),
+    bands_tried: 9351,
+    lines: [("3.23", "AAAAAAAA"), ("3.11", "IAAAAAAAAAAAAAAA")],
+  })
+}
+
 // Refusals
 
 test "a run with the wrong files says why, and changes none" with scenarios {
   (files, message) = each(
     ("-f font.ttf -s none.svg -o out.png", "\"none.svg\": no such file or folder"),
     ("-f shape.svg -s shape.svg -o out.png", "shape.svg: it isn't a TrueType font"),
+    ("-f font.ttf -s shape.svg -o shape.svg", "shape.svg is one of the inputs"),
     ("-f font.ttf -s shape.svg -o ./shape.svg", "./shape.svg is one of the inputs"),
     ("-f font.ttf -s shape.svg -o font.ttf", "font.ttf is one of the inputs"),
     ("-f font.ttf -s shape.svg -o out.png --preview shape.svg", "shape.svg is one of the inputs"),
@@ -554,29 +592,64 @@ test "a run with a bad title or silhouette says why, and changes no file" with s
   expect pour_title("{typed} --dpi 20", shape) == refusal(2, message)
 }
 
+const says_no_room = "the silhouette has no room inside the margin"
+const says_unkept = "no layout keeps its forced breaks (|)"
+const says_jumbled = "--tracking would put the letters of FILM out of order"
+const says_too_tight = "no layout keeps its letters in order with this --tracking"
+
 test "a run whose title doesn't fit says why, and changes no file" with scenarios {
-  no_room = "the silhouette has no room inside the margin"
-  unkept = "no layout keeps its forced breaks (|)"
-  jumbled = "--tracking would put the letters of FILM out of order"
-  too_tight = "no layout keeps its letters in order with this --tracking"
   (arguments, shape, reason) = each<(Text, Str, Text)>(
-    ("A --margin 30", wide_box, no_room),
+    ("A --margin 30", wide_box, says_no_room),
     (
       "A",
       thread,
       "every layout has a band whose guides cross, or a line that's too small or out of order",
     ),
-    ("'A|A' --margin 30", wide_box, "{unkept}, as {no_room}"),
-    ("'{"A|".repeat(49)}'", wide_box, "{unkept}, as they make 49 lines and the most is 48"),
-    ("'A|A'", thread, unkept),
-    ("THE FILM --tracking -400", wide_box, jumbled),
-    ("FILM --tracking -400 --split 3", wide_box, jumbled),
-    ("FILM --tracking -400 --margin 30", wide_box, no_room),
-    ("I I --tracking -400", thread, too_tight),
-    ("{"I ".repeat(49)} --tracking -400", wide_box, too_tight),
+    ("'A|A' --margin 30", wide_box, "{says_unkept}, as {says_no_room}"),
+    ("'{"A|".repeat(49)}'", wide_box, "{says_unkept}, as they make 49 lines and the most is 48"),
+    ("'A|A'", thread, says_unkept),
+    ("THE FILM --tracking -400", wide_box, says_jumbled),
+    ("FILM --tracking -400 --split 3", wide_box, says_jumbled),
+    ("FILM --tracking -400 --margin 30", wide_box, says_no_room),
+    ("I I --tracking -400", thread, says_too_tight),
+    ("{"I ".repeat(49)} --tracking -400", wide_box, says_too_tight),
   )
 
-  expect pour_title("{arguments} --dpi 20", shape) == refusal(1, "the title doesn't fit: {reason}")
+  expect pour_title("{arguments} --dpi 20", shape) == misfit(reason)
+}
+
+test "of several reasons why a title doesn't fit, the same one is always given" with scenarios {
+  (arguments, shape, reason) = each<(Text, Str, Text)>(
+    (
+      "'{"I|".repeat(49)}FILM'",
+      wide_box,
+      "{says_unkept}, as they make 50 lines and the most is 48",
+    ),
+    ("{"I ".repeat(49)} FILM --margin 30", wide_box, says_too_tight),
+    ("'I I|FILM'", thread, says_jumbled),
+    ("'A|FILM' --margin 30", wide_box, "{says_unkept}, as {says_no_room}"),
+    ("I I --margin 30", wide_box, says_no_room),
+    ("'I|I I'", thread, says_too_tight),
+    ("'I|I'", thread, says_unkept),
+  )
+
+  expect pour_title("{arguments} --tracking -400 --dpi 20", shape) == misfit(reason)
+}
+
+test "of two words, the one whose letters tracking puts out of order is named" with scenarios {
+  expect pour_title("'VVV AVIA' --tracking -500", box(300, 200), tiny_font.mixed())
+    == misfit("--tracking would put the letters of AVIA out of order")
+}
+
+test "a margin of half the silhouette's height leaves no room" with scenarios {
+  expect pour_title("'A|V' --margin 50", box(300, 200), tiny_font.mixed())
+    == misfit("{says_unkept}, as {says_no_room}")
+}
+
+test "a run with a letter that would leave no ink says so, and changes no file" with scenarios {
+  arguments = "{"A".repeat(600)} --width 0.1 --dpi 254 --margin 0"
+  expect pour_title(arguments, box(1, 1), tiny_font.mixed())
+    == refusal(1, "the letter A would leave no ink, so raise --width or --dpi")
 }
 
 test "--split takes only a whole number from 1 up" with scenarios {

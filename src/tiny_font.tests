@@ -51,6 +51,14 @@ const raised_letters: Letters = [
   ('V', [(0, 110), (60, 110), (30, 40)]),
 ]
 
+// Two triangles, a thin one, and an M that has one waist.
+const mixed_letters: Letters = [
+  ('A', [(0, 0), (30, 100), (60, 0)]),
+  ('I', [(0, 0), (10, 100), (20, 0)]),
+  ('M', [(0, 0), (0, 100), (30, 20), (60, 100), (60, 0)]),
+  ('V', [(0, 100), (60, 100), (30, 0)]),
+]
+
 const units_per_em = 120
 
 pub fn narrow() -> List<u8> { file(narrow_letters, advance: 64) }
@@ -58,6 +66,7 @@ pub fn blunt() -> List<u8> { file(blunt_letters, advance: 127) }
 pub fn triangles() -> List<u8> { file(triangle_letters, advance: 64) }
 pub fn half_em() -> List<u8> { file(triangle_letters, advance: units_per_em / 2) }
 pub fn raised() -> List<u8> { file(raised_letters, advance: 64) }
+pub fn mixed() -> List<u8> { file(mixed_letters, advance: 64) }
 pub fn accented() -> List<u8> { file(accented_letters, advance: 64, last_advance: 0) }
 
 // The same as `raised`, but each letter has a second contour that's just a line.
