@@ -82,10 +82,42 @@ pub fn slanted_silhouette(seed: u16) -> Mask {
   silhouette_of(figures)
 }
 
+// A bar that rises so steeply that few titles have a layout of the whole of it.
+pub fn steep_bar(seed: u16) -> Mask {
+  var rng = random.new(seed)
+  turn = "rotate(-{35 + rng.below(30)} 50 50)"
+  silhouette_of("<rect y='44' width='100' height='{10 + rng.below(8)}' transform='{turn}'/>")
+}
+
+// A steep strip with upright ends. Often a title has no layout of the whole of it unless it's
+// split.
+pub fn steep_strip(seed: u16) -> Mask {
+  var rng = random.new(seed)
+  (width, depth) = (70 + rng.below(20), 19 + rng.below(10))
+  silhouette_of("<path d='M0 0L{width} {100 - depth}V100L0 {depth}Z'/>")
+}
+
+pub fn any_box(edit rng: random.Rng) -> Mask {
+  silhouette_of("<rect width='{15 + rng.below(85)}' height='100'/>")
+}
+
+pub fn any_hourglass(edit rng: random.Rng) -> Mask {
+  (top, bottom, waist) = (10 + rng.below(40), 10 + rng.below(40), 20 + rng.below(60))
+  corners = "{50 + bottom} 100 {50 - bottom} 100 47 {waist} {50 - top} 0"
+  silhouette_of("<polygon points='{corners} {50 + top} 0 53 {waist}'/>")
+}
+
 pub fn room_in(figures: Str) -> Room { Room.inside(silhouette_of(figures), 0.0, 100) }
 
 pub const disk = "<circle cx='50' cy='50' r='50'/>"
 pub const square = "<rect width='100' height='100'/>"
+pub const banner = "<rect y='44' width='100' height='12' transform='rotate(-40 50 50)'/>"
+
+pub const wings =
+  "<ellipse cx='25' cy='50' rx='23' ry='45'/><ellipse cx='75' cy='50' rx='23' ry='45'/>"
+
+pub const hourglass = "<path d='M20 0H80L53 50L80 100H20L47 50Z'/>"
+pub const feather = "<ellipse cx='50' cy='50' rx='60' ry='12' transform='rotate(-55 50 50)'/>"
 
 pub fn title_of(text: Str, tracking: Tracking = 0) -> Title {
   title.set(text, font.parse(sample_font), tracking)

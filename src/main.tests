@@ -4,13 +4,11 @@ import ./helpers { sample_font }
 import ./tiny_font { Stray }
 
 const pear: Str = embed "../examples/pear.svg"
+const banner = "<svg viewBox='0 0 100 100'>{helpers.banner}</svg>"
 const strip = "<svg><path d='M0 0L50 80V100L0 20Z'/></svg>"
 
 // No part of it has a twentieth of the area.
 const thread = "<svg><path d='M0 0L50 92V100L0 8Z'/></svg>"
-
-const banner = "<svg viewBox='0 0 100 100'>"
-  + "<rect y='44' width='100' height='12' transform='rotate(-40 50 50)'/></svg>"
 
 // A page that's filled from edge to edge.
 fn box(across: Int, down: Int, attributes: Str = "") -> Text {

@@ -1,7 +1,8 @@
 import random
 import ./geometry { Bounds, Point, Transform, point }
 import ./helpers {
-  contour, distance_to, odd_silhouette, silhouette_of, slanted_silhouette, title_of,
+  any_box, any_hourglass, banner, contour, distance_to, feather, hourglass, odd_silhouette,
+  silhouette_of, slanted_silhouette, steep_bar, steep_strip, title_of, wings,
 }
 import ./inking { Vanished }
 import ./layout { Line }
@@ -14,23 +15,100 @@ import ./title { Letter, Tracking }
 
 type Seed = u16
 
-table Sample | text: Str {
-  short      | "I"
-  mixed      | "A jolly, Big WHALE"
-  marks      | `— « Été » \_ ...`
+// Random jobs are searched coarsely, to be quick.
+const coarse = Effort { cells: 64, slices: 8 }
+const few_slices = Effort { ..coarse, slices: 5 }
+const one_line = Effort { ..coarse, slices: 1 }
+const thin_slices = Effort { ..coarse, slices: 24 }
+
+// All that `pour` is given.
+data Job {
+  typed: Text,
+  silhouette: Mask,
+  tracking: Tracking = 0,
+  split: Least? = none,
+  margin: F64 = 0.0,
+  effort: Effort = coarse,
+}
+
+fn Job.title(self) -> Title { title_of(@typed, @tracking) }
+fn Job.room(self) -> Room { Room.inside(@silhouette, @margin, @effort.cells) }
+fn Job.pour(self) -> Poured { pour(@title(), @silhouette, @margin, @effort, @split) }
+
+// The winner of one search, with none of `pour`'s choices between searches.
+fn Job.winner(self, scope: Scope = :whole) -> Layout? {
+  text = if @split is some(least) { @title().with_splits(least) } else { @title() }
+  layout.search(text, @room(), @effort.slices, scope).best
+}
+
+// With the command's default options.
+fn usual_job(typed: Str, figures: Str, dpi: Dpi = 300) -> Job {
+  silhouette = page.draw(svg.parse("<svg viewBox='0 0 100 100'>{figures}</svg>"), 150.0, dpi)
+  Job { typed, silhouette, margin: page.pixels_per_mm(dpi), effort: Effort {} }
+}
+
+fn odd_job(typed: Str, seed: Seed, effort: Effort = coarse) -> Job {
+  Job { typed, silhouette: odd_silhouette(seed), effort }
+}
+
+// Few letters, and half of the time a plain box, so that layouts often tie.
+fn any_job(seed: Seed) -> Job {
+  var rng = random.new(seed), typed = "H"
+  for _ in 0..3 + rng.below(12) {
+    if rng.below(4) == 0 { typed.push(" ^^-_|"[rng.below(6)]) }
+    typed.push("HHHW"[rng.below(4)])
+  }
+
+  box = any_box(edit rng)
+  silhouette = if rng.below(2) == 0 { box } else { odd_silhouette(seed) }
+  Job { typed, silhouette, split: 1 + rng.below(3) }
+}
+
+fn steep_bar_job(seed: Seed) -> Job { Job { ..any_job(seed), silhouette: steep_bar(seed) } }
+
+// One word, which may be split.
+fn steep_strip_job(seed: Seed) -> Job {
+  var rng = random.new(seed)
+  typed = List.filled_by(3 + rng.below(8), _ => ["H", "W"][rng.below(2)]).join("")
+  Job { typed, silhouette: steep_strip(seed), split: 1 + Int(seed) % 2 }
+}
+
+const awkward_titles = ["MAN BITES DOG", "I | CLAUDIUS", "DUNE", "A|jolly, Big|WHALE"]
+
+// The layouts of these tend to step left, or to have a speck.
+fn awkward_job(seed: Seed, effort: Effort = coarse) -> Job {
+  var rng = random.new(seed)
+  typed = awkward_titles[rng.below(awkward_titles.size)]
+  silhouette = match rng.below(4) {
+    0 => odd_silhouette(seed)
+    1 => any_hourglass(edit rng)
+    else => slanted_silhouette(seed)
+  }
+
+  Job { typed, silhouette, effort }
+}
+
+// Half of them are tight enough to pull some letters back.
+fn any_tracking(edit rng: random.Rng) -> Tracking {
+  if rng.below(2) == 0 { rng.below(1501) - 500 } else { rng.below(250) - 500 }
+}
+
+table SampleTitle | text: Str {
+  short           | "I"
+  mixed           | "A jolly, Big WHALE"
+  marks           | `— « Été » \_ ...`
 }
 
 test "in any silhouette, every letter is drawn in order, inside it, and clear of other lines" (
   seed: Seed,
-  sample: Sample,
+  sample: SampleTitle,
 ) {
-  silhouette = odd_silhouette(seed)
-  effort = Effort { cells: 64, slices: 5 }
-  poured = pour(title_of(sample.text), silhouette, 0.0, effort) catch _ { return }
+  job = odd_job(sample.text, seed, few_slices)
+  poured = job.pour() catch _ { return }
 
   expect poured.letters.map(letter => letter.character)
     == sample.text.replace(" ", "").replace("\\", "").char_list()
-  for i, pixel in poured.ink.pixels { expect pixel == 0 or silhouette.pixels[i] == 255 }
+  for i, pixel in poured.ink.pixels { expect pixel == 0 or job.silhouette.pixels[i] == 255 }
 
   for above in poured.layout.lines[..poured.layout.lines.size - 1] {
     for below in poured.layout.lines.filter(line => line.first_piece >= above.end_piece) {
@@ -76,8 +154,7 @@ fn expect_reading_order(poured: Poured) {
 const ordered_titles = ["A jolly, Big WHALE", "ONE TWO SIX TEN", "I AM"]
 
 fn pour_oddly(seed: Seed) -> Poured {
-  text = title_of(ordered_titles[Int(seed) % ordered_titles.size])
-  pour(text, odd_silhouette(seed), 0.0, Effort { cells: 64, slices: 8 })
+  odd_job(ordered_titles[Int(seed) % ordered_titles.size], seed).pour()
 }
 
 test "in any silhouette, letters run to the right, and no line is above or left of the last" (
@@ -94,16 +171,14 @@ test "two words aren't swapped to sit side by side in an island" {
   islands = "<circle cx='82' cy='94' r='19'/><circle cx='73' cy='14' r='14'/>"
     + "<circle cx='76' cy='24' r='3'/><polygon points='75 43 75 47 99 33'/>"
   effort = Effort { cells: 128, slices: 48 }
-  expect_reading_order(pour(title_of("A jolly, Big WHALE"), silhouette_of(islands), 0.7, effort))
+  job = Job { typed: "A jolly, Big WHALE", silhouette: silhouette_of(islands), margin: 0.7, effort }
+  expect_reading_order(job.pour())
 }
 
 test "odd silhouettes still take a title" {
-  text = title_of("A Big WHALE")
   var refused = 0
   for seed in 0..40 {
-    _ = pour(text, odd_silhouette(u16(seed)), 0.0, Effort { cells: 64, slices: 5 }) catch _ {
-      refused += 1
-    }
+    _ = odd_job("A Big WHALE", u16(seed), few_slices).pour() catch _ { refused += 1 }
   }
 
   expect refused == 0
@@ -119,8 +194,9 @@ test "in any silhouette, each letter has a stroke, no thinner than bending could
 ) {
   var rng = random.new(seed), word = ""
   for _ in 0..8 { word.push_char(Char(alphabet[rng.below(alphabet.size)])) }
-  text = title_of(word)
-  best = layout.search(text, Room.inside(odd_silhouette(seed), 0.0, 64), 1).best else return
+  job = odd_job(word, seed, one_line)
+  text = job.title()
+  best = job.winner() else return
   line = best.lines[0]
   zoom = 10.0
   for i, letter in bending.bend(text, best, Transform.scaling(zoom, zoom)) {
@@ -137,8 +213,10 @@ test "in any silhouette, each letter has a stroke, no thinner than bending could
 
 fn expect_smooth_outlines(seed: Seed) {
   var rng = random.new(seed)
-  text = title_of(["S—T", "W", `\_o\_`, "Quiz & 8"][rng.below(4)])
-  best = layout.search(text, Room.inside(odd_silhouette(seed), 0.0, 128), 1).best else return
+  typed = ["S—T", "W", `\_o\_`, "Quiz & 8"][rng.below(4)]
+  job = odd_job(typed, seed, Effort { ..one_line, cells: 128 })
+  text = job.title()
+  best = job.winner() else return
   line = best.lines[0]
   zoom = 0.3 * F64(1000.0).pow(rng.float())
   for i, letter in bending.bend(text, best, Transform.scaling(zoom, zoom)) {
@@ -164,20 +242,6 @@ test "in any silhouette and at any size, edges are within a twentieth of a pixel
 
 test "an edge doesn't cut off a sudden turn near its end" { expect_smooth_outlines(13_854) }
 
-// Few letters, and half of the time a plain box, so that layouts often tie.
-fn any_job(seed: Seed) -> (Text, Mask, Least) {
-  var rng = random.new(seed), typed = "H"
-  for _ in 0..3 + rng.below(12) {
-    if rng.below(4) == 0 { typed.push(" ^^-_|"[rng.below(6)]) }
-    typed.push("HHHW"[rng.below(4)])
-  }
-
-  box = silhouette_of("<rect width='{15 + rng.below(85)}' height='100'/>")
-  (typed, if rng.below(2) == 0 { box } else { odd_silhouette(seed) }, 1 + rng.below(3))
-}
-
-const coarse = Effort { cells: 64, slices: 8 }
-
 fn with_forced_breaks(typed: Str, poured: Poured) -> Text {
   var forced = "", i = 0
   for c in typed.chars {
@@ -192,31 +256,31 @@ fn with_forced_breaks(typed: Str, poured: Poured) -> Text {
   forced
 }
 
-test "adding a | at each of a winner's breaks, with no splitting, gives the same mask" (
-  seed: Seed,
-) {
-  (typed, silhouette, least) = any_job(seed)
-  first = pour(title_of(typed), silhouette, 0.0, coarse, least) catch _ { return }
-  again = pour(title_of(with_forced_breaks(typed, first)), silhouette, 0.0, coarse)
+// `first` is what the job poured.
+fn expect_same_mask_when_forced(job: Job, first: Poured) {
+  again = Job { ..job, typed: with_forced_breaks(job.typed, first), split: none }.pour()
   expect again.ink.pixels == first.ink.pixels
 }
 
-// The winner of one search, which takes a part only if the whole has no layout.
-fn winner_of(text: Title, silhouette: Mask) -> Layout? {
-  space = Room.inside(silhouette, 0.0, coarse.cells)
-  layout.search(text, space, coarse.slices, :whole).best
-    else layout.search(text, space, coarse.slices, :part).best
+test "adding a | at each of a winner's breaks, with no splitting, gives the same mask" (
+  seed: Seed,
+) {
+  job = any_job(seed)
+  expect_same_mask_when_forced(job, job.pour() catch _ { return })
 }
 
-fn expect_split_as_last_resort(typed: Str, silhouette: Mask, least: Least) {
-  text = title_of(typed)
-  finer = winner_of(text.with_splits(least), silhouette)
-  split = pour(text, silhouette, 0.0, coarse, least) catch e {
-    if e is NoFit(_) { expect finer is none and winner_of(text, silhouette) is none }
+// A search takes a part only if the whole has no layout.
+fn widest_winner(job: Job) -> Layout? { job.winner(:whole) else job.winner(:part) }
+
+fn expect_split_as_last_resort(job: Job) {
+  unsplit = Job { ..job, split: none }
+  finer = widest_winner(job)
+  split = job.pour() catch e {
+    if e is NoFit(_) { expect finer is none and widest_winner(unsplit) is none }
     return
   }
 
-  plain = pour(text, silhouette, 0.0, coarse) catch e {
+  plain = unsplit.pour() catch e {
     if e is NoFit(_) { expect split.layout.worst == finer?.worst }
     return
   }
@@ -232,18 +296,11 @@ fn expect_split_as_last_resort(typed: Str, silhouette: Mask, least: Least) {
 test "splitting changes nothing, unless there's no layout or it improves on a distortion of over 5" (
   seed: Seed,
 ) {
-  (typed, silhouette, least) = any_job(seed)
-  expect_split_as_last_resort(typed, silhouette, least)
+  expect_split_as_last_resort(any_job(seed))
 }
 
 test "splitting is a last resort where only the splits could fill the whole silhouette" {
-  (typed, silhouette, least) = any_job(8207)
-  expect_split_as_last_resort(typed, silhouette, least)
-}
-
-// Half of them are tight enough to pull some letters back.
-fn any_tracking(edit rng: random.Rng) -> Tracking {
-  if rng.below(2) == 0 { rng.below(1501) - 500 } else { rng.below(250) - 500 }
+  expect_split_as_last_resort(any_job(8207))
 }
 
 test "however it's tracked, each line's letters run to the right, and its ink spans its band" (
@@ -255,8 +312,8 @@ test "however it's tracked, each line's letters run to the right, and its ink sp
     typed.push("HWTIij."[rng.below(7)])
   }
 
-  text = title_of(typed, any_tracking(edit rng))
-  poured = pour(text, odd_silhouette(seed), 0.0, coarse, 1) catch _ { return }
+  job = Job { ..odd_job(typed, seed), tracking: any_tracking(edit rng), split: 1 }
+  poured = job.pour() catch _ { return }
   for line in poured.layout.lines {
     inks = poured.text.letters_in(line.first_piece, line.end_piece)
       .map(letter => geometry.bounds_of(letter.outline))
@@ -271,30 +328,18 @@ test "however it's tracked, each line's letters run to the right, and its ink sp
 
 test "adding a | at each of a tracked winner's breaks gives the same mask" (seed: Seed) {
   var rng = random.new(seed)
-  (typed, silhouette, least) = any_job(seed)
-  tracking = any_tracking(edit rng)
-  first = pour(title_of(typed, tracking), silhouette, 0.0, coarse, least) catch _ { return }
-  again = pour(title_of(with_forced_breaks(typed, first), tracking), silhouette, 0.0, coarse)
-  expect again.ink.pixels == first.ink.pixels
-}
-
-// With the command's default options.
-fn pour_as_usual(typed: Str, figures: Str, dpi: Dpi = 300) -> Poured {
-  silhouette = page.draw(svg.parse("<svg viewBox='0 0 100 100'>{figures}</svg>"), 150.0, dpi)
-  pour(title_of(typed), silhouette, page.pixels_per_mm(dpi))
+  job = Job { ..any_job(seed), tracking: any_tracking(edit rng) }
+  expect_same_mask_when_forced(job, job.pour() catch _ { return })
 }
 
 fn line_inks(poured: Poured) -> List<Bounds> {
   poured.letters.chunks_by(letter => letter.line).map(letters => extent(letters))
 }
 
-const banner = "<rect y='44' width='100' height='12' transform='rotate(-40 50 50)'/>"
-const wings = "<ellipse cx='25' cy='50' rx='23' ry='45'/><ellipse cx='75' cy='50' rx='23' ry='45'/>"
-
 test "words don't run backward along a banner, or hop back to the left wing" {
   (typed, figures) =
     each(("MAN BITES DOG", banner), ("THE CURIOUS CASE OF THE MISSING PEAR", wings))
-  inks = line_inks(pour_as_usual(typed, figures))
+  inks = line_inks(usual_job(typed, figures).pour())
   for i in 1..inks.size {
     expect inks[i].high.x > inks[i - 1].low.x + inks[i].width() / 2.0
   }
@@ -324,34 +369,15 @@ fn expect_no_long_step_left(poured: Poured) {
   }
 }
 
-const awkward_titles = ["MAN BITES DOG", "I | CLAUDIUS", "DUNE", "A|jolly, Big|WHALE"]
-
-fn awkward_job(seed: Seed) -> (Title, Mask) {
-  var rng = random.new(seed)
-  text = title_of(awkward_titles[rng.below(awkward_titles.size)])
-  match rng.below(4) {
-    0 => (text, odd_silhouette(seed))
-    1 => {
-      (top, bottom, waist) = (10 + rng.below(40), 10 + rng.below(40), 20 + rng.below(60))
-      corners = "{50 + bottom} 100 {50 - bottom} 100 47 {waist} {50 - top} 0"
-      (text, silhouette_of("<polygon points='{corners} {50 + top} 0 53 {waist}'/>"))
-    }
-    else => (text, slanted_silhouette(seed))
-  }
-}
-
 test "in any silhouette, a line that's further left is mostly under the one before it" (
   seed: Seed,
 ) {
-  (text, silhouette) = awkward_job(seed)
-  expect_no_long_step_left(pour(text, silhouette, 0.0, coarse) catch _ { return })
+  expect_no_long_step_left(awkward_job(seed).pour() catch _ { return })
 }
-
-const hourglass = "<path d='M20 0H80L53 50L80 100H20L47 50Z'/>"
 
 // The hourglass has about 6,900 mm² inside its margin, and most of that is due to CLAUDIUS.
 test "a long word isn't squeezed into a corner to leave half of an hourglass to an I" {
-  ink = line_inks(pour_as_usual("I | CLAUDIUS", hourglass))[1]
+  ink = line_inks(usual_job("I | CLAUDIUS", hourglass).pour())[1]
   expect ink.width() * ink.height() > 300.0 * page.pixels_per_mm(300).powi(2)
 }
 
@@ -369,26 +395,19 @@ fn expect_no_speck(poured: Poured, space: Room) {
   }
 }
 
-// A speck needs thin slices.
-const fine = Effort { cells: 64, slices: 24 }
-
 test "in any silhouette, each line has a twentieth of its due" (seed: Seed) {
-  (text, silhouette) = awkward_job(seed)
-  poured = pour(text, silhouette, 0.0, fine) catch _ { return }
-  expect_no_speck(poured, Room.inside(silhouette, 0.0, fine.cells))
+  job = awkward_job(seed, thin_slices)  // A speck needs thin slices.
+  expect_no_speck(job.pour() catch _ { return }, job.room())
 }
 
 test "a band is a speck by its real area, though its rungs suggest more" {
-  (text, silhouette) = awkward_job(each<Seed>(3489, 59_890, 63_568))
-  poured = pour(text, silhouette, 0.0, coarse)
-  expect_no_speck(poured, Room.inside(silhouette, 0.0, coarse.cells))
+  job = awkward_job(each<Seed>(3489, 59_890, 63_568))
+  expect_no_speck(job.pour(), job.room())
 }
-
-const feather = "<ellipse cx='50' cy='50' rx='60' ry='12' transform='rotate(-55 50 50)'/>"
 
 test "DUNE is at least 30 mm wide in an hourglass, a banner and a feather" {
   dpi = each<Dpi>(72, 96, 150, 300, 600, 1200)
-  poured = pour_as_usual("DUNE", each(hourglass, banner, feather), dpi)
+  poured = usual_job("DUNE", each(hourglass, banner, feather), dpi).pour()
   expect extent(poured.letters).width() >= 30.0 * page.pixels_per_mm(dpi)
 }
 
@@ -412,66 +431,38 @@ fn has_square(space: Room, share: F64) -> Bool {
 test "a title is never refused by a silhouette that has a twelfth of its room in one square" (
   seed: Seed,
 ) {
-  (text, silhouette) = awkward_job(seed)
-  if has_square(Room.inside(silhouette, 0.0, coarse.cells), 1.0 / 12.0) {
-    _ = pour(text, silhouette, 0.0, coarse) catch Vanished { .. } {}
+  job = awkward_job(seed)
+  if has_square(job.room(), 1.0 / 12.0) {
+    _ = job.pour() catch Vanished { .. } {}
   }
 }
 
 test "a part of the silhouette is only used if the whole has no layout" (seed: Seed) {
-  (text, silhouette) = awkward_job(seed)
-  effort = Effort { cells: 64, slices: 1 + Int(seed) % 8 }
-  whole = layout.search(text, Room.inside(silhouette, 0.0, 64), effort.slices).best else return
-  poured = pour(text, silhouette, 0.0, effort) catch Vanished { .. } { return }
+  job = awkward_job(seed, Effort { ..coarse, slices: 1 + Int(seed) % 8 })
+  whole = job.winner(:whole) else return
+  poured = job.pour() catch Vanished { .. } { return }
   expect poured.layout.lines.map(line => border_of(line))
     == whole.lines.map(line => border_of(line))
-}
-
-// A bar that rises so steeply that few titles have a layout of the whole of it.
-fn steep_bar(seed: Seed) -> Mask {
-  var rng = random.new(seed)
-  turn = "rotate(-{35 + rng.below(30)} 50 50)"
-  silhouette_of("<rect y='44' width='100' height='{10 + rng.below(8)}' transform='{turn}'/>")
 }
 
 test "in a steep bar, a title keeps the rules, and a | at each of its breaks gives the same mask" (
   seed: Seed,
 ) {
-  (typed, _, least) = any_job(seed)
-  silhouette = steep_bar(seed)
-  first = pour(title_of(typed), silhouette, 0.0, coarse, least) catch _ { return }
-  expect_no_long_step_left(first)
-  expect_no_speck(first, Room.inside(silhouette, 0.0, coarse.cells))
-
-  again = pour(title_of(with_forced_breaks(typed, first)), silhouette, 0.0, coarse)
-  expect again.ink.pixels == first.ink.pixels
+  job = steep_bar_job(seed)
+  poured = job.pour() catch _ { return }
+  expect_no_long_step_left(poured)
+  expect_no_speck(poured, job.room())
+  expect_same_mask_when_forced(job, poured)
 }
 
 test "splitting is a last resort in a steep bar too" (seed: Seed) {
-  (typed, _, least) = any_job(seed)
-  expect_split_as_last_resort(typed, steep_bar(seed), least)
-}
-
-// A steep strip with upright ends. Often a title has no layout of the whole of it unless it's
-// split.
-fn steep_strip(seed: Seed) -> Mask {
-  var rng = random.new(seed)
-  (width, depth) = (70 + rng.below(20), 19 + rng.below(10))
-  silhouette_of("<path d='M0 0L{width} {100 - depth}V100L0 {depth}Z'/>")
-}
-
-fn any_word(seed: Seed) -> Text {
-  var rng = random.new(seed)
-  List.filled_by(3 + rng.below(8), _ => ["H", "W"][rng.below(2)]).join("")
+  expect_split_as_last_resort(steep_bar_job(seed))
 }
 
 test "in a steep strip, splitting is a last resort, and a | at each break gives the same mask" (
   seed: Seed,
 ) {
-  (typed, silhouette, least) = (any_word(seed), steep_strip(seed), 1 + Int(seed) % 2)
-  expect_split_as_last_resort(typed, silhouette, least)
-
-  first = pour(title_of(typed), silhouette, 0.0, coarse, least) catch _ { return }
-  again = pour(title_of(with_forced_breaks(typed, first)), silhouette, 0.0, coarse)
-  expect again.ink.pixels == first.ink.pixels
+  job = steep_strip_job(seed)
+  expect_split_as_last_resort(job)
+  expect_same_mask_when_forced(job, job.pour() catch _ { return })
 }
