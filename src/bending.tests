@@ -5,7 +5,7 @@ fn in_disk(text: Title, slices: Size = 6) -> Layout {
   layout.search(text, room_in(disk), slices).best else panic("it fits")
 }
 
-fn middle(letter: BentLetter) -> Point {
+fn mean_of_points(letter: BentLetter) -> Point {
   var sum = point(0.0, 0.0)
   for bent in letter.edges { sum += bent.edge.start }
   sum / F64(letter.edges.size)
@@ -18,9 +18,9 @@ test "letters run from left to right, and lines from top to bottom" {
   for i in 1..letters.size {
     (before, after) = (letters[i - 1], letters[i])
     if after.line == before.line {
-      expect middle(after).x > middle(before).x
+      expect mean_of_points(after).x > mean_of_points(before).x
     } else {
-      expect after.line == before.line + 1 and middle(after).y > middle(before).y
+      expect after.line == before.line + 1 and mean_of_points(after).y > mean_of_points(before).y
       expect text.pieces.any(piece => piece.first == i)
     }
   }

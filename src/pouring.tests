@@ -1,4 +1,5 @@
 import random
+import unicode
 import ./geometry { Bounds, Point, Transform, point }
 import ./helpers {
   any_box, any_hourglass, banner, contour, distance_to, feather, hourglass, odd_silhouette,
@@ -6,6 +7,7 @@ import ./helpers {
 }
 import ./inking { Vanished }
 import ./layout { Line }
+import ./marks
 import ./page
 import ./png { Dpi }
 import ./report
@@ -130,14 +132,17 @@ fn extent(letters: [BentLetter]) -> Bounds {
   bounds
 }
 
-fn middle(letter: BentLetter) -> Point { extent([letter]).low.mix(extent([letter]).high, 0.5) }
+fn center_of_extent(letter: BentLetter) -> Point {
+  bounds = extent([letter])
+  bounds.low.mix(bounds.high, 0.5)
+}
 
 // This goes by where the ink is, and not by the bands.
 fn expect_reading_order(poured: Poured) {
   for i in 1..poured.letters.size {
     (before, after) = (poured.letters[i - 1], poured.letters[i])
     if after.line == before.line {
-      expect middle(after).x > middle(before).x
+      expect center_of_extent(after).x > center_of_extent(before).x
       continue
     }
 
@@ -242,18 +247,30 @@ test "in any silhouette and at any size, edges are within a twentieth of a pixel
 
 test "an edge doesn't cut off a sudden turn near its end" { expect_smooth_outlines(13_854) }
 
+// Adds a | just before the first letter of each later line, or before the backslash that escapes
+// it.
 fn with_forced_breaks(typed: Str, poured: Poured) -> Text {
-  var forced = "", i = 0
-  for c in typed.chars {
-    if c is 'H' | 'W' | '-' {
-      if i > 0 and poured.letters[i].line != poured.letters[i - 1].line { forced.push('|') }
-      i += 1
+  characters = unicode.nfc(typed).char_list()
+  var forced = "", done = 0
+  for i, c in characters {
+    is_escaped = letters_typed(characters[..i]) is none
+    if not is_escaped and letters_typed(characters[..i + 1]) != done {
+      if done > 0 and poured.letters[done].line != poured.letters[done - 1].line {
+        forced.push('|')
+      }
+
+      done += 1
     }
 
     forced.push_char(c)
   }
 
   forced
+}
+
+// It's none halfway through an escape.
+fn letters_typed(characters: [Char]) -> Int? {
+  marks.parse(characters).size catch _ { none }
 }
 
 // `first` is what the job poured.
@@ -267,6 +284,17 @@ test "adding a | at each of a winner's breaks, with no splitting, gives the same
 ) {
   job = any_job(seed)
   expect_same_mask_when_forced(job, job.pour() catch _ { return })
+}
+
+test "adding a | at each break gives the same mask, whatever the title's letters and marks" {
+  job = Job {
+    typed: "Re\u{301}" + `^my \|7\-up_& \\o/`,
+    silhouette: silhouette_of("<rect width='40' height='100'/>"),
+  }
+
+  poured = job.pour()
+  expect with_forced_breaks(job.typed, poured) == `Ré^|my |\|7\-up_& |\\o/`
+  expect_same_mask_when_forced(job, poured)
 }
 
 // A search takes a part only if the whole has no layout.

@@ -1,10 +1,6 @@
 import random
-import ./helpers { sample_font }
+import ./helpers { title_of }
 import ./tiny_font
-
-fn sample(text: Str, tracking: Tracking = 0) -> Title {
-  set(text, font.parse(sample_font), tracking)
-}
 
 fn triangles(text: Str, tracking: Tracking) -> Title {
   file = tiny_font.triangles()
@@ -14,33 +10,33 @@ fn triangles(text: Str, tracking: Tracking) -> Title {
 fn lefts_of(text: Title) -> List<F64> { text.letters.map(letter => letter.bounds.low.x) }
 
 test "letters advance by their widths, and any run of spaces is one space" {
-  lefts = sample(" II \t\n I ").letters.map(letter => letter.bounds.low.x - 713.0)
+  lefts = title_of(" II \t\n I ").letters.map(letter => letter.bounds.low.x - 713.0)
   expect lefts == [188.0, 188.0 + 762.0, 188.0 + 762.0 + 762.0 + 713.0]
 }
 
 test "words break at spaces, but not at a no-break space" {
-  text = sample("Dr.\u{a0}No  re\u{200b}turns")
+  text = title_of("Dr.\u{a0}No  re\u{200b}turns")
   expect text.pieces.map(piece => (piece.first, piece.end)) == [(0, 5), (5, 12)]
   expect spell(text.letters) == "Dr. No returns"
 }
 
 test "a word's bounds hold its highest and lowest letters" {
-  word = sample("aIj").pieces[0]
+  word = title_of("aIj").pieces[0]
   expect word.bounds.low.y <= -1493.0 and word.bounds.high.y > 400.0
 }
 
 test "an accent that was typed separately joins its letter" {
-  expect sample("e\u{301}").letters.map(letter => letter.character) == ['é']
+  expect title_of("e\u{301}").letters.map(letter => letter.character) == ['é']
 }
 
 test "a title that can't be set in full is refused" {
-  expect sample(" \n") fails BadTitle.empty
-  expect sample("AΩ") fails BadTitle.missing('Ω')
-  expect sample("Aא") fails BadTitle.needs_shaping('א')
+  expect title_of(" \n") fails BadTitle.empty
+  expect title_of("AΩ") fails BadTitle.missing('Ω')
+  expect title_of("Aא") fails BadTitle.needs_shaping('א')
 }
 
 test "Lepcha is refused, since its vowel sign I is typed after its letter and drawn before it" {
-  expect sample("\u{1c00}\u{1c27}") fails BadTitle.needs_shaping(_)
+  expect title_of("\u{1c00}\u{1c27}") fails BadTitle.needs_shaping(_)
 }
 
 // From Unicode 14, the first character of each script that runs from right to left, or that's a
@@ -56,15 +52,15 @@ const out_of_order: List<u32> = [
 
 test "every script that would come out in the wrong order is refused" {
   character = Char.of(each(out_of_order)) else panic("it's a character")
-  expect sample("A{character}") fails BadTitle.needs_shaping(_)
+  expect title_of("A{character}") fails BadTitle.needs_shaping(_)
 }
 
 test "a pair is kerned, but not across a space" {
-  expect sample("AV").letters[1].bounds.low.x == 1585.0 - 139.0 + 10.0
-  expect sample("A V").letters[1].bounds.low.x == 1585.0 + 713.0 + 10.0
+  expect title_of("AV").letters[1].bounds.low.x == 1585.0 - 139.0 + 10.0
+  expect title_of("A V").letters[1].bounds.low.x == 1585.0 + 713.0 + 10.0
 }
 
-fn outlines(text: Str) -> List<List<Curve>> { sample(text).letters.map(letter => letter.outline) }
+fn outlines(text: Str) -> List<List<Curve>> { title_of(text).letters.map(letter => letter.outline) }
 
 test "^ and | take no room and keep the kerning, and _ is one space" {
   expect outlines(each("A^V", "A|V", "A\u{ad}V", "^A^^V_")) == outlines("AV")
@@ -72,9 +68,9 @@ test "^ and | take no room and keep the kerning, and _ is one space" {
 }
 
 test "tracking comes on top of the kerning, and isn't rounded" {
-  expect lefts_of(sample("AV", 125))[1] == 1585.0 - 139.0 + 256.0 + 10.0
-  expect lefts_of(sample("AV", -125))[1] == 1585.0 - 139.0 - 256.0 + 10.0
-  expect (lefts_of(sample("AV", 1))[1] - (1585.0 - 139.0 + 2.048 + 10.0)).abs() < 1e-9
+  expect lefts_of(title_of("AV", 125))[1] == 1585.0 - 139.0 + 256.0 + 10.0
+  expect lefts_of(title_of("AV", -125))[1] == 1585.0 - 139.0 - 256.0 + 10.0
+  expect (lefts_of(title_of("AV", 1))[1] - (1585.0 - 139.0 + 2.048 + 10.0)).abs() < 1e-9
 }
 
 // The triangles advance by 64 and a space by 30, and a tracking of 250 is 30 more.
@@ -104,13 +100,13 @@ fn pulled_back(text: Title) -> List<Bool> { text.letters.map(letter => letter.is
 // An I advances by 762, which is 372.07 thousandths of the em.
 test "a letter is pulled back once its origin reaches that of the one before" {
   typed = each("II", "IW")
-  expect pulled_back(sample(typed, -372)) == [false, false]
-  expect pulled_back(sample(typed, -373)) == [false, true]
+  expect pulled_back(title_of(typed, -372)) == [false, false]
+  expect pulled_back(title_of(typed, -373)) == [false, true]
 }
 
 test "a narrow letter is pulled back once its middle reaches that of the one before" {
-  expect pulled_back(sample("ij", -250)) == [false, false]
-  expect pulled_back(sample("ij", -300)) == [false, true]
+  expect pulled_back(title_of("ij", -250)) == [false, false]
+  expect pulled_back(title_of("ij", -300)) == [false, true]
 }
 
 test "a letter that lands just on the one before is pulled back" {
@@ -133,15 +129,15 @@ test "a letter that's pulled back has to start a line, and offers no break of it
   spaced = triangles("AA VV", -500)
   expect can_break_at(spaced, [2]) and not can_break_at(spaced, [])
 
-  word = sample("HILL", -400)
+  word = title_of("HILL", -400)
   expect not can_break_at(word, []) and not can_break_at(word, [2])
   expect can_break_at(word.with_splits(2), [2])
 }
 
-test "marks alone aren't a title" { expect sample("^ _|") fails BadTitle.empty }
+test "marks alone aren't a title" { expect title_of("^ _|") fails BadTitle.empty }
 
 test "a | at either end forces nothing" {
-  text = sample("| A B |")
+  text = title_of("| A B |")
   expect text.forced_breaks() == 0 and text.can_be_line(0, 2)
 }
 
@@ -286,7 +282,7 @@ test "tracking moves each outline by the letters and spaces before it, and no mo
 }
 
 test "two splits can't leave a short piece between them" {
-  text = sample("ABCDEFG").with_splits(3)
+  text = title_of("ABCDEFG").with_splits(3)
   expect can_break_at(text, [3]) and can_break_at(text, [4]) and not can_break_at(text, [3, 4])
 }
 
