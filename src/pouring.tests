@@ -95,6 +95,8 @@ fn any_tracking(edit rng: random.Rng) -> Tracking {
   if rng.below(2) == 0 { rng.below(1501) - 500 } else { rng.below(250) - 500 }
 }
 
+// Reading order
+
 table SampleTitle | text: Str {
   short           | "I"
   mixed           | "A jolly, Big WHALE"
@@ -180,14 +182,43 @@ test "two words aren't swapped to sit side by side in an island" {
   expect_reading_order(job.pour())
 }
 
-test "odd silhouettes still take a title" {
-  var refused = 0
-  for seed in 0..40 {
-    _ = odd_job("A Big WHALE", u16(seed), few_slices).pour() catch _ { refused += 1 }
+test "however it's tracked, each line's letters run to the right, and its ink spans its band" (
+  seed: Seed,
+) {
+  var rng = random.new(seed), typed = "H"
+  for _ in 0..2 + rng.below(6) {
+    if rng.below(2) == 0 { typed.push(" ^_"[rng.below(3)]) }
+    typed.push("HWTIij."[rng.below(7)])
   }
 
-  expect refused == 0
+  job = Job { ..odd_job(typed, seed), tracking: any_tracking(edit rng), split: 1 }
+  poured = job.pour() catch _ { return }
+  for line in poured.layout.lines {
+    inks = poured.text.letters_in(line.first_piece, line.end_piece)
+      .map(letter => geometry.bounds_of(letter.outline))
+    for i in 1..inks.size {
+      expect inks[i].low.x + inks[i].high.x > inks[i - 1].low.x + inks[i - 1].high.x
+    }
+
+    expect inks.map(ink => ink.low.x).min() == line.bounds.low.x
+    expect inks.map(ink => ink.high.x).max() == line.bounds.high.x
+  }
 }
+
+fn line_inks(poured: Poured) -> List<Bounds> {
+  poured.letters.chunks_by(letter => letter.line).map(letters => extent(letters))
+}
+
+test "words don't run backward along a banner, or hop back to the left wing" {
+  (typed, figures) =
+    each(("MAN BITES DOG", banner), ("THE CURIOUS CASE OF THE MISSING PEAR", wings))
+  inks = line_inks(usual_job(typed, figures).pour())
+  for i in 1..inks.size {
+    expect inks[i].high.x > inks[i - 1].low.x + inks[i].width() / 2.0
+  }
+}
+
+// Outlines and strokes
 
 const alphabet = "ABCDEFGHIJKLMNOPQRSTUVWXYZabcdefghijklmnopqrstuvwxyz0123456789"
 
@@ -247,131 +278,7 @@ test "in any silhouette and at any size, edges are within a twentieth of a pixel
 
 test "an edge doesn't cut off a sudden turn near its end" { expect_smooth_outlines(13_854) }
 
-// Adds a | just before the first letter of each later line, or before the backslash that escapes
-// it.
-fn with_forced_breaks(typed: Str, poured: Poured) -> Text {
-  characters = unicode.nfc(typed).char_list()
-  var forced = "", done = 0
-  for i, c in characters {
-    is_escaped = letters_typed(characters[..i]) is none
-    if not is_escaped and letters_typed(characters[..i + 1]) != done {
-      if done > 0 and poured.letters[done].line != poured.letters[done - 1].line {
-        forced.push('|')
-      }
-
-      done += 1
-    }
-
-    forced.push_char(c)
-  }
-
-  forced
-}
-
-// It's none halfway through an escape.
-fn letters_typed(characters: [Char]) -> Int? {
-  marks.parse(characters).size catch _ { none }
-}
-
-// `first` is what the job poured.
-fn expect_same_mask_when_forced(job: Job, first: Poured) {
-  again = Job { ..job, typed: with_forced_breaks(job.typed, first), split: none }.pour()
-  expect again.ink.pixels == first.ink.pixels
-}
-
-test "adding a | at each of a winner's breaks, with no splitting, gives the same mask" (
-  seed: Seed,
-) {
-  job = any_job(seed)
-  expect_same_mask_when_forced(job, job.pour() catch _ { return })
-}
-
-test "adding a | at each break gives the same mask, whatever the title's letters and marks" {
-  job = Job {
-    typed: "Re\u{301}" + `^my \|7\-up_& \\o/`,
-    silhouette: silhouette_of("<rect width='40' height='100'/>"),
-  }
-
-  poured = job.pour()
-  expect with_forced_breaks(job.typed, poured) == `Ré^|my |\|7\-up_& |\\o/`
-  expect_same_mask_when_forced(job, poured)
-}
-
-// A search takes a part only if the whole has no layout.
-fn widest_winner(job: Job) -> Layout? { job.winner(:whole) else job.winner(:part) }
-
-fn expect_split_as_last_resort(job: Job) {
-  unsplit = Job { ..job, split: none }
-  finer = widest_winner(job)
-  split = job.pour() catch e {
-    if e is NoFit(_) { expect finer is none and widest_winner(unsplit) is none }
-    return
-  }
-
-  plain = unsplit.pour() catch e {
-    if e is NoFit(_) { expect split.layout.worst == finer?.worst }
-    return
-  }
-
-  if plain.layout.worst > 5.0 and finer is some(best) and best.worst < plain.layout.worst {
-    expect split.layout.worst == best.worst
-  } else {
-    expect split.ink.pixels == plain.ink.pixels
-    expect report.describe(split, 100) == report.describe(plain, 100)
-  }
-}
-
-test "splitting changes nothing, unless there's no layout or it improves on a distortion of over 5" (
-  seed: Seed,
-) {
-  expect_split_as_last_resort(any_job(seed))
-}
-
-test "splitting is a last resort where only the splits could fill the whole silhouette" {
-  expect_split_as_last_resort(any_job(8207))
-}
-
-test "however it's tracked, each line's letters run to the right, and its ink spans its band" (
-  seed: Seed,
-) {
-  var rng = random.new(seed), typed = "H"
-  for _ in 0..2 + rng.below(6) {
-    if rng.below(2) == 0 { typed.push(" ^_"[rng.below(3)]) }
-    typed.push("HWTIij."[rng.below(7)])
-  }
-
-  job = Job { ..odd_job(typed, seed), tracking: any_tracking(edit rng), split: 1 }
-  poured = job.pour() catch _ { return }
-  for line in poured.layout.lines {
-    inks = poured.text.letters_in(line.first_piece, line.end_piece)
-      .map(letter => geometry.bounds_of(letter.outline))
-    for i in 1..inks.size {
-      expect inks[i].low.x + inks[i].high.x > inks[i - 1].low.x + inks[i - 1].high.x
-    }
-
-    expect inks.map(ink => ink.low.x).min() == line.bounds.low.x
-    expect inks.map(ink => ink.high.x).max() == line.bounds.high.x
-  }
-}
-
-test "adding a | at each of a tracked winner's breaks gives the same mask" (seed: Seed) {
-  var rng = random.new(seed)
-  job = Job { ..any_job(seed), tracking: any_tracking(edit rng) }
-  expect_same_mask_when_forced(job, job.pour() catch _ { return })
-}
-
-fn line_inks(poured: Poured) -> List<Bounds> {
-  poured.letters.chunks_by(letter => letter.line).map(letters => extent(letters))
-}
-
-test "words don't run backward along a banner, or hop back to the left wing" {
-  (typed, figures) =
-    each(("MAN BITES DOG", banner), ("THE CURIOUS CASE OF THE MISSING PEAR", wings))
-  inks = line_inks(usual_job(typed, figures).pour())
-  for i in 1..inks.size {
-    expect inks[i].high.x > inks[i - 1].low.x + inks[i].width() / 2.0
-  }
-}
+// Steps to the left, and specks
 
 // Where the box around a line's ink is bent to, as points around its border.
 fn border_of(line: Line) -> List<Point> {
@@ -433,6 +340,17 @@ test "a band is a speck by its real area, though its rungs suggest more" {
   expect_no_speck(job.pour(), job.room())
 }
 
+// Finding a place, in the whole silhouette or a part
+
+test "odd silhouettes still take a title" {
+  var refused = 0
+  for seed in 0..40 {
+    _ = odd_job("A Big WHALE", u16(seed), few_slices).pour() catch _ { refused += 1 }
+  }
+
+  expect refused == 0
+}
+
 test "DUNE is at least 30 mm wide in an hourglass, a banner and a feather" {
   dpi = each<Dpi>(72, 96, 150, 300, 600, 1200)
   poured = usual_job("DUNE", each(hourglass, banner, feather), dpi).pour()
@@ -473,6 +391,64 @@ test "a part of the silhouette is only used if the whole has no layout" (seed: S
     == whole.lines.map(line => border_of(line))
 }
 
+// Forcing a winner's breaks
+
+// Adds a | just before the first letter of each later line, or before the backslash that escapes
+// it.
+fn with_forced_breaks(typed: Str, poured: Poured) -> Text {
+  characters = unicode.nfc(typed).char_list()
+  var forced = "", done = 0
+  for i, c in characters {
+    is_escaped = letters_typed(characters[..i]) is none
+    if not is_escaped and letters_typed(characters[..i + 1]) != done {
+      if done > 0 and poured.letters[done].line != poured.letters[done - 1].line {
+        forced.push('|')
+      }
+
+      done += 1
+    }
+
+    forced.push_char(c)
+  }
+
+  forced
+}
+
+// It's none halfway through an escape.
+fn letters_typed(characters: [Char]) -> Int? {
+  marks.parse(characters).size catch _ { none }
+}
+
+// `first` is what the job poured.
+fn expect_same_mask_when_forced(job: Job, first: Poured) {
+  again = Job { ..job, typed: with_forced_breaks(job.typed, first), split: none }.pour()
+  expect again.ink.pixels == first.ink.pixels
+}
+
+test "adding a | at each of a winner's breaks, with no splitting, gives the same mask" (
+  seed: Seed,
+) {
+  job = any_job(seed)
+  expect_same_mask_when_forced(job, job.pour() catch _ { return })
+}
+
+test "adding a | at each of a tracked winner's breaks gives the same mask" (seed: Seed) {
+  var rng = random.new(seed)
+  job = Job { ..any_job(seed), tracking: any_tracking(edit rng) }
+  expect_same_mask_when_forced(job, job.pour() catch _ { return })
+}
+
+test "adding a | at each break gives the same mask, whatever the title's letters and marks" {
+  job = Job {
+    typed: "Re\u{301}" + `^my \|7\-up_& \\o/`,
+    silhouette: silhouette_of("<rect width='40' height='100'/>"),
+  }
+
+  poured = job.pour()
+  expect with_forced_breaks(job.typed, poured) == `Ré^|my |\|7\-up_& |\\o/`
+  expect_same_mask_when_forced(job, poured)
+}
+
 test "in a steep bar, a title keeps the rules, and a | at each of its breaks gives the same mask" (
   seed: Seed,
 ) {
@@ -481,6 +457,42 @@ test "in a steep bar, a title keeps the rules, and a | at each of its breaks giv
   expect_no_long_step_left(poured)
   expect_no_speck(poured, job.room())
   expect_same_mask_when_forced(job, poured)
+}
+
+// Splitting words
+
+// A search takes a part only if the whole has no layout.
+fn widest_winner(job: Job) -> Layout? { job.winner(:whole) else job.winner(:part) }
+
+fn expect_split_as_last_resort(job: Job) {
+  unsplit = Job { ..job, split: none }
+  finer = widest_winner(job)
+  split = job.pour() catch e {
+    if e is NoFit(_) { expect finer is none and widest_winner(unsplit) is none }
+    return
+  }
+
+  plain = unsplit.pour() catch e {
+    if e is NoFit(_) { expect split.layout.worst == finer?.worst }
+    return
+  }
+
+  if plain.layout.worst > 5.0 and finer is some(best) and best.worst < plain.layout.worst {
+    expect split.layout.worst == best.worst
+  } else {
+    expect split.ink.pixels == plain.ink.pixels
+    expect report.describe(split, 100) == report.describe(plain, 100)
+  }
+}
+
+test "splitting changes nothing, unless there's no layout or it improves on a distortion of over 5" (
+  seed: Seed,
+) {
+  expect_split_as_last_resort(any_job(seed))
+}
+
+test "splitting is a last resort where only the splits could fill the whole silhouette" {
+  expect_split_as_last_resort(any_job(8207))
 }
 
 test "splitting is a last resort in a steep bar too" (seed: Seed) {
