@@ -158,24 +158,33 @@ fn measure(upper: Guide, lower: Guide, pace: Spline) -> List<Station> {
   })
 }
 
-// Whether a reader would come to this band before the next. The next one's middle has to be lower
-// than the nearest part of this one's bottom, or else this one's middle has to be straight over it.
-// Nor can the next one be far to the left, where a reader would come to it first.
+// Whether a reader would come to this band before the next.
 pub fn Band.reads_before(self, next: Band) -> Bool {
-  claim if result { @is_near_enough_to(next) }
-
-  if next.left() < @left() and next.right() < @right() {
-    narrower = min(@right() - @left(), next.right() - next.left())
-    if not (3.0 * (next.right() - @left()) >= 2.0 * narrower) { return false }
+  claim if result {
+    @is_above(next) returns _ and @is_above(next) and @is_near_enough_to(next)
   }
 
+  not @steps_far_left_to(next) and @is_above(next)
+}
+
+// The next one's middle has to be lower than the nearest part of this one's bottom, or else this
+// one's middle has to be straight over it.
+pub fn Band.is_above(self, next: Band) -> Bool {
   (own, its) = (@middle(), next.middle())
   its.y > @lower.height_at(its.x.clamp(@lower.left, @lower.right))
     or (next.upper.left <= own.x <= next.upper.right and own.y < next.upper.height_at(own.x))
 }
 
+// A reader would come first to a band that's far to the left, even though it's lower.
+fn Band.steps_far_left_to(self, next: Band) -> Bool {
+  narrower = min(@width(), next.width())
+  next.left() < @left()
+    and next.right() < @right()
+    and not (3.0 * (next.right() - @left()) >= 2.0 * narrower)
+}
+
 // If the next band both starts and ends further left, it's under this one for at least two thirds
-// of the narrower one's width.
+// of the narrower one's width. This is kept apart from `steps_far_left_to`, so that it checks that.
 pub spec fn Band.is_near_enough_to(self, next: Band) -> Bool {
   shared = min(@right(), next.right()) - max(@left(), next.left())
   narrower = min(@right() - @left(), next.right() - next.left())

@@ -48,6 +48,23 @@ pub data Line { first_piece: Size, end_piece: Size, bounds: Bounds, band: Band }
 // `worst` is the distortion of the worst letter.
 pub data Layout { lines: List<Line>, worst: F64 }
 
+// A line's due is the room's area, times its share of the title's length. That's the whole room,
+// even if the layout takes just a part of it, and the whole title on one line.
+pub data Totals { room_area: F64, title_length: F64 }
+
+pub fn Totals.new(text: Title, space: Room) -> Totals {
+  Totals { room_area: space.area(), title_length: text.bounds().width() }
+}
+
+// The rules that hold for every layout, by any standard.
+pub spec fn Layout.keeps_rules(self, text: Title, totals: Totals) -> Bool {
+  @is_true(text)
+    and @breaks_as_allowed(text)
+    and @reads_downward()
+    and @never_steps_far_left()
+    and @has_no_speck(totals)
+}
+
 // Each line has some pieces, and starts where the one before it ended, so each of the title's
 // pieces is on one line, in order.
 pub spec fn Layout.has_each_piece(self, pieces: Int) -> Bool {
@@ -78,8 +95,8 @@ pub spec fn Layout.breaks_as_allowed(self, text: Title) -> Bool {
 
 pub spec fn Layout.reads_downward(self) -> Bool {
   every i in 1..@lines.size {
-    @lines[i - 1].band.reads_before(@lines[i].band) returns _
-      and @lines[i - 1].band.reads_before(@lines[i].band)
+    @lines[i - 1].band.is_above(@lines[i].band) returns _
+      and @lines[i - 1].band.is_above(@lines[i].band)
   }
 }
 
@@ -87,10 +104,10 @@ pub spec fn Layout.never_steps_far_left(self) -> Bool {
   every i in 1..@lines.size { @lines[i - 1].band.is_near_enough_to(@lines[i].band) }
 }
 
-// Each band has a twentieth of its due, which is its line's share of the area.
-pub spec fn Layout.has_no_speck(self, area: F64, title_length: F64) -> Bool {
+// Each band has a twentieth of its due.
+pub spec fn Layout.has_no_speck(self, totals: Totals) -> Bool {
   every line in @lines {
-    line.band.area >= area * (line.bounds.width() / title_length) / 20.0
+    line.band.area >= totals.room_area * (line.bounds.width() / totals.title_length) / 20.0
   }
 }
 
@@ -101,12 +118,7 @@ pub type Scope = whole | part
 
 pub fn search(text: Title, space: Room, slices: Size, scope: Scope = :whole) -> Search {
   require not text.pieces.is_empty(), slices > 0
-  claim if result.best is some(best) {
-    best.is_true(text)
-      and best.breaks_as_allowed(text)
-      and best.reads_downward()
-      and best.has_no_speck(space.area(), text.bounds().width())
-  }
+  claim if result.best is some(best) { best.keeps_rules(text, Totals(text, space)) }
 
   claim if space.area() > 0.0 {
     is_winner(result.best, text, piece_spans(text.pieces), fit_tables(text, space, slices, scope))
@@ -164,10 +176,7 @@ spec fn is_winner(found: Layout?, text: Title, spans: [List<Bounds>], tables: [B
 
 fn best_of_all(text: Title, spans: [List<Bounds>], tables: [Bands]) -> Layout? {
   claim if result is some(best) {
-    best.is_true(text)
-      and best.breaks_as_allowed(text)
-      and best.reads_downward()
-      and any bands in tables { best.has_no_speck(bands.whole.area, bands.whole.length) }
+    any bands in tables { best.keeps_rules(text, bands.totals) }
   }
 
   claim is_winner(result, text, spans, tables)
@@ -204,10 +213,7 @@ fn best_under(
   tables: [Bands],
 ) -> Layout? {
   claim if result is some(best) {
-    best.is_true(text)
-      and best.breaks_as_allowed(text)
-      and best.reads_downward()
-      and (any bands in tables { best.has_no_speck(bands.whole.area, bands.whole.length) })
+    (any bands in tables { best.keeps_rules(text, bands.totals) })
       and best.worst <= ceiling
       and can_meet(standard, best.worst, text, spans, tables)
   }
@@ -300,9 +306,9 @@ spec fn is_letter_within(letter: Letter, band: Band, line: Bounds, bound: F64) -
 }
 
 fn Trial.allows(self, choice: Choice, band: Band, line: Bounds) -> Bool {
-  share_of_title = line.width() / @bands.whole.length
+  share_of_title = line.width() / @bands.totals.title_length
   @standard.allows(choice, @bands.slices(), band.rough_area / @bands.room_area, share_of_title)
-    and band.area >= @bands.whole.area * share_of_title / speck_ratio
+    and band.area >= @bands.totals.room_area * share_of_title / speck_ratio
     and @text.can_be_line(choice.first_piece, choice.end_piece)
 }
 
@@ -316,10 +322,7 @@ spec fn Trial.has_layout(self, bound: F64) -> Bool {
 fn Trial.best_layout(self, ceiling: F64) -> Layout? {
   require 0.0 <= ceiling < F64.infinity()
   claim if result is some(layout) {
-    layout.is_true(@text)
-      and layout.breaks_as_allowed(@text)
-      and layout.reads_downward()
-      and layout.has_no_speck(@bands.whole.area, @bands.whole.length)
+    layout.keeps_rules(@text, @bands.totals)
       and layout.worst <= ceiling
       and @has_layout(layout.worst)
   }
@@ -329,6 +332,14 @@ fn Trial.best_layout(self, ceiling: F64) -> Layout? {
   }
 
   plan = try breaks.choose(@text.pieces.size, @bands.slices(), ceiling, self)
+  @layout_of(plan)
+}
+
+fn Trial.layout_of(self, plan: breaks.Plan) -> Layout {
+  proved require not @text.pieces.is_empty()
+    and plan.is_true(@text.pieces.size, @bands.rows.size, self)
+  claim result.keeps_rules(@text, @bands.totals) and identical(result.worst, plan.worst)
+
   lines = plan.choices.map(choice => {
     :fitted(band) = @bands.at(choice) else panic("a plan only uses fitted bands")
     Line {
@@ -338,6 +349,11 @@ fn Trial.best_layout(self, ceiling: F64) -> Layout? {
       band,
     }
   })
+
+  prove every i in 1..lines.size {
+    lines[i - 1].band.reads_before(lines[i].band) returns _
+      and lines[i - 1].band.reads_before(lines[i].band)
+  }
 
   Layout { lines, worst: plan.worst }
 }
@@ -372,14 +388,11 @@ fn span_of(spans: [List<Bounds>], choice: Choice) -> Bounds {
   spans[choice.first_piece][choice.end_piece - choice.first_piece - 1]
 }
 
-// What a line's due is a share of: the silhouette's area inside the margin, and the title's length.
-data Whole { area: F64, length: F64 }
-
 // The band between each pair of dividers. Item j of row i is for the slices from i to i + j.
 //
 // The standards go by `room_area`. For all parts it's the same, so a smaller part meets them less
 // well.
-data Bands { rows: List<List<Fit>>, room_area: F64, whole: Whole }
+data Bands { rows: List<List<Fit>>, room_area: F64, totals: Totals }
 
 fn Bands.slices(self) -> Size { @rows.size }
 
@@ -396,16 +409,16 @@ fn Bands.count(self, test: fn(Fit) -> Bool) -> Int { @rows.sum(row => row.count(
 
 // Returns a table for each way to bend the dividers, in the room or in each of its good parts.
 fn fit_tables(text: Title, space: Room, slices: Size, scope: Scope = :whole) -> List<Bands> {
-  whole = Whole { area: space.area(), length: text.bounds().width() }
+  totals = Totals(text, space)
   Parts { rooms, area } = match scope {
-    :whole => Parts { rooms: [space], area: whole.area }
-    :part => parts.find(space, whole.area / speck_ratio)
+    :whole => Parts { rooms: [space], area: totals.room_area }
+    :part => parts.find(space, totals.room_area / speck_ratio)
   }
 
   inset = half_gap(text.bounds(), area)
   parallel.filled_by(rooms.size * bends.size, i => {
     rows = fit_bands(rooms[i / bends.size], bends[i % bends.size], slices, inset)
-    Bands { rows, room_area: area, whole }
+    Bands { rows, room_area: area, totals }
   })
 }
 
@@ -420,6 +433,6 @@ fn fit_bands(space: Room, bend: Bend, slices: Size, inset: F64) -> List<List<Fit
 }
 
 // A typical line is as tall as the whole title would be, in one line with the room's area.
-fn half_gap(whole: Bounds, area: F64) -> F64 {
-  line_gap * (area * whole.height() / whole.width()).sqrt() / 2.0
+fn half_gap(title_bounds: Bounds, area: F64) -> F64 {
+  line_gap * (area * title_bounds.height() / title_bounds.width()).sqrt() / 2.0
 }

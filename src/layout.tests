@@ -61,7 +61,7 @@ fn least_worst(
 ) -> F64 {
   if first_piece == text.pieces.size and upper == bands.slices() { return 1.0 }
 
-  whole = geometry.bounds_of(text.letters.flat_map(letter => letter.outline))
+  length = geometry.bounds_of(text.letters.flat_map(letter => letter.outline)).width()
   var least = F64.infinity()
   for end_piece in first_piece + 1..=text.pieces.size {
     letters = text.letters_in(first_piece, end_piece)
@@ -73,13 +73,11 @@ fn least_worst(
       :fitted(band) = bands.at(choice) else continue
       if previous is some(above) and not above.reads_before(band) { continue }
 
-      due = bands.whole.area * line.width() / whole.width()
+      due = bands.totals.room_area * line.width() / length
       if band.area < due / 20.0 { continue }
 
       share = band.rough_area / bands.room_area
-      if not standard.allows(choice, bands.slices(), share, line.width() / whole.width()) {
-        continue
-      }
+      if not standard.allows(choice, bands.slices(), share, line.width() / length) { continue }
 
       var worst = least_worst(text, bands, standard, end_piece, lower, band)
       for letter in letters { worst = max(worst, band.distortion(line, letter.bounds)) }
@@ -111,12 +109,12 @@ test "the winner is as good as the best of a full list of the layouts tried" {
   text =
     title_of(each("A Tale of Two", "WHALE WATCHING IN", "I I", "A|TALE OF_T^WO", "MOBY-DICK | I"))
   space = room_in(each(disk, "<path d='M0 99L50 0L99 99Z'/>", "<path d='M0 0H99V20L0 50Z'/>"))
-  whole = Whole { area: space.area(), length: text.bounds().width() }
+  totals = Totals(text, space)
   tables = bend_amounts.map(top => {
     Bands {
       rows: fit_bands(space, Bend { top, bottom: 0.5 }, 6, 0.5),
-      room_area: whole.area,
-      whole,
+      room_area: totals.room_area,
+      totals,
     }
   })
 

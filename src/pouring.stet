@@ -1,7 +1,7 @@
 // The whole job, from a title and a silhouette to the title mask.
 import ./bending { BentLetter }
 import ./inking
-import ./layout { Layout, Scope, Search }
+import ./layout { Layout, Scope, Search, Totals }
 import ./mask { Mask }
 import ./room { Room }
 import ./splits { Least, Splits }
@@ -58,16 +58,18 @@ pub fn pour(
   // Lines break at every forced break, and otherwise only where the title or a split allows.
   claim if succeeds {
     identical(result.text.letters, text.letters)
-      and (keeps_rules(result.layout, result.text, Splits())
+      and (keeps_break_rules(result.layout, result.text, Splits())
         or (split is some(least)
-          and keeps_rules(result.layout, result.text, splits.find(text.letters, least))))
+          and keeps_break_rules(result.layout, result.text, splits.find(text.letters, least))))
   }
 
   // No line steps too far left, and none is a speck.
   spec room = Room.inside(silhouette, margin, effort.cells)
   claim if succeeds {
-    result.layout.never_steps_far_left()
-      and result.layout.has_no_speck(room.area(), result.text.bounds().width())
+    result.layout.never_steps_far_left() and result.layout.has_no_speck(Totals {
+      room_area: room.area(),
+      title_length: result.text.bounds().width(),
+    })
   }
 
   // What's drawn is the search's winner, and no letter is more distorted than its score.
@@ -83,9 +85,9 @@ pub fn pour(
   space = Room.inside(silhouette, margin, effort.cells)
   Attempt { text: divided, search } = best_attempt(text, split, space, effort)
   best = search.best else fail NoFit { bands_tried: search.bands_tried }
-  proof follows_rules(best, divided, Splits())
+  proof follows_break_rules(best, divided, Splits())
   if split is some(least) {
-    proof follows_rules(best, divided, splits.find(text.letters, least))
+    proof follows_break_rules(best, divided, splits.find(text.letters, least))
   }
 
   letters = bending.bend(divided, best, space.to_pixels)
@@ -117,7 +119,7 @@ pub proof fn splitting_does_no_harm(
   }
 }
 
-spec fn keeps_rules(chosen: Layout, text: Title, extra: Splits) -> Bool {
+spec fn keeps_break_rules(chosen: Layout, text: Title, extra: Splits) -> Bool {
   every line in chosen.lines {
     line.first_piece < line.end_piece <= text.pieces.size
       and title.is_line(
@@ -129,10 +131,10 @@ spec fn keeps_rules(chosen: Layout, text: Title, extra: Splits) -> Bool {
   }
 }
 
-proof fn follows_rules(chosen: Layout, text: Title, extra: Splits) {
+proof fn follows_break_rules(chosen: Layout, text: Title, extra: Splits) {
   require text.has_each_letter() and chosen.has_each_piece(text.pieces.size)
   require chosen.breaks_as_allowed(text)
-  claim if text.has_each_break(extra) { keeps_rules(chosen, text, extra) }
+  claim if text.has_each_break(extra) { keeps_break_rules(chosen, text, extra) }
 
   if text.has_each_break(extra) {
     prove every line in chosen.lines {
