@@ -74,7 +74,7 @@ There are none.
 ### The layout
 - Each line has to cover three quarters of its share of the silhouette, and be near the others in
   size, or a small, straight title would always win. That's relaxed in steps, only while the best
-  layout is badly distorted or there's none (`Standard` in src/layout.stet).
+  layout is badly distorted or there's none (src/standards.stet).
 - A part of the silhouette is what an upright rectangle shows of it. The parts that are tried are the
   largest of each proportion, if they'd hold a band with half the area of the largest of all. Their
   lines meet the same standards, as shares of that largest band, which also sets the gap between them.

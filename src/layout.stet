@@ -1,46 +1,19 @@
 // Lays a title out in a room: tries each way to bend the dividers, and keeps the best.
 import parallel
 import ./band { Band }
+import ./band_tables { BandTable, Scope }
 import ./breaks { Choice }
-import ./dividers { Bend, Dividers }
-import ./fitting { Fit }
 import ./geometry { Bounds }
-import ./parts { Parts }
-import ./room { Room, Run }
+import ./room { Room }
+import ./standards { Standard }
 import ./title { Letter, Title, Piece }
-
-// None is quite straight, so that the lines always echo the silhouette.
-const bend_amounts = [0.25, 0.55, 0.9]
-
-const bends: List<Bend> =
-  bend_amounts.flat_map(top => bend_amounts.map(bottom => Bend { top, bottom }))
-
-// The gap between lines, in proportion to the height of a typical line.
-const line_gap = 0.07
-
-// What a line has to meet for its layout to be tried. Otherwise the least distorted place for a
-// word could be a sliver in a whale's tail, with the back left empty.
-// - `least_fill` is how much of its slices its band covers.
-// - `size_range` is how far its share of the room may be from its share of the title, as a factor.
-//
-// Each standard allows all that the one above does. The search stops at the first whose best layout
-// is good enough.
-table Standard | least_fill: F64 | size_range: F64 | good_enough: F64 {
-  snug         | 0.75            | 2.5             | 3.5
-  fair         | 0.65            | 3.0             | 4.5
-  loose        | 0.5             | 4.0             | 1e300
-  anything     | 0.0             | 1e300           | 1e300
-}
 
 // A low ceiling on distortion rules out most lines at their first letter, so the search raises it
 // in steps. This only saves time, and doesn't change which layout wins.
 const ceilings = [2.5, 3.5, 4.5, 6.0, 9.0, 15.0, 1e300]
 
 // By any standard, a band has at least its due divided by this.
-const speck_ratio = 20.0
-
-// The first and last lines may leave this much more of the room empty, for a stem or a tip.
-const tip_allowance = 0.02
+pub const speck_ratio = 20.0
 
 // The pieces `first_piece..end_piece`, whose bounds in the title are mapped onto the band.
 pub data Line { first_piece: Size, end_piece: Size, bounds: Bounds, band: Band }
@@ -113,91 +86,78 @@ pub spec fn Layout.has_no_speck(self, totals: Totals) -> Bool {
 
 pub data Search { best: Layout?, bands_tried: Int, bands_crossed: Int }
 
-// Whether the lines share out the whole room, or just one of its good parts.
-pub type Scope = whole | part
-
 pub fn search(text: Title, space: Room, slices: Size, scope: Scope = :whole) -> Search {
   require not text.pieces.is_empty(), slices > 0
   claim if result.best is some(best) { best.keeps_rules(text, Totals(text, space)) }
-
-  claim if space.area() > 0.0 {
-    is_winner(result.best, text, piece_spans(text.pieces), fit_tables(text, space, slices, scope))
-  }
+  claim if space.area() > 0.0 { Contest(text, space, slices, scope).is_winner(result.best) }
 
   if space.area() <= 0.0 {
     return Search { best: none, bands_tried: 0, bands_crossed: 0 }
   }
 
-  tables = fit_tables(text, space, slices, scope)
+  contest = Contest(text, space, slices, scope)
   Search {
-    best: best_of_all(text, piece_spans(text.pieces), tables),
-    bands_tried: tables.sum(bands => bands.count(fit => fit is not :no_room)),
-    bands_crossed: tables.sum(bands => bands.count(fit => fit is :guides_cross)),
+    best: contest.winner(),
+    bands_tried: contest.tables.sum(bands => bands.count(fit => fit is not :no_room)),
+    bands_crossed: contest.tables.sum(bands => bands.count(fit => fit is :guides_cross)),
   }
 }
 
+// All that a search chooses from: the lines that a title could have, and the bands for them.
+data Contest { text: read Title, line_bounds: LineBounds, totals: Totals, tables: List<BandTable> }
+
+fn Contest.new(text: Title, space: Room, slices: Size, scope: Scope) -> Contest {
+  Contest {
+    text,
+    line_bounds: LineBounds(text.pieces),
+    totals: Totals(text, space),
+    tables: band_tables.fit(text.bounds(), space, slices, scope),
+  }
+}
+
+fn Contest.trial(self, bands: BandTable, standard: Standard) -> Trial {
+  Trial { text: @text, line_bounds: @line_bounds, totals: @totals, bands, standard }
+}
+
 // With some set of dividers, a layout meets the standard and has no letter over the bound.
-spec fn can_meet(
-  standard: Standard,
-  bound: F64,
-  text: Title,
-  spans: [List<Bounds>],
-  tables: [Bands],
-) -> Bool {
-  any bands in tables { Trial { text, spans, bands, standard }.has_layout(bound) }
+spec fn Contest.can_meet(self, standard: Standard, bound: F64) -> Bool {
+  any bands in @tables { @trial(bands, standard).has_layout(bound) }
 }
 
 // No layout meets the standard and is good enough for it.
-spec fn is_out_of_reach(
-  standard: Standard,
-  text: Title,
-  spans: [List<Bounds>],
-  tables: [Bands],
-) -> Bool {
+spec fn Contest.is_out_of_reach(self, standard: Standard) -> Bool {
   every bound: F64 {
-    if bound <= standard.good_enough { not can_meet(standard, bound, text, spans, tables) }
+    if bound <= standard.good_enough { not @can_meet(standard, bound) }
   }
 }
 
 // The winner has the least distortion that's possible under the first standard that's in reach.
 // There's only no winner if none is.
-spec fn is_winner(found: Layout?, text: Title, spans: [List<Bounds>], tables: [Bands]) -> Bool {
-  best = found
-    else return every standard in Standard.all { is_out_of_reach(standard, text, spans, tables) }
+spec fn Contest.is_winner(self, found: Layout?) -> Bool {
+  best = found else return every standard in Standard.all { @is_out_of_reach(standard) }
   any rank, standard in Standard.all {
-    (every stricter in Standard.all[..rank] { is_out_of_reach(stricter, text, spans, tables) })
+    (every stricter in Standard.all[..rank] { @is_out_of_reach(stricter) })
       and best.worst <= standard.good_enough
-      and can_meet(standard, best.worst, text, spans, tables)
+      and @can_meet(standard, best.worst)
       and every bound: F64 {
-        if bound < best.worst { not can_meet(standard, bound, text, spans, tables) }
+        if bound < best.worst { not @can_meet(standard, bound) }
       }
   }
 }
 
-fn best_of_all(text: Title, spans: [List<Bounds>], tables: [Bands]) -> Layout? {
-  claim if result is some(best) {
-    any bands in tables { best.keeps_rules(text, bands.totals) }
-  }
-
-  claim is_winner(result, text, spans, tables)
+fn Contest.winner(self) -> Layout? {
+  claim if result is some(best) { best.keeps_rules(@text, @totals) }
+  claim @is_winner(result)
 
   for rank, standard in Standard.all {
-    invariant every stricter in Standard.all[..rank] {
-      is_out_of_reach(stricter, text, spans, tables)
-    }
+    invariant every stricter in Standard.all[..rank] { @is_out_of_reach(stricter) }
 
     for step, ceiling in ceilings {
       invariant step == 0 or every bound: F64 {
-        if bound <= min(ceilings[step - 1], standard.good_enough) {
-          not can_meet(standard, bound, text, spans, tables)
-        }
+        if bound <= min(ceilings[step - 1], standard.good_enough) { not @can_meet(standard, bound) }
       }
 
-      if best_under(min(ceiling, standard.good_enough), standard, text, spans, tables)
-          is some(best) {
-        return best
-      }
-
+      if @best_under(min(ceiling, standard.good_enough), standard) is some(best) { return best }
       if ceiling >= standard.good_enough { break }
     }
   }
@@ -205,27 +165,18 @@ fn best_of_all(text: Title, spans: [List<Bounds>], tables: [Bands]) -> Layout? {
   none
 }
 
-fn best_under(
-  ceiling: F64,
-  standard: Standard,
-  text: Title,
-  spans: [List<Bounds>],
-  tables: [Bands],
-) -> Layout? {
+fn Contest.best_under(self, ceiling: F64, standard: Standard) -> Layout? {
   claim if result is some(best) {
-    (any bands in tables { best.keeps_rules(text, bands.totals) })
-      and best.worst <= ceiling
-      and can_meet(standard, best.worst, text, spans, tables)
+    best.keeps_rules(@text, @totals) and best.worst <= ceiling and @can_meet(standard, best.worst)
   }
 
   claim every bound: F64 {
-    if bound <= ceiling and can_meet(standard, bound, text, spans, tables) {
+    if bound <= ceiling and @can_meet(standard, bound) {
       result is some(best) and best.worst <= bound
     }
   }
 
-  layouts =
-    parallel.map(tables, bands => Trial { text, spans, bands, standard }.best_layout(ceiling))
+  layouts = parallel.map(@tables, bands => @trial(bands, standard).best_layout(ceiling))
   least_distorted(layouts.filter_map(layout => layout))
 }
 
@@ -247,15 +198,21 @@ fn least_distorted(layouts: [Layout]) -> Layout? {
 
 // One part of the search: the layouts of a title that use one set of dividers and meet one
 // standard.
-data Trial { text: read Title, spans: [List<Bounds>], bands: read Bands, standard: Standard }
+data Trial {
+  text: read Title,
+  line_bounds: read LineBounds,
+  totals: Totals,
+  bands: read BandTable,
+  standard: Standard,
+}
 
 Trial is breaks.Judge {
   spec fn is_within(self, choice: Choice, bound: F64) -> Bool {
     opaque
     if not (@bands.at(choice) returns _) { return false }
     :fitted(band) = @bands.at(choice) else return false
-    if not (span_of(@spans, choice) returns _) { return false }
-    line = span_of(@spans, choice)
+    if not (@line_bounds.at(choice) returns _) { return false }
+    line = @line_bounds.at(choice)
     if not (@allows(choice, band, line) returns _) { return false }
     @allows(choice, band, line) and every i, letter in @text.letters {
       if @text.is_letter_in(i, choice.first_piece, choice.end_piece) {
@@ -266,7 +223,7 @@ Trial is breaks.Judge {
 
   fn distortion(self, choice: Choice, limit: F64) -> F64 {
     :fitted(band) = @bands.at(choice) else return F64.infinity()
-    line = span_of(@spans, choice)
+    line = @line_bounds.at(choice)
     if not @allows(choice, band, line) { return F64.infinity() }
 
     // The worst letter is usually at one end or the other.
@@ -306,9 +263,9 @@ spec fn is_letter_within(letter: Letter, band: Band, line: Bounds, bound: F64) -
 }
 
 fn Trial.allows(self, choice: Choice, band: Band, line: Bounds) -> Bool {
-  share_of_title = line.width() / @bands.totals.title_length
-  @standard.allows(choice, @bands.slices(), band.rough_area / @bands.room_area, share_of_title)
-    and band.area >= @bands.totals.room_area * share_of_title / speck_ratio
+  share_of_title = line.width() / @totals.title_length
+  @standard.allows(choice, @bands.slices(), band.rough_area / @bands.area_to_fill, share_of_title)
+    and band.area >= @totals.room_area * share_of_title / speck_ratio
     and @text.can_be_line(choice.first_piece, choice.end_piece)
 }
 
@@ -322,9 +279,7 @@ spec fn Trial.has_layout(self, bound: F64) -> Bool {
 fn Trial.best_layout(self, ceiling: F64) -> Layout? {
   require 0.0 <= ceiling < F64.infinity()
   claim if result is some(layout) {
-    layout.keeps_rules(@text, @bands.totals)
-      and layout.worst <= ceiling
-      and @has_layout(layout.worst)
+    layout.keeps_rules(@text, @totals) and layout.worst <= ceiling and @has_layout(layout.worst)
   }
 
   claim every bound: F64 {
@@ -338,14 +293,14 @@ fn Trial.best_layout(self, ceiling: F64) -> Layout? {
 fn Trial.layout_of(self, plan: breaks.Plan) -> Layout {
   proved require not @text.pieces.is_empty()
     and plan.is_true(@text.pieces.size, @bands.rows.size, self)
-  claim result.keeps_rules(@text, @bands.totals) and identical(result.worst, plan.worst)
+  claim result.keeps_rules(@text, @totals) and identical(result.worst, plan.worst)
 
   lines = plan.choices.map(choice => {
     :fitted(band) = @bands.at(choice) else panic("a plan only uses fitted bands")
     Line {
       first_piece: choice.first_piece,
       end_piece: choice.end_piece,
-      bounds: span_of(@spans, choice),
+      bounds: @line_bounds.at(choice),
       band,
     }
   })
@@ -358,22 +313,12 @@ fn Trial.layout_of(self, plan: breaks.Plan) -> Layout {
   Layout { lines, worst: plan.worst }
 }
 
-fn Standard.allows(
-  self,
-  choice: Choice,
-  slices: Size,
-  share_of_room: F64,
-  share_of_title: F64,
-) -> Bool {
-  tips = Int(choice.upper == 0) + Int(choice.lower == slices)
-  offered = F64(choice.lower - choice.upper) / F64(slices) - F64(tips) * tip_allowance
-  share_of_room >= @least_fill * offered
-    and share_of_title / @size_range <= share_of_room <= share_of_title * @size_range
-}
+// The bounds of every line that a title could have. Item j of row i is for the pieces from i to
+// i + j.
+data LineBounds { rows: List<List<Bounds>> }
 
-// Item j of row i has the bounds of the pieces from i to i + j.
-fn piece_spans(pieces: [Piece]) -> List<List<Bounds>> {
-  List.filled_by(pieces.size, first => {
+fn LineBounds.new(pieces: [Piece]) -> LineBounds {
+  rows = List.filled_by(pieces.size, first => {
     var bounds = Bounds.empty(), row = List<Bounds>()
     for piece in pieces[first..] {
       bounds = bounds.join(piece.bounds)
@@ -382,57 +327,10 @@ fn piece_spans(pieces: [Piece]) -> List<List<Bounds>> {
 
     row
   })
+
+  LineBounds { rows }
 }
 
-fn span_of(spans: [List<Bounds>], choice: Choice) -> Bounds {
-  spans[choice.first_piece][choice.end_piece - choice.first_piece - 1]
-}
-
-// The band between each pair of dividers. Item j of row i is for the slices from i to i + j.
-//
-// The standards go by `room_area`. For all parts it's the same, so a smaller part meets them less
-// well.
-data Bands { rows: List<List<Fit>>, room_area: F64, totals: Totals }
-
-fn Bands.slices(self) -> Size { @rows.size }
-
-fn Bands.between(self, upper: Size, lower: Size) -> read Fit { @rows[upper][lower - upper - 1] }
-fn Bands.at(self, choice: Choice) -> read Fit { @between(choice.upper, choice.lower) }
-
-fn Bands.read_on(self, above: Size, upper: Size, lower: Size) -> Bool {
-  @between(above, upper) is :fitted(first)
-    and @between(upper, lower) is :fitted(next)
-    and first.reads_before(next)
-}
-
-fn Bands.count(self, test: fn(Fit) -> Bool) -> Int { @rows.sum(row => row.count(test)) }
-
-// Returns a table for each way to bend the dividers, in the room or in each of its good parts.
-fn fit_tables(text: Title, space: Room, slices: Size, scope: Scope = :whole) -> List<Bands> {
-  totals = Totals(text, space)
-  Parts { rooms, area } = match scope {
-    :whole => Parts { rooms: [space], area: totals.room_area }
-    :part => parts.find(space, totals.room_area / speck_ratio)
-  }
-
-  inset = half_gap(text.bounds(), area)
-  parallel.filled_by(rooms.size * bends.size, i => {
-    rows = fit_bands(rooms[i / bends.size], bends[i % bends.size], slices, inset)
-    Bands { rows, room_area: area, totals }
-  })
-}
-
-fn fit_bands(space: Room, bend: Bend, slices: Size, inset: F64) -> List<List<Fit>> {
-  cuts = Dividers(space, bend, slices)
-  parallel.filled_by(slices, upper => List.filled_by(slices - upper, extra => {
-    fitting.fit(space, x => {
-      run = cuts.between(upper, upper + extra + 1, x)
-      Run { top: run.top + inset, bottom: run.bottom - inset }
-    })
-  }))
-}
-
-// A typical line is as tall as the whole title would be, in one line with the room's area.
-fn half_gap(title_bounds: Bounds, area: F64) -> F64 {
-  line_gap * (area * title_bounds.height() / title_bounds.width()).sqrt() / 2.0
+fn LineBounds.at(self, choice: Choice) -> Bounds {
+  @rows[choice.first_piece][choice.end_piece - choice.first_piece - 1]
 }

@@ -1,4 +1,4 @@
-import random
+import ./dividers { Bend }
 import ./geometry
 import ./helpers { disk, odd_silhouette, room_in, slanted_silhouette, square, title_of }
 
@@ -52,13 +52,14 @@ test "a silhouette that can't be filled still gets its title" {
 // The least worst distortion of any way to set the remaining words in reading order, with no
 // shortcuts.
 fn least_worst(
-  text: Title,
-  bands: Bands,
+  contest: Contest,
+  bands: BandTable,
   standard: Standard,
   first_piece: Size,
   upper: Size,
   previous: Band?,
 ) -> F64 {
+  text = contest.text
   if first_piece == text.pieces.size and upper == bands.slices() { return 1.0 }
 
   length = geometry.bounds_of(text.letters.flat_map(letter => letter.outline)).width()
@@ -73,13 +74,13 @@ fn least_worst(
       :fitted(band) = bands.at(choice) else continue
       if previous is some(above) and not above.reads_before(band) { continue }
 
-      due = bands.totals.room_area * line.width() / length
+      due = contest.totals.room_area * line.width() / length
       if band.area < due / 20.0 { continue }
 
-      share = band.rough_area / bands.room_area
+      share = band.rough_area / bands.area_to_fill
       if not standard.allows(choice, bands.slices(), share, line.width() / length) { continue }
 
-      var worst = least_worst(text, bands, standard, end_piece, lower, band)
+      var worst = least_worst(contest, bands, standard, end_piece, lower, band)
       for letter in letters { worst = max(worst, band.distortion(line, letter.bounds)) }
       least = min(least, worst)
     }
@@ -88,11 +89,11 @@ fn least_worst(
   least
 }
 
-fn expect_winner(found: Layout?, text: Title, tables: [Bands]) {
+fn expect_winner(found: Layout?, contest: Contest) {
   for standard in Standard.all {
     var least = F64.infinity()
-    for bands in tables {
-      least = min(least, least_worst(text, bands, standard, 0, 0, none))
+    for bands in contest.tables {
+      least = min(least, least_worst(contest, bands, standard, 0, 0, none))
     }
 
     expect (found?.worst else F64.infinity()) <= least
@@ -109,23 +110,25 @@ test "the winner is as good as the best of a full list of the layouts tried" {
   text =
     title_of(each("A Tale of Two", "WHALE WATCHING IN", "I I", "A|TALE OF_T^WO", "MOBY-DICK | I"))
   space = room_in(each(disk, "<path d='M0 99L50 0L99 99Z'/>", "<path d='M0 0H99V20L0 50Z'/>"))
-  totals = Totals(text, space)
-  tables = bend_amounts.map(top => {
-    Bands {
-      rows: fit_bands(space, Bend { top, bottom: 0.5 }, 6, 0.5),
-      room_area: totals.room_area,
-      totals,
-    }
+  tables = band_tables.bend_amounts.map(top => {
+    rows = band_tables.fit_bands(space, Bend { top, bottom: 0.5 }, 6, 0.5)
+    BandTable { rows, area_to_fill: space.area() }
   })
 
-  found = best_of_all(text, piece_spans(text.pieces), tables) else panic("it fits")
-  expect_winner(found, text, tables)
+  contest = Contest {
+    text,
+    line_bounds: LineBounds(text.pieces),
+    totals: Totals(text, space),
+    tables,
+  }
+
+  expect_winner(contest.winner() else panic("it fits"), contest)
 }
 
 test "the winner for a tracked title is as good as the best of a full list" {
   text = title_of("THE OLD I AM HERE", each<title.Tracking>(-400, -150, 1000))
   space = room_in(each(disk, square))
-  expect_winner(search(text, space, 6).best else panic("it fits"), text, fit_tables(text, space, 6))
+  expect_winner(search(text, space, 6).best else panic("it fits"), Contest(text, space, 6, :whole))
 }
 
 fn expect_winner_in_odd_room(seed: u16) {
@@ -133,7 +136,7 @@ fn expect_winner_in_odd_room(seed: u16) {
   space = Room.inside(odd_silhouette(seed), 0.0, 64)
   if space.area() <= 0.0 { return }
 
-  expect_winner(search(text, space, 6).best, text, fit_tables(text, space, 6))
+  expect_winner(search(text, space, 6).best, Contest(text, space, 6, :whole))
 }
 
 test "in any silhouette, the winner is the best layout that's in reading order" (seed: u16) {
@@ -144,29 +147,10 @@ test "the best layout in reading order wins, though one that's out of order is b
   expect_winner_in_odd_room(each<u16>(373, 907, 1045, 1050, 1165, 1284))
 }
 
-// The proof only compares the winner with the layouts that meet its own standard.
-test "each standard allows all that the one above does" (seed: u16) {
-  var rng = random.new(seed)
-  for _ in 0..100 {
-    upper = rng.below(48)
-    choice = Choice {
-      first_piece: 0,
-      end_piece: 1,
-      upper,
-      lower: upper + 1 + rng.below(48 - upper),
-    }
-
-    (share_of_room, share_of_title) = (rng.float(), rng.float())
-    verdicts =
-      Standard.all.map(standard => standard.allows(choice, 48, share_of_room, share_of_title))
-    expect verdicts.is_sorted()
-  }
-}
-
 test "among parts, the winner is as good as the best of a full list" (seed: u16) {
   text = title_of("A jolly WHALE")
   space = Room.inside(slanted_silhouette(seed), 0.0, 64)
   if space.area() <= 0.0 { return }
 
-  expect_winner(search(text, space, 4, :part).best, text, fit_tables(text, space, 4, :part))
+  expect_winner(search(text, space, 4, :part).best, Contest(text, space, 4, :part))
 }

@@ -14,8 +14,7 @@ const least_share = 0.5
 const size_step = 0.7
 const least_size = 4.0
 
-// `area` is that of the largest band in any of them.
-pub data Parts { rooms: List<Room>, area: F64 }
+pub data Parts { rooms: List<Room>, largest_band_area: F64 }
 
 // In cells.
 data Stretch { start: F64, size: F64 }
@@ -37,18 +36,18 @@ pub fn find(space: Room, least_area: F64) -> Parts {
     .map(windows(space, least_area), window => view_through(window, space))
     .filter_map(view => view)
   views.sort_by(view => -view.area)
-  area = views.first()?.area else 0.0
+  largest_band_area = views.first()?.area else 0.0
 
   var rooms = List<Room>(), taken = Set<Int>()
   for view in views {
-    if view.area < max(least_share * area, least_area) { break }
+    if view.area < max(least_share * largest_band_area, least_area) { break }
     if taken.has(view.slenderness) { continue }
 
     taken.add(view.slenderness)
     rooms.push(space.cut(x => view.window.slice(x)))
   }
 
-  Parts { rooms, area }
+  Parts { rooms, largest_band_area }
 }
 
 fn view_through(window: Window, space: Room) -> View? {

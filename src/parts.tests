@@ -17,9 +17,10 @@ const islands = "<rect width='10' height='10'/><rect x='60' y='60' width='40' he
 
 test "the parts are in the larger island, and have half of it or more" {
   found = find(room_in(islands), 1.0)
-  expect found.area.is_near(37.0 * 38.0, 1.0) and found.rooms.size > 1
+  expect found.largest_band_area.is_near(37.0 * 38.0, 1.0) and found.rooms.size > 1
   for part in found.rooms {
-    expect part.columns[60..].sum(runs => runs.sum(run => run.height())) >= found.area / 2.0
+    expect part.columns[60..].sum(runs => runs.sum(run => run.height()))
+      >= found.largest_band_area / 2.0
   }
 }
 

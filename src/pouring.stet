@@ -1,7 +1,8 @@
 // The whole job, from a title and a silhouette to the title mask.
+import ./band_tables { Scope }
 import ./bending { BentLetter }
 import ./inking
-import ./layout { Layout, Scope, Search, Totals }
+import ./layout { Layout, Search, Totals }
 import ./mask { Mask }
 import ./room { Room }
 import ./splits { Least, Splits }
