@@ -1,8 +1,9 @@
 import ./geometry { Point, point }
 import ./helpers { disk, distance_to, room_in, title_of }
+import ./searching
 
 fn in_disk(text: Title, slices: Size = 6) -> Layout {
-  layout.search(text, room_in(disk), slices).best else panic("it fits")
+  searching.search(text, room_in(disk), slices).best else panic("it fits")
 }
 
 fn mean_of_points(letter: BentLetter) -> Point {

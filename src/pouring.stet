@@ -2,9 +2,10 @@
 import ./band_tables { Scope }
 import ./bending { BentLetter }
 import ./inking
-import ./layout { Layout, Search, Totals }
+import ./layout { Layout, Totals }
 import ./mask { Mask }
 import ./room { Room }
+import ./searching { Search }
 import ./splits { Least, Splits }
 import ./title { Title }
 
@@ -154,7 +155,7 @@ proof fn follows_break_rules(chosen: Layout, text: Title, extra: Splits) {
 data Attempt { text: Title, search: Search }
 
 fn Attempt.new(take text: Title, space: Room, scope: Scope, effort: Effort) -> Attempt {
-  search = layout.search(text, space, effort.slices_for(text), scope)
+  search = searching.search(text, space, effort.slices_for(text), scope)
   Attempt { text, search }
 }
 

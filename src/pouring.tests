@@ -40,7 +40,7 @@ fn Job.pour(self) -> Poured { pour(@title(), @silhouette, @margin, @effort, @spl
 // The winner of one search, with none of `pour`'s choices between searches.
 fn Job.winner(self, scope: Scope = :whole) -> Layout? {
   text = if @split is some(least) { @title().with_splits(least) } else { @title() }
-  layout.search(text, @room(), @effort.slices, scope).best
+  searching.search(text, @room(), @effort.slices, scope).best
 }
 
 // With the command's default options.

@@ -1,3 +1,5 @@
+import ./band { Band }
+import ./breaks { Choice }
 import ./dividers { Bend }
 import ./geometry
 import ./helpers { disk, odd_silhouette, room_in, slanted_silhouette, square, title_of }
