@@ -4,6 +4,9 @@ import ./geometry { Bounds }
 import ./room { Room }
 import ./title { Letter, Title }
 
+// The search cuts a room into this many slices, and each line takes at least one.
+pub const most_lines = 48
+
 // By any standard, a band has at least its due divided by this.
 pub const speck_ratio = 20.0
 

@@ -8,9 +8,10 @@ import ./font_bytes { BadFont }
 import ./inking { Vanished }
 import ./marks { BadMark }
 import ./mask { Mask }
+import ./no_fit { NoFit }
 import ./page
 import ./png { Dpi }
-import ./pouring { NoFit, Poured }
+import ./pouring { Poured }
 import ./report
 import ./splits { Least, Splits }
 import ./svg
@@ -69,7 +70,7 @@ data Failure { trouble: Trouble, message: Text }
 
 fn bad_input(message: Str) -> Failure { Failure { trouble: :bad_input, message } }
 
-fn doesnt_fit(reason: Str) -> Failure {
+fn doesnt_fit(reason: NoFit) -> Failure {
   Failure { trouble: :doesnt_fit, message: "the title doesn't fit: {reason}" }
 }
 
@@ -106,6 +107,7 @@ fn read_silhouette(options: Options) -> Mask {
 
 fn pour(text: Title, silhouette: Mask, options: Options) -> Poured {
   proved require text.has_each_letter() and text.has_each_break(Splits())
+  claim if succeeds { inking.draw returned _ }
   claim if succeeds {
     identical(
       result,
@@ -118,6 +120,7 @@ fn pour(text: Title, silhouette: Mask, options: Options) -> Poured {
     )
   }
 
+  if no_fit.before_search(text) is some(reason) { fail doesnt_fit(reason) }
   pouring.pour(
     text,
     silhouette,
@@ -125,45 +128,13 @@ fn pour(text: Title, silhouette: Mask, options: Options) -> Poured {
     split: options.split,
   ) catch e {
     fail match e {
-      NoFit(fit) => doesnt_fit(why_not(fit, text))
+      NoFit(reason) => doesnt_fit(reason)
       Vanished(letter) => Failure {
         trouble: :doesnt_fit,
         message: "the letter {letter.character} would leave no ink, so raise --width or --dpi",
       }
     }
   }
-}
-
-const unkept = "no layout keeps its forced breaks (|)"
-const too_tight = "no layout keeps its letters in order with this --tracking"
-
-const breaks_rules =
-  "every layout has a band whose guides cross, or a line that's too small or out of order"
-
-// A search would find this out too, but slowly.
-fn check_line_count(text: Title) {
-  lines = text.forced_breaks() + 1
-  if lines > pouring.most_lines {
-    fail doesnt_fit("{unkept}, as they make {lines} lines and the most is {pouring.most_lines}")
-  }
-
-  if text.fewest_lines() > pouring.most_lines { fail doesnt_fit(too_tight) }
-}
-
-fn why_not(fit: NoFit, text: Title) -> Text {
-  if text.jumbled_piece() is some(piece) and fit.bands_tried > 0 {
-    letters = title.spell(text.letters[piece.first..piece.end])
-    return "--tracking would put the letters of {letters} out of order"
-  }
-
-  if text.fewest_lines() > text.forced_breaks() + 1 and fit.bands_tried > 0 { return too_tight }
-
-  no_room = "the silhouette has no room inside the margin"
-  if text.forced_breaks() > 0 {
-    return if fit.bands_tried > 0 { unkept } else { "{unkept}, as {no_room}" }
-  }
-
-  if fit.bands_tried > 0 { breaks_rules } else { no_room }
 }
 
 fn save(path: Path, picture: Mask, dpi: Dpi) {
@@ -189,7 +160,6 @@ fn run(options: Options) {
   if options.preview is some(preview) { check_output(preview.path(), options) }
   text = read_title(options)
   silhouette = read_silhouette(options)
-  check_line_count(text)
   poured = pour(text, silhouette, options)
 
   // The mask goes last, so that it's what's left if both options name one file.

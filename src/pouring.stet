@@ -2,15 +2,13 @@
 import ./band_tables { Scope }
 import ./bending { BentLetter }
 import ./inking
-import ./layout { Layout, Totals }
+import ./layout { Layout, Totals, most_lines }
 import ./mask { Mask }
+import ./no_fit { NoFit }
 import ./room { Room }
 import ./searching { Search }
 import ./splits { Least, Splits }
 import ./title { Title }
-
-// Each line takes at least one slice.
-pub const most_lines = 48
 
 // Words aren't split while a layout with no more distortion than this can be had without.
 const bearable = 5.0
@@ -18,9 +16,9 @@ const bearable = 5.0
 // How finely to search: the grid's cells along the silhouette, and the slices that lines share.
 pub data Effort { cells: Size = 512, slices: Size = most_lines }
 
-// A title with a jumbled piece has no layout, which more slices would only be slow to find out.
+// A title in one piece is one line, which takes all the slices.
 fn Effort.slices_for(self, text: Title) -> Size {
-  if text.pieces.size == 1 or text.jumbled_piece() is not none { 1 } else { @slices }
+  if text.pieces.size == 1 { 1 } else { @slices }
 }
 
 // `text` is the title in the pieces that the layout was chosen from.
@@ -32,8 +30,6 @@ pub data Poured {
   bands_tried: Int,
   bands_crossed: Int,
 }
-
-pub data NoFit { bands_tried: Int }
 
 // The margin is in pixels.
 pub fn pour(
@@ -86,7 +82,7 @@ pub fn pour(
 
   space = Room.inside(silhouette, margin, effort.cells)
   Attempt { text: divided, search } = best_attempt(text, split, space, effort)
-  best = search.best else fail NoFit { bands_tried: search.bands_tried }
+  best = search.best else fail no_fit.after_search(text, search)
   proof follows_break_rules(best, divided, Splits())
   if split is some(least) {
     proof follows_break_rules(best, divided, splits.find(text.letters, least))
@@ -155,7 +151,8 @@ proof fn follows_break_rules(chosen: Layout, text: Title, extra: Splits) {
 data Attempt { text: Title, search: Search }
 
 fn Attempt.new(take text: Title, space: Room, scope: Scope, effort: Effort) -> Attempt {
-  search = searching.search(text, space, effort.slices_for(text), scope)
+  slices = if no_fit.is_hopeless(text) { 1 } else { effort.slices_for(text) }
+  search = searching.search(text, space, slices, scope)
   Attempt { text, search }
 }
 

@@ -13,6 +13,9 @@ const ceilings = [2.5, 3.5, 4.5, 6.0, 9.0, 15.0, 1e300]
 
 pub data Search { best: Layout?, bands_tried: Int, bands_crossed: Int }
 
+// Whether there was room for any band at all, even one whose guides cross.
+pub fn Search.found_room(self) -> Bool { @bands_tried > 0 }
+
 pub fn search(text: Title, space: Room, slices: Size, scope: Scope = :whole) -> Search {
   require not text.pieces.is_empty(), slices > 0
   claim if result.best is some(best) { best.keeps_rules(text, Totals(text, space)) }

@@ -87,8 +87,10 @@ pub fn Title.forced_breaks(self) -> Int {
   @letters[1..].count(letter => letter.place.rule is :forced)
 }
 
-pub fn Title.fewest_lines(self) -> Int {
-  1 + @letters[1..].count(letter => letter.must_start_line())
+// Counts the breaks that only tracking forces. A letter that it pulls back has to start a line,
+// which adds a break unless there's already a `|` before that letter.
+pub fn Title.tracking_breaks(self) -> Int {
+  @letters[1..].count(letter => letter.is_pulled_back and letter.place.rule is not :forced)
 }
 
 // Returns a piece that can't be on any line, as tracking has put its own letters out of order.

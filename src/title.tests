@@ -134,6 +134,11 @@ test "a letter that's pulled back has to start a line, and offers no break of it
   expect can_break_at(word.with_splits(2), [2])
 }
 
+test "tracking forces a break at each letter that it pulls back, unless a | already does" {
+  expect title_of("I I|I I H H", -400).tracking_breaks() == 3
+  expect title_of("I I|I I H H").tracking_breaks() == 0
+}
+
 test "marks alone aren't a title" { expect title_of("^ _|") fails BadTitle.empty }
 
 test "a | at either end forces nothing" {
