@@ -1,7 +1,7 @@
 // Finds the border of a bent letter's ink, without what's buried where contours overlap or touch.
 import ./bending { BentEdge }
 import ./geometry { Curve, Edge, Point, point, touching }
-import ./tips { Place }
+import ./tips { BorderPoint }
 
 // In pixels. A point this far from an edge is clearly on one side of it.
 const beside = 10.0 * touching
@@ -29,7 +29,8 @@ fn way_past(side: BentEdge, corner: BentEdge) -> Point? {
   if side.edge.distance_to(at) > side.error + touching { return none }
   if not 0.0 < side.edge.fraction_at(at) < 1.0 { return none }
 
-  drawn = offset(side.curve, corner.curve.at(corner.from), Place { at, on: side }.along_curve())
+  drawn =
+    offset(side.curve, corner.curve.at(corner.from), BorderPoint { at, on: side }.along_curve())
   if drawn.abs() < touching { return at }
 
   to_corner = clockwise(side.edge) * (drawn / drawn.abs())
@@ -57,7 +58,7 @@ fn cut(whole: BentEdge, points: [Point]) -> List<BentEdge> {
   for end in inner.sorted_by(at => whole.edge.fraction_at(at)) + [whole.edge.end] {
     if (end - start).length() < touching { continue }
 
-    to = Place { at: end, on: whole }.along_curve()
+    to = BorderPoint { at: end, on: whole }.along_curve()
     pieces.push(BentEdge { ..whole, edge: Edge { start, end }, from, to })
     (start, from) = (end, to)
   }

@@ -35,7 +35,7 @@ pub fn fit(space: Room, slice: fn(Int) -> Run) -> Fit {
   if runs.size < 2 { return :no_room }
 
   height = runs.sum(run => run.height() * run.height()) / runs.sum(run => run.height())
-  (first, last) = tall_stretch(runs, least_height * height)
+  (first, last) = tall_columns(runs, least_height * height)
   reach = min(corner_reach * height, F64(last - first) / 6.0).to_int_clamped()
   var left = choose_end(runs, first, 1, reach, height)
   var right = choose_end(runs, last, -1, reach, height)
@@ -90,7 +90,7 @@ fn tallest_run(column: [Run], slice: Run, neighbor: Run?) -> Run? {
 }
 
 // Returns the first and last column of the largest stretch whose runs are all this tall.
-fn tall_stretch(runs: [Run], height: F64) -> (Int, Int) {
+fn tall_columns(runs: [Run], height: F64) -> (Int, Int) {
   var best = (0, 0), best_area = 0.0, first = 0, area = 0.0
   for x, run in runs {
     if run.height() < height {

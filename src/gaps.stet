@@ -35,7 +35,7 @@ data Wall { piece: Curve, is_patch: Bool }
 data Gap { left: Wall, right: Wall }
 
 // The heights of the first and last scanlines on which a gap is narrow.
-data Stretch { gap: Gap, top: F64, bottom: F64 }
+data Narrows { gap: Gap, top: F64, bottom: F64 }
 
 // Returns the shapes, and patches for their gaps.
 pub fn closed(
@@ -77,22 +77,22 @@ fn patches_across(outlines: [Outline], height: Size, gauge: Gauge) -> Outline {
   scanner = Scanner(outlines.map(outline => outline.polygon()), height)
   strips = parallel.filled_by(height.ceil_div(rows_per_strip), strip => {
     top = strip * rows_per_strip
-    narrow_stretches(outlines, scanner, top, min(top + rows_per_strip, height), gauge)
-      .flat_map(stretch => stretch.patch(gauge))
+    find_narrows(outlines, scanner, top, min(top + rows_per_strip, height), gauge)
+      .flat_map(narrows => narrows.patch(gauge))
   })
 
   Outline { pieces: strips.flat_map(pieces => pieces), rule: :nonzero, is_patch: true }
 }
 
-fn narrow_stretches(
+fn find_narrows(
   outlines: [Outline],
   scanner: Scanner,
   top: Int,
   end: Int,
   gauge: Gauge,
-) -> List<Stretch> {
+) -> List<Narrows> {
   widest = (gauge.limit + gauge.slack) / most_lean
-  var found = List<Stretch>(), latest = Map<(Source, Source), Int>()
+  var found = List<Narrows>(), latest = Map<(Source, Source), Int>()
   scanner.scan(top, end, (line, spans) => {
     y = (F64(line) + 0.5) * scanline_step
     var previous: raster.Span? = none
@@ -110,7 +110,7 @@ fn narrow_stretches(
         found[i].bottom = y
       } else {
         latest[walls] = found.size
-        found.push(Stretch { gap, top: y, bottom: y })
+        found.push(Narrows { gap, top: y, bottom: y })
       }
     }
   })
@@ -156,7 +156,7 @@ fn Gap.is_narrow(self, y: F64, gauge: Gauge) -> Bool {
 }
 
 // It overlaps its walls by a hair, so that rounding leaves no seam.
-fn Stretch.patch(self, gauge: Gauge) -> List<Curve> {
+fn Narrows.patch(self, gauge: Gauge) -> List<Curve> {
   (left, right) = (@gap.left, @gap.right)
   almost_step = scanline_step - touching
   highest = max(@top - almost_step, max(left.piece.start.y, right.piece.start.y))

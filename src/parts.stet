@@ -17,8 +17,8 @@ const least_size = 4.0
 pub data Parts { rooms: List<Room>, largest_band_area: F64 }
 
 // In cells.
-data Stretch { start: F64, size: F64 }
-data Window { across: Stretch, down: Stretch }
+data Interval { start: F64, size: F64 }
+data Window { across: Interval, down: Interval }
 
 // What the window shows of column x.
 fn Window.slice(self, x: Int) -> Run {
@@ -66,19 +66,19 @@ fn windows(space: Room, least_area: F64) -> List<Window> {
     for run in runs { height = max(height, run.bottom) }
   }
 
-  downs = stretches(height)
-  stretches(F64(space.columns.size)).flat_map(across => {
+  downs = intervals(height)
+  intervals(F64(space.columns.size)).flat_map(across => {
     downs.filter(down => across.size * down.size >= least_area).map(down => Window { across, down })
   })
 }
 
-// Covers a length with stretches of each size. Neighbors overlap by half or more.
-fn stretches(length: F64) -> List<Stretch> {
-  var found: List<Stretch> = [Stretch { start: 0.0, size: length }], size = length * size_step
+// Covers a length with intervals of each size. Neighbors overlap by half or more.
+fn intervals(length: F64) -> List<Interval> {
+  var found: List<Interval> = [Interval { start: 0.0, size: length }], size = length * size_step
   while size >= least_size {
     steps = (2.0 * (length - size) / size).ceil().to_int_clamped()
     for step in 0..=steps {
-      found.push(Stretch { start: (length - size) * F64(step) / F64(steps), size })
+      found.push(Interval { start: (length - size) * F64(step) / F64(steps), size })
     }
 
     size *= size_step

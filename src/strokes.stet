@@ -7,7 +7,7 @@ import parallel
 import ./bending { BentEdge }
 import ./border { Ink }
 import ./geometry { Edge, Point, point, touching }
-import ./tips { Place }
+import ./tips { BorderPoint }
 
 // `middle` is halfway across the stroke.
 pub data Stroke { width: F64, middle: Point }
@@ -23,11 +23,11 @@ const facing = 0.94
 const grazing = 0.01
 
 // Where a probe's line meets an edge.
-data Hit { distance: F64, place: Place, winding: Int, is_facing: Bool }
+data Hit { distance: F64, spot: BorderPoint, winding: Int, is_facing: Bool }
 
 // A line across the ink, at a waist or between sides that face. It's a stroke, unless it's on a
 // tip.
-data Span { stroke: Stroke, near: Place, far: Place }
+data Chord { stroke: Stroke, near: BorderPoint, far: BorderPoint }
 
 // Returns none for a letter that has no stroke, such as a triangle.
 pub fn thinnest(edges: [BentEdge]) -> Stroke? {
@@ -38,13 +38,13 @@ pub fn thinnest(edges: [BentEdge]) -> Stroke? {
 
 fn thinnest_facing(edges: [BentEdge]) -> Stroke? {
   corners = edges.map(bent => bent.edge.start) + crossings(edges)
-  thinnest_of(edges.flat_map(bent => spans_from(bent.edge, edges, corners)), edges)
+  thinnest_of(edges.flat_map(bent => chords_from(bent.edge, edges, corners)), edges)
 }
 
-fn thinnest_of(take spans: List<Span>, edges: [BentEdge]) -> Stroke? {
-  spans.sort_by(span => span.stroke.width)
-  first = try parallel.find_where(spans, span => not tips.is_tip(edges, span.near, span.far))
-  spans[first].stroke
+fn thinnest_of(take chords: List<Chord>, edges: [BentEdge]) -> Stroke? {
+  chords.sort_by(chord => chord.stroke.width)
+  first = try parallel.find_where(chords, chord => not tips.is_tip(edges, chord.near, chord.far))
+  chords[first].stroke
 }
 
 fn crossings(edges: [BentEdge]) -> List<Point> {
@@ -62,7 +62,7 @@ fn crossings(edges: [BentEdge]) -> List<Point> {
 // Cuts the edge wherever a corner is straight across from it. All the probes from one piece would
 // meet the same edges in the same order, so the ink is thinnest at one end of the piece or the
 // other.
-fn spans_from(edge: Edge, edges: [BentEdge], corners: [Point]) -> List<Span> {
+fn chords_from(edge: Edge, edges: [BentEdge], corners: [Point]) -> List<Chord> {
   length = edge.step().length()
   if length < touching { return [] }
 
@@ -81,7 +81,7 @@ fn spans_from(edge: Edge, edges: [BentEdge], corners: [Point]) -> List<Span> {
 
   cuts.sort_by(cut => cut)
 
-  var spans = List<Span>(), hits = List<Hit>()
+  var chords = List<Chord>(), hits = List<Hit>()
   for i in 1..cuts.size {
     if cuts[i] - cuts[i - 1] < touching { continue }
 
@@ -91,21 +91,21 @@ fn spans_from(edge: Edge, edges: [BentEdge], corners: [Point]) -> List<Span> {
       find_hits(edit hits, opposite, start, across)
       (near, far) = sides_at_start(hits) else continue
       stroke = Stroke { width: far.distance.abs(), middle: start + across * (far.distance / 2.0) }
-      spans.push(Span { stroke, near: near.place, far: far.place })
+      chords.push(Chord { stroke, near: near.spot, far: far.spot })
     }
   }
 
-  spans
+  chords
 }
 
 // Lists the waists that are under the limit. A waist is a line across the ink that gets no shorter,
 // whichever way its ends slide along the border. Edges are straight, so one end can be a corner.
-fn waists(ink: Ink, limit: F64) -> List<Span> {
+fn waists(ink: Ink, limit: F64) -> List<Chord> {
   // Contours that touch may run opposite ways, so a corner needn't be the start of any edge.
   var corners = ink.border.flat_map(bent => [bent.edge.start, bent.edge.end])
   corners.dedup()
 
-  var spans = List<Span>()
+  var chords = List<Chord>()
   for corner in corners {
     at_corner = edges_at(corner, ink.border)
     for side in ink.border {
@@ -117,12 +117,12 @@ fn waists(ink: Ink, limit: F64) -> List<Span> {
       far = waist_end(line.end, line.start, edges_at(line.end, ink.border)) else continue
       middle = line.start.mix(line.end, 0.5)
       if ink.covers(middle) and not ink.border.any(bent => is_in_the_way(bent.edge, line)) {
-        spans.push(Span { stroke: Stroke { width, middle }, near, far })
+        chords.push(Chord { stroke: Stroke { width, middle }, near, far })
       }
     }
   }
 
-  spans
+  chords
 }
 
 fn edges_at(p: Point, edges: [BentEdge]) -> List<BentEdge> {
@@ -131,12 +131,12 @@ fn edges_at(p: Point, edges: [BentEdge]) -> List<BentEdge> {
 
 // Returns none if one of the edges that meet at this end leads nearer to the other end. The place
 // is on the edge that leans away least, since a notch can fold the other one over to the same side.
-fn waist_end(at: Point, other_end: Point, meeting: [BentEdge]) -> Place? {
+fn waist_end(at: Point, other_end: Point, meeting: [BentEdge]) -> BorderPoint? {
   across = other_end - at
   if meeting.any(on => on.edge.distance_to(other_end) < across.length() - touching) { return none }
 
   on = try meeting.min_by(on => across.angle_to(on.edge.start.mix(on.edge.end, 0.5) - at).abs())
-  Place { at, on }
+  BorderPoint { at, on }
 }
 
 fn is_in_the_way(edge: Edge, line: Edge) -> Bool {
@@ -159,7 +159,7 @@ fn find_hits(edit hits: List<Hit>, edges: [BentEdge], start: Point, across: Poin
     at = edge.start.mix(edge.end, from / (from - to))
     hits.push(Hit {
       distance: across.dot(at - start),
-      place: Place { at, on: bent },
+      spot: BorderPoint { at, on: bent },
       winding: if from < 0.0 { 1 } else { -1 },
       is_facing: (to - from).abs() >= facing * edge.step().length(),
     })
@@ -199,12 +199,12 @@ fn find_ink(hits: [Hit], is_wanted: fn(Hit, Hit) -> Bool) -> (Hit, Hit)? {
 // Contours that overlap or touch leave no gap. But edges stray a little from their curves, which
 // can open one, so a narrow gap only counts if the font has it too.
 fn is_paper_between(leaving: Hit, entering: Hit) -> Bool {
-  (left, entered) = (leaving.place.on.edge, entering.place.on.edge)
-  if left.distance_to(entering.place.at) > 2.0 * geometry.tolerance { return true }
+  (left, entered) = (leaving.spot.on.edge, entering.spot.on.edge)
+  if left.distance_to(entering.spot.at) > 2.0 * geometry.tolerance { return true }
   if entering.distance - leaving.distance < touching { return false }
   if leaving.winding == entering.winding { return false }
   if not are_facing(left.step(), entered.step()) { return true }  // It's a notch, and no seam.
 
-  drawn_gap = entering.place.drawn_at() - leaving.place.drawn_at()
-  drawn_gap.angle_to(leaving.place.drawn_direction()).sin() * F64(leaving.winding) > grazing
+  drawn_gap = entering.spot.drawn_at() - leaving.spot.drawn_at()
+  drawn_gap.angle_to(leaving.spot.drawn_direction()).sin() * F64(leaving.winding) > grazing
 }

@@ -270,7 +270,7 @@ fn thinnest_at_every_step(edges: [BentEdge], step: F64) -> F64 {
       start = bent.edge.start.mix(bent.edge.end, (F64(i) + 0.5) / F64(count))
       find_hits(edit hits, edges, start, point(-along.y, along.x))
       (near, far) = sides_at_start(hits) else continue
-      if far.distance.abs() < least and not tips.is_tip(edges, near.place, far.place) {
+      if far.distance.abs() < least and not tips.is_tip(edges, near.spot, far.spot) {
         least = far.distance.abs()
       }
     }

@@ -9,21 +9,23 @@ import ./geometry { Edge, Point, touching }
 const needle_degrees = 20.0
 
 // A point on the border of the ink, and the edge that it's on.
-pub data Place { at: Point, on: BentEdge }
+pub data BorderPoint { at: Point, on: BentEdge }
 
 // Where the font draws it, and which way the outline runs there.
-pub fn Place.drawn_at(self) -> Point { @on.curve.at(@along_curve()) }
-pub fn Place.drawn_direction(self) -> Point { @on.curve.direction(@along_curve()) }
+pub fn BorderPoint.drawn_at(self) -> Point { @on.curve.at(@along_curve()) }
+pub fn BorderPoint.drawn_direction(self) -> Point { @on.curve.direction(@along_curve()) }
 
-pub fn Place.along_curve(self) -> F64 { @on.from + (@on.to - @on.from) * @on.edge.fraction_at(@at) }
+pub fn BorderPoint.along_curve(self) -> F64 {
+  @on.from + (@on.to - @on.from) * @on.edge.fraction_at(@at)
+}
 
 // A walk along one side of the ink. `ahead` runs from where it has got to, along the edge `on`.
 // `sense` is 1 if that's the way that the edge runs, and `paper` is 1 if the paper is clockwise
 // from it. Otherwise they're -1.
-data Side { ahead: Edge, on: BentEdge, sense: F64, paper: F64 }
+data Walk { ahead: Edge, on: BentEdge, sense: F64, paper: F64 }
 
 // Whether the ink between two places, on opposite sides of it, is part of a tip.
-pub fn is_tip(edges: [BentEdge], first: Place, second: Place) -> Bool {
+pub fn is_tip(edges: [BentEdge], first: BorderPoint, second: BorderPoint) -> Bool {
   across = second.at - first.at
   [1.0, -1.0].any(paper => {
     one = set_out(edges, first, across, paper)
@@ -32,12 +34,12 @@ pub fn is_tip(edges: [BentEdge], first: Place, second: Place) -> Bool {
   })
 }
 
-fn is_drawn_blunt(edges: [BentEdge], one: Side, other: Side) -> Bool {
+fn is_drawn_blunt(edges: [BentEdge], one: Walk, other: Walk) -> Bool {
   (firsts, seconds) = (one.drawn_headings(edges), other.drawn_headings(edges))
   firsts.any(a => seconds.any(b => a.angle_to(b).abs().to_degrees() > needle_degrees))
 }
 
-fn narrows_to_blunt_end(edges: [BentEdge], first: Side, second: Side) -> Bool {
+fn narrows_to_blunt_end(edges: [BentEdge], first: Walk, second: Walk) -> Bool {
   var one = first, other = second, narrowest = F64.infinity()
 
   // Only a ring of even width could use up these steps.
@@ -63,28 +65,28 @@ fn narrows_to_blunt_end(edges: [BentEdge], first: Side, second: Side) -> Bool {
 }
 
 // Starts a walk from a place that has ink in the direction `inward`.
-fn set_out(edges: [BentEdge], place: Place, inward: Point, paper: F64) -> Side {
-  sense = if place.on.edge.step().cross(inward) * paper < 0.0 { 1.0 } else { -1.0 }
-  Side.along(place, sense, paper).up_to_crossing(edges)
+fn set_out(edges: [BentEdge], spot: BorderPoint, inward: Point, paper: F64) -> Walk {
+  sense = if spot.on.edge.step().cross(inward) * paper < 0.0 { 1.0 } else { -1.0 }
+  Walk.along(spot, sense, paper).up_to_crossing(edges)
 }
 
-fn Side.along(place: Place, sense: F64, paper: F64) -> Side {
-  end = if sense > 0.0 { place.on.edge.end } else { place.on.edge.start }
-  Side { ahead: Edge { start: place.at, end }, on: place.on, sense, paper }
+fn Walk.along(spot: BorderPoint, sense: F64, paper: F64) -> Walk {
+  end = if sense > 0.0 { spot.on.edge.end } else { spot.on.edge.start }
+  Walk { ahead: Edge { start: spot.at, end }, on: spot.on, sense, paper }
 }
 
-fn Side.heading(self) -> Point { @on.edge.step() * @sense }
-fn Side.gap_to(self, p: Point) -> F64 { @ahead.distance_to(p) }
+fn Walk.heading(self) -> Point { @on.edge.step() * @sense }
+fn Walk.gap_to(self, p: Point) -> F64 { @ahead.distance_to(p) }
 
 // Its heading in the font, at the place that it has got to. Where edges run together, a buried one
 // may have strayed outside the real side, so this gives the heading of each.
-fn Side.drawn_headings(self, edges: [BentEdge]) -> List<Point> {
+fn Walk.drawn_headings(self, edges: [BentEdge]) -> List<Point> {
   at = @ahead.start
   edges.filter_map(on => {
     is_near = on.edge.distance_to(at) < on.error + @on.error + touching
     if not is_near or on.edge.step().length() < touching { return none }
 
-    direction = Place { at, on }.drawn_direction()
+    direction = BorderPoint { at, on }.drawn_direction()
     if on.edge.step().dot(@heading()) > 0.0 { direction } else { -direction }
   })
 }
@@ -92,14 +94,14 @@ fn Side.drawn_headings(self, edges: [BentEdge]) -> List<Point> {
 // Goes on by the edge that turns furthest toward the paper. Where contours overlap or touch, that
 // keeps to the border of the ink, and off the edges that are buried in it. Returns none at the end
 // of a line that has no ink.
-fn Side.turn(self, edges: [BentEdge]) -> Side? {
+fn Walk.turn(self, edges: [BentEdge]) -> Walk? {
   at = @ahead.end
-  var best: Side? = none, furthest = -pi
+  var best: Walk? = none, furthest = -pi
   for on in edges {
     if on.edge.is_clear_of(at.x, at.x) or on.edge.distance_to(at) >= touching { continue }
 
     for sense in [1.0, -1.0] {
-      next = Side.along(Place { at, on }, sense, @paper)
+      next = Walk.along(BorderPoint { at, on }, sense, @paper)
       angle = @heading().angle_to(next.heading()) * @paper
       is_way_back = angle.abs() > pi - 1e-6
       if next.ahead.step().length() >= touching and not is_way_back and angle > furthest {
@@ -112,7 +114,7 @@ fn Side.turn(self, edges: [BentEdge]) -> Side? {
 }
 
 // Cuts short what's ahead, at the first edge that meets it.
-fn Side.up_to_crossing(self, edges: [BentEdge]) -> Side {
+fn Walk.up_to_crossing(self, edges: [BentEdge]) -> Walk {
   var ahead = @ahead
   (left, right) = (min(ahead.start.x, ahead.end.x), max(ahead.start.x, ahead.end.x))
   for other in edges {
@@ -122,5 +124,5 @@ fn Side.up_to_crossing(self, edges: [BentEdge]) -> Side {
     if (crossing - ahead.start).length() >= touching { ahead.end = crossing }
   }
 
-  Side { ..self, ahead }
+  Walk { ..self, ahead }
 }

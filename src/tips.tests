@@ -10,7 +10,10 @@ fn mirrored(half: [(F64, F64)]) -> List<Edge> {
 fn is_tip_at(outline: [Edge], x: F64, y: F64) -> Bool {
   edges = unbent(outline)
   [left, right] = [point(-x, y), point(x, y)].map(at => {
-    Place { at, on: edges.first_where(on => on.edge.distance_to(at) < 1e-9) else panic("it's off") }
+    BorderPoint {
+      at,
+      on: edges.first_where(on => on.edge.distance_to(at) < 1e-9) else panic("it's off"),
+    }
   }) else panic("there are two")
 
   answer = is_tip(edges, left, right)
