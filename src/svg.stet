@@ -8,12 +8,21 @@ import ./look { Look }
 import ./raster { FillRule }
 import ./style { BadStyle, Style }
 import ./svg_path { Arc, Pen }
+import ./svg_view { BadView }
 import ./xml_tags { Tag }
 
 pub data Shape { outline: List<Curve>, rule: FillRule }
 
 // `page` is the part of the drawing that the mask will show.
 pub data Silhouette { shapes: List<Shape>, page: Bounds }
+
+fn Silhouette.stretch(edit self, by: Transform) {
+  for edit shape in @shapes {
+    shape.outline = shape.outline.map(curve => curve.transformed(by))
+  }
+
+  @page = Bounds { low: by.apply(@page.low), high: by.apply(@page.high) }
+}
 
 pub data BadSvg { message: Text }
 
@@ -25,17 +34,6 @@ const paint_kinds: List<Text> = ["linearGradient", "radialGradient", "pattern"]
 
 // The properties that give a figure its outline.
 const dimensions: List<Text> = ["d", "x", "y", "width", "height", "cx", "cy", "r", "rx", "ry"]
-
-// The units that the root's width and height may have, and how many of each make an inch.
-const units: List<(Text, F64)> = [
-  ("", 96.0),
-  ("px", 96.0),
-  ("pt", 72.0),
-  ("pc", 6.0),
-  ("mm", 25.4),
-  ("cm", 2.54),
-  ("in", 1.0),
-]
 
 const sheet_advice = "a style sheet isn't supported, so export with inline styles"
 
@@ -50,7 +48,18 @@ pub fn parse(text: Str) -> Silhouette {
 
   if text[..root.offset].contains("<?xml-stylesheet") { fail BadSvg { message: sheet_advice } }
 
-  view = reading(text, root, () => view_of(root))
+  view = reading(text, root, () => svg_view.box_of(root))
+  shapes = filled_shapes(text, tags)
+  var drawn = Bounds.empty()
+  for shape in shapes { drawn = drawn.join(geometry.bounds_of(shape.outline)) }
+  if not drawn.has_area() { fail BadSvg { message: "it has no filled shape" } }
+
+  var silhouette = Silhouette { shapes, page: view else drawn }
+  if reading(text, root, () => svg_view.stretch_of(root)) is some(by) { silhouette.stretch(by) }
+  silhouette
+}
+
+fn filled_shapes(text: Str, tags: [Tag]) -> List<Shape> {
   defined = definitions(text, tags)
   var shapes = List<Shape>(), open = List<Look>()
   for index, tag in tags {
@@ -70,34 +79,22 @@ pub fn parse(text: Str) -> Silhouette {
     })
   }
 
-  var drawn = Bounds.empty()
-  for shape in shapes { drawn = drawn.join(geometry.bounds_of(shape.outline)) }
-  if not drawn.has_area() { fail BadSvg { message: "it has no filled shape" } }
-
-  page = view else return Silhouette { shapes, page: drawn }
-  stretch = reading(text, root, () => stretch_of(root, page))
-    else return Silhouette { shapes, page }
-  Silhouette { shapes, page }.stretched(stretch)
-}
-
-fn Silhouette.stretched(self, factor: F64) -> Silhouette {
-  by = Transform.scaling(1.0, factor)
-  Silhouette {
-    shapes: @shapes.map(shape => {
-      Shape { ..shape, outline: shape.outline.map(curve => curve.transformed(by)) }
-    }),
-    page: Bounds { low: by.apply(@page.low), high: by.apply(@page.high) },
-  }
+  shapes
 }
 
 fn at_line(line: Int, message: Str) -> BadSvg { BadSvg { message: "line {line}: {message}" } }
 
 // Says which tag a failure came from.
-fn reading<T>(text: Str, tag: Tag, work: fn() -> T fails BadSvg | BadStyle | scan.ParseError) -> T {
+fn reading<T>(
+  text: Str,
+  tag: Tag,
+  work: fn() -> T fails BadSvg | BadStyle | BadView | scan.ParseError,
+) -> T {
   work() catch e {
     message = match e {
       BadSvg(bad) => bad.message
       BadStyle(bad) => bad.message
+      BadView(bad) => bad.message
       scan.ParseError(bad) => bad.message
     }
 
@@ -127,47 +124,6 @@ fn definitions(text: Str, tags: [Tag]) -> Definitions {
   }
 
   Definitions { paints, in_sheets }
-}
-
-fn view_of(root: Tag) -> Bounds? {
-  box = try root.attribute("viewBox")
-  if svg_path.parse_numbers(box) is [x, y, width, height] and width > 0.0 and height > 0.0 {
-    return Bounds { low: point(x, y), high: point(x + width, y + height) }
-  }
-
-  fail BadSvg { message: "the viewBox isn't a rectangle" }
-}
-
-// The factor by which a viewer makes the viewBox taller, if it doesn't keep its proportions.
-fn stretch_of(root: Tag, view: Bounds) -> F64? {
-  own = style.of_tag(root)
-  if not (try own.get("preserveAspectRatio")).words().has("none") { return none }
-
-  (width, height) = (inches_of(root, own, "width"), inches_of(root, own, "height"))
-  factor = (try height) / (try width) * view.width() / view.height()
-
-  // Converting units can leave a hair's difference between proportions that are the same.
-  if factor.is_near(1.0, 1e-12) { none } else { factor }
-}
-
-// It's none if the size is left to the viewer. A Style passes over a blank attribute, which is
-// refused here.
-fn inches_of(root: Tag, own: Style, name: Str) -> F64? {
-  text = (try (own.get(name) else root.attribute(name))).lower_ascii()
-  if text == "auto" or number_before(text, "%") is not none { return none }
-
-  for (unit, per_inch) in units {
-    if number_before(text, unit) is some(number) and number > 0.0 { return number / per_inch }
-  }
-
-  fail BadSvg {
-    message: "to stretch the page, {name} has to be over 0, in px, pt, pc, mm, cm or in",
-  }
-}
-
-fn number_before(text: Str, unit: Str) -> F64? {
-  number = try (try text.strip_suffix(unit)).to_float()
-  if number.is_finite() { number } else { none }
 }
 
 fn enter(outer: Look, tag: Tag, is_root: Bool, defined: Definitions) -> Look {

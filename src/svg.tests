@@ -65,6 +65,21 @@ test "a size that can't be understood is refused, but only if it would stretch t
   expect parse("<svg {size} preserveAspectRatio='none'>{square}</svg>").page.high == point(1.0, 1.0)
 }
 
+test "a bad viewBox is reported before the shapes' faults, and a bad size after them" {
+  bad_size = "viewBox='0 0 1 1' width='6em' height='1' preserveAspectRatio='none'"
+  (attributes, body, message) = each<(Str, Str, Text)>(
+    ("viewBox='0 0 0 1'", "<use/>", "line 1: <svg>: the viewBox isn't a rectangle"),
+    (bad_size, "", "it has no filled shape"),
+    (
+      bad_size,
+      square,
+      "line 1: <svg>: to stretch the page, width has to be over 0, in px, pt, pc, mm, cm or in",
+    ),
+  )
+
+  expect parse("<svg {attributes}>{body}</svg>") fails BadSvg { message }
+}
+
 test "only what's filled and shown counts" {
   unseen = each(
     "<defs>{square}<use/></defs>",
