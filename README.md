@@ -1,14 +1,20 @@
 # pour
 
-Pours a title into a silhouette. It tries every way to break the lines, divides the shape into
-curved bands, bends each letter's outline between its band's two guides, and fills the result at
-print resolution. It writes the title mask, and prints a report with the thinnest strokes.
+`pour` is a command for cover designers who want a title to fill a shape, such as a pear, a flame or a
+whale. You give it the words, a font and a silhouette. It bends the letters to fill the silhouette,
+with the line breaks that distort them least, and writes the title as a mask at print resolution. It
+also reports the thinnest strokes, so that you can tell whether they'll print.
+
+## Pouring a title
+Run these two commands in this folder. The first builds the program, and the second pours a title into
+the pear that's in examples/.
 
     stet release -o out/pour
     out/pour THE CURIOUS CASE OF THE MISSING PEAR -f examples/sample.ttf -s examples/pear.svg \
       -o out/mask.png --preview out/preview.png
 
-That prints:
+Open out/preview.png to see the title in its pear. out/mask.png is the mask to use in your design, with
+white letters on black. The command also prints this report:
 
     Mask: 1772 x 2569 pixels, 150.0 x 217.5 mm at 300 dpi
     Worst letter: E on line 1, with a distortion of 3.26
@@ -30,7 +36,13 @@ That prints:
     1.94    5.49    22.9       C     2  47.8  60.8
     1.99    5.65    23.6       U     2  93.4  52.5
 
-| Option | |
+The first table gives each line's words, and how distorted its worst letter is, where 1 means not at
+all. A *band* is the curved strip that one line fills, between an upper and a lower *guide*. The second
+table says how wide the thinnest strokes are, and where to find them. [The report](#the-report) has more.
+
+You always need `-f`, `-s` and `-o`, and the other options may be left out.
+
+| Option | What it sets |
 |-|-|
 | `-f`, `--font` | The glyph outlines, as a TrueType (.ttf) font |
 | `-s`, `--shape` | The silhouette, as an SVG file. examples/ has a pear, a flame and a whale |
@@ -42,26 +54,11 @@ That prints:
 | `--split` | As a last resort, split words into pieces of this many letters or more |
 | `--tracking` | Thousandths of an em to add after each letter and space, from -500 to 1000. It's 0 by default |
 
-## Tighter or looser letters
-`--tracking N` adds N thousandths of the font's em after each letter and each space, on top of the
-kerning and before the title is bent. A negative N takes that much away. Try `--tracking -60` to show
-the silhouette better, or `--tracking 200` for foil or a stencil. The layout is chosen for the tracked
-title, so the breaks may change, and so may whether `--split` is needed.
-
-Two letters with a space between them get it twice, whether that's a plain space, a no-break space or
-`_`. Hyphens, digits and punctuation count as letters, and a letter and its accents count as one.
-`^`, `|` and invisible characters add none, and nothing is added at the ends of a line.
-
-Tight letters may touch or overlap, but **they're never put out of order.** Where the tracking would
-pull a letter back as far as the one before it, the line has to break between them. If it can't, the
-title doesn't fit. In the sample font, the j of ij is pulled back from -285, and a letter after an I
-from about -375.
-
 ## Where lines break
 A line may break at a space, or after a hyphen (- or U+2010), an en dash or an em dash that has a
 letter or digit on both sides, as in MOBY-DICK. Marks in the title say more:
 
-| Mark | |
+| Mark | Meaning |
 |-|-|
 | `^`, or a soft hyphen | A line may break here |
 | <code>&#124;</code> | A line must break here |
@@ -98,6 +95,21 @@ drawn. `--split` never breaks a word just to fill the whole silhouette. For that
 
 To keep a layout that you like, add a `|` at each of its breaks and leave out `--split`. Leave any
 spaces in, and the mask will be the same.
+
+## Tighter or looser letters
+`--tracking N` adds N thousandths of the font's em after each letter and each space, on top of the
+kerning and before the title is bent. A negative N takes that much away. Try `--tracking -60` to show
+the silhouette better, or `--tracking 200` for foil or a stencil. The layout is chosen for the tracked
+title, so the breaks may change, and so may whether `--split` is needed.
+
+Two letters with a space between them get it twice, whether that's a plain space, a no-break space or
+`_`. Hyphens, digits and punctuation count as letters, and a letter and its accents count as one.
+`^`, `|` and invisible characters add none, and nothing is added at the ends of a line.
+
+Tight letters may touch or overlap, but **they're never put out of order.** Where the tracking would
+pull a letter back as far as the one before it, the line has to break between them. If it can't, the
+title doesn't fit. In the sample font, the j of ij is pulled back from -285, and a letter after an I
+from about -375.
 
 ## Where lines go
 Two rules hold for every layout:
@@ -155,77 +167,94 @@ either way, and so may the very tip of a notch. Nothing else is added.
   so its letters may merge.
 
 ## Exit codes and speed
-It exits with 1 if the title doesn't fit, 2 for bad input, and 3 if it can't write its output.
+The command exits with 0 once it has written the mask and the report. It exits with 1 if the title
+doesn't fit, 2 for bad input, and 3 if it can't write its output.
 
-On four cores, that title takes about 0.1 s at 600 dpi, and 0.5 s at 2,400. In the pear, a title
-of 250 words takes about 2 s, and one of 500 about 13 s. Each piece of a word counts as a word, so 500
-letters take about 17 s with `--split 1`. It's also slow to force a line that's under about 1/200 of
-the title: a lone I after 40 words takes 5 s, and after 100 words 40 s. Very tight tracking can force
-such a line too. A few words that have to take a part of the silhouette need about 0.5 s and 300 MB.
+On four cores, the first example's title takes about 0.1 s at 600 dpi, and 0.5 s at 2,400. In the
+pear, a title of 250 words takes about 2 s, and one of 500 about 13 s. Each piece of a word counts as
+a word, so 500 letters take about 17 s with `--split 1`. It's also slow to force a line that's under
+about 1/200 of the title: a lone I after 40 words takes 5 s, and after 100 words 40 s. Very tight
+tracking can force such a line too. A few words that have to take a part of the silhouette need about
+0.5 s and 300 MB.
 
-## How sure it is
-**Proved,** for runs that finish. Only the last rules out a crash, and none shows that a title which
-could fit is never refused.
-- Each visible character of the title is set once, in order, and bent into its own line's band. Marks
-  and the backslashes that escape are left out. That a letter has the right outline, and lands to the
-  right of the one before it, is only tested.
-- Lines break at every `|`, and wherever tracking pulls a letter back. Otherwise they break only where
-  the title or `--split` allows, and none of those places is kept from the search. Finding all these
-  places in the title, and how near two splits can be, is only tested.
-- Each search, with splits or without, takes a part of the silhouette just when it finds no layout of
-  the whole, and finds one of a part. Which parts are tried is only tested.
-- In any silhouette, `--split` changes the layout just when there was none without it, or one worse
-  than 5, and the second search's winner is less distorted. Otherwise the ink is the same, and so is all
-  that the report is made from. A less distorted winner may still be refused, if one of its letters
-  would leave no ink.
-- No line steps too far left, and none is a speck, by the two rules above, in the whole silhouette or
-  in a part. Measuring the bands' ends, the areas and the lengths is only tested.
-- Each line passes a test for being lower than the one before it. What that test does is only tested.
-- The mask has the ink of every bent letter, and no other ink. Filling one letter is only tested.
-- No letter is more distorted than the winner's score, and no layout that was tried has a better score
-  while filling the silhouette to the same standard. A lower standard is only used if no layout was
-  good enough at a higher one. So a very distorted layout can beat one that fills the shape badly, and
-  the lowest standard allows any line that isn't a speck. Which bands are tried, measuring
-  distortion, the standards themselves, and breaking ties are only tested.
-- A band is rejected, before any letter is bent into it, exactly when its guides fail the test for
-  crossing. Guides that pass don't meet at their ends, or at evenly spaced points along them. That they
-  can't cross in between is only tested, on guides as near as the test allows.
-- No file is written until the whole title has been inked, and none by a run that exits with 1 or 2.
-  When a run succeeds, the last file that it saved is the PNG of that ink, at `--out`.
-- No file is written unless the system has said that it's neither the font nor the silhouette. That
-  it sees through links is only tested.
-- No font, however damaged, can crash the code that reads it, or make it keep more kerning subtables
-  than the font has bytes. That doesn't cover bending and measuring its letters, and there's no proved
-  limit on time or on other uses of memory.
+## What is proved, and what is only tested
+The compiler proves some of the program's rules for every input. The rest are only tested, on chosen
+cases and on random ones. The proofs are about runs that finish. Apart from the one about fonts, they
+don't rule out a crash, and none shows that a title which could fit is never refused.
 
-**Checked on every run,** with a proof that no mask gets past the check
-- Every pixel that has any ink is wholly inside the silhouette, as that's drawn at the mask's
-  resolution with its hairline gaps closed. Ink is never cut off to achieve that.
-- Every letter leaves some ink, though that may be just one faint pixel.
+### The letters and their order
+It's proved that each visible character of the title is set once, in order, and bent into its own
+line's band. Marks, and the backslashes that escape them, are left out. It's proved that lines break at
+every `|` and wherever tracking pulls a letter back, that they otherwise break only where the title or
+`--split` allows, and that none of those places is kept from the search.
 
-**Only tested**
-- That adding a `|` at each of a winner's breaks gives the same mask, in random silhouettes and in
-  steep bars and strips.
-- How far tracking moves each letter, against a separate statement of the rules, and that tracked
-  letters still run to the right and span their band, in random silhouettes.
-- That a title has no layout if tracking pulls a letter back where no line can break. The search is cut
-  short for such a title.
-- Finding breaks and splits, against a separate statement of the rules.
-- That marks take no room and keep the kerning, and that bad ones are refused.
-- That the margin is kept, and that odd silhouettes still take a title of three words.
-- That a short title fits any silhouette that has a twelfth of its room in one square.
-- That an SVG is stretched as a viewer would stretch it, with random viewBoxes and in each unit.
-- That a glyph's contour whose points are on one straight line changes nothing.
-- That an SVG's hidden shapes are left out, or the file refused, in each of ten ways to write a style.
-- That shapes which share a curve leave no seam.
-- That gaps under 0.05 mm are closed, and that those of 0.1 mm and smooth borders are left exactly as
-  drawn, at random angles and from 1 to 10,000 dpi.
-- Bent curves stay within a twentieth of a pixel of the true ones, in random bands and at any size.
-- Filling, against a count of points.
-- Stroke widths, against known shapes, the mask's pixels and a search at every quarter of a pixel.
-  Short joins and blunt ones are tried in random bands, drawn as one contour or as several.
-- Waists, against a plain search in random outlines and in the sample font's bent letters.
-- Telling tips from strokes and joins, on drawn shapes and the sample font's letters in random bands.
-- The report, reading SVG files and fonts correctly, and writing PNG files.
+Finding those places, how near two splits can be, and how far tracking moves each letter are only
+tested, against a separate statement of the rules. It's also only tested that a letter has the right
+outline and lands to the right of the one before it, that tracked letters span their band, that marks
+take no room and keep the kerning, and that bad marks are refused.
 
-src/pouring.stet is the place to start reading. NOTES.md has the decisions and the smaller rules.
+### Where the lines go
+It's proved that no line steps too far left and none is a speck, in the whole silhouette or in a part,
+and that each line passes a test for being lower than the one before it. It's proved that a band is
+rejected, before any letter is bent into it, exactly when its guides fail the test for crossing. Guides
+that pass don't meet at their ends, or at evenly spaced points along them.
+
+It's only tested that guides can't cross between those points, and that a line which passes as lower
+really is. So is the measuring of bands' ends, areas and lengths, and that the margin is kept.
+
+### Which layout wins
+The search has several *standards* for how well the lines have to fill the silhouette. It's proved that
+no letter is more distorted than the winner's score, and that no layout that was tried has a better
+score while meeting the same standard. A lower standard is only used if no layout was good enough at a
+higher one. So a very distorted layout can beat one that fills the shape badly, and the lowest standard
+allows any line that isn't a speck.
+
+It's proved that each search takes a part of the silhouette just when it finds no layout of the whole,
+and finds one of a part. It's proved that `--split` changes the layout just when there was none without
+it, or one worse than 5, and the second search's winner is less distorted. Otherwise the ink is the
+same, and so is all that the report is made from. That winner may still be refused, if one of its
+letters would leave no ink.
+
+Which bands and parts are tried, the standards themselves, measuring distortion and breaking ties are
+only tested. So is the promise that a `|` at each of a winner's breaks gives the same mask. Tests also
+show that odd silhouettes take a title of three words, and that a short title fits any silhouette with
+a twelfth of its room in one square. The search is skipped or cut short for a title that needs over 48
+lines, or that has a letter pulled back where no line can break. Those refusals, and the reason that's
+given when a title doesn't fit, are only tested.
+
+### The mask
+It's proved that the mask has the ink of every bent letter, and no other ink. Two more rules are checked
+on every run, with a proof that no mask gets past the check. The first is that every pixel with any ink
+is wholly inside the silhouette, as that's drawn at the mask's resolution with its hairline gaps closed.
+Ink is never cut off to achieve that. The second is that every letter leaves some ink, though that may
+be just one faint pixel.
+
+Filling a letter and writing the PNG file are only tested. So is the rule that bent curves stay within
+a twentieth of a pixel of the true ones, at any size.
+
+### The report's figures
+The stroke widths, and the rest of what's printed, are only tested. The tests compare the widths with
+known shapes, with the mask's pixels and with a slow search. They try short joins, blunt joins and
+waists in random bands, and check that tips aren't taken for strokes.
+
+### Your files
+It's proved that no file is written until the whole title has been inked, and none by a run that exits
+with 1 or 2. When a run succeeds, the last file that it saved is the PNG of that ink, at `--out`. No file
+is written unless the system has said that it's neither the font nor the silhouette, though it's only
+tested that the system sees through links.
+
+It's proved that no font, however damaged, can crash the code that reads it, or make it keep more
+kerning subtables than the font has bytes. That doesn't cover bending and measuring its letters, and
+there's no proved limit on time or on other uses of memory.
+
+That fonts and SVG files are read correctly is only tested. The tests check that a glyph's contour on
+one straight line changes nothing, that an SVG's hidden shapes are left out or the file is refused, and
+that a page is stretched as a viewer would stretch it. They also check that shapes which share a curve
+leave no seam, that gaps under 0.05 mm are closed, and that gaps of 0.1 mm and smooth borders are left
+exactly as drawn, from 1 to 10,000 dpi.
+
+## Changing the program
+Start reading at src/pouring.stet, which does the whole job. src/layout.stet has the rules of a layout,
+and src/searching.stet finds the best one. NOTES.md lists the rules that must always hold, and the
+smaller ones that this page leaves out. To check a change, run `stet prove --thorough` and then
+`stet test --thorough --scripts`.
